@@ -1,0 +1,87 @@
+// What the foreman knows: the cable, the conduit, and where equipment may stand.
+
+// These ranges are far wider than any real job. They keep the arithmetic finite.
+pub type Measure = F64 where 0.001 <= it <= 1e9
+pub type MeasureOrZero = F64 where 0.0 <= it <= 1e9
+pub type Friction = F64 where 0.001 <= it <= 2.0
+
+pub type Money = Decimal(2)
+pub type Price = Money where 0 <= it <= 1_000_000_000
+
+// Angles are exact, so that a bend either fits between two slopes or doesn't.
+pub type Degrees = Decimal(3)
+pub type Slope = Degrees where -90 <= it <= 90
+pub type Angle = Degrees where 0 < it <= 180
+
+// `gravity` turns a weight as it's entered (kg or lb) into a force (N or lbf).
+pub table Units | length: Str | force: Str | gravity: F64 {
+  metric        | "m"         | "N"        | 9.80665
+  us            | "ft"        | "lbf"      | 1.0
+}
+
+pub data Cable {
+  weight: F64,  // This is a force for each unit of length.
+  max_tension: Measure,
+  max_sidewall: Measure,
+  back_tension: MeasureOrZero,  // The cable enters each pull with at least this tension.
+}
+
+pub data Run { length: MeasureOrZero, slope: Slope }
+
+// A circular arc in any plane, which the cable enters at one slope and leaves at another.
+pub data Bend { angle: Angle, radius: Measure, entry: Slope, exit: Slope }
+  where can_join(angle, entry, exit)
+
+pub type Shape = run(Run) | bend(Bend)
+pub data Section { line: Int, shape: Shape }
+
+pub type Equipment = reel | winch | box
+
+// Equipment that has no price here isn't allowed here.
+pub data Place { name: Text, reel: Price? = none, winch: Price? = none, box: Price? = none }
+
+// Forward is the order of the job file.
+pub type Direction = forward | backward
+
+// Section n lies between joints n and n + 1, and `places` has an entry for each joint.
+pub data Job {
+  units: Units,
+  cable: Cable,
+  frictions: List<Friction>,
+  sections: List<Section>,
+  places: List<Place?>,
+} where frictions.size > 0, sections.size > 0, places.size == sections.size + 1
+
+// Returns whether a bend of this angle can lead from one slope to the other. It turns least if it
+// keeps its compass heading, and most if it ends up facing the opposite way.
+pub fn can_join(angle: Angle, entry: Slope, exit: Slope) -> Bool {
+  (exit.units - entry.units).abs() <= angle.units <= 180_000 - (exit.units + entry.units).abs()
+}
+
+pub fn radians(angle: Degrees) -> F64 { (F64(angle.units) / 1000.0).to_radians() }
+
+pub fn Shape.length(self) -> F64 {
+  match self {
+    :run(run) => run.length
+    :bend(bend) => bend.radius * radians(bend.angle)
+  }
+}
+
+// Returns the shape as a cable that travels in this direction meets it.
+pub fn Shape.facing(self, direction: Direction) -> Shape {
+  if direction is :forward { return self }
+  match self {
+    :run(run) => :run(Run { ..run, slope: -run.slope })
+    :bend(bend) => :bend(Bend { ..bend, entry: -bend.exit, exit: -bend.entry })
+  }
+}
+
+// Returns none if the equipment isn't allowed at this joint.
+pub fn Job.price(self, equipment: Equipment, joint: Int) -> Price? {
+  place = try @places[joint]
+  match equipment {
+    :reel => place.reel
+    :winch => place.winch
+    :box => place.box
+  }
+}
