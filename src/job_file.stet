@@ -1,0 +1,254 @@
+// Reads a job file. README.md describes its lines.
+import ./job {
+  Angle, Bend, Cable, Degrees, Equipment, Friction, Job, Measure, MeasureOrZero, Money, Place,
+  Price, Run, Section, Slope, Units, can_join,
+}
+
+// `line` is none if the mistake is something that the whole file lacks.
+pub data Mistake { line: Int?, message: Text }
+
+pub fn read(input: [u8]) -> Job {
+  var draft = Draft {}, number = 0
+  for bytes in (input.strip_prefix("\u{feff}") else input).split('\n') {
+    number += 1
+    text = bytes.cut('#').0.utf8() else fail Mistake { line: number, message: "this isn't UTF-8" }
+    draft.add(Line { number, words: text.words().list() })
+  }
+
+  draft.finish()
+}
+
+type Line { number: Int, words: List<Str> }
+
+fn Line.mistake(self, take message: Text) -> Mistake { Mistake { line: @number, message } }
+
+fn Line.measure(self, word: Str) -> Measure {
+  if word.to_float() is some(number) and Measure.of(number) is some(measure) { return measure }
+  fail @mistake("expected a number from 0.001 to 1,000,000,000, not '{word}'")
+}
+
+fn Line.measure_or_zero(self, word: Str) -> MeasureOrZero {
+  if word.to_float() is some(number) and MeasureOrZero.of(number) is some(measure) {
+    return measure.abs()  // -0 would be printed with its sign.
+  }
+
+  fail @mistake("expected a number from 0 to 1,000,000,000, not '{word}'")
+}
+
+fn Line.friction(self, word: Str) -> Friction {
+  if word.to_float() is some(number) and Friction.of(number) is some(friction) { return friction }
+  fail @mistake("expected a friction from 0.001 to 2, not '{word}'")
+}
+
+fn Line.slope(self, word: Str) -> Slope {
+  if Degrees.read(word) is some(degrees) and Slope.of(degrees) is some(slope) { return slope }
+  fail @mistake("expected a slope from -90 to 90, with up to 3 decimals, not '{word}'")
+}
+
+fn Line.angle(self, word: Str) -> Angle {
+  if Degrees.read(word) is some(degrees) and Angle.of(degrees) is some(angle) { return angle }
+  fail @mistake("expected an angle from 0.001 to 180, with up to 3 decimals, not '{word}'")
+}
+
+fn Line.price(self, word: Str) -> Price {
+  if Money.read(word) is some(money) and Price.of(money) is some(price) { return price }
+  fail @mistake("expected a price from 0 to 1,000,000,000, with up to 2 decimals, not '{word}'")
+}
+
+// Returns the one word that follows a setting's name.
+fn Line.value(self) -> Str {
+  [_, word] = @words else fail @mistake("expected one value after '{@words[0]}'")
+  word
+}
+
+fn Line.set_once<T>(self, edit setting: T?, take value: T) {
+  if setting is not none { fail @mistake("'{@words[0]}' was already given") }
+  setting = value
+}
+
+fn Line.units(self) -> Units {
+  Units.from_name(@value()) else fail @mistake("expected 'units metric' or 'units us'")
+}
+
+fn Line.frictions(self) -> List<Friction> {
+  if @words.size < 2 {
+    fail @mistake("expected one or more values after 'friction'")
+  }
+
+  var frictions = @words[1..].map(word => @friction(word))
+  frictions.sort()
+  frictions.dedup()
+  frictions
+}
+
+fn Line.run(self) -> Run {
+  match @words {
+    [_, length] => Run { length: @measure_or_zero(length), slope: 0 }
+    [_, length, "slope", slope] => Run { length: @measure_or_zero(length), slope: @slope(slope) }
+    else => fail @mistake("expected 'run LENGTH' or 'run LENGTH slope DEGREES'")
+  }
+}
+
+fn Line.place(self) -> Place {
+  usage = "expected 'place NAME', and then any of 'reel PRICE', 'winch PRICE' and 'box PRICE'"
+  if @words.size % 2 != 0 { fail @mistake(usage) }
+  if @words[1].chars.any(c => c.is_unsafe_to_print()) {
+    fail @mistake("a name can't have control characters")
+  }
+
+  var place = Place { name: @words[1] }
+  for at in 2..@words.size by 2 {
+    equipment = Equipment.from_name(@words[at]) else fail @mistake(usage)
+    edit price = match equipment {
+      :reel => place.reel
+      :winch => place.winch
+      :box => place.box
+    }
+
+    if price is not none { fail @mistake("'{equipment.name}' was already given") }
+    price = @price(@words[at + 1])
+  }
+
+  place
+}
+
+// A bend that's waiting for the next run, which gives the slope that it ends at.
+data OpenBend { line: Int, angle: Angle, radius: Measure, entry: Slope }
+
+// What the lines so far have said.
+type Draft {
+  units: Units? = none,
+  weight: Measure? = none,
+  max_tension: Measure? = none,
+  max_sidewall: Measure? = none,
+  back_tension: MeasureOrZero? = none,
+  frictions: List<Friction>? = none,
+  sections: List<Section> = [],
+  open_bend: OpenBend? = none,
+  places: List<Place?> = [none],
+  lines: Map<Text, Int> = Map(),  // The line of each place, by its name.
+}
+
+fn Draft.add(edit self, line: Line) {
+  keyword = line.words.first() else return
+  match keyword {
+    "units" => line.set_once(edit @units, line.units())
+    "weight" => line.set_once(edit @weight, line.measure(line.value()))
+    "max-tension" => line.set_once(edit @max_tension, line.measure(line.value()))
+    "max-sidewall" => line.set_once(edit @max_sidewall, line.measure(line.value()))
+    "back-tension" => line.set_once(edit @back_tension, line.measure_or_zero(line.value()))
+    "friction" => line.set_once(edit @frictions, line.frictions())
+    "place" => @add_place(line)
+    "run" => @add_run(line)
+    "bend" => @add_bend(line)
+    else => fail line.mistake("a line can't start with '{keyword}'")
+  }
+}
+
+fn Draft.add_place(edit self, line: Line) {
+  place = line.place()
+  joint = @places.size - 1
+  if @places[joint] is not none {
+    fail line.mistake("two places need a run or bend between them")
+  }
+
+  if @lines.get(place.name) is some(earlier) {
+    fail line.mistake("line {earlier} already has a place called {place.name}")
+  }
+
+  @lines[place.name] = line.number
+  @places[joint] = place
+}
+
+// Returns the slope of the latest section, if that is a run.
+fn Draft.run_slope(self) -> Slope? {
+  if @open_bend is none and @sections.last()?.shape is some(:run(run)) { run.slope } else { none }
+}
+
+fn Draft.add_run(edit self, line: Line) {
+  run = line.run()
+  if @run_slope() is some(slope) and slope != run.slope {
+    fail line.mistake("the slope changes here, so a bend has to come before this run")
+  }
+
+  if @open_bend.take() is some(OpenBend { line: bend_line, angle, radius, entry }) {
+    if not can_join(angle, entry, run.slope) {
+      fail Mistake {
+        line: bend_line,
+        message: "a bend of this angle can't join the slopes of the runs on either side",
+      }
+    }
+
+    bend = Bend { angle, radius, entry, exit: run.slope }
+    @sections.push(Section { line: bend_line, shape: :bend(bend) })
+  }
+
+  @sections.push(Section { line: line.number, shape: :run(run) })
+  @places.push(none)
+}
+
+const lone_bend = "a bend needs a run on each side to give its slopes, even if that's 'run 0'"
+
+fn Draft.add_bend(edit self, line: Line) {
+  [_, angle, "radius", radius] =
+    line.words else fail line.mistake("expected 'bend DEGREES radius LENGTH'")
+  entry = @run_slope() else fail line.mistake(lone_bend)
+  @open_bend = OpenBend {
+    line: line.number,
+    angle: line.angle(angle),
+    radius: line.measure(radius),
+    entry,
+  }
+
+  @places.push(none)
+}
+
+fn missing(keyword: Str) -> Mistake {
+  Mistake { line: none, message: "the job has no '{keyword}' line" }
+}
+
+fn Draft.cable(self, units: Units) -> Cable {
+  weight = @weight else fail missing("weight")
+  max_tension = @max_tension else fail missing("max-tension")
+  max_sidewall = @max_sidewall else fail missing("max-sidewall")
+  back_tension = @back_tension else 0.0
+  if back_tension >= max_tension {
+    fail Mistake { line: none, message: "back-tension has to be less than max-tension" }
+  }
+
+  Cable { weight: weight * units.gravity, max_tension, max_sidewall, back_tension }
+}
+
+fn Draft.check_route(self) {
+  if @open_bend is some(bend) { fail Mistake { line: bend.line, message: lone_bend } }
+  if @sections.is_empty() { fail missing("run") }
+  if @places[0] is none {
+    fail Mistake { line: @sections[0].line, message: "the route has to start with a place" }
+  }
+
+  if @places[@sections.size] is none {
+    line = @sections[@sections.size - 1].line
+    fail Mistake { line, message: "the route has to end with a place" }
+  }
+
+  for joint, entry in @places {
+    place = entry else continue
+    is_end = joint == 0 or joint == @sections.size
+    line = @lines.get(place.name)
+    if is_end and place.box is not none {
+      fail Mistake { line, message: "an end of the route is open already, and takes no box" }
+    }
+
+    if not is_end and place.reel is not none {
+      fail Mistake { line, message: "the reel can only stand at an end of the route" }
+    }
+  }
+}
+
+fn Draft.finish(take self) -> Job {
+  units = @units else fail missing("units")
+  cable = @cable(units)
+  frictions = @frictions else fail missing("friction")
+  @check_route()
+  Job { units, cable, frictions, sections: @sections, places: @places }
+}

@@ -1,0 +1,105 @@
+// This takes up lines 1 to 5.
+const header = "units us\nweight 2\nmax-tension 900\nmax-sidewall 500\nfriction 0.5 0.2 0.5\n"
+
+// Returns the mistake in a job that has these lines, with `;` between them, after the header.
+fn mistake_in(lines: Str) -> Text {
+  _ = read(header + lines.replace(";", "\n")) catch e { return "{e.line else 0}: {e.message}" }
+  "none"
+}
+
+test "reads a whole job" {
+  job = read(
+    header
+      + "back-tension 30\nplace A reel 5 winch 7.50\nrun 10  # along the hall\n\n"
+      + "bend 90 radius 2\nplace B box 100\nrun 4 slope 90\nplace C"
+  )
+
+  expect job.cable
+    == Cable { weight: 2.0, max_tension: 900.0, max_sidewall: 500.0, back_tension: 30.0 }
+  expect job.frictions == [0.2, 0.5]
+  expect job.sections == [
+    Section { line: 8, shape: :run(Run { length: 10.0, slope: 0 }) },
+    Section { line: 10, shape: :bend(Bend { angle: 90, radius: 2.0, entry: 0, exit: 90 }) },
+    Section { line: 12, shape: :run(Run { length: 4.0, slope: 90 }) },
+  ]
+  expect job.places == [
+    Place { name: "A", reel: 5, winch: 7.5 },
+    none,
+    Place { name: "B", box: 100 },
+    Place { name: "C" },
+  ]
+}
+
+test "a metric weight is a mass, and becomes newtons" {
+  expect read(header.replace("us", "metric") + "place A\nrun 1\nplace B").cable.weight == 19.6133
+}
+
+test "reads a file that was saved on Windows" {
+  text = header + "place A\nrun 1\nplace B\n"
+  expect read("\u{feff}" + text.replace("\n", "\r\n")) == read(text)
+}
+
+test "refuses a number that's out of range" {
+  expect mistake_in("run -1") == "6: expected a number from 0 to 1,000,000,000, not '-1'"
+  expect mistake_in("run nan") == "6: expected a number from 0 to 1,000,000,000, not 'nan'"
+  expect mistake_in("weight 0") == "6: expected a number from 0.001 to 1,000,000,000, not '0'"
+  expect mistake_in("friction 35") == "6: expected a friction from 0.001 to 2, not '35'"
+  expect mistake_in("run 1 slope 91").starts_with("6: expected a slope from -90 to 90")
+  expect mistake_in("run 1;bend {each("0", "181")} radius 1").starts_with("7: expected an angle")
+  expect mistake_in("place A winch {each("-1", "0.001")}").starts_with("6: expected a price")
+  expect mistake_in("back-tension 900") == "0: back-tension has to be less than max-tension"
+}
+
+test "refuses a line that it doesn't understand" {
+  expect mistake_in("rnu 5") == "6: a line can't start with 'rnu'"
+  expect mistake_in("run 5 up 3") == "6: expected 'run LENGTH' or 'run LENGTH slope DEGREES'"
+  expect mistake_in("run 5;bend 90") == "7: expected 'bend DEGREES radius LENGTH'"
+  expect mistake_in("back-tension 1 2") == "6: expected one value after 'back-tension'"
+  expect mistake_in("friction") == "6: expected one or more values after 'friction'"
+  expect mistake_in("units si") == "6: expected 'units metric' or 'units us'"
+  expect mistake_in(each("place", "place A winch", "place A crane 5"))
+    .starts_with("6: expected 'place NAME'")
+  expect mistake_in("place A\u{1b}") == "6: a name can't have control characters"
+  expect read([0xff]) fails Mistake { line: 1, message: "this isn't UTF-8" }
+}
+
+test "refuses what's given twice or not at all" {
+  expect mistake_in("weight 3") == "6: 'weight' was already given"
+  expect mistake_in("place A winch 1 winch 2") == "6: 'winch' was already given"
+  expect mistake_in("place A;run 1;place A") == "8: line 6 already has a place called A"
+  expect mistake_in("place A") == "0: the job has no 'run' line"
+
+  keyword = each("units", "weight", "max-tension", "max-sidewall", "friction")
+  expect read(header.replace(keyword, "#") + "place A\nrun 1\nplace B") fails Mistake {
+    line: none,
+    message: "the job has no '{keyword}' line",
+  }
+}
+
+test "refuses a conduit that can't be built" {
+  expect mistake_in("run 1;run 1 slope 5")
+    == "7: the slope changes here, so a bend has to come before this run"
+  expect mistake_in("run 1;bend 45 radius 1;run 1 slope 90")
+    == "7: a bend of this angle can't join the slopes of the runs on either side"
+  expect mistake_in("place A;bend 9 radius 1") == "7: {lone_bend}"
+  expect mistake_in("run 1;bend 9 radius 1;bend 9 radius 1") == "8: {lone_bend}"
+  expect mistake_in("place A;run 1;bend 9 radius 1;place B") == "8: {lone_bend}"
+}
+
+test "refuses places that make no sense" {
+  expect mistake_in("run 1;place B") == "6: the route has to start with a place"
+  expect mistake_in("place A;run 1") == "7: the route has to end with a place"
+  expect mistake_in("place A;place B") == "7: two places need a run or bend between them"
+  expect mistake_in("place A;run 1;place B box 1")
+    == "8: an end of the route is open already, and takes no box"
+  expect mistake_in("place A;run 1;place B reel 1;run 1;place C")
+    == "8: the reel can only stand at an end of the route"
+}
+
+test "a damaged file is read or refused, and never panics" (position: u16, new_byte: u8?) {
+  route = "place A reel 1\nrun 1\nbend 90 radius 1\nplace B box 2\nrun 1 slope 9\nplace C winch 3"
+  var input = concat([header, route])
+  index = Int(position) % input.size
+  if new_byte is some(byte) { input[index] = byte } else { input.truncate(index) }
+  _ = read(input) catch _ { return }
+}
