@@ -1,0 +1,96 @@
+// The plain version. It shares no arithmetic with the program: it lays each bend out with vectors,
+// and adds up the forces on short lengths of cable, one after another.
+import ./job { Bend, Cable, Degrees, Shape }
+
+data Vector { x: F64, y: F64, z: F64 }
+
+fn mix(a: Vector, p: F64, b: Vector, q: F64) -> Vector {
+  Vector { x: a.x * p + b.x * q, y: a.y * p + b.y * q, z: a.z * p + b.z * q }
+}
+
+fn in_radians(degrees: Degrees) -> F64 { F64(degrees.units) * 3.141592653589793 / 180_000.0 }
+
+// A short length of conduit. `curve` points to the bend's center, and its size is 1 / radius.
+data Bit { section: Int, length: F64, along: Vector, curve: Vector }
+
+fn heading(slope: F64, compass: F64) -> Vector {
+  Vector { x: slope.cos() * compass.cos(), y: slope.cos() * compass.sin(), z: slope.sin() }
+}
+
+// Returns the direction in which a bend starts, and the direction from there to its center.
+fn axes(bend: Bend) -> (Vector, Vector) {
+  (angle, entry, exit) = (in_radians(bend.angle), in_radians(bend.entry), in_radians(bend.exit))
+  start = heading(entry, 0.0)
+  if bend.angle == 180 { return (start, Vector { x: 0.0, y: 1.0, z: 0.0 }) }
+
+  // The spherical law of cosines gives the change of compass heading. A riser has no heading.
+  is_upright = bend.entry.units.abs() == 90_000 or bend.exit.units.abs() == 90_000
+  ratio = (angle.cos() - entry.sin() * exit.sin()) / (entry.cos() * exit.cos())
+  end = heading(exit, if is_upright { 0.0 } else { ratio.clamp(-1.0, 1.0).acos() })
+  (start, mix(end, 1.0 / angle.sin(), start, -angle.cos() / angle.sin()))
+}
+
+fn bits_of(shapes: [Shape]) -> List<Bit> {
+  var bits = List<Bit>()
+  for section, shape in shapes {
+    match shape {
+      :run(run) => {
+        along = heading(in_radians(run.slope), 0.0)
+        curve = Vector { x: 0.0, y: 0.0, z: 0.0 }
+        bits.push(Bit { section, length: run.length, along, curve })
+      }
+      :bend(bend) => {
+        (start, center) = axes(bend)
+        count = bend.angle.units / 250 + 1
+        step = in_radians(bend.angle) / F64(count)
+        for k in 0..count {
+          turn = (F64(k) + 0.5) * step
+          along = mix(start, turn.cos(), center, turn.sin())
+          curve = mix(start, -turn.sin() / bend.radius, center, turn.cos() / bend.radius)
+          bits.push(Bit { section, length: bend.radius * step, along, curve })
+        }
+      }
+    }
+  }
+
+  bits
+}
+
+// Returns how fast the tension grows with length: the weight that's lifted, plus the friction from
+// the force with which gravity and the tension together press the cable on the wall.
+fn growth(bit: Bit, weight: F64, friction: F64, tension: F64) -> F64 {
+  across = mix(Vector { x: 0.0, y: 0.0, z: -weight }, 1.0, bit.along, weight * bit.along.z)
+  wall = mix(across, 1.0, bit.curve, tension)
+  weight * bit.along.z + friction * (wall.x * wall.x + wall.y * wall.y + wall.z * wall.z).sqrt()
+}
+
+pub data Tensions { feed: F64, winch: F64, peaks: List<F64>, goes_slack: Bool }
+
+fn march(bits: [Bit], weight: F64, friction: F64, feed: F64) -> Tensions {
+  var peaks = List<F64>(), tension = feed, goes_slack = false
+  for bit in bits {
+    if bit.section == peaks.size { peaks.push(tension) }
+    halfway = tension + growth(bit, weight, friction, tension) * bit.length / 2.0
+    tension += growth(bit, weight, friction, halfway) * bit.length
+    peaks[bit.section] = max(peaks[bit.section], tension)
+    if tension < 0.0 { goes_slack = true }
+  }
+
+  Tensions { feed, winch: tension, peaks, goes_slack }
+}
+
+// If the cable would go slack, this searches for the least braking that keeps it taut.
+pub fn tensions(shapes: [Shape], cable: Cable, friction: F64) -> Tensions {
+  bits = bits_of(shapes)
+  unbraked = march(bits, cable.weight, friction, cable.back_tension)
+  if not unbraked.goes_slack { return unbraked }
+
+  var too_little: F64 = cable.back_tension, enough = cable.weight * bits.sum(bit => bit.length)
+  for _ in 0..40 {
+    middle = (too_little + enough) / 2.0
+    goes_slack = march(bits, cable.weight, friction, middle).goes_slack
+    if goes_slack { too_little = middle } else { enough = middle }
+  }
+
+  march(bits, cable.weight, friction, enough)
+}

@@ -1,0 +1,66 @@
+// The tension all along one pull, at one friction.
+//
+// A cable can't be pushed, so its tension is never below zero. Where it would run away downhill,
+// the crew has to brake it at the feed, and it hangs from the conduit above. So the tension at each
+// point is the greater of what's pulled through it and what's held back by it.
+import ./forces { Arc, run_gain }
+import ./job { Cable, Friction, Shape }
+
+pub data Profile {
+  feed: F64,  // This is more than the back tension if the cable needs braking.
+  winch: F64,
+  peaks: List<F64>,  // The highest tension in each section, from the feed to the winch.
+}
+
+// The shapes are in order from the feed to the winch, and face that way.
+pub fn follow(shapes: [Shape], cable: Cable, friction: Friction) -> Profile {
+  claim result.peaks.size == shapes.size
+
+  var peaks = List<F64>(), pulled: F64 = cable.back_tension
+  for shape in shapes {
+    peaks.push(pull_through(shape, cable, friction, edit pulled))
+  }
+
+  var held = 0.0
+  for at, shape in reverse shapes {
+    peaks[at] = max(peaks[at], hold_back(shape, cable, friction, edit held))
+  }
+
+  Profile { feed: max(held, cable.back_tension), winch: pulled, peaks }
+}
+
+// Carries the tension from a section's entry to its exit, and returns the highest on the way.
+fn pull_through(shape: Shape, cable: Cable, friction: Friction, edit tension: F64) -> F64 {
+  var peak = tension
+  match shape {
+    :run(run) => tension = max(tension + run_gain(run, cable, friction), 0.0)
+    :bend(bend) => {
+      arc = Arc(bend, cable)
+      grip = arc.grip(friction)
+      for slice in arc.slices {
+        tension = max(grip.leaving(slice, tension), 0.0)
+        peak = max(peak, tension)
+      }
+    }
+  }
+
+  max(peak, tension)
+}
+
+// Carries the tension from a section's exit to its entry, and returns the highest on the way.
+fn hold_back(shape: Shape, cable: Cable, friction: Friction, edit tension: F64) -> F64 {
+  var peak = tension
+  match shape {
+    :run(run) => tension = max(tension - run_gain(run, cable, friction), 0.0)
+    :bend(bend) => {
+      arc = Arc(bend, cable)
+      grip = arc.grip(friction)
+      for slice in reverse arc.slices {
+        tension = max(grip.entering(slice, tension), 0.0)
+        peak = max(peak, tension)
+      }
+    }
+  }
+
+  max(peak, tension)
+}

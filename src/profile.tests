@@ -1,0 +1,80 @@
+import math { pi }
+import random
+import ./job { Angle, Bend, Run, Slope }
+import ./plain
+import ./samples
+
+fn cable(weight: F64, back_tension: F64) -> Cable {
+  Cable { weight, max_tension: 1e6, max_sidewall: 1e6, back_tension }
+}
+
+fn run(length: F64, slope: Slope = 0) -> Shape { :run(Run { length, slope }) }
+
+fn bend(angle: Angle, entry: Slope = 0, exit: Slope = 0) -> Shape {
+  :bend(Bend { angle, radius: 1.0, entry, exit })
+}
+
+fn is_close(a: F64, b: F64) -> Bool { (a - b).abs() <= 0.0005 * b.abs() + 1e-9 }
+
+test "a level run adds its friction, and a riser its weight" {
+  expect is_close(follow([run(100.0)], cable(2.0, 10.0), 0.5).winch, 110.0)
+  expect is_close(follow([run(100.0, 90)], cable(2.0, 10.0), 0.5).winch, 210.0)
+  expect is_close(follow([run(100.0, 30)], cable(2.0, 0.0), 0.5).winch, 186.603)
+}
+
+test "a bend in any plane multiplies a weightless cable's tension as a capstan does" {
+  shape = each(bend(90), bend(90, 0, 90), bend(90, 90, 0), bend(90, 20, -10))
+  expect is_close(follow([shape], cable(0.0, 100.0), 0.5).winch, 219.328)
+}
+
+test "a bend costs more after a long run than before it" {
+  late = follow([run(100.0), bend(90), run(0.0)], cable(2.0, 0.0), 0.5)
+  early = follow([run(0.0), bend(90), run(100.0)], cable(2.0, 0.0), 0.5)
+  expect is_close(late.winch, 219.345) and is_close(early.winch, 101.737)
+}
+
+// These are Rifenburg's formulas, with 100 coming in, a weight of 10 and a friction of 0.5.
+test "an upright bend agrees with the handbook" {
+  capstan = (0.5 * pi / 2.0).exp()
+  into_riser = 100.0 * capstan - 8.0 * (1.0 - 0.75 * capstan)
+  out_of_riser = 100.0 * capstan + 8.0 * (capstan + 0.75)
+  expect is_close(follow([bend(90, 90, 0)], cable(10.0, 100.0), 0.5).winch, out_of_riser)
+  expect is_close(follow([bend(90, 0, 90)], cable(10.0, 100.0), 0.5).winch, into_riser)
+}
+
+test "a cable that's lowered down a shaft hangs from the feed" {
+  lowered = follow([run(100.0, -90)], cable(2.0, 10.0), 0.5)
+  expect is_close(lowered.feed, 200.0) and is_close(lowered.peaks[0], 200.0)
+  expect lowered.winch == 0.0
+}
+
+test "friction above a shaft helps to hold the cable, so the slickest needs most braking" {
+  shapes = [run(10.0), bend(90, 0, -90), run(100.0, -90)]
+  slick = follow(shapes, cable(2.0, 0.0), 0.1)
+  rough = follow(shapes, cable(2.0, 0.0), 0.5)
+  expect 200.0 > slick.feed > rough.feed > 0.0
+  expect slick.peaks[1] >= 200.0 and rough.peaks[1] >= 200.0
+}
+
+fn expect_plain_tensions(seed: u32) {
+  var rng = random.new(seed)
+  bends = rng.below(6)
+  shapes = samples.shapes(edit rng, bends)
+  sample = samples.cable(edit rng)
+  friction = samples.between(edit rng, 0.05, 1.0)
+
+  found = follow(shapes, sample, friction)
+  expected = plain.tensions(shapes, sample, friction)
+  tolerance = 0.001 * (expected.peaks.max() else panic("there's always a run"))
+  expect (found.winch - expected.winch).abs() <= tolerance
+  expect (found.feed - expected.feed).abs() <= tolerance
+  for at, peak in found.peaks { expect (peak - expected.peaks[at]).abs() <= tolerance }
+}
+
+test "tensions match the plain version to 0.1% of the pull's highest" (seed: u32) {
+  expect_plain_tensions(seed)
+}
+
+test "they match on a pull for which slices of 2 degrees were too coarse" {
+  expect_plain_tensions(59925)
+}

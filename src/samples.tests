@@ -1,0 +1,57 @@
+// Makes conduits of the sizes that crews meet, with every kind of slope and bend.
+import random { Rng }
+import ./job { Bend, Cable, Degrees, Run, Shape }
+
+pub fn between(edit rng: Rng, low: F64, high: F64) -> F64 { low + (high - low) * rng.float() }
+
+fn slope(edit rng: Rng) -> Int {
+  match rng.below(6) {
+    0 => 90
+    1 => -90
+    2 | 3 => rng.below(179) - 89
+    else => 0
+  }
+}
+
+fn degrees(whole: Int) -> Degrees { Degrees.units(whole * 1000) }
+
+// Returns runs with this many bends between them.
+pub fn shapes(edit rng: Rng, bends: Int) -> List<Shape> {
+  var entry = slope(edit rng)
+  var all: List<Shape> = [:run(Run { length: between(edit rng, 0.0, 40.0), slope: degrees(entry) })]
+  while all.size <= 2 * bends {
+    exit = slope(edit rng)
+    (least, most) = ((exit - entry).abs(), 180 - (exit + entry).abs())
+    angle = rng.choice([least, most, least + rng.below(most - least + 1)]) else panic("it has 3")
+    if angle == 0 { continue }
+
+    radius = if rng.chance(0.2) {
+      between(edit rng, 2.0, 15.0)
+    } else {
+      between(edit rng, 0.3, 2.0)
+    }
+
+    length = if rng.chance(0.2) { 0.0 } else { between(edit rng, 0.0, 40.0) }
+    all.push(:bend(Bend {
+      angle: degrees(angle),
+      radius,
+      entry: degrees(entry),
+      exit: degrees(exit),
+    }))
+
+    all.push(:run(Run { length, slope: degrees(exit) }))
+    entry = exit
+  }
+
+  all
+}
+
+pub fn cable(edit rng: Rng) -> Cable {
+  weight = between(edit rng, 5.0, 100.0)
+  Cable {
+    weight,
+    max_tension: weight * between(edit rng, 25.0, 250.0),
+    max_sidewall: weight * between(edit rng, 25.0, 250.0),
+    back_tension: if rng.chance(0.5) { 0.0 } else { weight * between(edit rng, 0.0, 20.0) },
+  }
+}
