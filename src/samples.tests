@@ -1,6 +1,7 @@
 // Makes conduits of the sizes that crews meet, with every kind of slope and bend.
 import random { Rng }
-import ./job { Bend, Cable, Degrees, Run, Shape }
+import ./job { Bend, Cable, Degrees, Job, Run, Shape }
+import ./job_file
 
 pub fn between(edit rng: Rng, low: F64, high: F64) -> F64 { low + (high - low) * rng.float() }
 
@@ -55,3 +56,6 @@ pub fn cable(edit rng: Rng) -> Cable {
     back_tension: if rng.chance(0.5) { 0.0 } else { weight * between(edit rng, 0.0, 20.0) },
   }
 }
+
+// Reads a job in US units, from lines that have `;` between them.
+pub fn job_from(lines: Str) -> Job { job_file.read("units us;{lines}".replace(";", "\n")) }

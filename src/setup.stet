@@ -1,0 +1,90 @@
+// A way to do the job: one direction and a set of boxes. These give its pulls and its equipment.
+import ./job { Direction, Equipment, Job, Price, Shape }
+
+// `boxes` holds joints.
+pub data Setup { direction: Direction, boxes: Set<Int> }
+
+// A pull through the sections `start..end`, which are numbered in the job file's order.
+pub data Pull { start: Size, end: Size, direction: Direction }
+
+pub fn Pull.feed_joint(self) -> Size {
+  if @direction is :forward { @start } else { @end }
+}
+
+pub fn Pull.winch_joint(self) -> Size {
+  if @direction is :forward { @end } else { @start }
+}
+
+// Returns the section that the cable meets after it has passed `passed` others.
+pub fn Pull.section(self, passed: Int) -> Int {
+  if @direction is :forward { @start + passed } else { @end - 1 - passed }
+}
+
+// Returns the shapes as the cable meets them.
+pub fn Pull.shapes(self, job: Job) -> List<Shape> {
+  List.filled_by(@end - @start, passed => job.sections[@section(passed)].shape.facing(@direction))
+}
+
+pub spec fn covers_once(pulls: [Pull], sections: Int) -> Bool {
+  every section in 0..sections { pulls.count(pull => pull.start <= section < pull.end) == 1 }
+    and every pull in pulls { pull.start < pull.end <= sections }
+}
+
+// Returns the pulls in the job file's order, whichever way they go.
+pub fn Setup.pulls(self, job: Job) -> List<Pull> {
+  claim covers_once(result, job.sections.size)
+  claim every pull in result { pull.direction == @direction }
+
+  var pulls = List<Pull>(), start: Size = 0
+  for joint in 1..job.sections.size {
+    invariant start < joint and covers_once(pulls, start)
+
+    if @boxes.has(joint) {
+      pulls.push(Pull { start, end: joint, direction: @direction })
+      start = joint
+    }
+  }
+
+  pulls.push(Pull { start, end: job.sections.size, direction: @direction })
+  pulls
+}
+
+pub data Item { equipment: Equipment, joint: Size, price: Price }
+pub data NotAllowed { equipment: Equipment, joint: Size }
+
+// This reads the place itself, so that a slip in `Job.price` can't hide from the claims.
+pub spec fn is_allowed(job: Job, item: Item) -> Bool {
+  job.places.get(item.joint) is some(some(place)) and match item.equipment {
+    :reel => place.reel == item.price
+    :winch => place.winch == item.price
+    :box => place.box == item.price
+  }
+}
+
+// What one pull needs. It's fed from the reel at an end of the route, and elsewhere from a box.
+pub data Kit { feed: Item, winch: Item }
+
+pub spec fn equips(job: Job, pull: Pull, kit: Kit) -> Bool {
+  is_allowed(job, kit.feed)
+    and is_allowed(job, kit.winch)
+    and kit.winch.equipment == :winch
+    and kit.feed.equipment == (if 0 < kit.feed.joint < job.sections.size { :box } else { :reel })
+    and match pull.direction {
+      :forward => kit.feed.joint == pull.start and kit.winch.joint == pull.end
+      :backward => kit.feed.joint == pull.end and kit.winch.joint == pull.start
+    }
+}
+
+pub fn Pull.kit(self, job: Job) -> Kit {
+  claim if succeeds { equips(job, self, result) }
+
+  joint = @feed_joint()
+  is_end = joint == 0 or joint == job.sections.size
+  feed = item(job, if is_end { :reel } else { :box }, joint)
+  Kit { feed, winch: item(job, :winch, @winch_joint()) }
+}
+
+fn item(job: Job, equipment: Equipment, joint: Size) -> Item {
+  price = job.price(equipment, joint) else fail NotAllowed { equipment, joint }
+  Item { equipment, joint, price }
+}
