@@ -1,0 +1,51 @@
+import ./samples
+import ./setup { NotAllowed }
+
+fn forward(boxes: [Int] = []) -> Setup { Setup { direction: :forward, boxes: Set.of(boxes) } }
+
+// At the higher friction, 100 lbf goes into the bend, and 219.3 comes out.
+fn corner(max_tension: Int, max_sidewall: Int) -> Job {
+  samples.job_from(
+    "weight 2;max-tension {max_tension};max-sidewall {max_sidewall};friction 0.2 0.5;"
+      + "place A reel 1;run 100;place B box 20 winch 300;bend 90 radius 0.5;run 0;place C winch 0.5"
+  )
+}
+
+test "a setup is approved just under both limits" {
+  expect approve(corner(220, 439), forward()).cost() == 1.5
+}
+
+test "either limit alone refuses a setup, though it passes at the lower friction" {
+  expect approve(each(corner(219, 439), corner(220, 438)), forward()) fails OverLimit { section: 1 }
+}
+
+test "a box takes the tension off, and adds its price and a winch's" {
+  expect approve(corner(101, 201), forward([1])).cost() == 321.5
+}
+
+test "a tension that's exactly at the limit isn't under it" {
+  expect approve(corner(100, 201), forward([1])) fails OverLimit { section: 0 }
+}
+
+test "a box where none is allowed is refused" {
+  expect approve(corner(999, 999), forward([2])) fails NotAllowed { equipment: :winch, joint: 2 }
+}
+
+test "a cable that can't bear its own weight is refused, though the winch would read nothing" {
+  shaft = samples.job_from(
+    "weight 2;max-tension 150;max-sidewall 150;friction 0.5;"
+      + "place Top reel 0;run 100 slope -90;place Foot winch 0"
+  )
+
+  expect approve(shaft, forward()) fails OverLimit { section: 0 }
+}
+
+test "the most stressed bend is the most crushed, and not the one with the most tension" {
+  job = samples.job_from(
+    "weight 2;max-tension 9999;max-sidewall 9999;friction 0.2 0.5;place A reel 0 winch 0;run 100;"
+      + "bend 90 radius 0.5;run 10;bend 90 radius 5;run 100;place B reel 0 winch 0"
+  )
+
+  some(crush) = approve(job, forward()).most_stressed_bend(job) else panic("it has bends")
+  expect crush.section == 1 and crush.friction == 0.5 and crush.sidewall.round() == 439.0
+}
