@@ -1,6 +1,6 @@
 // The plain version. It shares no arithmetic with the program: it lays each bend out with vectors,
 // and adds up the forces on short lengths of cable, one after another.
-import ./job { Bend, Cable, Degrees, Shape }
+import ./job { Bend, Cable, Degrees, Friction, Shape }
 
 data Vector { x: F64, y: F64, z: F64 }
 
@@ -93,4 +93,19 @@ pub fn tensions(shapes: [Shape], cable: Cable, friction: F64) -> Tensions {
   }
 
   march(bits, cable.weight, friction, enough)
+}
+
+// Returns the largest share of either limit that a pull reaches at any of the frictions.
+pub fn load(shapes: [Shape], cable: Cable, frictions: [Friction]) -> F64 {
+  var largest = 0.0
+  for friction in frictions {
+    for at, peak in tensions(shapes, cable, friction).peaks {
+      largest = max(largest, peak / cable.max_tension)
+      if shapes[at] is :bend(bend) {
+        largest = max(largest, peak / bend.radius / cable.max_sidewall)
+      }
+    }
+  }
+
+  largest
 }

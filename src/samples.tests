@@ -1,6 +1,6 @@
 // Makes conduits of the sizes that crews meet, with every kind of slope and bend.
 import random { Rng }
-import ./job { Bend, Cable, Degrees, Job, Run, Shape }
+import ./job { Bend, Cable, Degrees, Friction, Job, Run, Shape }
 import ./job_file
 
 pub fn between(edit rng: Rng, low: F64, high: F64) -> F64 { low + (high - low) * rng.float() }
@@ -59,3 +59,9 @@ pub fn cable(edit rng: Rng) -> Cable {
 
 // Reads a job in US units, from lines that have `;` between them.
 pub fn job_from(lines: Str) -> Job { job_file.read("units us;{lines}".replace(";", "\n")) }
+
+pub fn frictions(edit rng: Rng) -> List<Friction> {
+  var all = List<Friction>()
+  for _ in 0..=rng.below(3) { all.push(between(edit rng, 0.05, 0.8)) }
+  all
+}

@@ -1,0 +1,148 @@
+// Marches many setups along the route side by side, with a lane for each setup at each friction.
+//
+// A lane holds the range of tensions that its cable could have at this point. `low` is what it has
+// with no more braking than keeps it taut. `high` is what it would have if it were braked as hard
+// as the limits behind it allow. The setup fails when the two meet: either `low` has risen to a
+// limit, or `high` has fallen to zero, and the cable would hang from somewhere that can't bear it.
+import ./forces { Arc, Grip, Slice, run_gain }
+import ./job { Cable, Friction, Shape }
+
+const width = 8
+
+// Lanes stop this far short of a limit. The sheet works out braking from the other end, and its
+// rounding mustn't refuse a setup that passed here.
+const margin = 0.999_999
+
+const failed = F64.infinity()
+
+type Row = [F64; width]
+data Band { low: Row, high: Row }
+
+// Setups are numbered as they're added, and are kept in groups of `width`.
+pub type Lanes {
+  cable: Cable,
+  frictions: List<Friction>,
+  bands: List<List<Band>>,       // By friction, and then by group.
+  strains: List<Row> = [],       // By group. A spare lane counts as one that has failed.
+  pub readonly first: Size = 0,  // The setups before this one have failed, and have been dropped.
+  pub readonly count: Size = 0,
+}
+
+pub fn Lanes.new(cable: Cable, frictions: [Friction]) -> Lanes {
+  Lanes { cable, frictions, bands: frictions.map(_ => List<Band>()) }
+}
+
+// Adds a setup whose latest pull starts here. `strain` is that of its earlier pulls.
+pub fn Lanes.add(edit self, strain: F64) {
+  require @first <= @count
+
+  (group, lane) = ((@count - @first) / width, @count % width)
+  if group == @strains.size {
+    @strains.push([failed; width])
+    for edit bands in @bands { bands.push(Band { low: [0.0; width], high: [0.0; width] }) }
+  }
+
+  @strains[group][lane] = max(strain, @cable.back_tension / @cable.max_tension)
+  for edit bands in @bands {
+    bands[group].low[lane] = @cable.back_tension
+    bands[group].high[lane] = @cable.max_tension * margin
+  }
+
+  @count += 1
+}
+
+// Returns the largest share of a limit that `low` has reached, or none if the setup has failed.
+pub fn Lanes.strain(self, setup: Int) -> F64? {
+  require @first <= setup < @count
+
+  strain = @strains[(setup - @first) / width][setup % width]
+  if strain == failed { none } else { strain }
+}
+
+// Takes every lane through one section, and returns whether any setup is left.
+pub fn Lanes.march(edit self, shape: Shape) -> Bool {
+  match shape {
+    :run(run) => for at, friction in @frictions {
+      gain = run_gain(run, @cable, friction)
+      march_run(edit @bands[at], edit @strains, gain, Limit(@cable.max_tension))
+    }
+    :bend(bend) => {
+      arc = Arc(bend, @cable)
+      limit = Limit(min(@cable.max_tension, @cable.max_sidewall * bend.radius))
+      for at, friction in @frictions {
+        // A falling bend can be tightest at its entry, which a run of no length tests.
+        march_run(edit @bands[at], edit @strains, 0.0, limit)
+        march_bend(edit @bands[at], edit @strains, arc.slices, arc.grip(friction), limit)
+      }
+    }
+  }
+
+  // The oldest setups have the longest pulls, so failures gather at the front.
+  spent = @strains.find_where(row => row.any(strain => strain != failed)) else return false
+  if spent > 0 {
+    @strains.remove_range(0, spent)
+    for edit bands in @bands { bands.remove_range(0, spent) }
+    @first += spent * width
+  }
+
+  true
+}
+
+data Limit { ceiling: F64, reciprocal: F64 }
+
+fn Limit.new(tension: F64) -> Limit {
+  Limit { ceiling: tension * margin, reciprocal: 1.0 / tension }
+}
+
+simd fn march_run(edit bands: [Band], edit strains: [Row], gain: F64, limit: Limit) {
+  require bands.size == strains.size
+
+  for group in 0..bands.size {
+    var band = bands[group], strain = strains[group]
+    for k in 0..width {
+      band.low[k] += gain
+      band.high[k] += gain
+    }
+
+    settle(edit band, edit strain, limit)
+    bands[group] = band
+    strains[group] = strain
+  }
+}
+
+// Slices are the outer loop so that one group's square roots needn't wait for another's.
+simd fn march_bend(
+  edit bands: [Band],
+  edit strains: [Row],
+  slices: [Slice],
+  grip: Grip,
+  limit: Limit,
+) {
+  require bands.size == strains.size
+
+  for slice in slices {
+    for group in 0..bands.size {
+      var band = bands[group], strain = strains[group]
+      for k in 0..width {
+        band.low[k] = grip.leaving(slice, band.low[k])
+        band.high[k] = grip.leaving(slice, band.high[k])
+      }
+
+      settle(edit band, edit strain, limit)
+      bands[group] = band
+      strains[group] = strain
+    }
+  }
+}
+
+// A lane that has failed keeps marching, and may overflow. No comparison here can revive it.
+inline fn settle(edit band: Band, edit strain: Row, limit: Limit) {
+  for k in 0..width {
+    low = if band.low[k] < 0.0 { 0.0 } else { band.low[k] }
+    high = if band.high[k] > limit.ceiling { limit.ceiling } else { band.high[k] }
+    share = if low < high { low * limit.reciprocal } else { failed }
+    band.low[k] = low
+    band.high[k] = high
+    strain[k] = if share > strain[k] { share } else { strain[k] }
+  }
+}
