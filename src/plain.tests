@@ -1,6 +1,6 @@
 // The plain version. It shares no arithmetic with the program: it lays each bend out with vectors,
 // and adds up the forces on short lengths of cable, one after another.
-import ./job { Bend, Cable, Degrees, Friction, Shape }
+import ./job { Bend, Cable, Degrees, Direction, Friction, Job, Money, Run, Shape }
 
 data Vector { x: F64, y: F64, z: F64 }
 
@@ -108,4 +108,50 @@ pub fn load(shapes: [Shape], cable: Cable, frictions: [Friction]) -> F64 {
   }
 
   largest
+}
+
+// Tries every set of boxes. Returns the least cost, and the fewest boxes at that cost, of the
+// setups whose pulls all have a load below `allowed`.
+pub fn cheapest(job: Job, direction: Direction, allowed: F64) -> (Money, Int)? {
+  var places = job.places, shapes = job.sections.map(section => section.shape)
+  if direction is :backward {
+    places.reverse()
+    shapes = shapes.reversed().map(turned_around)
+  }
+
+  reel = try places[0]?.reel
+  sites =
+    List.filled_by(shapes.size, joint => joint).filter(joint => places[joint]?.box is not none)
+  var passes = Map<(Int, Int), Bool>(), best: (Money, Int)? = none
+  for mask in 0..1 << sites.size {
+    var stops = List<Int>()
+    for bit, joint in sites {
+      if ((mask >> bit) & 1) == 1 { stops.push(joint) }
+    }
+
+    stops.push(shapes.size)
+    var cost: Money = reel, start = 0, is_good = true
+    for stop in stops {
+      if places[stop]?.winch is some(price) { cost += price } else { is_good = false }
+      if places[stop]?.box is some(price) { cost += price }
+      if not passes.has((start, stop)) {
+        passes[(start, stop)] = load(shapes[start..stop], job.cable, job.frictions) < allowed
+      }
+
+      if passes.get((start, stop)) == false { is_good = false }
+      start = stop
+    }
+
+    if best is some(held) and held <= (cost, stops.size - 1) { continue }
+    if is_good { best = (cost, stops.size - 1) }
+  }
+
+  best
+}
+
+fn turned_around(shape: Shape) -> Shape {
+  match shape {
+    :run(run) => :run(Run { length: run.length, slope: -run.slope })
+    :bend(bend) => :bend(Bend { ..bend, entry: -bend.exit, exit: -bend.entry })
+  }
 }

@@ -1,6 +1,6 @@
 // Makes conduits of the sizes that crews meet, with every kind of slope and bend.
 import random { Rng }
-import ./job { Bend, Cable, Degrees, Friction, Job, Run, Shape }
+import ./job { Bend, Cable, Degrees, Friction, Job, Money, Place, Price, Run, Section, Shape }
 import ./job_file
 
 pub fn between(edit rng: Rng, low: F64, high: F64) -> F64 { low + (high - low) * rng.float() }
@@ -64,4 +64,26 @@ pub fn frictions(edit rng: Rng) -> List<Friction> {
   var all = List<Friction>()
   for _ in 0..=rng.below(3) { all.push(between(edit rng, 0.05, 0.8)) }
   all
+}
+
+// There are few prices, so that setups often tie.
+fn price(edit rng: Rng, chance: F64) -> Price? {
+  if rng.chance(chance) { Money.units(rng.below(4) * 10_000) } else { none }
+}
+
+pub fn job(edit rng: Rng, bends: Int) -> Job {
+  var sections = List<Section>(), places = List<Place?>()
+  for line, shape in shapes(edit rng, bends) { sections.push(Section { line, shape }) }
+  for joint in 0..=sections.size {
+    (name, winch) = ("P{joint}", price(edit rng, 0.9))
+    if joint == 0 or joint == sections.size {
+      places.push(Place { name, winch, reel: price(edit rng, 0.9) })
+    } else if rng.chance(0.85) {
+      places.push(Place { name, winch, box: price(edit rng, 0.9) })
+    } else {
+      places.push(none)
+    }
+  }
+
+  Job { units: :metric, cable: cable(edit rng), frictions: frictions(edit rng), sections, places }
 }

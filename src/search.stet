@@ -1,0 +1,79 @@
+// Finds the cheapest passing setup in one direction.
+//
+// Trying every set of boxes would double the work with each place. But the tension starts afresh at
+// a box, so setups with the same latest box fare alike from there on, and only the best of them
+// needs lanes. Each place therefore adds one setup: the best that has come this far, plus its box.
+import ./job { Direction, Job, Money }
+import ./lanes { Lanes }
+import ./setup { NotAllowed, Pull, Setup }
+
+// What decides between passing setups, most important first. Less is better.
+pub data Rank { cost: Money, boxes: Int, strain: F64 }
+
+pub fn Rank.beats(self, other: Rank) -> Bool {
+  (@cost, @boxes, @strain) < (other.cost, other.boxes, other.strain)
+}
+
+pub type Outcome =
+  | passes(Setup, Rank)
+  | no_access(NotAllowed)  // An end doesn't allow the reel or the winch.
+  | stuck(section: Int)    // No set of boxes gets the cable through this section.
+
+// A setup that has lanes. Its boxes are the one at `joint` and those of its parent. The first has
+// no boxes and no parent.
+data Candidate { cost: Money, boxes: Int, joint: Int, parent: Int }
+
+pub fn cheapest(job: Job, direction: Direction) -> Outcome {
+  route = Pull { start: 0, end: job.sections.size, direction }
+  ends = route.kit(job) catch e { return :no_access(e) }
+
+  var lanes = Lanes(job.cable, job.frictions), candidates = List<Candidate>()
+  cost = ends.feed.price + ends.winch.price
+  candidates.push(Candidate { cost, boxes: 0, joint: route.feed_joint(), parent: 0 })
+  lanes.add(0.0)
+
+  for passed in 0..job.sections.size {
+    section = route.section(passed)
+    joint = if direction is :forward { section } else { section + 1 }
+    if passed > 0 and price_of_stop(job, joint) is some(price) {
+      (parent, rank) = leader(lanes, candidates)
+      candidates.push(Candidate { cost: rank.cost + price, boxes: rank.boxes + 1, joint, parent })
+      lanes.add(rank.strain)
+    }
+
+    if not lanes.march(job.sections[section].shape.facing(direction)) { return :stuck(section) }
+  }
+
+  (winner, rank) = leader(lanes, candidates)
+  :passes(Setup { direction, boxes: boxes_of(candidates, winner) }, rank)
+}
+
+// A pull can only stop partway where both a box and the winch are allowed.
+fn price_of_stop(job: Job, joint: Int) -> Money? {
+  box = try job.price(:box, joint)
+  winch = try job.price(:winch, joint)
+  box + winch
+}
+
+// Returns the best setup that hasn't failed so far.
+fn leader(lanes: Lanes, candidates: [Candidate]) -> (Int, Rank) {
+  var best: (Int, Rank)? = none
+  for at in lanes.first..lanes.count {
+    strain = lanes.strain(at) else continue
+    rank = Rank { cost: candidates[at].cost, boxes: candidates[at].boxes, strain }
+    if best is some((_, held)) and not rank.beats(held) { continue }
+    best = (at, rank)
+  }
+
+  best else panic("the search stops when no setup is left")
+}
+
+fn boxes_of(candidates: [Candidate], winner: Int) -> Set<Int> {
+  var boxes = Set<Int>(), at = winner
+  while at != 0 {
+    boxes.add(candidates[at].joint)
+    at = candidates[at].parent
+  }
+
+  boxes
+}

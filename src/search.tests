@@ -1,0 +1,108 @@
+import random
+import ./job { Cable, Measure, MeasureOrZero, Section }
+import ./plain
+import ./samples
+import ./sheet
+
+// Each foot of level run adds 1 lbf, so a pull has to be under 100 ft.
+fn route(lines: Str) -> Job {
+  samples.job_from("weight 2;max-tension 100;max-sidewall 100;friction 0.5;{lines}")
+}
+
+fn boxes_in(job: Job, direction: Direction = :forward) -> List<Int>? {
+  :passes(setup, _) = cheapest(job, direction) else return none
+  setup.boxes.keys().sorted()
+}
+
+test "two cheap boxes beat one dear one" {
+  job = route(
+    "place A reel 0;run 40;place B box 1 winch 1;run 50;place C box 5 winch 0;run 40;"
+      + "place D box 1 winch 1;run 50;place E winch 0"
+  )
+
+  expect boxes_in(job) == [1, 3]
+}
+
+test "a free box isn't used if it isn't needed" {
+  expect boxes_in(route("place A reel 0;run 40;place B box 0 winch 0;run 50;place C winch 0")) == []
+}
+
+test "of boxes that cost the same, the one that strains the cable least is chosen" {
+  job = route(
+    "place A reel 0 winch 0;run 40;place B box 1 winch 0;run 20;place C box 1 winch 0;run 20;"
+      + "place D box 1 winch 0;run 40;place E reel 0 winch 0"
+  )
+
+  expect boxes_in(job, each(Direction.all)) == [2]
+}
+
+test "a box is no use where the winch can't stand" {
+  job = route("place A reel 0 winch 0;run 60;place B box 1;run 60;place C reel 0 winch 0")
+  expect cheapest(job, :forward) == :stuck(1) and cheapest(job, :backward) == :stuck(0)
+}
+
+test "a direction needs the reel at one end and the winch at the other" {
+  job = route("place A reel 0;run 60;place B reel 0 winch 0")
+  expect cheapest(job, :backward) == :no_access(NotAllowed { equipment: :winch, joint: 0 })
+}
+
+test "a pull that just reaches a limit doesn't pass, whether it's pulled or it hangs" {
+  run = each("run 100", "run 50 slope 90", "run 50 slope -90")
+  expect cheapest(route("place A reel 0;{run};place B winch 0"), :forward) == :stuck(0)
+}
+
+test "a route may have far more places than could be tried one set at a time" {
+  middle = List.filled_by(299, n => "run 3;place P{n} box 1 winch 0;").join("")
+  job = route("place A reel 0;{middle}run 3;place B winch 0")
+  expect boxes_in(job) == List.filled_by(9, n => 30 * (n + 1))
+}
+
+// The plain version's tensions may differ by 0.1%, so it's asked on each side of the limits.
+fn expect_plain_choice(job: Job, direction: Direction) {
+  strict = plain.cheapest(job, direction, 0.999)
+  :passes(setup, rank) = cheapest(job, direction) else {
+    expect strict is none
+    return
+  }
+
+  expect plain.cheapest(job, direction, 1.001) is some(least) and least <= (rank.cost, rank.boxes)
+  if strict is some(most) { expect (rank.cost, rank.boxes) <= most }
+  expect sheet.approve(job, setup).cost() == rank.cost and setup.boxes.size == rank.boxes
+  for pull in setup.pulls(job) {
+    expect plain.load(pull.shapes(job), job.cable, job.frictions) < 1.001
+  }
+}
+
+test "finds what trying every set of boxes finds" (seed: u32, direction: Direction) {
+  var rng = random.new(seed)
+  bends = rng.below(6)
+  expect_plain_choice(samples.job(edit rng, bends), direction)
+}
+
+test "the sheet approves what the search finds, on a long route" (seed: u32, direction: Direction) {
+  var rng = random.new(seed)
+  job = samples.job(edit rng, 40)
+  strong = Job { ..job, cable: Cable { ..job.cable, max_tension: 1e6, max_sidewall: 1e6 } }
+  if cheapest(strong, direction) is :passes(setup, rank) {
+    expect sheet.approve(strong, setup).cost() == rank.cost
+  }
+}
+
+test "the search and the sheet agree at the ends of every range" (
+  seed: u32,
+  sections: List<Section>,
+  weight: Measure,
+  max_tension: Measure,
+  max_sidewall: Measure,
+  back_tension: MeasureOrZero,
+) {
+  if sections.is_empty() { return }
+  var rng = random.new(seed)
+  var places = samples.job(edit rng, sections.size).places
+  places.remove_range(1, places.size - sections.size)
+  cable = Cable { weight, max_tension, max_sidewall, back_tension }
+  job = Job { units: :us, cable, frictions: [0.001, 2.0], sections, places }
+  if cheapest(job, each(Direction.all)) is :passes(setup, rank) {
+    expect sheet.approve(job, setup).cost() == rank.cost
+  }
+}
