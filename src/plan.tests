@@ -1,0 +1,35 @@
+import random
+import ./plain
+import ./samples
+
+fn direction_for(lines: Str) -> Direction? {
+  job = samples.job_from("weight 2;max-tension 300;max-sidewall 300;friction 0.5;{lines}")
+  make(job).sheet?.direction
+}
+
+test "at the same cost, the cable is fed in at the end that's nearer the bend" {
+  ends = "reel 1 winch 1"
+  expect direction_for("place A {ends};run 100;bend 90 radius 1;run 5;place B {ends}") == :backward
+  expect direction_for("place A {ends};run 5;bend 90 radius 1;run 100;place B {ends}") == :forward
+}
+
+test "the cheaper direction wins if it passes, and only then" {
+  rest = "bend 90 radius 1;run 5;place B reel 1 winch 1"
+  expect direction_for("place A reel 1 winch 1.01;run 100;{rest}") == :forward
+  expect direction_for("place A reel 1 winch 999;run 200;{rest}") == :backward
+  expect direction_for("place A reel 1;run 200;{rest}") is none
+}
+
+test "a full tie goes the way that the job was written" {
+  expect direction_for("place A reel 1 winch 1;run 100;place B reel 1 winch 1") == :forward
+}
+
+test "no setup in either direction is cheaper than the one that's recommended" (seed: u32) {
+  var rng = random.new(seed)
+  job = samples.job(edit rng, 3)
+  chosen = make(job).sheet
+  for direction in Direction.all {
+    (cost, _) = plain.cheapest(job, direction, 0.999) else continue
+    expect chosen is some(approved) and approved.cost() <= cost
+  }
+}
