@@ -1,0 +1,126 @@
+// Writes a plan as a work sheet for the crew.
+import unicode
+import ./job { Direction, Job, Money, Shape }
+import ./plan { Plan }
+import ./search { Outcome }
+import ./setup { Pull }
+import ./sheet { Sheet, Stage }
+
+pub fn text(job: Job, plan: Plan) -> Text {
+  ways = "Each way\n"
+    + "  {span(job, whole(job, :forward))}: {verdict(job, plan.forward)}\n"
+    + "  {span(job, whole(job, :backward))}: {verdict(job, plan.backward)}\n"
+  sheet = plan.sheet else return "No setup passes. Don't pull this cable.\n\n{ways}"
+
+  stages = if sheet.direction is :forward { sheet.stages } else { sheet.stages.reversed() }
+  var parts: List<Text> = [headline(job, sheet), equipment(job, stages)]
+  for at, stage in stages { parts.push(readings(job, stage, at + 1)) }
+  parts.push(most_stressed_bend(job, sheet))
+  parts.push(ways)
+  parts.join("\n")
+}
+
+fn whole(job: Job, direction: Direction) -> Pull {
+  Pull { start: 0, end: job.sections.size, direction }
+}
+
+fn name(job: Job, joint: Int) -> Str {
+  place = job.places[joint] else panic("pulls start and end at places")
+  place.name
+}
+
+fn span(job: Job, pull: Pull) -> Text {
+  "{name(job, pull.feed_joint())} to {name(job, pull.winch_joint())}"
+}
+
+fn length(job: Job, pull: Pull) -> Text {
+  total = job.sections[pull.start..pull.end].sum(section => section.shape.length())
+  "{total.to_fixed(1)} {job.units.length}"
+}
+
+fn force(job: Job, tension: F64) -> Text { "{tension.to_fixed(1)} {job.units.force}" }
+
+fn percent(part: F64, limit: F64) -> Text { "{(100.0 * part / limit).to_fixed(1)}%" }
+
+fn price_tag(boxes: Int, cost: Money) -> Text {
+  "{boxes.with_noun("box", "boxes")}, cost {cost.text().with_commas()}"
+}
+
+fn describe(job: Job, section: Int) -> Text {
+  line = job.sections[section].line
+  match job.sections[section].shape {
+    :run(_) => "the run on line {line}"
+    :bend(bend) => "the {bend.angle.text().without_trailing_zeros()}° bend on line {line}"
+  }
+}
+
+fn indented(table: Str) -> Text { table.lines().map(line => "  {line}\n").join("") }
+
+fn headline(job: Job, sheet: Sheet) -> Text {
+  route = whole(job, sheet.direction)
+  "Feed the cable in at {name(job, route.feed_joint())}, "
+    + "and pull it toward {name(job, route.winch_joint())}.\n"
+    + "{length(job, route)}, {sheet.stages.size.with_noun("pull", "pulls")}, "
+    + "{price_tag(sheet.stages.size - 1, sheet.cost())}\n"
+}
+
+fn equipment(job: Job, stages: [Stage]) -> Text {
+  var rows = List<List<Text>>()
+  for stage in stages {
+    for item in [stage.kit.feed, stage.kit.winch] {
+      rows.push([item.equipment.name, name(job, item.joint), item.price.text().with_commas()])
+    }
+  }
+
+  "Equipment\n" + indented(unicode.format_table(rows, [:left, :left, :right]))
+}
+
+fn readings(job: Job, stage: Stage, number: Int) -> Text {
+  var rows: List<List<Text>> = [["friction", "at feed", "winch reading", "highest", "of limit"]]
+  for at, profile in stage.profiles {
+    highest = profile.peaks.max() else panic("a pull has a section")
+    rows.push([
+      "{job.frictions[at]}",
+      force(job, profile.feed),
+      force(job, profile.winch),
+      force(job, highest),
+      percent(highest, job.cable.max_tension),
+    ])
+  }
+
+  var out = "Pull {number}: {span(job, stage.pull)}, {length(job, stage.pull)}\n"
+  out.add(indented(unicode.format_table(rows, [:left, :right, :right, :right, :right])))
+
+  braking = stage.profiles.map(profile => profile.feed).max() else panic("a job has a friction")
+  if braking > job.cable.back_tension {
+    feed = name(job, stage.pull.feed_joint())
+    out.add("  The cable can run away. Holding it at {feed} may take {force(job, braking)}.\n")
+    out.add("  Brake no harder than it needs, since every bend multiplies that too.\n")
+  }
+
+  out
+}
+
+fn most_stressed_bend(job: Job, sheet: Sheet) -> Text {
+  crush =
+    sheet.most_stressed_bend(job) else return "Most stressed bend\n  none: there are no bends\n"
+  route = whole(job, sheet.direction)
+  approach = match sheet.direction {
+    :forward => Pull { ..route, end: crush.section }
+    :backward => Pull { ..route, start: crush.section + 1 }
+  }
+
+  "Most stressed bend\n"
+    + "  {describe(job, crush.section)}, "
+    + "{length(job, approach)} from {name(job, route.feed_joint())}\n"
+    + "  {force(job, crush.sidewall)}/{job.units.length} at friction {crush.friction}, "
+    + "{percent(crush.sidewall, job.cable.max_sidewall)} of the crushing limit\n"
+}
+
+fn verdict(job: Job, outcome: Outcome) -> Text {
+  match outcome {
+    :passes(_, rank) => price_tag(rank.boxes, rank.cost)
+    :no_access(lack) => "the {lack.equipment.name} can't stand at {name(job, lack.joint)}"
+    :stuck(section) => "no allowed boxes get the cable through {describe(job, section)}"
+  }
+}
