@@ -5,7 +5,7 @@
 // as the limits behind it allow. The setup fails when the two meet: either `low` has risen to a
 // limit, or `high` has fallen to zero, and the cable would hang from somewhere that can't bear it.
 import ./forces { Arc, Grip, Slice, run_gain }
-import ./job { Cable, Friction, Shape }
+import ./job { Cable, Friction, Money, Shape }
 
 const width = 8
 
@@ -15,34 +15,47 @@ const margin = 0.999_999
 
 const failed = F64.infinity()
 
+// What decides between passing setups, most important first. Less is better. `strain` is the
+// largest share of a limit that `low` has reached.
+pub data Rank { cost: Money, boxes: Int, strain: F64 }
+
+pub fn Rank.beats(self, other: Rank) -> Bool {
+  (@cost, @boxes, @strain) < (other.cost, other.boxes, other.strain)
+}
+
 type Row = [F64; width]
+data Bill { cents: [Int; width], boxes: [Int; width] }
 data Band { low: Row, high: Row }
 
 // Setups are numbered as they're added, and are kept in groups of `width`.
 pub type Lanes {
   cable: Cable,
   frictions: List<Friction>,
-  bands: List<List<Band>>,       // By friction, and then by group.
-  strains: List<Row> = [],       // By group. A spare lane counts as one that has failed.
-  pub readonly first: Size = 0,  // The setups before this one have failed, and have been dropped.
-  pub readonly count: Size = 0,
+  bands: List<List<Band>>,  // By friction, and then by group.
+  bills: List<Bill> = [],   // By group.
+  strains: List<Row> = [],  // By group. A spare lane counts as one that has failed.
+  first: Size = 0,          // The setups before this one have failed, and have been dropped.
+  count: Size = 0,
 }
 
 pub fn Lanes.new(cable: Cable, frictions: [Friction]) -> Lanes {
   Lanes { cable, frictions, bands: frictions.map(_ => List<Band>()) }
 }
 
-// Adds a setup whose latest pull starts here. `strain` is that of its earlier pulls.
-pub fn Lanes.add(edit self, strain: F64) {
+// Adds a setup whose latest pull starts here. The strain is that of its earlier pulls.
+pub fn Lanes.add(edit self, rank: Rank) {
   require @first <= @count
 
   (group, lane) = ((@count - @first) / width, @count % width)
   if group == @strains.size {
+    @bills.push(Bill { cents: [0; width], boxes: [0; width] })
     @strains.push([failed; width])
     for edit bands in @bands { bands.push(Band { low: [0.0; width], high: [0.0; width] }) }
   }
 
-  @strains[group][lane] = max(strain, @cable.back_tension / @cable.max_tension)
+  @bills[group].cents[lane] = rank.cost.units
+  @bills[group].boxes[lane] = rank.boxes
+  @strains[group][lane] = max(rank.strain, @cable.back_tension / @cable.max_tension)
   for edit bands in @bands {
     bands[group].low[lane] = @cable.back_tension
     bands[group].high[lane] = @cable.max_tension * margin
@@ -51,12 +64,10 @@ pub fn Lanes.add(edit self, strain: F64) {
   @count += 1
 }
 
-// Returns the largest share of a limit that `low` has reached, or none if the setup has failed.
-pub fn Lanes.strain(self, setup: Int) -> F64? {
-  require @first <= setup < @count
-
-  strain = @strains[(setup - @first) / width][setup % width]
-  if strain == failed { none } else { strain }
+// Returns the number and the rank of the best setup that hasn't failed, and the oldest in a tie.
+pub fn Lanes.leader(self) -> (Int, Rank)? {
+  (at, rank) = try best_lane(@bills, @strains)
+  (@first + at, rank)
 }
 
 // Takes every lane through one section, and returns whether any setup is left.
@@ -80,12 +91,43 @@ pub fn Lanes.march(edit self, shape: Shape) -> Bool {
   // The oldest setups have the longest pulls, so failures gather at the front.
   spent = @strains.find_where(row => row.any(strain => strain != failed)) else return false
   if spent > 0 {
+    @bills.remove_range(0, spent)
     @strains.remove_range(0, spent)
     for edit bands in @bands { bands.remove_range(0, spent) }
     @first += spent * width
   }
 
   true
+}
+
+// Most groups have nothing as cheap as the best so far, and one vector test passes over them.
+simd fn best_lane(bills: [Bill], strains: [Row]) -> (Int, Rank)? {
+  require bills.size == strains.size
+
+  var best_at = 0, best = Rank { cost: Money.units(Int.max_value()), boxes: 0, strain: failed }
+  for group in 0..bills.size {
+    bill = bills[group]
+    row = strains[group]
+    var contenders: u64 = 0
+    for k in 0..width {
+      is_contender = (row[k] < failed) & (bill.cents[k] <= best.cost.units)
+      contenders |= if is_contender { u64(1) << k } else { 0 }
+    }
+
+    while contenders != 0 {
+      k = contenders.trailing_zeros()
+      contenders &= contenders - 1
+      rank = Rank {
+        cost: Money.units(bills[group].cents[k]),
+        boxes: bills[group].boxes[k],
+        strain: strains[group][k],
+      }
+
+      if rank.beats(best) { (best_at, best) = (group * width + k, rank) }
+    }
+  }
+
+  if best.strain == failed { none } else { (best_at, best) }
 }
 
 data Limit { ceiling: F64, reciprocal: F64 }

@@ -5,13 +5,22 @@ import ./samples
 
 const cable = Cable { weight: 2.0, max_tension: 100.0, max_sidewall: 50.0, back_tension: 0.0 }
 
+const fresh = Rank { cost: 0, boxes: 0, strain: 0.0 }
+
+// Returns none if the setup has failed.
+fn Lanes.strain(self, setup: Int) -> F64? {
+  if setup < @first { return none }
+  strain = @strains[(setup - @first) / width][setup % width]
+  if strain == failed { none } else { strain }
+}
+
 fn run(length: F64, slope: Slope = 0) -> Shape { :run(Run { length, slope }) }
 
 test "a setup fails at its worst friction, and a later one carries on" {
   var lanes = Lanes(cable, [0.5, 0.1])
-  lanes.add(0.0)
+  lanes.add(fresh)
   expect lanes.march(run(60.0))
-  lanes.add(0.6)
+  lanes.add(Rank { ..fresh, strain: 0.6 })
   expect lanes.march(run(50.0))
   expect lanes.strain(0) is none and lanes.strain(1) == 0.6
   expect not lanes.march(run(60.0))
@@ -19,16 +28,16 @@ test "a setup fails at its worst friction, and a later one carries on" {
 
 test "a setup that has failed stays failed when the route goes downhill" {
   var lanes = Lanes(cable, [0.5])
-  lanes.add(0.0)
+  lanes.add(fresh)
   expect lanes.march(run(60.0))
-  lanes.add(0.0)
+  lanes.add(fresh)
   expect lanes.march(run(50.0)) and lanes.march(run(20.0, -90))
   expect lanes.strain(0) is none and lanes.strain(1) is not none
 }
 
 test "a cable can hang from a bend only up to the crushing limit" {
   var lanes = Lanes(cable, [0.5])
-  lanes.add(0.0)
+  lanes.add(fresh)
   expect lanes.march(:bend(Bend { angle: 90, radius: 1.0, entry: 0, exit: -90 }))
   expect lanes.march(run(24.0, -90))
   expect not lanes.march(run(2.0, -90))
@@ -37,7 +46,7 @@ test "a cable can hang from a bend only up to the crushing limit" {
 test "groups that have failed are dropped, and the rest keep their numbers" {
   var lanes = Lanes(cable, [0.5])
   for _ in 0..100 {
-    lanes.add(0.0)
+    lanes.add(fresh)
     expect lanes.march(run(7.0))
   }
 
@@ -53,13 +62,13 @@ test "each lane passes or fails as the plain version does, to 0.1%" (seed: u32) 
 
   var lanes = Lanes(sample, frictions)
   for shape in shapes {
-    lanes.add(0.0)
+    lanes.add(fresh)
     _ = lanes.march(shape)
   }
 
   for start in 0..shapes.size {
     load = plain.load(shapes[start..], sample, frictions)
-    if start >= lanes.first and lanes.strain(start) is some(strain) {
+    if lanes.strain(start) is some(strain) {
       expect load < 1.001 and strain <= load * 1.001
 
       // Only braking can make the load more than the strain.
@@ -71,5 +80,23 @@ test "each lane passes or fails as the plain version does, to 0.1%" (seed: u32) 
     } else {
       expect load > 0.999
     }
+  }
+}
+
+test "the leader is the one that a plain scan finds" (seed: u32) {
+  var rng = random.new(seed), lanes = Lanes(cable, [0.5]), added = List<Rank>()
+  for _ in 0..80 {
+    strain = F64(rng.below(3)) / 2.0
+    added.push(Rank { cost: Money.units(rng.below(3)), boxes: rng.below(3), strain })
+    lanes.add(added[added.size - 1])
+    expect lanes.march(run(F64(rng.below(8))))
+
+    var standing = List<(Money, Int, F64, Int)>()
+    for setup, rank in added {
+      if lanes.strain(setup) is some(now) { standing.push((rank.cost, rank.boxes, now, setup)) }
+    }
+
+    (cost, boxes, least, setup) = standing.min() else panic("the newest setup stands")
+    expect lanes.leader() == (setup, Rank { cost, boxes, strain: least })
   }
 }

@@ -4,15 +4,8 @@
 // a box, so setups with the same latest box fare alike from there on, and only the best of them
 // needs lanes. Each place therefore adds one setup: the best that has come this far, plus its box.
 import ./job { Direction, Job, Money }
-import ./lanes { Lanes }
+import ./lanes { Lanes, Rank }
 import ./setup { NotAllowed, Pull, Setup }
-
-// What decides between passing setups, most important first. Less is better.
-pub data Rank { cost: Money, boxes: Int, strain: F64 }
-
-pub fn Rank.beats(self, other: Rank) -> Bool {
-  (@cost, @boxes, @strain) < (other.cost, other.boxes, other.strain)
-}
 
 pub type Outcome =
   | passes(Setup, Rank)
@@ -21,30 +14,29 @@ pub type Outcome =
 
 // A setup that has lanes. Its boxes are the one at `joint` and those of its parent. The first has
 // no boxes and no parent.
-data Candidate { cost: Money, boxes: Int, joint: Int, parent: Int }
+data Candidate { joint: Int, parent: Int }
 
 pub fn cheapest(job: Job, direction: Direction) -> Outcome {
   route = Pull { start: 0, end: job.sections.size, direction }
   ends = route.kit(job) catch e { return :no_access(e) }
 
   var lanes = Lanes(job.cable, job.frictions), candidates = List<Candidate>()
-  cost = ends.feed.price + ends.winch.price
-  candidates.push(Candidate { cost, boxes: 0, joint: route.feed_joint(), parent: 0 })
-  lanes.add(0.0)
+  candidates.push(Candidate { joint: route.feed_joint(), parent: 0 })
+  lanes.add(Rank { cost: ends.feed.price + ends.winch.price, boxes: 0, strain: 0.0 })
 
   for passed in 0..job.sections.size {
     section = route.section(passed)
     joint = if direction is :forward { section } else { section + 1 }
     if passed > 0 and price_of_stop(job, joint) is some(price) {
-      (parent, rank) = leader(lanes, candidates)
-      candidates.push(Candidate { cost: rank.cost + price, boxes: rank.boxes + 1, joint, parent })
-      lanes.add(rank.strain)
+      (parent, rank) = leader(lanes)
+      candidates.push(Candidate { joint, parent })
+      lanes.add(Rank { cost: rank.cost + price, boxes: rank.boxes + 1, strain: rank.strain })
     }
 
     if not lanes.march(job.sections[section].shape.facing(direction)) { return :stuck(section) }
   }
 
-  (winner, rank) = leader(lanes, candidates)
+  (winner, rank) = leader(lanes)
   :passes(Setup { direction, boxes: boxes_of(candidates, winner) }, rank)
 }
 
@@ -55,17 +47,8 @@ fn price_of_stop(job: Job, joint: Int) -> Money? {
   box + winch
 }
 
-// Returns the best setup that hasn't failed so far.
-fn leader(lanes: Lanes, candidates: [Candidate]) -> (Int, Rank) {
-  var best: (Int, Rank)? = none
-  for at in lanes.first..lanes.count {
-    strain = lanes.strain(at) else continue
-    rank = Rank { cost: candidates[at].cost, boxes: candidates[at].boxes, strain }
-    if best is some((_, held)) and not rank.beats(held) { continue }
-    best = (at, rank)
-  }
-
-  best else panic("the search stops when no setup is left")
+fn leader(lanes: Lanes) -> (Int, Rank) {
+  lanes.leader() else panic("the search stops when no setup is left")
 }
 
 fn boxes_of(candidates: [Candidate], winner: Int) -> Set<Int> {
