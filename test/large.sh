@@ -1,0 +1,32 @@
+#!/bin/sh
+# Runs $PROGRAM on routes that are far longer than any real one, whose answers are known.
+set -eu
+
+# Prints a job with this limit and this many stretches, which have a place between each two.
+job() {
+  awk -v limit="$1" -v count="$2" -v stretch="$3" 'BEGIN {
+    print "units us\nweight 2\nfriction 0.2 0.35 0.5"
+    print "max-tension " limit "\nmax-sidewall " limit "\nplace A reel 0 winch 0"
+    for (n = 1; n < count; n++) print stretch "\nplace P" n " box 1 winch 0"
+    print stretch "\nplace B reel 0 winch 0"
+  }'
+}
+
+expect_summary() {
+  summary=$(sed -n 2p sheet)
+  case $summary in
+    *"$1") ;;
+    *) echo "expected a summary that ends with '$1', but got: $summary"; exit 1 ;;
+  esac
+}
+
+# Each stretch adds 10 lbf, so a pull can take 10,000 of them. That keeps 10,000 setups in the lanes.
+job 100005 50000 'run 10' > level
+timeout 120 "$PROGRAM" level > sheet
+expect_summary '5 pulls, 4 boxes, cost 4.00'
+
+# Going up, one step takes 174 lbf and two take 1,011. Going down, two take 339 and three over 1,600.
+job 500 20000 'run 20\nbend 90 radius 2\nrun 10 slope 90\nbend 90 radius 2\nrun 20' > steps
+timeout 120 "$PROGRAM" steps > sheet
+expect_summary '10,000 pulls, 9,999 boxes, cost 9,999.00'
+grep -qF 'A to B: 19,999 boxes' sheet
