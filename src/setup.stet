@@ -20,8 +20,23 @@ pub fn Pull.section(self, passed: Int) -> Int {
   if @direction is :forward { @start + passed } else { @end - 1 - passed }
 }
 
+// The claims use this, so that a slip in `Pull.section` can't hide from them.
+pub spec fn section_met(pull: Pull, passed: Int) -> Int {
+  match pull.direction {
+    :forward => pull.start + passed
+    :backward => pull.end - (passed + 1)
+  }
+}
+
 // Returns the shapes as the cable meets them.
 pub fn Pull.shapes(self, job: Job) -> List<Shape> {
+  require @start <= @end <= job.sections.size
+
+  claim result.size == @end - @start
+  claim every passed, shape in result {
+    identical(shape, job.sections[section_met(self, passed)].shape.facing(@direction))
+  }
+
   List.filled_by(@end - @start, passed => job.sections[@section(passed)].shape.facing(@direction))
 }
 

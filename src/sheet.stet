@@ -2,7 +2,7 @@
 // search, and only this module can make a Sheet.
 import ./job { Cable, Direction, Job, Money, Shape }
 import ./profile { Profile, follow }
-import ./setup { Kit, Pull, Setup, covers_once, equips }
+import ./setup { Kit, Pull, Setup, covers_once, equips, section_met }
 
 // There's a profile for each of the job's frictions.
 pub data Stage { pull: Pull, kit: Kit, profiles: List<Profile> }
@@ -20,7 +20,7 @@ spec fn is_unharmed(cable: Cable, shape: Shape, tension: F64) -> Bool {
 
 spec fn is_safe(job: Job, pull: Pull, profile: Profile) -> Bool {
   profile.peaks.size == pull.end - pull.start and every passed, peak in profile.peaks {
-    job.sections.get(pull.section(passed)) is some(section)
+    job.sections.get(section_met(pull, passed)) is some(section)
       and is_unharmed(job.cable, section.shape, peak)
   }
 }
