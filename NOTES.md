@@ -12,3 +12,14 @@
 4. Tensions match the plain version within tolerance.
 5. No passing setup is cheaper than the recommended one, and "no setup passes" is said only when none does.
 6. A mistake in the job file is refused with its line, and is never guessed at.
+
+## Other rules
+- Between setups that cost the same, fewer boxes win. Next is the one whose pulling comes least near a limit, leaving out tension that only comes from braking. Last is the direction in which the job was written.
+- A tension that reaches a limit, or comes within a millionth of it, doesn't pass. No other safety factor is added.
+- A cable is never pushed. Where it would run away downhill, it's taken to be braked at the feed just enough to stay taut, and the tension with which it hangs counts against both limits. The sheet gives the braking.
+- A winch reading is the tension on the cable's head as it arrives. The rope's own weight and friction are left out, and so are the cable's stiffness and jamming.
+- A bend that's level at both ends is level throughout, and a bend of 180 degrees turns sideways.
+- A change of slope needs a bend, and the bend's angle has to be able to join the two slopes.
+- Lengths, weights, limits and prices go up to 1,000,000,000. A weight, a limit or a radius is at least 0.001. Angles have up to three decimals, and prices two.
+- Frictions are listed in rising order, and a repeated one counts once.
+- When no setup passes, the output says for each direction which end lacks access, or which is the first section that no allowed boxes get the cable through.
