@@ -1,4 +1,5 @@
 // What the foreman knows: the cable, the conduit, and where equipment may stand.
+import ./route { Route }
 
 // These ranges are far wider than any real job. They keep the arithmetic finite.
 pub type Measure = F64 where 0.001 <= it <= 1e9
@@ -33,7 +34,6 @@ pub data Bend { angle: Angle, radius: Measure, entry: Slope, exit: Slope }
   where can_join(angle, entry, exit)
 
 pub type Shape = run(Run) | bend(Bend)
-pub data Section { line: Int, shape: Shape }
 
 pub type Equipment = reel | winch | box
 
@@ -43,14 +43,8 @@ pub data Place { name: Text, reel: Price? = none, winch: Price? = none, box: Pri
 // Forward is the order of the job file.
 pub type Direction = forward | backward
 
-// Section n lies between joints n and n + 1, and `places` has an entry for each joint.
-pub data Job {
-  units: Units,
-  cable: Cable,
-  frictions: List<Friction>,
-  sections: List<Section>,
-  places: List<Place?>,
-} where frictions.size > 0, sections.size > 0, places.size == sections.size + 1
+pub data Job { units: Units, cable: Cable, frictions: List<Friction>, route: Route }
+  where frictions.size > 0, route.size() > 0, route.joints() == route.size() + 1
 
 // Returns whether a bend of this angle can lead from one slope to the other. It turns least if it
 // keeps its compass heading, and most if it ends up facing the opposite way.
@@ -73,15 +67,5 @@ pub fn Shape.facing(self, direction: Direction) -> Shape {
   match self {
     :run(run) => :run(Run { ..run, slope: -run.slope })
     :bend(bend) => :bend(Bend { ..bend, entry: -bend.exit, exit: -bend.entry })
-  }
-}
-
-// Returns none if the equipment isn't allowed at this joint.
-pub fn Job.price(self, equipment: Equipment, joint: Int) -> Price? {
-  place = try @places[joint]
-  match equipment {
-    :reel => place.reel
-    :winch => place.winch
-    :box => place.box
   }
 }

@@ -1,8 +1,9 @@
 // Reads a job file. README.md describes its lines.
 import ./job {
   Angle, Bend, Cable, Degrees, Equipment, Friction, Job, Measure, MeasureOrZero, Money, Place,
-  Price, Run, Section, Slope, Units, can_join,
+  Price, Run, Slope, Units, can_join,
 }
+import ./route { Part, Route }
 
 // `line` is none if the mistake is something that the whole file lacks.
 pub data Mistake { line: Int?, message: Text }
@@ -123,9 +124,10 @@ type Draft {
   max_sidewall: Measure? = none,
   back_tension: MeasureOrZero? = none,
   frictions: List<Friction>? = none,
-  sections: List<Section> = [],
+  route: Route = Route(),
   open_bend: OpenBend? = none,
-  places: List<Place?> = [none],
+  has_place: Bool = false,        // Whether the latest part of the route is a place.
+  next_line: Int = 0,             // The line on which the next part wouldn't need a mark.
   lines: Map<Text, Int> = Map(),  // The line of each place, by its name.
 }
 
@@ -145,10 +147,16 @@ fn Draft.add(edit self, line: Line) {
   }
 }
 
+// Records the line of a part that belongs to the latest joint.
+fn Draft.note(edit self, part: Part, line: Line) {
+  if line.number != @next_line { @route.mark(@route.joints() - 1, part, line.number) }
+  @next_line = line.number + 1
+  @has_place = part is :place
+}
+
 fn Draft.add_place(edit self, line: Line) {
   place = line.place()
-  joint = @places.size - 1
-  if @places[joint] is not none {
+  if @has_place {
     fail line.mistake("two places need a run or bend between them")
   }
 
@@ -157,12 +165,16 @@ fn Draft.add_place(edit self, line: Line) {
   }
 
   @lines[place.name] = line.number
-  @places[joint] = place
+  @route.push_joint(place)
+
+  // The run of no length that will end the bend's stretch is on no line.
+  if @open_bend is not none { @next_line = 0 }
+  @note(:place, line)
 }
 
 // Returns the slope of the latest section, if that is a run.
 fn Draft.run_slope(self) -> Slope? {
-  if @open_bend is none and @sections.last()?.shape is some(:run(run)) { run.slope } else { none }
+  if @open_bend is none { Degrees.units(try @route.slopes.last()) } else { none }
 }
 
 fn Draft.add_run(edit self, line: Line) {
@@ -180,11 +192,18 @@ fn Draft.add_run(edit self, line: Line) {
     }
 
     bend = Bend { angle, radius, entry, exit: run.slope }
-    @sections.push(Section { line: bend_line, shape: :bend(bend) })
+    if @has_place {
+      @route.push_stretch(bend, Run { ..run, length: 0.0 })
+      @route.push_stretch(none, run)
+    } else {
+      @route.push_stretch(bend, run)
+    }
+  } else {
+    if not @has_place { @route.push_joint(none) }
+    @route.push_stretch(none, run)
   }
 
-  @sections.push(Section { line: line.number, shape: :run(run) })
-  @places.push(none)
+  @note(:run, line)
 }
 
 const lone_bend = "a bend needs a run on each side to give its slopes, even if that's 'run 0'"
@@ -200,7 +219,8 @@ fn Draft.add_bend(edit self, line: Line) {
     entry,
   }
 
-  @places.push(none)
+  if not @has_place { @route.push_joint(none) }
+  @note(:bend, line)
 }
 
 fn missing(keyword: Str) -> Mistake {
@@ -221,27 +241,29 @@ fn Draft.cable(self, units: Units) -> Cable {
 
 fn Draft.check_route(self) {
   if @open_bend is some(bend) { fail Mistake { line: bend.line, message: lone_bend } }
-  if @sections.is_empty() { fail missing("run") }
-  if @places[0] is none {
-    fail Mistake { line: @sections[0].line, message: "the route has to start with a place" }
+  end = @route.size()
+  if end == 0 { fail missing("run") }
+  if @route.name(0).is_empty() {
+    fail Mistake { line: @route.line(0, :run), message: "the route has to start with a place" }
   }
 
-  if @places[@sections.size] is none {
-    line = @sections[@sections.size - 1].line
-    fail Mistake { line, message: "the route has to end with a place" }
+  if not @has_place {
+    fail Mistake { line: @route.line(end - 1, :run), message: "the route has to end with a place" }
   }
 
-  for joint, entry in @places {
-    place = entry else continue
-    is_end = joint == 0 or joint == @sections.size
-    line = @lines.get(place.name)
-    if is_end and place.box is not none {
-      fail Mistake { line, message: "an end of the route is open already, and takes no box" }
-    }
+  @check_end(0)
+  if @route.reels.first_where(reel => 0 < reel.joint < end) is some(reel) {
+    line = @route.line(reel.joint, :place)
+    fail Mistake { line, message: "the reel can only stand at an end of the route" }
+  }
 
-    if not is_end and place.reel is not none {
-      fail Mistake { line, message: "the reel can only stand at an end of the route" }
-    }
+  @check_end(end)
+}
+
+fn Draft.check_end(self, joint: Int) {
+  if @route.price(:box, joint) is not none {
+    line = @route.line(joint, :place)
+    fail Mistake { line, message: "an end of the route is open already, and takes no box" }
   }
 }
 
@@ -250,5 +272,5 @@ fn Draft.finish(take self) -> Job {
   cable = @cable(units)
   frictions = @frictions else fail missing("friction")
   @check_route()
-  Job { units, cable, frictions, sections: @sections, places: @places }
+  Job { units, cable, frictions, route: @route }
 }

@@ -17,12 +17,17 @@ test "reads a whole job" {
   expect job.cable
     == Cable { weight: 2.0, max_tension: 900.0, max_sidewall: 500.0, back_tension: 30.0 }
   expect job.frictions == [0.2, 0.5]
-  expect job.sections == [
-    Section { line: 8, shape: :run(Run { length: 10.0, slope: 0 }) },
-    Section { line: 10, shape: :bend(Bend { angle: 90, radius: 2.0, entry: 0, exit: 90 }) },
-    Section { line: 12, shape: :run(Run { length: 4.0, slope: 90 }) },
+  expect List.filled_by(2 * job.route.size(), section => job.route.shape(section)) == [
+    :run(Run { length: 0.0, slope: 0 }),
+    :run(Run { length: 10.0, slope: 0 }),
+    :bend(Bend { angle: 90, radius: 2.0, entry: 0, exit: 90 }),
+    :run(Run { length: 0.0, slope: 90 }),
+    :run(Run { length: 0.0, slope: 90 }),
+    :run(Run { length: 4.0, slope: 90 }),
   ]
-  expect job.places == [
+  expect [job.route.line(0, :run), job.route.line(1, :bend), job.route.line(2, :run)] == [8, 10, 12]
+  expect [0, 2, 3].map(joint => job.route.line(joint, :place)) == [7, 11, 13]
+  expect List.filled_by(job.route.joints(), joint => job.route.place(joint)) == [
     Place { name: "A", reel: 5, winch: 7.5 },
     none,
     Place { name: "B", box: 100 },

@@ -113,7 +113,9 @@ pub fn load(shapes: [Shape], cable: Cable, frictions: [Friction]) -> F64 {
 // Tries every set of boxes. Returns the least cost, and the fewest boxes at that cost, of the
 // setups whose pulls all have a load below `allowed`.
 pub fn cheapest(job: Job, direction: Direction, allowed: F64) -> (Money, Int)? {
-  var places = job.places, shapes = job.sections.map(section => section.shape)
+  var shapes = List.filled_by(2 * job.route.size(), section => job.route.shape(section))
+  var places =
+    List.filled_by(shapes.size + 1, at => if at % 2 == 0 { job.route.place(at / 2) } else { none })
   if direction is :backward {
     places.reverse()
     shapes = shapes.reversed().map(turned_around)

@@ -21,20 +21,19 @@ pub fn text(job: Job, plan: Plan) -> Text {
 }
 
 fn whole(job: Job, direction: Direction) -> Pull {
-  Pull { start: 0, end: job.sections.size, direction }
+  Pull { start: 0, end: job.route.size(), direction }
 }
 
-fn name(job: Job, joint: Int) -> Str {
-  place = job.places[joint] else panic("pulls start and end at places")
-  place.name
-}
+fn name(job: Job, joint: Int) -> Str { job.route.name(joint).utf8() else panic("a name is UTF-8") }
 
 fn span(job: Job, pull: Pull) -> Text {
   "{name(job, pull.feed_joint())} to {name(job, pull.winch_joint())}"
 }
 
-fn length(job: Job, pull: Pull) -> Text {
-  total = job.sections[pull.start..pull.end].sum(section => section.shape.length())
+// Returns the length of the sections `start..end`.
+fn length(job: Job, start: Int, end: Int) -> Text {
+  var total = 0.0
+  for section in start..end { total += job.route.shape(section).length() }
   "{total.to_fixed(1)} {job.units.length}"
 }
 
@@ -47,11 +46,11 @@ fn price_tag(boxes: Int, cost: Money) -> Text {
 }
 
 fn describe(job: Job, section: Int) -> Text {
-  line = job.sections[section].line
-  match job.sections[section].shape {
-    :run(_) => "the run on line {line}"
-    :bend(bend) => "the {bend.angle.text().without_trailing_zeros()}° bend on line {line}"
-  }
+  stretch = section / 2
+  :bend(bend) =
+    job.route.shape(section) else return "the run on line {job.route.line(stretch, :run)}"
+  line = job.route.line(stretch, :bend)
+  "the {bend.angle.text().without_trailing_zeros()}° bend on line {line}"
 }
 
 fn indented(table: Str) -> Text { table.lines().map(line => "  {line}\n").join("") }
@@ -60,7 +59,7 @@ fn headline(job: Job, sheet: Sheet) -> Text {
   route = whole(job, sheet.direction)
   "Feed the cable in at {name(job, route.feed_joint())}, "
     + "and pull it toward {name(job, route.winch_joint())}.\n"
-    + "{length(job, route)}, {sheet.stages.size.with_noun("pull", "pulls")}, "
+    + "{length(job, 0, route.sections())}, {sheet.stages.size.with_noun("pull", "pulls")}, "
     + "{price_tag(sheet.stages.size - 1, sheet.cost())}\n"
 }
 
@@ -88,7 +87,7 @@ fn readings(job: Job, stage: Stage, number: Int) -> Text {
     ])
   }
 
-  var out = "Pull {number}: {span(job, stage.pull)}, {length(job, stage.pull)}\n"
+  var out = "Pull {number}: {span(job, stage.pull)}, {length(job, 2 * stage.pull.start, 2 * stage.pull.end)}\n"
   out.add(indented(unicode.format_table(rows, [:left, :right, :right, :right, :right])))
 
   braking = stage.profiles.map(profile => profile.feed).max() else panic("a job has a friction")
@@ -106,13 +105,13 @@ fn most_stressed_bend(job: Job, sheet: Sheet) -> Text {
     sheet.most_stressed_bend(job) else return "Most stressed bend\n  none: there are no bends\n"
   route = whole(job, sheet.direction)
   approach = match sheet.direction {
-    :forward => Pull { ..route, end: crush.section }
-    :backward => Pull { ..route, start: crush.section + 1 }
+    :forward => length(job, 0, crush.section)
+    :backward => length(job, crush.section + 1, route.sections())
   }
 
   "Most stressed bend\n"
     + "  {describe(job, crush.section)}, "
-    + "{length(job, approach)} from {name(job, route.feed_joint())}\n"
+    + "{approach} from {name(job, route.feed_joint())}\n"
     + "  {force(job, crush.sidewall)}/{job.units.length} at friction {crush.friction}, "
     + "{percent(crush.sidewall, job.cable.max_sidewall)} of the crushing limit\n"
 }

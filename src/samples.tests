@@ -1,7 +1,8 @@
 // Makes conduits of the sizes that crews meet, with every kind of slope and bend.
 import random { Rng }
-import ./job { Bend, Cable, Degrees, Friction, Job, Money, Place, Price, Run, Section, Shape }
+import ./job { Bend, Cable, Degrees, Friction, Job, Money, Place, Price, Run, Shape }
 import ./job_file
+import ./route { Route }
 
 pub fn between(edit rng: Rng, low: F64, high: F64) -> F64 { low + (high - low) * rng.float() }
 
@@ -71,19 +72,58 @@ fn price(edit rng: Rng, chance: F64) -> Price? {
   if rng.chance(chance) { Money.units(rng.below(4) * 10_000) } else { none }
 }
 
-pub fn job(edit rng: Rng, bends: Int) -> Job {
-  var sections = List<Section>(), places = List<Place?>()
-  for line, shape in shapes(edit rng, bends) { sections.push(Section { line, shape }) }
-  for joint in 0..=sections.size {
-    (name, winch) = ("P{joint}", price(edit rng, 0.9))
-    if joint == 0 or joint == sections.size {
-      places.push(Place { name, winch, reel: price(edit rng, 0.9) })
-    } else if rng.chance(0.85) {
-      places.push(Place { name, winch, box: price(edit rng, 0.9) })
-    } else {
-      places.push(none)
+// Returns a route that may have a place between any two of the shapes. A bend that doesn't follow a
+// run of the right slope gets one of no length.
+pub fn route(edit rng: Rng, all: [Shape]) -> Route {
+  var built = Route(), open: Bend? = none
+  built.push_joint(end(edit rng, "First"))
+  for at, shape in all {
+    has_place = at > 0 and rng.chance(0.85)
+    if open is some(bend) and (has_place or not (shape is :run(run) and run.slope == bend.exit)) {
+      built.push_stretch(open.take(), Run { length: 0.0, slope: bend.exit })
+    }
+
+    if has_place {
+      built.push_joint(Place {
+        name: "P{at}",
+        winch: price(edit rng, 0.9),
+        box: price(edit rng, 0.9),
+      })
+    } else if built.joints() == built.size() {
+      built.push_joint(none)
+    }
+
+    match shape {
+      :run(run) => built.push_stretch(open.take(), run)
+      :bend(bend) => {
+        if built.slopes.last() != i32(bend.entry.units) {
+          built.push_stretch(none, Run { length: 0.0, slope: bend.entry })
+          built.push_joint(none)
+        }
+
+        open = bend
+      }
     }
   }
 
-  Job { units: :metric, cable: cable(edit rng), frictions: frictions(edit rng), sections, places }
+  if open is some(bend) {
+    built.push_stretch(bend, Run { length: 0.0, slope: bend.exit })
+  }
+
+  built.push_joint(end(edit rng, "Last"))
+  built
+}
+
+fn end(edit rng: Rng, name: Str) -> Place {
+  Place { name, winch: price(edit rng, 0.9), reel: price(edit rng, 0.9) }
+}
+
+pub fn job(edit rng: Rng, bends: Int) -> Job {
+  all = shapes(edit rng, bends)
+  Job {
+    units: :metric,
+    cable: cable(edit rng),
+    frictions: frictions(edit rng),
+    route: route(edit rng, all),
+  }
 }

@@ -17,23 +17,23 @@ pub type Outcome =
 data Candidate { joint: Int, parent: Int }
 
 pub fn cheapest(job: Job, direction: Direction) -> Outcome {
-  route = Pull { start: 0, end: job.sections.size, direction }
+  route = Pull { start: 0, end: job.route.size(), direction }
   ends = route.kit(job) catch e { return :no_access(e) }
 
   var lanes = Lanes(job.cable, job.frictions), candidates = List<Candidate>()
   candidates.push(Candidate { joint: route.feed_joint(), parent: 0 })
   lanes.add(Rank { cost: ends.feed.price + ends.winch.price, boxes: 0, strain: 0.0 })
 
-  for passed in 0..job.sections.size {
+  for passed in 0..route.sections() {
     section = route.section(passed)
-    joint = if direction is :forward { section } else { section + 1 }
-    if passed > 0 and price_of_stop(job, joint) is some(price) {
+    joint = (section + 1) / 2
+    if passed > 0 and passed % 2 == 0 and price_of_stop(job, joint) is some(price) {
       (parent, rank) = leader(lanes)
       candidates.push(Candidate { joint, parent })
       lanes.add(Rank { cost: rank.cost + price, boxes: rank.boxes + 1, strain: rank.strain })
     }
 
-    if not lanes.march(job.sections[section].shape.facing(direction)) { return :stuck(section) }
+    if not lanes.march(job.route.shape(section).facing(direction)) { return :stuck(section) }
   }
 
   (winner, rank) = leader(lanes)
@@ -42,8 +42,8 @@ pub fn cheapest(job: Job, direction: Direction) -> Outcome {
 
 // A pull can only stop partway where both a box and the winch are allowed.
 fn price_of_stop(job: Job, joint: Int) -> Money? {
-  box = try job.price(:box, joint)
-  winch = try job.price(:winch, joint)
+  box = try job.route.price(:box, joint)
+  winch = try job.route.price(:winch, joint)
   box + winch
 }
 

@@ -1,5 +1,5 @@
 import random
-import ./job { Cable, Measure, MeasureOrZero, Section }
+import ./job { Cable, Measure, MeasureOrZero, Shape }
 import ./plain
 import ./samples
 import ./sheet
@@ -38,7 +38,7 @@ test "of boxes that cost the same, the one that strains the cable least is chose
 
 test "a box is no use where the winch can't stand" {
   job = route("place A reel 0 winch 0;run 60;place B box 1;run 60;place C reel 0 winch 0")
-  expect cheapest(job, :forward) == :stuck(1) and cheapest(job, :backward) == :stuck(0)
+  expect cheapest(job, :forward) == :stuck(3) and cheapest(job, :backward) == :stuck(1)
 }
 
 test "a direction needs the reel at one end and the winch at the other" {
@@ -48,7 +48,7 @@ test "a direction needs the reel at one end and the winch at the other" {
 
 test "a pull that just reaches a limit doesn't pass, whether it's pulled or it hangs" {
   run = each("run 100", "run 50 slope 90", "run 50 slope -90")
-  expect cheapest(route("place A reel 0;{run};place B winch 0"), :forward) == :stuck(0)
+  expect cheapest(route("place A reel 0;{run};place B winch 0"), :forward) == :stuck(1)
 }
 
 test "a route may have far more places than could be tried one set at a time" {
@@ -90,18 +90,16 @@ test "the sheet approves what the search finds, on a long route" (seed: u32, dir
 
 test "the search and the sheet agree at the ends of every range" (
   seed: u32,
-  sections: List<Section>,
+  shapes: List<Shape>,
   weight: Measure,
   max_tension: Measure,
   max_sidewall: Measure,
   back_tension: MeasureOrZero,
 ) {
-  if sections.is_empty() { return }
+  if shapes.is_empty() { return }
   var rng = random.new(seed)
-  var places = samples.job(edit rng, sections.size).places
-  places.remove_range(1, places.size - sections.size)
   cable = Cable { weight, max_tension, max_sidewall, back_tension }
-  job = Job { units: :us, cable, frictions: [0.001, 2.0], sections, places }
+  job = Job { units: :us, cable, frictions: [0.001, 2.0], route: samples.route(edit rng, shapes) }
   if cheapest(job, each(Direction.all)) is :passes(setup, rank) {
     expect sheet.approve(job, setup).cost() == rank.cost
   }

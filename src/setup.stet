@@ -4,7 +4,7 @@ import ./job { Direction, Equipment, Job, Price, Shape }
 // `boxes` holds joints.
 pub data Setup { direction: Direction, boxes: Set<Int> }
 
-// A pull through the sections `start..end`, which are numbered in the job file's order.
+// A pull through the stretches `start..end`, which are numbered in the job file's order.
 pub data Pull { start: Size, end: Size, direction: Direction }
 
 pub fn Pull.feed_joint(self) -> Size {
@@ -15,43 +15,45 @@ pub fn Pull.winch_joint(self) -> Size {
   if @direction is :forward { @end } else { @start }
 }
 
+pub fn Pull.sections(self) -> Int { 2 * (@end - @start) }
+
 // Returns the section that the cable meets after it has passed `passed` others.
 pub fn Pull.section(self, passed: Int) -> Int {
-  if @direction is :forward { @start + passed } else { @end - 1 - passed }
+  if @direction is :forward { 2 * @start + passed } else { 2 * @end - 1 - passed }
 }
 
 // The claims use this, so that a slip in `Pull.section` can't hide from them.
 pub spec fn section_met(pull: Pull, passed: Int) -> Int {
   match pull.direction {
-    :forward => pull.start + passed
-    :backward => pull.end - (passed + 1)
+    :forward => 2 * pull.start + passed
+    :backward => 2 * pull.end - (passed + 1)
   }
 }
 
 // Returns the shapes as the cable meets them.
 pub fn Pull.shapes(self, job: Job) -> List<Shape> {
-  require @start <= @end <= job.sections.size
+  require @start <= @end <= job.route.size()
 
-  claim result.size == @end - @start
-  claim every passed, shape in result {
-    identical(shape, job.sections[section_met(self, passed)].shape.facing(@direction))
+  tested claim result.size == 2 * (@end - @start)
+  tested claim every passed, shape in result {
+    identical(shape, job.route.shape(section_met(self, passed)).facing(@direction))
   }
 
-  List.filled_by(@end - @start, passed => job.sections[@section(passed)].shape.facing(@direction))
+  List.filled_by(@sections(), passed => job.route.shape(@section(passed)).facing(@direction))
 }
 
-pub spec fn covers_once(pulls: [Pull], sections: Int) -> Bool {
-  every section in 0..sections { pulls.count(pull => pull.start <= section < pull.end) == 1 }
-    and every pull in pulls { pull.start < pull.end <= sections }
+pub spec fn covers_once(pulls: [Pull], stretches: Int) -> Bool {
+  every stretch in 0..stretches { pulls.count(pull => pull.start <= stretch < pull.end) == 1 }
+    and every pull in pulls { pull.start < pull.end <= stretches }
 }
 
 // Returns the pulls in the job file's order, whichever way they go.
 pub fn Setup.pulls(self, job: Job) -> List<Pull> {
-  claim covers_once(result, job.sections.size)
-  claim every pull in result { pull.direction == @direction }
+  tested claim covers_once(result, job.route.size())
+  tested claim every pull in result { pull.direction == @direction }
 
   var pulls = List<Pull>(), start: Size = 0
-  for joint in 1..job.sections.size {
+  for joint in 1..job.route.size() {
     invariant start < joint and covers_once(pulls, start)
 
     if @boxes.has(joint) {
@@ -60,16 +62,16 @@ pub fn Setup.pulls(self, job: Job) -> List<Pull> {
     }
   }
 
-  pulls.push(Pull { start, end: job.sections.size, direction: @direction })
+  pulls.push(Pull { start, end: job.route.size(), direction: @direction })
   pulls
 }
 
 pub data Item { equipment: Equipment, joint: Size, price: Price }
 pub data NotAllowed { equipment: Equipment, joint: Size }
 
-// This reads the place itself, so that a slip in `Job.price` can't hide from the claims.
+// This reads the place itself, so that a slip in `Route.price` can't hide from the claims.
 pub spec fn is_allowed(job: Job, item: Item) -> Bool {
-  job.places.get(item.joint) is some(some(place)) and match item.equipment {
+  job.route.place(item.joint) is some(place) and match item.equipment {
     :reel => place.reel == item.price
     :winch => place.winch == item.price
     :box => place.box == item.price
@@ -83,7 +85,7 @@ pub spec fn equips(job: Job, pull: Pull, kit: Kit) -> Bool {
   is_allowed(job, kit.feed)
     and is_allowed(job, kit.winch)
     and kit.winch.equipment == :winch
-    and kit.feed.equipment == (if 0 < kit.feed.joint < job.sections.size { :box } else { :reel })
+    and kit.feed.equipment == (if 0 < kit.feed.joint < job.route.size() { :box } else { :reel })
     and match pull.direction {
       :forward => kit.feed.joint == pull.start and kit.winch.joint == pull.end
       :backward => kit.feed.joint == pull.end and kit.winch.joint == pull.start
@@ -91,15 +93,15 @@ pub spec fn equips(job: Job, pull: Pull, kit: Kit) -> Bool {
 }
 
 pub fn Pull.kit(self, job: Job) -> Kit {
-  claim if succeeds { equips(job, self, result) }
+  tested claim if succeeds { equips(job, self, result) }
 
   joint = @feed_joint()
-  is_end = joint == 0 or joint == job.sections.size
+  is_end = joint == 0 or joint == job.route.size()
   feed = item(job, if is_end { :reel } else { :box }, joint)
   Kit { feed, winch: item(job, :winch, @winch_joint()) }
 }
 
 fn item(job: Job, equipment: Equipment, joint: Size) -> Item {
-  price = job.price(equipment, joint) else fail NotAllowed { equipment, joint }
+  price = job.route.price(equipment, joint) else fail NotAllowed { equipment, joint }
   Item { equipment, joint, price }
 }

@@ -18,7 +18,7 @@ test "each box splits a pull in two" {
 
 test "a backward pull meets its sections last to first, and goes down what went up" {
   expect Pull { start: 1, end: 3, direction: :backward }.shapes(hill())
-    == [:run(Run { length: 3.0, slope: -5 }), :run(Run { length: 2.0, slope: -5 })]
+    == [3.0, 0.0, 2.0, 0.0].map(length => Shape.run(Run { length, slope: -5 }))
 }
 
 test "a pull is fed from the reel or a box, and ends at a winch" {

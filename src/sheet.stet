@@ -19,9 +19,8 @@ spec fn is_unharmed(cable: Cable, shape: Shape, tension: F64) -> Bool {
 }
 
 spec fn is_safe(job: Job, pull: Pull, profile: Profile) -> Bool {
-  profile.peaks.size == pull.end - pull.start and every passed, peak in profile.peaks {
-    job.sections.get(section_met(pull, passed)) is some(section)
-      and is_unharmed(job.cable, section.shape, peak)
+  profile.peaks.size == pull.sections() and every passed, peak in profile.peaks {
+    is_unharmed(job.cable, job.route.shape(section_met(pull, passed)), peak)
   }
 }
 
@@ -32,11 +31,11 @@ spec fn is_sound(job: Job, stage: Stage) -> Bool {
 }
 
 pub fn approve(job: Job, setup: Setup) -> Sheet {
-  claim if succeeds {
-    covers_once(result.stages.map(stage => stage.pull), job.sections.size)
+  tested claim if succeeds {
+    covers_once(result.stages.map(stage => stage.pull), job.route.size())
   }
 
-  claim if succeeds {
+  tested claim if succeeds {
     every stage in result.stages { is_sound(job, stage) }
   }
 
@@ -47,10 +46,10 @@ pub fn approve(job: Job, setup: Setup) -> Sheet {
 }
 
 fn approve_pull(job: Job, pull: Pull) -> Stage {
-  require pull.start < pull.end <= job.sections.size
+  require pull.start < pull.end <= job.route.size()
 
-  claim if succeeds { result.pull == pull and is_sound(job, result) }
-  claim if succeeds {
+  tested claim if succeeds { result.pull == pull and is_sound(job, result) }
+  tested claim if succeeds {
     every at, profile in result.profiles {
       identical(profile, follow(pull.shapes(job), job.cable, job.frictions[at]))
     }
@@ -64,14 +63,14 @@ fn approve_pull(job: Job, pull: Pull) -> Stage {
 }
 
 fn check_limits(job: Job, pull: Pull, profile: Profile) {
-  require pull.start < pull.end <= job.sections.size, profile.peaks.size == pull.end - pull.start
+  require pull.start < pull.end <= job.route.size(), profile.peaks.size == pull.sections()
 
-  claim succeeds == is_safe(job, pull, profile)
+  tested claim succeeds == is_safe(job, pull, profile)
 
   for passed, peak in profile.peaks {
     section = pull.section(passed)
     if not peak < job.cable.max_tension { fail OverLimit { section } }
-    if job.sections[section].shape is :bend(bend) {
+    if job.route.shape(section) is :bend(bend) {
       if not peak < job.cable.max_sidewall * bend.radius { fail OverLimit { section } }
     }
   }
@@ -91,7 +90,7 @@ pub fn Sheet.most_stressed_bend(self, job: Job) -> Crush? {
     for at, profile in stage.profiles {
       for passed, peak in profile.peaks {
         section = stage.pull.section(passed)
-        :bend(bend) = job.sections[section].shape else continue
+        :bend(bend) = job.route.shape(section) else continue
         sidewall = peak / bend.radius
         if most is some(crush) and crush.sidewall >= sidewall { continue }
         most = Crush { section, friction: job.frictions[at], sidewall }

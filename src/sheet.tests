@@ -16,7 +16,7 @@ test "a setup is approved just under both limits" {
 }
 
 test "either limit alone refuses a setup, though it passes at the lower friction" {
-  expect approve(each(corner(219, 439), corner(220, 438)), forward()) fails OverLimit { section: 1 }
+  expect approve(each(corner(219, 439), corner(220, 438)), forward()) fails OverLimit { section: 2 }
 }
 
 test "a box takes the tension off, and adds its price and a winch's" {
@@ -24,11 +24,16 @@ test "a box takes the tension off, and adds its price and a winch's" {
 }
 
 test "a tension that's exactly at the limit isn't under it" {
-  expect approve(corner(100, 201), forward([1])) fails OverLimit { section: 0 }
+  expect approve(corner(100, 201), forward([1])) fails OverLimit { section: 1 }
 }
 
 test "a box where none is allowed is refused" {
-  expect approve(corner(999, 999), forward([2])) fails NotAllowed { equipment: :winch, joint: 2 }
+  job = samples.job_from(
+    "weight 2;max-tension 999;max-sidewall 999;friction 0.5;"
+      + "place A reel 1;run 100;bend 90 radius 0.5;run 0;place C winch 0.5"
+  )
+
+  expect approve(job, forward([1])) fails NotAllowed { equipment: :winch, joint: 1 }
 }
 
 test "a cable that can't bear its own weight is refused, though the winch would read nothing" {
@@ -47,5 +52,5 @@ test "the most stressed bend is the most crushed, and not the one with the most 
   )
 
   some(crush) = approve(job, forward()).most_stressed_bend(job) else panic("it has bends")
-  expect crush.section == 1 and crush.friction == 0.5 and crush.sidewall.round() == 439.0
+  expect crush.section == 2 and crush.friction == 0.5 and crush.sidewall.round() == 439.0
 }

@@ -1,0 +1,22 @@
+// A list of 64-bit numbers that takes 32 bits for each, as long as they're small.
+
+// `high` ends with the last number that needs it, so it's usually empty.
+pub type Column { low: List<u32> = [], high: List<u32> = [] }
+
+pub fn Column.new() -> Column { Column {} }
+
+pub inline fn Column.size(self) -> Size { @low.size }
+
+pub inline fn Column.get(self, at: Int) -> u64 {
+  low = u64(@low[at])
+  if at < @high.size { low | (u64(@high[at]) << 32) } else { low }
+}
+
+pub inline fn Column.push(edit self, number: u64) {
+  if (number >> 32) != 0 {
+    @high.grow_to(@low.size, 0)
+    @high.push(u32(number >> 32))
+  }
+
+  @low.push(u32.wrap(number))
+}
