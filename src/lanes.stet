@@ -1,9 +1,12 @@
-// Marches many setups along the route side by side, with a lane for each setup at each friction.
+// Marches many setups along the route side by side, with two lanes for each setup.
 //
-// A lane holds the range of tensions that its cable could have at this point. `low` is what it has
-// with no more braking than keeps it taut. `high` is what it would have if it were braked as hard
-// as the limits behind it allow. The setup fails when the two meet: either `low` has risen to a
-// limit, or `high` has fallen to zero, and the cable would hang from somewhere that can't bear it.
+// The lanes hold the range of tensions that its cable could have at this point. `low` is what it
+// has with no more braking than keeps it taut. `high` is what it would have if it were braked as
+// hard as the limits behind it allow. The setup fails if `low` rises to a limit, or if `high` falls
+// to zero, when the cable would hang from somewhere that can't bear it.
+//
+// Both grow with the friction. So `low` marches at the highest friction and `high` at the lowest,
+// and a setup that passes at those passes at all that lie between.
 import ./forces { Arc, Grip, Slice, run_gain }
 import ./job { Cable, Friction, Money, Shape }
 
@@ -11,7 +14,7 @@ const width = 8
 
 // Lanes stop this far short of a limit. The sheet works out braking from the other end, and its
 // rounding mustn't refuse a setup that passed here.
-const margin = 0.999_999
+pub const margin = 0.999_999
 
 const failed = F64.infinity()
 
@@ -30,8 +33,9 @@ data Band { low: Row, high: Row }
 // Setups are numbered as they're added, and are kept in groups of `width`.
 pub type Lanes {
   cable: Cable,
-  frictions: List<Friction>,
-  bands: List<List<Band>>,  // By friction, and then by group.
+  slickest: Friction,
+  roughest: Friction,
+  bands: List<Band> = [],   // By group.
   bills: List<Bill> = [],   // By group.
   strains: List<Row> = [],  // By group. A spare lane counts as one that has failed.
   first: Size = 0,          // The setups before this one have failed, and have been dropped.
@@ -39,7 +43,9 @@ pub type Lanes {
 }
 
 pub fn Lanes.new(cable: Cable, frictions: [Friction]) -> Lanes {
-  Lanes { cable, frictions, bands: frictions.map(_ => List<Band>()) }
+  (some(slickest), some(roughest)) =
+    (frictions.min(), frictions.max()) else panic("a job has a friction")
+  Lanes { cable, slickest, roughest }
 }
 
 // Adds a setup whose latest pull starts here. The strain is that of its earlier pulls.
@@ -50,17 +56,21 @@ pub fn Lanes.add(edit self, rank: Rank) {
   if group == @strains.size {
     @bills.push(Bill { cents: [0; width], boxes: [0; width] })
     @strains.push([failed; width])
-    for edit bands in @bands { bands.push(Band { low: [0.0; width], high: [0.0; width] }) }
+    @bands.push(Band { low: [0.0; width], high: [0.0; width] })
   }
 
   @bills[group].cents[lane] = rank.cost.units
   @bills[group].boxes[lane] = rank.boxes
-  @strains[group][lane] = max(rank.strain, @cable.back_tension / @cable.max_tension)
-  for edit bands in @bands {
-    bands[group].low[lane] = @cable.back_tension
-    bands[group].high[lane] = @cable.max_tension * margin
+  ceiling = @cable.max_tension * margin
+  share = if @cable.back_tension < ceiling {
+    @cable.back_tension / @cable.max_tension
+  } else {
+    failed
   }
 
+  @strains[group][lane] = max(rank.strain, share)
+  @bands[group].low[lane] = @cable.back_tension
+  @bands[group].high[lane] = ceiling
   @count += 1
 }
 
@@ -73,18 +83,18 @@ pub fn Lanes.leader(self) -> (Int, Rank)? {
 // Takes every lane through one section, and returns whether any setup is left.
 pub fn Lanes.march(edit self, shape: Shape) -> Bool {
   match shape {
-    :run(run) => for at, friction in @frictions {
-      gain = run_gain(run, @cable, friction)
-      march_run(edit @bands[at], edit @strains, gain, Limit(@cable.max_tension))
+    :run(run) => if run.length > 0.0 {
+      gains = (run_gain(run, @cable, @roughest), run_gain(run, @cable, @slickest))
+      march_run(edit @bands, edit @strains, gains, Limit(@cable.max_tension))
     }
     :bend(bend) => {
       arc = Arc(bend, @cable)
       limit = Limit(min(@cable.max_tension, @cable.max_sidewall * bend.radius))
-      for at, friction in @frictions {
-        // A falling bend can be tightest at its entry, which a run of no length tests.
-        march_run(edit @bands[at], edit @strains, 0.0, limit)
-        march_bend(edit @bands[at], edit @strains, arc.slices, arc.grip(friction), limit)
-      }
+
+      // A falling bend can be tightest at its entry, which a run of no length tests.
+      march_run(edit @bands, edit @strains, (0.0, 0.0), limit)
+      grips = (arc.grip(@roughest), arc.grip(@slickest))
+      march_bend(edit @bands, edit @strains, arc.slices, grips, limit)
     }
   }
 
@@ -93,7 +103,7 @@ pub fn Lanes.march(edit self, shape: Shape) -> Bool {
   if spent > 0 {
     @bills.remove_range(0, spent)
     @strains.remove_range(0, spent)
-    for edit bands in @bands { bands.remove_range(0, spent) }
+    @bands.remove_range(0, spent)
     @first += spent * width
   }
 
@@ -136,14 +146,14 @@ fn Limit.new(tension: F64) -> Limit {
   Limit { ceiling: tension * margin, reciprocal: 1.0 / tension }
 }
 
-simd fn march_run(edit bands: [Band], edit strains: [Row], gain: F64, limit: Limit) {
+simd fn march_run(edit bands: [Band], edit strains: [Row], gains: (F64, F64), limit: Limit) {
   require bands.size == strains.size
 
   for group in 0..bands.size {
     var band = bands[group], strain = strains[group]
     for k in 0..width {
-      band.low[k] += gain
-      band.high[k] += gain
+      band.low[k] += gains.0
+      band.high[k] += gains.1
     }
 
     settle(edit band, edit strain, limit)
@@ -157,7 +167,7 @@ simd fn march_bend(
   edit bands: [Band],
   edit strains: [Row],
   slices: [Slice],
-  grip: Grip,
+  grips: (Grip, Grip),
   limit: Limit,
 ) {
   require bands.size == strains.size
@@ -166,8 +176,8 @@ simd fn march_bend(
     for group in 0..bands.size {
       var band = bands[group], strain = strains[group]
       for k in 0..width {
-        band.low[k] = grip.leaving(slice, band.low[k])
-        band.high[k] = grip.leaving(slice, band.high[k])
+        band.low[k] = grips.0.leaving(slice, band.low[k])
+        band.high[k] = grips.1.leaving(slice, band.high[k])
       }
 
       settle(edit band, edit strain, limit)
@@ -182,7 +192,7 @@ inline fn settle(edit band: Band, edit strain: Row, limit: Limit) {
   for k in 0..width {
     low = if band.low[k] < 0.0 { 0.0 } else { band.low[k] }
     high = if band.high[k] > limit.ceiling { limit.ceiling } else { band.high[k] }
-    share = if low < high { low * limit.reciprocal } else { failed }
+    share = if (low < limit.ceiling) & (high > 0.0) { low * limit.reciprocal } else { failed }
     band.low[k] = low
     band.high[k] = high
     strain[k] = if share > strain[k] { share } else { strain[k] }

@@ -1,4 +1,5 @@
 import random
+import ./forces { Arc, run_gain }
 import ./job { Cable, Measure, MeasureOrZero, Shape }
 import ./plain
 import ./samples
@@ -103,4 +104,89 @@ test "the search and the sheet agree at the ends of every range" (
   if cheapest(job, each(Direction.all)) is :passes(setup, rank) {
     expect sheet.approve(job, setup).cost() == rank.cost
   }
+}
+
+// The plain search follows one setup at a time, at every friction. `bands` has the least and the
+// most tension that its cable could have, and it fails when those meet.
+data PlainSetup { rank: Rank, boxes: List<Int>, bands: List<(F64, F64)> }
+
+fn PlainSetup.new(job: Job, rank: Rank, take boxes: List<Int>) -> PlainSetup {
+  cable = job.cable
+  PlainSetup {
+    rank: Rank { ..rank, strain: max(rank.strain, cable.back_tension / cable.max_tension) },
+    boxes,
+    bands: job.frictions.map(_ => (F64(cable.back_tension), cable.max_tension * 0.999_999)),
+  }
+}
+
+fn PlainSetup.step(edit self, at: Int, limit: F64, change: fn(F64) -> F64) {
+  low = max(change(@bands[at].0), 0.0)
+  high = min(change(@bands[at].1), limit * 0.999_999)
+  @bands[at] = (low, high)
+  @rank.strain = if low < high { max(@rank.strain, low * (1.0 / limit)) } else { F64.infinity() }
+}
+
+fn plain_march(edit setups: List<PlainSetup>, job: Job, shape: Shape) {
+  for at, friction in job.frictions {
+    match shape {
+      :run(run) => {
+        gain = run_gain(run, job.cable, friction)
+        for edit setup in setups {
+          setup.step(at, job.cable.max_tension, tension => tension + gain)
+        }
+      }
+      :bend(bend) => {
+        arc = Arc(bend, job.cable)
+        grip = arc.grip(friction)
+        limit = min(job.cable.max_tension, job.cable.max_sidewall * bend.radius)
+        for edit setup in setups {
+          setup.step(at, limit, tension => tension)
+          for slice in arc.slices {
+            setup.step(at, limit, tension => grip.leaving(slice, tension))
+          }
+        }
+      }
+    }
+
+    setups.retain(setup => setup.rank.strain.is_finite())
+  }
+}
+
+fn plain_leader(setups: [PlainSetup]) -> PlainSetup {
+  setups.min_by(setup => (setup.rank.cost, setup.rank.boxes, setup.rank.strain))
+    else panic("a setup is left")
+}
+
+fn plain_search(job: Job, direction: Direction) -> Outcome {
+  whole = Pull { start: 0, end: job.route.size(), direction }
+  ends = whole.kit(job) catch e { return :no_access(e) }
+  first = Rank { cost: ends.feed.price + ends.winch.price, boxes: 0, strain: 0.0 }
+  var setups: List<PlainSetup> = [PlainSetup(job, first, [])]
+  for passed, shape in whole.shapes(job) {
+    joint = if direction is :forward { passed / 2 } else { job.route.size() - passed / 2 }
+    place = if passed > 0 and passed % 2 == 0 { job.route.place(joint) } else { none }
+    if place?.box is some(box) and place?.winch is some(winch) {
+      best = plain_leader(setups)
+      rank = Rank { ..best.rank, cost: best.rank.cost + box + winch, boxes: best.rank.boxes + 1 }
+      setups.push(PlainSetup(job, rank, best.boxes + [joint]))
+    }
+
+    plain_march(edit setups, job, shape)
+    if setups.is_empty() { return :stuck(whole.section(passed)) }
+  }
+
+  best = plain_leader(setups)
+  :passes(Setup { direction, boxes: Set.of(best.boxes) }, best.rank)
+}
+
+test "finds just what the plain search finds" (seed: u32, direction: Direction) {
+  var rng = random.new(seed)
+  bends = rng.below(30)
+  job = samples.job(edit rng, bends)
+  expect cheapest(job, direction) == plain_search(job, direction)
+}
+
+test "a back tension that's all but at the limit gets nowhere, even downhill" {
+  job = route("back-tension 99.99999;place A reel 0;run 10 slope -90;place B winch 0")
+  expect cheapest(job, :forward) == :stuck(0) and plain_search(job, :forward) == :stuck(0)
 }
