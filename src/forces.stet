@@ -10,7 +10,7 @@
 import ./job { Bend, Cable, Degrees, Friction, Run, radians }
 
 // The error grows with the square of this. At 1 degree, the worst in 60,000 random pulls was 0.03%.
-const widest_slice: Degrees = 1
+pub const widest_slice: Degrees = 1
 
 // Returns the tension that a run adds, which is negative if the cable would slide down it.
 pub fn run_gain(run: Run, cable: Cable, friction: Friction) -> F64 {
@@ -80,7 +80,7 @@ pub inline fn Grip.leaving(self, slice: Slice, entering: F64) -> F64 {
 }
 
 // Returns the tension that enters a slice, given the tension that leaves it.
-pub fn Grip.entering(self, slice: Slice, leaving: F64) -> F64 {
+pub inline fn Grip.entering(self, slice: Slice, leaving: F64) -> F64 {
   pressing = leaving - slice.after
   @cosh * pressing - @sinh * (pressing * pressing + @side_squared).sqrt() - slice.before
 }

@@ -4,7 +4,7 @@ import ./job { Direction, Job, Money, Shape }
 import ./plan { Plan }
 import ./search { Outcome }
 import ./setup { Pull }
-import ./sheet { Sheet, Stage }
+import ./sheet { Sheet }
 
 pub fn text(job: Job, plan: Plan) -> Text {
   ways = "Each way\n"
@@ -12,9 +12,10 @@ pub fn text(job: Job, plan: Plan) -> Text {
     + "  {span(job, whole(job, :backward))}: {verdict(job, plan.backward)}\n"
   sheet = plan.sheet else return "No setup passes. Don't pull this cable.\n\n{ways}"
 
-  stages = if sheet.direction is :forward { sheet.stages } else { sheet.stages.reversed() }
-  var parts: List<Text> = [headline(job, sheet), equipment(job, stages)]
-  for at, stage in stages { parts.push(readings(job, stage, at + 1)) }
+  forward = List.filled_by(sheet.pulls.size, at => at)
+  order = if sheet.direction is :forward { forward } else { forward.reversed() }
+  var parts: List<Text> = [headline(job, sheet), equipment(job, order.map(at => sheet.pulls[at]))]
+  for done, at in order { parts.push(readings(job, sheet, at, done + 1)) }
   parts.push(most_stressed_bend(job, sheet))
   parts.push(ways)
   parts.join("\n")
@@ -59,14 +60,15 @@ fn headline(job: Job, sheet: Sheet) -> Text {
   route = whole(job, sheet.direction)
   "Feed the cable in at {name(job, route.feed_joint())}, "
     + "and pull it toward {name(job, route.winch_joint())}.\n"
-    + "{length(job, 0, route.sections())}, {sheet.stages.size.with_noun("pull", "pulls")}, "
-    + "{price_tag(sheet.stages.size - 1, sheet.cost())}\n"
+    + "{length(job, 0, route.sections())}, {sheet.pulls.size.with_noun("pull", "pulls")}, "
+    + "{price_tag(sheet.pulls.size - 1, sheet.cost())}\n"
 }
 
-fn equipment(job: Job, stages: [Stage]) -> Text {
+fn equipment(job: Job, pulls: [Pull]) -> Text {
   var rows = List<List<Text>>()
-  for stage in stages {
-    for item in [stage.kit.feed, stage.kit.winch] {
+  for pull in pulls {
+    kit = pull.kit(job) catch _ { panic("the sheet has checked access") }
+    for item in [kit.feed, kit.winch] {
       rows.push([item.equipment.name, name(job, item.joint), item.price.text().with_commas()])
     }
   }
@@ -74,25 +76,26 @@ fn equipment(job: Job, stages: [Stage]) -> Text {
   "Equipment\n" + indented(unicode.format_table(rows, [:left, :left, :right]))
 }
 
-fn readings(job: Job, stage: Stage, number: Int) -> Text {
+fn readings(job: Job, sheet: Sheet, at: Size, number: Int) -> Text {
+  pull = sheet.pulls[at]
+  all = List.filled_by(job.frictions.size, friction => sheet.reading(at, friction))
   var rows: List<List<Text>> = [["friction", "at feed", "winch reading", "highest", "of limit"]]
-  for at, profile in stage.profiles {
-    highest = profile.peaks.max() else panic("a pull has a section")
+  for friction, reading in all {
     rows.push([
-      "{job.frictions[at]}",
-      force(job, profile.feed),
-      force(job, profile.winch),
-      force(job, highest),
-      percent(highest, job.cable.max_tension),
+      "{job.frictions[friction]}",
+      force(job, reading.feed),
+      force(job, reading.winch),
+      force(job, reading.highest),
+      percent(reading.highest, job.cable.max_tension),
     ])
   }
 
-  var out = "Pull {number}: {span(job, stage.pull)}, {length(job, 2 * stage.pull.start, 2 * stage.pull.end)}\n"
+  var out = "Pull {number}: {span(job, pull)}, {length(job, 2 * pull.start, 2 * pull.end)}\n"
   out.add(indented(unicode.format_table(rows, [:left, :right, :right, :right, :right])))
 
-  braking = stage.profiles.map(profile => profile.feed).max() else panic("a job has a friction")
+  braking = all.map(reading => reading.feed).max() else panic("a job has a friction")
   if braking > job.cable.back_tension {
-    feed = name(job, stage.pull.feed_joint())
+    feed = name(job, pull.feed_joint())
     out.add("  The cable can run away. Holding it at {feed} may take {force(job, braking)}.\n")
     out.add("  Brake no harder than it needs, since every bend multiplies that too.\n")
   }
@@ -101,16 +104,15 @@ fn readings(job: Job, stage: Stage, number: Int) -> Text {
 }
 
 fn most_stressed_bend(job: Job, sheet: Sheet) -> Text {
-  crush =
-    sheet.most_stressed_bend(job) else return "Most stressed bend\n  none: there are no bends\n"
+  crush = sheet.most_stressed_bend() else return "Most stressed bend\n  none: there are no bends\n"
   route = whole(job, sheet.direction)
   approach = match sheet.direction {
-    :forward => length(job, 0, crush.section)
-    :backward => length(job, crush.section + 1, route.sections())
+    :forward => length(job, 0, 2 * crush.stretch)
+    :backward => length(job, 2 * crush.stretch + 1, route.sections())
   }
 
   "Most stressed bend\n"
-    + "  {describe(job, crush.section)}, "
+    + "  {describe(job, 2 * crush.stretch)}, "
     + "{approach} from {name(job, route.feed_joint())}\n"
     + "  {force(job, crush.sidewall)}/{job.units.length} at friction {crush.friction}, "
     + "{percent(crush.sidewall, job.cable.max_sidewall)} of the crushing limit\n"

@@ -37,7 +37,7 @@ pub fn cheapest(job: Job, direction: Direction) -> Outcome {
   }
 
   (winner, rank) = leader(lanes)
-  :passes(Setup { direction, boxes: boxes_of(candidates, winner) }, rank)
+  :passes(Setup { direction, boxes: boxes_of(candidates, winner).sorted() }, rank)
 }
 
 // A pull can only stop partway where both a box and the winch are allowed.
@@ -51,10 +51,10 @@ fn leader(lanes: Lanes) -> (Int, Rank) {
   lanes.leader() else panic("the search stops when no setup is left")
 }
 
-fn boxes_of(candidates: [Candidate], winner: Int) -> Set<Int> {
-  var boxes = Set<Int>(), at = winner
+fn boxes_of(candidates: [Candidate], winner: Int) -> List<Int> {
+  var boxes = List<Int>(), at = winner
   while at != 0 {
-    boxes.add(candidates[at].joint)
+    boxes.push(candidates[at].joint)
     at = candidates[at].parent
   }
 

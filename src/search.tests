@@ -12,7 +12,7 @@ fn route(lines: Str) -> Job {
 
 fn boxes_in(job: Job, direction: Direction = :forward) -> List<Int>? {
   :passes(setup, _) = cheapest(job, direction) else return none
-  setup.boxes.keys().sorted()
+  setup.boxes
 }
 
 test "two cheap boxes beat one dear one" {
@@ -176,7 +176,7 @@ fn plain_search(job: Job, direction: Direction) -> Outcome {
   }
 
   best = plain_leader(setups)
-  :passes(Setup { direction, boxes: Set.of(best.boxes) }, best.rank)
+  :passes(Setup { direction, boxes: best.boxes.sorted() }, best.rank)
 }
 
 test "finds just what the plain search finds" (seed: u32, direction: Direction) {

@@ -1,8 +1,8 @@
 // A way to do the job: one direction and a set of boxes. These give its pulls and its equipment.
 import ./job { Direction, Equipment, Job, Price, Shape }
 
-// `boxes` holds joints.
-pub data Setup { direction: Direction, boxes: Set<Int> }
+// `boxes` holds joints between the route's ends, in rising order.
+pub data Setup { direction: Direction, boxes: List<Int> }
 
 // A pull through the stretches `start..end`, which are numbered in the job file's order.
 pub data Pull { start: Size, end: Size, direction: Direction }
@@ -53,13 +53,13 @@ pub fn Setup.pulls(self, job: Job) -> List<Pull> {
   tested claim every pull in result { pull.direction == @direction }
 
   var pulls = List<Pull>(), start: Size = 0
-  for joint in 1..job.route.size() {
-    invariant start < joint and covers_once(pulls, start)
+  pulls.reserve_exact(@boxes.size + 1)
+  for joint in @boxes {
+    invariant start < job.route.size() and covers_once(pulls, start)
 
-    if @boxes.has(joint) {
-      pulls.push(Pull { start, end: joint, direction: @direction })
-      start = joint
-    }
+    if not start < joint < job.route.size() { panic("a setup's boxes are out of order") }
+    pulls.push(Pull { start, end: joint, direction: @direction })
+    start = joint
   }
 
   pulls.push(Pull { start, end: job.route.size(), direction: @direction })
@@ -92,7 +92,21 @@ pub spec fn equips(job: Job, pull: Pull, kit: Kit) -> Bool {
     }
 }
 
+// The same, for a pull whose kit hasn't been kept.
+pub spec fn has_access(job: Job, pull: Pull) -> Bool {
+  (feed, winch) = if pull.direction is :forward {
+    (pull.start, pull.end)
+  } else {
+    (pull.end, pull.start)
+  }
+
+  job.route.place(winch)?.winch is not none
+    and job.route.place(feed) is some(place)
+    and (if 0 < feed < job.route.size() { place.box } else { place.reel }) is not none
+}
+
 pub fn Pull.kit(self, job: Job) -> Kit {
+  tested claim succeeds == has_access(job, self)
   tested claim if succeeds { equips(job, self, result) }
 
   joint = @feed_joint()

@@ -10,9 +10,9 @@ fn hill() -> Job {
 }
 
 test "each box splits a pull in two" {
-  expect Setup { direction: :forward, boxes: Set() }.pulls(hill())
+  expect Setup { direction: :forward, boxes: [] }.pulls(hill())
     == [Pull { start: 0, end: 3, direction: :forward }]
-  expect Setup { direction: :backward, boxes: Set.of([2, 1]) }.pulls(hill()).map(pull => pull.end)
+  expect Setup { direction: :backward, boxes: [1, 2] }.pulls(hill()).map(pull => pull.end)
     == [1, 2, 3]
 }
 

@@ -1,16 +1,20 @@
 // Works a setup out in full, and approves it only if it keeps the rules. Nothing here trusts the
 // search, and only this module can make a Sheet.
+import parallel
 import ./job { Cable, Direction, Job, Money, Shape }
 import ./profile { Profile, follow }
-import ./setup { Kit, Pull, Setup, covers_once, equips, section_met }
+import ./setup { Pull, Setup, covers_once, has_access, section_met }
+import ./sweep { Crush, Reading, Readings, most_pulls, width }
 
-// There's a profile for each of the job's frictions.
-pub data Stage { pull: Pull, kit: Kit, profiles: List<Profile> }
+// What `most_pulls` pulls cost, and their readings at each `width` of the job's frictions.
+data Batch { cost: Money, readings: List<Readings> }
 
-// The stages are in the job file's order.
-pub type Sheet { pub readonly direction: Direction, pub readonly stages: List<Stage> }
-
-pub data OverLimit { section: Int }
+// The pulls are in the job file's order.
+pub type Sheet {
+  pub readonly direction: Direction,
+  pub readonly pulls: List<Pull>,
+  batches: List<Batch>,
+}
 
 // A bend crushes the cable with its tension divided by its radius.
 spec fn is_unharmed(cable: Cable, shape: Shape, tension: F64) -> Bool {
@@ -24,77 +28,64 @@ spec fn is_safe(job: Job, pull: Pull, profile: Profile) -> Bool {
   }
 }
 
-spec fn is_sound(job: Job, stage: Stage) -> Bool {
-  equips(job, stage.pull, stage.kit)
-    and stage.profiles.size == job.frictions.size
-    and every profile in stage.profiles { is_safe(job, stage.pull, profile) }
+spec fn is_reading_of(profile: Profile, reading: Reading) -> Bool {
+  reading.feed == profile.feed
+    and reading.winch == profile.winch
+    and reading.highest == profile.peaks.max()
 }
 
 pub fn approve(job: Job, setup: Setup) -> Sheet {
+  tested claim if succeeds { covers_once(result.pulls, job.route.size()) }
   tested claim if succeeds {
-    covers_once(result.stages.map(stage => stage.pull), job.route.size())
+    every pull in result.pulls { has_access(job, pull) }
   }
 
   tested claim if succeeds {
-    every stage in result.stages { is_sound(job, stage) }
+    every number, pull in result.pulls {
+      every at, friction in job.frictions {
+        is_safe(job, pull, follow(pull.shapes(job), job.cable, friction))
+          and is_reading_of(
+            follow(pull.shapes(job), job.cable, friction),
+            result.reading(number, at),
+          )
+      }
+    }
   }
 
   pulls = setup.pulls(job)
-  var stages = List<Stage>()
-  for pull in pulls { stages.push(approve_pull(job, pull)) }
-  Sheet { direction: setup.direction, stages }
+  batches = parallel.filled_by(
+    pulls.size.ceil_div(most_pulls),
+    number => approve_batch(job, pulls.chunk_up_to(number, most_pulls)),
+  )
+  Sheet { direction: setup.direction, pulls, batches }
 }
 
-fn approve_pull(job: Job, pull: Pull) -> Stage {
-  require pull.start < pull.end <= job.route.size()
-
-  tested claim if succeeds { result.pull == pull and is_sound(job, result) }
-  tested claim if succeeds {
-    every at, profile in result.profiles {
-      identical(profile, follow(pull.shapes(job), job.cable, job.frictions[at]))
-    }
+fn approve_batch(job: Job, pulls: [Pull]) -> Batch {
+  var cost: Money = 0
+  for pull in pulls {
+    kit = pull.kit(job)
+    cost += kit.feed.price + kit.winch.price
   }
 
-  kit = pull.kit(job)
-  shapes = pull.shapes(job)
-  profiles = job.frictions.map(friction => follow(shapes, job.cable, friction))
-  for profile in profiles { check_limits(job, pull, profile) }
-  Stage { pull, kit, profiles }
-}
-
-fn check_limits(job: Job, pull: Pull, profile: Profile) {
-  require pull.start < pull.end <= job.route.size(), profile.peaks.size == pull.sections()
-
-  tested claim succeeds == is_safe(job, pull, profile)
-
-  for passed, peak in profile.peaks {
-    section = pull.section(passed)
-    if not peak < job.cable.max_tension { fail OverLimit { section } }
-    if job.route.shape(section) is :bend(bend) {
-      if not peak < job.cable.max_sidewall * bend.radius { fail OverLimit { section } }
-    }
+  Batch {
+    cost,
+    readings: job.frictions.chunks(width).map(frictions => sweep.measure(job, pulls, frictions)),
   }
 }
 
-pub fn Sheet.cost(self) -> Money {
-  @stages.sum(stage => stage.kit.feed.price + stage.kit.winch.price)
+// Takes the positions of one of the sheet's pulls and one of the job's frictions.
+pub inline fn Sheet.reading(self, pull: Size, friction: Size) -> Reading {
+  @batches[pull / most_pulls].readings[friction / width].get(pull % most_pulls, friction % width)
 }
 
-// The hardest that the cable is pressed on a bend's wall, as a force for each unit of length.
-pub data Crush { section: Int, friction: F64, sidewall: F64 }
+pub fn Sheet.cost(self) -> Money { @batches.sum(batch => batch.cost) }
 
 // Returns none if the route has no bends.
-pub fn Sheet.most_stressed_bend(self, job: Job) -> Crush? {
+pub fn Sheet.most_stressed_bend(self) -> Crush? {
   var most: Crush? = none
-  for stage in @stages {
-    for at, profile in stage.profiles {
-      for passed, peak in profile.peaks {
-        section = stage.pull.section(passed)
-        :bend(bend) = job.route.shape(section) else continue
-        sidewall = peak / bend.radius
-        if most is some(crush) and crush.sidewall >= sidewall { continue }
-        most = Crush { section, friction: job.frictions[at], sidewall }
-      }
+  for batch in @batches {
+    for readings in batch.readings {
+      if readings.crush is some(crush) and crush.beats(most) { most = crush }
     }
   }
 

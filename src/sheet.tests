@@ -1,7 +1,8 @@
 import ./samples
 import ./setup { NotAllowed }
+import ./sweep { OverLimit }
 
-fn forward(boxes: [Int] = []) -> Setup { Setup { direction: :forward, boxes: Set.of(boxes) } }
+fn forward(boxes: [Int] = []) -> Setup { Setup { direction: :forward, boxes: boxes } }
 
 // At the higher friction, 100 lbf goes into the bend, and 219.3 comes out.
 fn corner(max_tension: Int, max_sidewall: Int) -> Job {
@@ -16,7 +17,9 @@ test "a setup is approved just under both limits" {
 }
 
 test "either limit alone refuses a setup, though it passes at the lower friction" {
-  expect approve(each(corner(219, 439), corner(220, 438)), forward()) fails OverLimit { section: 2 }
+  expect approve(each(corner(219, 439), corner(220, 438)), forward()) fails OverLimit {
+    pull: Pull { start: 0, end: 2, .. },
+  }
 }
 
 test "a box takes the tension off, and adds its price and a winch's" {
@@ -24,7 +27,9 @@ test "a box takes the tension off, and adds its price and a winch's" {
 }
 
 test "a tension that's exactly at the limit isn't under it" {
-  expect approve(corner(100, 201), forward([1])) fails OverLimit { section: 1 }
+  expect approve(corner(100, 201), forward([1])) fails OverLimit {
+    pull: Pull { start: 0, end: 1, .. },
+  }
 }
 
 test "a box where none is allowed is refused" {
@@ -42,7 +47,7 @@ test "a cable that can't bear its own weight is refused, though the winch would 
       + "place Top reel 0;run 100 slope -90;place Foot winch 0"
   )
 
-  expect approve(shaft, forward()) fails OverLimit { section: 0 }
+  expect approve(shaft, forward()) fails OverLimit { pull: Pull { start: 0, end: 1, .. } }
 }
 
 test "the most stressed bend is the most crushed, and not the one with the most tension" {
@@ -51,6 +56,6 @@ test "the most stressed bend is the most crushed, and not the one with the most 
       + "bend 90 radius 0.5;run 10;bend 90 radius 5;run 100;place B reel 0 winch 0"
   )
 
-  some(crush) = approve(job, forward()).most_stressed_bend(job) else panic("it has bends")
-  expect crush.section == 2 and crush.friction == 0.5 and crush.sidewall.round() == 439.0
+  some(crush) = approve(job, forward()).most_stressed_bend() else panic("it has bends")
+  expect crush.stretch == 1 and crush.friction == 0.5 and crush.sidewall.round() == 439.0
 }

@@ -1,0 +1,76 @@
+import random
+import ./job { Cable }
+import ./profile { follow }
+import ./samples
+
+// Works the pulls out one at a time, and one friction at a time. Returns none if one is over a
+// limit.
+fn plain_measure(job: Job, pulls: [Pull], frictions: [Friction]) -> (List<Reading>, Crush?)? {
+  var readings = List<Reading>(), most: Crush? = none
+  for pull in pulls {
+    shapes = pull.shapes(job)
+    for friction in frictions {
+      profile = follow(shapes, job.cable, friction)
+      highest = profile.peaks.max() else panic("a pull has a section")
+      if highest >= job.cable.max_tension { return none }
+      readings.push(Reading { feed: profile.feed, winch: profile.winch, highest })
+      for passed, peak in profile.peaks {
+        :bend(bend) = shapes[passed] else continue
+        if peak >= job.cable.max_sidewall * bend.radius { return none }
+        sidewall = peak / bend.radius
+        if most is some(crush) and crush.sidewall >= sidewall { continue }
+        most = Crush { pull, stretch: pull.section(passed) / 2, friction, sidewall }
+      }
+    }
+  }
+
+  (readings, most)
+}
+
+fn expect_plain_readings(job: Job, pulls: [Pull], frictions: [Friction]) {
+  (expected, crush) = plain_measure(job, pulls, frictions) else {
+    expect measure(job, pulls, frictions) fails OverLimit { .. }
+    return
+  }
+
+  found = measure(job, pulls, frictions)
+  expect found.crush == crush
+  for at, reading in expected {
+    expect found.get(at / frictions.size, at % frictions.size) == reading
+  }
+}
+
+test "every reading is just what the plain version gives" (
+  seed: u32,
+  direction: Direction,
+  is_strong: Bool,
+) {
+  var rng = random.new(seed), pulls = List<Pull>(), start: Size = 0
+  bends = rng.below(if is_strong { 30 } else { 4 })
+  var job = samples.job(edit rng, bends)
+  if is_strong {
+    job.cable = Cable { ..job.cable, max_tension: 1e9, max_sidewall: 1e9 }
+  }
+
+  while start < job.route.size() {
+    end = min(start + 1 + rng.below(5), job.route.size())
+    pulls.push(Pull { start, end, direction })
+    start = end
+  }
+
+  count = 1 + rng.below(width)
+  frictions = List<Friction>.filled_by(count, _ => samples.between(edit rng, 0.05, 0.8))
+  expect_plain_readings(job, pulls, frictions.sorted())
+}
+
+test "of bends that are equally stressed, the first is named" {
+  shaft = "run 0;bend 90 radius 1;run 9 slope -90;bend 90 radius 1;run 0"
+  job = samples.job_from(
+    "weight 2;max-tension 999;max-sidewall 999;friction 0.2 0.5;"
+      + "place A;{shaft};place B;{shaft};place C"
+  )
+
+  direction = each(Direction.all)
+  pulls = [Pull { start: 0, end: 3, direction }, Pull { start: 3, end: 6, direction }]
+  expect_plain_readings(job, pulls, job.frictions)
+}
