@@ -12,6 +12,11 @@ pub inline fn Column.get(self, at: Int) -> u64 {
   if at < @high.size { low | (u64(@high[at]) << 32) } else { low }
 }
 
+// Returns `size` numbers from `start` on, unless any of them may be large.
+pub inline fn Column.small(self, start: Int, size: Size) -> [u32]? {
+  if start < @high.size { none } else { @low[start..start + size] }
+}
+
 pub inline fn Column.push(edit self, number: u64) {
   if (number >> 32) != 0 {
     @high.grow_to(@low.size, 0)

@@ -44,7 +44,15 @@ pub data Place { name: Text, reel: Price? = none, winch: Price? = none, box: Pri
 pub type Direction = forward | backward
 
 pub data Job { units: Units, cable: Cable, frictions: List<Friction>, route: Route }
-  where frictions.size > 0, route.size() > 0, route.joints() == route.size() + 1
+  where frictions.size > 0,
+    frictions.is_sorted(),
+    route.size() > 0,
+    route.joints() == route.size() + 1
+
+// Returns the lowest and the highest friction.
+pub fn Job.friction_range(self) -> (Friction, Friction) {
+  (@frictions[0], @frictions[@frictions.size - 1])
+}
 
 // Returns whether a bend of this angle can lead from one slope to the other. It turns least if it
 // keeps its compass heading, and most if it ends up facing the opposite way.

@@ -8,7 +8,8 @@
 // Both grow with the friction. So `low` marches at the highest friction and `high` at the lowest,
 // and a setup that passes at those passes at all that lie between.
 import ./forces { Arc, Grip, Slice, run_gain }
-import ./job { Cable, Friction, Money, Shape }
+import ./job { Cable, Direction, Friction, Job, Money, Shape }
+import ./setup { Pull }
 
 const width = 8
 
@@ -108,6 +109,31 @@ pub fn Lanes.march(edit self, shape: Shape) -> Bool {
   }
 
   true
+}
+
+// Marches a single pull, a stretch at a time.
+pub type Probe { lanes: Lanes, route: Pull, passed: Size }
+
+// The pull starts after `passed` stretches.
+pub fn Probe.new(job: Job, direction: Direction, passed: Size) -> Probe {
+  (slickest, roughest) = job.friction_range()
+  var lanes = Lanes(job.cable, [slickest, roughest])
+  lanes.add(Rank { cost: 0, boxes: 0, strain: 0.0 })
+  Probe { lanes, route: Pull { start: 0, end: job.route.size(), direction }, passed }
+}
+
+// Returns the pull's strain after one more stretch, or none if it fails there or the route has
+// ended.
+pub fn Probe.advance(edit self, job: Job) -> F64? {
+  if @passed == @route.end { return none }
+  for passed in 2 * @passed..2 * @passed + 2 {
+    if not @lanes.march(job.route.shape(@route.section(passed)).facing(@route.direction)) {
+      return none
+    }
+  }
+
+  @passed += 1
+  @lanes.strains[0][0]
 }
 
 // Most groups have nothing as cheap as the best so far, and one vector test passes over them.

@@ -2,15 +2,18 @@
 //
 // Reads a job from the named file or standard input, and prints its work sheet.
 import cli
+import cores
 import io
 import system
+import ./job { Job }
 import ./job_file
-import ./plan
-import ./report
+import ./plan { Plan }
+import ./report { Layout }
 
 const no_setup_passes: u8 = 1
 const bad_input: u8 = 2
 const output_lost: u8 = 3
+const reader_left: u8 = 141  // As if by SIGPIPE.
 
 // Chooses which way to pull a cable through a conduit, and where to add access boxes.
 data Options {
@@ -21,6 +24,18 @@ Options is cli.Cli { job as "JOB" }
 
 fn complain(exit_code: u8, message: Str) -> u8 {
   io.report(exit_code, "whichend: {system.unquoted_line(message)}")
+}
+
+// One core prints a page while the others write the next ones.
+fn print(job: Job, chosen: Plan) {
+  layout = Layout(job, chosen)
+  _ = cores.fold(
+    layout.pages,
+    :in_order,
+    0,
+    page => layout.write(job, chosen, page),
+    (edit _, take bytes) => io.write_stdout(bytes),
+  )
 }
 
 fn main() -> u8 {
@@ -34,7 +49,8 @@ fn main() -> u8 {
   }
 
   chosen = plan.make(job)
-  io.with_stdout(add => add(report.text(job, chosen))) catch e {
+  print(job, chosen) catch e {
+    if e.reason is :closed { return reader_left }
     return complain(output_lost, "the work sheet is incomplete: {e}")
   }
 

@@ -1,24 +1,244 @@
-// Writes a plan as a work sheet for the crew.
+// Writes a plan as a work sheet for the crew. A long sheet comes in pages, which can be written in
+// any order and on any core.
+import parallel
 import unicode
-import ./job { Direction, Job, Money, Shape }
+import ./figures { add_fixed, put_price, put_tenths, size_of, tenths }
+import ./job { Direction, Job, Money }
 import ./plan { Plan }
 import ./search { Outcome }
-import ./setup { Pull }
+import ./setup { Item, Kit, Pull }
 import ./sheet { Sheet }
 
-pub fn text(job: Job, plan: Plan) -> Text {
-  ways = "Each way\n"
+// About this many bytes make a page, which then stays in the cache until it has been printed.
+const page_size = 100_000
+
+// Each page holds some of the pulls, which are counted in the order that the crew does them.
+pub type Page =
+  | whole  // The sheet is short, or no setup passes.
+  | equipment(start: Size, end: Size)
+  | readings(start: Size, end: Size)
+  | ending
+
+// What all of a sheet's pages have to agree on.
+pub type Layout {
+  pub readonly pages: List<Page>,
+  headline: Text = "",
+  name_width: Size = 0,
+  price_width: Size = 0,
+  friction_width: Size = 0,
+  frictions: List<u8> = [],  // Each is padded to `label_size` bytes.
+}
+
+// This is more than any friction needs, with the indent before it.
+const label_size = 24
+
+pub fn Layout.new(job: Job, plan: Plan, bytes_a_page: Size = page_size) -> Layout {
+  sheet = plan.sheet else return Layout { pages: [:whole] }
+  count = sheet.pulls.size
+  (widths, headline) = if count < 1000 {
+    (equipment_widths(job, sheet), headline(job, sheet))
+  } else {
+    parallel.both_complete(() => equipment_widths(job, sheet), () => headline(job, sheet))
+  }
+
+  var pages: List<Page> = [:whole]
+  (equipment_bytes, readings_bytes) =
+    (2 * (12 + widths.0 + widths.1), 55 * (job.frictions.size + 2))
+  if count * (equipment_bytes + readings_bytes) > bytes_a_page {
+    pages = spans(count, bytes_a_page / equipment_bytes)
+        .map(((start, end)) => Page.equipment(start, end))
+      + spans(count, bytes_a_page / readings_bytes).map(((start, end)) => Page.readings(start, end))
+      + [Page.ending]
+  }
+
+  labels = job.frictions.map(friction => "{friction}")
+  Layout {
+    pages,
+    headline,
+    name_width: widths.0,
+    price_width: widths.1,
+    friction_width: max("friction".size, labels.map(label => label.size).max() else 0),
+    frictions: labels.flat_map(label => "  {label}".pad_end(label_size).into_bytes()),
+  }
+}
+
+fn spans(count: Size, size: Size) -> List<(Size, Size)> {
+  step = max(size, 1)
+  List.filled_by(count.ceil_div(step), at => (at * step, min((at + 1) * step, count)))
+}
+
+pub fn Layout.write(self, job: Job, plan: Plan, page: Page) -> List<u8> {
+  sheet =
+    plan.sheet else return concat(["No setup passes. Don't pull this cable.\n\n", ways(job, plan)])
+  var out = List<u8>()
+  match page {
+    :whole => for part in [
+      Page.equipment(0, sheet.pulls.size),
+      :readings(0, sheet.pulls.size),
+      :ending,
+    ] {
+      out.append(@write(job, plan, part))
+    }
+    :equipment(start, end) => {
+      out.reserve_exact(page_size + page_size / 4)
+      if start == 0 { out.extend("{@headline}\nEquipment\n") }
+      for done in start..end {
+        kit = kit_of(job, sheet.pulls[position(sheet, done)])
+        @add_item(edit out, job, kit.feed)
+        @add_item(edit out, job, kit.winch)
+      }
+    }
+    :readings(start, end) => {
+      out.reserve_exact(page_size + page_size / 4)
+      for done in start..end { @add_pull(edit out, job, sheet, done) }
+    }
+    :ending => out.extend("\n{most_stressed_bend(job, sheet)}\n{ways(job, plan)}")
+  }
+
+  out
+}
+
+// Returns where the sheet has the pull that the crew does after `done` others.
+fn position(sheet: Sheet, done: Size) -> Size {
+  if sheet.direction is :forward { done } else { sheet.pulls.size - 1 - done }
+}
+
+inline fn kit_of(job: Job, pull: Pull) -> Kit {
+  pull.kit(job) catch _ { panic("the sheet has checked access") }
+}
+
+// Returns a name as a table shows it, without marks of direction, and its width in a terminal.
+fn foreign_cell(name: [u8]) -> (Text, Size) {
+  cell = name.utf8_lossy().replace("\u{200e}", "").replace("\u{200f}", "").replace("\u{61c}", "")
+  width = unicode.display_width(cell)
+  (cell, width)
+}
+
+// Returns the widths of the names and of the prices.
+fn equipment_widths(job: Job, sheet: Sheet) -> (Size, Size) {
+  var name_width: Size = 0, dearest: Money = 0
+  for at, pull in sheet.pulls {
+    kit = kit_of(job, pull)
+    dearest = max(dearest, max(kit.feed.price, kit.winch.price))
+    for joint in if at == 0 { [pull.start, pull.end] } else { [pull.end, pull.end] } {
+      place = job.route.name(joint)
+
+      // No name is wider than it has bytes.
+      if place.size <= name_width { continue }
+      name_width =
+        max(name_width, if place.is_ascii() { place.size } else { foreign_cell(place).1 })
+    }
+  }
+
+  (name_width, dearest.text().with_commas().size)
+}
+
+inline fn Layout.add_item(self, edit out: List<u8>, job: Job, item: Item) {
+  out.extend(match item.equipment {
+    :reel => "  reel   "
+    :winch => "  winch  "
+    :box => "  box    "
+  })
+
+  place = job.route.name(item.joint)
+  var width: Size = place.size
+  if place.is_ascii() {
+    out.extend(place)
+  } else {
+    (cell, cell_width) = foreign_cell(place)
+    out.extend(cell)
+    width = cell_width
+  }
+
+  out.grow_by(@name_width - width + 2 + @price_width, ' ')
+  end = out.size
+  put_price(edit out, end, item.price)
+  out.push('\n')
+}
+
+fn Layout.add_pull(self, edit out: List<u8>, job: Job, sheet: Sheet, done: Size) {
+  at = position(sheet, done)
+  pull = sheet.pulls[at]
+  out.extend("\nPull ")
+  out.extend_number(done + 1, 10)
+  out.extend(": ")
+  out.extend(job.route.name(pull.feed_joint()))
+  out.extend(" to ")
+  out.extend(job.route.name(pull.winch_joint()))
+  out.extend(", ")
+  add_fixed(edit out, job.route.length(2 * pull.start, 2 * pull.end))
+  out.push(' ')
+  out.extend(job.units.length)
+  out.push('\n')
+
+  braking = @add_table(edit out, job, sheet, at)
+  if braking > job.cable.back_tension {
+    out.extend("  The cable can run away. Holding it at ")
+    out.extend(job.route.name(pull.feed_joint()))
+    out.extend(" may take ")
+    add_fixed(edit out, braking)
+    out.push(' ')
+    out.extend(job.units.force)
+    out.extend(".\n  Brake no harder than it needs, since every bend multiplies that too.\n")
+  }
+}
+
+// Adds a pull's readings, and returns the highest tension at its feed.
+inline fn Layout.add_table(self, edit out: List<u8>, job: Job, sheet: Sheet, at: Size) -> F64 {
+  var feed = 0.0, winch = 0.0, highest = 0.0
+  for group in 0..sheet.groups() {
+    readings = sheet.readings(at, group)
+    for k in 0..readings.feed.size {
+      feed = if readings.feed[k] > feed { readings.feed[k] } else { feed }
+      winch = if readings.winch[k] > winch { readings.winch[k] } else { winch }
+      highest = if readings.highest[k] > highest { readings.highest[k] } else { highest }
+    }
+  }
+
+  // These are where each column ends. No percentage is as wide as its heading.
+  unit = job.units.force.size + 1
+  feed_end = @friction_width + 4 + max("at feed".size, size_of(tenths(feed)) + unit)
+  winch_end = feed_end + 2 + max("winch reading".size, size_of(tenths(winch)) + unit)
+  highest_end = winch_end + 2 + max("highest".size, size_of(tenths(highest)) + unit)
+  size = highest_end + "  of limit\n".size
+
+  var start = out.size
+  out.grow_by(size * (job.frictions.size + 1), ' ')
+  edit heading = out[start..start + size]
+  heading[..10].copy_from("  friction")
+  heading[feed_end - 7..feed_end].copy_from("at feed")
+  heading[winch_end - 13..winch_end].copy_from("winch reading")
+  heading[highest_end - 7..].copy_from("highest  of limit\n")
+
+  // Each store of a unit ends with spaces, and each of a number starts with them.
+  suffix = " {job.units.force}".pad_end(4).bytes.load_le32(0)
+  var label = 0
+  for group in 0..sheet.groups() {
+    readings = sheet.readings(at, group)
+    for k in 0..readings.feed.size {
+      start += size
+      edit row = out[start..start + size]
+      row[..label_size].copy_from(@frictions[label..label + label_size])
+      put_tenths(edit row, size - 2, tenths(100.0 * readings.highest[k] / job.cable.max_tension))
+      row.store_le16(size - 2, u16('%') | (u16('\n') << 8))
+      put_tenths(edit row, highest_end - unit, tenths(readings.highest[k]))
+      put_tenths(edit row, winch_end - unit, tenths(readings.winch[k]))
+      put_tenths(edit row, feed_end - unit, tenths(readings.feed[k]))
+      for end in [feed_end, winch_end, highest_end] { row.store_le32(end - unit, suffix) }
+
+      // The feed's spaces may have reached the friction's last few digits.
+      row.store_le64(@friction_width - 6, @frictions.load_le64(label + @friction_width - 6))
+      label += label_size
+    }
+  }
+
+  feed
+}
+
+fn ways(job: Job, plan: Plan) -> Text {
+  "Each way\n"
     + "  {span(job, whole(job, :forward))}: {verdict(job, plan.forward)}\n"
     + "  {span(job, whole(job, :backward))}: {verdict(job, plan.backward)}\n"
-  sheet = plan.sheet else return "No setup passes. Don't pull this cable.\n\n{ways}"
-
-  forward = List.filled_by(sheet.pulls.size, at => at)
-  order = if sheet.direction is :forward { forward } else { forward.reversed() }
-  var parts: List<Text> = [headline(job, sheet), equipment(job, order.map(at => sheet.pulls[at]))]
-  for done, at in order { parts.push(readings(job, sheet, at, done + 1)) }
-  parts.push(most_stressed_bend(job, sheet))
-  parts.push(ways)
-  parts.join("\n")
 }
 
 fn whole(job: Job, direction: Direction) -> Pull {
@@ -33,9 +253,7 @@ fn span(job: Job, pull: Pull) -> Text {
 
 // Returns the length of the sections `start..end`.
 fn length(job: Job, start: Int, end: Int) -> Text {
-  var total = 0.0
-  for section in start..end { total += job.route.shape(section).length() }
-  "{total.to_fixed(1)} {job.units.length}"
+  "{job.route.length(start, end).to_fixed(1)} {job.units.length}"
 }
 
 fn force(job: Job, tension: F64) -> Text { "{tension.to_fixed(1)} {job.units.force}" }
@@ -54,53 +272,12 @@ fn describe(job: Job, section: Int) -> Text {
   "the {bend.angle.text().without_trailing_zeros()}° bend on line {line}"
 }
 
-fn indented(table: Str) -> Text { table.lines().map(line => "  {line}\n").join("") }
-
 fn headline(job: Job, sheet: Sheet) -> Text {
   route = whole(job, sheet.direction)
   "Feed the cable in at {name(job, route.feed_joint())}, "
     + "and pull it toward {name(job, route.winch_joint())}.\n"
     + "{length(job, 0, route.sections())}, {sheet.pulls.size.with_noun("pull", "pulls")}, "
     + "{price_tag(sheet.pulls.size - 1, sheet.cost())}\n"
-}
-
-fn equipment(job: Job, pulls: [Pull]) -> Text {
-  var rows = List<List<Text>>()
-  for pull in pulls {
-    kit = pull.kit(job) catch _ { panic("the sheet has checked access") }
-    for item in [kit.feed, kit.winch] {
-      rows.push([item.equipment.name, name(job, item.joint), item.price.text().with_commas()])
-    }
-  }
-
-  "Equipment\n" + indented(unicode.format_table(rows, [:left, :left, :right]))
-}
-
-fn readings(job: Job, sheet: Sheet, at: Size, number: Int) -> Text {
-  pull = sheet.pulls[at]
-  all = List.filled_by(job.frictions.size, friction => sheet.reading(at, friction))
-  var rows: List<List<Text>> = [["friction", "at feed", "winch reading", "highest", "of limit"]]
-  for friction, reading in all {
-    rows.push([
-      "{job.frictions[friction]}",
-      force(job, reading.feed),
-      force(job, reading.winch),
-      force(job, reading.highest),
-      percent(reading.highest, job.cable.max_tension),
-    ])
-  }
-
-  var out = "Pull {number}: {span(job, pull)}, {length(job, 2 * pull.start, 2 * pull.end)}\n"
-  out.add(indented(unicode.format_table(rows, [:left, :right, :right, :right, :right])))
-
-  braking = all.map(reading => reading.feed).max() else panic("a job has a friction")
-  if braking > job.cable.back_tension {
-    feed = name(job, pull.feed_joint())
-    out.add("  The cable can run away. Holding it at {feed} may take {force(job, braking)}.\n")
-    out.add("  Brake no harder than it needs, since every bend multiplies that too.\n")
-  }
-
-  out
 }
 
 fn most_stressed_bend(job: Job, sheet: Sheet) -> Text {

@@ -4,8 +4,10 @@
 // at a joint between two stretches. Stretch n lies between joints n and n + 1. Its bend is section
 // 2n, and its run is section 2n + 1. Where the job has no bend, or has a place straight after one,
 // the missing section counts as a run of no length.
+import hint
+import masks
 import ./column { Column }
-import ./job { Bend, Degrees, Equipment, Money, Place, Price, Run, Shape }
+import ./job { Bend, Degrees, Direction, Equipment, Money, Place, Price, Run, Shape, radians }
 
 pub data Reel { joint: Int, price: Price }
 
@@ -87,6 +89,20 @@ pub fn Route.shape(self, section: Int) -> Shape {
   })
 }
 
+// Returns the length of the sections `start..end`, added up in that order.
+pub fn Route.length(self, start: Size, end: Size) -> F64 {
+  var total = 0.0
+  for stretch in start / 2..(end + 1) / 2 {
+    if start <= 2 * stretch {
+      total += @radius(stretch) * radians(Degrees.units(@angles[stretch]))
+    }
+
+    if 2 * stretch + 1 < end { total += @run_length(stretch) }
+  }
+
+  total
+}
+
 // The name is UTF-8.
 pub inline fn Route.name(self, joint: Int) -> [u8] {
   start = if joint == 0 { 0 } else { Int(@name_ends.get(joint - 1)) }
@@ -113,6 +129,96 @@ pub inline fn Route.price(self, equipment: Equipment, joint: Int) -> Price? {
     :winch => price_from(@winches.get(joint))
     :box => price_from(@boxes.get(joint))
   }
+}
+
+// Returns the price of a box and a winch in cents. A pull can only stop partway where both are
+// allowed.
+pub inline fn Route.stop_cents(self, joint: Int) -> Int? {
+  (box, winch) = (@boxes.get(joint), @winches.get(joint))
+  if (box == 0) | (winch == 0) { none } else { Int(box + winch - 2) }
+}
+
+pub const sketch_size = 16
+
+// A few stretches in single precision, as a cable meets them. Those beyond the route are all zeros.
+pub data Sketch {
+  angles: [F32; sketch_size],
+  radii: [F32; sketch_size],
+  entries: [F32; sketch_size],  // These two are the slopes on either side of the bend.
+  exits: [F32; sketch_size],
+  lengths: [F32; sketch_size],
+  stops: u16,  // This has a bit for each stretch at which a pull can start.
+}
+
+// Returns the stretches that come after `passed` others.
+pub inline fn Route.sketch(self, direction: Direction, passed: Size) -> Sketch {
+  if not 0 < passed < @size() - sketch_size { return @sketch_each(direction, passed) }
+  is_forward = direction is :forward
+  start = if is_forward { passed } else { @size() - passed - sketch_size }
+  feed = start + Int(not is_forward)
+  radii = @radii.small(start, sketch_size) else return @sketch_each(direction, passed)
+  lengths = @lengths.small(start, sketch_size) else return @sketch_each(direction, passed)
+  boxes = @boxes.small(feed, sketch_size) else return @sketch_each(direction, passed)
+  winches = @winches.small(feed, sketch_size) else return @sketch_each(direction, passed)
+  (angles, slopes) = (@angles[start..start + sketch_size], @slopes[start - 1..start + sketch_size])
+  ahead = Sketch {
+    angles: row(k => F32(angles[k])),
+    radii: row(k => F32(radii[k]) * 0.001),
+    entries: row(k => F32(slopes[k])),
+    exits: row(k => F32(slopes[k + 1])),
+    lengths: row(k => F32(lengths[k]) * 0.001),
+    stops: masks.bitmask_x16(k => (boxes[k] != 0) & (winches[k] != 0)),
+  }
+
+  if is_forward { return ahead }
+  Sketch {
+    angles: row(k => ahead.angles[15 - k]),
+    radii: row(k => ahead.radii[15 - k]),
+    entries: row(k => -ahead.exits[15 - k]),
+    exits: row(k => -ahead.entries[15 - k]),
+    lengths: row(k => ahead.lengths[15 - k]),
+    stops: ahead.stops.reverse_bits(),
+  }
+}
+
+inline fn row(item: fn(masks.Lane16) -> F32) -> [F32; sketch_size] {
+  var items = [F32(0); sketch_size]
+  for k in 0..sketch_size { items[k] = item(k) }
+  items
+}
+
+// This does the same at the route's ends, and where a number has more than 32 bits.
+fn Route.sketch_each(self, direction: Direction, passed: Size) -> Sketch {
+  hint.no_inline()
+  blank = [F32(0); sketch_size]
+  var sketch = Sketch {
+    angles: blank,
+    radii: blank,
+    entries: blank,
+    exits: blank,
+    lengths: blank,
+    stops: 0,
+  }
+
+  is_forward = direction is :forward
+  for k in 0..min(sketch_size, @size() - passed) {
+    stretch = if is_forward { passed + k } else { @size() - 1 - passed - k }
+    (before, after) = (F32(@slopes[max(stretch - 1, 0)]), F32(@slopes[stretch]))
+    sketch.angles[k] = F32(@angles[stretch])
+    sketch.radii[k] = F32(@radius(stretch))
+    (sketch.entries[k], sketch.exits[k]) = if is_forward {
+      (before, after)
+    } else {
+      (-after, -before)
+    }
+
+    sketch.lengths[k] = F32(@run_length(stretch))
+    if passed + k == 0 or @stop_cents(stretch + Int(not is_forward)) is not none {
+      sketch.stops |= u16(1) << k
+    }
+  }
+
+  sketch
 }
 
 // The kinds of line that describe a route, in the order of their slots.

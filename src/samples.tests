@@ -64,7 +64,7 @@ pub fn job_from(lines: Str) -> Job { job_file.read("units us;{lines}".replace(";
 pub fn frictions(edit rng: Rng) -> List<Friction> {
   var all = List<Friction>()
   for _ in 0..=rng.below(3) { all.push(between(edit rng, 0.05, 0.8)) }
-  all
+  all.sorted()
 }
 
 // There are few prices, so that setups often tie.
@@ -77,6 +77,7 @@ fn price(edit rng: Rng, chance: F64) -> Price? {
 pub fn route(edit rng: Rng, all: [Shape]) -> Route {
   var built = Route(), open: Bend? = none
   built.push_joint(end(edit rng, "First"))
+  built.mark(0, :place, 1)
   for at, shape in all {
     has_place = at > 0 and rng.chance(0.85)
     if open is some(bend) and (has_place or not (shape is :run(run) and run.slope == bend.exit)) {
@@ -126,4 +127,40 @@ pub fn job(edit rng: Rng, bends: Int) -> Job {
     frictions: frictions(edit rng),
     route: route(edit rng, all),
   }
+}
+
+// Returns a number that's as likely to have one order of magnitude as another.
+pub fn spread(edit rng: Rng, low: F64, high: F64) -> F64 {
+  between(edit rng, low.ln(), high.ln()).exp().clamp(low, high)
+}
+
+// Returns thousandths of a degree, and favors those that are near either end of the range.
+fn awkward_angle(edit rng: Rng, low: Int, high: Int) -> Int {
+  step = min(rng.below(10.pow(rng.below(5))), high - low)
+  rng.choice([low + step, high - step, low + rng.below(high - low + 1)]) else panic("it has 3")
+}
+
+// Like `shapes`, but with angles and sizes that are hard on the arithmetic.
+pub fn awkward_shapes(edit rng: Rng, bends: Int) -> List<Shape> {
+  var entry = 0, all = List<Shape>()
+  while all.size < 2 * bends {
+    exit = match rng.below(5) {
+      0 => 0
+      1 => entry
+      2 => -entry
+      else => awkward_angle(edit rng, -90_000, 90_000)
+    }
+
+    angle = awkward_angle(edit rng, (exit - entry).abs(), 180_000 - (exit + entry).abs())
+    if angle == 0 { continue }
+
+    (before, after) = (Degrees.units(entry), Degrees.units(exit))
+    radius = spread(edit rng, 0.01, 1000.0)
+    all.push(:bend(Bend { angle: Degrees.units(angle), radius, entry: before, exit: after }))
+    length = if rng.chance(0.4) { 0.0 } else { spread(edit rng, 0.01, 1000.0) }
+    all.push(:run(Run { length, slope: after }))
+    entry = exit
+  }
+
+  all
 }

@@ -41,7 +41,7 @@ pub fn cheapest(job: Job, direction: Direction) -> Outcome {
 }
 
 // A pull can only stop partway where both a box and the winch are allowed.
-fn price_of_stop(job: Job, joint: Int) -> Money? {
+pub fn price_of_stop(job: Job, joint: Int) -> Money? {
   box = try job.route.price(:box, joint)
   winch = try job.route.price(:winch, joint)
   box + winch

@@ -4,7 +4,7 @@ import parallel
 import ./job { Cable, Direction, Job, Money, Shape }
 import ./profile { Profile, follow }
 import ./setup { Pull, Setup, covers_once, has_access, section_met }
-import ./sweep { Crush, Reading, Readings, most_pulls, width }
+import ./sweep { Crush, Readings, Table, most_pulls, width }
 
 // What `most_pulls` pulls cost, and their readings at each `width` of the job's frictions.
 data Batch { cost: Money, readings: List<Readings> }
@@ -28,10 +28,10 @@ spec fn is_safe(job: Job, pull: Pull, profile: Profile) -> Bool {
   }
 }
 
-spec fn is_reading_of(profile: Profile, reading: Reading) -> Bool {
-  reading.feed == profile.feed
-    and reading.winch == profile.winch
-    and reading.highest == profile.peaks.max()
+spec fn is_shown(profile: Profile, table: Table, row: Int) -> Bool {
+  table.feed.get(row) == profile.feed
+    and table.winch.get(row) == profile.winch
+    and table.highest.get(row) == profile.peaks.max()
 }
 
 pub fn approve(job: Job, setup: Setup) -> Sheet {
@@ -44,9 +44,10 @@ pub fn approve(job: Job, setup: Setup) -> Sheet {
     every number, pull in result.pulls {
       every at, friction in job.frictions {
         is_safe(job, pull, follow(pull.shapes(job), job.cable, friction))
-          and is_reading_of(
+          and is_shown(
             follow(pull.shapes(job), job.cable, friction),
-            result.reading(number, at),
+            result.readings(number, at / width),
+            at % width,
           )
       }
     }
@@ -73,9 +74,12 @@ fn approve_batch(job: Job, pulls: [Pull]) -> Batch {
   }
 }
 
-// Takes the positions of one of the sheet's pulls and one of the job's frictions.
-pub inline fn Sheet.reading(self, pull: Size, friction: Size) -> Reading {
-  @batches[pull / most_pulls].readings[friction / width].get(pull % most_pulls, friction % width)
+// Returns how many groups of up to `width` the job's frictions make.
+pub inline fn Sheet.groups(self) -> Size { @batches[0].readings.size }
+
+// Takes the positions of one of the sheet's pulls and of one group of frictions.
+pub inline fn Sheet.readings(self, pull: Size, group: Size) -> Table {
+  @batches[pull / most_pulls].readings[group].table(pull % most_pulls)
 }
 
 pub fn Sheet.cost(self) -> Money { @batches.sum(batch => batch.cost) }

@@ -20,9 +20,6 @@ type Track = Int where 0 <= it < tracks
 
 pub data OverLimit { pull: Pull }
 
-// `feed` is more than the back tension if the cable needs braking.
-pub data Reading { feed: F64, winch: F64, highest: F64 }
-
 // The hardest that the cable is pressed on a bend's wall, as a force for each unit of length.
 pub data Crush { pull: Pull, stretch: Int, friction: F64, sidewall: F64 }
 
@@ -45,14 +42,23 @@ fn Crush.order(self) -> (F64, Int, F64, Int) {
 // tightest at the winch, so equal rows are kept only once.
 data Rows { feed: u16, winch: u16, highest: u16 }
 
-pub type Readings { tensions: List<F64>, rows: List<Rows>, pub readonly crush: Crush? = none }
+pub type Readings {
+  lanes: Size,
+  tensions: List<F64>,
+  rows: List<Rows>,
+  pub readonly crush: Crush? = none,
+}
 
-pub inline fn Readings.get(self, pull: Int, friction: Int) -> Reading {
+// One pull's tensions at each friction. `feed` is more than the back tension if the cable needs
+// braking.
+pub data Table { feed: [F64], winch: [F64], highest: [F64] }
+
+pub inline fn Readings.table(self, pull: Int) -> Table {
   rows = @rows[pull]
-  Reading {
-    feed: @tensions[Int(rows.feed) + friction],
-    winch: @tensions[Int(rows.winch) + friction],
-    highest: @tensions[Int(rows.highest) + friction],
+  Table {
+    feed: @tensions[Int(rows.feed)..][..@lanes],
+    winch: @tensions[Int(rows.winch)..][..@lanes],
+    highest: @tensions[Int(rows.highest)..][..@lanes],
   }
 }
 
@@ -150,6 +156,7 @@ fn Sweep.new(job: Job, pulls: Size, frictions: [Friction]) -> Sweep {
     lanes: frictions.size,
     cache: [],
     readings: Readings {
+      lanes: frictions.size,
       tensions,
       rows: List.filled(pulls, Rows { feed: 0, winch: 0, highest: 0 }),
     },

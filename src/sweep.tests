@@ -3,6 +3,8 @@ import ./job { Cable }
 import ./profile { follow }
 import ./samples
 
+data Reading { feed: F64, winch: F64, highest: F64 }
+
 // Works the pulls out one at a time, and one friction at a time. Returns none if one is over a
 // limit.
 fn plain_measure(job: Job, pulls: [Pull], frictions: [Friction]) -> (List<Reading>, Crush?)? {
@@ -36,7 +38,10 @@ fn expect_plain_readings(job: Job, pulls: [Pull], frictions: [Friction]) {
   found = measure(job, pulls, frictions)
   expect found.crush == crush
   for at, reading in expected {
-    expect found.get(at / frictions.size, at % frictions.size) == reading
+    table = found.table(at / frictions.size)
+    row = at % frictions.size
+    expect Reading { feed: table.feed[row], winch: table.winch[row], highest: table.highest[row] }
+      == reading
   }
 }
 

@@ -1,0 +1,360 @@
+// Finds how far a pull can go from each place, in one direction.
+//
+// A SIMD lane starts at each of a row of joints, and marches a stretch at a time. It takes a bend
+// in one step and in single precision, and carries a bound on how far that leaves it from the
+// tension that lanes.stet would find. Nearly always, that's enough to tell whether the pull passes.
+// The few lanes that come too near a limit to tell are marched again by lanes.stet, so the answer
+// is its.
+import masks
+import parallel
+import ./job { Direction, Job }
+import ./lanes { Probe, margin }
+import ./route { Sketch, sketch_size }
+
+// The pulls are too long, or too many are near a limit, for this to be quicker than lanes.stet.
+pub data NotWorthIt {}
+
+pub const longest = 240
+
+// These are by the number of stretches before a pull's feed. `stretches` is the most that the pull
+// can take, and 0 where none can start. Its strain is at most `strains` divided by `full_strain`.
+pub data Reaches { stretches: List<u8>, strains: List<u16> }
+
+pub const full_strain = 65_000.0
+
+const width = 32
+const block = 1024       // This many lanes share one table of steps.
+const share = 8 * block  // This many are one core's task.
+const table_size = block + longest + 2 * width
+
+type Row = [F32; width]
+type Steps = [F32; table_size]
+
+// What each stretch does to a tension, at the highest friction. `fall` is at the lowest.
+data Table {
+  // The bend is taken as one slice, as in `Grip.leaving`.
+  before: Steps,
+  after: Steps,
+  cosh: Steps,
+  sinh: Steps,
+  side_squared: Steps,
+  gain: Steps,  // This is the run's.
+  // The error grows by `slop`, and by `wobble` over the square of the least force that presses the
+  // cable into the bend. That force is the tension plus `lightest`, and `worst` caps its term.
+  slop: Steps,
+  wobble: Steps,
+  lightest: Steps,
+  worst: Steps,
+  dip: Steps,  // A cable that enters with less than this may go slack in the bend.
+  // The tension in the bend may be up to `bump` more than at its exit, but only while below `calm`.
+  bump: Steps,
+  calm: Steps,
+  reciprocal: Steps,  // This is of the bend's limit.
+  ceiling: Steps,     // This is a little under that limit.
+  fall: Steps,        // The most tension that a hanging cable can lose in the stretch.
+}
+
+pub fn find(job: Job, direction: Direction) -> Reaches {
+  size = job.route.size().round_up(width)
+  var stretches = List<u8>.filled(size, 0), strains = List<u16>.filled(size, 0)
+  parallel.each_index(size.ceil_div(share), task => {
+    edit some_stretches = stretches.chunk_up_to(task, share)
+    edit some_strains = strains.chunk_up_to(task, share)
+    doubts = scout(job, direction, task * share, edit some_stretches, edit some_strains)
+    settle(job, direction, task * share, doubts, edit some_stretches, edit some_strains)
+  })
+
+  Reaches { stretches, strains }
+}
+
+// Marches exactly from each start that's in doubt.
+fn settle(
+  job: Job,
+  direction: Direction,
+  first: Size,
+  doubts: [Size],
+  edit stretches: [u8],
+  edit strains: [u16],
+) {
+  var allowance = 256 + stretches.size / 2
+  for at in doubts {
+    var probe = Probe(job, direction, first + at), count = 0, strain = 0.0
+    while probe.advance(job) is some(so_far) {
+      (count, strain, allowance) = (count + 1, so_far, allowance - 1)
+      if count > longest or allowance < 0 { fail NotWorthIt {} }
+    }
+
+    stretches[at] = u8(count)
+    strains[at] = u16((strain * full_strain).to_int() else panic("a strain is below 1")) + 1
+  }
+}
+
+inline fn larger(a: F32, b: F32) -> F32 {
+  if a > b { a } else { b }
+}
+
+inline fn smaller(a: F32, b: F32) -> F32 {
+  if a < b { a } else { b }
+}
+
+// Fills in the pulls that start after `first` stretches and more, and returns those in doubt.
+simd fn scout(
+  job: Job,
+  direction: Direction,
+  first: Size,
+  edit stretches: [u8],
+  edit strains: [u16],
+) -> List<Size> {
+  var doubts = List<Size>(), table = Table.new(), stops = [u16(0); table_size / sketch_size]
+  for start in 0..stretches.size by block {
+    var filled: Size = 0
+    for at in 0..min(block, stretches.size - start) by width {
+      var lanes = Scouts(job), passed: Size = 0, marching: u32 = 0, unsure: u32 = 0
+      loop {
+        // Filling ahead gives the stores time to land before they're read.
+        while filled < at + max(passed, sketch_size) + width {
+          stops[filled / sketch_size] = table.fill(job, direction, first + start + filled, filled)
+          filled += sketch_size
+        }
+
+        if passed == 0 {
+          marching = u32(stops[at / sketch_size]) | (u32(stops[at / sketch_size + 1]) << 16)
+        }
+
+        (passing, failing) = lanes.march(table, at + passed, direction, marching)
+        unsure |= marching & ~(passing | failing)
+        marching &= passing
+        if marching == 0 { break }
+        passed += 1
+        if passed > longest { fail NotWorthIt {} }
+      }
+
+      edit counts = stretches[start + at..][..width]
+      edit bounds = strains[start + at..][..width]
+      for k in 0..width { counts[k] = u8.wrap(lanes.count[k]) }
+      for k in 0..width {
+        bounds[k] = u16((lanes.strain[k] * F32(full_strain)).to_int_clamped(0, 65_000)) + 1
+      }
+
+      while unsure != 0 {
+        doubts.push(start + at + unsure.trailing_zeros())
+        unsure &= unsure - 1
+      }
+    }
+  }
+
+  doubts
+}
+
+// `error` bounds the error in `tension`, and `strain` is at least the true one. `room` is at most
+// the tension that a cable would have if it were braked as hard as the limits allow.
+data Scouts {
+  tension: Row,
+  error: Row,
+  room: Row,
+  strain: Row,
+  count: [u32; width],
+  reciprocal: F32,  // This is of the tension limit.
+}
+
+inline fn Scouts.new(job: Job) -> Scouts {
+  cable = job.cable
+  Scouts {
+    tension: [F32(cable.back_tension); width],
+    error: [F32(cable.back_tension * 3e-7); width],
+    room: [F32(cable.max_tension); width],
+    strain: [F32(cable.back_tension / cable.max_tension * 1.000_001); width],
+    count: [0; width],
+    reciprocal: F32(1.0 / cable.max_tension),
+  }
+}
+
+// Takes lane k through the stretch at `at + k`, and returns which lanes surely pass and which
+// surely fail. A lane may overflow once it has stopped passing, and is then neither.
+inline fn Scouts.march(
+  edit self,
+  table: Table,
+  at: Size,
+  direction: Direction,
+  marching: u32,
+) -> (u32, u32) {
+  require at + width <= table_size
+
+  var most = copy @strain, least = [F32(0); width]
+  for k in 0..width {
+    @error[k] += table.slop[at + k]
+    @room[k] = smaller(@room[k], table.ceiling[at + k]) - table.fall[at + k]
+  }
+
+  if direction is :backward { @take_run(table, at, edit most, edit least) }
+  @take_bend(table, at, edit most, edit least)
+  if direction is :forward { @take_run(table, at, edit most, edit least) }
+
+  passing = masks.bitmask_x32(k => (most[k] < F32(margin - 2e-6)) & (@room[k] > 0.0))
+  for k in 0..width {
+    goes_on = ((marching & passing) & (u32(1) << k)) != 0
+    @strain[k] = if goes_on { most[k] } else { @strain[k] }
+    @count[k] +%= u32(goes_on)
+  }
+
+  (passing, masks.bitmask_x32(k => least[k] > 1.000_001))
+}
+
+// `most` and `least` are bounds on the largest share of a limit.
+inline fn Scouts.take_run(edit self, table: Table, at: Size, edit most: Row, edit least: Row) {
+  require at + width <= table_size
+
+  for k in 0..width {
+    @tension[k] = larger(@tension[k] + table.gain[at + k], 0.0)
+    most[k] = larger(most[k], (@tension[k] + @error[k]) * @reciprocal)
+    least[k] = larger((@tension[k] - @error[k]) * @reciprocal, least[k])
+  }
+}
+
+inline fn Scouts.take_bend(edit self, table: Table, at: Size, edit most: Row, edit least: Row) {
+  require at + width <= table_size
+
+  for k in 0..width {
+    (entering, cosh, sinh) = (@tension[k], table.cosh[at + k], table.sinh[at + k])
+    pressing = entering + table.before[at + k]
+    on_wall = (pressing * pressing + table.side_squared[at + k]).sqrt()
+    leaving = (cosh * pressing + table.after[at + k]) + sinh * on_wall
+
+    lightest = larger(entering + table.lightest[at + k], 1e-15)
+    error = (cosh + sinh) * (larger(@error[k], table.dip[at + k] - entering) + 2e-6 * leaving.abs())
+      + smaller(table.wobble[at + k] / (lightest * lightest), table.worst[at + k])
+
+    top = leaving + error
+    peak = larger(smaller(top + table.bump[at + k], table.calm[at + k]), top)
+    most[k] = larger(most[k], peak * table.reciprocal[at + k])
+    least[k] = larger((leaving - error) * table.reciprocal[at + k], least[k])
+    (@tension[k], @error[k]) = (leaving, error)
+  }
+}
+
+inline fn Table.new() -> Table {
+  blank = [F32(0); table_size]
+  Table {
+    before: blank,
+    after: blank,
+    cosh: blank,
+    sinh: blank,
+    side_squared: blank,
+    gain: blank,
+    slop: blank,
+    wobble: blank,
+    lightest: blank,
+    worst: blank,
+    dip: blank,
+    bump: blank,
+    calm: blank,
+    reciprocal: blank,
+    ceiling: blank,
+    fall: blank,
+  }
+}
+
+const radians_a_unit = F32(3.141_592_653_589_793 / 180_000.0)
+
+// Takes thousandths of a degree, from -90 to 90 degrees, and is good to a few parts in 10 million.
+inline fn sine(angle: F32) -> F32 {
+  x = angle * radians_a_unit
+  y = x * x
+  x + x * y * (
+    -1.0 / 6.0
+      + y * (1.0 / 120.0 + y * (-1.0 / 5040.0 + y * (1.0 / 362_880.0 - y * (1.0 / 39_916_800.0))))
+  )
+}
+
+// Returns e^x - 1, for an x from 0 to 2 pi.
+inline fn growth(x: F32) -> F32 {
+  y = x * (1.0 / 16.0)
+  a = y + y * y * (
+    0.5 + y * (
+      1.0 / 6.0 + y * (1.0 / 24.0 + y * (1.0 / 120.0 + y * (1.0 / 720.0 + y * (1.0 / 5040.0))))
+    )
+  )
+  b = a * (a + 2.0)
+  c = b * (b + 2.0)
+  d = c * (c + 2.0)
+  d * (d + 2.0)
+}
+
+// Fills in a few stretches from `at` on, and returns a bit for each at which a pull can start.
+//
+// Let I be `inward` times the load, as in forces.stet, and y the tension plus I. A bend's slices
+// solve y' = friction * hypot(y - 2 I, side), with I held at its value in the middle of each. Here
+// I is held at one mean value throughout, which is weighted so that the part of hypot that's linear
+// in y - 2 I comes out right. The rest of hypot has a slope of at most 2, and at most side² / 2 p²
+// at a p above 0. The two solutions' p differ by at most 2 D e^(friction * turn), where I is within
+// D of its mean. So the error at the exit is at most that slope times `spread`.
+simd fn Table.fill(edit self, job: Job, direction: Direction, passed: Size, at: Size) -> u16 {
+  require at + sketch_size <= table_size
+
+  sketch = job.route.sketch(direction, passed)
+  (slickest, roughest) = job.friction_range()
+  (slick, friction, weight) = (F32(slickest), F32(roughest), F32(job.cable.weight))
+  (max_tension, max_sidewall) = (F32(job.cable.max_tension), F32(job.cable.max_sidewall))
+  (damping, calm) = (F32(roughest / (1.0 + roughest * roughest)), F32(1.03 / roughest + 1.05))
+  is_forward = direction is :forward
+  for k in 0..sketch_size {
+    (angle, entry, exit) = (sketch.angles[k], sine(sketch.entries[k]), sine(sketch.exits[k]))
+    (sin, cos) = (sine(smaller(angle, 180_000.0 - angle)), sine(90_000.0 - angle))
+    load = weight * sketch.radii[k]
+    cosecant = if sin > 0.0 { 1.0 / sin } else { 0.0 }
+    inward = (exit - entry * cos) * cosecant
+    tilt = entry * entry + inward * inward
+    side_squared = larger(1.0 - tilt, 0.0) * load * load
+    amplitude = tilt.sqrt() * load
+    (first, last) = (inward * load, (inward * cos - entry * sin) * load)
+    top = if (entry < 0.0) & (exit > 0.0) { amplitude } else { larger(first, last) }
+    bottom = if (entry > 0.0) & (exit < 0.0) { -amplitude } else { smaller(first, last) }
+
+    wrap = friction * radians_a_unit * angle
+    grown = growth(wrap)
+    factor = grown + 1.0
+    weighted =
+      damping * ((exit * load - friction * last) - factor * (entry * load - friction * first))
+    mean = smaller(larger(weighted / larger(grown, 1e-20), bottom), top)
+    spread = 2.0 * larger(top - mean, mean - bottom) * wrap * factor
+
+    // This bounds the rounding in `inward`, and in `1 - tilt`.
+    blur = 2e-6 + 2e-6 * (entry.abs() + exit.abs()) * cosecant
+    run_load = weight * sketch.lengths[k]
+    run_sin = if is_forward { exit } else { entry }
+    run_cos = sine(90_000.0 - (if is_forward { sketch.exits[k] } else { sketch.entries[k] }).abs())
+
+    // The term in `amplitude` is the most by which the slices differ from a smooth bend.
+    slop = load * (2e-5 + 3.0 * blur) + 1.5e-4 * amplitude + 3e-6 * run_load
+    limit = if angle > 0.0 {
+      smaller(max_sidewall * sketch.radii[k], max_tension)
+    } else {
+      max_tension
+    }
+
+    shrunk = grown / factor
+    is_beyond = passed + k >= job.route.size()
+
+    @before[at + k] = first - 2.0 * mean
+    @after[at + k] = 2.0 * mean - last
+    @cosh[at + k] = 1.0 + 0.5 * grown * shrunk
+    @sinh[at + k] = 0.5 * (grown + shrunk)
+    @side_squared[at + k] = side_squared
+    @gain[at + k] = if is_beyond { 1e18 } else { run_load * (run_sin + friction * run_cos) }
+    @slop[at + k] = slop
+    @wobble[at + k] =
+      0.5 * spread * side_squared + (0.5 * spread + grown * load) * blur * load * load
+    @lightest[at + k] = first - 2.0 * top - slop
+    @worst[at + k] = 2.0 * spread + grown * load * blur.sqrt()
+    @dip[at + k] = top - first
+    @bump[at + k] = last - bottom
+    @calm[at + k] = calm * load
+    @reciprocal[at + k] = 1.0 / limit
+    @ceiling[at + k] = 0.999 * limit
+    @fall[at + k] = larger(top - first, last - bottom)
+      + larger(-run_load * (run_sin + slick * run_cos), 0.0)
+      + slop
+  }
+
+  sketch.stops
+}

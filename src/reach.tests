@@ -1,0 +1,78 @@
+import random
+import ./job { Cable, Friction, Measure, MeasureOrZero, Shape }
+import ./profile
+import ./samples
+import ./search { price_of_stop }
+import ./setup
+
+// Marches exactly from each start, and expects the scouts to have been right wherever they're sure.
+fn expect_sound_scouts(job: Job, direction: Direction) {
+  size = job.route.size()
+  var stretches = List<u8>.filled(size.round_up(width), 0)
+  var strains = List<u16>.filled(stretches.size, 0)
+  doubts = scout(job, direction, 0, edit stretches, edit strains)
+  for start in 0..size {
+    var probe = Probe(job, direction, start), count = 0, strain = 0.0
+    if start == 0
+        or price_of_stop(job, if direction is :forward { start } else { size - start })
+          is not none {
+      while probe.advance(job) is some(so_far) {
+        count += 1
+        if count <= stretches[start] { strain = so_far }
+      }
+    }
+
+    expect count == stretches[start] or (doubts.has(start) and count > stretches[start])
+    expect strain <= F64(strains[start]) / full_strain
+  }
+}
+
+test "the scouts agree with the lanes" (seed: u32, direction: Direction) {
+  var rng = random.new(seed)
+  bends = rng.below(25)
+  expect_sound_scouts(samples.job(edit rng, bends), direction)
+}
+
+test "they agree at the ends of every range" (
+  seed: u32,
+  shapes: List<Shape>,
+  weight: Measure,
+  max_tension: Measure,
+  max_sidewall: Measure,
+  back_tension: MeasureOrZero,
+  friction: Friction,
+) {
+  if shapes.is_empty() { return }
+  var rng = random.new(seed)
+  cable = Cable { weight, max_tension, max_sidewall, back_tension }
+  route = samples.route(edit rng, shapes.first_items(50))
+  expect_sound_scouts(Job { units: :us, cable, frictions: [friction], route }, each(Direction.all))
+}
+
+// A wrong bound would only change an answer for a pull that's very near a limit, which few are.
+test "a scout's tension is within its error of the exact one" (seed: u32, direction: Direction) {
+  var rng = random.new(seed)
+  shapes = samples.awkward_shapes(edit rng, 3)
+  weight = samples.spread(edit rng, 0.001, 1000.0)
+  back_tension = if rng.chance(0.2) { 0.0 } else { weight * samples.spread(edit rng, 0.01, 1000.0) }
+  cable = Cable { weight, max_tension: 1e9, max_sidewall: 1e9, back_tension }
+  friction = samples.spread(edit rng, 0.001, 2.0)
+  job = Job { units: :us, cable, frictions: [friction], route: samples.route(edit rng, shapes) }
+
+  var table = Table.new(), scouts = Scouts(job), probe = Probe(job, direction, 0)
+  for at in 0..4 * sketch_size by sketch_size { _ = table.fill(job, direction, at, at) }
+  for passed in 0..job.route.size() {
+    (passing, _) = scouts.march(table, passed, direction, 1)
+    strain = probe.advance(job) else return
+    if (passing & 1) == 0 { return }
+    pull = if direction is :forward {
+      setup.Pull { start: 0, end: passed + 1, direction }
+    } else {
+      setup.Pull { start: job.route.size() - passed - 1, end: job.route.size(), direction }
+    }
+
+    exact = profile.follow(pull.shapes(job), cable, friction).winch
+    expect (F64(scouts.tension[0]) - exact).abs() <= F64(scouts.error[0])
+    expect strain <= F64(scouts.strain[0]) * 1.000_001
+  }
+}

@@ -1,0 +1,119 @@
+import random
+import ./job { Cable, Friction, Place, Run, Units }
+import ./route { Route }
+import ./samples
+
+// The plain version builds every cell as a text, and has the library lay the tables out.
+fn plain_text(job: Job, plan: Plan) -> Text {
+  sheet = plan.sheet else return "No setup passes. Don't pull this cable.\n\n{ways(job, plan)}"
+  forward = List.filled_by(sheet.pulls.size, at => at)
+  order = if sheet.direction is :forward { forward } else { forward.reversed() }
+  var parts: List<Text> = [
+    headline(job, sheet),
+    plain_equipment(job, order.map(at => sheet.pulls[at])),
+  ]
+  for done, at in order { parts.push(plain_readings(job, sheet, at, done + 1)) }
+  parts.push(most_stressed_bend(job, sheet))
+  parts.push(ways(job, plan))
+  parts.join("\n")
+}
+
+fn indented(table: Str) -> Text { table.lines().map(line => "  {line}\n").join("") }
+
+fn plain_equipment(job: Job, pulls: [Pull]) -> Text {
+  var rows = List<List<Text>>()
+  for pull in pulls {
+    kit = pull.kit(job) catch _ { panic("the sheet has checked access") }
+    for item in [kit.feed, kit.winch] {
+      rows.push([item.equipment.name, name(job, item.joint), item.price.text().with_commas()])
+    }
+  }
+
+  "Equipment\n" + indented(unicode.format_table(rows, [:left, :left, :right]))
+}
+
+data Reading { feed: F64, winch: F64, highest: F64 }
+
+fn plain_readings(job: Job, sheet: Sheet, at: Size, number: Int) -> Text {
+  pull = sheet.pulls[at]
+  all = List.filled_by(job.frictions.size, friction => {
+    table = sheet.readings(at, friction / 16)
+    row = friction % 16
+    Reading { feed: table.feed[row], winch: table.winch[row], highest: table.highest[row] }
+  })
+
+  var rows: List<List<Text>> = [["friction", "at feed", "winch reading", "highest", "of limit"]]
+  for friction, reading in all {
+    rows.push([
+      "{job.frictions[friction]}",
+      force(job, reading.feed),
+      force(job, reading.winch),
+      force(job, reading.highest),
+      percent(reading.highest, job.cable.max_tension),
+    ])
+  }
+
+  var out = "Pull {number}: {span(job, pull)}, {plain_length(job, pull)}\n"
+  out.add(indented(unicode.format_table(rows, [:left, :right, :right, :right, :right])))
+
+  braking = all.map(reading => reading.feed).max() else panic("a job has a friction")
+  if braking > job.cable.back_tension {
+    feed = name(job, pull.feed_joint())
+    out.add("  The cable can run away. Holding it at {feed} may take {force(job, braking)}.\n")
+    out.add("  Brake no harder than it needs, since every bend multiplies that too.\n")
+  }
+
+  out
+}
+
+fn plain_length(job: Job, pull: Pull) -> Text {
+  total = Pull { ..pull, direction: :forward }.shapes(job).sum(shape => shape.length())
+  "{total.to_fixed(1)} {job.units.length}"
+}
+
+fn expect_plain_text(job: Job, bytes_a_page: Size) {
+  chosen = plan.make(job)
+  layout = Layout(job, chosen, bytes_a_page)
+  pages = layout.pages.flat_map(page => layout.write(job, chosen, page))
+  expect pages.utf8_lossy() == plain_text(job, chosen)
+}
+
+test "the pages add up to the plain version's sheet" (seed: u32, bytes_a_page: u16) {
+  var rng = random.new(seed)
+  bends = rng.below(6)
+  sample = samples.job(edit rng, bends)
+
+  // Scaling every force tries each width of column.
+  scale = rng.choice([0.001, 0.1, 1.0, 30.0, 1000.0, 10_000.0]) else panic("it has 6")
+  cable = Cable {
+    weight: sample.cable.weight * scale,
+    max_tension: sample.cable.max_tension * scale * 3.0,
+    max_sidewall: sample.cable.max_sidewall * scale * 3.0,
+    back_tension: sample.cable.back_tension * scale,
+  }
+
+  frictions = List<Friction>.filled_by(1 + rng.below(20), _ => match rng.below(3) {
+    0 => samples.between(edit rng, 0.001, 0.002)
+    else => F64(1 + rng.below(50)) / 100.0
+  })
+
+  units = if rng.chance(0.5) { Units.us } else { :metric }
+  expect_plain_text(Job { ..sample, units, cable, frictions: frictions.sorted() }, bytes_a_page)
+}
+
+test "names line up however wide their letters are" {
+  place = each(
+    "Süd",
+    "東京都庁舎前",
+    "e\u{301}",
+    "a\u{200e}b\u{200f}\u{61c}",
+    "\u{1f469}\u{200d}\u{1f527}",
+    "a\u{a0}",
+  )
+  var route = Route()
+  route.push_joint(Place { name: "Mid", reel: 1_000_000_000 })
+  route.push_stretch(none, Run { length: 1.0, slope: 0 })
+  route.push_joint(Place { name: place, winch: 0 })
+  cable = Cable { weight: 1.0, max_tension: 9.0, max_sidewall: 9.0, back_tension: 0.0 }
+  expect_plain_text(Job { units: :us, cable, frictions: [0.5], route }, page_size)
+}
