@@ -272,5 +272,7 @@ fn Draft.finish(take self) -> Job {
   cable = @cable(units)
   frictions = @frictions else fail missing("friction")
   @check_route()
+
+  // allow(slow-guard): It looks through the frictions once.
   Job { units, cable, frictions, route: @route }
 }

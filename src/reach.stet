@@ -7,8 +7,9 @@
 // is its.
 import masks
 import parallel
-import ./job { Direction, Job }
+import ./job { Bend, Cable, Direction, Job, Shape }
 import ./lanes { Probe, margin }
+import ./profile { follow }
 import ./route { Sketch, sketch_size }
 
 // The pulls are too long, or too many are near a limit, for this to be quicker than lanes.stet.
@@ -46,12 +47,18 @@ data Table {
   lightest: Steps,
   worst: Steps,
   dip: Steps,  // A cable that enters with less than this may go slack in the bend.
+  // The error would be large for a slack cable at the foot of a shaft, which is common. But there,
+  // any tension below `slack` leaves the bend as `rest`.
+  slack: Steps,
+  rest: Steps,
   // The tension in the bend may be up to `bump` more than at its exit, but only while below `calm`.
   bump: Steps,
   calm: Steps,
   reciprocal: Steps,  // This is of the bend's limit.
   ceiling: Steps,     // This is a little under that limit.
   fall: Steps,        // The most tension that a hanging cable can lose in the stretch.
+  foot_slack: F32,    // These two are for a load of 1.
+  foot_rest: F32,
 }
 
 pub fn find(job: Job, direction: Direction) -> Reaches {
@@ -105,7 +112,7 @@ simd fn scout(
   edit stretches: [u8],
   edit strains: [u16],
 ) -> List<Size> {
-  var doubts = List<Size>(), table = Table.new(), stops = [u16(0); table_size / sketch_size]
+  var doubts = List<Size>(), table = Table.new(job), stops = [u16(0); table_size / sketch_size]
   for start in 0..stretches.size by block {
     var filled: Size = 0
     for at in 0..min(block, stretches.size - start) by width {
@@ -218,12 +225,15 @@ inline fn Scouts.take_bend(edit self, table: Table, at: Size, edit most: Row, ed
     (entering, cosh, sinh) = (@tension[k], table.cosh[at + k], table.sinh[at + k])
     pressing = entering + table.before[at + k]
     on_wall = (pressing * pressing + table.side_squared[at + k]).sqrt()
-    leaving = (cosh * pressing + table.after[at + k]) + sinh * on_wall
+    sliced = (cosh * pressing + table.after[at + k]) + sinh * on_wall
 
     lightest = larger(entering + table.lightest[at + k], 1e-15)
-    error = (cosh + sinh) * (larger(@error[k], table.dip[at + k] - entering) + 2e-6 * leaving.abs())
+    bound = (cosh + sinh) * (larger(@error[k], table.dip[at + k] - entering) + 2e-6 * sliced.abs())
       + smaller(table.wobble[at + k] / (lightest * lightest), table.worst[at + k])
 
+    is_slack = entering + @error[k] < table.slack[at + k]
+    (rest, slop) = (table.rest[at + k], table.slop[at + k])
+    (leaving, error) = (if is_slack { rest } else { sliced }, if is_slack { slop } else { bound })
     top = leaving + error
     peak = larger(smaller(top + table.bump[at + k], table.calm[at + k]), top)
     most[k] = larger(most[k], peak * table.reciprocal[at + k])
@@ -232,7 +242,10 @@ inline fn Scouts.take_bend(edit self, table: Table, at: Size, edit most: Row, ed
   }
 }
 
-inline fn Table.new() -> Table {
+inline fn Table.new(job: Job) -> Table {
+  bend = Shape.bend(Bend { angle: 90, radius: 1.0, entry: -90, exit: 0 })
+  foot =
+    follow([bend], Cable { ..job.cable, weight: 1.0, back_tension: 0.0 }, job.friction_range().1)
   blank = [F32(0); table_size]
   Table {
     before: blank,
@@ -246,6 +259,10 @@ inline fn Table.new() -> Table {
     lightest: blank,
     worst: blank,
     dip: blank,
+    slack: blank,
+    rest: blank,
+    foot_slack: F32(0.999 * foot.feed),
+    foot_rest: F32(foot.winch),
     bump: blank,
     calm: blank,
     reciprocal: blank,
@@ -296,7 +313,7 @@ simd fn Table.fill(edit self, job: Job, direction: Direction, passed: Size, at: 
   (slick, friction, weight) = (F32(slickest), F32(roughest), F32(job.cable.weight))
   (max_tension, max_sidewall) = (F32(job.cable.max_tension), F32(job.cable.max_sidewall))
   (damping, calm) = (F32(roughest / (1.0 + roughest * roughest)), F32(1.03 / roughest + 1.05))
-  is_forward = direction is :forward
+  (foot_slack, foot_rest, is_forward) = (@foot_slack, @foot_rest, direction is :forward)
   for k in 0..sketch_size {
     (angle, entry, exit) = (sketch.angles[k], sine(sketch.entries[k]), sine(sketch.exits[k]))
     (sin, cos) = (sine(smaller(angle, 180_000.0 - angle)), sine(90_000.0 - angle))
@@ -307,7 +324,8 @@ simd fn Table.fill(edit self, job: Job, direction: Direction, passed: Size, at: 
     side_squared = larger(1.0 - tilt, 0.0) * load * load
     amplitude = tilt.sqrt() * load
     (first, last) = (inward * load, (inward * cos - entry * sin) * load)
-    top = if (entry < 0.0) & (exit > 0.0) { amplitude } else { larger(first, last) }
+    is_valley = (entry < 0.0) & (exit > 0.0)
+    top = if is_valley { amplitude } else { larger(first, last) }
     bottom = if (entry > 0.0) & (exit < 0.0) { -amplitude } else { smaller(first, last) }
 
     wrap = friction * radians_a_unit * angle
@@ -317,6 +335,12 @@ simd fn Table.fill(edit self, job: Job, direction: Direction, passed: Size, at: 
       damping * ((exit * load - friction * last) - factor * (entry * load - friction * first))
     mean = smaller(larger(weighted / larger(grown, 1e-20), bottom), top)
     spread = 2.0 * larger(top - mean, mean - bottom) * wrap * factor
+
+    // y only grows, so p is at least its start less 2 `top`. And with only the linear part, p over
+    // e^(friction * turn) falls just where the conduit does, so it's least at an end or in a
+    // valley.
+    ends = larger(larger(first, mean), mean + (last - mean) / factor) + 0.01 * amplitude
+    heaviest = if is_valley { top } else { smaller(ends, top) }
 
     // This bounds the rounding in `inward`, and in `1 - tilt`.
     blur = 2e-6 + 2e-6 * (entry.abs() + exit.abs()) * cosecant
@@ -333,6 +357,7 @@ simd fn Table.fill(edit self, job: Job, direction: Direction, passed: Size, at: 
     }
 
     shrunk = grown / factor
+    is_foot = (sketch.entries[k] == -90_000.0) & (sketch.exits[k] == 0.0)
     is_beyond = passed + k >= job.route.size()
 
     @before[at + k] = first - 2.0 * mean
@@ -344,9 +369,11 @@ simd fn Table.fill(edit self, job: Job, direction: Direction, passed: Size, at: 
     @slop[at + k] = slop
     @wobble[at + k] =
       0.5 * spread * side_squared + (0.5 * spread + grown * load) * blur * load * load
-    @lightest[at + k] = first - 2.0 * top - slop
+    @lightest[at + k] = first - 2.0 * heaviest - slop
     @worst[at + k] = 2.0 * spread + grown * load * blur.sqrt()
     @dip[at + k] = top - first
+    @slack[at + k] = if is_foot { foot_slack * load } else { -1e30 }
+    @rest[at + k] = foot_rest * load
     @bump[at + k] = last - bottom
     @calm[at + k] = calm * load
     @reciprocal[at + k] = 1.0 / limit

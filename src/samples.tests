@@ -144,10 +144,11 @@ fn awkward_angle(edit rng: Rng, low: Int, high: Int) -> Int {
 pub fn awkward_shapes(edit rng: Rng, bends: Int) -> List<Shape> {
   var entry = 0, all = List<Shape>()
   while all.size < 2 * bends {
-    exit = match rng.below(5) {
+    exit = match rng.below(6) {
       0 => 0
       1 => entry
       2 => -entry
+      3 => -90_000
       else => awkward_angle(edit rng, -90_000, 90_000)
     }
 
@@ -163,4 +164,29 @@ pub fn awkward_shapes(edit rng: Rng, bends: Int) -> List<Shape> {
   }
 
   all
+}
+
+// Returns the lines of a feeder like a real one, for `job_from`. It has this many prices for a box.
+pub fn feeder(edit rng: Rng, bends: Int, prices: Int) -> Text {
+  var lines =
+    "weight 31;max-tension 20000;max-sidewall 7300;back-tension 150;friction 0.15 0.3 0.525;"
+  lines.add("place First reel 100 winch 150;run 5;")
+  var entry = 0, count = 0
+  while count < bends {
+    exit = match rng.below(20) {
+      0 => 90 - 180 * rng.below(2)
+      1..=5 => rng.below(31) - 15
+      else => 0
+    }
+
+    angle = rng.choice([11.25, 22.5, 30.0, 45.0, 90.0]) else panic("it has 5")
+    if not F64((exit - entry).abs()) <= angle <= F64(180 - (exit + entry).abs()) { continue }
+    lines.add("place P{count} box {200 + rng.below(prices)} winch 99.5;")
+    lines.add("bend {angle} radius {between(edit rng, 0.6, 3.0).to_fixed(2)};")
+    lines.add("run {between(edit rng, 2.0, 40.0).to_fixed(1)}")
+    lines.add(if exit == 0 { ";" } else { " slope {exit};" })
+    (entry, count) = (exit, count + 1)
+  }
+
+  lines + "place Last reel 120 winch 150"
 }

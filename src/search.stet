@@ -3,8 +3,13 @@
 // Trying every set of boxes would double the work with each place. But the tension starts afresh at
 // a box, so setups with the same latest box fare alike from there on, and only the best of them
 // needs lanes. Each place therefore adds one setup: the best that has come this far, plus its box.
+//
+// There are two ways to do that, which give the same outcome. Usually reach.stet and relay.stet do
+// it. If pulls are very long, or many are near a limit, it's quicker to march every setup exactly.
 import ./job { Direction, Job, Money }
 import ./lanes { Lanes, Rank }
+import ./reach { NotWorthIt, longest }
+import ./relay
 import ./setup { NotAllowed, Pull, Setup }
 
 pub type Outcome =
@@ -19,10 +24,38 @@ data Candidate { joint: Int, parent: Int }
 pub fn cheapest(job: Job, direction: Direction) -> Outcome {
   route = Pull { start: 0, end: job.route.size(), direction }
   ends = route.kit(job) catch e { return :no_access(e) }
+  price = ends.feed.price + ends.winch.price
+  by_scouting(job, route, price) catch NotWorthIt(_) { by_marching(job, route, price) }
+}
 
+fn by_scouting(job: Job, route: Pull, ends: Money) -> Outcome {
+  direction = route.direction
+  match take relay.run(job, direction, reach.find(job, direction), ends) {
+    :arrives(boxes, rank) => :passes(Setup { direction, boxes }, rank)
+    :stuck(stretch) => :stuck(last_section(job, route, stretch))
+  }
+}
+
+// Returns the section of this stretch in which the last of the pulls fails.
+fn last_section(job: Job, route: Pull, stretch: Size) -> Int {
+  var lanes = Lanes(job.cable, job.frictions), is_through = false
+  for passed in 2 * max(stretch - longest, 0)..=2 * stretch {
+    section = route.section(passed)
+    if passed == 0 or (passed % 2 == 0 and price_of_stop(job, (section + 1) / 2) is not none) {
+      lanes.add(Rank { cost: 0, boxes: 0, strain: 0.0 })
+    }
+
+    is_through = lanes.march(job.route.shape(section).facing(route.direction))
+  }
+
+  route.section(2 * stretch + Int(is_through))
+}
+
+fn by_marching(job: Job, route: Pull, ends: Money) -> Outcome {
+  direction = route.direction
   var lanes = Lanes(job.cable, job.frictions), candidates = List<Candidate>()
   candidates.push(Candidate { joint: route.feed_joint(), parent: 0 })
-  lanes.add(Rank { cost: ends.feed.price + ends.winch.price, boxes: 0, strain: 0.0 })
+  lanes.add(Rank { cost: ends, boxes: 0, strain: 0.0 })
 
   for passed in 0..route.sections() {
     section = route.section(passed)
@@ -40,11 +73,8 @@ pub fn cheapest(job: Job, direction: Direction) -> Outcome {
   :passes(Setup { direction, boxes: boxes_of(candidates, winner).sorted() }, rank)
 }
 
-// A pull can only stop partway where both a box and the winch are allowed.
 pub fn price_of_stop(job: Job, joint: Int) -> Money? {
-  box = try job.route.price(:box, joint)
-  winch = try job.route.price(:winch, joint)
-  box + winch
+  Money.units(try job.route.stop_cents(joint))
 }
 
 fn leader(lanes: Lanes) -> (Int, Rank) {

@@ -183,7 +183,41 @@ test "finds just what the plain search finds" (seed: u32, direction: Direction) 
   var rng = random.new(seed)
   bends = rng.below(30)
   job = samples.job(edit rng, bends)
-  expect cheapest(job, direction) == plain_search(job, direction)
+  expect_plain_outcome(job, direction)
+}
+
+fn expect_plain_outcome(job: Job, direction: Direction) {
+  expected = plain_search(job, direction)
+  expect cheapest(job, direction) == expected
+
+  whole = Pull { start: 0, end: job.route.size(), direction }
+  ends = whole.kit(job) catch _ { return }
+  expect by_marching(job, whole, ends.feed.price + ends.winch.price) == expected
+}
+
+test "and on a feeder, where prices may tie or not" (seed: u16, direction: Direction, prices: u8) {
+  var rng = random.new(seed)
+  job = samples.job_from(samples.feeder(edit rng, 60, 1 + Int(prices)))
+  expect_plain_outcome(job, direction)
+}
+
+test "the scouts take on a long feeder, and find what marching finds" {
+  set_time_limit(120s)
+  var rng = random.new(1)
+  job = samples.job_from(samples.feeder(edit rng, 9000, each(1, 700)))
+  whole = Pull { start: 0, end: job.route.size(), direction: each(Direction.all) }
+  expect by_scouting(job, whole, 0) == by_marching(job, whole, 0)
+}
+
+test "pulls that are too long for the scouts are marched" {
+  count = each(longest - 1, longest, longest + 1)
+  middle = List.filled_by(300, n => "run 1;place P{n} box {n % 7} winch 0;").join("")
+  job = samples.job_from(
+    "weight 2;max-tension {count}.5;max-sidewall 1;friction 0.5;"
+      + "place A reel 0;{middle}run {each(1, 999)};place B winch 0"
+  )
+
+  expect_plain_outcome(job, :forward)
 }
 
 test "a back tension that's all but at the limit gets nowhere, even downhill" {
