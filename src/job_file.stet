@@ -3,6 +3,7 @@ import ./job {
   Angle, Bend, Cable, Degrees, Equipment, Friction, Job, Measure, MeasureOrZero, Money, Place,
   Price, Run, Slope, Units, can_join,
 }
+import ./names
 import ./route { Part, Route }
 
 // `line` is none if the mistake is something that the whole file lacks.
@@ -12,8 +13,10 @@ pub fn read(input: [u8]) -> Job {
   var draft = Draft {}, number = 0
   for bytes in (input.strip_prefix("\u{feff}") else input).split('\n') {
     number += 1
-    text = bytes.cut('#').0.utf8() else fail Mistake { line: number, message: "this isn't UTF-8" }
-    draft.add(Line { number, words: text.words().list() })
+    draft.add_line(number, bytes) catch e {
+      draft.check_names()
+      fail e
+    }
   }
 
   draft.finish()
@@ -126,12 +129,13 @@ type Draft {
   frictions: List<Friction>? = none,
   route: Route = Route(),
   open_bend: OpenBend? = none,
-  has_place: Bool = false,        // Whether the latest part of the route is a place.
-  next_line: Int = 0,             // The line on which the next part wouldn't need a mark.
-  lines: Map<Text, Int> = Map(),  // The line of each place, by its name.
+  has_place: Bool = false,  // Whether the latest part of the route is a place.
+  next_line: Int = 0,       // The line on which the next part wouldn't need a mark.
 }
 
-fn Draft.add(edit self, line: Line) {
+fn Draft.add_line(edit self, number: Int, bytes: [u8]) {
+  text = bytes.cut('#').0.utf8() else fail Mistake { line: number, message: "this isn't UTF-8" }
+  line = Line { number, words: text.words().list() }
   keyword = line.words.first() else return
   match keyword {
     "units" => line.set_once(edit @units, line.units())
@@ -160,11 +164,6 @@ fn Draft.add_place(edit self, line: Line) {
     fail line.mistake("two places need a run or bend between them")
   }
 
-  if @lines.get(place.name) is some(earlier) {
-    fail line.mistake("line {earlier} already has a place called {place.name}")
-  }
-
-  @lines[place.name] = line.number
   @route.push_joint(place)
 
   // The run of no length that will end the bend's stretch is on no line.
@@ -223,6 +222,16 @@ fn Draft.add_bend(edit self, line: Line) {
   @note(:bend, line)
 }
 
+// Names are compared only once reading stops, so this has to come before any later mistake.
+fn Draft.check_names(self) {
+  (joint, earlier) = names.first_repeat(@route) else return
+  name = @route.name(joint).utf8_lossy()
+  fail Mistake {
+    line: @route.line(joint, :place),
+    message: "line {@route.line(earlier, :place)} already has a place called {name}",
+  }
+}
+
 fn missing(keyword: Str) -> Mistake {
   Mistake { line: none, message: "the job has no '{keyword}' line" }
 }
@@ -268,6 +277,7 @@ fn Draft.check_end(self, joint: Int) {
 }
 
 fn Draft.finish(take self) -> Job {
+  @check_names()
   units = @units else fail missing("units")
   cable = @cable(units)
   frictions = @frictions else fail missing("friction")

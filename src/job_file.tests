@@ -72,6 +72,8 @@ test "refuses what's given twice or not at all" {
   expect mistake_in("weight 3") == "6: 'weight' was already given"
   expect mistake_in("place A winch 1 winch 2") == "6: 'winch' was already given"
   expect mistake_in("place A;run 1;place A") == "8: line 6 already has a place called A"
+  expect mistake_in("place A;run 1;;bend 9 radius 1;place A;rnu")
+    == "10: line 6 already has a place called A"
   expect mistake_in("place A") == "0: the job has no 'run' line"
 
   keyword = each("units", "weight", "max-tension", "max-sidewall", "friction")

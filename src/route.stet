@@ -109,6 +109,16 @@ pub inline fn Route.name(self, joint: Int) -> [u8] {
   @names[start..Int(@name_ends.get(joint))]
 }
 
+// Calls `visit` with each place's joint and name, in order.
+pub inline fn Route.each_name(self, visit: fn(Int, [u8])) {
+  var start = 0
+  for joint in 0..@name_ends.size() {
+    end = Int(@name_ends.get(joint))
+    if end > start { visit(joint, @names[start..end]) }
+    start = end
+  }
+}
+
 fn Route.reel(self, joint: Int) -> Price? { @reels.first_where(reel => reel.joint == joint)?.price }
 
 pub fn Route.place(self, joint: Int) -> Place? {
