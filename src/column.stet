@@ -25,3 +25,23 @@ pub inline fn Column.push(edit self, number: u64) {
 
   @low.push(u32.wrap(number))
 }
+
+pub fn Column.reserve(edit self, more: Size) { @low.reserve_exact(more) }
+
+// Adds another column's numbers, each increased by `offset`.
+pub simd fn Column.append(edit self, other: Column, offset: u64 = 0) {
+  start = @low.size
+  @low.extend(other.low)
+  if offset == 0 and other.high.is_empty() { return }
+
+  var all_bits: u64 = 0
+  for edit low in @low[start..] {
+    sum = u64(low) +% offset
+    all_bits |= sum
+    low = u32.wrap(sum)
+  }
+
+  if (all_bits >> 32) == 0 and other.high.is_empty() { return }
+  @low.truncate(start)
+  for at in 0..other.size() { @push(other.get(at) + offset) }
+}

@@ -4,22 +4,57 @@ import ./job {
   Price, Run, Slope, Units, can_join,
 }
 import ./names
+import ./piece { Piece }
 import ./route { Part, Route }
 
 // `line` is none if the mistake is something that the whole file lacks.
 pub data Mistake { line: Int?, message: Text }
 
+// Reads a whole file, a line at a time.
 pub fn read(input: [u8]) -> Job {
-  var draft = Draft {}, number = 0
-  for bytes in (input.strip_prefix("\u{feff}") else input).split('\n') {
-    number += 1
-    draft.add_line(number, bytes) catch e {
-      draft.check_names()
-      fail e
-    }
+  var draft = Draft()
+  draft.add_bytes(input)
+  draft.finish()
+}
+
+pub fn Draft.new() -> Draft { Draft {} }
+
+// Adds the file's next piece. That does the same as adding its bytes.
+pub fn Draft.add(edit self, piece: Piece) {
+  @add_bytes(piece.head)
+  if piece.lines > 0 {
+    @route.append(piece.route, @lines)
+    @lines += piece.lines
+    @next_line = 0
   }
 
-  draft.finish()
+  @add_bytes(piece.tail)
+}
+
+fn Draft.add_bytes(edit self, bytes: [u8]) {
+  var rest = bytes
+  while rest.cut('\n') is (line, some(after)) {
+    @unfinished.extend(line)
+    @end_line()
+    rest = after
+  }
+
+  @unfinished.extend(rest)
+}
+
+fn Draft.end_line(edit self) {
+  var bytes = @unfinished.take()
+  @lines += 1
+  @add_line(
+    @lines,
+    if @lines == 1 { bytes.strip_prefix("\u{feff}") else bytes } else { bytes },
+  ) catch e {
+    @check_names()
+    fail e
+  }
+
+  bytes.clear()
+  @unfinished = bytes
 }
 
 type Line { number: Int, words: List<Str> }
@@ -120,7 +155,9 @@ fn Line.place(self) -> Place {
 data OpenBend { line: Int, angle: Angle, radius: Measure, entry: Slope }
 
 // What the lines so far have said.
-type Draft {
+pub type Draft {
+  lines: Int = 0,
+  unfinished: List<u8> = [],  // The start of the next line.
   units: Units? = none,
   weight: Measure? = none,
   max_tension: Measure? = none,
@@ -276,7 +313,8 @@ fn Draft.check_end(self, joint: Int) {
   }
 }
 
-fn Draft.finish(take self) -> Job {
+pub fn Draft.finish(take self) -> Job {
+  @end_line()
   @check_names()
   units = @units else fail missing("units")
   cable = @cable(units)

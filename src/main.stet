@@ -6,7 +6,8 @@ import cores
 import io
 import system
 import ./job { Job }
-import ./job_file
+import ./job_file { Draft, Mistake }
+import ./piece
 import ./plan { Plan }
 import ./report { Layout }
 
@@ -26,6 +27,21 @@ fn complain(exit_code: u8, message: Str) -> u8 {
   io.report(exit_code, "whichend: {system.unquoted_line(message)}")
 }
 
+// Each core scans a piece of the file as it comes.
+fn read(file: cli.File?) -> Job {
+  input = io.reader_or_stdin(file?.path())
+  (draft, _) = cores.fold_stream(
+    input,
+    (edit reader) => reader.next(),
+    :in_order,
+    Draft(),
+    (take bytes) => piece.scan(bytes),
+    (edit so_far, take scanned) => so_far.add(scanned),
+  )
+
+  draft.finish()
+}
+
 // One core prints a page while the others write the next ones.
 fn print(job: Job, chosen: Plan) {
   layout = Layout(job, chosen)
@@ -40,12 +56,15 @@ fn print(job: Job, chosen: Plan) {
 
 fn main() -> u8 {
   options = cli.read<Options>("whichend") catch e { return cli.report(e) }
-  input = io.reader_or_stdin(options.job?.path()).read_all() catch e {
-    return complain(bad_input, "{e}")
-  }
-
-  job = job_file.read(input) catch e {
-    return complain(bad_input, if e.line is some(n) { "line {n}: {e.message}" } else { e.message })
+  job = read(options.job) catch e {
+    return complain(bad_input, match e {
+      io.Error(error) => "{error}"
+      Mistake(mistake) => if mistake.line is some(n) {
+        "line {n}: {mistake.message}"
+      } else {
+        mistake.message
+      }
+    })
   }
 
   chosen = plan.make(job)

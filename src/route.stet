@@ -38,15 +38,16 @@ pub inline fn Route.size(self) -> Size { @angles.size }
 pub inline fn Route.joints(self) -> Size { @boxes.size() }
 
 // A length is kept in thousandths if that loses nothing, and otherwise as its negative's bits.
-fn length_code(length: F64) -> u64 {
+pub fn length_code(length: F64) -> u64 {
   thousandths = (length * 1000.0).round().to_int(0, u32.max_value())
   if thousandths is some(n) and F64(n) / 1000.0 == length { u64(n) } else { (-length).bits() }
 }
 
-inline fn length_from(code: u64) -> F64 {
+pub inline fn length_from(code: u64) -> F64 {
   if (code >> 32) == 0 { F64(u32(code)) / 1000.0 } else { -F64.from_bits(code) }
 }
 
+// A price is kept as its cents plus 1, and 0 stands for none.
 fn price_code(price: Price?) -> u64 {
   if price is some(money) { u64(money.units + 1) } else { 0 }
 }
@@ -57,18 +58,63 @@ inline fn price_from(code: u64) -> Price? {
 
 // The bend's slopes are those of the stretch before and of this run.
 pub fn Route.push_stretch(edit self, bend: Bend?, run: Run) {
-  @angles.push(u32(bend?.angle.units else 0))
-  @radii.push(length_code(bend?.radius else 0.0))
-  @slopes.push(i32(run.slope.units))
-  @lengths.push(length_code(run.length))
+  radius = length_code(bend?.radius else 0.0)
+  @push_coded_stretch(bend?.angle.units else 0, radius, run.slope.units, length_code(run.length))
+}
+
+pub inline fn Route.push_coded_stretch(
+  edit self,
+  angle: Int,
+  radius: u64,
+  slope: Int,
+  length: u64,
+) {
+  @angles.push(u32(angle))
+  @radii.push(radius)
+  @slopes.push(i32(slope))
+  @lengths.push(length)
 }
 
 pub fn Route.push_joint(edit self, place: Place?) {
   if place?.reel is some(price) { @reels.push(Reel { joint: @joints(), price }) }
-  if place is some(named) { @names.extend(named.name) }
+  @push_coded_joint(place?.name[..] else "", price_code(place?.box), price_code(place?.winch))
+}
+
+pub inline fn Route.push_coded_joint(edit self, name: [u8], box: u64, winch: u64) {
+  @names.extend(name)
   @name_ends.push(u64(@names.size))
-  @boxes.push(price_code(place?.box))
-  @winches.push(price_code(place?.winch))
+  @boxes.push(box)
+  @winches.push(winch)
+}
+
+// Makes room for this many more stretches and joints.
+pub fn Route.reserve(edit self, more: Size) {
+  @angles.reserve_exact(more)
+  @slopes.reserve_exact(more)
+  @radii.reserve(more)
+  @lengths.reserve(more)
+  @names.reserve_exact(8 * more)
+  @name_ends.reserve(more)
+  @boxes.reserve(more)
+  @winches.reserve(more)
+}
+
+// Adds a route that has no reels, and that comes after this many lines.
+pub fn Route.append(edit self, more: Route, lines: Int) {
+  require @joints() == @size(), more.reels.is_empty()
+
+  for mark in more.marks {
+    @marks.push(Mark { slot: 3 * @size() + mark.slot, line: lines + mark.line })
+  }
+
+  @angles.extend(more.angles)
+  @slopes.extend(more.slopes)
+  @radii.append(more.radii)
+  @lengths.append(more.lengths)
+  @name_ends.append(more.name_ends, u64(@names.size))
+  @names.extend(more.names)
+  @boxes.append(more.boxes)
+  @winches.append(more.winches)
 }
 
 pub inline fn Route.radius(self, stretch: Int) -> F64 { length_from(@radii.get(stretch)) }

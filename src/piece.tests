@@ -1,0 +1,131 @@
+import arrays
+import random { Rng }
+import ./job { Job }
+import ./job_file { Draft }
+import ./samples
+
+fn read_in_pieces(input: [u8], size: Size) -> Job {
+  var draft = Draft()
+  for bytes in input.chunks(size) { draft.add(scan(copy bytes)) }
+  draft.finish()
+}
+
+// Returns all that a job says, or its mistake.
+fn account(read: fn() -> Job fails job_file.Mistake) -> Text {
+  found = read() catch e { return "{e.line else 0}: {e.message}" }
+  route = found.route
+  var text = "{found.units} {found.cable} {found.frictions}\n"
+  for joint in 0..route.joints() {
+    if route.place(joint) is some(place) {
+      prices = [place.reel, place.winch, place.box].map(price => price?.units else -1)
+      text.add("{route.line(joint, :place)}: {place.name} {prices}\n")
+    }
+
+    if joint == route.size() { break }
+    if route.angles[joint] > 0 {
+      text.add("{route.line(joint, :bend)}: {route.shape(2 * joint)}\n")
+    }
+
+    text.add("{route.line(joint, :run)}: {route.shape(2 * joint + 1)}\n")
+  }
+
+  text
+}
+
+fn expect_same_reading(input: [u8], size: Size) {
+  expect account(() => read_in_pieces(input, size)) == account(() => job_file.read(input))
+}
+
+const header =
+  "units us\nweight 2\nmax-tension 900\nmax-sidewall 500\nfriction 0.5\nplace A reel 1\nrun 1\n"
+
+const footer = "run 1\nplace Z winch 1\n# The end of the file.\n"
+
+const odd_numbers =
+  "0 00 007 0.0 0.001 0.0005 1. .5 . 1..2 1.2.3 +1 -1 -0 --1 -+1 1e1 1E-2 90 90.001 "
+    + "180 180.001 1.2340 1234.567 4294967 4294968 9999999 42949672.95 1000000000 1000000000.01 "
+    + "12.345678901234567 1,0 1_0 1! 1/2 1: nan inf 0x1 1# # 1\u{b} 1\u{c} \u{661} "
+
+test "an odd number is read as it is on a line by itself" {
+  number = each(odd_numbers.split(' ').list())
+  lines = each(
+    "run {number}",
+    "bend 90 radius 1\nrun 1 slope {number}\nbend 90 radius 1",
+    "bend 90 radius 1\nrun 1 slope -{number}\nbend 90 radius 1",
+    "bend {number} radius 1",
+    "bend 5 radius {number}",
+    "place B box {number}",
+    "place B winch {number} box 1",
+    "place {number} box 1",
+  )
+
+  expect_same_reading("{header}{lines}\n{footer}", 1000)
+}
+
+test "and so is any short word" (word: [u8; 7], size: u8) {
+  letters = arrays.map(word, byte => "0123456789..0/:-".bytes[Int(byte % 16)])
+  number = letters[..Int(size % 8)].utf8_lossy()
+  expect_same_reading("{header}{each("run", "place B box")} {number}\n{footer}", 1000)
+}
+
+fn pick(edit rng: Rng, choices: [Str]) -> Str { rng.choice(choices) else panic("there are some") }
+
+// Returns a valid job, with its lines in any order that's allowed and spaced in any way.
+fn any_job(edit rng: Rng) -> List<u8> {
+  var lines = List<Text>()
+  for at, shape in samples.shapes(edit rng, 12) {
+    places = rng.below(6)
+    name = pick(edit rng, ["P", "Süd-", "A-name-that-is-long-", "!", "~$"])
+    prices = pick(edit rng, ["", " box 1", " winch 2.5 box 0", " box 99.99 winch 1000000000"])
+    if at > 0 and rng.chance(0.5) { lines.push("place {name}{at}{prices}") }
+    lines.push(match shape {
+      :run(run) => "run {run.length.to_fixed(places)} slope {run.slope}".replace(" slope 0.000", "")
+      :bend(bend) => "bend {bend.angle.text().without_trailing_zeros()} radius {bend.radius.to_fixed(places + 1)}"
+    })
+
+    if shape is :run(run) and rng.chance(0.2) { lines.push("run 2 slope {run.slope}") }
+  }
+
+  lines.insert(rng.below(lines.size), "back-tension 1")
+  var text = "units us\nweight 2\nmax-tension 900\nmax-sidewall 500\nfriction 0.5\nplace A reel 1\n"
+  is_tidy = rng.chance(0.3)
+  for line in lines + ["place Z winch 1"] {
+    if is_tidy or rng.chance(0.6) {
+      text.add("{line}\n")
+    } else {
+      text.add(pick(edit rng, ["", " ", "\t", "\n", "# run 1\n"]))
+      text.add(line.replace(" ", pick(edit rng, [" ", "  ", "\t", " \t"])))
+      text.add(pick(edit rng, ["\r\n", " \n", "#\n", " # é\n", "\n \n"]))
+    }
+  }
+
+  text.into_bytes()
+}
+
+test "a job is the same wherever it's cut" (seed: u32, size: u8) {
+  var rng = random.new(seed)
+  input = any_job(edit rng)
+  _ = job_file.read(input)
+  expect_same_reading(input, each(1 + Int(size), input.size))
+}
+
+test "and so is the mistake in a damaged one" (seed: u32, byte: u8) {
+  var rng = random.new(seed)
+  var input = any_job(edit rng)
+  at = rng.below(input.size)
+  match rng.below(4) {
+    0 => input[at] = byte
+    1 => input.insert(at, byte)
+    2 => input.remove_range(at, min(at + rng.below(30), input.size))
+    else => input.replace_range(at, at, copy input[max(at - rng.below(80), 0)..at])
+  }
+
+  expect_same_reading(input, each(100 + rng.below(200), input.size))
+}
+
+test "the scan leaves only a feeder's ends to be read a line at a time" {
+  var rng = random.new(1)
+  ending = each("\n", "\r\n", " # a note\n\n")
+  scanned = scan(samples.feeder(edit rng, 50, 700).replace(";", ending).into_bytes())
+  expect scanned.route.size() == 50 and scanned.tail.contains("place Last")
+}
