@@ -1,5 +1,4 @@
 // Writes numbers straight into a page of bytes, just as `to_fixed` and `with_commas` would.
-import hint
 import ./job { Price }
 
 // Returns the number of tenths that `to_fixed(1)` shows, for a number from 0 to 2^40.
@@ -18,40 +17,56 @@ pub inline fn size_of(tenths: u64) -> Int {
   3 + Int(tenths >= 100) + Int(tenths >= 1000) + Int(tenths >= 10_000) + Int(tenths >= 100_000)
 }
 
-// Returns eight digits, a byte for each, with the first in the lowest byte.
-inline fn digits(number: u64) -> u64 {
-  require number < 100_000_000
+// A number below this fits in 8 bytes.
+pub const most_spelled = 999_999.0
 
-  fours = (number / 10_000) | ((number % 10_000) << 32)
-  hundreds = ((fours *% 10_486) >> 20) & 0x7f_0000_007f
-  twos = hundreds | ((fours -% hundreds *% 100) <<% 16)
-  tens = ((twos *% 103) >> 10) & 0x000f_000f_000f_000f
-  tens | ((twos -% tens *% 10) <<% 8)
-}
+// Returns each number as 8 bytes, with zero bytes before it and the first byte lowest. The bytes
+// mean nothing for a number that's negative, or isn't below `most_spelled`.
+pub inline fn spell(numbers: [F64]) -> [u64; 16] {
+  require numbers.size == 16
 
-// Returns a number of tenths as eight bytes, with spaces before it.
-inline fn padded(tenths: u64) -> u64 {
-  require tenths < 10_000_000
-
-  all = digits(tenths)
-  spread = ((all >> 8) & 0xffff_ffff_ffff) | (all & (0xff << 56))
-  blank_bits = (spread | (1 << 40)).trailing_zeros() & 56
-  spread | 0x302e_2020_2020_2020 | ((u64(0x1010_1010_1010) >> blank_bits) <<% blank_bits)
-}
-
-// Writes a number of tenths so that it ends at `end`. Up to 5 bytes before it may become spaces.
-pub inline fn put_tenths(edit page: [u8], end: Int, tenths: u64) {
-  if tenths < 10_000_000 {
-    page.store_le64(end - 8, padded(tenths))
-  } else {
-    put_long(edit page, end, tenths)
+  // Adding 2^52 puts a whole number in the low bits.
+  var counts = [u32(0); 16], words = [u64(0); 16], fronts = [u32(0); 16], backs = [u32(0); 16]
+  for k in 0..16 {
+    below = (numbers[k] * 10.0).floor()
+    rounds_up = numbers[k].mul_add(10.0, -0.5 - below) >= 0.0
+    counts[k] = u32.wrap(
+      (below + if rounds_up { 4_503_599_627_370_497.0 } else { 4_503_599_627_370_496.0 }).bits()
+    )
   }
+
+  for k in 0..16 {
+    count = counts[k]
+    hundreds = count / 1000
+    (front, back) = (digits(hundreds), digits(count -% hundreds *% 1000))
+    shown: u32 = if count >= 1_000_000 {
+      0x3030_3030
+    } else if count >= 100_000 {
+      0x3030_3000
+    } else if count >= 10_000 {
+      0x3030_0000
+    } else if count >= 1000 {
+      0x3000_0000
+    } else {
+      0
+    }
+
+    fronts[k] = front | shown
+    backs[k] = ((back >> 8) & 0xffff)
+      | (back & 0xff00_0000)
+      | (if count >= 100 { 0x302e_3030 } else { 0x302e_3000 })
+  }
+
+  for k in 0..16 { words[k] = u64(fronts[k]) | (u64(backs[k]) << 32) }
+  words
 }
 
-fn put_long(edit page: [u8], end: Int, tenths: u64) {
-  hint.no_inline()
-  text = "{tenths / 10}.{tenths % 10}"
-  page[end - text.size..end].copy_from(text)
+// Returns the four digits of a number below 10,000, a byte for each, with the first lowest.
+inline fn digits(number: u32) -> u32 {
+  hundreds = (number *% 5243) >> 19
+  pairs = hundreds | ((number -% hundreds *% 100) <<% 16)
+  tens = ((pairs *% 103) >> 10) & 0x000f_000f
+  tens | ((pairs -% tens *% 10) <<% 8)
 }
 
 // The number isn't negative.

@@ -6,9 +6,10 @@ fn expect_as_to_fixed(number: F64) {
   add_fixed(edit page, number)
   expect page == expected.bytes
 
-  page = List.filled(16, ' ')
-  put_tenths(edit page, 16, tenths(number))
-  expect page == expected.pad_start(16).bytes and size_of(tenths(number)) == expected.size
+  expect size_of(tenths(number)) == expected.size
+  if number < most_spelled {
+    expect spell([number; 16])[15].le_bytes()[..] == expected.pad_start(8, '\0').bytes
+  }
 }
 
 test "a number is written as to_fixed writes it" (number: MeasureOrZero, bits: u32, shift: u8) {
@@ -16,7 +17,19 @@ test "a number is written as to_fixed writes it" (number: MeasureOrZero, bits: u
 }
 
 test "so is one that's next to a tie, or to another digit" {
-  tie = each(0.05, 0.25, 0.35, 9.95, 99.95, 999.95, 9999.95, 99_999.95, 999_999.95, 999_999_999.95)
+  tie = each(
+    0.05,
+    0.25,
+    0.35,
+    9.95,
+    99.95,
+    999.95,
+    9999.95,
+    99_999.95,
+    999_998.95,
+    999_999.95,
+    999_999_999.95,
+  )
   expect_as_to_fixed(each(tie, tie.nextafter(0.0), tie.nextafter(1e10), 0.0, 5e-324))
 }
 

@@ -80,7 +80,7 @@ pub inline fn Grip.leaving(self, slice: Slice, entering: F64) -> F64 {
 }
 
 // Returns the tension that enters a slice, given the tension that leaves it.
-pub inline fn Grip.entering(self, slice: Slice, leaving: F64) -> F64 {
+pub fn Grip.entering(self, slice: Slice, leaving: F64) -> F64 {
   pressing = leaving - slice.after
   @cosh * pressing - @sinh * (pressing * pressing + @side_squared).sqrt() - slice.before
 }

@@ -5,8 +5,10 @@
 // tension that lanes.stet would find. Nearly always, that's enough to tell whether the pull passes.
 // The few lanes that come too near a limit to tell are marched again by lanes.stet, so the answer
 // is its.
+import hint
 import masks
 import parallel
+import cpu/simd512
 import ./job { Bend, Cable, Direction, Job, Shape }
 import ./lanes { Probe, margin }
 import ./profile { follow }
@@ -23,10 +25,10 @@ pub data Reaches { stretches: List<u8>, strains: List<u16> }
 
 pub const full_strain = 65_000.0
 
-const width = 32
+const width = sketch_size
 const block = 1024       // This many lanes share one table of steps.
 const share = 8 * block  // This many are one core's task.
-const table_size = block + longest + 2 * width
+const table_size = block + longest + 4 * width
 
 type Row = [F32; width]
 type Steps = [F32; table_size]
@@ -62,7 +64,7 @@ data Table {
 }
 
 pub fn find(job: Job, direction: Direction) -> Reaches {
-  size = job.route.size().round_up(width)
+  size = job.route.size().round_up(2 * width)
   var stretches = List<u8>.filled(size, 0), strains = List<u16>.filled(size, 0)
   parallel.each_index(size.ceil_div(share), task => {
     edit some_stretches = stretches.chunk_up_to(task, share)
@@ -112,39 +114,46 @@ simd fn scout(
   edit stretches: [u8],
   edit strains: [u16],
 ) -> List<Size> {
-  var doubts = List<Size>(), table = Table.new(job), stops = [u16(0); table_size / sketch_size]
+  simd512.enable()
+  var doubts = List<Size>(), table = Table.new(job), stops = [u16(0); table_size / width]
   for start in 0..stretches.size by block {
     var filled: Size = 0
-    for at in 0..min(block, stretches.size - start) by width {
-      var lanes = Scouts(job), passed: Size = 0, marching: u32 = 0, unsure: u32 = 0
-      loop {
-        // Filling ahead gives the stores time to land before they're read.
-        while filled < at + max(passed, sketch_size) + width {
-          stops[filled / sketch_size] = table.fill(job, direction, first + start + filled, filled)
-          filled += sketch_size
+    for at in 0..min(block, stretches.size - start) by 2 * width {
+      // One row's square roots needn't wait for the other's.
+      var near = Scouts(job)
+      var far = Scouts(job)
+      var passed: Size = 0
+      var marching: u32 = 1
+      var unsure: u32 = 0
+      while marching != 0 {
+        if passed >= longest { fail NotWorthIt {} }
+        while filled < at + passed + 4 * width {
+          stops[filled / width] = table.fill(job, direction, first + start + filled, filled)
+          filled += width
         }
 
-        if passed == 0 {
-          marching = u32(stops[at / sketch_size]) | (u32(stops[at / sketch_size + 1]) << 16)
+        if passed == 0 { marching = both(stops[at / width], stops[at / width + 1]) }
+        for step in passed..passed + width {
+          (near_passing, near_failing) = near.march(table, at + step, direction)
+          (far_passing, far_failing) = far.march(table, at + width + step, direction)
+          passing = both(near_passing, far_passing)
+          unsure |= marching & ~(passing | both(near_failing, far_failing))
+          marching &= passing
+          if marching == 0 { break }
         }
 
-        (passing, failing) = lanes.march(table, at + passed, direction, marching)
-        unsure |= marching & ~(passing | failing)
-        marching &= passing
-        if marching == 0 { break }
-        passed += 1
-        if passed > longest { fail NotWorthIt {} }
+        passed += width
       }
 
-      edit counts = stretches[start + at..][..width]
-      edit bounds = strains[start + at..][..width]
-      for k in 0..width { counts[k] = u8.wrap(lanes.count[k]) }
-      for k in 0..width {
-        bounds[k] = u16((lanes.strain[k] * F32(full_strain)).to_int_clamped(0, 65_000)) + 1
-      }
-
+      here = start + at
+      near.report(stops[at / width], edit stretches[here..][..width], edit strains[here..][..width])
+      far.report(
+        stops[at / width + 1],
+        edit stretches[here + width..][..width],
+        edit strains[here + width..][..width],
+      )
       while unsure != 0 {
-        doubts.push(start + at + unsure.trailing_zeros())
+        doubts.push(here + unsure.trailing_zeros())
         unsure &= unsure - 1
       }
     }
@@ -153,6 +162,8 @@ simd fn scout(
   doubts
 }
 
+inline fn both(near: u16, far: u16) -> u32 { u32(near) | (u32(far) << 16) }
+
 // `error` bounds the error in `tension`, and `strain` is at least the true one. `room` is at most
 // the tension that a cable would have if it were braked as hard as the limits allow.
 data Scouts {
@@ -160,7 +171,8 @@ data Scouts {
   error: Row,
   room: Row,
   strain: Row,
-  count: [u32; width],
+  most: Row,  // This is the same until the lane stops passing, and then infinite.
+  count: Row,
   reciprocal: F32,  // This is of the tension limit.
 }
 
@@ -170,24 +182,19 @@ inline fn Scouts.new(job: Job) -> Scouts {
     tension: [F32(cable.back_tension); width],
     error: [F32(cable.back_tension * 3e-7); width],
     room: [F32(cable.max_tension); width],
-    strain: [F32(cable.back_tension / cable.max_tension * 1.000_001); width],
-    count: [0; width],
+    strain: [0.0; width],
+    most: [F32(cable.back_tension / cable.max_tension * 1.000_001); width],
+    count: [0.0; width],
     reciprocal: F32(1.0 / cable.max_tension),
   }
 }
 
 // Takes lane k through the stretch at `at + k`, and returns which lanes surely pass and which
-// surely fail. A lane may overflow once it has stopped passing, and is then neither.
-inline fn Scouts.march(
-  edit self,
-  table: Table,
-  at: Size,
-  direction: Direction,
-  marching: u32,
-) -> (u32, u32) {
+// surely fail. A lane that has stopped passing may overflow, which mustn't revive it.
+inline fn Scouts.march(edit self, table: Table, at: Size, direction: Direction) -> (u16, u16) {
   require at + width <= table_size
 
-  var most = copy @strain, least = [F32(0); width]
+  var most = copy @most, least = [F32(0); width]
   for k in 0..width {
     @error[k] += table.slop[at + k]
     @room[k] = smaller(@room[k], table.ceiling[at + k]) - table.fall[at + k]
@@ -197,14 +204,28 @@ inline fn Scouts.march(
   @take_bend(table, at, edit most, edit least)
   if direction is :forward { @take_run(table, at, edit most, edit least) }
 
-  passing = masks.bitmask_x32(k => (most[k] < F32(margin - 2e-6)) & (@room[k] > 0.0))
   for k in 0..width {
-    goes_on = ((marching & passing) & (u32(1) << k)) != 0
+    goes_on = (most[k] < F32(margin - 2e-6)) & (@room[k] > 0.0) & (@most[k] < 1.0)
     @strain[k] = if goes_on { most[k] } else { @strain[k] }
-    @count[k] +%= u32(goes_on)
+    @count[k] = if goes_on { @count[k] + 1.0 } else { @count[k] }
+    @most[k] = if goes_on { most[k] } else { F32.infinity() }
   }
 
-  (passing, masks.bitmask_x32(k => least[k] > 1.000_001))
+  (masks.bitmask_x16(k => @most[k] < 1.0), masks.bitmask_x16(k => least[k] > 1.000_001))
+}
+
+// Only the lanes in `stops` are real pulls.
+inline fn Scouts.report(self, stops: u16, edit stretches: [u8], edit strains: [u16]) {
+  require stretches.size == width, strains.size == width
+
+  for k in 0..width {
+    count = u8(@count[k].to_int_clamped(0, 255))
+    stretches[k] = if (u32(stops) & (u32(1) << k)) != 0 { count } else { 0 }
+  }
+
+  for k in 0..width {
+    strains[k] = u16((@strain[k] * F32(full_strain)).to_int_clamped(0, 65_000)) + 1
+  }
 }
 
 // `most` and `least` are bounds on the largest share of a limit.
@@ -308,6 +329,8 @@ inline fn growth(x: F32) -> F32 {
 simd fn Table.fill(edit self, job: Job, direction: Direction, passed: Size, at: Size) -> u16 {
   require at + sketch_size <= table_size
 
+  simd512.enable()
+  hint.no_inline()
   sketch = job.route.sketch(direction, passed)
   (slickest, roughest) = job.friction_range()
   (slick, friction, weight) = (F32(slickest), F32(roughest), F32(job.cable.weight))

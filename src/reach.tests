@@ -8,7 +8,7 @@ import ./setup
 // Marches exactly from each start, and expects the scouts to have been right wherever they're sure.
 fn expect_sound_scouts(job: Job, direction: Direction) {
   size = job.route.size()
-  var stretches = List<u8>.filled(size.round_up(width), 0)
+  var stretches = List<u8>.filled(size.round_up(2 * width), 0)
   var strains = List<u16>.filled(stretches.size, 0)
   doubts = scout(job, direction, 0, edit stretches, edit strains)
   for start in 0..size {
@@ -62,7 +62,7 @@ test "a scout's tension is within its error of the exact one" (seed: u32, direct
   var table = Table.new(job), scouts = Scouts(job), probe = Probe(job, direction, 0)
   for at in 0..4 * sketch_size by sketch_size { _ = table.fill(job, direction, at, at) }
   for passed in 0..job.route.size() {
-    (passing, _) = scouts.march(table, passed, direction, 1)
+    (passing, _) = scouts.march(table, passed, direction)
     strain = probe.advance(job) else return
     if (passing & 1) == 0 { return }
     pull = if direction is :forward {
@@ -75,4 +75,12 @@ test "a scout's tension is within its error of the exact one" (seed: u32, direct
     expect (F64(scouts.tension[0]) - exact).abs() <= F64(scouts.error[0])
     expect strain <= F64(scouts.strain[0]) * 1.000_001
   }
+}
+
+test "a lane that has run off the route and overflowed stays stopped" {
+  runs = List.filled_by(20, n => "run 0;place P{n} box 0 winch 0;").join("")
+  job = samples.job_from(
+    "weight 1;max-tension 1;max-sidewall 1;friction 0.25;place A;{runs}run 0;place B"
+  )
+  expect_sound_scouts(job, each(Direction.all))
 }

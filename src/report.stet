@@ -2,12 +2,13 @@
 // any order and on any core.
 import parallel
 import unicode
-import ./figures { add_fixed, put_price, put_tenths, size_of, tenths }
+import ./figures { add_fixed, put_price }
 import ./job { Direction, Job, Money }
 import ./plan { Plan }
 import ./search { Outcome }
 import ./setup { Item, Kit, Pull }
 import ./sheet { Sheet }
+import ./table { Tables }
 
 // About this many bytes make a page, which then stays in the cache until it has been printed.
 const page_size = 100_000
@@ -25,12 +26,8 @@ pub type Layout {
   headline: Text = "",
   name_width: Size = 0,
   price_width: Size = 0,
-  friction_width: Size = 0,
-  frictions: List<u8> = [],  // Each is padded to `label_size` bytes.
+  frictions: List<Text> = [],
 }
-
-// This is more than any friction needs, with the indent before it.
-const label_size = 24
 
 pub fn Layout.new(job: Job, plan: Plan, bytes_a_page: Size = page_size) -> Layout {
   sheet = plan.sheet else return Layout { pages: [:whole] }
@@ -51,14 +48,12 @@ pub fn Layout.new(job: Job, plan: Plan, bytes_a_page: Size = page_size) -> Layou
       + [Page.ending]
   }
 
-  labels = job.frictions.map(friction => "{friction}")
   Layout {
     pages,
     headline,
     name_width: widths.0,
     price_width: widths.1,
-    friction_width: max("friction".size, labels.map(label => label.size).max() else 0),
-    frictions: labels.flat_map(label => "  {label}".pad_end(label_size).into_bytes()),
+    frictions: job.frictions.map(friction => "{friction}"),
   }
 }
 
@@ -90,7 +85,11 @@ pub fn Layout.write(self, job: Job, plan: Plan, page: Page) -> List<u8> {
     }
     :readings(start, end) => {
       out.reserve_exact(page_size + page_size / 4)
-      for done in start..end { @add_pull(edit out, job, sheet, done) }
+      var tables = Tables(@frictions)
+      for done in start..end {
+        if done + 4 < end { sheet.prefetch(position(sheet, done + 4)) }
+        add_pull(edit out, edit tables, job, sheet, done)
+      }
     }
     :ending => out.extend("\n{most_stressed_bend(job, sheet)}\n{ways(job, plan)}")
   }
@@ -156,7 +155,7 @@ inline fn Layout.add_item(self, edit out: List<u8>, job: Job, item: Item) {
   out.push('\n')
 }
 
-fn Layout.add_pull(self, edit out: List<u8>, job: Job, sheet: Sheet, done: Size) {
+fn add_pull(edit out: List<u8>, edit tables: Tables, job: Job, sheet: Sheet, done: Size) {
   at = position(sheet, done)
   pull = sheet.pulls[at]
   out.extend("\nPull ")
@@ -171,7 +170,7 @@ fn Layout.add_pull(self, edit out: List<u8>, job: Job, sheet: Sheet, done: Size)
   out.extend(job.units.length)
   out.push('\n')
 
-  braking = @add_table(edit out, job, sheet, at)
+  braking = tables.add(edit out, job, sheet, at)
   if braking > job.cable.back_tension {
     out.extend("  The cable can run away. Holding it at ")
     out.extend(job.route.name(pull.feed_joint()))
@@ -181,58 +180,6 @@ fn Layout.add_pull(self, edit out: List<u8>, job: Job, sheet: Sheet, done: Size)
     out.extend(job.units.force)
     out.extend(".\n  Brake no harder than it needs, since every bend multiplies that too.\n")
   }
-}
-
-// Adds a pull's readings, and returns the highest tension at its feed.
-inline fn Layout.add_table(self, edit out: List<u8>, job: Job, sheet: Sheet, at: Size) -> F64 {
-  var feed = 0.0, winch = 0.0, highest = 0.0
-  for group in 0..sheet.groups() {
-    readings = sheet.readings(at, group)
-    for k in 0..readings.feed.size {
-      feed = if readings.feed[k] > feed { readings.feed[k] } else { feed }
-      winch = if readings.winch[k] > winch { readings.winch[k] } else { winch }
-      highest = if readings.highest[k] > highest { readings.highest[k] } else { highest }
-    }
-  }
-
-  // These are where each column ends. No percentage is as wide as its heading.
-  unit = job.units.force.size + 1
-  feed_end = @friction_width + 4 + max("at feed".size, size_of(tenths(feed)) + unit)
-  winch_end = feed_end + 2 + max("winch reading".size, size_of(tenths(winch)) + unit)
-  highest_end = winch_end + 2 + max("highest".size, size_of(tenths(highest)) + unit)
-  size = highest_end + "  of limit\n".size
-
-  var start = out.size
-  out.grow_by(size * (job.frictions.size + 1), ' ')
-  edit heading = out[start..start + size]
-  heading[..10].copy_from("  friction")
-  heading[feed_end - 7..feed_end].copy_from("at feed")
-  heading[winch_end - 13..winch_end].copy_from("winch reading")
-  heading[highest_end - 7..].copy_from("highest  of limit\n")
-
-  // Each store of a unit ends with spaces, and each of a number starts with them.
-  suffix = " {job.units.force}".pad_end(4).bytes.load_le32(0)
-  var label = 0
-  for group in 0..sheet.groups() {
-    readings = sheet.readings(at, group)
-    for k in 0..readings.feed.size {
-      start += size
-      edit row = out[start..start + size]
-      row[..label_size].copy_from(@frictions[label..label + label_size])
-      put_tenths(edit row, size - 2, tenths(100.0 * readings.highest[k] / job.cable.max_tension))
-      row.store_le16(size - 2, u16('%') | (u16('\n') << 8))
-      put_tenths(edit row, highest_end - unit, tenths(readings.highest[k]))
-      put_tenths(edit row, winch_end - unit, tenths(readings.winch[k]))
-      put_tenths(edit row, feed_end - unit, tenths(readings.feed[k]))
-      for end in [feed_end, winch_end, highest_end] { row.store_le32(end - unit, suffix) }
-
-      // The feed's spaces may have reached the friction's last few digits.
-      row.store_le64(@friction_width - 6, @frictions.load_le64(label + @friction_width - 6))
-      label += label_size
-    }
-  }
-
-  feed
 }
 
 fn ways(job: Job, plan: Plan) -> Text {

@@ -136,17 +136,32 @@ pub fn Route.shape(self, section: Int) -> Shape {
 }
 
 // Returns the length of the sections `start..end`, added up in that order.
-pub fn Route.length(self, start: Size, end: Size) -> F64 {
-  var total = 0.0
-  for stretch in start / 2..(end + 1) / 2 {
-    if start <= 2 * stretch {
-      total += @radius(stretch) * radians(Degrees.units(@angles[stretch]))
+pub simd fn Route.length(self, start: Size, end: Size) -> F64 {
+  if start >= end { return 0.0 }
+  var total = if start % 2 == 1 { @run_length(start / 2) } else { 0.0 }, stretch = (start + 1) / 2
+
+  // Only the additions have to be done one at a time.
+  while stretch < end / 2 and stretch + 8 <= @size() {
+    radii = @radii.small(stretch, 8) else break
+    lengths = @lengths.small(stretch, 8) else break
+    (angles, count) = (@angles[stretch..stretch + 8], min(end / 2 - stretch, 8))
+    var bends = [0.0; 8], runs = [0.0; 8]
+    for k in 0..8 {
+      bend = F64(radii[k]) / 1000.0 * (F64(angles[k]) / 1000.0).to_radians()
+      run = F64(lengths[k]) / 1000.0
+      (bends[k], runs[k]) = (if k < count { bend } else { 0.0 }, if k < count { run } else { 0.0 })
     }
 
-    if 2 * stretch + 1 < end { total += @run_length(stretch) }
+    for k in 0..8 { total = total + bends[k] + runs[k] }
+    stretch += count
   }
 
-  total
+  for rest in stretch..end / 2 { total = total + @bend_length(rest) + @run_length(rest) }
+  if end % 2 == 1 { total + @bend_length(end / 2) } else { total }
+}
+
+fn Route.bend_length(self, stretch: Int) -> F64 {
+  @radius(stretch) * radians(Degrees.units(@angles[stretch]))
 }
 
 // The name is UTF-8.

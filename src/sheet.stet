@@ -82,6 +82,11 @@ pub inline fn Sheet.readings(self, pull: Size, group: Size) -> Table {
   @batches[pull / most_pulls].readings[group].table(pull % most_pulls)
 }
 
+// Starts to bring a pull's readings into the cache.
+pub inline fn Sheet.prefetch(self, pull: Size) {
+  for readings in @batches[pull / most_pulls].readings { readings.prefetch(pull % most_pulls) }
+}
+
 pub fn Sheet.cost(self) -> Money { @batches.sum(batch => batch.cost) }
 
 // Returns none if the route has no bends.

@@ -7,7 +7,7 @@
 import arrays
 import hint
 import masks
-import ./forces { Arc, Grip, widest_slice }
+import ./forces { Arc, widest_slice }
 import ./job { Degrees, Direction, Friction, Job, radians }
 import ./setup { Pull }
 
@@ -49,16 +49,24 @@ pub type Readings {
   pub readonly crush: Crush? = none,
 }
 
-// One pull's tensions at each friction. `feed` is more than the back tension if the cable needs
-// braking.
-pub data Table { feed: [F64], winch: [F64], highest: [F64] }
+// One pull's tensions at each friction, in the first `lanes` of `width` items. `feed` is more than
+// the back tension if the cable needs braking.
+pub data Table { lanes: Size, feed: [F64], winch: [F64], highest: [F64] }
+
+pub inline fn Readings.prefetch(self, pull: Int) {
+  rows = @rows[pull]
+  for start in [rows.feed, rows.winch, rows.highest] {
+    for offset in [0, 8, 15] { @tensions.prefetch(Int(start) + offset) }
+  }
+}
 
 pub inline fn Readings.table(self, pull: Int) -> Table {
   rows = @rows[pull]
   Table {
-    feed: @tensions[Int(rows.feed)..][..@lanes],
-    winch: @tensions[Int(rows.winch)..][..@lanes],
-    highest: @tensions[Int(rows.highest)..][..@lanes],
+    lanes: @lanes,
+    feed: @tensions[Int(rows.feed)..][..width],
+    winch: @tensions[Int(rows.winch)..][..width],
+    highest: @tensions[Int(rows.highest)..][..width],
   }
 }
 
@@ -132,7 +140,11 @@ pub simd fn measure(job: Job, pulls: [Pull], frictions: [Friction]) -> Readings 
       upright |= if is_upright { bit } else { 0 }
     }
 
-    if (tilted | upright) == 0 { return take sweep.readings }
+    if (tilted | upright) == 0 {
+      sweep.readings.tensions.grow_by(width, 0.0)
+      return take sweep.readings
+    }
+
     waiting = sweep.take_slices(tilted, upright)
     tilted &= ~waiting
     upright &= ~waiting
@@ -149,7 +161,7 @@ pub simd fn measure(job: Job, pulls: [Pull], frictions: [Friction]) -> Readings 
 fn Sweep.new(job: Job, pulls: Size, frictions: [Friction]) -> Sweep {
   var row = [0.0; width], tensions = List<F64>()
   for k in 0..width { row[k] = frictions[min(k, frictions.size - 1)] }
-  tensions.reserve_exact((3 * pulls + 1) * frictions.size)
+  tensions.reserve_exact((3 * pulls + 1) * frictions.size + width)
   tensions.grow_by(frictions.size, job.cable.back_tension)
   Sweep {
     frictions: row,
@@ -475,9 +487,18 @@ simd fn Sweep.hold_back(
         at = @grips(u32(bend.angle.units), bend.entry == 0 and bend.exit == 0)
         (cosh, sinh) = (@cache[at].cosh, @cache[at].sinh)
         for slice in reverse arc.slices {
+          var pressing = [0.0; width], on_wall = [0.0; width]
+          for k in 0..width { pressing[k] = held[k] - slice.after }
+          if arc.side_squared == 0.0 {
+            for k in 0..width { on_wall[k] = pressing[k].abs() }
+          } else {
+            for k in 0..width {
+              on_wall[k] = (pressing[k] * pressing[k] + arc.side_squared).sqrt()
+            }
+          }
+
           for k in 0..width {
-            grip = Grip { cosh: cosh[k], sinh: sinh[k], side_squared: arc.side_squared }
-            held[k] = larger(grip.entering(slice, held[k]), 0.0)
+            held[k] = larger(cosh[k] * pressing[k] - sinh[k] * on_wall[k] - slice.before, 0.0)
             peak[k] = larger(held[k], peak[k])
           }
         }
