@@ -28,20 +28,24 @@ pub inline fn Column.push(edit self, number: u64) {
 
 pub fn Column.reserve(edit self, more: Size) { @low.reserve_exact(more) }
 
-// Adds another column's numbers, each increased by `offset`.
-pub simd fn Column.append(edit self, other: Column, offset: u64 = 0) {
+// Adds these numbers, each increased by `offset`.
+pub inline fn Column.extend(edit self, numbers: [u32], offset: u64 = 0) {
   start = @low.size
-  @low.extend(other.low)
-  if offset == 0 and other.high.is_empty() { return }
+  @low.extend(numbers)
+  if offset == 0 { return }
 
-  var all_bits: u64 = 0
+  var has_carried: u32 = u32(offset > u32.max_value())
   for edit low in @low[start..] {
-    sum = u64(low) +% offset
-    all_bits |= sum
-    low = u32.wrap(sum)
+    low +%= u32.wrap(offset)
+    has_carried |= u32(low < u32.wrap(offset))
   }
 
-  if (all_bits >> 32) == 0 and other.high.is_empty() { return }
+  if has_carried == 0 { return }
   @low.truncate(start)
-  for at in 0..other.size() { @push(other.get(at) + offset) }
+  for number in numbers { @push(number + offset) }
+}
+
+pub simd fn Column.append(edit self, other: Column, offset: u64 = 0) {
+  for at in 0..other.high.size { @push(other.get(at) + offset) }
+  @extend(other.low[other.high.size..], offset)
 }

@@ -6,6 +6,7 @@
 // reads the bytes on either side a line at a time, so it sees every setting and every mistake.
 import hint
 import ./job { Degrees, Measure, MeasureOrZero, Money, Price }
+import ./tidy { Progress }
 import ./route { Part, Route, length_code, length_from }
 
 // `route` has a joint before each stretch, and counts `lines` from 1. They're between `head` and
@@ -20,8 +21,8 @@ pub fn scan(take bytes: List<u8>) -> Piece {
   (start, slope) = first_run(bytes, end)
     else return Piece { head: bytes, route, lines: 0, tail: [] }
   route.reserve(bytes.size / 48)
-  (stop, lines) = scan_stretches(bytes, start, end, slope, edit route)
-  Piece { head: copy bytes[..start], route, lines, tail: copy bytes[stop..] }
+  done = scan_stretches(bytes, start, end, slope, edit route)
+  Piece { head: copy bytes[..start], route, lines: done.lines, tail: copy bytes[done.at..] }
 }
 
 // Returns where the first whole line that's a run ends, and its slope.
@@ -41,15 +42,9 @@ data Stop { name: [u8], box: u64, winch: u64, line: Int }
 data Turn { angle: Int, radius: u64, line: Int }
 data Straight { length: u64, slope: Int }
 
-// Returns where it stopped, and how many lines it took.
-simd fn scan_stretches(
-  bytes: [u8],
-  start: Size,
-  end: Size,
-  first_slope: Int,
-  edit route: Route,
-) -> (Size, Int) {
-  var cursor = Cursor { bytes, at: start }, slope = first_slope, done = (start, 0)
+// After each stretch that it takes, this lets tidy.stet take all that it can.
+fn scan_stretches(bytes: [u8], start: Size, end: Size, slope: Int, edit route: Route) -> Progress {
+  var cursor = Cursor { bytes, at: start }, done = Progress { at: start, lines: 0, slope }
   loop {
     if not cursor.start_line(end) { return done }
     var stop = Stop { name: [], box: 0, winch: 0, line: 0 }
@@ -72,12 +67,14 @@ simd fn scan_stretches(
     run = cursor.run() else return done
 
     // This is `can_join`. With no bend, it asks that the slope stays the same.
-    if not (run.slope - slope).abs() <= turn.angle <= 180_000 - (run.slope + slope).abs() {
+    if not (run.slope - done.slope).abs()
+        <= turn.angle
+        <= 180_000 - (run.slope + done.slope).abs() {
       return done
     }
 
     parts = 1 + Int(stop.line > 0) + Int(turn.line > 0)
-    if done.1 == 0 or cursor.line != done.1 + parts {
+    if done.lines == 0 or cursor.line != done.lines + parts {
       mark_lines(edit route, stop.line, turn.line, second?.line else 0, cursor.line)
     }
 
@@ -89,7 +86,9 @@ simd fn scan_stretches(
     }
 
     route.push_coded_stretch(turn.angle, turn.radius, run.slope, run.length)
-    (slope, done) = (run.slope, (cursor.at, cursor.line))
+    done =
+      tidy.scan(bytes, Progress { at: cursor.at, lines: cursor.line, slope: run.slope }, edit route)
+    (cursor.at, cursor.line) = (done.at, done.lines)
   }
 }
 
@@ -157,82 +156,27 @@ inline fn Cursor.keyword(edit self, word: Str) -> Bool {
   true
 }
 
-const ones: u64 = 0x0101_0101_0101_0101
+const word_ends = ascii_set(" \t\r\n#")
 
-// Returns how many of these 8 bytes come before one that may end a word.
-inline fn plain_bytes(eight: u64) -> Int {
-  ((eight -% ones * 0x24) & ~eight & (ones * 0x80)).trailing_zeros() >> 3
-}
-
-const word_bytes = ascii_set(" \t\r\n#")
-
-// Returns the size of the next word.
-fn word_size(bytes: [u8]) -> Size {
-  hint.no_inline()
-  bytes.find_in_or_end(word_bytes)
-}
-
-// Reads a short word of plain digits that may have a point between them, in units of 10^-places.
-// Returns the number and the word's size, or none if the library should read it.
-inline fn short_number(eight: u64, places: Int) -> (u64, Int)? {
-  size = plain_bytes(eight)
-  if not 0 < size < 8 { return none }
-
-  // The word moves up to the top, with zeros before it. Any point is then taken out.
-  word = (eight ^ (ones * 0x30)) <<% (64 - 8 * size)
-  others = ((word +% ones * 0x76) | word) & (ones * 0x80)
-  point = others >> 7
-  before_point = point -% u64(point != 0)
-  decimals = (others.leading_zeros() >> 3) & 7
-  digits = ((word & before_point) <<% 8) | (word & ~(before_point | (point *% 0xff)))
-  is_plain = ((others & (others -% 1)) == 0) & ((word & (point *% 0xff)) == point *% 0x1e)
-  if not (is_plain
-      & (decimals <= places)
-      & ((point == 0) | (0 < decimals) & (decimals < size - 1))) {
-    return none
-  }
-
-  twos = ((digits *% 2561) >> 8) & 0x00ff_00ff_00ff_00ff
-  fours = ((twos *% 6_553_601) >> 16) & 0x0000_ffff_0000_ffff
-  (((fours *% 42_949_672_960_001) >> 32) *% powers_of_ten[places - decimals], size)
-}
-
-const powers_of_ten: [u64; 4] = [1, 10, 100, 1000]
-
-// Passes a word of this size. It has to be followed by a blank, a comment or the end of the line.
-inline fn Cursor.pass(edit self, size: Int) -> Bool {
+inline fn Cursor.word(edit self) -> Str? {
+  bytes = @bytes[@at..]
+  size = bytes.find_in_or_end(word_ends)
   @at += size
-  next = @bytes[@at]
-  if next == '\n' { return true }
-  if next == ' ' { @at += 1 } else if not is_blank(next) { return next == '#' }
   @skip_blanks()
-  true
+  if size == 0 { none } else { bytes[..size].utf8() }
 }
 
 type Kind = length | angle | price
 
-// Reads any number that isn't negative, as a Route codes it.
-inline fn Cursor.number(edit self, kind: Kind) -> u64? {
-  var found = short_number(@bytes.load_le64(@at), if kind is :price { 2 } else { 3 })
-  if not (found is some((short, _)) and short <= u32.max_value()) {
-    found = long_number(@bytes[@at..], kind)
-  }
-
-  (number, size) = try found
-  if @pass(size) { number } else { none }
-}
-
-fn long_number(bytes: [u8], kind: Kind) -> (u64, Int)? {
-  hint.no_inline()
-  word = try bytes[..word_size(bytes)].utf8()
-  if not word.bytes.first()?.is_digit() is some(true) { return none }
-  number = match kind {
+// Reads a number that starts with a digit. A length is coded as in a Route.
+fn Cursor.number(edit self, kind: Kind) -> u64? {
+  if not @bytes[@at].is_digit() { return none }
+  word = try @word()
+  match kind {
     :length => length_code(try MeasureOrZero.of(try word.to_float()))
     :angle => u64(try u32.of((try Degrees.read(word)).units))
     :price => u64((try Price.of(try Money.read(word))).units)
   }
-
-  (number, word.size)
 }
 
 inline fn Cursor.run(edit self) -> Straight? {
@@ -259,18 +203,8 @@ inline fn is_radius(code: u64) -> Bool {
 }
 
 inline fn Cursor.place(edit self) -> Stop? {
-  var size = 0
-  loop {
-    eight = @bytes.load_le64(@at + size)
-    plain =
-      min(plain_bytes(eight), (((eight +% ones) | eight) & (ones * 0x80)).trailing_zeros() >> 3)
-    size += plain
-    if plain < 8 { break }
-  }
-
-  if @bytes[@at + size] != ' ' { size = try unusual_name(@bytes[@at..]) }
-  name = @bytes[@at..@at + size]
-  if not @pass(size) { return none }
+  name = try @word()
+  if name.chars.any(c => c.is_unsafe_to_print()) { return none }
 
   var box: u64 = 0, winch: u64 = 0
   while not @end_line() {
@@ -284,11 +218,4 @@ inline fn Cursor.place(edit self) -> Stop? {
   }
 
   Stop { name, box, winch, line: @line }
-}
-
-// Returns the size of a name that may not be plain ASCII.
-fn unusual_name(bytes: [u8]) -> Size? {
-  hint.no_inline()
-  name = try bytes[..word_size(bytes)].utf8()
-  if name.is_empty() or name.chars.any(c => c.is_unsafe_to_print()) { none } else { name.size }
 }

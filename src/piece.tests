@@ -36,10 +36,10 @@ fn expect_same_reading(input: [u8], size: Size) {
   expect account(() => read_in_pieces(input, size)) == account(() => job_file.read(input))
 }
 
-const header =
-  "units us\nweight 2\nmax-tension 900\nmax-sidewall 500\nfriction 0.5\nplace A reel 1\nrun 1\n"
+const header = "units us\nweight 2\nmax-tension 900\nmax-sidewall 500\nfriction 0.5\nplace A reel 1\nrun 1\nrun 1\n"
 
-const footer = "run 1\nplace Z winch 1\n# The end of the file.\n"
+// The comment keeps the lines before it far enough from the end for tidy.stet.
+const footer = "run 1\nplace Z winch 1\n# {"-".repeat(200)}\n"
 
 const odd_numbers =
   "0 00 007 0.0 0.001 0.0005 1. .5 . 1..2 1.2.3 +1 -1 -0 --1 -+1 1e1 1E-2 90 90.001 "
@@ -50,6 +50,9 @@ test "an odd number is read as it is on a line by itself" {
   number = each(odd_numbers.split(' ').list())
   lines = each(
     "run {number}",
+    "bend 5 radius 1\nrun {number}",
+    "place B box {number} winch 1\nbend 5 radius 1",
+    "place {number} winch 1 box 2\nbend 5 radius 1",
     "bend 90 radius 1\nrun 1 slope {number}\nbend 90 radius 1",
     "bend 90 radius 1\nrun 1 slope -{number}\nbend 90 radius 1",
     "bend {number} radius 1",
@@ -65,18 +68,34 @@ test "an odd number is read as it is on a line by itself" {
 test "and so is any short word" (word: [u8; 7], size: u8) {
   letters = arrays.map(word, byte => "0123456789..0/:-".bytes[Int(byte % 16)])
   number = letters[..Int(size % 8)].utf8_lossy()
-  expect_same_reading("{header}{each("run", "place B box")} {number}\n{footer}", 1000)
+  lines = each(
+    "bend 5 radius 1\nrun {number}",
+    "bend {number} radius 1",
+    "place B winch 1 box {number}\nbend 5 radius 1",
+  )
+
+  expect_same_reading("{header}{lines}\n{footer}", 1000)
 }
 
 fn pick(edit rng: Rng, choices: [Str]) -> Str { rng.choice(choices) else panic("there are some") }
 
 // Returns a valid job, with its lines in any order that's allowed and spaced in any way.
 fn any_job(edit rng: Rng) -> List<u8> {
+  if rng.chance(0.3) {
+    return "units us;{samples.feeder(edit rng, 40, 700)}".replace(";", "\n").into_bytes()
+  }
+
   var lines = List<Text>()
   for at, shape in samples.shapes(edit rng, 12) {
     places = rng.below(6)
     name = pick(edit rng, ["P", "Süd-", "A-name-that-is-long-", "!", "~$"])
-    prices = pick(edit rng, ["", " box 1", " winch 2.5 box 0", " box 99.99 winch 1000000000"])
+    prices = pick(edit rng, [
+      "",
+      " box 1",
+      " winch 2.5 box 0",
+      " box 7 winch 0.25",
+      " box 99.99 winch 1000000000",
+    ])
     if at > 0 and rng.chance(0.5) { lines.push("place {name}{at}{prices}") }
     lines.push(match shape {
       :run(run) => "run {run.length.to_fixed(places)} slope {run.slope}".replace(" slope 0.000", "")
@@ -120,7 +139,7 @@ test "and so is the mistake in a damaged one" (seed: u32, byte: u8) {
     else => input.replace_range(at, at, copy input[max(at - rng.below(80), 0)..at])
   }
 
-  expect_same_reading(input, each(100 + rng.below(200), input.size))
+  expect_same_reading(input, each(100 + rng.below(900), input.size))
 }
 
 test "the scan leaves only a feeder's ends to be read a line at a time" {

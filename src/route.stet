@@ -87,6 +87,33 @@ pub inline fn Route.push_coded_joint(edit self, name: [u8], box: u64, winch: u64
   @winches.push(winch)
 }
 
+pub const bundle_size = 16
+
+// A few stretches and the joints before them, coded in 32 bits. The names' ends count from the
+// first.
+pub data Bundle {
+  angles: [u32; bundle_size],
+  radii: [u32; bundle_size],
+  slopes: [i32; bundle_size],
+  lengths: [u32; bundle_size],
+  name_ends: [u32; bundle_size],
+  boxes: [u32; bundle_size],
+  winches: [u32; bundle_size],
+}
+
+pub inline fn Route.push_bundle(edit self, bundle: Bundle, count: Size, names: [u8]) {
+  require count <= bundle_size
+
+  @angles.extend(bundle.angles[..count])
+  @radii.extend(bundle.radii[..count])
+  @slopes.extend(bundle.slopes[..count])
+  @lengths.extend(bundle.lengths[..count])
+  @name_ends.extend(bundle.name_ends[..count], u64(@names.size))
+  @names.extend(names)
+  @boxes.extend(bundle.boxes[..count])
+  @winches.extend(bundle.winches[..count])
+}
+
 // Makes room for this many more stretches and joints.
 pub fn Route.reserve(edit self, more: Size) {
   @angles.reserve_exact(more)
