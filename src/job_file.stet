@@ -17,7 +17,12 @@ pub fn read(input: [u8]) -> Job {
   draft.finish()
 }
 
-pub fn Draft.new() -> Draft { Draft {} }
+// The file's size, if that's known, saves moving the route as it grows.
+pub fn Draft.new(file_size: Size = 0) -> Draft {
+  var draft = Draft {}
+  draft.route.reserve(file_size / 48)
+  draft
+}
 
 // Adds the file's next piece. That does the same as adding its bytes.
 pub fn Draft.add(edit self, piece: Piece) {

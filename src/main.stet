@@ -16,6 +16,8 @@ const bad_input: u8 = 2
 const output_lost: u8 = 3
 const reader_left: u8 = 141  // As if by SIGPIPE.
 
+const piece_size = 1 << 17
+
 // Chooses which way to pull a cable through a conduit, and where to add access boxes.
 data Options {
   job: cli.File?,  // the job file, or standard input if there's none
@@ -27,19 +29,37 @@ fn complain(exit_code: u8, message: Str) -> u8 {
   io.report(exit_code, "whichend: {system.unquoted_line(message)}")
 }
 
-// Each core scans a piece of the file as it comes.
-fn read(file: cli.File?) -> Job {
-  input = io.reader_or_stdin(file?.path())
+// Each core scans a piece at a time. Only a named file can be read out of order.
+fn read(path: cli.File?) -> Job {
+  input = io.reader_or_stdin(path?.path())
+  size = input.size() else 0
+  if size > piece_size and path is some(name) { return read_pieces(io.open(name.path()), size) }
   (draft, _) = cores.fold_stream(
     input,
     (edit reader) => reader.next(),
     :in_order,
-    Draft(),
+    Draft(size),
     (take bytes) => piece.scan(bytes),
     (edit so_far, take scanned) => so_far.add(scanned),
   )
 
   draft.finish()
+}
+
+// As with a Reader, a file that has become shorter fails with `busy`.
+fn read_pieces(file: io.File, size: Size) -> Job {
+  starts = List.filled_by(size.ceil_div(piece_size), at => at * piece_size)
+  cores
+    .fold(
+      starts,
+      :in_order,
+      Draft(size),
+      start => piece.scan(
+        file.read_exact(start, min(piece_size, size - start)) else fail file.error(:busy)
+      ),
+      (edit so_far, take scanned) => so_far.add(scanned),
+    )
+    .finish()
 }
 
 // One core prints a page while the others write the next ones.

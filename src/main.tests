@@ -1,5 +1,7 @@
 // These tests run the real main on a simulated machine.
-import server/scenarios { CommandResult, run_command, start_command }
+import random
+import server/scenarios { CommandResult, run_command, start_command, write_file }
+import ./samples
 
 const example_job: [u8] = embed "../examples/plant-room.job"
 const example_sheet: [u8] = embed "../examples/plant-room.sheet"
@@ -90,6 +92,20 @@ test "bad input exits with 2, and prints no sheet" with scenarios {
       == CommandResult { exit_code: 2, stderr: "whichend: the job has no 'units' line\n" }
     expect run_command("x")
       == CommandResult { exit_code: 2, stderr: "whichend: \"x\": no such file or folder\n" }
+  })
+}
+
+test "a file of several pieces gives the sheet that standard input does" with scenarios {
+  set_time_limit(120s)
+  var rng = random.new(1)
+  padding = "# {"-".repeat(3000)}\n"
+  long = "units us;{samples.feeder(edit rng, 100, 700)}"
+    .replace(";place", ";{padding}place")
+    .replace(";", "\n")
+  with_tool(() => {
+    write_file("long", long)
+    expect long.size > 2 * piece_size and run_command("long").stdout.contains("Most stressed bend")
+    expect run_command("long") == run_command("", input: long)
   })
 }
 

@@ -11,7 +11,7 @@ import ./sheet { Sheet }
 import ./table { Tables }
 
 // About this many bytes make a page, which then stays in the cache until it has been printed.
-const page_size = 100_000
+const page_size = 1 << 17
 
 // Each page holds some of the pulls, which are counted in the order that the crew does them.
 pub type Page =
