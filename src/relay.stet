@@ -3,6 +3,8 @@
 // This keeps the same setups as the march in search.stet, and ranks them the same way. A new setup
 // is the leader plus a box, so it never takes the lead from it, and the leader only has to be found
 // again when its pull has reached as far as it can.
+import hint
+import cpu/simd512
 import ./job { Direction, Job, Money }
 import ./lanes { Probe, Rank }
 import ./reach { NotWorthIt, Reaches, full_strain }
@@ -11,77 +13,122 @@ pub type Finish =
   | arrives(boxes: List<Int>, Rank)  // The boxes are joints, in rising order.
   | stuck(passed: Size)              // No pull gets through the stretch after this many.
 
-const window = 256  // This is more than any reach.
+const width = 16
+const behind = 256  // This is more than any reach.
+const window = behind + 1024 + behind
 
-// A setup is known by the number of stretches before its latest box. The arrays are rings, and hold
-// its rank at that box.
+// A setup is known by the number of stretches before its latest box. The arrays hold the rank at
+// that box, and the reach from it, of the setups from `first` on.
 type Relay {
+  first: Int = -behind,
   cents: [Int; window] = [0; window],
   boxes: [Int; window] = [0; window],
   strains: [F64; window] = [0.0; window],
-  probed: Int = 0,  // This counts the stretches that have been marched exactly.
+  reach: [u8; window] = [0; window],
+  longest: Int = 0,  // Of those reaches.
+  probed: Int = 0,   // This counts the stretches that have been marched exactly.
 }
 
-inline fn slot(setup: Int) -> Int { setup & (window - 1) }
-
-pub fn run(job: Job, direction: Direction, reaches: Reaches, ends: Money) -> Finish {
+pub simd fn run(job: Job, direction: Direction, reaches: Reaches, ends: Money) -> Finish {
+  simd512.enable()
   size = job.route.size()
-  (first_joint, step) = if direction is :forward { (0, 1) } else { (size, -1) }
-  reach = reaches.stretches
-  var relay = Relay {}, oldest = 0, at = 1
-  var pull_sizes = List<u8>.filled(size + 1, 0)  // Of the pull that ends at each setup's box.
-  relay.cents[0] = ends.units
-  relay.strains[0] = job.cable.back_tension / job.cable.max_tension
+  var relay = Relay {}, at: Size = 1, least = ends.units, boxes = 0
+  var pull_sizes = List<u8>.filled(size + width, 0)  // Of the pull that ends at each setup's box.
+  relay.cents[behind] = least
+  relay.strains[behind] = job.cable.back_tension / job.cable.max_tension
+  relay.slide(reaches, -behind)
   while at <= size {
-    while oldest + reach[oldest] < at {
-      oldest += 1
-      if oldest == at { return :stuck(at - 1) }
-    }
-
-    var leader = oldest, least = Int.max_value(), next_least = Int.max_value()
-    for setup in oldest..at {
-      cents = relay.cents[slot(setup)] | (Int.max_value() & -Int(setup + reach[setup] < at))
-      next_least = min(next_least, max(least, cents))
-      leader += (setup - leader) & -Int(cents < least)
-      least = min(least, cents)
-    }
-
-    var last = leader + reach[leader], strain = relay.strains[slot(leader)]
-    if next_least == least {
-      (leader, strain) = relay.break_tie(job, direction, reaches, oldest, at, least)
+    if at - relay.first >= window - behind { relay.slide(reaches, at - behind) }
+    (oldest, newest) = relay.cheapest(at, least) else return :stuck(at - 1)
+    var leader = oldest, last = oldest + relay.reach[oldest - relay.first]
+    var strain = relay.strains[leader - relay.first]
+    least = relay.cents[leader - relay.first]
+    if oldest != newest {
+      (leader, strain) = relay.break_tie(job, direction, reaches, oldest, at)
       last = at
     }
 
-    boxes = relay.boxes[slot(leader)] + 1
-    for setup in at..=last {
-      relay.cents[slot(setup)] = least + (job.route.stop_cents(first_joint + step * setup) else 0)
-      relay.boxes[slot(setup)] = boxes
-      relay.strains[slot(setup)] = strain
-      pull_sizes[setup] = u8(setup - leader)
+    // What's written beyond `last` will be written again.
+    boxes = relay.boxes[leader - relay.first] + 1
+    for start in at..=last by width {
+      prices = job.route.stop_prices(direction, start)
+      edit cents = relay.cents[start - relay.first..][..width]
+      for k in 0..width { cents[k] = least + prices[k] }
+      relay.boxes[start - relay.first..][..width].fill(boxes)
+      relay.strains[start - relay.first..][..width].fill(strain)
+      edit sizes = pull_sizes[start..][..width]
+      for k in 0..width { sizes[k] = u8(start - leader) +% u8(k) }
     }
 
-    if next_least != least and may_add_strain(reaches, leader, strain) {
+    if oldest == newest and may_add_strain(reaches, leader, strain) {
       relay.add_strain(job, direction, leader, at, last)
     }
 
     at = last + 1
   }
 
-  // The last setup has a box at the far end, which is free and isn't counted.
+  // The last setup's box would be at the far end, and isn't counted.
   rank = Rank {
-    cost: Money.units(relay.cents[slot(size)]),
-    boxes: relay.boxes[slot(size)] - 1,
-    strain: relay.strains[slot(size)],
+    cost: Money.units(least),
+    boxes: boxes - 1,
+    strain: relay.strains[size - relay.first],
   }
 
   var joints = List<Int>.filled(rank.boxes, 0), setup = size
   for box in reverse 0..rank.boxes {
     setup -= pull_sizes[setup]
-    joints[if direction is :forward { box } else { rank.boxes - 1 - box }] =
-      first_joint + step * setup
+    if direction is :forward {
+      joints[box] = setup
+    } else {
+      joints[rank.boxes - 1 - box] = size - setup
+    }
   }
 
   :arrives(joints, rank)
+}
+
+// Moves the window on, so that it starts at this setup.
+fn Relay.slide(edit self, reaches: Reaches, first: Int) {
+  hint.no_inline()
+  @cents.copy_items(first - @first, 0, behind + 1)
+  @boxes.copy_items(first - @first, 0, behind + 1)
+  @strains.copy_items(first - @first, 0, behind + 1)
+  @first = first
+  known = reaches.stretches[max(first, 0)..].first_items(window + min(first, 0))
+  @reach.fill(0)
+  @reach[max(-first, 0)..][..known.size].copy_from(known)
+  var longest: u8 = 0
+  for reach in known { longest = max(longest, reach) }
+  @longest = longest
+}
+
+// Of the setups that reach `at`, returns the oldest and the newest of the cheapest. Each costs at
+// least `floor`, which is what the last leader did, and at most one stop more.
+inline fn Relay.cheapest(self, at: Int, floor: Int) -> (Int, Int)? {
+  none_found = Int.max_value()
+  var oldest = [none_found; width], newest = [none_found; width], back = 0
+  while back < @longest {
+    back += width
+    cents = @cents[at - back - @first..][..width]
+    reach = @reach[at - back - @first..][..width]
+    for k in 0..width {
+      // The low bits of a key say how far back its setup is.
+      (key, distance) = ((cents[k] -% floor) *% 256, back -% k)
+      oldest[k] = min(oldest[k], if reach[k] >= distance { key -% distance } else { none_found })
+      newest[k] = min(newest[k], if reach[k] >= distance { key +% distance } else { none_found })
+    }
+  }
+
+  (first, last) = (least_of(oldest), least_of(newest))
+  if first == none_found { none } else { (at - (-first & 255), at - (last & 255)) }
+}
+
+inline fn least_of(row: [Int; width]) -> Int {
+  var eight = [0; 8], four = [0; 4], two = [0; 2]
+  for k in 0..8 { eight[k] = min(row[k], row[k + 8]) }
+  for k in 0..4 { four[k] = min(eight[k], eight[k + 4]) }
+  for k in 0..2 { two[k] = min(four[k], four[k + 2]) }
+  min(two[0], two[1])
 }
 
 // On a long route, few pulls come nearer a limit than some earlier one has.
@@ -91,11 +138,14 @@ inline fn may_add_strain(reaches: Reaches, setup: Int, strain: F64) -> Bool {
 
 // Counts the leader's pull in the strain of the setups `first..=last`.
 fn Relay.add_strain(edit self, job: Job, direction: Direction, leader: Int, first: Int, last: Int) {
+  hint.no_inline()
   @spend(job, leader, last)
   var probe = Probe(job, direction, leader)
   for setup in leader + 1..=last {
     strain = probe.advance(job) else panic("a pull passes within its reach")
-    if setup >= first { @strains[slot(setup)] = max(@strains[slot(setup)], strain) }
+    if setup >= first {
+      @strains[setup - @first] = max(@strains[setup - @first], strain)
+    }
   }
 }
 
@@ -105,7 +155,7 @@ fn Relay.spend(edit self, job: Job, start: Int, end: Int) {
   if @probed > min(job.route.size(), 4000) + end / 4 { fail NotWorthIt {} }
 }
 
-// Of the setups that reach `at` and cost `cents`, returns the best and its strain there.
+// Of the setups that reach `at` and cost what `oldest` does, returns the best and its strain there.
 fn Relay.break_tie(
   edit self,
   job: Job,
@@ -113,19 +163,20 @@ fn Relay.break_tie(
   reaches: Reaches,
   oldest: Int,
   at: Int,
-  cents: Int,
 ) -> (Int, F64) {
+  hint.no_inline()
+  cents = @cents[oldest - @first]
   var fewest = Int.max_value(), best = (oldest, F64.infinity())
   for setup in oldest..at {
-    if setup + reaches.stretches[setup] >= at and @cents[slot(setup)] == cents {
-      fewest = min(fewest, @boxes[slot(setup)])
+    if setup + reaches.stretches[setup] >= at and @cents[setup - @first] == cents {
+      fewest = min(fewest, @boxes[setup - @first])
     }
   }
 
   for setup in oldest..at {
-    if setup + reaches.stretches[setup] < at or @cents[slot(setup)] != cents { continue }
-    var strain = @strains[slot(setup)]
-    if @boxes[slot(setup)] > fewest or strain >= best.1 { continue }
+    if setup + reaches.stretches[setup] < at or @cents[setup - @first] != cents { continue }
+    var strain = @strains[setup - @first]
+    if @boxes[setup - @first] > fewest or strain >= best.1 { continue }
     if may_add_strain(reaches, setup, strain) {
       @spend(job, setup, at)
       var probe = Probe(job, direction, setup)

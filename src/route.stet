@@ -197,12 +197,15 @@ pub inline fn Route.name(self, joint: Int) -> [u8] {
   @names[start..Int(@name_ends.get(joint))]
 }
 
-// Calls `visit` with each place's joint and name, in order.
-pub inline fn Route.each_name(self, visit: fn(Int, [u8])) {
+// Calls `visit` with each place's name, and with its first 8 bytes as a number.
+pub inline fn Route.each_name(self, visit: fn([u8], u64)) {
   var start = 0
   for joint in 0..@name_ends.size() {
     end = Int(@name_ends.get(joint))
-    if end > start { visit(joint, @names[start..end]) }
+    if end == start { continue }
+    name = @names[start..end]
+    eight = @names.le64(start) else name.load_le64_padded()
+    visit(name, eight & (u64.max_value() >> (64 - 8 * min(name.size, 8))))
     start = end
   }
 }
@@ -234,6 +237,37 @@ pub inline fn Route.price(self, equipment: Equipment, joint: Int) -> Price? {
 pub inline fn Route.stop_cents(self, joint: Int) -> Int? {
   (box, winch) = (@boxes.get(joint), @winches.get(joint))
   if (box == 0) | (winch == 0) { none } else { Int(box + winch - 2) }
+}
+
+// Returns `stop_cents` for the 16 joints from the one after `passed` stretches. It may be anything
+// where there's no stop.
+pub inline fn Route.stop_prices(self, direction: Direction, passed: Size) -> [Int; 16] {
+  var cents = [0; 16]
+  start = if direction is :forward { passed } else { @size() - passed - 15 }
+  if passed + 15 <= @size()
+      and @boxes.small(start, 16) is some(boxes)
+      and @winches.small(start, 16) is some(winches) {
+    if direction is :forward {
+      for k in 0..16 { cents[k] = Int(boxes[k]) + Int(winches[k]) - 2 }
+    } else {
+      for k in 0..16 { cents[k] = Int(boxes[15 - k]) + Int(winches[15 - k]) - 2 }
+    }
+
+    return cents
+  }
+
+  @each_stop_price(direction, passed)
+}
+
+fn Route.each_stop_price(self, direction: Direction, passed: Size) -> [Int; 16] {
+  hint.no_inline()
+  var cents = [0; 16]
+  for k in 0..min(16, @size() - passed) {
+    cents[k] =
+      @stop_cents(if direction is :forward { passed + k } else { @size() - passed - k }) else 0
+  }
+
+  cents
 }
 
 pub const sketch_size = 16
