@@ -18,6 +18,8 @@ const reader_left: u8 = 141  // As if by SIGPIPE.
 
 const piece_size = 1 << 17
 
+const pages_at_once = 3
+
 // Chooses which way to pull a cable through a conduit, and where to add access boxes.
 data Options {
   job: cli.File?,  // the job file, or standard input if there's none
@@ -31,10 +33,16 @@ fn complain(exit_code: u8, message: Str) -> u8 {
 
 // Each core scans a piece at a time. Only a named file can be read out of order.
 fn read(path: cli.File?) -> Job {
-  input = io.reader_or_stdin(path?.path())
+  var input = io.reader_or_stdin(path?.path())
   size = input.size() else 0
+  if size <= piece_size and input.fill(piece_size + 1) <= piece_size {
+    var draft = Draft()
+    draft.add(piece.scan(input.read_all()))
+    return draft.finish()
+  }
+
   if size > piece_size and path is some(name) { return read_pieces(io.open(name.path()), size) }
-  (draft, _) = cores.fold_stream(
+  (whole, _) = cores.fold_stream(
     input,
     (edit reader) => reader.next(),
     :in_order,
@@ -43,7 +51,7 @@ fn read(path: cli.File?) -> Job {
     (edit so_far, take scanned) => so_far.add(scanned),
   )
 
-  draft.finish()
+  whole.finish()
 }
 
 // As with a Reader, a file that has become shorter fails with `busy`.
@@ -65,13 +73,33 @@ fn read_pieces(file: io.File, size: Size) -> Job {
 // One core prints a page while the others write the next ones.
 fn print(job: Job, chosen: Plan) {
   layout = Layout(job, chosen)
-  _ = cores.fold(
-    layout.pages,
-    :in_order,
-    0,
-    page => layout.write(job, chosen, page),
-    (edit _, take bytes) => io.write_stdout(bytes),
+  if layout.pages is [page] {
+    var bytes = List<u8>()
+    layout.write(edit bytes, job, chosen, page)
+    return send(bytes)
+  }
+
+  var buffers = List.filled(2, List.filled(pages_at_once, List<u8>()))
+  _ = buffers.pipeline(
+    layout.pages.size.ceil_div(pages_at_once),
+    (number, edit pages) => {
+      pages.parallel_each((at, edit bytes) => {
+        bytes.clear()
+        page = layout.pages.get(number * pages_at_once + at) else return
+        layout.write(edit bytes, job, chosen, page)
+      })
+
+      true
+    },
+    (_, edit pages) => {
+      for bytes in pages { send(bytes) }
+    },
   )
+}
+
+fn send(bytes: [u8]) {
+  Stdout.write(bytes)
+  if Stdout.flush() is :failed(reason) { fail io.Error { path: "standard output", reason } }
 }
 
 fn main() -> u8 {

@@ -9,8 +9,15 @@ import ./sheet { Sheet }
 pub data Plan { sheet: Sheet?, forward: Outcome, backward: Outcome }
 
 pub fn make(job: Job) -> Plan {
-  outcomes = parallel.map(Direction.all, direction => search.cheapest(job, direction))
-  [forward, backward] = outcomes else panic("there are two directions")
+  (forward, backward) = if job.route.size() < 2000 {
+    (search.cheapest(job, :forward), search.cheapest(job, :backward))
+  } else {
+    parallel.both_complete(
+      () => search.cheapest(job, :forward),
+      () => search.cheapest(job, :backward),
+    )
+  }
+
   setup = better(forward, backward) else return Plan { sheet: none, forward, backward }
   approved = sheet.approve(job, setup) catch _ {
     panic("the search chose a setup that breaks a rule")
@@ -19,7 +26,7 @@ pub fn make(job: Job) -> Plan {
   Plan { sheet: approved, forward, backward }
 }
 
-fn better(forward: Outcome, backward: Outcome) -> Setup? {
+fn better(forward: Outcome, backward: Outcome) -> read Setup? {
   match (forward, backward) {
     (:passes(ahead, rank), :passes(back, rival)) => if rival.beats(rank) { back } else { ahead }
     (:passes(only, _), _) | (_, :passes(only, _)) => only

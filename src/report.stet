@@ -62,17 +62,16 @@ fn spans(count: Size, size: Size) -> List<(Size, Size)> {
   List.filled_by(count.ceil_div(step), at => (at * step, min((at + 1) * step, count)))
 }
 
-pub fn Layout.write(self, job: Job, plan: Plan, page: Page) -> List<u8> {
-  sheet =
-    plan.sheet else return concat(["No setup passes. Don't pull this cable.\n\n", ways(job, plan)])
-  var out = List<u8>()
+pub fn Layout.write(self, edit out: List<u8>, job: Job, plan: Plan, page: Page) {
+  sheet = plan.sheet
+    else return out.append(concat(["No setup passes. Don't pull this cable.\n\n", ways(job, plan)]))
   match page {
     :whole => for part in [
       Page.equipment(0, sheet.pulls.size),
       :readings(0, sheet.pulls.size),
       :ending,
     ] {
-      out.append(@write(job, plan, part))
+      @write(edit out, job, plan, part)
     }
     :equipment(start, end) => {
       out.reserve_exact(page_size + page_size / 4)
@@ -93,8 +92,6 @@ pub fn Layout.write(self, job: Job, plan: Plan, page: Page) -> List<u8> {
     }
     :ending => out.extend("\n{most_stressed_bend(job, sheet)}\n{ways(job, plan)}")
   }
-
-  out
 }
 
 // Returns where the sheet has the pull that the crew does after `done` others.

@@ -74,7 +74,8 @@ fn plain_length(job: Job, pull: Pull) -> Text {
 fn expect_plain_text(job: Job, bytes_a_page: Size) {
   chosen = plan.make(job)
   layout = Layout(job, chosen, bytes_a_page)
-  pages = layout.pages.flat_map(page => layout.write(job, chosen, page))
+  var pages = List<u8>()
+  for page in layout.pages { layout.write(edit pages, job, chosen, page) }
   expect pages.utf8_lossy() == plain_text(job, chosen)
 }
 

@@ -161,7 +161,7 @@ pub simd fn measure(job: Job, pulls: [Pull], frictions: [Friction]) -> Readings 
 fn Sweep.new(job: Job, pulls: Size, frictions: [Friction]) -> Sweep {
   var row = [0.0; width], tensions = List<F64>()
   for k in 0..width { row[k] = frictions[min(k, frictions.size - 1)] }
-  tensions.reserve_exact((3 * pulls + 1) * frictions.size + width)
+  tensions.reserve_exact((pulls + pulls / 4 + 1) * frictions.size + width)
   tensions.grow_by(frictions.size, job.cable.back_tension)
   Sweep {
     frictions: row,
