@@ -12,6 +12,8 @@ pub inline fn Column.get(self, at: Int) -> u64 {
   if at < @high.size { low | (u64(@high[at]) << 32) } else { low }
 }
 
+pub inline fn Column.prefetch(self, at: Int) { @low.prefetch(at) }
+
 // Returns `size` numbers from `start` on, unless any of them may be large.
 pub inline fn Column.small(self, start: Int, size: Size) -> [u32]? {
   if start < @high.size { none } else { @low[start..start + size] }

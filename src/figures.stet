@@ -3,7 +3,7 @@ import ./job { Price }
 
 // Returns the number of tenths that `to_fixed(1)` shows, for a number from 0 to 2^40.
 pub inline fn tenths(number: F64) -> u64 {
-  bits = number.bits()
+  bits = number.abs().bits()  // It may be -0.
   shift = 1075 - Int(bits >> 52)
   if shift > 63 { return 0 }
   if shift < 12 { panic("the number is too large") }
@@ -17,24 +17,10 @@ pub inline fn size_of(tenths: u64) -> Int {
   3 + Int(tenths >= 100) + Int(tenths >= 1000) + Int(tenths >= 10_000) + Int(tenths >= 100_000)
 }
 
-// A number below this fits in 8 bytes.
-pub const most_spelled = 999_999.0
-
-// Returns each number as 8 bytes, with zero bytes before it and the first byte lowest. The bytes
-// mean nothing for a number that's negative, or isn't below `most_spelled`.
-pub inline fn spell(numbers: [F64]) -> [u64; 16] {
-  require numbers.size == 16
-
-  // Adding 2^52 puts a whole number in the low bits.
-  var counts = [u32(0); 16], words = [u64(0); 16], fronts = [u32(0); 16], backs = [u32(0); 16]
-  for k in 0..16 {
-    below = (numbers[k] * 10.0).floor()
-    rounds_up = numbers[k].mul_add(10.0, -0.5 - below) >= 0.0
-    counts[k] = u32.wrap(
-      (below + if rounds_up { 4_503_599_627_370_497.0 } else { 4_503_599_627_370_496.0 }).bits()
-    )
-  }
-
+// Returns each number of tenths as 8 bytes, with zero bytes before it and the first byte lowest.
+// The numbers are below 10,000,000.
+pub inline fn spell(counts: [u32; 16]) -> [u64; 16] {
+  var words = [u64(0); 16], fronts = [u32(0); 16], backs = [u32(0); 16]
   for k in 0..16 {
     count = counts[k]
     hundreds = count / 1000
@@ -76,7 +62,10 @@ pub fn add_fixed(edit page: List<u8>, number: F64) {
     return
   }
 
-  count = tenths(number)
+  add_tenths(edit page, tenths(number))
+}
+
+pub fn add_tenths(edit page: List<u8>, count: u64) {
   page.extend_number(Int(count / 10), 10)
   page.extend(['.', '0' + u8(count % 10)])
 }

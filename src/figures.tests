@@ -7,8 +7,8 @@ fn expect_as_to_fixed(number: F64) {
   expect page == expected.bytes
 
   expect size_of(tenths(number)) == expected.size
-  if number < most_spelled {
-    expect spell([number; 16])[15].le_bytes()[..] == expected.pad_start(8, '\0').bytes
+  if tenths(number) < 10_000_000 {
+    expect spell([u32(tenths(number)); 16])[15].le_bytes()[..] == expected.pad_start(8, '\0').bytes
   }
 }
 
@@ -44,3 +44,5 @@ test "a price is written with commas" (price: Price) {
   put_price(edit page, 16, price)
   expect page == price.text().with_commas().pad_start(16).bytes
 }
+
+expect tenths(-0.0) == 0

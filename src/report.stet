@@ -2,12 +2,13 @@
 // any order and on any core.
 import parallel
 import unicode
-import ./figures { add_fixed, put_price }
+import ./figures { add_fixed, add_tenths, put_price }
 import ./job { Direction, Job, Money }
 import ./plan { Plan }
 import ./search { Outcome }
 import ./setup { Item, Kit, Pull }
 import ./sheet { Sheet }
+import ./sweep { most_pulls }
 import ./table { Tables }
 
 // About this many bytes make a page, which then stays in the cache until it has been printed.
@@ -24,6 +25,7 @@ pub type Page =
 pub type Layout {
   pub readonly pages: List<Page>,
   headline: Text = "",
+  ending: Text = "",
   name_width: Size = 0,
   price_width: Size = 0,
   frictions: List<Text> = [],
@@ -32,12 +34,19 @@ pub type Layout {
 pub fn Layout.new(job: Job, plan: Plan, bytes_a_page: Size = page_size) -> Layout {
   sheet = plan.sheet else return Layout { pages: [:whole] }
   count = sheet.pulls.size
-  (widths, headline) = if count < 1000 {
-    (equipment_widths(job, sheet), headline(job, sheet))
+  (widths, (headline, bend)) = if count < 1000 {
+    (equipment_widths(job, sheet), (headline(job, sheet), most_stressed_bend(job, sheet)))
   } else {
-    parallel.both_complete(() => equipment_widths(job, sheet), () => headline(job, sheet))
+    parallel.both_complete(
+      () => equipment_widths(job, sheet),
+      () => parallel.both_complete(
+        () => headline(job, sheet),
+        () => most_stressed_bend(job, sheet),
+      ),
+    )
   }
 
+  ending = "\n{bend}\n{ways(job, plan)}"
   var pages: List<Page> = [:whole]
   (equipment_bytes, readings_bytes) =
     (2 * (12 + widths.0 + widths.1), 55 * (job.frictions.size + 2))
@@ -51,6 +60,7 @@ pub fn Layout.new(job: Job, plan: Plan, bytes_a_page: Size = page_size) -> Layou
   Layout {
     pages,
     headline,
+    ending,
     name_width: widths.0,
     price_width: widths.1,
     frictions: job.frictions.map(friction => "{friction}"),
@@ -86,11 +96,15 @@ pub fn Layout.write(self, edit out: List<u8>, job: Job, plan: Plan, page: Page) 
       out.reserve_exact(page_size + page_size / 4)
       var tables = Tables(@frictions)
       for done in start..end {
-        if done + 4 < end { sheet.prefetch(position(sheet, done + 4)) }
+        if done + 4 < end {
+          soon = position(sheet, done + 4)
+          for readings in sheet.readings(soon) { readings.prefetch(soon % most_pulls) }
+        }
+
         add_pull(edit out, edit tables, job, sheet, done)
       }
     }
-    :ending => out.extend("\n{most_stressed_bend(job, sheet)}\n{ways(job, plan)}")
+    :ending => out.extend(@ending)
   }
 }
 
@@ -167,12 +181,11 @@ fn add_pull(edit out: List<u8>, edit tables: Tables, job: Job, sheet: Sheet, don
   out.extend(job.units.length)
   out.push('\n')
 
-  braking = tables.add(edit out, job, sheet, at)
-  if braking > job.cable.back_tension {
+  if tables.add(edit out, job, sheet.readings(at), at % most_pulls) is some(braking) {
     out.extend("  The cable can run away. Holding it at ")
     out.extend(job.route.name(pull.feed_joint()))
     out.extend(" may take ")
-    add_fixed(edit out, braking)
+    add_tenths(edit out, braking)
     out.push(' ')
     out.extend(job.units.force)
     out.extend(".\n  Brake no harder than it needs, since every bend multiplies that too.\n")

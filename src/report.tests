@@ -1,5 +1,6 @@
 import random
 import ./job { Cable, Friction, Place, Run, Units }
+import ./profile { follow }
 import ./route { Route }
 import ./samples
 
@@ -32,31 +33,25 @@ fn plain_equipment(job: Job, pulls: [Pull]) -> Text {
   "Equipment\n" + indented(unicode.format_table(rows, [:left, :left, :right]))
 }
 
-data Reading { feed: F64, winch: F64, highest: F64 }
-
 fn plain_readings(job: Job, sheet: Sheet, at: Size, number: Int) -> Text {
   pull = sheet.pulls[at]
-  all = List.filled_by(job.frictions.size, friction => {
-    table = sheet.readings(at, friction / 16)
-    row = friction % 16
-    Reading { feed: table.feed[row], winch: table.winch[row], highest: table.highest[row] }
-  })
-
+  profiles = job.frictions.map(friction => follow(pull.shapes(job), job.cable, friction))
   var rows: List<List<Text>> = [["friction", "at feed", "winch reading", "highest", "of limit"]]
-  for friction, reading in all {
+  for friction, profile in profiles {
+    highest = profile.peaks.max() else panic("a pull has a section")
     rows.push([
       "{job.frictions[friction]}",
-      force(job, reading.feed),
-      force(job, reading.winch),
-      force(job, reading.highest),
-      percent(reading.highest, job.cable.max_tension),
+      force(job, profile.feed),
+      force(job, profile.winch),
+      force(job, highest),
+      percent(highest, job.cable.max_tension),
     ])
   }
 
   var out = "Pull {number}: {span(job, pull)}, {plain_length(job, pull)}\n"
   out.add(indented(unicode.format_table(rows, [:left, :right, :right, :right, :right])))
 
-  braking = all.map(reading => reading.feed).max() else panic("a job has a friction")
+  braking = profiles.map(profile => profile.feed).max() else panic("a job has a friction")
   if braking > job.cable.back_tension {
     feed = name(job, pull.feed_joint())
     out.add("  The cable can run away. Holding it at {feed} may take {force(job, braking)}.\n")

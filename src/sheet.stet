@@ -3,11 +3,12 @@
 import parallel
 import ./job { Cable, Direction, Job, Money, Shape }
 import ./profile { Profile, follow }
+import ./rounded { Rounded, figure_of }
 import ./setup { Pull, Setup, covers_once, has_access, section_met }
-import ./sweep { Crush, Readings, Table, most_pulls, width }
+import ./sweep { Crush, Rows, most_pulls, width }
 
 // What `most_pulls` pulls cost, and their readings at each `width` of the job's frictions.
-data Batch { cost: Money, readings: List<Readings> }
+data Batch { cost: Money, readings: List<Rounded> }
 
 // The pulls are in the job file's order.
 pub type Sheet {
@@ -28,10 +29,11 @@ spec fn is_safe(job: Job, pull: Pull, profile: Profile) -> Bool {
   }
 }
 
-spec fn is_shown(profile: Profile, table: Table, row: Int) -> Bool {
-  table.feed.get(row) == profile.feed
-    and table.winch.get(row) == profile.winch
-    and table.highest.get(row) == profile.peaks.max()
+spec fn is_shown(profile: Profile, cable: Cable, readings: Rounded, rows: Rows, lane: Int) -> Bool {
+  readings.figures.get(rows.feed + lane) == figure_of(profile.feed, cable)
+    and readings.figures.get(rows.winch + lane) == figure_of(profile.winch, cable)
+    and profile.peaks.max() is some(highest)
+    and readings.figures.get(rows.highest + lane) == figure_of(highest, cable)
 }
 
 pub fn approve(job: Job, setup: Setup) -> Sheet {
@@ -46,7 +48,9 @@ pub fn approve(job: Job, setup: Setup) -> Sheet {
         is_safe(job, pull, follow(pull.shapes(job), job.cable, friction))
           and is_shown(
             follow(pull.shapes(job), job.cable, friction),
-            result.readings(number, at / width),
+            job.cable,
+            result.readings(number)[at / width],
+            result.readings(number)[at / width].rows[number % most_pulls],
             at % width,
           )
       }
@@ -70,22 +74,13 @@ fn approve_batch(job: Job, pulls: [Pull]) -> Batch {
 
   Batch {
     cost,
-    readings: job.frictions.chunks(width).map(frictions => sweep.measure(job, pulls, frictions)),
+    readings: job.frictions.chunks(width)
+      .map(frictions => Rounded.of(sweep.measure(job, pulls, frictions), job.cable)),
   }
 }
 
-// Returns how many groups of up to `width` the job's frictions make.
-pub inline fn Sheet.groups(self) -> Size { @batches[0].readings.size }
-
-// Takes the positions of one of the sheet's pulls and of one group of frictions.
-pub inline fn Sheet.readings(self, pull: Size, group: Size) -> Table {
-  @batches[pull / most_pulls].readings[group].table(pull % most_pulls)
-}
-
-// Starts to bring a pull's readings into the cache.
-pub inline fn Sheet.prefetch(self, pull: Size) {
-  for readings in @batches[pull / most_pulls].readings { readings.prefetch(pull % most_pulls) }
-}
+// Returns the readings of the batch that has this pull, which is at `pull % most_pulls` in it.
+pub inline fn Sheet.readings(self, pull: Size) -> [Rounded] { @batches[pull / most_pulls].readings }
 
 pub fn Sheet.cost(self) -> Money { @batches.sum(batch => batch.cost) }
 

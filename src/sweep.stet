@@ -38,37 +38,12 @@ fn Crush.order(self) -> (F64, Int, F64, Int) {
   )
 }
 
-// Where a pull's tensions start in `Readings.tensions`. Most pulls need no braking, and are
-// tightest at the winch, so equal rows are kept only once.
-data Rows { feed: u16, winch: u16, highest: u16 }
+// Where a pull's tensions start, each with one for every friction. Most pulls need no braking, and
+// are tightest at the winch, so equal rows are kept only once. The row at 0 is the back tension,
+// and `feed` is another only if the cable needs braking.
+pub data Rows { feed: u16, winch: u16, highest: u16 }
 
-pub type Readings {
-  lanes: Size,
-  tensions: List<F64>,
-  rows: List<Rows>,
-  pub readonly crush: Crush? = none,
-}
-
-// One pull's tensions at each friction, in the first `lanes` of `width` items. `feed` is more than
-// the back tension if the cable needs braking.
-pub data Table { lanes: Size, feed: [F64], winch: [F64], highest: [F64] }
-
-pub inline fn Readings.prefetch(self, pull: Int) {
-  rows = @rows[pull]
-  for start in [rows.feed, rows.winch, rows.highest] {
-    for offset in [0, 8, 15] { @tensions.prefetch(Int(start) + offset) }
-  }
-}
-
-pub inline fn Readings.table(self, pull: Int) -> Table {
-  rows = @rows[pull]
-  Table {
-    lanes: @lanes,
-    feed: @tensions[Int(rows.feed)..][..width],
-    winch: @tensions[Int(rows.winch)..][..width],
-    highest: @tensions[Int(rows.highest)..][..width],
-  }
-}
+pub data Readings { lanes: Size, tensions: List<F64>, rows: List<Rows>, crush: Crush? = none }
 
 // What all bends of one angle have in common, if they're all level or all not.
 data Grips {
@@ -140,11 +115,7 @@ pub simd fn measure(job: Job, pulls: [Pull], frictions: [Friction]) -> Readings 
       upright |= if is_upright { bit } else { 0 }
     }
 
-    if (tilted | upright) == 0 {
-      sweep.readings.tensions.grow_by(width, 0.0)
-      return take sweep.readings
-    }
-
+    if (tilted | upright) == 0 { return take sweep.readings }
     waiting = sweep.take_slices(tilted, upright)
     tilted &= ~waiting
     upright &= ~waiting
@@ -161,7 +132,7 @@ pub simd fn measure(job: Job, pulls: [Pull], frictions: [Friction]) -> Readings 
 fn Sweep.new(job: Job, pulls: Size, frictions: [Friction]) -> Sweep {
   var row = [0.0; width], tensions = List<F64>()
   for k in 0..width { row[k] = frictions[min(k, frictions.size - 1)] }
-  tensions.reserve_exact((pulls + pulls / 4 + 1) * frictions.size + width)
+  tensions.reserve_exact((3 * pulls + 1) * frictions.size)
   tensions.grow_by(frictions.size, job.cable.back_tension)
   Sweep {
     frictions: row,

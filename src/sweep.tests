@@ -38,10 +38,13 @@ fn expect_plain_readings(job: Job, pulls: [Pull], frictions: [Friction]) {
   found = measure(job, pulls, frictions)
   expect found.crush == crush
   for at, reading in expected {
-    table = found.table(at / frictions.size)
-    row = at % frictions.size
-    expect Reading { feed: table.feed[row], winch: table.winch[row], highest: table.highest[row] }
-      == reading
+    rows = found.rows[at / frictions.size]
+    column = found.tensions[at % frictions.size..]
+    expect Reading {
+      feed: column[rows.feed],
+      winch: column[rows.winch],
+      highest: column[rows.highest],
+    } == reading
   }
 }
 

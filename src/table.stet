@@ -4,9 +4,10 @@
 // copy of a blank one, and its numbers are then laid over the spaces, a whole column at a time.
 import hint
 import cpu/simd512
-import ./figures { most_spelled, spell, size_of, tenths }
+import ./column { Column }
+import ./figures { add_tenths, size_of, spell }
 import ./job { Job }
-import ./sheet { Sheet }
+import ./rounded { Rounded, share_bits }
 import ./sweep { width }
 
 // Where the numbers of each column end, in a line. If the cable isn't braked, the blank table has
@@ -23,82 +24,84 @@ pub fn Tables.new(frictions: [Text]) -> Tables {
   }
 }
 
-// Adds the readings of the sheet's pull at this position, and returns the highest at its feed.
-pub simd fn Tables.add(edit self, edit out: List<u8>, job: Job, sheet: Sheet, pull: Size) -> F64 {
+// Adds the table of the pull at this position in the readings. If it needs braking, this returns
+// the most, in tenths.
+pub simd fn Tables.add(
+  edit self,
+  edit out: List<u8>,
+  job: Job,
+  groups: [Rounded],
+  pull: Size,
+) -> u64? {
   simd512.enable()
-  var feed = 0.0, winch = 0.0, highest = 0.0
-  for group in 0..sheet.groups() {
-    readings = sheet.readings(pull, group)
-    feed = most(feed, readings.feed, readings.lanes)
-    highest = most(highest, readings.highest, readings.lanes)
-
-    // No shorter reading is wider than its heading.
-    if highest >= most_spelled { winch = most(winch, readings.winch, readings.lanes) }
+  var feed: u64 = 0, winch: u64 = 0, highest: u64 = 0, is_braked = false
+  for readings in groups {
+    rows = readings.rows[pull]
+    feed = max(feed, most(readings, rows.feed))
+    winch = max(winch, most(readings, rows.winch))
+    highest = max(highest, most(readings, rows.highest))
+    is_braked = is_braked or rows.feed != 0
   }
 
   unit = 1 + job.units.force.size
-  feed_end = @friction_width + 4 + max("at feed".size - unit, size_of(tenths(feed)))
-  winch_end = feed_end + unit + 2 + max("winch reading".size - unit, size_of(tenths(winch)))
-  highest_end = winch_end + unit + 2 + max("highest".size - unit, size_of(tenths(highest)))
-  form = Form {
-    feed: feed_end,
-    winch: winch_end,
-    highest: highest_end,
-    is_braked: feed > job.cable.back_tension,
-  }
+  feed_end = @friction_width + 4 + max("at feed".size - unit, size_of(feed))
+  winch_end = feed_end + unit + 2 + max("winch reading".size - unit, size_of(winch))
+  highest_end = winch_end + unit + 2 + max("highest".size - unit, size_of(highest))
+  form = Form { feed: feed_end, winch: winch_end, highest: highest_end, is_braked }
 
   at = @blanks.find_where(entry => entry.0 == form) else @add_blank(job, form)
 
   size = highest_end + unit + "  of limit\n".size
   first_line = out.size + size
   out.extend(@blanks[at].1)
-  for group in 0..sheet.groups() {
-    readings = sheet.readings(pull, group)
+  for group, readings in groups {
     edit lines = out[first_line + group * width * size..][..readings.lanes * size]
-    var shares = [0.0; width]
-    for k in 0..width {
-      shares[k] = 100.0 * readings.highest[k] / job.cable.max_tension
+    (figures, rows) = (readings.figures, readings.rows[pull])
+    if is_braked {
+      put(edit lines, size, form.feed, figures, rows.feed, :tension)
     }
 
-    if highest >= most_spelled {
-      if form.is_braked { put_long(edit lines, size, form.feed, readings.feed) }
-      put_long(edit lines, size, form.winch, readings.winch)
-      put_long(edit lines, size, form.highest, readings.highest)
-    } else {
-      if form.is_braked { put(edit lines, size, form.feed, readings.feed) }
-      put(edit lines, size, form.winch, readings.winch)
-      put(edit lines, size, form.highest, readings.highest)
-    }
-
-    put(edit lines, size, size - "%\n".size, shares)
+    put(edit lines, size, form.winch, figures, rows.winch, :tension)
+    put(edit lines, size, form.highest, figures, rows.highest, :tension)
+    put(edit lines, size, size - "%\n".size, figures, rows.highest, :share)
   }
 
-  feed
+  if is_braked { feed } else { none }
 }
 
-inline fn larger(a: F64, b: F64) -> F64 {
-  if a > b { a } else { b }
-}
-
-inline fn most(so_far: F64, row: [F64], lanes: Int) -> F64 {
-  require row.size == width
-
-  var all = [0.0; width], eight = [0.0; 8], four = [0.0; 4]
+// Returns the highest tension in a row, in tenths.
+inline fn most(readings: Rounded, start: Int) -> u64 {
+  row = readings.figures.small(start, width) else return most_of_large(readings, start)
+  var all = [u32(0); width], eight = [u32(0); 8], four = [u32(0); 4]
   for k in 0..width { all[k] = row[k] }
   for k in 0..width {
-    all[k] = if k < lanes { all[k] } else { 0.0 }
+    all[k] = if u32(k) < u32.wrap(readings.lanes) { all[k] } else { 0 }
   }
 
-  for k in 0..8 { eight[k] = larger(all[k], all[k + 8]) }
-  for k in 0..4 { four[k] = larger(eight[k], eight[k + 4]) }
-  larger(so_far, larger(larger(four[0], four[1]), larger(four[2], four[3])))
+  for k in 0..8 { eight[k] = max(all[k], all[k + 8]) }
+  for k in 0..4 { four[k] = max(eight[k], eight[k + 4]) }
+  u64(max(max(four[0], four[1]), max(four[2], four[3])) >> share_bits)
 }
 
-// Puts a number on each line. A digit or a point has every bit that a space has.
-inline fn put(edit lines: [u8], size: Int, end: Int, numbers: [F64]) {
-  require numbers.size == width
+fn most_of_large(readings: Rounded, start: Int) -> u64 {
+  hint.no_inline()
+  var largest: u64 = 0
+  for at in start..start + readings.lanes { largest = max(largest, readings.figures.get(at)) }
+  largest >> share_bits
+}
 
-  words = spell(numbers)
+type Part = tension | share
+
+// Puts one part of a figure on each line. A digit or a point has every bit that a space has.
+inline fn put(edit lines: [u8], size: Int, end: Int, figures: Column, start: Int, part: Part) {
+  row = figures.small(start, width)
+    else return put_large(edit lines, size, end, figures, start, part)
+  var counts = [u32(0); width]
+  for k in 0..width {
+    counts[k] = if part is :tension { row[k] >> share_bits } else { row[k] % (1 << share_bits) }
+  }
+
+  words = spell(counts)
   var at = end - 8
   for k in 0..width {
     if at > lines.size - 8 { break }
@@ -107,10 +110,16 @@ inline fn put(edit lines: [u8], size: Int, end: Int, numbers: [F64]) {
   }
 }
 
-fn put_long(edit lines: [u8], size: Int, end: Int, numbers: [F64]) {
+fn put_large(edit lines: [u8], size: Int, end: Int, figures: Column, start: Int, part: Part) {
   hint.no_inline()
+  var text = List<u8>()
   for k in 0..lines.size / size {
-    text = numbers[k].to_fixed(1)
+    figure = figures.get(start + k)
+    text.clear()
+    add_tenths(
+      edit text,
+      if part is :tension { figure >> share_bits } else { figure % (1 << share_bits) },
+    )
     lines[k * size..][end - text.size..end].copy_from(text)
   }
 }
