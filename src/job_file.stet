@@ -1,11 +1,12 @@
 // Reads a job file. README.md describes its lines.
+import parallel
 import ./job {
   Angle, Bend, Cable, Degrees, Equipment, Friction, Job, Measure, MeasureOrZero, Money, Place,
   Price, Run, Slope, Units, can_join,
 }
 import ./names
 import ./piece { Piece }
-import ./route { Part, Route }
+import ./route { Part, Route, long_route }
 
 // `line` is none if the mistake is something that the whole file lacks.
 pub data Mistake { line: Int?, message: Text }
@@ -14,7 +15,7 @@ pub data Mistake { line: Int?, message: Text }
 pub fn read(input: [u8]) -> Job {
   var draft = Draft()
   draft.add_bytes(input)
-  draft.finish()
+  draft.finish(_ => ()).0
 }
 
 // The file's size, if that's known, saves moving the route as it grows.
@@ -54,7 +55,7 @@ fn Draft.end_line(edit self) {
     @lines,
     if @lines == 1 { bytes.strip_prefix("\u{feff}") else bytes } else { bytes },
   ) catch e {
-    @check_names()
+    check_names(@route)
     fail e
   }
 
@@ -265,12 +266,12 @@ fn Draft.add_bend(edit self, line: Line) {
 }
 
 // Names are compared only once reading stops, so this has to come before any later mistake.
-fn Draft.check_names(self) {
-  (joint, earlier) = names.first_repeat(@route) else return
-  name = @route.name(joint).utf8_lossy()
+fn check_names(route: Route) {
+  (joint, earlier) = names.first_repeat(route) else return
+  name = route.name(joint).utf8_lossy()
   fail Mistake {
-    line: @route.line(joint, :place),
-    message: "line {@route.line(earlier, :place)} already has a place called {name}",
+    line: route.line(joint, :place),
+    message: "line {route.line(earlier, :place)} already has a place called {name}",
   }
 }
 
@@ -318,14 +319,31 @@ fn Draft.check_end(self, joint: Int) {
   }
 }
 
-pub fn Draft.finish(take self) -> Job {
+// Returns the job, and what `work` makes of it. On a long route, names are compared meanwhile.
+pub fn Draft.finish<T: Owned>(take self, work: pure fn(Job) -> T) -> (Job, T) {
   @end_line()
-  @check_names()
+  (units, cable, frictions) = @settings() catch e {
+    check_names(@route)
+    fail e
+  }
+
+  // allow(slow-guard): It looks through the frictions once.
+  job = Job { units, cable, frictions, route: @route }
+  if job.route.size() < long_route {
+    check_names(job.route)
+    made = work(job)
+    return (job, made)
+  }
+
+  (worked, _) = parallel.both_complete(() => work(job), () => check_names(job.route))
+  (job, worked)
+}
+
+// Fails if the file lacks something, or its places make no sense.
+fn Draft.settings(self) -> (Units, Cable, List<Friction>) {
   units = @units else fail missing("units")
   cable = @cable(units)
   frictions = @frictions else fail missing("friction")
   @check_route()
-
-  // allow(slow-guard): It looks through the frictions once.
-  Job { units, cable, frictions, route: @route }
+  (units, cable, frictions)
 }

@@ -83,6 +83,12 @@ test "refuses what's given twice or not at all" {
   }
 }
 
+test "refuses a repeated name on a long route too" {
+  middle = List.filled_by(long_route, n => "run 1;place P{n};").join("")
+  expect mistake_in("place A;{middle}run 1;place P1")
+    == "4008: line 10 already has a place called P1"
+}
+
 test "refuses a conduit that can't be built" {
   expect mistake_in("run 1;run 1 slope 5")
     == "7: the slope changes here, so a bend has to come before this run"

@@ -14,10 +14,8 @@ import ./report { Layout }
 const no_setup_passes: u8 = 1
 const bad_input: u8 = 2
 const output_lost: u8 = 3
-const reader_left: u8 = 141  // As if by SIGPIPE.
 
 const piece_size = 1 << 17
-
 const pages_at_once = 3
 
 // Chooses which way to pull a cable through a conduit, and where to add access boxes.
@@ -32,13 +30,13 @@ fn complain(exit_code: u8, message: Str) -> u8 {
 }
 
 // Each core scans a piece at a time. Only a named file can be read out of order.
-fn read(path: cli.File?) -> Job {
+fn read(path: cli.File?) -> Draft {
   var input = io.reader_or_stdin(path?.path())
   size = input.size() else 0
   if size <= piece_size and input.fill(piece_size + 1) <= piece_size {
     var draft = Draft()
     draft.add(piece.scan(input.read_all()))
-    return draft.finish()
+    return draft
   }
 
   if size > piece_size and path is some(name) { return read_pieces(io.open(name.path()), size) }
@@ -51,26 +49,24 @@ fn read(path: cli.File?) -> Job {
     (edit so_far, take scanned) => so_far.add(scanned),
   )
 
-  whole.finish()
+  whole
 }
 
 // As with a Reader, a file that has become shorter fails with `busy`.
-fn read_pieces(file: io.File, size: Size) -> Job {
+fn read_pieces(file: io.File, size: Size) -> Draft {
   starts = List.filled_by(size.ceil_div(piece_size), at => at * piece_size)
-  cores
-    .fold(
-      starts,
-      :in_order,
-      Draft(size),
-      start => piece.scan(
-        file.read_exact(start, min(piece_size, size - start)) else fail file.error(:busy)
-      ),
-      (edit so_far, take scanned) => so_far.add(scanned),
-    )
-    .finish()
+  cores.fold(
+    starts,
+    :in_order,
+    Draft(size),
+    start => piece.scan(
+      file.read_exact(start, min(piece_size, size - start)) else fail file.error(:busy)
+    ),
+    (edit so_far, take scanned) => so_far.add(scanned),
+  )
 }
 
-// One core prints a page while the others write the next ones.
+// One core prints a few pages while the others write the next few.
 fn print(job: Job, chosen: Plan) {
   layout = Layout(job, chosen)
   if layout.pages is [page] {
@@ -104,7 +100,7 @@ fn send(bytes: [u8]) {
 
 fn main() -> u8 {
   options = cli.read<Options>("whichend") catch e { return cli.report(e) }
-  job = read(options.job) catch e {
+  (job, chosen) = (read(options.job).finish(job => plan.make(job))) catch e {
     return complain(bad_input, match e {
       io.Error(error) => "{error}"
       Mistake(mistake) => if mistake.line is some(n) {
@@ -115,9 +111,7 @@ fn main() -> u8 {
     })
   }
 
-  chosen = plan.make(job)
   print(job, chosen) catch e {
-    if e.reason is :closed { return reader_left }
     return complain(output_lost, "the work sheet is incomplete: {e}")
   }
 

@@ -7,7 +7,7 @@ import ./samples
 fn read_in_pieces(input: [u8], size: Size) -> Job {
   var draft = Draft()
   for bytes in input.chunks(size) { draft.add(scan(copy bytes)) }
-  draft.finish()
+  draft.finish(_ => ()).0
 }
 
 // Returns all that a job says, or its mistake.

@@ -1,6 +1,7 @@
 // Chooses the direction. The search proposes a setup, and the sheet has the last word.
 import parallel
 import ./job { Direction, Job }
+import ./route { long_route }
 import ./search { Outcome }
 import ./setup { Setup }
 import ./sheet { Sheet }
@@ -9,7 +10,7 @@ import ./sheet { Sheet }
 pub data Plan { sheet: Sheet?, forward: Outcome, backward: Outcome }
 
 pub fn make(job: Job) -> Plan {
-  (forward, backward) = if job.route.size() < 2000 {
+  (forward, backward) = if job.route.size() < long_route {
     (search.cheapest(job, :forward), search.cheapest(job, :backward))
   } else {
     parallel.both_complete(

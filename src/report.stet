@@ -5,6 +5,7 @@ import unicode
 import ./figures { add_fixed, add_tenths, put_price }
 import ./job { Direction, Job, Money }
 import ./plan { Plan }
+import ./route { long_route }
 import ./search { Outcome }
 import ./setup { Item, Kit, Pull }
 import ./sheet { Sheet }
@@ -34,7 +35,7 @@ pub type Layout {
 pub fn Layout.new(job: Job, plan: Plan, bytes_a_page: Size = page_size) -> Layout {
   sheet = plan.sheet else return Layout { pages: [:whole] }
   count = sheet.pulls.size
-  (widths, (headline, bend)) = if count < 1000 {
+  (widths, (headline, bend)) = if job.route.size() < long_route {
     (equipment_widths(job, sheet), (headline(job, sheet), most_stressed_bend(job, sheet)))
   } else {
     parallel.both_complete(

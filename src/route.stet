@@ -9,6 +9,9 @@ import masks
 import ./column { Column }
 import ./job { Bend, Degrees, Direction, Equipment, Money, Place, Price, Run, Shape, radians }
 
+// With fewer stretches than this, starting a thread takes longer than it saves.
+pub const long_route = 2000
+
 pub data Reel { joint: Int, price: Price }
 
 // Joint n's place, bend and run are slots 3n, 3n + 1 and 3n + 2. Each slot that's in use is on the
