@@ -84,7 +84,7 @@ pub fn Lanes.leader(self) -> (Int, Rank)? {
 // Takes every lane through one section, and returns whether any setup is left.
 pub fn Lanes.march(edit self, shape: Shape) -> Bool {
   match shape {
-    :run(run) => if run.length > 0.0 {
+    :run(run) => {
       gains = (run_gain(run, @cable, @roughest), run_gain(run, @cable, @slickest))
       march_run(edit @bands, edit @strains, gains, Limit(@cable.max_tension))
     }
@@ -111,6 +111,13 @@ pub fn Lanes.march(edit self, shape: Shape) -> Bool {
   true
 }
 
+// The same for a section of the job, unless it only stands in for a bend that isn't there. Even a
+// run of no length can change a strain's last bit, and so decide a tie.
+pub fn Lanes.march_section(edit self, job: Job, section: Int, direction: Direction) -> Bool {
+  if section % 2 == 0 and job.route.angles[section / 2] == 0 { return true }
+  @march(job.route.shape(section).facing(direction))
+}
+
 // Marches a single pull, a stretch at a time.
 pub type Probe { lanes: Lanes, route: Pull, passed: Size }
 
@@ -127,9 +134,7 @@ pub fn Probe.new(job: Job, direction: Direction, passed: Size) -> Probe {
 pub fn Probe.advance(edit self, job: Job) -> F64? {
   if @passed == @route.end { return none }
   for passed in 2 * @passed..2 * @passed + 2 {
-    if not @lanes.march(job.route.shape(@route.section(passed)).facing(@route.direction)) {
-      return none
-    }
+    if not @lanes.march_section(job, @route.section(passed), @route.direction) { return none }
   }
 
   @passed += 1

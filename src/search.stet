@@ -45,7 +45,7 @@ fn last_section(job: Job, route: Pull, stretch: Size) -> Int {
       lanes.add(Rank { cost: 0, boxes: 0, strain: 0.0 })
     }
 
-    is_through = lanes.march(job.route.shape(section).facing(route.direction))
+    is_through = lanes.march_section(job, section, route.direction)
   }
 
   route.section(2 * stretch + Int(is_through))
@@ -66,7 +66,7 @@ fn by_marching(job: Job, route: Pull, ends: Money) -> Outcome {
       lanes.add(Rank { cost: rank.cost + price, boxes: rank.boxes + 1, strain: rank.strain })
     }
 
-    if not lanes.march(job.route.shape(section).facing(direction)) { return :stuck(section) }
+    if not lanes.march_section(job, section, direction) { return :stuck(section) }
   }
 
   (winner, rank) = leader(lanes)

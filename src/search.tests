@@ -171,7 +171,7 @@ fn plain_search(job: Job, direction: Direction) -> Outcome {
       setups.push(PlainSetup(job, rank, best.boxes + [joint]))
     }
 
-    plain_march(edit setups, job, shape)
+    if whole.section(passed) % 2 == 1 or shape is :bend(_) { plain_march(edit setups, job, shape) }
     if setups.is_empty() { return :stuck(whole.section(passed)) }
   }
 
@@ -222,5 +222,17 @@ test "pulls that are too long for the scouts are marched" {
 
 test "a back tension that's all but at the limit gets nowhere, even downhill" {
   job = route("back-tension 99.99999;place A reel 0;run 10 slope -90;place B winch 0")
-  expect cheapest(job, :forward) == :stuck(0) and plain_search(job, :forward) == :stuck(0)
+  expect cheapest(job, :forward) == :stuck(1) and plain_search(job, :forward) == :stuck(1)
+}
+
+// 12.8 / 1280 is a bit less than 12.8 * (1 / 1280), which is what marching the run of 0 gives.
+test "a tie in a shaft goes the same way when a pull starts with a run of no length" {
+  job = samples.job_from(
+    "weight 2;max-tension 1280;max-sidewall 1280;back-tension 12.8;friction 0.5;place A reel 0;"
+      + "run 400 slope -90;place B box 0 winch 0;run 0 slope -90;place C box 0 winch 0;"
+      + "run 400 slope -90;place D winch 0"
+  )
+
+  expect boxes_in(job) == [2]
+  expect_plain_outcome(job, :forward)
 }
