@@ -7,9 +7,14 @@ pub fn Column.new() -> Column { Column {} }
 
 pub inline fn Column.size(self) -> Size { @low.size }
 
+// This is 0 beyond the column's end.
+pub spec fn Column.value(self, at: Int) -> Int {
+  Int(@low.get(at) else 0) + Int(@high.get(at) else 0) * (1 << 32)
+}
+
 pub inline fn Column.get(self, at: Int) -> u64 {
   low = u64(@low[at])
-  if at < @high.size { low | (u64(@high[at]) << 32) } else { low }
+  if at < @high.size { low + u64(@high[at]) * (1 << 32) } else { low }
 }
 
 pub inline fn Column.prefetch(self, at: Int) { @low.prefetch(at) }

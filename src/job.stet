@@ -4,6 +4,7 @@ import ./route { Route }
 // These ranges are far wider than any real job. They keep the arithmetic finite.
 pub type Measure = F64 where 0.001 <= it <= 1e9
 pub type MeasureOrZero = F64 where 0.0 <= it <= 1e9
+pub type Weight = F64 where 0.0 <= it <= 1e10
 pub type Friction = F64 where 0.001 <= it <= 2.0
 
 pub type Money = Decimal(2)
@@ -21,7 +22,7 @@ pub table Units | length: Str | force: Str | gravity: F64 {
 }
 
 pub data Cable {
-  weight: F64,  // This is a force for each unit of length.
+  weight: Weight,  // This is a force for each unit of length.
   max_tension: Measure,
   max_sidewall: Measure,
   back_tension: MeasureOrZero,  // The cable enters each pull with at least this tension.

@@ -225,9 +225,26 @@ pub fn Route.place(self, joint: Int) -> Place? {
   }
 }
 
+// These two read the columns themselves, so that a slip in `Route.price` can't hide from the
+// claims.
+pub spec fn Route.offers(self, equipment: Equipment, joint: Int, price: Price) -> Bool {
+  match equipment {
+    :reel => any reel in @reels { reel.joint == joint and reel.price == price }
+    :winch => @winches.value(joint) == price.units + 1
+    :box => @boxes.value(joint) == price.units + 1
+  }
+}
+
+pub spec fn Route.allows(self, equipment: Equipment, joint: Int) -> Bool {
+  match equipment {
+    :reel => any reel in @reels { reel.joint == joint }
+    :winch => @winches.value(joint) > 0
+    :box => @boxes.value(joint) > 0
+  }
+}
+
 // Returns none if the equipment isn't allowed at this joint.
 pub inline fn Route.price(self, equipment: Equipment, joint: Int) -> Price? {
-  if @name(joint).is_empty() { return none }
   match equipment {
     :reel => @reel(joint)
     :winch => price_from(@winches.get(joint))

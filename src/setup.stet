@@ -34,8 +34,8 @@ pub spec fn section_met(pull: Pull, passed: Int) -> Int {
 pub fn Pull.shapes(self, job: Job) -> List<Shape> {
   require @start <= @end <= job.route.size()
 
-  tested claim result.size == 2 * (@end - @start)
-  tested claim every passed, shape in result {
+  claim result.size == 2 * (@end - @start)
+  claim every passed, shape in result {
     identical(shape, job.route.shape(section_met(self, passed)).facing(@direction))
   }
 
@@ -49,8 +49,8 @@ pub spec fn covers_once(pulls: [Pull], stretches: Int) -> Bool {
 
 // Returns the pulls in the job file's order, whichever way they go.
 pub fn Setup.pulls(self, job: Job) -> List<Pull> {
-  tested claim covers_once(result, job.route.size())
-  tested claim every pull in result { pull.direction == @direction }
+  claim covers_once(result, job.route.size())
+  claim every pull in result { pull.direction == @direction }
 
   var pulls = List<Pull>(), start: Size = 0
   pulls.reserve_exact(@boxes.size + 1)
@@ -69,13 +69,8 @@ pub fn Setup.pulls(self, job: Job) -> List<Pull> {
 pub data Item { equipment: Equipment, joint: Size, price: Price }
 pub data NotAllowed { equipment: Equipment, joint: Size }
 
-// This reads the place itself, so that a slip in `Route.price` can't hide from the claims.
 pub spec fn is_allowed(job: Job, item: Item) -> Bool {
-  job.route.place(item.joint) is some(place) and match item.equipment {
-    :reel => place.reel == item.price
-    :winch => place.winch == item.price
-    :box => place.box == item.price
-  }
+  job.route.offers(item.equipment, item.joint, item.price)
 }
 
 // What one pull needs. It's fed from the reel at an end of the route, and elsewhere from a box.
@@ -85,7 +80,8 @@ pub spec fn equips(job: Job, pull: Pull, kit: Kit) -> Bool {
   is_allowed(job, kit.feed)
     and is_allowed(job, kit.winch)
     and kit.winch.equipment == :winch
-    and kit.feed.equipment == (if 0 < kit.feed.joint < job.route.size() { :box } else { :reel })
+    and kit.feed.equipment
+      == (if kit.feed.joint == 0 or kit.feed.joint == job.route.size() { :reel } else { :box })
     and match pull.direction {
       :forward => kit.feed.joint == pull.start and kit.winch.joint == pull.end
       :backward => kit.feed.joint == pull.end and kit.winch.joint == pull.start
@@ -100,14 +96,13 @@ pub spec fn has_access(job: Job, pull: Pull) -> Bool {
     (pull.end, pull.start)
   }
 
-  job.route.place(winch)?.winch is not none
-    and job.route.place(feed) is some(place)
-    and (if 0 < feed < job.route.size() { place.box } else { place.reel }) is not none
+  job.route.allows(:winch, winch)
+    and job.route.allows(if feed == 0 or feed == job.route.size() { :reel } else { :box }, feed)
 }
 
 pub fn Pull.kit(self, job: Job) -> Kit {
-  tested claim succeeds == has_access(job, self)
-  tested claim if succeeds { equips(job, self, result) }
+  claim succeeds == has_access(job, self)
+  claim if succeeds { equips(job, self, result) }
 
   joint = @feed_joint()
   is_end = joint == 0 or joint == job.route.size()

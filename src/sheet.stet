@@ -37,8 +37,8 @@ spec fn is_shown(profile: Profile, cable: Cable, readings: Rounded, rows: Rows, 
 }
 
 pub fn approve(job: Job, setup: Setup) -> Sheet {
-  tested claim if succeeds { covers_once(result.pulls, job.route.size()) }
-  tested claim if succeeds {
+  claim if succeeds { covers_once(result.pulls, job.route.size()) }
+  claim if succeeds {
     every pull in result.pulls { has_access(job, pull) }
   }
 
@@ -66,6 +66,10 @@ pub fn approve(job: Job, setup: Setup) -> Sheet {
 }
 
 fn approve_batch(job: Job, pulls: [Pull]) -> Batch {
+  claim if succeeds {
+    every pull in pulls { has_access(job, pull) }
+  }
+
   var cost: Money = 0
   for pull in pulls {
     kit = pull.kit(job)
