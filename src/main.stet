@@ -15,7 +15,7 @@ const no_setup_passes: u8 = 1
 const bad_input: u8 = 2
 const output_lost: u8 = 3
 
-const piece_size = 1 << 17
+const piece_size = 1 << 16
 const pages_at_once = 3
 
 // Chooses which way to pull a cable through a conduit, and where to add access boxes.

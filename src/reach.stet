@@ -26,7 +26,7 @@ pub data Reaches { stretches: List<u8>, strains: List<u16> }
 pub const full_strain = 65_000.0
 
 const width = sketch_size
-const block = 1024       // This many lanes share one table of steps.
+const block = 512        // This many lanes share one table of steps.
 const share = 8 * block  // This many are one core's task.
 const table_size = block + longest + 4 * width
 
