@@ -4,7 +4,6 @@
 // slope, so the scan starts after the piece's first run. It takes the places, bends and runs that
 // it finds nothing wrong with, and stops after the last run before anything else. job_file.stet
 // reads the bytes on either side a line at a time, so it sees every setting and every mistake.
-import hint
 import ./job { Degrees, Measure, MeasureOrZero, Money, Price }
 import ./tidy { Progress }
 import ./route { Part, Route, length_code, length_from }
@@ -94,7 +93,6 @@ fn scan_stretches(bytes: [u8], start: Size, end: Size, slope: Int, edit route: R
 
 // Marks each part of the next stretch or two. A line is 0 for a part that isn't there.
 fn mark_lines(edit route: Route, place: Int, bend: Int, second_place: Int, run: Int) {
-  hint.no_inline()
   joint = route.joints()
   first = [place, bend, run].first_where(line => line > 0) else run
   (first_part, count) = if place > 0 {

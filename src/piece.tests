@@ -1,4 +1,3 @@
-import arrays
 import random { Rng }
 import ./job { Job }
 import ./job_file { Draft }
@@ -66,7 +65,7 @@ test "an odd number is read as it is on a line by itself" {
 }
 
 test "and so is any short word" (word: [u8; 7], size: u8) {
-  letters = arrays.map(word, byte => "0123456789..0/:-".bytes[Int(byte % 16)])
+  letters = word.map(byte => "0123456789..0/:-".bytes[Int(byte % 16)])
   number = letters[..Int(size % 8)].utf8_lossy()
   lines = each(
     "bend 5 radius 1\nrun {number}",

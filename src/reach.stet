@@ -5,10 +5,8 @@
 // tension that lanes.stet would find. Nearly always, that's enough to tell whether the pull passes.
 // The few lanes that come too near a limit to tell are marched again by lanes.stet, so the answer
 // is its.
-import hint
 import masks
 import parallel
-import cpu/simd512
 import ./job { Bend, Cable, Direction, Job, Shape }
 import ./lanes { Probe, margin }
 import ./profile { follow }
@@ -59,7 +57,9 @@ data Table {
   reciprocal: Steps,  // This is of the bend's limit.
   ceiling: Steps,     // This is a little under that limit.
   fall: Steps,        // The most tension that a hanging cable can lose in the stretch.
-  foot_slack: F32,    // These two are for a load of 1.
+  // These have a bit for each stretch at which a pull can start.
+  stops: [u16; table_size / width],
+  foot_slack: F32,  // These two are for a load of 1.
   foot_rest: F32,
 }
 
@@ -107,59 +107,80 @@ inline fn smaller(a: F32, b: F32) -> F32 {
 }
 
 // Fills in the pulls that start after `first` stretches and more, and returns those in doubt.
-simd fn scout(
+fn scout(
   job: Job,
   direction: Direction,
   first: Size,
   edit stretches: [u8],
   edit strains: [u16],
 ) -> List<Size> {
-  simd512.enable()
-  var doubts = List<Size>(), table = Table.new(job), stops = [u16(0); table_size / width]
+  var doubts = List<Size>(), table = Table.new(job)
   for start in 0..stretches.size by block {
     var filled: Size = 0
     for at in 0..min(block, stretches.size - start) by 2 * width {
-      // One row's square roots needn't wait for the other's.
-      var near = Scouts(job)
-      var far = Scouts(job)
-      var passed: Size = 0
-      var marching: u32 = 1
-      var unsure: u32 = 0
-      while marching != 0 {
-        if passed >= longest { fail NotWorthIt {} }
-        while filled < at + passed + 4 * width {
-          stops[filled / width] = table.fill(job, direction, first + start + filled, filled)
+      edit counts = stretches[start + at..][..2 * width]
+      edit bounds = strains[start + at..][..2 * width]
+
+      // Most pulls are short, so the table is only filled far ahead once one has been too long.
+      var unsure: u32? = none
+      for steps in [2 * width, longest] {
+        while filled < at + steps + 2 * width {
+          table.fill(job, direction, first + start + filled, filled)
           filled += width
         }
 
-        if passed == 0 { marching = both(stops[at / width], stops[at / width + 1]) }
-        for step in passed..passed + width {
-          (near_passing, near_failing) = near.march(table, at + step, direction)
-          (far_passing, far_failing) = far.march(table, at + width + step, direction)
-          passing = both(near_passing, far_passing)
-          unsure |= marching & ~(passing | both(near_failing, far_failing))
-          marching &= passing
-          if marching == 0 { break }
-        }
-
-        passed += width
+        unsure = march_rows(
+          job,
+          direction,
+          table,
+          at,
+          min(filled - at - 2 * width, longest),
+          edit counts,
+          edit bounds,
+        )
+        if unsure is not none { break }
       }
 
-      here = start + at
-      near.report(stops[at / width], edit stretches[here..][..width], edit strains[here..][..width])
-      far.report(
-        stops[at / width + 1],
-        edit stretches[here + width..][..width],
-        edit strains[here + width..][..width],
-      )
-      while unsure != 0 {
-        doubts.push(here + unsure.trailing_zeros())
-        unsure &= unsure - 1
+      var lanes = unsure else fail NotWorthIt {}
+      while lanes != 0 {
+        doubts.push(start + at + lanes.trailing_zeros())
+        lanes &= lanes - 1
       }
     }
   }
 
   doubts
+}
+
+// Marches two rows of lanes, so that one's square roots needn't wait for the other's. Returns a bit
+// for each lane that's in doubt, or none if one is still passing after this many steps.
+simd fn march_rows(
+  job: Job,
+  direction: Direction,
+  table: Table,
+  at: Size,
+  steps: Size,
+  edit stretches: [u8],
+  edit strains: [u16],
+) -> u32? {
+  require at + steps + 2 * width <= table_size,
+    stretches.size == 2 * width,
+    strains.size == 2 * width
+
+  (near_stops, far_stops) = (table.stops[at / width], table.stops[at / width + 1])
+  var near = Scouts(job), far = Scouts(job), marching = both(near_stops, far_stops), unsure: u32 = 0
+  for step in at..at + steps {
+    (near_passing, near_failing) = near.march(table, step, direction)
+    (far_passing, far_failing) = far.march(table, step + width, direction)
+    passing = both(near_passing, far_passing)
+    unsure |= marching & ~(passing | both(near_failing, far_failing))
+    marching &= passing
+    if marching == 0 { break }
+  }
+
+  near.report(near_stops, edit stretches[..width], edit strains[..width])
+  far.report(far_stops, edit stretches[width..], edit strains[width..])
+  if marching == 0 { unsure } else { none }
 }
 
 inline fn both(near: u16, far: u16) -> u32 { u32(near) | (u32(far) << 16) }
@@ -282,6 +303,7 @@ inline fn Table.new(job: Job) -> Table {
     dip: blank,
     slack: blank,
     rest: blank,
+    stops: [0; table_size / width],
     foot_slack: F32(0.999 * foot.feed),
     foot_rest: F32(foot.winch),
     bump: blank,
@@ -318,7 +340,7 @@ inline fn growth(x: F32) -> F32 {
   d * (d + 2.0)
 }
 
-// Fills in a few stretches from `at` on, and returns a bit for each at which a pull can start.
+// Fills in a few stretches from `at` on.
 //
 // Let I be `inward` times the load, as in forces.stet, and y the tension plus I. A bend's slices
 // solve y' = friction * hypot(y - 2 I, side), with I held at its value in the middle of each. Here
@@ -326,11 +348,9 @@ inline fn growth(x: F32) -> F32 {
 // in y - 2 I comes out right. The rest of hypot has a slope of at most 2, and at most side² / 2 p²
 // at a p above 0. The two solutions' p differ by at most 2 D e^(friction * turn), where I is within
 // D of its mean. So the error at the exit is at most that slope times `spread`.
-simd fn Table.fill(edit self, job: Job, direction: Direction, passed: Size, at: Size) -> u16 {
+simd fn Table.fill(edit self, job: Job, direction: Direction, passed: Size, at: Size) {
   require at + sketch_size <= table_size
 
-  simd512.enable()
-  hint.no_inline()
   sketch = job.route.sketch(direction, passed)
   (slickest, roughest) = job.friction_range()
   (slick, friction, weight) = (F32(slickest), F32(roughest), F32(job.cable.weight))
@@ -406,5 +426,5 @@ simd fn Table.fill(edit self, job: Job, direction: Direction, passed: Size, at: 
       + slop
   }
 
-  sketch.stops
+  @stops[at / width] = sketch.stops
 }

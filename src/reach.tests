@@ -60,7 +60,7 @@ test "a scout's tension is within its error of the exact one" (seed: u32, direct
   job = Job { units: :us, cable, frictions: [friction], route: samples.route(edit rng, shapes) }
 
   var table = Table.new(job), scouts = Scouts(job), probe = Probe(job, direction, 0)
-  for at in 0..4 * sketch_size by sketch_size { _ = table.fill(job, direction, at, at) }
+  for at in 0..4 * sketch_size by sketch_size { table.fill(job, direction, at, at) }
   for passed in 0..job.route.size() {
     (passing, _) = scouts.march(table, passed, direction)
     strain = probe.advance(job) else return

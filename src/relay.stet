@@ -3,8 +3,6 @@
 // This keeps the same setups as the march in search.stet, and ranks them the same way. A new setup
 // is the leader plus a box, so it never takes the lead from it, and the leader only has to be found
 // again when its pull has reached as far as it can.
-import hint
-import cpu/simd512
 import ./job { Direction, Job, Money }
 import ./lanes { Probe, Rank }
 import ./reach { NotWorthIt, Reaches, full_strain }
@@ -30,7 +28,6 @@ type Relay {
 }
 
 pub simd fn run(job: Job, direction: Direction, reaches: Reaches, ends: Money) -> Finish {
-  simd512.enable()
   size = job.route.size()
   var relay = Relay {}, at: Size = 1, least = ends.units, boxes = 0
   var pull_sizes = List<u8>.filled(size + width, 0)  // Of the pull that ends at each setup's box.
@@ -89,7 +86,6 @@ pub simd fn run(job: Job, direction: Direction, reaches: Reaches, ends: Money) -
 
 // Moves the window on, so that it starts at this setup.
 fn Relay.slide(edit self, reaches: Reaches, first: Int) {
-  hint.no_inline()
   @cents.copy_items(first - @first, 0, behind + 1)
   @boxes.copy_items(first - @first, 0, behind + 1)
   @strains.copy_items(first - @first, 0, behind + 1)
@@ -138,7 +134,6 @@ inline fn may_add_strain(reaches: Reaches, setup: Int, strain: F64) -> Bool {
 
 // Counts the leader's pull in the strain of the setups `first..=last`.
 fn Relay.add_strain(edit self, job: Job, direction: Direction, leader: Int, first: Int, last: Int) {
-  hint.no_inline()
   @spend(job, leader, last)
   var probe = Probe(job, direction, leader)
   for setup in leader + 1..=last {
@@ -164,7 +159,6 @@ fn Relay.break_tie(
   oldest: Int,
   at: Int,
 ) -> (Int, F64) {
-  hint.no_inline()
   cents = @cents[oldest - @first]
   var fewest = Int.max_value(), best = (oldest, F64.infinity())
   for setup in oldest..at {

@@ -1,6 +1,5 @@
 // Keeps readings just as the sheet shows them, which takes half the memory.
 import masks
-import cpu/simd512
 import ./column { Column }
 import ./figures { tenths }
 import ./job { Cable }
@@ -23,7 +22,6 @@ pub fn figure_of(tension: F64, cable: Cable) -> u64 {
 
 // The figures are followed by at least `width` more, so that any row can be read as a vector.
 pub simd fn Rounded.of(take readings: Readings, cable: Cable) -> Rounded {
-  simd512.enable()
   size = readings.tensions.size
   var figures = Column()
   figures.reserve(size + width)

@@ -4,7 +4,6 @@
 // at a joint between two stretches. Stretch n lies between joints n and n + 1. Its bend is section
 // 2n, and its run is section 2n + 1. Where the job has no bend, or has a place straight after one,
 // the missing section counts as a run of no length.
-import hint
 import masks
 import ./column { Column }
 import ./job { Bend, Degrees, Direction, Equipment, Money, Place, Price, Run, Shape, radians }
@@ -280,7 +279,6 @@ pub inline fn Route.stop_prices(self, direction: Direction, passed: Size) -> [In
 }
 
 fn Route.each_stop_price(self, direction: Direction, passed: Size) -> [Int; 16] {
-  hint.no_inline()
   var cents = [0; 16]
   for k in 0..min(16, @size() - passed) {
     cents[k] =
@@ -341,7 +339,6 @@ inline fn row(item: fn(masks.Lane16) -> F32) -> [F32; sketch_size] {
 
 // This does the same at the route's ends, and where a number has more than 32 bits.
 fn Route.sketch_each(self, direction: Direction, passed: Size) -> Sketch {
-  hint.no_inline()
   blank = [F32(0); sketch_size]
   var sketch = Sketch {
     angles: blank,

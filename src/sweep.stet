@@ -4,8 +4,6 @@
 // bits. Nearly all of the time goes to the slices of sloping bends, where each square root has to
 // wait for the one before. So several pulls are under way at once, each on a track of its own, and
 // they take their slices in turn.
-import arrays
-import hint
 import masks
 import ./forces { Arc, widest_slice }
 import ./job { Degrees, Direction, Friction, Job, radians }
@@ -247,7 +245,6 @@ inline fn Sweep.grips(edit self, angle: u32, is_level: Bool) -> Int {
 }
 
 fn Grips.new(key: u32, frictions: [F64]) -> Grips {
-  hint.no_inline()
   degrees = Degrees.units(key / 2)
   angle = radians(degrees)
   slices = if key % 2 == 1 { 1 } else { degrees.units.ceil_div(widest_slice.units) }
@@ -387,7 +384,6 @@ inline fn Sweep.leave_bend(edit self, job: Job, pulls: [Pull], track: Track, pea
 }
 
 fn Sweep.check_bend(edit self, job: Job, pull: Pull, stretch: Int, peak: Row) {
-  hint.no_inline()
   radius = job.route.radius(stretch)
   for k in 0..@lanes {
     if not peak[k] < job.cable.max_sidewall * radius { fail OverLimit { pull } }
@@ -406,9 +402,10 @@ inline fn Sweep.finish_pull(edit self, job: Job, pull: Pull, track: Track) {
   number = @progress[track].pull.take() else panic("it was started")
   var feed: u16 = 0
   if @progress[track].slack is some((first, last)) {
-    held = @hold_back(job, pull, track, first, last)
+    var held = @hold_back(job, pull, track, first, last)
     if masks.bitmask_x16(k => held[k] > job.cable.back_tension) != 0 {
-      feed = @keep(arrays.map(held, tension => larger(tension, job.cable.back_tension)))
+      for k in 0..width { held[k] = larger(held[k], job.cable.back_tension) }
+      feed = @keep(held)
     }
   }
 

@@ -2,8 +2,6 @@
 //
 // Tables differ only in their numbers and in the widths of three columns. So a table starts as a
 // copy of a blank one, and its numbers are then laid over the spaces, a whole column at a time.
-import hint
-import cpu/simd512
 import ./column { Column }
 import ./figures { add_tenths, size_of, spell }
 import ./job { Job }
@@ -33,7 +31,6 @@ pub simd fn Tables.add(
   groups: [Rounded],
   pull: Size,
 ) -> u64? {
-  simd512.enable()
   var feed: u64 = 0, winch: u64 = 0, highest: u64 = 0, is_braked = false
   for readings in groups {
     rows = readings.rows[pull]
@@ -84,7 +81,6 @@ inline fn most(readings: Rounded, start: Int) -> u64 {
 }
 
 fn most_of_large(readings: Rounded, start: Int) -> u64 {
-  hint.no_inline()
   var largest: u64 = 0
   for at in start..start + readings.lanes { largest = max(largest, readings.figures.get(at)) }
   largest >> share_bits
@@ -111,7 +107,6 @@ inline fn put(edit lines: [u8], size: Int, end: Int, figures: Column, start: Int
 }
 
 fn put_large(edit lines: [u8], size: Int, end: Int, figures: Column, start: Int, part: Part) {
-  hint.no_inline()
   var text = List<u8>()
   for k in 0..lines.size / size {
     figure = figures.get(start + k)
@@ -126,7 +121,6 @@ fn put_large(edit lines: [u8], size: Int, end: Int, figures: Column, start: Int,
 
 // Returns where it put the new blank table.
 fn Tables.add_blank(edit self, job: Job, form: Form) -> Int {
-  hint.no_inline()
   unit = " {job.units.force}"
   var text = "  friction"
   for (heading, end) in [

@@ -7,7 +7,6 @@
 // Words have one space between them, a name is ASCII, and a number has at most 7 bytes. One pass
 // finds the words, and vectors then turn them into numbers and check those.
 import masks
-import cpu/simd512
 import ./route { Bundle, Route, bundle_size }
 
 const longest_name = 31
@@ -22,7 +21,6 @@ type Numbers = [u32; bundle_size]
 
 // Adds stretches to the route until it meets one that isn't tidy, or isn't valid.
 pub simd fn scan(bytes: [u8], from: Progress, edit route: Route) -> Progress {
-  simd512.enable()
   var done = from, names = [u8(0); bundle_size * (longest_name + 1)]
   var boxes: Words = [0; bundle_size], winches: Words = [0; bundle_size]
   var angles: Words = [0; bundle_size], radii: Words = [0; bundle_size]
