@@ -86,13 +86,31 @@ and its sheet is
 Write the route in order, from a place at one end to a place at the other. The reel goes at an end. A pull can stop at a place in between only if that has both `box` and `winch`, and the cable is then fed in again there. `#` starts a comment.
 
 ## How it works
-`src/lanes.stet` marches along the route with one SIMD lane for each setup and friction, eight setups at a time. Setups with the same latest box fare alike from there on, so `src/search.stet` keeps only the best of them, and finds the cheapest of all sets of boxes without listing them. `src/sheet.stet` then works the winner out again, and checks it. `src/forces.stet` has the physics.
+SIMD lanes march along the route, each with one direction, latest box and friction. Setups with the same latest box fare alike from there on, so the search keeps only the best of them, and finds the cheapest of all sets of boxes without listing them.
 
-The example takes a few milliseconds, and a route of 700,000 sections about 2 s. The worst case is quadratic: 100,000 places that one pull can pass take about 6 s.
+| Step | Modules in src/ | How |
+|-|-|-|
+| Read | `piece`, `tidy`, `job_file`, `names` | Each core scans a piece of the file into the columns of a `route`. Settings and mistakes are read a line at a time. |
+| Search | `reach`, `relay`, `lanes`, `search` | Lanes in single precision find how far each pull can reach, with a bound on their error. Close calls are marched again exactly. Tension grows with friction, so only the lowest and the highest are marched. |
+| Check | `sheet`, `sweep`, `rounded` | The winner is worked out again at every friction, 16 side by side, before anything is printed. |
+| Print | `report`, `table`, `figures` | One core prints pages while the others write the next. |
+
+`src/forces.stet` has the physics, and `src/profile.stet` follows one pull in the simplest way.
+
+These times are on four cores with AVX-512, with the sheet written to a file. `python3 bench/feeder.py SECTIONS` prints such a feeder.
+
+| Job | Time | Memory |
+|-|-|-|
+| The example | 0.6 ms | 2.4 MB |
+| A feeder of 400 sections, at 16 frictions | 0.8 ms | 2.6 MB |
+| One of 400,000 sections | 27 ms, or 70 ms on one core | 17 MB |
+
+If a pull can pass some 240 runs, or a great many are ties or close calls, the search marches every setup exactly. That takes about 0.6 s for 700,000 sections that repeat. The worst case is quadratic: 100,000 places that one pull can pass take about 2 s.
 
 ## What's proved, and what's only tested
 - **Proved:** a work sheet's pulls cover every section exactly once.
-- **Checked on every run, and proved not to be skipped:** each pull has a reel or a box at its feed and a winch at its other end, only where the job allows them and at the job's prices. Its calculated tensions are under both limits in every section, at every friction supplied. If the check ever refused the search's choice, the program would stop without a sheet.
-- **Only tested:** that those tensions are right. On generated routes of realistic sizes, they match a separate plain version to 0.1% of the pull's highest tension. They also match handbook formulas.
-- **Only tested:** that the setup is the cheapest, and that one is found if any passes. The tests compare this with trying every set of boxes.
-- **Only tested:** reading the job file, finding the most stressed bend, and printing the sheet.
+- **Checked on every run, and proved not to be skipped:** each pull has a reel or a box at its feed and a winch at its other end, only where the stored route allows them and at its prices.
+- **Checked on every run, by code that's only tested:** each pull's calculated tensions are under both limits in every section, at every friction supplied. If either check ever refused the search's choice, the program would stop without a sheet.
+- **Only tested:** that those tensions are right. The vector code's match `src/profile.stet`'s bit for bit. On generated routes of realistic sizes, those match a separate plain version to 0.1% of the pull's highest tension. They also match handbook formulas.
+- **Only tested:** that the setup is the cheapest, and that one is found if any passes. The tests compare this with trying every set of boxes, and with a plain search at every friction. The error bound of the single-precision lanes is only tested too.
+- **Only tested:** reading the job file and storing its route, finding the most stressed bend, and printing the sheet.
