@@ -35,7 +35,8 @@ fn expect_same_reading(input: [u8], size: Size) {
   expect account(() => read_in_pieces(input, size)) == account(() => job_file.read(input))
 }
 
-const header = "units us\nweight 2\nmax-tension 900\nmax-sidewall 500\nfriction 0.5\nplace A reel 1\nrun 1\nrun 1\n"
+const header = "units us\nweight 2\nmax-tension 900\nmax-sidewall 500\nfriction 0.5\n"
+  + "place A reel 1\nrun 1\nrun 1\n"
 
 // The comment keeps the lines before it far enough from the end for tidy.stet.
 const footer = "run 1\nplace Z winch 1\n# {"-".repeat(200)}\n"
