@@ -8,6 +8,7 @@
 // the bend's center, and along its axis. If gravity's parts are held still, this can be solved
 // exactly with cosh and sinh. They are still in a level bend, and any other is cut into slices.
 import ./job { Bend, Cable, Degrees, Friction, Run, radians }
+import ./physics { Section, section_of }
 
 // The error grows with the square of this. At 1 degree, the worst in 60,000 random pulls was 0.03%.
 pub const widest_slice: Degrees = 1
@@ -24,7 +25,20 @@ pub data Slice { before: F64, after: F64 }
 // A bend's shape and weight, which are the same at every friction.
 pub data Arc { slices: List<Slice>, slice_radians: F64, side_squared: F64 }
 
+pub spec fn Arc.is_of(self, bend: Section, cable: Cable) -> Bool {
+  @slices.size == physics.slice_count(bend)
+    and identical(@slice_radians, physics.slice_angle(bend))
+    and identical(@side_squared, physics.side_squared(bend, cable))
+    and every at, slice in @slices {
+      identical(slice.before, physics.before(bend, cable, at))
+        and identical(slice.after, physics.after(bend, cable, at))
+    }
+}
+
 pub fn Arc.new(bend: Bend, cable: Cable) -> Arc {
+  spec section = section_of(:bend(bend))
+  claim result.is_of(section, cable)
+
   angle = radians(bend.angle)
   load = cable.weight * bend.radius
   if bend.entry == 0 and bend.exit == 0 {
@@ -49,7 +63,14 @@ pub fn Arc.new(bend: Bend, cable: Cable) -> Arc {
   half_cos = (slice_radians / 2.0).cos()
   half_sin = (slice_radians / 2.0).sin()
   var slices = List<Slice>(), start = (rise * load, inward * load)
-  for _ in 0..count {
+  for done in 0..count {
+    invariant identical(start.0, physics.lean(section, cable, done).rise)
+    invariant identical(start.1, physics.lean(section, cable, done).inward)
+    invariant slices.size == done and every at, slice in slices {
+      identical(slice.before, physics.before(section, cable, at))
+        and identical(slice.after, physics.after(section, cable, at))
+    }
+
     middle = turned(start, half_cos, half_sin)
     end = turned(middle, half_cos, half_sin)
     slices.push(Slice { before: start.1 - 2.0 * middle.1, after: 2.0 * middle.1 - end.1 })
@@ -73,14 +94,20 @@ pub fn Arc.grip(self, friction: Friction) -> Grip {
   Grip { cosh: wrap.cosh(), sinh: wrap.sinh(), side_squared: @side_squared }
 }
 
+// Adds the cable's sideways weight to the force that presses it toward the bend's center. An
+// upright bend has none, and needs no square root.
+inline fn Grip.on_wall(self, pressing: F64) -> F64 {
+  if @side_squared == 0.0 { pressing.abs() } else { (pressing * pressing + @side_squared).sqrt() }
+}
+
 // Returns the tension that leaves a slice, given the tension that enters it.
 pub inline fn Grip.leaving(self, slice: Slice, entering: F64) -> F64 {
   pressing = entering + slice.before
-  @cosh * pressing + @sinh * (pressing * pressing + @side_squared).sqrt() + slice.after
+  @cosh * pressing + @sinh * @on_wall(pressing) + slice.after
 }
 
 // Returns the tension that enters a slice, given the tension that leaves it.
-pub fn Grip.entering(self, slice: Slice, leaving: F64) -> F64 {
+pub inline fn Grip.entering(self, slice: Slice, leaving: F64) -> F64 {
   pressing = leaving - slice.after
-  @cosh * pressing - @sinh * (pressing * pressing + @side_squared).sqrt() - slice.before
+  @cosh * pressing - @sinh * @on_wall(pressing) - slice.before
 }

@@ -1,0 +1,204 @@
+// The tensions that the claims speak of. Nothing here is built, and it calls none of the program's
+// code. forces.stet explains the formulas.
+import ./job { Cable, Shape }
+
+// These are of a degree. The range holds whatever a route's columns can.
+type Thousandths = Int where -(1 << 32) <= it <= 1 << 32
+
+// A run has an angle of 0, and its size is its length. A bend's size is its radius.
+pub spec data Section { angle: Thousandths, size: F64, entry: Thousandths, exit: Thousandths }
+
+pub spec fn section_of(shape: Shape) -> Section {
+  match shape {
+    :run(run) => straight(run.length, run.slope.units)
+    :bend(bend) => Section {
+      angle: bend.angle.units,
+      size: bend.radius,
+      entry: bend.entry.units,
+      exit: bend.exit.units,
+    }
+  }
+}
+
+pub spec fn straight(length: F64, slope: Thousandths) -> Section {
+  Section { angle: 0, size: length, entry: slope, exit: slope }
+}
+
+pub spec fn Section.is_level(self) -> Bool { @entry == 0 and @exit == 0 }
+
+pub spec fn in_radians(angle: Thousandths) -> F64 { (F64(angle) / 1000.0).to_radians() }
+
+// A bend crushes the cable with its tension divided by its radius.
+pub spec fn is_unharmed(cable: Cable, section: Section, tension: F64) -> Bool {
+  tension < cable.max_tension
+    and if section.angle != 0 { tension < cable.max_sidewall * section.size }
+}
+
+pub spec fn gain(run: Section, cable: Cable, friction: F64) -> F64 {
+  slope = in_radians(run.exit)
+  cable.weight * run.size * (slope.sin() + friction * slope.cos())
+}
+
+pub spec fn slice_count(bend: Section) -> Int {
+  if bend.is_level() { 1 } else { max((bend.angle + 999) / 1000, 1) }
+}
+
+pub spec fn slice_angle(bend: Section) -> F64 {
+  if bend.is_level() {
+    in_radians(bend.angle)
+  } else {
+    in_radians(bend.angle) / F64(slice_count(bend))
+  }
+}
+
+// The upward parts of two directions: along the cable, and toward the bend's center.
+pub spec data Lean { rise: F64, inward: F64 }
+
+pub spec fn entry_lean(bend: Section) -> Lean {
+  (angle, rise) = (in_radians(bend.angle), in_radians(bend.entry).sin())
+  if bend.angle == 180_000 { return Lean { rise, inward: 0.0 } }
+  Lean { rise, inward: (in_radians(bend.exit).sin() - rise * angle.cos()) / angle.sin() }
+}
+
+pub spec fn side_squared(bend: Section, cable: Cable) -> F64 {
+  (load, lean) = (cable.weight * bend.size, entry_lean(bend))
+  if bend.is_level() { return load * load }
+  max(1.0 - lean.rise * lean.rise - lean.inward * lean.inward, 0.0) * load * load
+}
+
+pub spec fn half_turned(lean: Lean, bend: Section) -> Lean {
+  half = slice_angle(bend) / 2.0
+  Lean {
+    rise: lean.rise * half.cos() + lean.inward * half.sin(),
+    inward: lean.inward * half.cos() - lean.rise * half.sin(),
+  }
+}
+
+// The lean at the start of a slice, times the cable's weight and the bend's radius.
+pub spec fn lean(bend: Section, cable: Cable, slice: Int) -> Lean {
+  if slice > 0 {
+    return half_turned(half_turned(lean(bend, cable, slice - 1), bend), bend)
+  }
+
+  load = cable.weight * bend.size
+  Lean { rise: entry_lean(bend).rise * load, inward: entry_lean(bend).inward * load }
+}
+
+// What gravity adds to the tension before and after a slice's friction acts on it.
+pub spec fn before(bend: Section, cable: Cable, slice: Int) -> F64 {
+  if bend.is_level() { return 0.0 }
+  start = lean(bend, cable, slice)
+  start.inward - 2.0 * half_turned(start, bend).inward
+}
+
+pub spec fn after(bend: Section, cable: Cable, slice: Int) -> F64 {
+  if bend.is_level() { return 0.0 }
+  middle = half_turned(lean(bend, cable, slice), bend)
+  2.0 * middle.inward - half_turned(middle, bend).inward
+}
+
+pub spec fn wall_force(pressing: F64, side_squared: F64) -> F64 {
+  if side_squared == 0.0 { pressing.abs() } else { (pressing * pressing + side_squared).sqrt() }
+}
+
+// The tension that the cable has come to in a section, and the highest that it has had there.
+pub spec data Passage { tension: F64, peak: F64 }
+
+pub spec fn Passage.then(self, tension: F64) -> Passage {
+  Passage { tension: max(tension, 0.0), peak: max(@peak, max(tension, 0.0)) }
+}
+
+// The peak takes in both ends. If it's a number, so are they.
+pub spec fn Passage.spans(self, start: F64) -> Bool {
+  @peak != @peak or (start <= @peak and @tension <= @peak)
+}
+
+// Carries a tension from a bend's entry through this many slices.
+pub spec fn pull_slices(
+  bend: Section,
+  cable: Cable,
+  friction: F64,
+  entering: F64,
+  slices: Int,
+) -> Passage {
+  claim result.spans(entering)
+
+  if slices <= 0 { return Passage { tension: entering, peak: entering } }
+  so_far = pull_slices(bend, cable, friction, entering, slices - 1)
+  (wrap, pressing) =
+    (friction * slice_angle(bend), so_far.tension + before(bend, cable, slices - 1))
+  so_far.then(
+    wrap.cosh() * pressing
+      + wrap.sinh() * wall_force(pressing, side_squared(bend, cable))
+      + after(bend, cable, slices - 1)
+  )
+}
+
+// Carries a tension from a bend's exit back to the start of this slice.
+pub spec fn hold_slices(
+  bend: Section,
+  cable: Cable,
+  friction: F64,
+  leaving: F64,
+  slice: Int,
+) -> Passage {
+  decreases slice_count(bend) - slice
+  claim result.spans(leaving)
+
+  if slice >= slice_count(bend) { return Passage { tension: leaving, peak: leaving } }
+  so_far = hold_slices(bend, cable, friction, leaving, slice + 1)
+  (wrap, pressing) = (friction * slice_angle(bend), so_far.tension - after(bend, cable, slice))
+  so_far.then(
+    wrap.cosh() * pressing
+      - wrap.sinh() * wall_force(pressing, side_squared(bend, cable))
+      - before(bend, cable, slice)
+  )
+}
+
+pub spec fn pull_section(section: Section, cable: Cable, friction: F64, entering: F64) -> Passage {
+  if section.angle != 0 {
+    return pull_slices(section, cable, friction, entering, slice_count(section))
+  }
+
+  Passage { tension: entering, peak: entering }.then(entering + gain(section, cable, friction))
+}
+
+pub spec fn hold_section(section: Section, cable: Cable, friction: F64, leaving: F64) -> Passage {
+  if section.angle != 0 { return hold_slices(section, cable, friction, leaving, 0) }
+  Passage { tension: leaving, peak: leaving }.then(leaving - gain(section, cable, friction))
+}
+
+// One pull at one friction. The sections are in order from the feed to the winch, and face that
+// way.
+pub spec data Trial { sections: [Section], cable: Cable, friction: F64 }
+
+// The tension that's pulled through the first `passed` sections, if nobody brakes.
+pub spec fn Trial.pulled(self, passed: Int) -> F64 {
+  if not 0 < passed <= @sections.size { return @cable.back_tension }
+  pull_section(@sections[passed - 1], @cable, @friction, @pulled(passed - 1)).tension
+}
+
+// The tension at the same point that keeps the rest of the cable from running away.
+pub spec fn Trial.held(self, passed: Int) -> F64 {
+  decreases @sections.size - passed
+
+  if not 0 <= passed < @sections.size { return 0.0 }
+  hold_section(@sections[passed], @cable, @friction, @held(passed + 1)).tension
+}
+
+pub spec fn Trial.pulled_peak(self, at: Int) -> F64 {
+  if not 0 <= at < @sections.size { return 0.0 }
+  pull_section(@sections[at], @cable, @friction, @pulled(at)).peak
+}
+
+pub spec fn Trial.held_peak(self, at: Int) -> F64 {
+  if not 0 <= at < @sections.size { return 0.0 }
+  hold_section(@sections[at], @cable, @friction, @held(at + 1)).peak
+}
+
+// The highest tension in a section.
+pub spec fn Trial.peak(self, at: Int) -> F64 { max(@pulled_peak(at), @held_peak(at)) }
+
+pub spec fn Trial.feed(self) -> F64 { max(@held(0), @cable.back_tension) }
+
+pub spec fn Trial.winch(self) -> F64 { @pulled(@sections.size) }
