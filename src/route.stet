@@ -7,6 +7,7 @@
 import masks
 import ./column { Column }
 import ./job { Bend, Degrees, Direction, Equipment, Money, Place, Price, Run, Shape, radians }
+import ./physics { Section, section_of, straight }
 
 // With fewer stretches than this, starting a thread takes longer than it saves.
 pub const long_route = 2000
@@ -31,6 +32,9 @@ pub type Route {
   pub readonly reels: List<Reel> = [],
   marks: List<Mark> = [],
 }
+  claim @slopes.size == @angles.size, @radii.size() == @angles.size, @lengths.size() == @angles.size
+  claim @winches.size() == @boxes.size()
+  claim every reel in @reels { reel.joint < @boxes.size() }
 
 pub fn Route.new() -> Route { Route {} }
 
@@ -39,13 +43,91 @@ pub inline fn Route.size(self) -> Size { @angles.size }
 
 pub inline fn Route.joints(self) -> Size { @boxes.size() }
 
+// The claims read the columns by `section` and `cents`, and never as the code does.
+pub spec fn Route.section(self, at: Int) -> Section {
+  stretch = at / 2
+  (angle, slope) = (Int(@angles.get(stretch) else 0), Int(@slopes.get(stretch) else 0))
+  if at % 2 == 1 {
+    return straight(stored_length(@lengths.value(stretch)), slope)
+  }
+
+  if angle == 0 { return straight(0.0, slope) }
+  entry = Int(@slopes.get(stretch - 1) else 0)
+  Section { angle, size: stored_length(@radii.value(stretch)), entry, exit: slope }
+}
+
+pub spec fn stored_length(code: Int) -> F64 {
+  bits = u64.of(code) else 0
+  if bits < 1 << 32 { F64(bits) / 1000.0 } else { -F64.from_bits(bits) }
+}
+
+// The price in cents, or none if the equipment isn't allowed at this joint.
+pub spec fn Route.cents(self, equipment: Equipment, joint: Int) -> Int? {
+  match equipment {
+    :reel => @reels.first_where(reel => reel.joint == joint)?.price.units
+    :winch => if @winches.value(joint) > 0 { @winches.value(joint) - 1 } else { none }
+    :box => if @boxes.value(joint) > 0 { @boxes.value(joint) - 1 } else { none }
+  }
+}
+
+// Every section and every price of the other route is in the same place in this one.
+pub spec fn Route.starts_with(self, first: Route) -> Bool {
+  first.size() <= @size()
+    and first.joints() <= @joints()
+    and (every at in 0..2 * first.size() { identical(@section(at), first.section(at)) })
+    and every joint in 0..first.joints() { @has_prices_of(joint, first, joint) }
+}
+
+pub spec fn Route.has_prices_of(self, joint: Int, other: Route, other_joint: Int) -> Bool {
+  @cents(:reel, joint) == other.cents(:reel, other_joint)
+    and @cents(:winch, joint) == other.cents(:winch, other_joint)
+    and @cents(:box, joint) == other.cents(:box, other_joint)
+}
+
+// With no place, nothing is allowed.
+pub spec fn Route.has_place(self, joint: Int, place: Place?) -> Bool {
+  @cents(:reel, joint) == place?.reel?.units
+    and @cents(:winch, joint) == place?.winch?.units
+    and @cents(:box, joint) == place?.box?.units
+}
+
+pub spec fn Route.has_codes(self, joint: Int, box: Int, winch: Int) -> Bool {
+  @cents(:reel, joint) is none and @boxes.value(joint) == box and @winches.value(joint) == winch
+}
+
+// An angle of 0 is no bend. A bend leads from the slope of the stretch before to that of this run.
+pub spec fn Route.has_stretch(
+  self,
+  stretch: Int,
+  angle: u32,
+  radius: F64,
+  slope: i32,
+  length: F64,
+) -> Bool {
+  entry = @section(2 * stretch - 1).exit
+  identical(@section(2 * stretch + 1), straight(length, slope))
+    and if angle == 0 {
+      identical(@section(2 * stretch), straight(0.0, slope))
+    } else {
+      bend = @section(2 * stretch)
+      bend.angle == angle
+        and identical(bend.size, radius)
+        and bend.exit == slope
+        and (stretch == 0 or bend.entry == entry)
+    }
+}
+
 // A length is kept in thousandths if that loses nothing, and otherwise as its negative's bits.
 pub fn length_code(length: F64) -> u64 {
+  claim if length >= 0.0 { identical(stored_length(result), length.abs()) }
+
   thousandths = (length * 1000.0).round().to_int(0, u32.max_value())
   if thousandths is some(n) and F64(n) / 1000.0 == length { u64(n) } else { (-length).bits() }
 }
 
 pub inline fn length_from(code: u64) -> F64 {
+  claim identical(result, stored_length(code))
+
   if (code >> 32) == 0 { F64(u32(code)) / 1000.0 } else { -F64.from_bits(code) }
 }
 
@@ -60,6 +142,15 @@ inline fn price_from(code: u64) -> Price? {
 
 // The bend's slopes are those of the stretch before and of this run.
 pub fn Route.push_stretch(edit self, bend: Bend?, run: Run) {
+  claim @starts_with(old self) and @size() == old @size() + 1 and @joints() == old @joints()
+  claim @has_stretch(
+    old @size(),
+    u32(bend?.angle.units else 0),
+    bend?.radius else 0.0,
+    i32(run.slope.units),
+    run.length.abs(),
+  )
+
   radius = length_code(bend?.radius else 0.0)
   @push_coded_stretch(bend?.angle.units else 0, radius, run.slope.units, length_code(run.length))
 }
@@ -71,6 +162,15 @@ pub inline fn Route.push_coded_stretch(
   slope: Int,
   length: u64,
 ) {
+  claim @starts_with(old self) and @size() == old @size() + 1 and @joints() == old @joints()
+  claim @has_stretch(
+    old @size(),
+    u32(angle),
+    stored_length(radius),
+    i32(slope),
+    stored_length(length),
+  )
+
   @angles.push(u32(angle))
   @radii.push(radius)
   @slopes.push(i32(slope))
@@ -78,11 +178,17 @@ pub inline fn Route.push_coded_stretch(
 }
 
 pub fn Route.push_joint(edit self, place: Place?) {
-  if place?.reel is some(price) { @reels.push(Reel { joint: @joints(), price }) }
+  claim @starts_with(old self) and @joints() == old @joints() + 1 and @size() == old @size()
+  claim @has_place(old @joints(), place)
+
   @push_coded_joint(place?.name[..] else "", price_code(place?.box), price_code(place?.winch))
+  if place?.reel is some(price) { @reels.push(Reel { joint: @joints() - 1, price }) }
 }
 
 pub inline fn Route.push_coded_joint(edit self, name: [u8], box: u64, winch: u64) {
+  claim @starts_with(old self) and @joints() == old @joints() + 1 and @size() == old @size()
+  claim @has_codes(old @joints(), box, winch)
+
   @names.extend(name)
   @name_ends.push(u64(@names.size))
   @boxes.push(box)
@@ -105,6 +211,17 @@ pub data Bundle {
 
 pub inline fn Route.push_bundle(edit self, bundle: Bundle, count: Size, names: [u8]) {
   require count <= bundle_size
+
+  claim @starts_with(old self)
+  claim @size() == old @size() + count and @joints() == old @joints() + count
+  claim every k in 0..count {
+    @has_codes(old @joints() + k, bundle.boxes[k], bundle.winches[k])
+  }
+
+  claim every k in 0..count {
+    (radius, length) = (stored_length(bundle.radii[k]), stored_length(bundle.lengths[k]))
+    @has_stretch(old @size() + k, bundle.angles[k], radius, bundle.slopes[k], length)
+  }
 
   @angles.extend(bundle.angles[..count])
   @radii.extend(bundle.radii[..count])
@@ -132,6 +249,19 @@ pub fn Route.reserve(edit self, more: Size) {
 pub fn Route.append(edit self, more: Route, lines: Int) {
   require @joints() == @size(), more.reels.is_empty()
 
+  claim @starts_with(old self)
+  claim @size() == old @size() + more.size() and @joints() == old @joints() + more.joints()
+  claim every joint in 0..more.joints() { @has_prices_of(old @size() + joint, more, joint) }
+
+  // If `more` starts with a bend, that's entered at this route's last slope.
+  claim every at in 0..2 * more.size() {
+    added = @section(2 * old @size() + at)
+    identical(
+      if at == 0 { Section { ..added, entry: more.section(0).entry } } else { added },
+      more.section(at),
+    )
+  }
+
   for mark in more.marks {
     @marks.push(Mark { slot: 3 * @size() + mark.slot, line: lines + mark.line })
   }
@@ -150,7 +280,9 @@ pub inline fn Route.radius(self, stretch: Int) -> F64 { length_from(@radii.get(s
 
 pub inline fn Route.run_length(self, stretch: Int) -> F64 { length_from(@lengths.get(stretch)) }
 
-pub fn Route.shape(self, section: Int) -> Shape {
+pub inline fn Route.shape(self, section: Int) -> Shape {
+  claim if section >= 0 { identical(section_of(result), @section(section)) }
+
   stretch = section / 2
   slope = Degrees.units(@slopes[stretch])
   if section % 2 == 1 { return :run(Run { length: @run_length(stretch), slope }) }
@@ -224,26 +356,10 @@ pub fn Route.place(self, joint: Int) -> Place? {
   }
 }
 
-// These two read the columns themselves, so that a slip in `Route.price` can't hide from the
-// claims.
-pub spec fn Route.offers(self, equipment: Equipment, joint: Int, price: Price) -> Bool {
-  match equipment {
-    :reel => any reel in @reels { reel.joint == joint and reel.price == price }
-    :winch => @winches.value(joint) == price.units + 1
-    :box => @boxes.value(joint) == price.units + 1
-  }
-}
-
-pub spec fn Route.allows(self, equipment: Equipment, joint: Int) -> Bool {
-  match equipment {
-    :reel => any reel in @reels { reel.joint == joint }
-    :winch => @winches.value(joint) > 0
-    :box => @boxes.value(joint) > 0
-  }
-}
-
 // Returns none if the equipment isn't allowed at this joint.
 pub inline fn Route.price(self, equipment: Equipment, joint: Int) -> Price? {
+  claim result?.units == @cents(equipment, joint)
+
   match equipment {
     :reel => @reel(joint)
     :winch => price_from(@winches.get(joint))

@@ -70,7 +70,7 @@ pub data Item { equipment: Equipment, joint: Size, price: Price }
 pub data NotAllowed { equipment: Equipment, joint: Size }
 
 pub spec fn is_allowed(job: Job, item: Item) -> Bool {
-  job.route.offers(item.equipment, item.joint, item.price)
+  job.route.cents(item.equipment, item.joint) == item.price.units
 }
 
 // What one pull needs. It's fed from the reel at an end of the route, and elsewhere from a box.
@@ -88,21 +88,26 @@ pub spec fn equips(job: Job, pull: Pull, kit: Kit) -> Bool {
     }
 }
 
-// The same, for a pull whose kit hasn't been kept.
-pub spec fn has_access(job: Job, pull: Pull) -> Bool {
+// What a pull's equipment costs in cents, or none if some of it isn't allowed where it would stand.
+pub spec fn kit_cents(job: Job, pull: Pull) -> Int? {
   (feed, winch) = if pull.direction is :forward {
     (pull.start, pull.end)
   } else {
     (pull.end, pull.start)
   }
 
-  job.route.allows(:winch, winch)
-    and job.route.allows(if feed == 0 or feed == job.route.size() { :reel } else { :box }, feed)
+  feeder: Equipment = if feed == 0 or feed == job.route.size() { :reel } else { :box }
+  (try job.route.cents(feeder, feed)) + (try job.route.cents(:winch, winch))
 }
+
+pub spec fn has_access(job: Job, pull: Pull) -> Bool { kit_cents(job, pull) is not none }
 
 pub fn Pull.kit(self, job: Job) -> Kit {
   claim succeeds == has_access(job, self)
   claim if succeeds { equips(job, self, result) }
+  claim if succeeds {
+    kit_cents(job, self) == result.feed.price.units + result.winch.price.units
+  }
 
   joint = @feed_joint()
   is_end = joint == 0 or joint == job.route.size()
