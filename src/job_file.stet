@@ -27,6 +27,8 @@ pub fn Draft.new(file_size: Size = 0) -> Draft {
 
 // Adds the file's next piece. That does the same as adding its bytes.
 pub fn Draft.add(edit self, piece: Piece) {
+  claim @route.starts_with(old @route)
+
   @add_bytes(piece.head)
   if piece.lines > 0 {
     @route.append(piece.route, @lines)
@@ -38,8 +40,12 @@ pub fn Draft.add(edit self, piece: Piece) {
 }
 
 fn Draft.add_bytes(edit self, bytes: [u8]) {
+  claim @route.starts_with(old @route)
+
   var rest = bytes
   while rest.cut('\n') is (line, some(after)) {
+    invariant @route.starts_with(old @route)
+
     @unfinished.extend(line)
     @end_line()
     rest = after
@@ -49,6 +55,8 @@ fn Draft.add_bytes(edit self, bytes: [u8]) {
 }
 
 fn Draft.end_line(edit self) {
+  claim @route.starts_with(old @route)
+
   var bytes = @unfinished.take()
   @lines += 1
   @add_line(
@@ -177,6 +185,8 @@ pub type Draft {
 }
 
 fn Draft.add_line(edit self, number: Int, bytes: [u8]) {
+  claim @route.starts_with(old @route)
+
   text = bytes.cut('#').0.utf8() else fail Mistake { line: number, message: "this isn't UTF-8" }
   line = Line { number, words: text.words().list() }
   keyword = line.words.first() else return
@@ -196,12 +206,22 @@ fn Draft.add_line(edit self, number: Int, bytes: [u8]) {
 
 // Records the line of a part that belongs to the latest joint.
 fn Draft.note(edit self, part: Part, line: Line) {
+  claim @route.starts_with(old @route) and (old @route).starts_with(@route)
+  claim identical(@open_bend, old @open_bend)
+
   if line.number != @next_line { @route.mark(@route.joints() - 1, part, line.number) }
   @next_line = line.number + 1
   @has_place = part is :place
 }
 
 fn Draft.add_place(edit self, line: Line) {
+  claim @route.starts_with(old @route) and @route.size() == old @route.size()
+  claim identical(@open_bend, old @open_bend)
+  claim if succeeds {
+    @route.joints() == old @route.joints() + 1
+      and @route.has_place(old @route.joints(), line.place())
+  }
+
   place = line.place()
   if @has_place {
     fail line.mistake("two places need a run or bend between them")
@@ -219,7 +239,32 @@ fn Draft.run_slope(self) -> Slope? {
   if @open_bend is none { Degrees.units(try @route.slopes.last()) } else { none }
 }
 
+// The stretches from `first` on hold the open bend, if there is one, and then the run. Any other
+// section in them has no length. A place between the two gives each a stretch of its own.
+spec fn ends_with(route: Route, first: Int, bend: OpenBend?, has_place: Bool, run: Run) -> Bool {
+  (slope, length) = (i32(run.slope.units), run.length.abs())
+  open =
+    bend else return route.size() == first + 1 and route.has_stretch(first, 0, 0.0, slope, length)
+  angle = u32(open.angle.units)
+  if has_place {
+    route.size() == first + 2
+      and route.has_stretch(first, angle, open.radius, slope, 0.0)
+      and route.has_stretch(first + 1, 0, 0.0, slope, length)
+  } else {
+    route.size() == first + 1 and route.has_stretch(first, angle, open.radius, slope, length)
+  }
+}
+
 fn Draft.add_run(edit self, line: Line) {
+  claim @route.starts_with(old @route)
+  claim if succeeds {
+    @open_bend is none
+      and ends_with(@route, old @route.size(), old @open_bend, old @has_place, line.run())
+  }
+
+  // A joint that has no place allows nothing.
+  claim every joint in old @route.joints()..@route.joints() { @route.has_place(joint, none) }
+
   run = line.run()
   if @run_slope() is some(slope) and slope != run.slope {
     fail line.mistake("the slope changes here, so a bend has to come before this run")
@@ -251,6 +296,15 @@ fn Draft.add_run(edit self, line: Line) {
 const lone_bend = "a bend needs a run on each side to give its slopes, even if that's 'run 0'"
 
 fn Draft.add_bend(edit self, line: Line) {
+  claim @route.starts_with(old @route) and @route.size() == old @route.size()
+  claim every joint in old @route.joints()..@route.joints() { @route.has_place(joint, none) }
+  claim if succeeds {
+    old @open_bend is none
+      and @open_bend is some(bend)
+      and bend.angle == line.angle(line.words[1])
+      and bend.radius == line.measure(line.words[3])
+  }
+
   [_, angle, "radius", radius] =
     line.words else fail line.mistake("expected 'bend DEGREES radius LENGTH'")
   entry = @run_slope() else fail line.mistake(lone_bend)
@@ -292,6 +346,8 @@ fn Draft.cable(self, units: Units) -> Cable {
 }
 
 fn Draft.check_route(self) {
+  claim if succeeds { @open_bend is none }
+
   if @open_bend is some(bend) { fail Mistake { line: bend.line, message: lone_bend } }
   end = @route.size()
   if end == 0 { fail missing("run") }
@@ -321,6 +377,9 @@ fn Draft.check_end(self, joint: Int) {
 
 // Returns the job, and what `work` makes of it. On a long route, names are compared meanwhile.
 pub fn Draft.finish<T: Owned>(take self, work: pure fn(Job) -> T) -> (Job, T) {
+  claim if succeeds { result.0.route.starts_with(@route) }
+  claim if succeeds { identical(result.1, work(result.0)) }
+
   @end_line()
   (units, cable, frictions) = @settings() catch e {
     check_names(@route)
@@ -341,6 +400,8 @@ pub fn Draft.finish<T: Owned>(take self, work: pure fn(Job) -> T) -> (Job, T) {
 
 // Fails if the file lacks something, or its places make no sense.
 fn Draft.settings(self) -> (Units, Cable, List<Friction>) {
+  claim if succeeds { @open_bend is none }
+
   units = @units else fail missing("units")
   cable = @cable(units)
   frictions = @frictions else fail missing("friction")

@@ -1,5 +1,5 @@
 import random { Rng }
-import ./job { Job }
+import ./job { Bend, Job, Place, Run, Shape }
 import ./job_file { Draft }
 import ./samples
 
@@ -119,6 +119,63 @@ fn any_job(edit rng: Rng) -> List<u8> {
   }
 
   text.into_bytes()
+}
+
+type Written = place(Place) | section(Shape)
+
+fn line_of(part: Written) -> Text {
+  match part {
+    :place(place) => {
+      var line = "place {place.name}"
+      if place.box is some(price) { line.add(" box {price}") }
+      if place.winch is some(price) { line.add(" winch {price}") }
+      line
+    }
+    :section(:run(run)) => "run {run.length} slope {run.slope}"
+    :section(:bend(bend)) => "bend {bend.angle} radius {bend.radius}"
+  }
+}
+
+// Leaves out the runs of no length, which the route also uses to fill its stretches.
+fn is_there(part: Written) -> Bool { not (part is :section(:run(run)) and run.length == 0.0) }
+
+fn any_price(edit rng: Rng) -> Price? {
+  if rng.chance(0.1) { none } else { Money.units(rng.below(10.pow(1 + rng.below(11)))) }
+}
+
+test "a route has each section and place that was written, once and in order" (
+  seed: u32,
+  size: u16,
+) {
+  var rng = random.new(seed), parts: List<Written> = [:place(Place { name: "A" })]
+  for at, shape in samples.shapes(edit rng, 40) {
+    if at > 0 and rng.chance(if at % 2 == 1 { 0.8 } else { 0.1 }) {
+      box = any_price(edit rng)
+      parts.push(:place(Place { name: "P{at}", box, winch: any_price(edit rng) }))
+    }
+
+    // A number with few digits is read and kept in another way than one with many.
+    scale = if rng.chance(0.9) { 100.0 } else { 1e12 }
+    parts.push(:section(match shape {
+      :run(run) => :run(Run { ..run, length: (run.length * scale).round() / scale })
+      :bend(bend) => :bend(Bend { ..bend, radius: (bend.radius * scale).round() / scale })
+    }))
+  }
+
+  parts.push(:place(Place { name: "Z" }))
+  settings = "units us\nweight 2\nmax-tension 900\nmax-sidewall 500\nfriction 0.5\n"
+  input = settings + parts.map(part => line_of(part)).join("\n")
+  route = read_in_pieces(input, each(1 + Int(size), input.size)).route
+
+  var found = List<Written>()
+  for joint in 0..route.joints() {
+    if route.place(joint) is some(place) { found.push(:place(place)) }
+    for section in 2 * joint..2 * min(joint + 1, route.size()) {
+      found.push(:section(route.shape(section)))
+    }
+  }
+
+  expect found.filter(part => is_there(part)) == parts.filter(part => is_there(part))
 }
 
 test "a job is the same wherever it's cut" (seed: u32, size: u8) {

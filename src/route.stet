@@ -491,6 +491,8 @@ pub type Part = place | bend | run
 
 // Records the line of a part that isn't on the line after the part before it.
 pub fn Route.mark(edit self, joint: Int, part: Part, line: Int) {
+  claim @starts_with(old self) and (old self).starts_with(self)
+
   @marks.push(Mark { slot: 3 * joint + Int(part), line })
 }
 
