@@ -41,7 +41,7 @@ pub fn Arc.new(bend: Bend, cable: Cable) -> Arc {
 
   angle = radians(bend.angle)
   load = cable.weight * bend.radius
-  if bend.entry == 0 and bend.exit == 0 {
+  if bend.is_level() {
     slices: List<Slice> = [Slice { before: 0.0, after: 0.0 }]
     return Arc { slices, slice_radians: angle, side_squared: load * load }
   }
@@ -107,7 +107,7 @@ pub inline fn Grip.leaving(self, slice: Slice, entering: F64) -> F64 {
 }
 
 // Returns the tension that enters a slice, given the tension that leaves it.
-pub inline fn Grip.entering(self, slice: Slice, leaving: F64) -> F64 {
+pub fn Grip.entering(self, slice: Slice, leaving: F64) -> F64 {
   pressing = leaving - slice.after
   @cosh * pressing - @sinh * @on_wall(pressing) - slice.before
 }

@@ -34,6 +34,8 @@ pub data Run { length: MeasureOrZero, slope: Slope }
 pub data Bend { angle: Angle, radius: Measure, entry: Slope, exit: Slope }
   where can_join(angle, entry, exit)
 
+pub inline fn Bend.is_level(self) -> Bool { @entry == 0 and @exit == 0 }
+
 pub type Shape = run(Run) | bend(Bend)
 
 pub type Equipment = reel | winch | box
@@ -71,7 +73,7 @@ pub fn Shape.length(self) -> F64 {
 }
 
 // Returns the shape as a cable that travels in this direction meets it.
-pub fn Shape.facing(self, direction: Direction) -> Shape {
+pub inline fn Shape.facing(self, direction: Direction) -> Shape {
   if direction is :forward { return self }
   match self {
     :run(run) => :run(Run { ..run, slope: -run.slope })

@@ -1,5 +1,4 @@
-// The tension all along one pull, at one friction. This is the plain form of sweep.stet, which
-// the sheet's claims compare it with.
+// The tension all along one pull, at one friction. This is the plain form of sweep.stet.
 //
 // A cable can't be pushed, so its tension is never below zero. Where it would run away downhill,
 // the crew has to brake it at the feed, and it hangs from the conduit above. So the tension at each

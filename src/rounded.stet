@@ -3,7 +3,9 @@ import masks
 import ./column { Column }
 import ./figures { tenths }
 import ./job { Cable }
-import ./sweep { Crush, Readings, Rows, width }
+import ./crush { Crush }
+import ./vector { width }
+import ./sweep { Readings, Rows }
 
 // A figure is a tension in tenths, and below that its share of the limit in tenths of a percent.
 pub const share_bits = 10

@@ -30,6 +30,10 @@ pub spec fn section_met(pull: Pull, passed: Int) -> Int {
   }
 }
 
+pub inline fn Pull.shape(self, job: Job, passed: Int) -> Shape {
+  job.route.shape(@section(passed)).facing(@direction)
+}
+
 // Returns the shapes as the cable meets them.
 pub fn Pull.shapes(self, job: Job) -> List<Shape> {
   require @start <= @end <= job.route.size()

@@ -5,7 +5,9 @@ import ./job { Cable, Direction, Job, Money, Shape }
 import ./profile { Profile, follow }
 import ./rounded { Rounded, figure_of }
 import ./setup { Pull, Setup, covers_once, has_access, section_met }
-import ./sweep { Crush, Rows, most_pulls, width }
+import ./crush { Crush }
+import ./vector { width }
+import ./sweep { Rows, most_pulls }
 
 // What `most_pulls` pulls cost, and their readings at each `width` of the job's frictions.
 data Batch { cost: Money, readings: List<Rounded> }

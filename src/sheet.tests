@@ -1,6 +1,6 @@
 import ./samples
 import ./setup { NotAllowed }
-import ./sweep { OverLimit }
+import ./progress { OverLimit }
 
 fn forward(boxes: [Int] = []) -> Setup { Setup { direction: :forward, boxes: boxes } }
 

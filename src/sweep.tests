@@ -1,5 +1,6 @@
 import random
-import ./job { Cable }
+import ./job { Cable, Direction }
+import ./progress { OverLimit }
 import ./profile { follow }
 import ./samples
 

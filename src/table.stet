@@ -6,7 +6,7 @@ import ./column { Column }
 import ./figures { add_tenths, size_of, spell }
 import ./job { Job }
 import ./rounded { Rounded, share_bits }
-import ./sweep { width }
+import ./vector { width }
 
 // Where the numbers of each column end, in a line. If the cable isn't braked, the blank table has
 // the back tension at the feed.

@@ -1,0 +1,26 @@
+// A number for each of 16 frictions, which vectors work on side by side.
+import masks { Lane16 }
+
+pub const width = 16
+
+pub type Row = [F64; width]
+
+pub inline fn row(item: fn(Lane16) -> F64) -> Row {
+  var items = [0.0; width]
+  for k in 0..width { items[k] = item(k) }
+  items
+}
+
+pub inline fn in_all_lanes(test: fn(Lane16) -> Bool) -> Bool {
+  masks.bitmask_x16(k => not test(k)) == 0
+}
+
+// This is `max(tension, 0.0)`, in fewer instructions.
+pub inline fn taut(tension: F64) -> F64 {
+  if tension <= 0.0 { 0.0 } else { tension }
+}
+
+// And this is `max`, unless `peak` isn't a number, or the two are zeros of different signs.
+pub inline fn larger(peak: F64, tension: F64) -> F64 {
+  if peak > tension { peak } else { tension }
+}
