@@ -5,7 +5,11 @@
 // is held here, no more than the earlier room is held there. A run adds its gain to the room, and a
 // bend takes away its fall. Each also takes a little for rounding. Where no room is left, the held
 // tension has to be followed exactly.
+part proofs/room
+
 import ./forces { Slice }
+import ./job { Cable }
+import ./physics { Section, hold_section, hold_slices, slice_angle, slice_count, wall_force }
 
 pub const no_room = -1.0
 
@@ -29,4 +33,36 @@ pub inline fn resists(cosh: F64, sinh: F64) -> Bool {
 // A bend has no room if its numbers are ones for which the allowance for rounding may be too small.
 pub inline fn room_in_bend(room: F64, all_resist: Bool, side_squared: F64) -> F64 {
   if all_resist and 0.0 <= side_squared <= 1e40 { room } else { no_room }
+}
+
+// What room means. `before` is the room at a section's entry, and `after` that at its exit.
+pub spec fn keeps_room(
+  section: Section,
+  cable: Cable,
+  friction: F64,
+  before: F64,
+  after: F64,
+) -> Bool {
+  opaque
+  every held: F64 {
+    if 0.0 <= before <= 1e9 and 0.0 <= held <= after {
+      passage = hold_section(section, cable, friction, held)
+      passage.tension <= before and passage.peak <= max(before, after)
+    }
+  }
+}
+
+pub spec fn room_after_slices(bend: Section, cable: Cable, room: F64, slices: Int) -> F64 {
+  if slices <= 0 { return room }
+  slice = Slice {
+    before: physics.before(bend, cable, slices - 1),
+    after: physics.after(bend, cable, slices - 1),
+  }
+
+  room_after_slice(room_after_slices(bend, cable, room, slices - 1), slice)
+}
+
+pub spec fn resists_in(bend: Section, friction: F64) -> Bool {
+  wrap = friction * slice_angle(bend)
+  resists(wrap.cosh(), wrap.sinh())
 }
