@@ -1,5 +1,5 @@
 // Follows one pull from its feed to its winch, and holds each section to the limits.
-import ./crossing { Crossing, Heading, cross_level_bend, cross_run, hold_bend, hold_run, run_gains }
+import ./crossing { Crossing, Heading, cross_level_bend, cross_run, hold_bend, hold_run }
 import ./crush { Crushes }
 import ./grips { GripCache }
 import ./job { Job }
@@ -44,8 +44,8 @@ pub inline fn Progress.reach_bend(
   while @passed < @pull.sections() {
     match @pull.shape(job, @passed) {
       :run(run) => {
-        gains = run_gains(run, job.cable, cache.frictions, edit @heading)
-        @pass(job, cross_run(gains, @tension, @room), none, cache.frictions, edit crushes)
+        crossing = cross_run(run, job.cable, cache.frictions, @tension, @room, edit @heading)
+        @pass(job, crossing, none, cache.frictions, edit crushes)
       }
       :bend(bend) => {
         at = cache.find(bend)
@@ -143,7 +143,7 @@ inline fn hold_section(
 ) -> Row {
   match pull.shape(job, passed) {
     :run(run) => {
-      peak = hold_run(run_gains(run, job.cable, cache.frictions, edit heading), edit held)
+      peak = hold_run(run, job.cable, cache.frictions, edit held, edit heading)
       check_limits(job, pull, none, peak)
       peak
     }

@@ -2,12 +2,15 @@
 //
 // Nearly all of a sheet's time goes to the slices of those bends, where each square root has to
 // wait for the one before. So the tracks take their slices in turn.
-import ./crossing { Crossing, Heading, pull_slice }
+import ./crossing { Crossing, Entry, Heading, agrees, pull_slice }
 import ./forces { Slice }
 import ./grips { Grips }
 import ./job { Bend, Cable }
-import ./room { room_after_slice, room_in_bend }
-import ./vector { Row, taut, width }
+import ./physics { pull_slices, section_of, slice_angle, slice_count }
+import ./room {
+  bend_keeps_room, keeps_room, resists_in, room_after_slice, room_after_slices, room_in_bend,
+}
+import ./vector { Row, larger, taut, width }
 
 pub const tracks = 8
 
@@ -15,6 +18,19 @@ pub type Track = Int where 0 <= it < tracks
 
 // This has a bit for each track that's in it.
 pub type TrackSet = u8
+
+pub spec fn has(set: TrackSet, track: Track) -> Bool { ((set >> track) & 1) == 1 }
+
+pub inline fn take_first(edit set: TrackSet) -> Track {
+  require set != 0
+
+  claim has(old set, result)
+  claim every track in 0..tracks { has(set, track) == (has(old set, track) and track != result) }
+
+  first = Track(set.trailing_zeros())
+  set &= set - 1
+  first
+}
 
 // What's the same at every friction. A vector holds it for all of the tracks.
 data Leans {
@@ -42,9 +58,162 @@ pub type Turns {
   side_squared: [F64; tracks] = [0.0; tracks],
   pub readonly busy: TrackSet = 0,  // These are partway through a bend.
   upright: TrackSet = 0,
+  visits: ProofOnly<[Visit; tracks]> = proof_only([no_visit(); tracks]),
+}
+  claim every track in 0..tracks {
+    if has(@busy, track) {
+      @leans.slices_left[track] > 0
+        and has(@upright, track) == (@side_squared[track] == 0.0)
+        and @visits[track].is_at(@turns[track], @leans.of(track), @side_squared[track])
+    }
+  }
+
+// A track's latest bend, as it was entered.
+spec data Visit { entry: Entry, all_resist: Bool }
+
+spec fn no_visit() -> Visit {
+  cable = Cable { weight: 0.0, max_tension: 1.0, max_sidewall: 1.0, back_tension: 0.0 }
+  blank = [0.0; width]
+  entry = Entry {
+    section: physics.straight(0.0, 0),
+    cable,
+    frictions: blank,
+    tension: blank,
+    room: 0.0,
+  }
+
+  Visit { entry, all_resist: false }
 }
 
-pub fn Turns.new() -> Turns { Turns {} }
+pub spec fn Turns.entry(self, track: Track) -> Entry { @visits[track].entry }
+
+// One track's part of the leans.
+spec data Lean { rise: F64, inward: F64, half_cos: F64, half_sin: F64, room: F64, slices_left: Int }
+
+spec fn Leans.of(self, track: Track) -> Lean {
+  Lean {
+    rise: @rise[track],
+    inward: @inward[track],
+    half_cos: @half_cos[track],
+    half_sin: @half_sin[track],
+    room: @room[track],
+    slices_left: @slices_left[track],
+  }
+}
+
+spec fn Visit.is_at(self, turn: Turn, lean: Lean, side_squared: F64) -> Bool {
+  @has_lean(lean) and @has_turn(turn, side_squared, slice_count(@entry.section) - lean.slices_left)
+}
+
+spec fn Visit.has_lean(self, lean: Lean) -> Bool {
+  (bend, cable) = (@entry.section, @entry.cable)
+  (done, half) = (slice_count(bend) - lean.slices_left, slice_angle(bend) / 2.0)
+  room = room_in_bend(@entry.room, @all_resist, physics.side_squared(bend, cable))
+  bend.angle != 0
+    and not bend.is_level()
+    and 0 <= done <= slice_count(bend)
+    and identical(lean.rise, physics.lean(bend, cable, done).rise)
+    and identical(lean.inward, physics.lean(bend, cable, done).inward)
+    and identical(lean.half_cos, half.cos())
+    and identical(lean.half_sin, half.sin())
+    and identical(lean.room, room_after_slices(bend, cable, room, done))
+}
+
+spec fn Visit.has_turn(self, turn: Turn, side_squared: F64, done: Int) -> Bool {
+  opaque
+  (bend, cable, frictions) = (@entry.section, @entry.cable, @entry.frictions)
+  identical(side_squared, physics.side_squared(bend, cable)) and every k in 0..width {
+    identical(turn.cosh[k], (frictions[k] * slice_angle(bend)).cosh())
+      and identical(turn.sinh[k], (frictions[k] * slice_angle(bend)).sinh())
+      and agrees(
+        turn.tension[k],
+        turn.peak[k],
+        pull_slices(bend, cable, frictions[k], @entry.tension[k], done),
+      )
+      and if @all_resist { resists_in(bend, frictions[k]) }
+  }
+}
+
+spec fn Slices.of(self, track: Track) -> Slice {
+  Slice { before: @before[track], after: @after[track] }
+}
+
+spec fn Lean.leads_to(self, next: Lean, slice: Slice) -> Bool {
+  (cos, sin) = (@half_cos, @half_sin)
+  (middle_rise, middle) = (@rise * cos + @inward * sin, @inward * cos - @rise * sin)
+  identical(next.rise, middle_rise * cos + middle * sin)
+    and identical(next.inward, middle * cos - middle_rise * sin)
+    and identical(next.half_cos, cos)
+    and identical(next.half_sin, sin)
+    and identical(slice.before, @inward - 2.0 * middle)
+    and identical(slice.after, 2.0 * middle - next.inward)
+    and identical(next.room, room_after_slice(@room, slice))
+    and if @slices_left > 0 { next.slices_left == @slices_left - 1 }
+}
+
+spec fn Turn.leads_to(self, next: Turn, slice: Slice, side_squared: F64) -> Bool {
+  opaque
+  identical(next.cosh, @cosh) and identical(next.sinh, @sinh) and every k in 0..width {
+    pressing = @tension[k] + slice.before
+    leaving =
+      @cosh[k] * pressing + @sinh[k] * physics.wall_force(pressing, side_squared) + slice.after
+    identical(next.tension[k], max(leaving, 0.0))
+      and identical(next.peak[k], larger(@peak[k], next.tension[k]))
+  }
+}
+
+spec fn Visit.has_slice(self, slice: Slice, done: Int) -> Bool {
+  identical(slice.before, physics.before(@entry.section, @entry.cable, done))
+    and identical(slice.after, physics.after(@entry.section, @entry.cable, done))
+}
+
+proof fn lean_moves_on(visit: Visit, lean: Lean, next: Lean, slice: Slice) {
+  require visit.has_lean(lean), lean.slices_left > 0, lean.leads_to(next, slice)
+
+  claim visit.has_lean(next)
+    and visit.has_slice(slice, slice_count(visit.entry.section) - lean.slices_left)
+}
+
+proof fn turn_moves_on(
+  visit: Visit,
+  turn: Turn,
+  next: Turn,
+  slice: Slice,
+  side_squared: F64,
+  done: Int,
+) {
+  require done >= 0, visit.has_turn(turn, side_squared, done), visit.has_slice(slice, done)
+  require turn.leads_to(next, slice, side_squared)
+
+  claim visit.has_turn(next, side_squared, done + 1)
+
+  unfold visit.has_turn(turn, side_squared, done)
+  unfold visit.has_turn(next, side_squared, done + 1)
+  unfold turn.leads_to(next, slice, side_squared)
+}
+
+// Whether a track is at the end of its bend.
+pub spec fn Turns.is_through(self, track: Track) -> Bool {
+  not has(@busy, track)
+    and @leans.slices_left[track] == 0
+    and @visits[track].is_at(@turns[track], @leans.of(track), @side_squared[track])
+}
+
+pub spec fn Turns.keeps_others(self, earlier: Turns, changed: Track) -> Bool {
+  every track in 0..tracks {
+    if track != changed {
+      has(@busy, track) == has(earlier.busy, track)
+        and identical(@entry(track), earlier.entry(track))
+        and @is_through(track) == earlier.is_through(track)
+    }
+  }
+}
+
+pub fn Turns.new() -> Turns {
+  claim result.busy == 0
+
+  Turns {}
+}
 
 pub inline fn Turns.enter(
   edit self,
@@ -56,6 +225,11 @@ pub inline fn Turns.enter(
   room: F64,
   edit heading: Heading,
 ) {
+  spec section = section_of(:bend(bend))
+  spec entry = Entry { section, cable, frictions: grips.frictions, tension: entering, room }
+  proved require not bend.is_level() and grips.are_of(section)
+  claim has(@busy, track) and identical(@entry(track), entry) and @keeps_others(old self, track)
+
   heading.face(bend.entry)
   rise = heading.sin
   heading.face(bend.exit)
@@ -70,6 +244,13 @@ pub inline fn Turns.enter(
   @leans.room[track] = room_in_bend(room, grips.all_resist, side_squared)
   @leans.slices_left[track] = grips.slices
   @side_squared[track] = side_squared
+  spec visit = Visit { entry, all_resist: grips.all_resist }
+  @visits = proof_only(@visits.with_item_at(track, visit))
+  prove visit.has_turn(@turns[track], side_squared, 0) by {
+    unfold visit.has_turn(@turns[track], side_squared, 0)
+  }
+
+  prove visit.has_lean(@leans.of(track))
   bit = u8(1) << track
   @busy |= bit
   @upright = (@upright & ~bit) | if side_squared == 0.0 { bit } else { 0 }
@@ -78,12 +259,37 @@ pub inline fn Turns.enter(
 // Takes slices on the busy tracks until some of them reach the ends of their bends, and returns
 // those.
 pub inline fn Turns.take_slices(edit self) -> TrackSet {
+  claim every track in 0..tracks {
+    identical(@entry(track), (old self).entry(track))
+      and has(old @busy, track) == (has(@busy, track) or has(result, track))
+      and if has(result, track) { @is_through(track) }
+  }
+
   var leans = copy @leans
   loop {
+    invariant every track in 0..tracks {
+      if has(@busy, track) {
+        leans.slices_left[track] > 0
+          and @visits[track].is_at(@turns[track], leans.of(track), @side_squared[track])
+      }
+    }
+
+    spec (earlier, turns) = (leans, @turns)
     slices = leans.turn()
     finished = leans.finished() & @busy
     pull_on(@busy & ~@upright, edit @turns, slices, @side_squared, false)
     pull_on(@busy & @upright, edit @turns, slices, @side_squared, true)
+    prove every track in 0..tracks {
+      if has(@busy, track) {
+        @visits[track].is_at(@turns[track], leans.of(track), @side_squared[track])
+      }
+    } by {
+      done = slice_count(@visits[track].entry.section) - earlier.slices_left[track]
+      slice = slices.of(track)
+      lean_moves_on(@visits[track], earlier.of(track), leans.of(track), slice)
+      turn_moves_on(@visits[track], turns[track], @turns[track], slice, @side_squared[track], done)
+    }
+
     if finished != 0 {
       @leans = leans
       @busy &= ~finished
@@ -94,8 +300,16 @@ pub inline fn Turns.take_slices(edit self) -> TrackSet {
 
 // Moves each track on by a slice, and returns those slices.
 inline fn Leans.turn(edit self) -> Slices {
+  claim every track in 0..tracks { (old self).of(track).leads_to(@of(track), result.of(track)) }
+
   var before = [0.0; tracks], after = [0.0; tracks]
   for k in 0..tracks {
+    invariant every track in 0..k {
+      (old self).of(track).leads_to(@of(track), Slices { before, after }.of(track))
+    }
+
+    invariant every track in k..tracks { identical(@of(track), (old self).of(track)) }
+
     (rise, inward, cos, sin) = (@rise[k], @inward[k], @half_cos[k], @half_sin[k])
     middle_rise = rise * cos + inward * sin
     middle = inward * cos - rise * sin
@@ -112,6 +326,8 @@ inline fn Leans.turn(edit self) -> Slices {
 }
 
 inline fn Leans.finished(self) -> TrackSet {
+  claim every track in 0..tracks { has(result, track) == (@slices_left[track] == 0) }
+
   var set: u32 = 0
   for k in 0..tracks {
     set |= if @slices_left[k] == 0 { u32(1) << k } else { 0 }
@@ -127,10 +343,33 @@ inline fn pull_on(
   side_squared: [F64; tracks],
   is_upright: Bool,
 ) {
+  proved require every track in 0..tracks {
+    if has(set, track) { is_upright == (side_squared[track] == 0.0) }
+  }
+
+  claim every track in 0..tracks {
+    if has(set, track) {
+      (old turns)[track].leads_to(turns[track], slices.of(track), side_squared[track])
+    } else {
+      identical(turns[track], (old turns)[track])
+    }
+  }
+
   var rest = set
   while rest != 0 {
-    track = Track(rest.trailing_zeros())
-    rest &= rest - 1
+    invariant every other in 0..tracks {
+      if has(rest, other) { has(set, other) }
+    }
+
+    invariant every other in 0..tracks {
+      if has(set, other) and not has(rest, other) {
+        (old turns)[other].leads_to(turns[other], slices.of(other), side_squared[other])
+      } else {
+        identical(turns[other], (old turns)[other])
+      }
+    }
+
+    track = take_first(edit rest)
     edit turn = turns[track]
     slice = Slice { before: slices.before[track], after: slices.after[track] }
     pull_slice(
@@ -145,7 +384,27 @@ inline fn pull_on(
   }
 }
 
-// The track has just reached the end of its bend.
 pub inline fn Turns.crossing(self, track: Track) -> Crossing {
+  spec entry = @entry(track)
+  proved require @is_through(track)
+  claim result.follows(entry)
+
+  proof unfold @visits[track].has_turn(
+    @turns[track],
+    @side_squared[track],
+    slice_count(entry.section),
+  )
+  prove every k in 0..width {
+    keeps_room(entry.section, entry.cable, entry.frictions[k], entry.room, @leans.room[track])
+  } by {
+    bend_keeps_room(
+      entry.section,
+      entry.cable,
+      entry.frictions[k],
+      entry.room,
+      @visits[track].all_resist,
+    )
+  }
+
   Crossing { tension: @turns[track].tension, peak: @turns[track].peak, room: @leans.room[track] }
 }
