@@ -174,6 +174,8 @@ pub spec data Trial { sections: [Section], cable: Cable, friction: F64 }
 
 // The tension that's pulled through the first `passed` sections, if nobody brakes.
 pub spec fn Trial.pulled(self, passed: Int) -> F64 {
+  claim not result < 0.0
+
   if not 0 < passed <= @sections.size { return @cable.back_tension }
   pull_section(@sections[passed - 1], @cable, @friction, @pulled(passed - 1)).tension
 }
@@ -181,6 +183,7 @@ pub spec fn Trial.pulled(self, passed: Int) -> F64 {
 // The tension at the same point that keeps the rest of the cable from running away.
 pub spec fn Trial.held(self, passed: Int) -> F64 {
   decreases @sections.size - passed
+  claim not result < 0.0 and if result == 0.0 { identical(result, 0.0) }
 
   if not 0 <= passed < @sections.size { return 0.0 }
   hold_section(@sections[passed], @cable, @friction, @held(passed + 1)).tension
@@ -202,3 +205,13 @@ pub spec fn Trial.peak(self, at: Int) -> F64 { max(@pulled_peak(at), @held_peak(
 pub spec fn Trial.feed(self) -> F64 { max(@held(0), @cable.back_tension) }
 
 pub spec fn Trial.winch(self) -> F64 { @pulled(@sections.size) }
+
+// The rule that matters most: the cable is under both limits in every section.
+pub spec fn Trial.is_safe(self) -> Bool {
+  every at, section in @sections { is_unharmed(@cable, section, @peak(at)) }
+}
+
+pub spec fn Trial.has_highest(self, tension: F64) -> Bool {
+  (every at in 0..@sections.size { @peak(at) <= tension })
+    and any at in 0..@sections.size { @peak(at) == tension }
+}

@@ -1,10 +1,16 @@
 // Follows one pull from its feed to its winch, and holds each section to the limits.
-import ./crossing { Crossing, Heading, cross_level_bend, cross_run, hold_bend, hold_run }
+part proofs/progress
+
+import ./crossing {
+  Crossing, Entry, agrees, Heading, cross_level_bend, cross_run, hold_bend, hold_run, holds,
+}
 import ./crush { Crushes }
 import ./grips { GripCache }
 import ./job { Job }
-import ./setup { Pull }
-import ./turns { Track, Turns }
+import ./physics { Trial, is_unharmed, pull_section }
+import ./room { keeps_room }
+import ./setup { Pull, course, trial_of }
+import ./turns { Track, Turns, has }
 import ./vector { Row, in_all_lanes, larger, row, width }
 
 pub data OverLimit { pull: Pull }
@@ -27,9 +33,88 @@ pub type Progress {
 // wherever that's more than the back tension.
 pub data Tensions { held: Row, winch: Row, highest: Row }
 
+pub spec fn Tensions.are_of(self, job: Job, pull: Pull, frictions: Row) -> Bool {
+  every k in 0..width {
+    is_done(trial_of(job, pull, frictions[k]), @held[k], @winch[k], @highest[k])
+  }
+}
+
+spec fn is_done(trial: Trial, held: F64, winch: F64, highest: F64) -> Bool {
+  trial.is_safe()
+    and max(held, trial.cable.back_tension) == trial.feed()
+    and winch == trial.winch()
+    and trial.has_highest(highest)
+}
+
+pub spec fn does_harm(job: Job, pull: Pull, frictions: Row) -> Bool {
+  any k in 0..width { not trial_of(job, pull, frictions[k]).is_safe() }
+}
+
+// Whether every lane is where the model is.
+pub spec fn Progress.is_sound(self, job: Job, frictions: Row) -> Bool {
+  opaque
+  (first, end) = (@slack?.first else @passed, @slack?.end else 0)
+  0 <= first <= @passed <= @pull.sections()
+    and 0 <= end <= @passed
+    and (@slack is none or end > 0)
+    and @pull.start < @pull.end
+    and every k in 0..width {
+      trial = trial_of(job, @pull, frictions[k])
+      has_pulled(trial, @passed, @tension[k], @highest[k])
+        and has_room(trial, @passed, @room, first, end)
+    }
+}
+
+// Whether this is how the pull comes to its next section. A run has no radius.
+spec fn Progress.comes_to(self, job: Job, frictions: Row, entry: Entry, radius: F64?) -> Bool {
+  sections = course(job, @pull)
+  0 <= @passed < sections.size
+    and identical(entry, Entry {
+      section: sections[@passed],
+      cable: job.cable,
+      frictions,
+      tension: @tension,
+      room: @room,
+    })
+    and has_radius(entry.section, radius)
+}
+
+spec fn has_radius(section: physics.Section, radius: F64?) -> Bool {
+  if radius is some(size) {
+    section.angle != 0 and identical(size, section.size)
+  } else {
+    section.angle == 0
+  }
+}
+
+pub spec fn Progress.is_in_bend(self, job: Job, frictions: Row, entry: Entry) -> Bool {
+  opaque
+  @is_sound(job, frictions) and @comes_to(job, frictions, entry, @radius)
+}
+
+pub spec fn Progress.has_arrived(self) -> Bool { @passed == @pull.sections() }
+
 pub inline fn Progress.new(job: Job, pull: Pull) -> Progress {
+  claim result.pull == pull
+  claim every frictions: Row {
+    if pull.start < pull.end { result.is_sound(job, frictions) }
+  }
+
   back: F64 = job.cable.back_tension
-  Progress { pull, tension: [back; width], highest: [back; width], room: back }
+  progress = Progress { pull, tension: [back; width], highest: [back; width], room: back }
+  prove every frictions: Row {
+    if pull.start < pull.end { progress.is_sound(job, frictions) }
+  } by {
+    unfold progress.is_sound(job, frictions)
+    prove every k in 0..width {
+      trial = trial_of(job, pull, frictions[k])
+      has_pulled(trial, 0, back, back) and has_room(trial, 0, back, 0, 0)
+    } by {
+      lane_starts(trial_of(job, pull, frictions[k]))
+    }
+  }
+
+  progress
 }
 
 // Goes on to the next sloping bend, and enters it on this track. Returns false if there's none.
@@ -41,22 +126,43 @@ pub inline fn Progress.reach_bend(
   edit cache: GripCache,
   edit crushes: Crushes,
 ) -> Bool {
+  spec frictions = old cache.frictions
+  proved require @is_sound(job, frictions)
+  claim @pull == old @pull and identical(cache.frictions, frictions)
+  claim if fails { does_harm(job, @pull, frictions) }
+  claim if succeeds {
+    if result {
+      @is_in_bend(job, frictions, turns.entry(track))
+        and has(turns.busy, track)
+        and turns.keeps_others(old turns, track)
+    } else {
+      @is_sound(job, frictions) and @has_arrived() and identical(turns, old turns)
+    }
+  }
+
   while @passed < @pull.sections() {
+    invariant @is_sound(job, frictions) and @pull == old @pull
+    invariant identical(cache.frictions, frictions) and identical(turns, old turns)
+
+    proof unfold @is_sound(job, frictions)
+    spec section = course(job, @pull)[@passed]
+    spec entry = Entry { section, cable: job.cable, frictions, tension: @tension, room: @room }
     match @pull.shape(job, @passed) {
       :run(run) => {
         crossing = cross_run(run, job.cable, cache.frictions, @tension, @room, edit @heading)
-        @pass(job, crossing, none, cache.frictions, edit crushes)
+        @pass(job, proof_only(entry), crossing, none, cache.frictions, edit crushes)
       }
       :bend(bend) => {
         at = cache.find(bend)
         if not bend.is_level() {
           turns.enter(track, bend, job.cable, cache.get(at), @tension, @room, edit @heading)
           @radius = bend.radius
+          prove @is_sound(job, frictions) and @comes_to(job, frictions, entry, @radius)
           return true
         }
 
         crossing = cross_level_bend(bend, job.cable, cache.get(at), @tension, @room)
-        @pass(job, crossing, bend.radius, cache.frictions, edit crushes)
+        @pass(job, proof_only(entry), crossing, bend.radius, cache.frictions, edit crushes)
       }
     }
   }
@@ -67,50 +173,156 @@ pub inline fn Progress.reach_bend(
 pub inline fn Progress.leave_bend(
   edit self,
   job: Job,
-  crossing: Crossing,
+  turns: Turns,
+  track: Track,
   frictions: Row,
   edit crushes: Crushes,
 ) {
-  @pass(job, crossing, @radius, frictions, edit crushes)
+  proved require @is_in_bend(job, frictions, turns.entry(track)) and turns.is_through(track)
+  claim @pull == old @pull
+  claim if succeeds { @is_sound(job, frictions) } else { does_harm(job, @pull, frictions) }
+
+  proof unfold @is_in_bend(job, frictions, turns.entry(track))
+  @pass(
+    job,
+    proof_only(turns.entry(track)),
+    turns.crossing(track),
+    @radius,
+    frictions,
+    edit crushes,
+  )
 }
 
-// A run has no radius.
 inline fn Progress.pass(
   edit self,
   job: Job,
+  _entry: ProofOnly<Entry>,
   crossing: Crossing,
   radius: F64?,
   frictions: Row,
   edit crushes: Crushes,
 ) {
-  check_limits(job, @pull, radius, crossing.peak)
-  if radius is some(size) { crushes.add(@pull, @passed, size, frictions, crossing.peak) }
+  proved require @is_sound(job, frictions) and @comes_to(job, frictions, _entry, radius)
+  proved require crossing.follows(_entry)
+  claim @pull == old @pull
+  claim if succeeds { @is_sound(job, frictions) } else { does_harm(job, @pull, frictions) }
+
+  spec was = self
+  spec (first, end) = (@slack?.first else @passed, @slack?.end else 0)
+  proof unfold @is_sound(job, frictions)
+  prove every k in 0..width {
+    crosses(trial_of(job, @pull, frictions[k]), @passed, crossing.tension[k], crossing.peak[k])
+  } by {
+    unfold has_pulled(trial_of(job, @pull, frictions[k]), @passed, @tension[k], @highest[k])
+  }
+
+  check_limits(job, @pull, @passed, radius, frictions, crossing.peak, edit crushes)
   @highest = row(k => larger(@highest[k], crossing.peak[k]))
   @tension = crossing.tension
-  @room = crossing.room
-  if not (crossing.room >= 0.0 and in_all_lanes(k => crossing.room <= crossing.tension[k])) {
+  prove every k in 0..width {
+    has_pulled(trial_of(job, @pull, frictions[k]), @passed + 1, @tension[k], @highest[k])
+  } by {
+    lane_passes(
+      trial_of(job, @pull, frictions[k]),
+      @passed,
+      was.tension[k],
+      was.highest[k],
+      @tension[k],
+      crossing.peak[k],
+    )
+  }
+
+  if crossing.room >= 0.0 and in_all_lanes(k => crossing.room <= crossing.tension[k]) {
+    @room = crossing.room
+    prove every k in 0..width {
+      has_room(
+        trial_of(job, @pull, frictions[k]),
+        @passed + 1,
+        @room,
+        if end == 0 { @passed + 1 } else { first },
+        end,
+      )
+    } by {
+      lane_keeps_room(trial_of(job, @pull, frictions[k]), @passed, was.room, first, end, @room)
+    }
+  } else {
     @slack = Slack { first: @slack?.first else @passed, end: @passed + 1 }
     @room = 0.0
+    prove every k in 0..width {
+      has_room(trial_of(job, @pull, frictions[k]), @passed + 1, 0.0, first, @passed + 1)
+    } by {
+      lane_loses_room(trial_of(job, @pull, frictions[k]), @passed, was.room, first, end)
+    }
   }
 
   @passed += 1
+  proof unfold @is_sound(job, frictions)
 }
 
-inline fn check_limits(job: Job, pull: Pull, radius: F64?, peak: Row) {
+// Holds the pulled or the held peak of the section after `passed` others to the limits.
+inline fn check_limits(
+  job: Job,
+  pull: Pull,
+  passed: Int,
+  radius: F64?,
+  frictions: Row,
+  peak: Row,
+  edit crushes: Crushes,
+) {
+  proved require 0 <= passed < course(job, pull).size
+    and has_radius(course(job, pull)[passed], radius)
+  proved require every k in 0..width {
+    is_a_peak(trial_of(job, pull, frictions[k]), passed, peak[k])
+  }
+
+  claim if succeeds {
+    every k in 0..width { is_unharmed(job.cable, course(job, pull)[passed], peak[k]) }
+  } else {
+    does_harm(job, pull, frictions)
+  }
+
+  prove every k in 0..width {
+    if not is_unharmed(job.cable, course(job, pull)[passed], peak[k]) {
+      not trial_of(job, pull, frictions[k]).is_safe()
+    }
+  } by {
+    lane_fails(trial_of(job, pull, frictions[k]), passed, peak[k])
+  }
+
   if not in_all_lanes(k => peak[k] < job.cable.max_tension) { fail OverLimit { pull } }
-  limit = job.cable.max_sidewall * (radius else return)
+  size = radius else return
+  limit = job.cable.max_sidewall * size
   if not in_all_lanes(k => peak[k] < limit) { fail OverLimit { pull } }
+  crushes.add(pull, passed, size, frictions, peak)
 }
 
-// The pull has passed all of its sections.
 pub inline fn Progress.finish(
   self,
   job: Job,
   edit cache: GripCache,
   edit crushes: Crushes,
 ) -> Tensions {
-  slack = @slack else return Tensions { held: [0.0; width], winch: @tension, highest: @highest }
-  @hold_back(job, slack, edit cache, edit crushes)
+  spec frictions = old cache.frictions
+  proved require @is_sound(job, frictions) and @has_arrived()
+  claim identical(cache.frictions, frictions)
+  claim if succeeds {
+    result.are_of(job, @pull, frictions)
+  } else {
+    does_harm(job, @pull, frictions)
+  }
+
+  if @slack is some(slack) { return @hold_back(job, slack, edit cache, edit crushes) }
+  proof unfold @is_sound(job, frictions)
+  prove every k in 0..width {
+    trial = trial_of(job, @pull, frictions[k])
+    is_done(trial, 0.0, @tension[k], @highest[k])
+  } by {
+    trial = trial_of(job, @pull, frictions[k])
+    lane_turns_back(trial, @tension[k], @highest[k], @room, @passed, 0)
+    lane_is_done(trial, 0.0, @highest[k])
+  }
+
+  Tensions { held: [0.0; width], winch: @tension, highest: @highest }
 }
 
 // Follows the tension that holds the cable back, from where the room last ran out toward the feed.
@@ -121,11 +333,60 @@ simd fn Progress.hold_back(
   edit cache: GripCache,
   edit crushes: Crushes,
 ) -> Tensions {
-  var held = [0.0; width], highest = copy @highest, heading = Heading()
-  for passed in reverse 0..slack.end {
+  spec frictions = old cache.frictions
+  proved require @is_sound(job, frictions) and @has_arrived() and @slack == slack
+  claim identical(cache.frictions, frictions)
+  claim if succeeds {
+    result.are_of(job, @pull, frictions)
+  } else {
+    does_harm(job, @pull, frictions)
+  }
+
+  var held = [0.0; width], highest = copy @highest, heading = Heading(), passed = slack.end
+  proof unfold @is_sound(job, frictions)
+  prove every k in 0..width {
+    trial = trial_of(job, @pull, frictions[k])
+    has_held(trial, passed, highest[k])
+      and identical(held[k], trial.held(passed))
+      and @tension[k] == trial.winch()
+  } by {
+    lane_turns_back(
+      trial_of(job, @pull, frictions[k]),
+      @tension[k],
+      @highest[k],
+      @room,
+      slack.first,
+      slack.end,
+    )
+  }
+
+  while passed > slack.first or (passed > 0 and not in_all_lanes(k => held[k] <= 0.0)) {
+    invariant 0 <= passed <= slack.end and identical(cache.frictions, frictions)
+    invariant every k in 0..width {
+      trial = trial_of(job, @pull, frictions[k])
+      has_held(trial, passed, highest[k]) and identical(held[k], trial.held(passed))
+    }
+
+    passed -= 1
     peak = hold_section(job, @pull, passed, edit held, edit heading, edit cache, edit crushes)
+    prove every k in 0..width {
+      has_held(trial_of(job, @pull, frictions[k]), passed, larger(highest[k], peak[k]))
+    } by {
+      lane_holds(trial_of(job, @pull, frictions[k]), passed, highest[k], held[k], peak[k])
+    }
+
     highest = row(k => larger(highest[k], peak[k]))
-    if passed <= slack.first and in_all_lanes(k => held[k] <= 0.0) { break }
+  }
+
+  prove every k in 0..width {
+    is_done(trial_of(job, @pull, frictions[k]), held[k], @tension[k], highest[k])
+  } by {
+    trial = trial_of(job, @pull, frictions[k])
+    if passed > 0 {
+      lane_stops_early(trial, passed, highest[k], @room, slack.first, slack.end)
+    }
+
+    lane_is_done(trial, held[k], highest[k])
   }
 
   Tensions { held, winch: @tension, highest }
@@ -141,18 +402,35 @@ inline fn hold_section(
   edit cache: GripCache,
   edit crushes: Crushes,
 ) -> Row {
-  match pull.shape(job, passed) {
-    :run(run) => {
-      peak = hold_run(run, job.cable, cache.frictions, edit held, edit heading)
-      check_limits(job, pull, none, peak)
-      peak
+  spec frictions = old cache.frictions
+  proved require 0 <= passed < course(job, pull).size
+  proved require every k in 0..width {
+    identical(held[k], trial_of(job, pull, frictions[k]).held(passed + 1))
+  }
+
+  claim identical(cache.frictions, frictions)
+  claim if succeeds {
+    every k in 0..width {
+      holds_back(trial_of(job, pull, frictions[k]), passed, held[k], result[k])
     }
+  } else {
+    does_harm(job, pull, frictions)
+  }
+
+  (peak, radius): (Row, F64?) = match pull.shape(job, passed) {
+    :run(run) => (hold_run(run, job.cable, cache.frictions, edit held, edit heading), none)
     :bend(bend) => {
       at = cache.find(bend)
-      peak = hold_bend(bend, job.cable, cache.get(at), edit held)
-      check_limits(job, pull, bend.radius, peak)
-      crushes.add(pull, passed, bend.radius, cache.frictions, peak)
-      peak
+      (hold_bend(bend, job.cable, cache.get(at), edit held), bend.radius)
     }
   }
+
+  prove holds(course(job, pull)[passed], job.cable, frictions, old held, held, peak)
+  prove every k in 0..width {
+    trial = trial_of(job, pull, frictions[k])
+    identical(held[k], trial.held(passed)) and is_same(peak[k], trial.held_peak(passed))
+  }
+
+  check_limits(job, pull, passed, radius, cache.frictions, peak, edit crushes)
+  peak
 }

@@ -1,5 +1,6 @@
 // A way to do the job: one direction and a set of boxes. These give its pulls and its equipment.
 import ./job { Direction, Equipment, Job, Price, Shape }
+import ./physics { Section, Trial, section_of }
 
 // `boxes` holds joints between the route's ends, in rising order.
 pub data Setup { direction: Direction, boxes: List<Int> }
@@ -22,15 +23,33 @@ pub fn Pull.section(self, passed: Int) -> Int {
   if @direction is :forward { 2 * @start + passed } else { 2 * @end - 1 - passed }
 }
 
-// The claims use this, so that a slip in `Pull.section` can't hide from them.
-pub spec fn section_met(pull: Pull, passed: Int) -> Int {
-  match pull.direction {
-    :forward => 2 * pull.start + passed
-    :backward => 2 * pull.end - (passed + 1)
-  }
+// The claims use this, so that a slip in `Pull.shape` can't hide from them.
+spec fn section_met(job: Job, pull: Pull, passed: Int) -> Section {
+  if pull.direction is :forward { return job.route.section(2 * pull.start + passed) }
+  section = job.route.section(2 * pull.end - (passed + 1))
+  Section { ..section, entry: -section.exit, exit: -section.entry }
 }
 
+// A pull's sections, as the cable meets them.
+pub spec fn course(job: Job, pull: Pull) -> [Section] {
+  opaque
+
+  claim result.size == max(2 * (pull.end - pull.start), 0)
+
+  range_list(0, max(2 * (pull.end - pull.start), 0)).map(passed => section_met(job, pull, passed))
+}
+
+pub spec fn trial_of(job: Job, pull: Pull, friction: F64) -> Trial {
+  Trial { sections: course(job, pull), cable: job.cable, friction }
+}
+
+// Returns the shape that the cable meets after it has passed `passed` sections.
 pub inline fn Pull.shape(self, job: Job, passed: Int) -> Shape {
+  claim if 0 <= passed < course(job, self).size {
+    identical(section_of(result), course(job, self)[passed])
+  }
+
+  proof unfold course(job, self)
   job.route.shape(@section(passed)).facing(@direction)
 }
 
@@ -38,12 +57,9 @@ pub inline fn Pull.shape(self, job: Job, passed: Int) -> Shape {
 pub fn Pull.shapes(self, job: Job) -> List<Shape> {
   require @start <= @end <= job.route.size()
 
-  claim result.size == 2 * (@end - @start)
-  claim every passed, shape in result {
-    identical(shape, job.route.shape(section_met(self, passed)).facing(@direction))
-  }
+  claim identical(result.map(shape => section_of(shape)), course(job, self))
 
-  List.filled_by(@sections(), passed => job.route.shape(@section(passed)).facing(@direction))
+  List.filled_by(@sections(), passed => @shape(job, passed))
 }
 
 pub spec fn covers_once(pulls: [Pull], stretches: Int) -> Bool {

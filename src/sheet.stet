@@ -4,7 +4,7 @@ import parallel
 import ./job { Cable, Direction, Job, Money, Shape }
 import ./profile { Profile, follow }
 import ./rounded { Rounded, figure_of }
-import ./setup { Pull, Setup, covers_once, has_access, section_met }
+import ./setup { Pull, Setup, covers_once, has_access }
 import ./crush { Crush }
 import ./vector { width }
 import ./sweep { Rows, most_pulls }
@@ -17,18 +17,6 @@ pub type Sheet {
   pub readonly direction: Direction,
   pub readonly pulls: List<Pull>,
   batches: List<Batch>,
-}
-
-// A bend crushes the cable with its tension divided by its radius.
-spec fn is_unharmed(cable: Cable, shape: Shape, tension: F64) -> Bool {
-  tension < cable.max_tension
-    and if shape is :bend(bend) { tension < cable.max_sidewall * bend.radius }
-}
-
-spec fn is_safe(job: Job, pull: Pull, profile: Profile) -> Bool {
-  profile.peaks.size == pull.sections() and every passed, peak in profile.peaks {
-    is_unharmed(job.cable, job.route.shape(section_met(pull, passed)), peak)
-  }
 }
 
 spec fn is_shown(profile: Profile, cable: Cable, readings: Rounded, rows: Rows, lane: Int) -> Bool {
@@ -47,14 +35,13 @@ pub fn approve(job: Job, setup: Setup) -> Sheet {
   tested claim if succeeds {
     every number, pull in result.pulls {
       every at, friction in job.frictions {
-        is_safe(job, pull, follow(pull.shapes(job), job.cable, friction))
-          and is_shown(
-            follow(pull.shapes(job), job.cable, friction),
-            job.cable,
-            result.readings(number)[at / width],
-            result.readings(number)[at / width].rows[number % most_pulls],
-            at % width,
-          )
+        is_shown(
+          follow(pull.shapes(job), job.cable, friction),
+          job.cable,
+          result.readings(number)[at / width],
+          result.readings(number)[at / width].rows[number % most_pulls],
+          at % width,
+        )
       }
     }
   }
@@ -68,6 +55,7 @@ pub fn approve(job: Job, setup: Setup) -> Sheet {
 }
 
 fn approve_batch(job: Job, pulls: [Pull]) -> Batch {
+  proved require every pull in pulls { pull.start < pull.end }
   claim if succeeds {
     every pull in pulls { has_access(job, pull) }
   }

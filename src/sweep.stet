@@ -3,9 +3,10 @@
 import ./crush { Crush, Crushes }
 import ./grips { GripCache }
 import ./job { Friction, Job }
-import ./progress { Progress, Tensions }
-import ./setup { Pull }
-import ./turns { Track, TrackSet, Turns, tracks }
+import ./physics { Trial }
+import ./progress { Progress, Tensions, does_harm }
+import ./setup { Pull, trial_of }
+import ./turns { Track, TrackSet, Turns, has, take_first, tracks }
 import ./vector { Row, in_all_lanes, larger, row, width }
 
 pub const most_pulls = 512
@@ -16,6 +17,15 @@ pub const most_pulls = 512
 pub data Rows { feed: u16, winch: u16, highest: u16 }
 
 pub data Readings { lanes: Size, tensions: List<F64>, rows: List<Rows>, crush: Crush? = none }
+
+// Whether a trial is safe, and one lane of these rows has its readings.
+pub spec fn Rows.show(self, tensions: [F64], lane: Int, trial: Trial) -> Bool {
+  trial.is_safe()
+    and tensions.get(@feed + lane) == trial.feed()
+    and tensions.get(@winch + lane) == trial.winch()
+    and tensions.get(@highest + lane) is some(highest)
+    and trial.has_highest(highest)
+}
 
 // `number` is the position of the pull that a track is working on.
 data Slot { progress: Progress, number: Size? = none }
@@ -31,36 +41,111 @@ type Sweep {
 // Fails if any of the pulls reaches a limit at any of the frictions.
 pub simd fn measure(job: Job, pulls: [Pull], frictions: [Friction]) -> Readings {
   require 0 < frictions.size <= width, 0 < pulls.size <= most_pulls
+  proved require every pull in pulls { pull.start < pull.end }
 
-  // Spare lanes repeat the last friction.
-  var sweep = Sweep {
-    cache: GripCache(row(k => frictions[min(k, frictions.size - 1)])),
-    readings: Readings(job, pulls.size, frictions.size),
+  claim if succeeds {
+    result.lanes == frictions.size
+      and result.rows.size == pulls.size
+      and every number, pull in pulls {
+        every lane, friction in frictions {
+          result.rows[number].show(result.tensions, lane, trial_of(job, pull, friction))
+        }
+      }
+  } else {
+    any pull in pulls {
+      any friction in frictions { not trial_of(job, pull, friction).is_safe() }
+    }
   }
 
+  // Spare lanes repeat the last friction.
+  lanes = row(k => frictions[min(k, frictions.size - 1)])
+  var sweep = Sweep { cache: GripCache(lanes), readings: Readings(job, pulls.size, frictions.size) }
   var slots = [Slot { progress: Progress(job, pulls[0]) }; tracks], waiting = TrackSet.max_value()
   loop {
-    while waiting != 0 {
-      track = Track(waiting.trailing_zeros())
-      waiting &= waiting - 1
-      sweep.advance(job, pulls, track, edit slots[track])
+    invariant sweep.is_set_for(job, pulls, lanes) and sweep.readings.lanes == frictions.size
+    invariant every track in 0..tracks {
+      sweep.has_slot(job, pulls, track, slots[track], has(waiting, track))
     }
 
-    if sweep.turns.busy == 0 { break }
-    waiting = sweep.turns.take_slices()
+    invariant every number in 0..sweep.started {
+      sweep.readings.has_read(job, pulls, lanes, number)
+        or any track in 0..tracks { slots[track].number == number }
+    }
+
+    if waiting != 0 {
+      track = take_first(edit waiting)
+      sweep.advance(job, pulls, track, edit slots[track])
+    } else if sweep.turns.busy != 0 {
+      waiting = sweep.turns.take_slices()
+    } else {
+      break
+    }
+  }
+
+  prove every track in 0..tracks { slots[track].number is none }
+  prove sweep.started == pulls.size by { prove sweep.has_slot(job, pulls, 0, slots[0], false) }
+  prove every number, pull in pulls {
+    every lane, friction in frictions {
+      sweep.readings.rows[number].show(sweep.readings.tensions, lane, trial_of(job, pull, friction))
+    }
+  } by {
+    unfold sweep.readings.has_read(job, pulls, lanes, number)
   }
 
   sweep.readings.crush = sweep.crushes.most
   take sweep.readings
 }
 
+spec fn Sweep.is_set_for(self, job: Job, pulls: [Pull], frictions: Row) -> Bool {
+  identical(@cache.frictions, frictions)
+    and @started <= pulls.size
+    and @readings.is_set_for(job, pulls)
+}
+
+// A track that has a pull is in a bend, or is waiting at its end. One that hasn't is waiting for
+// one, unless there are no more.
+spec fn Sweep.has_slot(
+  self,
+  job: Job,
+  pulls: [Pull],
+  track: Track,
+  slot: Slot,
+  is_waiting: Bool,
+) -> Bool {
+  number =
+    slot.number else return not has(@turns.busy, track) and (is_waiting or @started == pulls.size)
+  pulls.get(number) == slot.progress.pull
+    and slot.progress.is_in_bend(job, @cache.frictions, @turns.entry(track))
+    and if is_waiting { @turns.is_through(track) } else { has(@turns.busy, track) }
+}
+
 // Takes a track into its next sloping bend, in this pull or a later one, if there is one.
 inline fn Sweep.advance(edit self, job: Job, pulls: [Pull], track: Track, edit slot: Slot) {
+  spec frictions = old @cache.frictions
+  proved require @is_set_for(job, pulls, frictions) and @has_slot(job, pulls, track, slot, true)
+  proved require every pull in pulls { pull.start < pull.end }
+  claim if fails {
+    any pull in pulls { does_harm(job, pull, frictions) }
+  }
+
+  claim if succeeds {
+    @is_set_for(job, pulls, frictions)
+      and @has_slot(job, pulls, track, slot, false)
+      and @turns.keeps_others(old @turns, track)
+      and @goes_on_from(old self, job, pulls, old slot.number, slot.number)
+  }
+
   if slot.number is not none {
-    slot.progress.leave_bend(job, @turns.crossing(track), @cache.frictions, edit @crushes)
+    slot.progress.leave_bend(job, @turns, track, @cache.frictions, edit @crushes)
   }
 
   loop {
+    invariant @is_set_for(job, pulls, frictions) and identical(@turns, old @turns)
+    invariant @goes_on_from(old self, job, pulls, old slot.number, slot.number)
+    invariant if slot.number is some(number) {
+      pulls.get(number) == slot.progress.pull and slot.progress.is_sound(job, frictions)
+    }
+
     number = slot.number else @started
     if slot.number is none {
       if number == pulls.size { return }
@@ -69,8 +154,44 @@ inline fn Sweep.advance(edit self, job: Job, pulls: [Pull], track: Track, edit s
     }
 
     if slot.progress.reach_bend(job, edit @turns, track, edit @cache, edit @crushes) { return }
-    @readings.set(job, number, slot.progress.finish(job, edit @cache, edit @crushes))
+    tensions = slot.progress.finish(job, edit @cache, edit @crushes)
+    @readings.set(job, proof_only(pulls), proof_only(frictions), number, tensions)
     slot.number = none
+  }
+}
+
+// No pull is dropped: one that was read, was on this track or has since been started is now read or
+// on this track.
+spec fn Sweep.goes_on_from(
+  self,
+  earlier: Sweep,
+  job: Job,
+  pulls: [Pull],
+  had: Size?,
+  has_now: Size?,
+) -> Bool {
+  frictions = earlier.cache.frictions
+  @started >= earlier.started
+    and @readings.lanes == earlier.readings.lanes
+    and every number in 0..@started {
+      if earlier.readings.has_read(job, pulls, frictions, number)
+          or had == number
+          or number >= earlier.started {
+        @readings.has_read(job, pulls, frictions, number) or has_now == number
+      }
+    }
+}
+
+spec fn Readings.is_set_for(self, job: Job, pulls: [Pull]) -> Bool {
+  @rows.size == pulls.size
+    and @lanes <= min(width, @tensions.size)
+    and every lane in 0..@lanes { @tensions[lane] == job.cable.back_tension }
+}
+
+spec fn Readings.has_read(self, job: Job, pulls: [Pull], frictions: Row, number: Int) -> Bool {
+  opaque
+  0 <= number < min(pulls.size, @rows.size) and every lane in 0..min(@lanes, width) {
+    @rows[number].show(@tensions, lane, trial_of(job, pulls[number], frictions[lane]))
   }
 }
 
@@ -81,17 +202,80 @@ fn Readings.new(job: Job, pulls: Size, lanes: Size) -> Readings {
   Readings { lanes, tensions, rows: List.filled(pulls, Rows { feed: 0, winch: 0, highest: 0 }) }
 }
 
-inline fn Readings.set(edit self, job: Job, number: Size, tensions: Tensions) {
+inline fn Readings.set(
+  edit self,
+  job: Job,
+  _pulls: ProofOnly<[Pull]>,
+  _frictions: ProofOnly<Row>,
+  number: Size,
+  tensions: Tensions,
+) {
+  proved require @is_set_for(job, _pulls)
+    and number < _pulls.size
+    and tensions.are_of(job, _pulls[number], _frictions)
+  claim @is_set_for(job, _pulls) and @lanes == old @lanes
+  claim every other in 0.._pulls.size {
+    if other == number or (old self).has_read(job, _pulls, _frictions, other) {
+      @has_read(job, _pulls, _frictions, other)
+    }
+  }
+
   Tensions { held, winch, highest } = tensions
   back = job.cable.back_tension
   var rows = Rows { feed: 0, winch: 0, highest: 0 }
   if not in_all_lanes(k => held[k] <= back) { rows.feed = @keep(row(k => larger(held[k], back))) }
+  prove every lane in 0..@lanes { @tensions.get(rows.feed + lane) == max(held[lane], back) }
   rows.winch = @keep(winch)
   rows.highest = if in_all_lanes(k => highest[k] == winch[k]) { rows.winch } else { @keep(highest) }
   @rows[number] = rows
+  prove every lane in 0..@lanes {
+    rows.show(@tensions, lane, trial_of(job, _pulls[number], _frictions[lane]))
+  } by {
+    prove @tensions.get(rows.feed + lane) == max(held[lane], back)
+    prove @tensions.get(rows.winch + lane) == winch[lane]
+    prove @tensions.get(rows.highest + lane) == highest[lane]
+  }
+
+  prove @has_read(job, _pulls, _frictions, number) by {
+    unfold @has_read(job, _pulls, _frictions, number)
+  }
+
+  prove every other in 0.._pulls.size {
+    if other != number and (old self).has_read(job, _pulls, _frictions, other) {
+      @has_read(job, _pulls, _frictions, other)
+    }
+  } by {
+    stays_read(old self, self, job, _pulls, _frictions, other)
+  }
+}
+
+proof fn stays_read(
+  earlier: Readings,
+  later: Readings,
+  job: Job,
+  pulls: [Pull],
+  frictions: Row,
+  number: Int,
+) {
+  require earlier.has_read(job, pulls, frictions, number), later.lanes == earlier.lanes
+  require later.rows.get(number) == earlier.rows.get(number), later.extends(earlier)
+
+  claim later.has_read(job, pulls, frictions, number)
+
+  unfold earlier.has_read(job, pulls, frictions, number)
+  unfold later.has_read(job, pulls, frictions, number)
+}
+
+spec fn Readings.extends(self, earlier: Readings) -> Bool {
+  @tensions.size >= earlier.tensions.size
+    and every at, tension in earlier.tensions { identical(@tensions[at], tension) }
 }
 
 inline fn Readings.keep(edit self, tensions: Row) -> u16 {
+  claim @extends(old self) and @lanes == old @lanes and @rows == old @rows
+  claim @tensions.size == result + @lanes and @lanes <= width
+  claim every lane in 0..@lanes { identical(@tensions[result + lane], tensions[lane]) }
+
   at = u16(@tensions.size)
   @tensions.extend(tensions[..@lanes])
   at
