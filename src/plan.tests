@@ -30,6 +30,6 @@ test "no setup in either direction is cheaper than the one that's recommended" (
   chosen = make(job).sheet
   for direction in Direction.all {
     (cost, _) = plain.cheapest(job, direction, 0.999) else continue
-    expect chosen is some(approved) and approved.cost() <= cost
+    expect chosen is some(approved) and approved.cost <= cost
   }
 }

@@ -129,7 +129,7 @@ pub inline fn Progress.reach_bend(
   spec frictions = old cache.frictions
   proved require @is_sound(job, frictions)
   claim @pull == old @pull and identical(cache.frictions, frictions)
-  claim if fails { does_harm(job, @pull, frictions) }
+  claim if fails refusal { refusal.pull == @pull and does_harm(job, @pull, frictions) }
   claim if succeeds {
     if result {
       @is_in_bend(job, frictions, turns.entry(track))
@@ -180,7 +180,8 @@ pub inline fn Progress.leave_bend(
 ) {
   proved require @is_in_bend(job, frictions, turns.entry(track)) and turns.is_through(track)
   claim @pull == old @pull
-  claim if succeeds { @is_sound(job, frictions) } else { does_harm(job, @pull, frictions) }
+  claim if succeeds { @is_sound(job, frictions) }
+  claim if fails refusal { refusal.pull == @pull and does_harm(job, @pull, frictions) }
 
   proof unfold @is_in_bend(job, frictions, turns.entry(track))
   @pass(
@@ -205,7 +206,8 @@ inline fn Progress.pass(
   proved require @is_sound(job, frictions) and @comes_to(job, frictions, _entry, radius)
   proved require crossing.follows(_entry)
   claim @pull == old @pull
-  claim if succeeds { @is_sound(job, frictions) } else { does_harm(job, @pull, frictions) }
+  claim if succeeds { @is_sound(job, frictions) }
+  claim if fails refusal { refusal.pull == @pull and does_harm(job, @pull, frictions) }
 
   spec was = self
   spec (first, end) = (@slack?.first else @passed, @slack?.end else 0)
@@ -277,9 +279,9 @@ inline fn check_limits(
 
   claim if succeeds {
     every k in 0..width { is_unharmed(job.cable, course(job, pull)[passed], peak[k]) }
-  } else {
-    does_harm(job, pull, frictions)
   }
+
+  claim if fails refusal { refusal.pull == pull and does_harm(job, pull, frictions) }
 
   prove every k in 0..width {
     if not is_unharmed(job.cable, course(job, pull)[passed], peak[k]) {
@@ -305,11 +307,8 @@ pub inline fn Progress.finish(
   spec frictions = old cache.frictions
   proved require @is_sound(job, frictions) and @has_arrived()
   claim identical(cache.frictions, frictions)
-  claim if succeeds {
-    result.are_of(job, @pull, frictions)
-  } else {
-    does_harm(job, @pull, frictions)
-  }
+  claim if succeeds { result.are_of(job, @pull, frictions) }
+  claim if fails refusal { refusal.pull == @pull and does_harm(job, @pull, frictions) }
 
   if @slack is some(slack) { return @hold_back(job, slack, edit cache, edit crushes) }
   proof unfold @is_sound(job, frictions)
@@ -336,11 +335,8 @@ simd fn Progress.hold_back(
   spec frictions = old cache.frictions
   proved require @is_sound(job, frictions) and @has_arrived() and @slack == slack
   claim identical(cache.frictions, frictions)
-  claim if succeeds {
-    result.are_of(job, @pull, frictions)
-  } else {
-    does_harm(job, @pull, frictions)
-  }
+  claim if succeeds { result.are_of(job, @pull, frictions) }
+  claim if fails refusal { refusal.pull == @pull and does_harm(job, @pull, frictions) }
 
   var held = [0.0; width], highest = copy @highest, heading = Heading(), passed = slack.end
   proof unfold @is_sound(job, frictions)
@@ -413,9 +409,9 @@ inline fn hold_section(
     every k in 0..width {
       holds_back(trial_of(job, pull, frictions[k]), passed, held[k], result[k])
     }
-  } else {
-    does_harm(job, pull, frictions)
   }
+
+  claim if fails refusal { refusal.pull == pull and does_harm(job, pull, frictions) }
 
   (peak, radius): (Row, F64?) = match pull.shape(job, passed) {
     :run(run) => (hold_run(run, job.cable, cache.frictions, edit held, edit heading), none)

@@ -235,7 +235,7 @@ fn headline(job: Job, sheet: Sheet) -> Text {
   "Feed the cable in at {name(job, route.feed_joint())}, "
     + "and pull it toward {name(job, route.winch_joint())}.\n"
     + "{length(job, 0, route.sections())}, {sheet.pulls.size.with_noun("pull", "pulls")}, "
-    + "{price_tag(sheet.pulls.size - 1, sheet.cost())}\n"
+    + "{price_tag(sheet.pulls.size - 1, sheet.cost)}\n"
 }
 
 fn most_stressed_bend(job: Job, sheet: Sheet) -> Text {

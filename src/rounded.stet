@@ -15,6 +15,7 @@ pub type Rounded {
   pub readonly figures: Column,
   pub readonly rows: List<Rows>,
   pub readonly crush: Crush?,
+  pub readonly tensions: ProofOnly<[F64]>,  // The figures were rounded from these.
 }
 
 // The tension is under the limit.
@@ -24,6 +25,9 @@ pub fn figure_of(tension: F64, cable: Cable) -> u64 {
 
 // The figures are followed by at least `width` more, so that any row can be read as a vector.
 pub simd fn Rounded.of(take readings: Readings, cable: Cable) -> Rounded {
+  claim identical(result.tensions, readings.tensions)
+  claim result.rows == readings.rows and result.lanes == readings.lanes
+
   size = readings.tensions.size
   var figures = Column()
   figures.reserve(size + width)
@@ -41,7 +45,13 @@ pub simd fn Rounded.of(take readings: Readings, cable: Cable) -> Rounded {
 
   for at in figures.size()..size { figures.push(figure_of(readings.tensions[at], cable)) }
   figures.extend([0; width])
-  Rounded { lanes: readings.lanes, figures, rows: take readings.rows, crush: readings.crush }
+  Rounded {
+    lanes: readings.lanes,
+    figures,
+    rows: take readings.rows,
+    crush: readings.crush,
+    tensions: proof_only(readings.tensions),
+  }
 }
 
 // This is `tenths` in a form that vectors can do. Adding 2^52 puts a whole number in the low bits.

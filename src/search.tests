@@ -68,7 +68,7 @@ fn expect_plain_choice(job: Job, direction: Direction) {
 
   expect plain.cheapest(job, direction, 1.001) is some(least) and least <= (rank.cost, rank.boxes)
   if strict is some(most) { expect (rank.cost, rank.boxes) <= most }
-  expect sheet.approve(job, setup).cost() == rank.cost and setup.boxes.size == rank.boxes
+  expect sheet.approve(job, setup).cost == rank.cost and setup.boxes.size == rank.boxes
   for pull in setup.pulls(job) {
     expect plain.load(pull.shapes(job), job.cable, job.frictions) < 1.001
   }
@@ -85,7 +85,7 @@ test "the sheet approves what the search finds, on a long route" (seed: u32, dir
   job = samples.job(edit rng, 40)
   strong = Job { ..job, cable: Cable { ..job.cable, max_tension: 1e6, max_sidewall: 1e6 } }
   if cheapest(strong, direction) is :passes(setup, rank) {
-    expect sheet.approve(strong, setup).cost() == rank.cost
+    expect sheet.approve(strong, setup).cost == rank.cost
   }
 }
 
@@ -102,7 +102,7 @@ test "the search and the sheet agree at the ends of every range" (
   cable = Cable { weight, max_tension, max_sidewall, back_tension }
   job = Job { units: :us, cable, frictions: [0.001, 2.0], route: samples.route(edit rng, shapes) }
   if cheapest(job, each(Direction.all)) is :passes(setup, rank) {
-    expect sheet.approve(job, setup).cost() == rank.cost
+    expect sheet.approve(job, setup).cost == rank.cost
   }
 }
 

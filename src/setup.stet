@@ -67,15 +67,31 @@ pub spec fn covers_once(pulls: [Pull], stretches: Int) -> Bool {
     and every pull in pulls { pull.start < pull.end <= stretches }
 }
 
+// The pulls in the job file's order: from the first end to each box in turn, and on to the other.
+pub spec fn Setup.pull(self, job: Job, number: Int) -> Pull {
+  Pull {
+    start: Size.of(@boxes.get(number - 1) else 0) else 0,
+    end: Size.of(@boxes.get(number) else job.route.size()) else 0,
+    direction: @direction,
+  }
+}
+
+pub spec fn Setup.has_pulls(self, job: Job, pulls: [Pull]) -> Bool {
+  pulls.size == @boxes.size + 1 and every number, pull in pulls { pull == @pull(job, number) }
+}
+
 // Returns the pulls in the job file's order, whichever way they go.
 pub fn Setup.pulls(self, job: Job) -> List<Pull> {
   claim covers_once(result, job.route.size())
   claim every pull in result { pull.direction == @direction }
+  claim @has_pulls(job, result)
 
   var pulls = List<Pull>(), start: Size = 0
   pulls.reserve_exact(@boxes.size + 1)
-  for joint in @boxes {
+  for done, joint in @boxes {
     invariant start < job.route.size() and covers_once(pulls, start)
+    invariant pulls.size == done and start == (@boxes.get(done - 1) else 0)
+    invariant every number, pull in pulls { pull == @pull(job, number) }
 
     if not start < joint < job.route.size() { panic("a setup's boxes are out of order") }
     pulls.push(Pull { start, end: joint, direction: @direction })
@@ -121,6 +137,14 @@ pub spec fn kit_cents(job: Job, pull: Pull) -> Int? {
 }
 
 pub spec fn has_access(job: Job, pull: Pull) -> Bool { kit_cents(job, pull) is not none }
+
+pub spec fn total_cents(job: Job, pulls: [Pull]) -> Int {
+  pulls.sum(pull => kit_cents(job, pull) else 0)
+}
+
+pub spec fn is_safe(job: Job, pull: Pull) -> Bool {
+  every friction in job.frictions { trial_of(job, pull, friction).is_safe() }
+}
 
 pub fn Pull.kit(self, job: Job) -> Kit {
   claim succeeds == has_access(job, self)

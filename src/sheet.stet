@@ -1,13 +1,15 @@
 // Works a setup out in full, and approves it only if it keeps the rules. Nothing here trusts the
 // search, and only this module can make a Sheet.
 import parallel
-import ./job { Cable, Direction, Job, Money, Shape }
-import ./profile { Profile, follow }
-import ./rounded { Rounded, figure_of }
-import ./setup { Pull, Setup, covers_once, has_access }
 import ./crush { Crush }
-import ./vector { width }
+import ./job { Cable, Direction, Friction, Job, Money }
+import ./physics { Trial }
+import ./profile { Profile, follow }
+import ./progress { OverLimit }
+import ./rounded { Rounded, figure_of }
+import ./setup { NotAllowed, Pull, Setup, covers_once, has_access, is_safe, total_cents, trial_of }
 import ./sweep { Rows, most_pulls }
+import ./vector { width }
 
 // What `most_pulls` pulls cost, and their readings at each `width` of the job's frictions.
 data Batch { cost: Money, readings: List<Rounded> }
@@ -16,7 +18,58 @@ data Batch { cost: Money, readings: List<Rounded> }
 pub type Sheet {
   pub readonly direction: Direction,
   pub readonly pulls: List<Pull>,
+  pub readonly cost: Money,
   batches: List<Batch>,
+}
+
+// All that a crew relies on.
+pub spec fn Sheet.is_sound(self, job: Job) -> Bool {
+  covers_once(@pulls, job.route.size())
+    and (every pull in @pulls {
+      pull.direction == @direction and has_access(job, pull) and is_safe(job, pull)
+    })
+    and @cost.units == total_cents(job, @pulls)
+    and every number, pull in @pulls {
+      @batches.get(number / most_pulls) is some(batch)
+        and has_readings(job, pull, batch.readings, number % most_pulls)
+    }
+}
+
+// Before they were rounded, the pull's readings at every friction were the model's.
+spec fn has_readings(job: Job, pull: Pull, readings: [Rounded], number: Int) -> Bool {
+  every at, friction in job.frictions {
+    readings.get(at / width) is some(group)
+      and group.rows.get(number) is some(rows)
+      and rows.show(group.tensions, at % width, trial_of(job, pull, friction))
+  }
+}
+
+// The model's tensions are also the ones that `follow` gives for the pull's shapes.
+pub proof fn follow_gives_the_trial(job: Job, pull: Pull, friction: Friction) {
+  spec trial = trial_of(job, pull, friction)
+
+  require pull.start <= pull.end <= job.route.size()
+
+  claim if pull.shapes(job) returns shapes and follow(shapes, job.cable, friction) returns profile {
+    identical(profile.feed, trial.feed())
+      and identical(profile.winch, trial.winch())
+      and profile.peaks.size == pull.sections()
+      and every at, peak in profile.peaks { identical(peak, trial.peak(at)) }
+  }
+}
+
+// Whatever the formulas are, a crew is never told to expect a tension that would harm the cable.
+pub proof fn readings_are_under_the_limit(rows: Rows, tensions: [F64], lane: Int, trial: Trial) {
+  require rows.show(tensions, lane, trial)
+
+  claim tensions[rows.feed + lane] <= tensions[rows.highest + lane]
+  claim tensions[rows.winch + lane] <= tensions[rows.highest + lane]
+  claim trial.cable.back_tension <= tensions[rows.highest + lane] < trial.cable.max_tension
+
+  last = trial.sections.size - 1
+  prove last >= 0 and trial.peak(0) <= tensions[rows.highest + lane]
+  prove trial.peak(last) <= tensions[rows.highest + lane]
+  prove trial.feed() <= trial.peak(0) and trial.winch() <= trial.peak(last)
 }
 
 spec fn is_shown(profile: Profile, cable: Cable, readings: Rounded, rows: Rows, lane: Int) -> Bool {
@@ -27,11 +80,18 @@ spec fn is_shown(profile: Profile, cable: Cable, readings: Rounded, rows: Rows, 
 }
 
 pub fn approve(job: Job, setup: Setup) -> Sheet {
-  claim if succeeds { covers_once(result.pulls, job.route.size()) }
+  claim if succeeds { result.is_sound(job) }
   claim if succeeds {
-    every pull in result.pulls { has_access(job, pull) }
+    result.direction == setup.direction and setup.has_pulls(job, result.pulls)
   }
 
+  // A setup is refused only for a pull of its own that breaks a rule.
+  claim if fails OverLimit { pull } { setup.pulls(job).has(pull) and not is_safe(job, pull) }
+  claim if fails NotAllowed { .. } {
+    any pull in setup.pulls(job) { not has_access(job, pull) }
+  }
+
+  // This is for the rounding of the readings.
   tested claim if succeeds {
     every number, pull in result.pulls {
       every at, friction in job.frictions {
@@ -51,32 +111,72 @@ pub fn approve(job: Job, setup: Setup) -> Sheet {
     pulls.size.ceil_div(most_pulls),
     number => approve_batch(job, pulls.chunk_up_to(number, most_pulls)),
   )
-  Sheet { direction: setup.direction, pulls, batches }
+
+  prove every number, batch in batches { batch.is_of(job, pulls.chunk_up_to(number, most_pulls)) }
+  prove every number, pull in pulls {
+    has_access(job, pull)
+      and is_safe(job, pull)
+      and has_readings(job, pull, batches[number / most_pulls].readings, number % most_pulls)
+  } by {
+    prove pulls.chunk_up_to(number / most_pulls, most_pulls)[number % most_pulls] == pull
+  }
+
+  var cost: Money = 0
+  for number, batch in batches {
+    invariant cost.units == total_cents(job, pulls[..min(number * most_pulls, pulls.size)])
+
+    cost += batch.cost
+  }
+
+  Sheet { direction: setup.direction, pulls, cost, batches }
+}
+
+spec fn Batch.is_of(self, job: Job, pulls: [Pull]) -> Bool {
+  @cost.units == total_cents(job, pulls) and every number, pull in pulls {
+    has_access(job, pull) and is_safe(job, pull) and has_readings(job, pull, @readings, number)
+  }
 }
 
 fn approve_batch(job: Job, pulls: [Pull]) -> Batch {
   proved require every pull in pulls { pull.start < pull.end }
-  claim if succeeds {
-    every pull in pulls { has_access(job, pull) }
+  claim if succeeds { result.is_of(job, pulls) }
+  claim if fails OverLimit { pull } { pulls.has(pull) and not is_safe(job, pull) }
+  claim if fails NotAllowed { .. } {
+    any pull in pulls { not has_access(job, pull) }
   }
 
   var cost: Money = 0
-  for pull in pulls {
+  for done, pull in pulls {
+    invariant cost.units == total_cents(job, pulls[..done])
+    invariant every at in 0..done { has_access(job, pulls[at]) }
+
     kit = pull.kit(job)
     cost += kit.feed.price + kit.winch.price
   }
 
-  Batch {
-    cost,
-    readings: job.frictions.chunks(width)
-      .map(frictions => Rounded.of(sweep.measure(job, pulls, frictions), job.cable)),
+  var readings = List<Rounded>()
+  for group in 0..job.frictions.size.ceil_div(width) {
+    invariant readings.size == group
+    invariant every number, pull in pulls {
+      every at in 0..min(group * width, job.frictions.size) {
+        readings[at / width].rows.get(number) is some(rows)
+          and rows.show(
+            readings[at / width].tensions,
+            at % width,
+            trial_of(job, pull, job.frictions[at]),
+          )
+      }
+    }
+
+    frictions = job.frictions.chunk_up_to(group, width)
+    readings.push(Rounded.of(sweep.measure(job, pulls, frictions), job.cable))
   }
+
+  Batch { cost, readings }
 }
 
 // Returns the readings of the batch that has this pull, which is at `pull % most_pulls` in it.
 pub inline fn Sheet.readings(self, pull: Size) -> [Rounded] { @batches[pull / most_pulls].readings }
-
-pub fn Sheet.cost(self) -> Money { @batches.sum(batch => batch.cost) }
 
 // Returns none if the route has no bends.
 pub fn Sheet.most_stressed_bend(self) -> Crush? {

@@ -13,7 +13,7 @@ fn corner(max_tension: Int, max_sidewall: Int) -> Job {
 }
 
 test "a setup is approved just under both limits" {
-  expect approve(corner(220, 439), forward()).cost() == 1.5
+  expect approve(corner(220, 439), forward()).cost == 1.5
 }
 
 test "either limit alone refuses a setup, though it passes at the lower friction" {
@@ -23,7 +23,7 @@ test "either limit alone refuses a setup, though it passes at the lower friction
 }
 
 test "a box takes the tension off, and adds its price and a winch's" {
-  expect approve(corner(101, 201), forward([1])).cost() == 321.5
+  expect approve(corner(101, 201), forward([1])).cost == 321.5
 }
 
 test "a tension that's exactly at the limit isn't under it" {

@@ -51,10 +51,11 @@ pub simd fn measure(job: Job, pulls: [Pull], frictions: [Friction]) -> Readings 
           result.rows[number].show(result.tensions, lane, trial_of(job, pull, friction))
         }
       }
-  } else {
-    any pull in pulls {
-      any friction in frictions { not trial_of(job, pull, friction).is_safe() }
-    }
+  }
+
+  claim if fails refusal {
+    pulls.has(refusal.pull)
+      and any friction in frictions { not trial_of(job, refusal.pull, friction).is_safe() }
   }
 
   // Spare lanes repeat the last friction.
@@ -124,8 +125,8 @@ inline fn Sweep.advance(edit self, job: Job, pulls: [Pull], track: Track, edit s
   spec frictions = old @cache.frictions
   proved require @is_set_for(job, pulls, frictions) and @has_slot(job, pulls, track, slot, true)
   proved require every pull in pulls { pull.start < pull.end }
-  claim if fails {
-    any pull in pulls { does_harm(job, pull, frictions) }
+  claim if fails refusal {
+    pulls.has(refusal.pull) and does_harm(job, refusal.pull, frictions)
   }
 
   claim if succeeds {
