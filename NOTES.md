@@ -16,6 +16,7 @@
 ## Other rules
 - Between setups that cost the same, fewer boxes win. Next is the one whose pulling comes least near a limit, leaving out tension that only comes from braking. Last is the direction in which the job was written.
 - A tension that reaches a limit, or comes within a millionth of it, doesn't pass. No other safety factor is added.
+- A pull that the search passes and the sheet's check refuses doesn't pass, and the search goes on without it. Only rounding, at sizes far beyond any real job's, is known to cause that.
 - A cable is never pushed. Where it would run away downhill, it's taken to be braked at the feed just enough to stay taut, and the tension with which it hangs counts against both limits. The sheet gives the braking.
 - A winch reading is the tension on the cable's head as it arrives. The rope's own weight and friction are left out, and so are the cable's stiffness and jamming.
 - A bend that's level at both ends is level throughout, and a bend of 180 degrees turns sideways.

@@ -13,8 +13,8 @@ import ./setup { Pull }
 
 const width = 8
 
-// Lanes stop this far short of a limit. The sheet works out braking from the other end, and its
-// rounding mustn't refuse a setup that passed here.
+// Lanes stop this far short of a limit. The sheet works out braking from the other end, and this
+// covers the difference in rounding unless one limit is some billionth of a tension elsewhere.
 pub const margin = 0.999_999
 
 const failed = F64.infinity()
@@ -79,6 +79,11 @@ pub fn Lanes.add(edit self, rank: Rank) {
 pub fn Lanes.leader(self) -> (Int, Rank)? {
   (at, rank) = try best_lane(@bills, @strains)
   (@first + at, rank)
+}
+
+// Counts a setup as one that has failed.
+pub fn Lanes.give_up(edit self, setup: Int) {
+  @strains[(setup - @first) / width][(setup - @first) % width] = failed
 }
 
 // Takes every lane through one section, and returns whether any setup is left.

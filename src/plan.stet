@@ -1,36 +1,54 @@
 // Chooses the direction. The search proposes a setup, and the sheet has the last word.
 import parallel
 import ./job { Direction, Job }
+import ./lanes { Rank }
+import ./progress { OverLimit }
 import ./route { long_route }
 import ./search { Outcome }
-import ./setup { Setup }
+import ./setup { Pull, Setup }
 import ./sheet { Sheet }
 
 // `sheet` is none if no setup passes.
 pub data Plan { sheet: Sheet?, forward: Outcome, backward: Outcome }
 
 pub fn make(job: Job) -> Plan {
-  (forward, backward) = if job.route.size() < long_route {
-    (search.cheapest(job, :forward), search.cheapest(job, :backward))
-  } else {
-    parallel.both_complete(
-      () => search.cheapest(job, :forward),
-      () => search.cheapest(job, :backward),
-    )
-  }
+  // The search and the sheet round differently. If the sheet refuses a pull, which takes sizes far
+  // beyond any real job's, the search tries again without it.
+  var refused = List<Pull>()
+  loop {
+    (forward, backward) = search_both_ways(job, refused)
+    (setup, rank) = better(forward, backward) else return Plan { sheet: none, forward, backward }
+    approved = sheet.approve(job, setup) catch e {
+      OverLimit(refusal) = e else panic("the search put equipment where it isn't allowed")
+      if refused.has(refusal.pull) { panic("the search chose a pull that had been refused") }
+      refused.push(refusal.pull)
+      continue
+    }
 
-  setup = better(forward, backward) else return Plan { sheet: none, forward, backward }
-  approved = sheet.approve(job, setup) catch _ {
-    panic("the search chose a setup that breaks a rule")
+    if approved.cost != rank.cost { panic("the search and the sheet disagree about the cost") }
+    return Plan { sheet: approved, forward, backward }
   }
-
-  Plan { sheet: approved, forward, backward }
 }
 
-fn better(forward: Outcome, backward: Outcome) -> read Setup? {
+fn search_both_ways(job: Job, refused: [Pull]) -> (Outcome, Outcome) {
+  if job.route.size() < long_route {
+    return (search.cheapest(job, :forward, refused), search.cheapest(job, :backward, refused))
+  }
+
+  parallel.both_complete(
+    () => search.cheapest(job, :forward, refused),
+    () => search.cheapest(job, :backward, refused),
+  )
+}
+
+fn better(forward: Outcome, backward: Outcome) -> (read Setup, Rank)? {
   match (forward, backward) {
-    (:passes(ahead, rank), :passes(back, rival)) => if rival.beats(rank) { back } else { ahead }
-    (:passes(only, _), _) | (_, :passes(only, _)) => only
+    (:passes(ahead, rank), :passes(back, rival)) => if rival.beats(rank) {
+      (back, rival)
+    } else {
+      (ahead, rank)
+    }
+    (:passes(only, rank), _) | (_, :passes(only, rank)) => (only, rank)
     else => none
   }
 }

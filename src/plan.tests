@@ -33,3 +33,27 @@ test "no setup in either direction is cheaper than the one that's recommended" (
     expect chosen is some(approved) and approved.cost <= cost
   }
 }
+
+// The cable hangs from a bend that can bear a millionth of a pound, by way of a tension of
+// hundreds. At this length the search's rounding passes the whole route as one pull, and the
+// sheet's doesn't.
+fn knife_edge(middle: Str) -> Job {
+  samples.job_from(
+    "weight 0.001;max-tension 1000000000;max-sidewall 0.001;friction 0.001;place A reel 0;run 0;"
+      + "bend 0.001 radius 0.001;run 300000000;{middle};bend 0.4 radius 1000000000;"
+      + "run 47249725.23985116 slope -0.4;place B winch 0"
+  )
+}
+
+test "a pull that only the sheet refuses doesn't pass" {
+  job = knife_edge("")
+  expect search.cheapest(job, :forward) is :passes(_, _)
+  chosen = make(job)
+  expect chosen.sheet is none and chosen.forward == :stuck(5)
+}
+
+test "and the cheapest setup without that pull is recommended" {
+  job = knife_edge("place M box 7 winch 1")
+  expect search.cheapest(job, :forward) is :passes(_, Rank { boxes: 0, .. })
+  expect make(job).sheet?.cost == 8
+}

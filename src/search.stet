@@ -21,10 +21,12 @@ pub type Outcome =
 // no boxes and no parent.
 data Candidate { joint: Int, parent: Int }
 
-pub fn cheapest(job: Job, direction: Direction) -> Outcome {
+// The setup has none of the pulls that the sheet has `refused`.
+pub fn cheapest(job: Job, direction: Direction, refused: [Pull] = []) -> Outcome {
   route = Pull { start: 0, end: job.route.size(), direction }
   ends = route.kit(job) catch e { return :no_access(e) }
   price = ends.feed.price + ends.winch.price
+  if not refused.is_empty() { return by_marching(job, route, price, refused) }
   by_scouting(job, route, price) catch NotWorthIt(_) { by_marching(job, route, price) }
 }
 
@@ -51,7 +53,7 @@ fn last_section(job: Job, route: Pull, stretch: Size) -> Int {
   route.section(2 * stretch + Int(is_through))
 }
 
-fn by_marching(job: Job, route: Pull, ends: Money) -> Outcome {
+fn by_marching(job: Job, route: Pull, ends: Money, refused: [Pull] = []) -> Outcome {
   direction = route.direction
   var lanes = Lanes(job.cable, job.frictions), candidates = List<Candidate>()
   candidates.push(Candidate { joint: route.feed_joint(), parent: 0 })
@@ -60,8 +62,10 @@ fn by_marching(job: Job, route: Pull, ends: Money) -> Outcome {
   for passed in 0..route.sections() {
     section = route.section(passed)
     joint = (section + 1) / 2
-    if passed > 0 and passed % 2 == 0 and price_of_stop(job, joint) is some(price) {
-      (parent, rank) = leader(lanes)
+    if passed > 0
+        and passed % 2 == 0
+        and price_of_stop(job, joint) is some(price)
+        and leader(lanes, candidates, direction, joint, refused) is some((parent, rank)) {
       candidates.push(Candidate { joint, parent })
       lanes.add(Rank { cost: rank.cost + price, boxes: rank.boxes + 1, strain: rank.strain })
     }
@@ -69,7 +73,8 @@ fn by_marching(job: Job, route: Pull, ends: Money) -> Outcome {
     if not lanes.march_section(job, section, direction) { return :stuck(section) }
   }
 
-  (winner, rank) = leader(lanes)
+  (winner, rank) = leader(lanes, candidates, direction, route.winch_joint(), refused)
+    else return :stuck(route.section(route.sections() - 1))
   :passes(Setup { direction, boxes: boxes_of(candidates, winner).sorted() }, rank)
 }
 
@@ -77,8 +82,25 @@ pub fn price_of_stop(job: Job, joint: Int) -> Money? {
   Money.units(try job.route.stop_cents(joint))
 }
 
-fn leader(lanes: Lanes) -> (Int, Rank) {
-  lanes.leader() else panic("the search stops when no setup is left")
+// Returns the best setup whose latest pull may end at this joint.
+fn leader(
+  lanes: Lanes,
+  candidates: [Candidate],
+  direction: Direction,
+  joint: Int,
+  refused: [Pull],
+) -> (Int, Rank)? {
+  if refused.is_empty() { return lanes.leader() }
+  var rest = copy lanes
+  loop {
+    (number, rank) = try rest.leader()
+    feed = candidates[number].joint
+    if not refused.has(Pull { start: min(feed, joint), end: max(feed, joint), direction }) {
+      return (number, rank)
+    }
+
+    rest.give_up(number)
+  }
 }
 
 fn boxes_of(candidates: [Candidate], winner: Int) -> List<Int> {

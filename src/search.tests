@@ -37,6 +37,18 @@ test "of boxes that cost the same, the one that strains the cable least is chose
   expect boxes_in(job, each(Direction.all)) == [2]
 }
 
+test "a pull that the sheet has refused isn't used, though a longer one from its feed may be" {
+  job = route(
+    "place A reel 0 winch 0;run 40;place B box 1 winch 0;run 20;place C box 2 winch 0;run 60;"
+      + "place D reel 0 winch 0"
+  )
+
+  direction = each(Direction.all)
+  refused = each(Pull { start: 0, end: 1, direction }, Pull { start: 1, end: 3, direction })
+  expect boxes_in(job, direction) == [1]
+  expect cheapest(job, direction, [refused]) is :passes(setup, _) and setup.boxes == [2]
+}
+
 test "a box is no use where the winch can't stand" {
   job = route("place A reel 0 winch 0;run 60;place B box 1;run 60;place C reel 0 winch 0")
   expect cheapest(job, :forward) == :stuck(3) and cheapest(job, :backward) == :stuck(1)
