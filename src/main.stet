@@ -11,6 +11,10 @@ import ./piece
 import ./plan { Plan }
 import ./report { Layout }
 
+// Only a sound plan is ever printed.
+claim never uses send except [print]
+claim never uses Stdout.write except [send, cli.read, cli.report]
+
 const no_setup_passes: u8 = 1
 const bad_input: u8 = 2
 const output_lost: u8 = 3
@@ -68,6 +72,8 @@ fn read_pieces(file: io.File, size: Size) -> Draft {
 
 // One core prints a few pages while the others write the next few.
 fn print(job: Job, chosen: Plan) {
+  proved require chosen.is_sound(job)
+
   layout = Layout(job, chosen)
   if layout.pages is [page] {
     var bytes = List<u8>()

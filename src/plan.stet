@@ -11,7 +11,30 @@ import ./sheet { Sheet }
 // `sheet` is none if no setup passes.
 pub data Plan { sheet: Sheet?, forward: Outcome, backward: Outcome }
 
+pub spec fn Plan.is_sound(self, job: Job) -> Bool {
+  if @sheet is some(approved) { approved.is_sound(job) }
+}
+
+// Whether the sheet is for this outcome's setup, at its cost.
+spec fn is_for(approved: Sheet, job: Job, outcome: Outcome) -> Bool {
+  outcome is :passes(setup, rank)
+    and approved.direction == setup.direction
+    and setup.has_pulls(job, approved.pulls)
+    and approved.cost == rank.cost
+}
+
+spec fn is_no_dearer(chosen: Sheet?, outcome: Outcome) -> Bool {
+  if outcome is :passes(_, rank) { chosen is some(approved) and approved.cost <= rank.cost }
+}
+
 pub fn make(job: Job) -> Plan {
+  claim result.is_sound(job)
+  claim if result.sheet is some(approved) {
+    is_for(approved, job, result.forward) or is_for(approved, job, result.backward)
+  }
+
+  claim is_no_dearer(result.sheet, result.forward) and is_no_dearer(result.sheet, result.backward)
+
   // The search and the sheet round differently. If the sheet refuses a pull, which takes sizes far
   // beyond any real job's, the search tries again without it.
   var refused = List<Pull>()

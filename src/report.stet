@@ -7,7 +7,7 @@ import ./job { Direction, Job, Money }
 import ./plan { Plan }
 import ./route { long_route }
 import ./search { Outcome }
-import ./setup { Item, Kit, Pull }
+import ./setup { Item, Kit, Pull, equips }
 import ./sheet { Sheet }
 import ./sweep { most_pulls }
 import ./table { Tables }
@@ -115,6 +115,8 @@ fn position(sheet: Sheet, done: Size) -> Size {
 }
 
 inline fn kit_of(job: Job, pull: Pull) -> Kit {
+  claim equips(job, pull, result)
+
   pull.kit(job) catch _ { panic("the sheet has checked access") }
 }
 
