@@ -1,0 +1,124 @@
+// What the claims mean when they say that a pull clears the limits by the search's margin. Nothing
+// here is built. lanes.stet explains the two tensions.
+import ./job { Cable, Direction, Job }
+import ./physics {
+  Section, after, before, gain, side_squared, slice_angle, slice_count, wall_force,
+}
+import ./setup { Pull, course }
+
+pub spec data Lane { low: F64, high: F64, is_alive: Bool }
+
+// A cable, and the lowest and the highest friction.
+pub spec data Rig { cable: Cable, slickest: F64, roughest: F64 }
+
+pub spec fn rig_of(job: Job) -> Rig {
+  Rig {
+    cable: job.cable,
+    slickest: job.frictions.min() else 0.0,
+    roughest: job.frictions.max() else 0.0,
+  }
+}
+
+pub spec fn fresh_lane(cable: Cable) -> Lane {
+  ceiling = cable.max_tension * 0.999_999
+  Lane { low: cable.back_tension, high: ceiling, is_alive: cable.back_tension < ceiling }
+}
+
+pub spec fn Lane.then(self, low: F64, high: F64, limit: F64) -> Lane {
+  ceiling = limit * 0.999_999
+  (least, most) = (if low < 0.0 { 0.0 } else { low }, if high > ceiling { ceiling } else { high })
+  Lane { low: least, high: most, is_alive: @is_alive and least < ceiling and most > 0.0 }
+}
+
+pub spec fn leaving(bend: Section, cable: Cable, friction: F64, slice: Int, entering: F64) -> F64 {
+  (wrap, pressing) = (friction * slice_angle(bend), entering + before(bend, cable, slice))
+  wrap.cosh() * pressing
+    + wrap.sinh() * wall_force(pressing, side_squared(bend, cable))
+    + after(bend, cable, slice)
+}
+
+pub spec fn bend_limit(bend: Section, cable: Cable) -> F64 {
+  min(cable.max_tension, cable.max_sidewall * bend.size)
+}
+
+pub spec fn Lane.after_slices(self, bend: Section, rig: Rig, slices: Int) -> Lane {
+  claim if result.is_alive { @is_alive }
+
+  limit = bend_limit(bend, rig.cable)
+  if slices <= 0 { return @then(@low + 0.0, @high + 0.0, limit) }
+  so_far = @after_slices(bend, rig, slices - 1)
+  so_far.then(
+    leaving(bend, rig.cable, rig.roughest, slices - 1, so_far.low),
+    leaving(bend, rig.cable, rig.slickest, slices - 1, so_far.high),
+    limit,
+  )
+}
+
+pub spec fn Lane.after(self, section: Section, rig: Rig) -> Lane {
+  opaque
+
+  claim if result.is_alive { @is_alive }
+
+  if section.angle != 0 { return @after_slices(section, rig, slice_count(section)) }
+  @then(
+    @low + gain(section, rig.cable, rig.roughest),
+    @high + gain(section, rig.cable, rig.slickest),
+    rig.cable.max_tension,
+  )
+}
+
+pub spec fn whole_course(job: Job, direction: Direction) -> [Section] {
+  course(job, Pull { start: 0, end: job.route.size(), direction })
+}
+
+// A section that only stands in for a missing bend is passed over.
+pub spec fn Lane.across(
+  self,
+  sections: [Section],
+  direction: Direction,
+  rig: Rig,
+  at: Int,
+) -> Lane {
+  section = sections.get(at) else return self
+  is_missing = section.angle == 0 and (at % 2 == 0) == (direction is :forward)
+  if is_missing { self } else { @after(section, rig) }
+}
+
+// The lane of a pull that's fed after `start` stretches, when `passed` sections of the route are
+// behind its head.
+pub spec fn lane_of(
+  sections: [Section],
+  direction: Direction,
+  rig: Rig,
+  start: Int,
+  passed: Int,
+) -> Lane {
+  decreases passed - 2 * start
+
+  if passed <= 2 * start { return fresh_lane(rig.cable) }
+  lane_of(sections, direction, rig, start, passed - 1).across(sections, direction, rig, passed - 1)
+}
+
+pub spec fn lane_at(job: Job, direction: Direction, start: Int, passed: Int) -> Lane {
+  lane_of(whole_course(job, direction), direction, rig_of(job), start, passed)
+}
+
+pub spec fn clears(job: Job, pull: Pull) -> Bool {
+  size = job.route.size()
+  (start, end) = if pull.direction is :forward {
+    (pull.start, pull.end)
+  } else {
+    (size - pull.end, size - pull.start)
+  }
+
+  lane_at(job, pull.direction, start, 2 * end).is_alive
+}
+
+pub proof fn stays_dead(job: Job, direction: Direction, start: Int, passed: Int, later: Int) {
+  require passed <= later, lane_at(job, direction, start, later).is_alive
+  decreases later - passed
+
+  claim lane_at(job, direction, start, passed).is_alive
+
+  if passed < later { stays_dead(job, direction, start, passed, later - 1) }
+}
