@@ -3,11 +3,6 @@ import ./clearance { lane_at, clears, stays_dead }
 import ./job { Direction, Job }
 import ./setup { Pull, Setup, kit_cents }
 
-// What a box and a winch cost at a joint, or none unless both are allowed there.
-pub spec fn stop_cents(job: Job, joint: Int) -> Int? {
-  (try job.route.cents(:box, joint)) + (try job.route.cents(:winch, joint))
-}
-
 // What the reel and the last winch cost.
 pub spec fn ends_cents(job: Job, direction: Direction) -> Int? {
   kit_cents(job, Pull { start: 0, end: job.route.size(), direction })
@@ -15,14 +10,14 @@ pub spec fn ends_cents(job: Job, direction: Direction) -> Int? {
 
 pub spec fn cents_of(job: Job, setup: Setup) -> Int {
   (ends_cents(job, setup.direction) else 0)
-    + setup.boxes.sum(joint => stop_cents(job, joint) else 0)
+    + setup.boxes.sum(joint => job.route.cents_to_stop(joint) else 0)
 }
 
 // Whether a setup has access, and pulls that clear the limits and haven't been refused.
 pub spec fn is_an_option(job: Job, setup: Setup, refused: [Pull]) -> Bool {
   ends_cents(job, setup.direction) is not none
     and (every joint in setup.boxes {
-      0 < joint < job.route.size() and stop_cents(job, joint) is not none
+      0 < joint < job.route.size() and job.route.cents_to_stop(joint) is not none
     })
     and every number in 0..setup.boxes.size + 1 {
       pull = setup.pull(job, number)
@@ -42,7 +37,7 @@ pub spec fn Board.joint(self, position: Int) -> Int {
 // What it costs to start a pull here, or none if none can start.
 pub spec fn Board.price(self, position: Int) -> Int? {
   if position == 0 { return ends_cents(@job, @direction) }
-  if 0 < position < @size() { stop_cents(@job, @joint(position)) } else { none }
+  if 0 < position < @size() { @job.route.cents_to_stop(@joint(position)) } else { none }
 }
 
 pub spec fn Board.is_refused(self, start: Int, end: Int) -> Bool {
@@ -158,7 +153,7 @@ proof fn floor_is_under_part(board: Board, rival: Setup, done: Int, cents: Int) 
 
   claim cents
     <= (ends_cents(job, rival.direction) else 0)
-      + boxes_behind(rival, done).sum(joint => stop_cents(job, joint) else 0)
+      + boxes_behind(rival, done).sum(joint => job.route.cents_to_stop(joint) else 0)
 
   number = if rival.direction is :forward { done } else { rival.boxes.size - done }
   pull = rival.pull(job, number)

@@ -7,6 +7,7 @@
 // is its.
 import masks
 import parallel
+import ./floor { Board }
 import ./job { Bend, Cable, Direction, Job, Shape }
 import ./lanes { Probe, margin }
 import ./profile { follow }
@@ -20,6 +21,19 @@ pub const longest = 240
 // These are by the number of stretches before a pull's feed. `stretches` is the most that the pull
 // can take, and 0 where none can start. Its strain is at most `strains` divided by `full_strain`.
 pub data Reaches { stretches: List<u8>, strains: List<u16> }
+
+// What the proof of the search takes from the scouts: no pull that clears the limits is longer than
+// its reach, and there's no reach where no pull can start.
+pub spec fn Reaches.are_right(self, job: Job, direction: Direction) -> Bool {
+  board = Board { job, direction, refused: [] }
+  @stretches.size >= board.size() and every start, reach in @stretches {
+    if start > 0 and board.price(start) is none {
+      reach == 0
+    } else {
+      start + reach >= board.size() or not board.is_alive(start, start + reach + 1)
+    }
+  }
+}
 
 pub const full_strain = 65_000.0
 
@@ -64,6 +78,8 @@ data Table {
 }
 
 pub fn find(job: Job, direction: Direction) -> Reaches {
+  tested claim if succeeds { result.are_right(job, direction) }
+
   size = job.route.size().round_up(2 * width)
   var stretches = List<u8>.filled(size, 0), strains = List<u16>.filled(size, 0)
   parallel.each_index(size.ceil_div(share), task => {

@@ -3,6 +3,12 @@
 // This keeps the same setups as the march in search.stet, and ranks them the same way. A new setup
 // is the leader plus a box, so it never takes the lead from it, and the leader only has to be found
 // again when its pull has reached as far as it can.
+part proofs/relay
+
+import ./clearance { stays_dead }
+import ./floor {
+  Board, ends_cents, floor_beyond_cut, floor_is_least, lower_floor, nothing_gets_past,
+}
 import ./job { Direction, Job, Money }
 import ./lanes { Probe, Rank }
 import ./reach { NotWorthIt, Reaches, full_strain }
@@ -28,6 +34,13 @@ type Relay {
 }
 
 pub simd fn run(job: Job, direction: Direction, reaches: Reaches, ends: Money) -> Finish {
+  spec board = Board { job, direction, refused: [] }
+  spec is_told_right =
+    reaches.are_right(job, direction) and ends_cents(job, direction) == ends.units
+  claim if succeeds and is_told_right {
+    board.is_least(if result is :arrives(_, rank) { rank.cost.units } else { none })
+  }
+
   size = job.route.size()
   var relay = Relay {}, at: Size = 1, least = ends.units, boxes = 0
   var pull_sizes = List<u8>.filled(size + width, 0)  // Of the pull that ends at each setup's box.
@@ -35,8 +48,21 @@ pub simd fn run(job: Job, direction: Direction, reaches: Reaches, ends: Money) -
   relay.strains[behind] = job.cable.back_tension / job.cable.max_tension
   relay.slide(reaches, -behind)
   while at <= size {
+    invariant relay.has_reaches(reaches)
+    invariant if is_told_right { at > 0 and at - relay.first >= behind }
+    invariant if is_told_right {
+      relay.has_costs(board, reaches, min(at, size), at, least)
+        and (at <= size or board.is_floor(size, least))
+    }
+
     if at - relay.first >= window - behind { relay.slide(reaches, at - behind) }
-    (oldest, newest) = relay.cheapest(at, least) else return :stuck(at - 1)
+    prove if is_told_right { relay.has_costs(board, reaches, at, at, least) }
+    (oldest, newest) = relay.cheapest(proof_only(reaches), at, least) else {
+      proof if is_told_right { is_stuck(board, reaches, at) }
+      return :stuck(at - 1)
+    }
+
+    spec (earlier, floor) = (relay, least)
     var leader = oldest, last = oldest + relay.reach[oldest - relay.first]
     var strain = relay.strains[leader - relay.first]
     least = relay.cents[leader - relay.first]
@@ -47,12 +73,13 @@ pub simd fn run(job: Job, direction: Direction, reaches: Reaches, ends: Money) -
 
     // What's written beyond `last` will be written again.
     boxes = relay.boxes[leader - relay.first] + 1
-    for start in at..=last by width {
+    for start in at..last + 1 by width {
+      invariant relay.has_reaches(reaches) and relay.first == earlier.first
+      invariant every setup in relay.first..at { relay.cost(setup) == earlier.cost(setup) }
+      invariant relay.has_added(board, at, min(start, last + 1), least)
+
       prices = job.route.stop_prices(direction, start)
-      edit cents = relay.cents[start - relay.first..][..width]
-      for k in 0..width { cents[k] = least + prices[k] }
-      relay.boxes[start - relay.first..][..width].fill(boxes)
-      relay.strains[start - relay.first..][..width].fill(strain)
+      relay.add(start, least, prices, boxes, strain)
       edit sizes = pull_sizes[start..][..width]
       for k in 0..width { sizes[k] = u8(start - leader) +% u8(k) }
     }
@@ -61,8 +88,14 @@ pub simd fn run(job: Job, direction: Direction, reaches: Reaches, ends: Money) -
       relay.add_strain(job, direction, leader, at, last)
     }
 
+    proof if is_told_right {
+      goes_on(board, reaches, earlier, relay, at, floor, oldest, last)
+    }
+
     at = last + 1
   }
+
+  proof if is_told_right { floor_is_least(board, least) }
 
   // The last setup's box would be at the far end, and isn't counted.
   rank = Rank {
@@ -84,8 +117,30 @@ pub simd fn run(job: Job, direction: Direction, reaches: Reaches, ends: Money) -
   :arrives(joints, rank)
 }
 
+// Adds the setups from `start` on, whose last boxes come after a pull of the leader's.
+inline fn Relay.add(
+  edit self,
+  start: Int,
+  least: Int,
+  prices: [Int; width],
+  boxes: Int,
+  strain: F64,
+) {
+  claim @first == old @first and @reach == old @reach and @longest == old @longest
+  claim every setup in @first..start { @cost(setup) == (old self).cost(setup) }
+  claim every setup in start..start + width { @cost(setup) == least + prices[setup - start] }
+
+  edit cents = @cents[start - @first..][..width]
+  for k in 0..width { cents[k] = least + prices[k] }
+  @boxes[start - @first..][..width].fill(boxes)
+  @strains[start - @first..][..width].fill(strain)
+}
+
 // Moves the window on, so that it starts at this setup.
 fn Relay.slide(edit self, reaches: Reaches, first: Int) {
+  claim @has_reaches(reaches) and @first == first
+  claim every setup in first..first + behind + 1 { @cost(setup) == (old self).cost(setup) }
+
   @cents.copy_items(first - @first, 0, behind + 1)
   @boxes.copy_items(first - @first, 0, behind + 1)
   @strains.copy_items(first - @first, 0, behind + 1)
@@ -100,10 +155,32 @@ fn Relay.slide(edit self, reaches: Reaches, first: Int) {
 
 // Of the setups that reach `at`, returns the oldest and the newest of the cheapest. Each costs at
 // least `floor`, which is what the last leader did, and at most one stop more.
-inline fn Relay.cheapest(self, at: Int, floor: Int) -> (Int, Int)? {
+inline fn Relay.cheapest(self, _reaches: ProofOnly<Reaches>, at: Int, floor: Int) -> (Int, Int)? {
+  proved require @has_reaches(_reaches)
+  claim if @is_near(_reaches, at, floor) {
+    if result is some((oldest, _)) {
+      @is_cheapest(_reaches, at, oldest)
+    } else {
+      every setup in 0..at { not gets_to(_reaches, setup, at) }
+    }
+  }
+
   none_found = Int.max_value()
   var oldest = [none_found; width], newest = [none_found; width], back = 0
   while back < @longest {
+    invariant back % width == 0 and 0 <= back <= behind
+    invariant if @is_near(_reaches, at, floor) {
+      (every k in 0..width {
+        oldest[k] == none_found or @is_a_key(_reaches, at, floor, oldest[k])
+      })
+        and every setup in at - back..at {
+          if gets_to(_reaches, setup, at) {
+            oldest[(setup - at).floor_mod(width)] <= @key(at, floor, setup)
+          }
+        }
+    }
+
+    spec so_far = oldest
     back += width
     cents = @cents[at - back - @first..][..width]
     reach = @reach[at - back - @first..][..width]
@@ -113,6 +190,18 @@ inline fn Relay.cheapest(self, at: Int, floor: Int) -> (Int, Int)? {
       oldest[k] = min(oldest[k], if reach[k] >= distance { key -% distance } else { none_found })
       newest[k] = min(newest[k], if reach[k] >= distance { key +% distance } else { none_found })
     }
+
+    prove if @is_near(_reaches, at, floor) {
+      every k in 0..width {
+        setup = at - back + k
+        oldest[k]
+          == if gets_to(_reaches, setup, at) {
+            min(so_far[k], @key(at, floor, setup))
+          } else {
+            so_far[k]
+          }
+      }
+    }
   }
 
   (first, last) = (least_of(oldest), least_of(newest))
@@ -120,6 +209,8 @@ inline fn Relay.cheapest(self, at: Int, floor: Int) -> (Int, Int)? {
 }
 
 inline fn least_of(row: [Int; width]) -> Int {
+  claim (every k in 0..width { result <= row[k] }) and any k in 0..width { result == row[k] }
+
   var eight = [0; 8], four = [0; 4], two = [0; 2]
   for k in 0..8 { eight[k] = min(row[k], row[k + 8]) }
   for k in 0..4 { four[k] = min(eight[k], eight[k + 4]) }
@@ -134,6 +225,8 @@ inline fn may_add_strain(reaches: Reaches, setup: Int, strain: F64) -> Bool {
 
 // Counts the leader's pull in the strain of the setups `first..=last`.
 fn Relay.add_strain(edit self, job: Job, direction: Direction, leader: Int, first: Int, last: Int) {
+  claim @has_setups_of(old self)
+
   @spend(job, leader, last)
   var probe = Probe(job, direction, leader)
   for setup in leader + 1..=last {
@@ -159,6 +252,8 @@ fn Relay.break_tie(
   oldest: Int,
   at: Int,
 ) -> (Int, F64) {
+  claim @has_setups_of(old self)
+
   cents = @cents[oldest - @first]
   var fewest = Int.max_value(), best = (oldest, F64.infinity())
   for setup in oldest..at {

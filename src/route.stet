@@ -12,6 +12,9 @@ import ./physics { Section, section_of, straight }
 // With fewer stretches than this, starting a thread takes longer than it saves.
 pub const long_route = 2000
 
+// This is how the highest price is kept.
+const top_code = 100_000_000_001
+
 pub data Reel { joint: Int, price: Price }
 
 // Joint n's place, bend and run are slots 3n, 3n + 1 and 3n + 2. Each slot that's in use is on the
@@ -35,6 +38,9 @@ pub type Route {
   claim @slopes.size == @angles.size, @radii.size() == @angles.size, @lengths.size() == @angles.size
   claim @winches.size() == @boxes.size()
   claim every reel in @reels { reel.joint < @boxes.size() }
+  claim every joint in 0..@boxes.size() {
+    @boxes.value(joint) <= top_code and @winches.value(joint) <= top_code
+  }
 
 pub fn Route.new() -> Route { Route {} }
 
@@ -68,6 +74,13 @@ pub spec fn Route.cents(self, equipment: Equipment, joint: Int) -> Int? {
     :winch => if @winches.value(joint) > 0 { @winches.value(joint) - 1 } else { none }
     :box => if @boxes.value(joint) > 0 { @boxes.value(joint) - 1 } else { none }
   }
+}
+
+// What a box and a winch cost at a joint, or none unless both are allowed there.
+pub spec fn Route.cents_to_stop(self, joint: Int) -> Int? {
+  claim if result is some(cents) { 0 <= cents < 1 << 38 }
+
+  (try @cents(:box, joint)) + (try @cents(:winch, joint))
 }
 
 // Every section and every price of the other route is in the same place in this one.
@@ -186,6 +199,8 @@ pub fn Route.push_joint(edit self, place: Place?) {
 }
 
 pub inline fn Route.push_coded_joint(edit self, name: [u8], box: u64, winch: u64) {
+  require box <= top_code, winch <= top_code
+
   claim @starts_with(old self) and @joints() == old @joints() + 1 and @size() == old @size()
   claim @has_codes(old @joints(), box, winch)
 
@@ -370,13 +385,30 @@ pub inline fn Route.price(self, equipment: Equipment, joint: Int) -> Price? {
 // Returns the price of a box and a winch in cents. A pull can only stop partway where both are
 // allowed.
 pub inline fn Route.stop_cents(self, joint: Int) -> Int? {
+  claim result == @cents_to_stop(joint)
+
   (box, winch) = (@boxes.get(joint), @winches.get(joint))
   if (box == 0) | (winch == 0) { none } else { Int(box + winch - 2) }
+}
+
+pub spec fn Route.has_stop_prices(
+  self,
+  direction: Direction,
+  passed: Int,
+  prices: [Int; 16],
+  count: Int,
+) -> Bool {
+  every k in 0..min(min(count, 16), @size() - passed) {
+    joint = if direction is :forward { passed + k } else { @size() - passed - k }
+    if @cents_to_stop(joint) is some(cents) { prices[k] == cents }
+  }
 }
 
 // Returns `stop_cents` for the 16 joints from the one after `passed` stretches. It may be anything
 // where there's no stop.
 pub inline fn Route.stop_prices(self, direction: Direction, passed: Size) -> [Int; 16] {
+  claim @has_stop_prices(direction, passed, result, 16)
+
   var cents = [0; 16]
   start = if direction is :forward { passed } else { @size() - passed - 15 }
   if passed + 15 <= @size()
@@ -395,8 +427,12 @@ pub inline fn Route.stop_prices(self, direction: Direction, passed: Size) -> [In
 }
 
 fn Route.each_stop_price(self, direction: Direction, passed: Size) -> [Int; 16] {
+  claim @has_stop_prices(direction, passed, result, 16)
+
   var cents = [0; 16]
   for k in 0..min(16, @size() - passed) {
+    invariant @has_stop_prices(direction, passed, cents, k)
+
     cents[k] =
       @stop_cents(if direction is :forward { passed + k } else { @size() - passed - k }) else 0
   }
