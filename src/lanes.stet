@@ -7,9 +7,12 @@
 //
 // Both grow with the friction. So `low` marches at the highest friction and `high` at the lowest,
 // and a setup that passes at those passes at all that lie between.
+import ./clearance { Lane, Rig, fresh_lane, whole_course }
+import ./eight { Eight, has, take_first }
 import ./forces { Arc, Grip, Slice, run_gain }
 import ./job { Cable, Direction, Friction, Job, Money, Shape }
-import ./setup { Pull }
+import ./physics { Section, section_of, slice_angle }
+import ./setup { Pull, course }
 
 const width = 8
 
@@ -40,10 +43,44 @@ pub type Lanes {
   bills: List<Bill> = [],   // By group.
   strains: List<Row> = [],  // By group. A spare lane counts as one that has failed.
   first: Size = 0,          // The setups before this one have failed, and have been dropped.
-  count: Size = 0,
+  pub readonly count: Size = 0,
+}
+  claim @bands.size == @strains.size and @bills.size == @strains.size and @first % width == 0
+
+pub spec fn Lanes.rig(self) -> Rig {
+  Rig { cable: @cable, slickest: @slickest, roughest: @roughest }
+}
+
+spec fn lane_in(bands: [Band], strains: [Row], at: Int) -> Lane {
+  if not 0 <= at < width * min(bands.size, strains.size) {
+    return Lane { low: 0.0, high: 0.0, is_alive: false }
+  }
+
+  (band, k) = (bands[at / width], at % width)
+  Lane { low: band.low[k], high: band.high[k], is_alive: strains[at / width][k] < failed }
+}
+
+spec fn cents_in(bills: [Bill], at: Int) -> Int {
+  if 0 <= at < width * bills.size { bills[at / width].cents[at % width] } else { 0 }
+}
+
+pub spec fn Lanes.lane(self, setup: Int) -> Lane { lane_in(@bands, @strains, setup - @first) }
+
+pub spec fn Lanes.cents(self, setup: Int) -> Int { cents_in(@bills, setup - @first) }
+
+// Unless this lane has failed, the setup has it, and has this cost.
+pub spec fn Lanes.carries(self, setup: Int, lane: Lane, cents: Int) -> Bool {
+  if lane.is_alive { identical(@lane(setup), lane) and @cents(setup) == cents }
 }
 
 pub fn Lanes.new(cable: Cable, frictions: [Friction]) -> Lanes {
+  claim result.count == 0
+  claim identical(result.rig(), Rig {
+    cable,
+    slickest: frictions.min() else 0.0,
+    roughest: frictions.max() else 0.0,
+  })
+
   (some(slickest), some(roughest)) =
     (frictions.min(), frictions.max()) else panic("a job has a friction")
   Lanes { cable, slickest, roughest }
@@ -52,6 +89,12 @@ pub fn Lanes.new(cable: Cable, frictions: [Friction]) -> Lanes {
 // Adds a setup whose latest pull starts here. The strain is that of its earlier pulls.
 pub fn Lanes.add(edit self, rank: Rank) {
   require @first <= @count
+
+  claim @count == old @count + 1 and identical(@rig(), (old self).rig())
+  claim if rank.strain < failed { @carries(old @count, fresh_lane(@cable), rank.cost.units) }
+  claim every setup in 0..old @count {
+    @carries(setup, (old self).lane(setup), (old self).cents(setup))
+  }
 
   (group, lane) = ((@count - @first) / width, @count % width)
   if group == @strains.size {
@@ -69,6 +112,11 @@ pub fn Lanes.add(edit self, rank: Rank) {
     failed
   }
 
+  prove 0.0 <= @cable.back_tension / @cable.max_tension <= 1e13
+  prove if rank.strain < failed and @cable.back_tension < ceiling {
+    max(rank.strain, share) < failed
+  }
+
   @strains[group][lane] = max(rank.strain, share)
   @bands[group].low[lane] = @cable.back_tension
   @bands[group].high[lane] = ceiling
@@ -77,17 +125,39 @@ pub fn Lanes.add(edit self, rank: Rank) {
 
 // Returns the number and the rank of the best setup that hasn't failed, and the oldest in a tie.
 pub fn Lanes.leader(self) -> (Int, Rank)? {
+  claim if result is some((_, rank)) { rank.strain < failed }
+  claim every setup in 0..@count {
+    if @lane(setup).is_alive {
+      result is some((_, rank)) and rank.cost.units <= @cents(setup)
+    }
+  }
+
   (at, rank) = try best_lane(@bills, @strains)
   (@first + at, rank)
 }
 
 // Counts a setup as one that has failed.
 pub fn Lanes.give_up(edit self, setup: Int) {
+  claim @count == old @count
+  claim every other in 0..@count {
+    if other != setup {
+      @carries(other, (old self).lane(other), (old self).cents(other))
+    }
+  }
+
   @strains[(setup - @first) / width][(setup - @first) % width] = failed
 }
 
 // Takes every lane through one section, and returns whether any setup is left.
 pub fn Lanes.march(edit self, shape: Shape) -> Bool {
+  spec section = section_of(shape)
+  spec rig = (old self).rig()
+  claim @count == old @count and identical(@rig(), rig)
+  claim every setup in 0..@count {
+    next = (old self).lane(setup).after(section, rig)
+    @carries(setup, next, (old self).cents(setup)) and (result or not next.is_alive)
+  }
+
   match shape {
     :run(run) => {
       gains = (run_gain(run, @cable, @roughest), run_gain(run, @cable, @slickest))
@@ -100,12 +170,26 @@ pub fn Lanes.march(edit self, shape: Shape) -> Bool {
       // A falling bend can be tightest at its entry, which a run of no length tests.
       march_run(edit @bands, edit @strains, (0.0, 0.0), limit)
       grips = (arc.grip(@roughest), arc.grip(@slickest))
-      march_bend(edit @bands, edit @strains, arc.slices, grips, limit)
+      march_bend(
+        edit @bands,
+        edit @strains,
+        proof_only(Marching { bend: section, rig, bands: old @bands, strains: old @strains }),
+        arc.slices,
+        grips,
+        limit,
+      )
     }
+  }
+
+  prove every at in 0..width * @strains.size {
+    is_at(@bands, @strains, at, lane_in(old @bands, old @strains, at).after(section, rig))
+  } by {
+    unfold lane_in(old @bands, old @strains, at).after(section, rig)
   }
 
   // The oldest setups have the longest pulls, so failures gather at the front.
   spent = @strains.find_where(row => row.any(strain => strain != failed)) else return false
+  prove every at in 0..width * spent { not lane_in(@bands, @strains, at).is_alive }
   if spent > 0 {
     @bills.remove_range(0, spent)
     @strains.remove_range(0, spent)
@@ -119,6 +203,18 @@ pub fn Lanes.march(edit self, shape: Shape) -> Bool {
 // The same for a section of the job, unless it only stands in for a bend that isn't there. Even a
 // run of no length can change a strain's last bit, and so decide a tie.
 pub fn Lanes.march_section(edit self, job: Job, section: Int, direction: Direction) -> Bool {
+  spec sections = whole_course(job, direction)
+  spec rig = (old self).rig()
+  spec passed = if direction is :forward { section } else { sections.size - 1 - section }
+  require 0 <= section < 2 * job.route.size()
+
+  claim @count == old @count and identical(@rig(), rig)
+  claim every setup in 0..@count {
+    next = (old self).lane(setup).across(sections, direction, rig, passed)
+    @carries(setup, next, (old self).cents(setup)) and (result or not next.is_alive)
+  }
+
+  proof unfold course(job, Pull { start: 0, end: job.route.size(), direction })
   if section % 2 == 0 and job.route.angles[section / 2] == 0 { return true }
   @march(job.route.shape(section).facing(direction))
 }
@@ -146,23 +242,48 @@ pub fn Probe.advance(edit self, job: Job) -> F64? {
   @lanes.strains[0][0]
 }
 
+spec fn is_no_dearer(best: Rank, bills: [Bill], strains: [Row], at: Int) -> Bool {
+  require 0 <= at < width * strains.size
+
+  if strains[at / width][at % width] < failed {
+    best.strain < failed and best.cost.units <= cents_in(bills, at)
+  }
+}
+
 // Most groups have nothing as cheap as the best so far, and one vector test passes over them.
 simd fn best_lane(bills: [Bill], strains: [Row]) -> (Int, Rank)? {
   require bills.size == strains.size
 
-  var best_at = 0, best = Rank { cost: Money.units(Int.max_value()), boxes: 0, strain: failed }
+  claim if result is some((_, rank)) { rank.strain < failed }
+  claim every at in 0..width * strains.size {
+    if strains[at / width][at % width] < failed {
+      result is some((_, rank)) and rank.cost.units <= cents_in(bills, at)
+    }
+  }
+
+  most = Int.max_value()
+  var best_at = 0, best = Rank { cost: Money.units(most), boxes: most, strain: failed }
   for group in 0..bills.size {
+    invariant best.strain < failed
+      or identical(best, Rank { cost: Money.units(most), boxes: most, strain: failed })
+    invariant every at in 0..width * group { is_no_dearer(best, bills, strains, at) }
+
     bill = bills[group]
     row = strains[group]
-    var contenders: u64 = 0
-    for k in 0..width {
-      is_contender = (row[k] < failed) & (bill.cents[k] <= best.cost.units)
-      contenders |= if is_contender { u64(1) << k } else { 0 }
-    }
-
+    var contenders = contenders_in(bill, row, best.cost.units)
     while contenders != 0 {
-      k = contenders.trailing_zeros()
-      contenders &= contenders - 1
+      invariant best.strain < failed
+        or identical(best, Rank { cost: Money.units(most), boxes: most, strain: failed })
+      invariant every at in 0..width * group { is_no_dearer(best, bills, strains, at) }
+      invariant every k in 0..width {
+        if has(contenders, k) {
+          row[k] < failed
+        } else {
+          is_no_dearer(best, bills, strains, width * group + k)
+        }
+      }
+
+      k = take_first(edit contenders)
       rank = Rank {
         cost: Money.units(bills[group].cents[k]),
         boxes: bills[group].boxes[k],
@@ -176,16 +297,55 @@ simd fn best_lane(bills: [Bill], strains: [Row]) -> (Int, Rank)? {
   if best.strain == failed { none } else { (best_at, best) }
 }
 
-data Limit { ceiling: F64, reciprocal: F64 }
+inline fn contenders_in(bill: Bill, strains: Row, cents: Int) -> Eight {
+  claim every k in 0..width {
+    has(result, k) == (strains[k] < failed and bill.cents[k] <= cents)
+  }
+
+  var set: u64 = 0
+  for k in 0..width {
+    set |= if (strains[k] < failed) & (bill.cents[k] <= cents) { u64(1) << k } else { 0 }
+  }
+
+  u8.wrap(set)
+}
+
+type Limit { tension: F64, ceiling: F64, reciprocal: F64 }
+  claim identical(@ceiling, @tension * margin) and @ceiling <= 1e9 and 0.0 <= @reciprocal <= 1e8
 
 fn Limit.new(tension: F64) -> Limit {
-  Limit { ceiling: tension * margin, reciprocal: 1.0 / tension }
+  proved require 1e-7 <= tension <= 1e9
+  claim identical(result.tension, tension)
+
+  Limit { tension, ceiling: tension * margin, reciprocal: 1.0 / tension }
+}
+
+// Unless this lane has failed, it's the one at this position.
+spec fn is_at(bands: [Band], strains: [Row], at: Int, lane: Lane) -> Bool {
+  if lane.is_alive { identical(lane_in(bands, strains, at), lane) }
+}
+
+spec fn gaining(lane: Lane, gains: (F64, F64), limit: F64) -> Lane {
+  lane.then(lane.low + gains.0, lane.high + gains.1, limit)
 }
 
 simd fn march_run(edit bands: [Band], edit strains: [Row], gains: (F64, F64), limit: Limit) {
   require bands.size == strains.size
 
+  claim every at in 0..width * bands.size {
+    is_at(bands, strains, at, gaining(lane_in(old bands, old strains, at), gains, limit.tension))
+  }
+
   for group in 0..bands.size {
+    invariant every at in 0..width * group {
+      is_at(bands, strains, at, gaining(lane_in(old bands, old strains, at), gains, limit.tension))
+    }
+
+    invariant every later in group..bands.size {
+      identical(bands[later], (old bands)[later])
+        and identical(strains[later], (old strains)[later])
+    }
+
     var band = bands[group], strain = strains[group]
     for k in 0..width {
       band.low[k] += gains.0
@@ -198,33 +358,125 @@ simd fn march_run(edit bands: [Band], edit strains: [Row], gains: (F64, F64), li
   }
 }
 
+// A bend, and the lanes as they came to it.
+spec data Marching { bend: Section, rig: Rig, bands: [Band], strains: [Row] }
+
+spec fn Marching.lane(self, at: Int, slices: Int) -> Lane {
+  lane_in(@bands, @strains, at).after_slices(@bend, @rig, slices)
+}
+
+spec fn Marching.has_grip(self, grip: Grip, friction: F64) -> Bool {
+  wrap = friction * slice_angle(@bend)
+  identical(grip.cosh, wrap.cosh())
+    and identical(grip.sinh, wrap.sinh())
+    and identical(grip.side_squared, physics.side_squared(@bend, @rig.cable))
+}
+
 // Slices are the outer loop so that one group's square roots needn't wait for another's.
 simd fn march_bend(
   edit bands: [Band],
   edit strains: [Row],
+  _model: ProofOnly<Marching>,
   slices: [Slice],
   grips: (Grip, Grip),
   limit: Limit,
 ) {
   require bands.size == strains.size
+  proved require _model.has_grip(grips.0, _model.rig.roughest)
+    and _model.has_grip(grips.1, _model.rig.slickest)
+  proved require identical(limit.tension, clearance.bend_limit(_model.bend, _model.rig.cable))
+  proved require every at, slice in slices {
+    identical(slice.before, physics.before(_model.bend, _model.rig.cable, at))
+      and identical(slice.after, physics.after(_model.bend, _model.rig.cable, at))
+  }
 
-  for slice in slices {
-    for group in 0..bands.size {
-      var band = bands[group], strain = strains[group]
-      for k in 0..width {
-        band.low[k] = grips.0.leaving(slice, band.low[k])
-        band.high[k] = grips.1.leaving(slice, band.high[k])
-      }
+  proved require every at in 0..width * bands.size { is_at(bands, strains, at, _model.lane(at, 0)) }
 
-      settle(edit band, edit strain, limit)
-      bands[group] = band
-      strains[group] = strain
+  claim every at in 0..width * bands.size {
+    is_at(bands, strains, at, _model.lane(at, slices.size))
+  }
+
+  for done, slice in slices {
+    invariant every at in 0..width * bands.size { is_at(bands, strains, at, _model.lane(at, done)) }
+
+    spec (earlier, was) = (bands, strains)
+    march_slice(edit bands, edit strains, slice, grips, limit)
+    prove every at in 0..width * bands.size {
+      is_at(bands, strains, at, _model.lane(at, done + 1))
+    } by {
+      prove identical(
+        _model.lane(at, done + 1),
+        gripped(_model.lane(at, done), slice, grips, limit.tension),
+      )
+      prove is_at(earlier, was, at, _model.lane(at, done))
     }
+  }
+}
+
+spec fn gripped(lane: Lane, slice: Slice, grips: (Grip, Grip), limit: F64) -> Lane {
+  lane.then(grips.0.leaving(slice, lane.low), grips.1.leaving(slice, lane.high), limit)
+}
+
+inline fn march_slice(
+  edit bands: [Band],
+  edit strains: [Row],
+  slice: Slice,
+  grips: (Grip, Grip),
+  limit: Limit,
+) {
+  require bands.size == strains.size
+
+  claim every at in 0..width * bands.size {
+    is_at(
+      bands,
+      strains,
+      at,
+      gripped(lane_in(old bands, old strains, at), slice, grips, limit.tension),
+    )
+  }
+
+  for group in 0..bands.size {
+    invariant every at in 0..width * group {
+      is_at(
+        bands,
+        strains,
+        at,
+        gripped(lane_in(old bands, old strains, at), slice, grips, limit.tension),
+      )
+    }
+
+    invariant every later in group..bands.size {
+      identical(bands[later], (old bands)[later])
+        and identical(strains[later], (old strains)[later])
+    }
+
+    var band = bands[group], strain = strains[group]
+    for k in 0..width {
+      band.low[k] = grips.0.leaving(slice, band.low[k])
+      band.high[k] = grips.1.leaving(slice, band.high[k])
+    }
+
+    settle(edit band, edit strain, limit)
+    bands[group] = band
+    strains[group] = strain
   }
 }
 
 // A lane that has failed keeps marching, and may overflow. No comparison here can revive it.
 inline fn settle(edit band: Band, edit strain: Row, limit: Limit) {
+  claim every k in 0..width {
+    before = Lane {
+      low: (old band).low[k],
+      high: (old band).high[k],
+      is_alive: (old strain)[k] < failed,
+    }
+
+    next = before.then(before.low, before.high, limit.tension)
+    identical(band.low[k], next.low)
+      and identical(band.high[k], next.high)
+      and (strain[k] < failed or not next.is_alive)
+  }
+
   for k in 0..width {
     low = if band.low[k] < 0.0 { 0.0 } else { band.low[k] }
     high = if band.high[k] > limit.ceiling { limit.ceiling } else { band.high[k] }

@@ -5,12 +5,13 @@ import ./crossing {
   Crossing, Entry, agrees, Heading, cross_level_bend, cross_run, hold_bend, hold_run, holds,
 }
 import ./crush { Crushes }
+import ./eight { has }
 import ./grips { GripCache }
 import ./job { Job }
 import ./physics { Trial, is_unharmed, pull_section }
 import ./room { keeps_room }
 import ./setup { Pull, course, trial_of }
-import ./turns { Track, Turns, has }
+import ./turns { Track, Turns }
 import ./vector { Row, in_all_lanes, larger, row, width }
 
 pub data OverLimit { pull: Pull }

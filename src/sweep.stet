@@ -1,12 +1,13 @@
 // Works out the tensions of many pulls, with a lane for each of up to 16 frictions. Several pulls
 // are under way at once, and a track that finishes one starts the next.
 import ./crush { Crush, Crushes }
+import ./eight { has, take_first }
 import ./grips { GripCache }
 import ./job { Friction, Job }
 import ./physics { Trial }
 import ./progress { Progress, Tensions, does_harm }
 import ./setup { Pull, trial_of }
-import ./turns { Track, TrackSet, Turns, has, take_first, tracks }
+import ./turns { Track, TrackSet, Turns, tracks }
 import ./vector { Row, in_all_lanes, larger, row, width }
 
 pub const most_pulls = 512

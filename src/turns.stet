@@ -3,6 +3,7 @@
 // Nearly all of a sheet's time goes to the slices of those bends, where each square root has to
 // wait for the one before. So the tracks take their slices in turn.
 import ./crossing { Crossing, Entry, Heading, agrees, pull_slice }
+import ./eight { Eight, has, take_first }
 import ./forces { Slice }
 import ./grips { Grips }
 import ./job { Bend, Cable }
@@ -16,21 +17,7 @@ pub const tracks = 8
 
 pub type Track = Int where 0 <= it < tracks
 
-// This has a bit for each track that's in it.
-pub type TrackSet = u8
-
-pub spec fn has(set: TrackSet, track: Track) -> Bool { ((set >> track) & 1) == 1 }
-
-pub inline fn take_first(edit set: TrackSet) -> Track {
-  require set != 0
-
-  claim has(old set, result)
-  claim every track in 0..tracks { has(set, track) == (has(old set, track) and track != result) }
-
-  first = Track(set.trailing_zeros())
-  set &= set - 1
-  first
-}
+pub type TrackSet = Eight
 
 // What's the same at every friction. A vector holds it for all of the tracks.
 data Leans {
