@@ -1,11 +1,12 @@
 // Chooses the direction. The search proposes a setup, and the sheet has the last word.
 import parallel
+import ./floor { Board, cents_of, is_an_option }
 import ./job { Direction, Job }
 import ./lanes { Rank }
 import ./progress { OverLimit }
 import ./route { long_route }
-import ./search { Outcome }
-import ./setup { Pull, Setup }
+import ./search { Outcome, are_scouts_right, is_trusted }
+import ./setup { Pull, Setup, is_safe }
 import ./sheet { Sheet }
 
 // `sheet` is none if no setup passes.
@@ -27,6 +28,67 @@ spec fn is_no_dearer(chosen: Sheet?, outcome: Outcome) -> Bool {
   if outcome is :passes(_, rank) { chosen is some(approved) and approved.cost <= rank.cost }
 }
 
+// A setup passes if it has access, and its pulls are safe and clear the limits by the margin.
+pub spec fn passes(job: Job, setup: Setup) -> Bool {
+  is_an_option(job, setup, [])
+    and every number in 0..setup.boxes.size + 1 { is_safe(job, setup.pull(job, number)) }
+}
+
+// If any setup passes, there's a sheet, and it costs no more.
+spec fn is_cheapest(job: Job, chosen: Sheet?) -> Bool {
+  every rival: Setup {
+    if passes(job, rival) {
+      chosen is some(approved) and approved.cost.units <= cents_of(job, rival)
+    }
+  }
+}
+
+proof fn outcome_is_cheapest(job: Job, rival: Setup, refused: [Pull], outcome: Outcome) {
+  spec board = Board { job, direction: rival.direction, refused }
+
+  require passes(job, rival), board.is_least(outcome.cents())
+  require every pull in refused { not is_safe(job, pull) }
+
+  claim outcome is :passes(_, rank) and rank.cost.units <= cents_of(job, rival)
+
+  unfold board.is_least(outcome.cents())
+  prove is_an_option(job, rival, refused)
+}
+
+proof fn plan_is_cheapest(job: Job, refused: [Pull], plan: Plan) {
+  require are_least(job, refused, plan.forward, plan.backward)
+  require is_no_dearer(plan.sheet, plan.forward), is_no_dearer(plan.sheet, plan.backward)
+  require every pull in refused { not is_safe(job, pull) }
+
+  claim if plan.is_trusted(job) { is_cheapest(job, plan.sheet) }
+
+  prove every rival: Setup {
+    if plan.is_trusted(job) and passes(job, rival) {
+      plan.sheet is some(approved) and approved.cost.units <= cents_of(job, rival)
+    }
+  } by {
+    outcome_is_cheapest(
+      job,
+      rival,
+      refused,
+      if rival.direction is :forward { plan.forward } else { plan.backward },
+    )
+  }
+}
+
+spec fn Plan.is_trusted(self, job: Job) -> Bool {
+  is_trusted(job, :forward, @forward) and is_trusted(job, :backward, @backward)
+}
+
+spec fn are_least(job: Job, refused: [Pull], forward: Outcome, backward: Outcome) -> Bool {
+  (if is_trusted(job, :forward, forward) {
+    Board { job, direction: :forward, refused }.is_least(forward.cents())
+  })
+    and if is_trusted(job, :backward, backward) {
+      Board { job, direction: :backward, refused }.is_least(backward.cents())
+    }
+}
+
 pub fn make(job: Job) -> Plan {
   claim result.is_sound(job)
   claim if result.sheet is some(approved) {
@@ -34,13 +96,26 @@ pub fn make(job: Job) -> Plan {
   }
 
   claim is_no_dearer(result.sheet, result.forward) and is_no_dearer(result.sheet, result.backward)
+  claim if are_scouts_right(job, :forward) and are_scouts_right(job, :backward) {
+    is_cheapest(job, result.sheet)
+  }
+
+  claim if result.sheet is none and job.route.size() < long_route {
+    every rival: Setup { not passes(job, rival) }
+  }
 
   // The search and the sheet round differently. If the sheet refuses a pull, which takes sizes far
   // beyond any real job's, the search tries again without it.
   var refused = List<Pull>()
   loop {
+    invariant every pull in refused { not is_safe(job, pull) }
+
     (forward, backward) = search_both_ways(job, refused)
-    (setup, rank) = better(forward, backward) else return Plan { sheet: none, forward, backward }
+    (setup, rank) = better(forward, backward) else {
+      proof plan_is_cheapest(job, refused, Plan { sheet: none, forward, backward })
+      return Plan { sheet: none, forward, backward }
+    }
+
     approved = sheet.approve(job, setup) catch e {
       OverLimit(refusal) = e else panic("the search put equipment where it isn't allowed")
       if refused.has(refusal.pull) { panic("the search chose a pull that had been refused") }
@@ -49,11 +124,14 @@ pub fn make(job: Job) -> Plan {
     }
 
     if approved.cost != rank.cost { panic("the search and the sheet disagree about the cost") }
+    proof plan_is_cheapest(job, refused, Plan { sheet: approved, forward, backward })
     return Plan { sheet: approved, forward, backward }
   }
 }
 
 fn search_both_ways(job: Job, refused: [Pull]) -> (Outcome, Outcome) {
+  claim are_least(job, refused, result.0, result.1)
+
   if job.route.size() < long_route {
     return (search.cheapest(job, :forward, refused), search.cheapest(job, :backward, refused))
   }

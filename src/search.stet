@@ -6,10 +6,17 @@
 //
 // There are two ways to do that, which give the same outcome. Usually reach.stet and relay.stet do
 // it. If pulls are very long, or many are near a limit, it's quicker to march every setup exactly.
+part proofs/search
+
+import ./clearance { lane_at, rig_of }
+import ./floor {
+  Board, ends_cents, floor_is_least, lower_floor, nothing_arrives, nothing_gets_past,
+}
 import ./job { Direction, Job, Money }
 import ./lanes { Lanes, Rank }
 import ./reach { NotWorthIt, longest }
 import ./relay
+import ./route { long_route }
 import ./setup { NotAllowed, Pull, Setup }
 
 pub type Outcome =
@@ -17,23 +24,61 @@ pub type Outcome =
   | no_access(NotAllowed)  // An end doesn't allow the reel or the winch.
   | stuck(section: Int)    // No set of boxes gets the cable through this section.
 
+pub spec fn Outcome.cents(self) -> Int? {
+  if self is :passes(_, rank) { rank.cost.units } else { none }
+}
+
+// This rests on the scouts' error bound, and is only tested.
+pub spec fn are_scouts_right(job: Job, direction: Direction) -> Bool {
+  if reach.find(job, direction) returns reaches { reaches.are_right(job, direction) }
+}
+
+// Whether the scouts had no say in an outcome, or are right.
+pub spec fn is_trusted(job: Job, direction: Direction, outcome: Outcome) -> Bool {
+  (outcome is not :passes(_, _) and job.route.size() < long_route)
+    or are_scouts_right(job, direction)
+}
+
 // A setup that has lanes. Its boxes are the one at `joint` and those of its parent. The first has
 // no boxes and no parent.
 data Candidate { joint: Int, parent: Int }
 
 // The setup has none of the pulls that the sheet has `refused`.
 pub fn cheapest(job: Job, direction: Direction, refused: [Pull] = []) -> Outcome {
+  claim if is_trusted(job, direction, result) {
+    Board { job, direction, refused }.is_least(result.cents())
+  }
+
+  claim if result is :passes(setup, _) { setup.direction == direction }
+  claim (result is :no_access(_)) == (ends_cents(job, direction) is none)
+
   route = Pull { start: 0, end: job.route.size(), direction }
-  ends = route.kit(job) catch e { return :no_access(e) }
+  ends = route.kit(job) catch e {
+    proof unfold Board { job, direction, refused }.is_least(none)
+    return :no_access(e)
+  }
+
   price = ends.feed.price + ends.winch.price
   if not refused.is_empty() { return by_marching(job, route, price, refused) }
+  prove identical(Board { job, direction, refused }, Board { job, direction, refused: [] })
   by_scouting(job, route, price) catch NotWorthIt(_) { by_marching(job, route, price) }
 }
 
 fn by_scouting(job: Job, route: Pull, ends: Money) -> Outcome {
+  spec board = Board { job, direction: route.direction, refused: [] }
+  claim if succeeds
+      and starts_right(job, route, ends)
+      and is_trusted(job, route.direction, result) {
+    board.is_least(result.cents())
+  }
+
+  claim if succeeds { result.goes(route.direction) }
+
   direction = route.direction
   match take relay.run(job, direction, reach.find(job, direction), ends) {
     :arrives(boxes, rank) => :passes(Setup { direction, boxes }, rank)
+    // No sheet checks a refusal, so the scouts' word for it is only taken where marching is slow.
+    :stuck(stretch) if stretch < long_route => by_marching(job, route, ends)
     :stuck(stretch) => :stuck(last_section(job, route, stretch))
   }
 }
@@ -54,27 +99,74 @@ fn last_section(job: Job, route: Pull, stretch: Size) -> Int {
 }
 
 fn by_marching(job: Job, route: Pull, ends: Money, refused: [Pull] = []) -> Outcome {
+  spec board = Board { job, direction: route.direction, refused }
+  claim if starts_right(job, route, ends) { board.is_least(result.cents()) }
+  claim result.goes(route.direction)
+
   direction = route.direction
   var lanes = Lanes(job.cable, job.frictions), candidates = List<Candidate>()
   candidates.push(Candidate { joint: route.feed_joint(), parent: 0 })
   lanes.add(Rank { cost: ends, boxes: 0, strain: 0.0 })
 
+  spec var numbers: [Int] = [0]
   for passed in 0..route.sections() {
-    section = route.section(passed)
-    joint = (section + 1) / 2
-    if passed > 0
-        and passed % 2 == 0
-        and price_of_stop(job, joint) is some(price)
-        and leader(lanes, candidates, direction, joint, refused) is some((parent, rank)) {
-      candidates.push(Candidate { joint, parent })
-      lanes.add(Rank { cost: rank.cost + price, boxes: rank.boxes + 1, strain: rank.strain })
+    invariant lanes.count == candidates.size and identical(lanes.rig(), rig_of(job))
+    invariant numbers.size == max((passed + 1) / 2, 1)
+    invariant if starts_right(job, route, ends) {
+      has_setups(board, lanes, candidates, numbers, passed)
     }
 
-    if not lanes.march_section(job, section, direction) { return :stuck(section) }
+    section = route.section(passed)
+    if passed > 0 and passed % 2 == 0 {
+      joint = (section + 1) / 2
+      spec (waiting, known) = (lanes, candidates)
+      spec var number = -1
+      if price_of_stop(job, joint) is some(price) {
+        best = leader(lanes, candidates, direction, joint, refused)
+        proof if starts_right(job, route, ends) {
+          leader_is_floor(board, lanes, candidates, numbers, best)
+        }
+
+        if best is some((parent, rank)) {
+          spec number = candidates.size
+          candidates.push(Candidate { joint, parent })
+          lanes.add(Rank { cost: rank.cost + price, boxes: rank.boxes + 1, strain: rank.strain })
+        }
+      }
+
+      spec numbers = numbers + [number]
+      prove if starts_right(job, route, ends) {
+        has_setups(board, lanes, candidates, numbers, passed)
+      } by {
+        prove has_setup(board, lanes, candidates, passed / 2, number, passed)
+        prove every start in 0..passed / 2 {
+          has_setup(board, lanes, candidates, start, numbers[start], passed)
+        } by {
+          prove has_setup(board, waiting, known, start, numbers[start], passed)
+        }
+      }
+    }
+
+    spec behind = lanes
+    is_any_left = lanes.march_section(job, section, direction)
+    proof if starts_right(job, route, ends) {
+      setups_march(board, behind, lanes, candidates, numbers, passed, is_any_left)
+    }
+
+    if not is_any_left { return :stuck(section) }
   }
 
-  (winner, rank) = leader(lanes, candidates, direction, route.winch_joint(), refused)
-    else return :stuck(route.section(route.sections() - 1))
+  best = leader(lanes, candidates, direction, route.winch_joint(), refused)
+  proof if starts_right(job, route, ends) {
+    leader_is_floor(board, lanes, candidates, numbers, best)
+    if best is some((_, rank)) {
+      floor_is_least(board, rank.cost.units)
+    } else {
+      nothing_arrives(board)
+    }
+  }
+
+  (winner, rank) = best else return :stuck(route.section(route.sections() - 1))
   :passes(Setup { direction, boxes: boxes_of(candidates, winner).sorted() }, rank)
 }
 
@@ -90,9 +182,17 @@ fn leader(
   joint: Int,
   refused: [Pull],
 ) -> (Int, Rank)? {
+  claim leads(result, lanes, candidates, direction, joint, refused)
+
   if refused.is_empty() { return lanes.leader() }
   var rest = copy lanes
   loop {
+    invariant rest.count == lanes.count and every setup in 0..lanes.count {
+      if may_end(candidates, setup, direction, joint, refused) {
+        rest.carries(setup, lanes.lane(setup), lanes.cents(setup))
+      }
+    }
+
     (number, rank) = try rest.leader()
     feed = candidates[number].joint
     if not refused.has(Pull { start: min(feed, joint), end: max(feed, joint), direction }) {

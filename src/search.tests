@@ -232,6 +232,15 @@ test "pulls that are too long for the scouts are marched" {
   expect_plain_outcome(job, :forward)
 }
 
+test "far along a route, the scouts still name the section that nothing gets through" {
+  set_time_limit(120s)
+  middle = List.filled_by(long_route, n => "run 30;place P{n} box 1 winch 0;").join("")
+  (ending, section) =
+    each(("run 60;bend 90 radius 0.1;run 1", 2), ("run 1;bend 9 radius 1;run 100", 3))
+  job = route("place A reel 0;{middle}{ending};place B winch 0")
+  expect cheapest(job, :forward) == :stuck(2 * long_route + section)
+}
+
 test "a back tension that's all but at the limit gets nowhere, even downhill" {
   job = route("back-tension 99.99999;place A reel 0;run 10 slope -90;place B winch 0")
   expect cheapest(job, :forward) == :stuck(1) and plain_search(job, :forward) == :stuck(1)
