@@ -7,6 +7,7 @@
 // is its.
 import masks
 import parallel
+import ./clearance { lane_of, rig_of, whole_course }
 import ./floor { Board }
 import ./job { Bend, Cable, Direction, Job, Shape }
 import ./lanes { Probe, margin }
@@ -26,11 +27,13 @@ pub data Reaches { stretches: List<u8>, strains: List<u16> }
 // its reach, and there's no reach where no pull can start.
 pub spec fn Reaches.are_right(self, job: Job, direction: Direction) -> Bool {
   board = Board { job, direction, refused: [] }
+  (sections, rig) = (whole_course(job, direction), rig_of(job))
   @stretches.size >= board.size() and every start, reach in @stretches {
     if start > 0 and board.price(start) is none {
       reach == 0
     } else {
-      start + reach >= board.size() or not board.is_alive(start, start + reach + 1)
+      start + reach >= board.size()
+        or not lane_of(sections, direction, rig, start, 2 * (start + reach + 1)).is_alive
     }
   }
 }

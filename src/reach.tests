@@ -33,6 +33,20 @@ test "the scouts agree with the lanes" (seed: u32, direction: Direction) {
   expect_sound_scouts(samples.job(edit rng, bends), direction)
 }
 
+// The claim on `find` is slow, and the other tests only try it on their smallest jobs.
+test "the reaches are what the search's proof takes them to be" {
+  set_max_claim_steps(500_000_000)
+  var rng = random.new(each(0..40))
+  bends = rng.below(8)
+  job = if rng.chance(0.5) {
+    samples.job(edit rng, bends)
+  } else {
+    samples.job_from(samples.feeder(edit rng, 12, 1))
+  }
+
+  expect find(job, each(Direction.all)) succeeds
+}
+
 test "they agree at the ends of every range" (
   seed: u32,
   shapes: List<Shape>,

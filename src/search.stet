@@ -10,7 +10,8 @@ part proofs/search
 
 import ./clearance { lane_at, rig_of }
 import ./floor {
-  Board, ends_cents, floor_is_least, lower_floor, nothing_arrives, nothing_gets_past,
+  Board, cents_of, ends_cents, is_an_option, floor_is_least, lower_floor, nothing_arrives,
+  nothing_gets_past,
 }
 import ./job { Direction, Job, Money }
 import ./lanes { Lanes, Rank }
@@ -51,6 +52,11 @@ pub fn cheapest(job: Job, direction: Direction, refused: [Pull] = []) -> Outcome
 
   claim if result is :passes(setup, _) { setup.direction == direction }
   claim (result is :no_access(_)) == (ends_cents(job, direction) is none)
+
+  // Without this, the first claim would hold if nothing were an option.
+  tested claim if result is :passes(setup, rank) {
+    is_an_option(job, setup, refused) and cents_of(job, setup) == rank.cost.units
+  }
 
   route = Pull { start: 0, end: job.route.size(), direction }
   ends = route.kit(job) catch e {

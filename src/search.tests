@@ -1,9 +1,11 @@
 import random
 import ./forces { Arc, run_gain }
-import ./job { Cable, Measure, MeasureOrZero, Shape }
+import ./job { Cable, Friction, Measure, MeasureOrZero, Shape }
 import ./plain
+import ./profile { follow }
 import ./samples
 import ./sheet
+import ./sweep
 
 // Each foot of level run adds 1 lbf, so a pull has to be under 100 ft.
 fn route(lines: Str) -> Job {
@@ -116,6 +118,55 @@ test "the search and the sheet agree at the ends of every range" (
   if cheapest(job, each(Direction.all)) is :passes(setup, rank) {
     expect sheet.approve(job, setup).cost == rank.cost
   }
+}
+
+// Returns the job with one of its limits set to this many times what the pull comes to, at the
+// worst of the frictions. The other limit is out of the way.
+fn near_a_limit(job: Job, pull: Pull, is_crushing: Bool, factor: F64) -> Job? {
+  shapes = pull.shapes(job)
+  var tension = 0.0, sidewall = 0.0
+  for friction in job.frictions {
+    for at, peak in follow(shapes, job.cable, friction).peaks {
+      tension = max(tension, peak)
+      if shapes[at] is :bend(bend) { sidewall = max(sidewall, peak / bend.radius) }
+    }
+  }
+
+  max_tension = try Measure.of(tension * if is_crushing { 2.0 } else { factor })
+  max_sidewall = try Measure.of(sidewall * if is_crushing { factor } else { 2.0 })
+  Job { ..job, cable: Cable { ..job.cable, max_tension, max_sidewall } }
+}
+
+// Random limits are almost never this close, so other tests would miss a wrong error bound, a
+// margin that's too wide or too narrow, or a middle friction that's the worst.
+test "a pull passes two millionths under a limit, and not half a millionth under it" (
+  seed: u32,
+  direction: Direction,
+  is_crushing: Bool,
+) {
+  var rng = random.new(seed)
+  bends = 1 + rng.below(4)
+  shapes = if rng.chance(0.5) {
+    samples.shapes(edit rng, bends)
+  } else {
+    samples.awkward_shapes(edit rng, bends)
+  }
+
+  frictions = List<Friction>.filled_by(1 + rng.below(5), _ => samples.spread(edit rng, 0.01, 1.0))
+  loose = Job {
+    units: :us,
+    cable: samples.cable(edit rng),
+    frictions: frictions.sorted(),
+    route: samples.route(edit rng, shapes),
+  }
+
+  pull = Pull { start: 0, end: loose.route.size(), direction }
+  (factor, passes) = each((1.000_002, true), (1.000_000_5, false))
+  job = near_a_limit(loose, pull, is_crushing, factor) else return
+  expect (reach.find(job, direction).stretches[0] == job.route.size()) == passes
+  expect sweep.measure(job, [pull], job.frictions) succeeds
+  _ = pull.kit(job) catch _ { return }
+  expect (cheapest(job, direction) is :passes(_, Rank { boxes: 0, .. })) == passes
 }
 
 // The plain search follows one setup at a time, at every friction. `bands` has the least and the

@@ -72,6 +72,17 @@ test "every reading is just what the plain version gives" (
   expect_plain_readings(job, pulls, frictions.sorted())
 }
 
+test "so is every reading where the arithmetic is hard" (seed: u32, direction: Direction) {
+  var rng = random.new(seed)
+  shapes = samples.awkward_shapes(edit rng, 3)
+  weight = samples.spread(edit rng, 0.001, 1000.0)
+  back_tension = if rng.chance(0.3) { 0.0 } else { weight * samples.spread(edit rng, 0.01, 1000.0) }
+  cable = Cable { weight, max_tension: 1e9, max_sidewall: 1e9, back_tension }
+  frictions = List<Friction>.filled_by(3, _ => samples.spread(edit rng, 0.001, 2.0)).sorted()
+  job = Job { units: :us, cable, frictions, route: samples.route(edit rng, shapes) }
+  expect_plain_readings(job, [Pull { start: 0, end: job.route.size(), direction }], job.frictions)
+}
+
 test "of bends that are equally stressed, the first is named" {
   shaft = "run 0;bend 90 radius 1;run 9 slope -90;bend 90 radius 1;run 0"
   job = samples.job_from(
