@@ -10,7 +10,7 @@ import ./room {
   bend_keeps_room, keeps_room, no_room, room_after_run, room_after_slice, room_in_bend,
   run_keeps_room,
 }
-import ./vector { Row, in_all_lanes, larger, row, taut, width }
+import ./vector { Row, in_all_lanes, larger, row, taut_difference, taut_sum, width }
 
 // The tension at a section's exit, the highest on the way there, and the room that's left.
 pub data Crossing { tension: Row, peak: Row, room: F64 }
@@ -84,7 +84,7 @@ pub inline fn cross_run(
   claim result.follows(Entry { section, cable, frictions, tension: entering, room })
 
   gains = run_gains(run, cable, frictions, edit heading)
-  tension = row(k => taut(entering[k] + gains[k]))
+  tension = row(k => taut_sum(entering[k], gains[k]))
   peak = row(k => larger(entering[k], tension[k]))
   prove every k in 0..width {
     agrees(tension[k], peak[k], pull_section(section, cable, frictions[k], entering[k]))
@@ -127,8 +127,9 @@ pub inline fn pull_slice(
 
   leaving = row(k => {
     pressing = tension[k] + slice.before
-    taut(
-      cosh[k] * pressing + sinh[k] * wall_force(pressing, side_squared, is_upright) + slice.after
+    taut_sum(
+      cosh[k] * pressing + sinh[k] * wall_force(pressing, side_squared, is_upright),
+      slice.after,
     )
   })
 
@@ -208,7 +209,7 @@ pub inline fn hold_run(
   claim holds(section_of(:run(run)), cable, frictions, old held, held, result)
 
   (gains, leaving) = (run_gains(run, cable, frictions, edit heading), copy held)
-  held = row(k => taut(leaving[k] - gains[k]))
+  held = row(k => taut_difference(leaving[k], gains[k]))
   peak = row(k => larger(leaving[k], held[k]))
   prove every k in 0..width {
     agrees(held[k], peak[k], hold_section(section_of(:run(run)), cable, frictions[k], leaving[k]))
@@ -255,8 +256,9 @@ inline fn hold_arc(
     spec (leaving, so_far) = (tension, peak)
     tension = row(k => {
       pressing = tension[k] - slice.after
-      taut(
-        cosh[k] * pressing - sinh[k] * wall_force(pressing, side_squared, is_upright) - slice.before
+      taut_difference(
+        cosh[k] * pressing - sinh[k] * wall_force(pressing, side_squared, is_upright),
+        slice.before,
       )
     })
 

@@ -1,6 +1,6 @@
 // A set of the numbers from 0 to 7, with a bit for each.
 
-pub type Eight = u8
+pub type Eight = u64 where it < 256
 
 pub type Member = Int where 0 <= it < 8
 

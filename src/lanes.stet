@@ -270,7 +270,7 @@ simd fn best_lane(bills: [Bill], strains: [Row]) -> (Int, Rank)? {
 
     bill = bills[group]
     row = strains[group]
-    var contenders = contenders_in(bill, row, best.cost.units)
+    var contenders: Eight = contenders_in(bill, row, best.cost.units)
     while contenders != 0 {
       invariant best.strain < failed
         or identical(best, Rank { cost: Money.units(most), boxes: most, strain: failed })
@@ -307,7 +307,7 @@ inline fn contenders_in(bill: Bill, strains: Row, cents: Int) -> Eight {
     set |= if (strains[k] < failed) & (bill.cents[k] <= cents) { u64(1) << k } else { 0 }
   }
 
-  u8.wrap(set)
+  set
 }
 
 type Limit { tension: F64, ceiling: F64, reciprocal: F64 }

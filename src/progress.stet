@@ -95,27 +95,28 @@ pub spec fn Progress.is_in_bend(self, job: Job, frictions: Row, entry: Entry) ->
 
 pub spec fn Progress.has_arrived(self) -> Bool { @passed == @pull.sections() }
 
-pub inline fn Progress.new(job: Job, pull: Pull) -> Progress {
-  claim result.pull == pull
-  claim every frictions: Row {
-    if pull.start < pull.end { result.is_sound(job, frictions) }
-  }
+// It has to be restarted before it's used.
+pub fn Progress.blank() -> Progress {
+  pull = Pull { start: 0, end: 0, direction: :forward }
+  Progress { pull, tension: [0.0; width], highest: [0.0; width], room: 0.0 }
+}
+
+pub inline fn Progress.restart(edit self, job: Job, pull: Pull, _frictions: ProofOnly<Row>) {
+  proved require pull.start < pull.end
+  claim @pull == pull and @is_sound(job, _frictions)
 
   back: F64 = job.cable.back_tension
-  progress = Progress { pull, tension: [back; width], highest: [back; width], room: back }
-  prove every frictions: Row {
-    if pull.start < pull.end { progress.is_sound(job, frictions) }
+  (@pull, @passed, @room, @slack) = (pull, 0, back, none)
+  @tension = [back; width]
+  @highest = [back; width]
+  prove every k in 0..width {
+    trial = trial_of(job, pull, _frictions[k])
+    has_pulled(trial, 0, back, back) and has_room(trial, 0, back, 0, 0)
   } by {
-    unfold progress.is_sound(job, frictions)
-    prove every k in 0..width {
-      trial = trial_of(job, pull, frictions[k])
-      has_pulled(trial, 0, back, back) and has_room(trial, 0, back, 0, 0)
-    } by {
-      lane_starts(trial_of(job, pull, frictions[k]))
-    }
+    lane_starts(trial_of(job, pull, _frictions[k]))
   }
 
-  progress
+  proof unfold @is_sound(job, _frictions)
 }
 
 // Goes on to the next sloping bend, and enters it on this track. Returns false if there's none.

@@ -41,7 +41,7 @@ type Sweep {
 
 // Fails if any of the pulls reaches a limit at any of the frictions.
 pub simd fn measure(job: Job, pulls: [Pull], frictions: [Friction]) -> Readings {
-  require 0 < frictions.size <= width, 0 < pulls.size <= most_pulls
+  require 0 < frictions.size <= width, pulls.size <= most_pulls
   proved require every pull in pulls { pull.start < pull.end }
 
   claim if succeeds {
@@ -62,7 +62,8 @@ pub simd fn measure(job: Job, pulls: [Pull], frictions: [Friction]) -> Readings 
   // Spare lanes repeat the last friction.
   lanes = row(k => frictions[min(k, frictions.size - 1)])
   var sweep = Sweep { cache: GripCache(lanes), readings: Readings(job, pulls.size, frictions.size) }
-  var slots = [Slot { progress: Progress(job, pulls[0]) }; tracks], waiting = TrackSet.max_value()
+  var slots = [Slot { progress: Progress.blank() }; tracks]
+  var waiting: TrackSet = (1 << tracks) - 1
   loop {
     invariant sweep.is_set_for(job, pulls, lanes) and sweep.readings.lanes == frictions.size
     invariant every track in 0..tracks {
@@ -151,7 +152,8 @@ inline fn Sweep.advance(edit self, job: Job, pulls: [Pull], track: Track, edit s
     number = slot.number else @started
     if slot.number is none {
       if number == pulls.size { return }
-      slot = Slot { progress: Progress(job, pulls[number]), number }
+      slot.progress.restart(job, pulls[number], proof_only(frictions))
+      slot.number = number
       @started += 1
     }
 

@@ -11,7 +11,7 @@ import ./physics { pull_slices, section_of, slice_angle, slice_count }
 import ./room {
   bend_keeps_room, keeps_room, resists_in, room_after_slice, room_after_slices, room_in_bend,
 }
-import ./vector { Row, larger, taut, width }
+import ./vector { Row, larger, width }
 
 pub const tracks = 8
 
@@ -222,7 +222,7 @@ pub inline fn Turns.enter(
   heading.face(bend.exit)
   inward = if bend.angle == 180 { 0.0 } else { (heading.sin - rise * grips.cos) / grips.sin }
   load = cable.weight * bend.radius
-  side_squared = taut(1.0 - rise * rise - inward * inward) * load * load
+  side_squared = max(1.0 - rise * rise - inward * inward, 0.0) * load * load
   @turns[track] = Turn { tension: entering, peak: entering, cosh: grips.cosh, sinh: grips.sinh }
   @leans.rise[track] = rise * load
   @leans.inward[track] = inward * load
@@ -238,7 +238,7 @@ pub inline fn Turns.enter(
   }
 
   prove visit.has_lean(@leans.of(track))
-  bit = u8(1) << track
+  bit = u64(1) << track
   @busy |= bit
   @upright = (@upright & ~bit) | if side_squared == 0.0 { bit } else { 0 }
 }
@@ -315,12 +315,12 @@ inline fn Leans.turn(edit self) -> Slices {
 inline fn Leans.finished(self) -> TrackSet {
   claim every track in 0..tracks { has(result, track) == (@slices_left[track] == 0) }
 
-  var set: u32 = 0
+  var set: u64 = 0
   for k in 0..tracks {
-    set |= if @slices_left[k] == 0 { u32(1) << k } else { 0 }
+    set |= if @slices_left[k] == 0 { u64(1) << k } else { 0 }
   }
 
-  u8.wrap(set)
+  set
 }
 
 inline fn pull_on(
@@ -342,7 +342,7 @@ inline fn pull_on(
     }
   }
 
-  var rest = set
+  var rest: TrackSet = set
   while rest != 0 {
     invariant every other in 0..tracks {
       if has(rest, other) { has(set, other) }

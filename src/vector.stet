@@ -19,14 +19,23 @@ pub inline fn in_all_lanes(test: fn(Lane16) -> Bool) -> Bool {
   masks.bitmask_x16(k => not test(k)) == 0
 }
 
-// This is `max(tension, 0.0)`, in fewer instructions.
-pub inline fn taut(tension: F64) -> F64 {
-  claim identical(result, max(tension, 0.0))
+// Adding 0 rules out a sum of -0, so that one instruction can stand in for `max`.
+pub inline fn taut_sum(tension: F64, more: F64) -> F64 {
+  claim identical(result, max(tension + more, 0.0))
 
-  if tension <= 0.0 { 0.0 } else { tension }
+  sum = tension + (more + 0.0)
+  if sum < 0.0 { 0.0 } else { sum }
 }
 
-// And this is `max`, unless `peak` isn't a number, or the two are zeros of different signs.
+// Here the same is done by making sure that what's taken away isn't +0.
+pub inline fn taut_difference(tension: F64, less: F64) -> F64 {
+  claim identical(result, max(tension - less, 0.0))
+
+  rest = tension - -(0.0 - less)
+  if rest < 0.0 { 0.0 } else { rest }
+}
+
+// This is `max`, unless `peak` isn't a number, or the two are zeros of different signs.
 pub inline fn larger(peak: F64, tension: F64) -> F64 {
   if peak > tension { peak } else { tension }
 }
