@@ -7,6 +7,8 @@
 //
 // Both grow with the friction. So `low` marches at the highest friction and `high` at the lowest,
 // and a setup that passes at those passes at all that lie between.
+part proofs/lanes
+
 import ./clearance { Lane, Rig, fresh_lane, whole_course }
 import ./eight { Eight, has, take_first }
 import ./forces { Arc, Grip, Slice, run_gain }
@@ -49,19 +51,6 @@ pub type Lanes {
 
 pub spec fn Lanes.rig(self) -> Rig {
   Rig { cable: @cable, slickest: @slickest, roughest: @roughest }
-}
-
-spec fn lane_in(bands: [Band], strains: [Row], at: Int) -> Lane {
-  if not 0 <= at < width * min(bands.size, strains.size) {
-    return Lane { low: 0.0, high: 0.0, is_alive: false }
-  }
-
-  (band, k) = (bands[at / width], at % width)
-  Lane { low: band.low[k], high: band.high[k], is_alive: strains[at / width][k] < failed }
-}
-
-spec fn cents_in(bills: [Bill], at: Int) -> Int {
-  if 0 <= at < width * bills.size { bills[at / width].cents[at % width] } else { 0 }
 }
 
 pub spec fn Lanes.lane(self, setup: Int) -> Lane { lane_in(@bands, @strains, setup - @first) }
@@ -242,14 +231,6 @@ pub fn Probe.advance(edit self, job: Job) -> F64? {
   @lanes.strains[0][0]
 }
 
-spec fn is_no_dearer(best: Rank, bills: [Bill], strains: [Row], at: Int) -> Bool {
-  require 0 <= at < width * strains.size
-
-  if strains[at / width][at % width] < failed {
-    best.strain < failed and best.cost.units <= cents_in(bills, at)
-  }
-}
-
 // Most groups have nothing as cheap as the best so far, and one vector test passes over them.
 simd fn best_lane(bills: [Bill], strains: [Row]) -> (Int, Rank)? {
   require bills.size == strains.size
@@ -320,15 +301,6 @@ fn Limit.new(tension: F64) -> Limit {
   Limit { tension, ceiling: tension * margin, reciprocal: 1.0 / tension }
 }
 
-// Unless this lane has failed, it's the one at this position.
-spec fn is_at(bands: [Band], strains: [Row], at: Int, lane: Lane) -> Bool {
-  if lane.is_alive { identical(lane_in(bands, strains, at), lane) }
-}
-
-spec fn gaining(lane: Lane, gains: (F64, F64), limit: F64) -> Lane {
-  lane.then(lane.low + gains.0, lane.high + gains.1, limit)
-}
-
 simd fn march_run(edit bands: [Band], edit strains: [Row], gains: (F64, F64), limit: Limit) {
   require bands.size == strains.size
 
@@ -356,20 +328,6 @@ simd fn march_run(edit bands: [Band], edit strains: [Row], gains: (F64, F64), li
     bands[group] = band
     strains[group] = strain
   }
-}
-
-// A bend, and the lanes as they came to it.
-spec data Marching { bend: Section, rig: Rig, bands: [Band], strains: [Row] }
-
-spec fn Marching.lane(self, at: Int, slices: Int) -> Lane {
-  lane_in(@bands, @strains, at).after_slices(@bend, @rig, slices)
-}
-
-spec fn Marching.has_grip(self, grip: Grip, friction: F64) -> Bool {
-  wrap = friction * slice_angle(@bend)
-  identical(grip.cosh, wrap.cosh())
-    and identical(grip.sinh, wrap.sinh())
-    and identical(grip.side_squared, physics.side_squared(@bend, @rig.cable))
 }
 
 // Slices are the outer loop so that one group's square roots needn't wait for another's.
@@ -411,10 +369,6 @@ simd fn march_bend(
       prove is_at(earlier, was, at, _model.lane(at, done))
     }
   }
-}
-
-spec fn gripped(lane: Lane, slice: Slice, grips: (Grip, Grip), limit: F64) -> Lane {
-  lane.then(grips.0.leaving(slice, lane.low), grips.1.leaving(slice, lane.high), limit)
 }
 
 inline fn march_slice(

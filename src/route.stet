@@ -362,6 +362,8 @@ pub inline fn Route.each_name(self, visit: fn([u8], u64)) {
 fn Route.reel(self, joint: Int) -> Price? { @reels.first_where(reel => reel.joint == joint)?.price }
 
 pub fn Route.place(self, joint: Int) -> Place? {
+  claim if result is some(place) { @has_place(joint, place) }
+
   if @name(joint).is_empty() { return none }
   Place {
     name: @name(joint).utf8_lossy(),

@@ -1,5 +1,7 @@
 // Works out the tensions of many pulls, with a lane for each of up to 16 frictions. Several pulls
 // are under way at once, and a track that finishes one starts the next.
+part proofs/sweep
+
 import ./crush { Crush, Crushes }
 import ./eight { has, take_first }
 import ./grips { GripCache }
@@ -99,29 +101,6 @@ pub simd fn measure(job: Job, pulls: [Pull], frictions: [Friction]) -> Readings 
   take sweep.readings
 }
 
-spec fn Sweep.is_set_for(self, job: Job, pulls: [Pull], frictions: Row) -> Bool {
-  identical(@cache.frictions, frictions)
-    and @started <= pulls.size
-    and @readings.is_set_for(job, pulls)
-}
-
-// A track that has a pull is in a bend, or is waiting at its end. One that hasn't is waiting for
-// one, unless there are no more.
-spec fn Sweep.has_slot(
-  self,
-  job: Job,
-  pulls: [Pull],
-  track: Track,
-  slot: Slot,
-  is_waiting: Bool,
-) -> Bool {
-  number =
-    slot.number else return not has(@turns.busy, track) and (is_waiting or @started == pulls.size)
-  pulls.get(number) == slot.progress.pull
-    and slot.progress.is_in_bend(job, @cache.frictions, @turns.entry(track))
-    and if is_waiting { @turns.is_through(track) } else { has(@turns.busy, track) }
-}
-
 // Takes a track into its next sloping bend, in this pull or a later one, if there is one.
 inline fn Sweep.advance(edit self, job: Job, pulls: [Pull], track: Track, edit slot: Slot) {
   spec frictions = old @cache.frictions
@@ -161,41 +140,6 @@ inline fn Sweep.advance(edit self, job: Job, pulls: [Pull], track: Track, edit s
     tensions = slot.progress.finish(job, edit @cache, edit @crushes)
     @readings.set(job, proof_only(pulls), proof_only(frictions), number, tensions)
     slot.number = none
-  }
-}
-
-// No pull is dropped: one that was read, was on this track or has since been started is now read or
-// on this track.
-spec fn Sweep.goes_on_from(
-  self,
-  earlier: Sweep,
-  job: Job,
-  pulls: [Pull],
-  had: Size?,
-  has_now: Size?,
-) -> Bool {
-  frictions = earlier.cache.frictions
-  @started >= earlier.started
-    and @readings.lanes == earlier.readings.lanes
-    and every number in 0..@started {
-      if earlier.readings.has_read(job, pulls, frictions, number)
-          or had == number
-          or number >= earlier.started {
-        @readings.has_read(job, pulls, frictions, number) or has_now == number
-      }
-    }
-}
-
-spec fn Readings.is_set_for(self, job: Job, pulls: [Pull]) -> Bool {
-  @rows.size == pulls.size
-    and @lanes <= min(width, @tensions.size)
-    and every lane in 0..@lanes { @tensions[lane] == job.cable.back_tension }
-}
-
-spec fn Readings.has_read(self, job: Job, pulls: [Pull], frictions: Row, number: Int) -> Bool {
-  opaque
-  0 <= number < min(pulls.size, @rows.size) and every lane in 0..min(@lanes, width) {
-    @rows[number].show(@tensions, lane, trial_of(job, pulls[number], frictions[lane]))
   }
 }
 
@@ -251,28 +195,6 @@ inline fn Readings.set(
   } by {
     stays_read(old self, self, job, _pulls, _frictions, other)
   }
-}
-
-proof fn stays_read(
-  earlier: Readings,
-  later: Readings,
-  job: Job,
-  pulls: [Pull],
-  frictions: Row,
-  number: Int,
-) {
-  require earlier.has_read(job, pulls, frictions, number), later.lanes == earlier.lanes
-  require later.rows.get(number) == earlier.rows.get(number), later.extends(earlier)
-
-  claim later.has_read(job, pulls, frictions, number)
-
-  unfold earlier.has_read(job, pulls, frictions, number)
-  unfold later.has_read(job, pulls, frictions, number)
-}
-
-spec fn Readings.extends(self, earlier: Readings) -> Bool {
-  @tensions.size >= earlier.tensions.size
-    and every at, tension in earlier.tensions { identical(@tensions[at], tension) }
 }
 
 inline fn Readings.keep(edit self, tensions: Row) -> u16 {
