@@ -60,8 +60,6 @@ pub inline fn Column.extend(edit self, numbers: [u32], offset: u64 = 0) {
 
   var has_carried: u32 = u32(offset > u32.max_value())
   for done, edit low in @low[start..] {
-    invariant @low.size == start + numbers.size and @low[..start] == old @low
-    invariant every at in done..numbers.size { @low[start + at] == numbers[at] }
     invariant if has_carried == 0 {
       offset <= u32.max_value() and every at in 0..done { @low[start + at] == numbers[at] + offset }
     }
@@ -72,24 +70,14 @@ pub inline fn Column.extend(edit self, numbers: [u32], offset: u64 = 0) {
 
   if has_carried == 0 { return }
   @low.truncate(start)
-  for done, number in numbers {
-    invariant @starts_with(old self) and @size() == start + done
-    invariant every at in 0..done { @value(start + at) == numbers[at] + offset }
-
-    @push(number + offset)
-  }
+  for number in numbers { @push(number + offset) }
 }
 
 pub simd fn Column.append(edit self, other: Column, offset: u64 = 0) {
   claim @starts_with(old self) and @size() == old @size() + other.size()
   claim every at in 0..other.size() { @value(old @size() + at) == other.value(at) + offset }
 
-  for done in 0..other.high.size {
-    invariant @starts_with(old self) and @size() == old @size() + done
-    invariant every at in 0..done { @value(old @size() + at) == other.value(at) + offset }
-
-    @push(other.get(done) + offset)
-  }
+  for at in 0..other.high.size { @push(other.get(at) + offset) }
 
   @extend(other.low[other.high.size..], offset)
 }

@@ -173,7 +173,6 @@ pub inline fn cross_level_bend(
     next =
       grips.cosh[k] * pressing + grips.sinh[k] * physics.wall_force(pressing, side_squared) + 0.0
     step_agrees(entering[k], entering[k], Passage { tension: entering[k], peak: entering[k] }, next)
-    unfold physics.pull_slices(section, cable, grips.frictions[k], entering[k], 1) 2
   }
 
   left = room_after_slice(room_in_bend(room, grips.all_resist, side_squared), slice)

@@ -44,8 +44,6 @@ fn Draft.add_bytes(edit self, bytes: [u8]) {
 
   var rest = bytes
   while rest.cut('\n') is (line, some(after)) {
-    invariant @route.starts_with(old @route)
-
     @unfinished.extend(line)
     @end_line()
     rest = after

@@ -101,7 +101,6 @@ pub fn Lanes.add(edit self, rank: Rank) {
     failed
   }
 
-  prove 0.0 <= @cable.back_tension / @cable.max_tension <= 1e13
   prove if rank.strain < failed and @cable.back_tension < ceiling {
     max(rank.strain, share) < failed
   }
@@ -247,14 +246,11 @@ simd fn best_lane(bills: [Bill], strains: [Row]) -> (Int, Rank)? {
   for group in 0..bills.size {
     invariant best.strain < failed
       or identical(best, Rank { cost: Money.units(most), boxes: most, strain: failed })
-    invariant every at in 0..width * group { is_no_dearer(best, bills, strains, at) }
 
     bill = bills[group]
     row = strains[group]
     var contenders: Eight = contenders_in(bill, row, best.cost.units)
     while contenders != 0 {
-      invariant best.strain < failed
-        or identical(best, Rank { cost: Money.units(most), boxes: most, strain: failed })
       invariant every at in 0..width * group { is_no_dearer(best, bills, strains, at) }
       invariant every k in 0..width {
         if has(contenders, k) {
@@ -309,15 +305,6 @@ simd fn march_run(edit bands: [Band], edit strains: [Row], gains: (F64, F64), li
   }
 
   for group in 0..bands.size {
-    invariant every at in 0..width * group {
-      is_at(bands, strains, at, gaining(lane_in(old bands, old strains, at), gains, limit.tension))
-    }
-
-    invariant every later in group..bands.size {
-      identical(bands[later], (old bands)[later])
-        and identical(strains[later], (old strains)[later])
-    }
-
     var band = bands[group], strain = strains[group]
     for k in 0..width {
       band.low[k] += gains.0
@@ -357,17 +344,7 @@ simd fn march_bend(
   for done, slice in slices {
     invariant every at in 0..width * bands.size { is_at(bands, strains, at, _model.lane(at, done)) }
 
-    spec (earlier, was) = (bands, strains)
     march_slice(edit bands, edit strains, slice, grips, limit)
-    prove every at in 0..width * bands.size {
-      is_at(bands, strains, at, _model.lane(at, done + 1))
-    } by {
-      prove identical(
-        _model.lane(at, done + 1),
-        gripped(_model.lane(at, done), slice, grips, limit.tension),
-      )
-      prove is_at(earlier, was, at, _model.lane(at, done))
-    }
   }
 }
 
@@ -390,20 +367,6 @@ inline fn march_slice(
   }
 
   for group in 0..bands.size {
-    invariant every at in 0..width * group {
-      is_at(
-        bands,
-        strains,
-        at,
-        gripped(lane_in(old bands, old strains, at), slice, grips, limit.tension),
-      )
-    }
-
-    invariant every later in group..bands.size {
-      identical(bands[later], (old bands)[later])
-        and identical(strains[later], (old strains)[later])
-    }
-
     var band = bands[group], strain = strains[group]
     for k in 0..width {
       band.low[k] = grips.0.leaving(slice, band.low[k])

@@ -64,6 +64,7 @@ pub fn make(job: Job) -> Plan {
   // beyond any real job's, the search tries again without it.
   var refused = List<Pull>()
   loop {
+    // So leaving these out loses no setup that passes.
     invariant every pull in refused { not is_safe(job, pull) }
 
     (forward, backward) = search_both_ways(job, refused)

@@ -36,8 +36,6 @@ pub fn follow(shapes: [Shape], cable: Cable, friction: Friction) -> Profile {
   var held = 0.0
   for at, shape in reverse shapes {
     invariant identical(held, trial.held(at)) and peaks.size == shapes.size
-    invariant every i in 0..at { identical(peaks[i], trial.pulled_peak(i)) }
-    invariant every i in at..shapes.size { identical(peaks[i], trial.peak(i)) }
 
     peaks[at] = max(peaks[at], hold_back(shape, cable, friction, edit held))
   }

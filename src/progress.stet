@@ -109,14 +109,6 @@ pub inline fn Progress.restart(edit self, job: Job, pull: Pull, _frictions: Proo
   (@pull, @passed, @room, @slack) = (pull, 0, back, none)
   @tension = [back; width]
   @highest = [back; width]
-  prove every k in 0..width {
-    trial = trial_of(job, pull, _frictions[k])
-    has_pulled(trial, 0, back, back) and has_room(trial, 0, back, 0, 0)
-  } by {
-    lane_starts(trial_of(job, pull, _frictions[k]))
-  }
-
-  proof unfold @is_sound(job, _frictions)
 }
 
 // Goes on to the next sloping bend, and enters it on this track. Returns false if there's none.
@@ -144,9 +136,7 @@ pub inline fn Progress.reach_bend(
 
   while @passed < @pull.sections() {
     invariant @is_sound(job, frictions) and @pull == old @pull
-    invariant identical(cache.frictions, frictions) and identical(turns, old turns)
 
-    proof unfold @is_sound(job, frictions)
     spec section = course(job, @pull)[@passed]
     spec entry = Entry { section, cable: job.cable, frictions, tension: @tension, room: @room }
     match @pull.shape(job, @passed) {
@@ -185,7 +175,6 @@ pub inline fn Progress.leave_bend(
   claim if succeeds { @is_sound(job, frictions) }
   claim if fails refusal { refusal.pull == @pull and does_harm(job, @pull, frictions) }
 
-  proof unfold @is_in_bend(job, frictions, turns.entry(track))
   @pass(
     job,
     proof_only(turns.entry(track)),
@@ -216,8 +205,6 @@ inline fn Progress.pass(
   proof unfold @is_sound(job, frictions)
   prove every k in 0..width {
     crosses(trial_of(job, @pull, frictions[k]), @passed, crossing.tension[k], crossing.peak[k])
-  } by {
-    unfold has_pulled(trial_of(job, @pull, frictions[k]), @passed, @tension[k], @highest[k])
   }
 
   check_limits(job, @pull, @passed, radius, frictions, crossing.peak, edit crushes)
@@ -254,13 +241,10 @@ inline fn Progress.pass(
     @room = 0.0
     prove every k in 0..width {
       has_room(trial_of(job, @pull, frictions[k]), @passed + 1, 0.0, first, @passed + 1)
-    } by {
-      lane_loses_room(trial_of(job, @pull, frictions[k]), @passed, was.room, first, end)
     }
   }
 
   @passed += 1
-  proof unfold @is_sound(job, frictions)
 }
 
 // Holds the pulled or the held peak of the section after `passed` others to the limits.
@@ -289,8 +273,6 @@ inline fn check_limits(
     if not is_unharmed(job.cable, course(job, pull)[passed], peak[k]) {
       not trial_of(job, pull, frictions[k]).is_safe()
     }
-  } by {
-    lane_fails(trial_of(job, pull, frictions[k]), passed, peak[k])
   }
 
   if not in_all_lanes(k => peak[k] < job.cable.max_tension) { fail OverLimit { pull } }
@@ -313,14 +295,12 @@ pub inline fn Progress.finish(
   claim if fails refusal { refusal.pull == @pull and does_harm(job, @pull, frictions) }
 
   if @slack is some(slack) { return @hold_back(job, slack, edit cache, edit crushes) }
-  proof unfold @is_sound(job, frictions)
   prove every k in 0..width {
     trial = trial_of(job, @pull, frictions[k])
     is_done(trial, 0.0, @tension[k], @highest[k])
   } by {
     trial = trial_of(job, @pull, frictions[k])
     lane_turns_back(trial, @tension[k], @highest[k], @room, @passed, 0)
-    lane_is_done(trial, 0.0, @highest[k])
   }
 
   Tensions { held: [0.0; width], winch: @tension, highest: @highest }
@@ -341,7 +321,6 @@ simd fn Progress.hold_back(
   claim if fails refusal { refusal.pull == @pull and does_harm(job, @pull, frictions) }
 
   var held = [0.0; width], highest = copy @highest, heading = Heading(), passed = slack.end
-  proof unfold @is_sound(job, frictions)
   prove every k in 0..width {
     trial = trial_of(job, @pull, frictions[k])
     has_held(trial, passed, highest[k])
@@ -359,7 +338,6 @@ simd fn Progress.hold_back(
   }
 
   while passed > slack.first or (passed > 0 and not in_all_lanes(k => held[k] <= 0.0)) {
-    invariant 0 <= passed <= slack.end and identical(cache.frictions, frictions)
     invariant every k in 0..width {
       trial = trial_of(job, @pull, frictions[k])
       has_held(trial, passed, highest[k]) and identical(held[k], trial.held(passed))
@@ -421,12 +399,6 @@ inline fn hold_section(
       at = cache.find(bend)
       (hold_bend(bend, job.cable, cache.get(at), edit held), bend.radius)
     }
-  }
-
-  prove holds(course(job, pull)[passed], job.cable, frictions, old held, held, peak)
-  prove every k in 0..width {
-    trial = trial_of(job, pull, frictions[k])
-    identical(held[k], trial.held(passed)) and is_same(peak[k], trial.held_peak(passed))
   }
 
   check_limits(job, pull, passed, radius, cache.frictions, peak, edit crushes)

@@ -48,7 +48,6 @@ pub simd fn run(job: Job, direction: Direction, reaches: Reaches, ends: Money) -
   relay.strains[behind] = job.cable.back_tension / job.cable.max_tension
   relay.slide(reaches, -behind)
   while at <= size {
-    invariant relay.has_reaches(reaches)
     invariant if is_told_right { at > 0 and at - relay.first >= behind }
     invariant if is_told_right {
       relay.has_costs(board, reaches, min(at, size), at, least)
@@ -56,7 +55,6 @@ pub simd fn run(job: Job, direction: Direction, reaches: Reaches, ends: Money) -
     }
 
     if at - relay.first >= window - behind { relay.slide(reaches, at - behind) }
-    prove if is_told_right { relay.has_costs(board, reaches, at, at, least) }
     (oldest, newest) = relay.cheapest(proof_only(reaches), at, least) else {
       proof if is_told_right { is_stuck(board, reaches, at) }
       return :stuck(at - 1)
@@ -74,8 +72,6 @@ pub simd fn run(job: Job, direction: Direction, reaches: Reaches, ends: Money) -
     // What's written beyond `last` will be written again.
     boxes = relay.boxes[leader - relay.first] + 1
     for start in at..last + 1 by width {
-      invariant relay.has_reaches(reaches) and relay.first == earlier.first
-      invariant every setup in relay.first..at { relay.cost(setup) == earlier.cost(setup) }
       invariant relay.has_added(board, at, min(start, last + 1), least)
 
       prices = job.route.stop_prices(direction, start)
@@ -180,7 +176,6 @@ inline fn Relay.cheapest(self, _reaches: ProofOnly<Reaches>, at: Int, floor: Int
         }
     }
 
-    spec so_far = oldest
     back += width
     cents = @cents[at - back - @first..][..width]
     reach = @reach[at - back - @first..][..width]
@@ -189,18 +184,6 @@ inline fn Relay.cheapest(self, _reaches: ProofOnly<Reaches>, at: Int, floor: Int
       (key, distance) = ((cents[k] -% floor) *% 256, back -% k)
       oldest[k] = min(oldest[k], if reach[k] >= distance { key -% distance } else { none_found })
       newest[k] = min(newest[k], if reach[k] >= distance { key +% distance } else { none_found })
-    }
-
-    prove if @is_near(_reaches, at, floor) {
-      every k in 0..width {
-        setup = at - back + k
-        oldest[k]
-          == if gets_to(_reaches, setup, at) {
-            min(so_far[k], @key(at, floor, setup))
-          } else {
-            so_far[k]
-          }
-      }
     }
   }
 

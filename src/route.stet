@@ -433,8 +433,6 @@ fn Route.each_stop_price(self, direction: Direction, passed: Size) -> [Int; 16] 
 
   var cents = [0; 16]
   for k in 0..min(16, @size() - passed) {
-    invariant @has_stop_prices(direction, passed, cents, k)
-
     cents[k] =
       @stop_cents(if direction is :forward { passed + k } else { @size() - passed - k }) else 0
   }

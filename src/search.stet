@@ -59,14 +59,10 @@ pub fn cheapest(job: Job, direction: Direction, refused: [Pull] = []) -> Outcome
   }
 
   route = Pull { start: 0, end: job.route.size(), direction }
-  ends = route.kit(job) catch e {
-    proof unfold Board { job, direction, refused }.is_least(none)
-    return :no_access(e)
-  }
+  ends = route.kit(job) catch e { return :no_access(e) }
 
   price = ends.feed.price + ends.winch.price
   if not refused.is_empty() { return by_marching(job, route, price, refused) }
-  prove identical(Board { job, direction, refused }, Board { job, direction, refused: [] })
   by_scouting(job, route, price) catch NotWorthIt(_) { by_marching(job, route, price) }
 }
 
@@ -125,7 +121,6 @@ fn by_marching(job: Job, route: Pull, ends: Money, refused: [Pull] = []) -> Outc
     section = route.section(passed)
     if passed > 0 and passed % 2 == 0 {
       joint = (section + 1) / 2
-      spec (waiting, known) = (lanes, candidates)
       spec var number = -1
       if price_of_stop(job, joint) is some(price) {
         best = leader(lanes, candidates, direction, joint, refused)
@@ -145,11 +140,6 @@ fn by_marching(job: Job, route: Pull, ends: Money, refused: [Pull] = []) -> Outc
         has_setups(board, lanes, candidates, numbers, passed)
       } by {
         prove has_setup(board, lanes, candidates, passed / 2, number, passed)
-        prove every start in 0..passed / 2 {
-          has_setup(board, lanes, candidates, start, numbers[start], passed)
-        } by {
-          prove has_setup(board, waiting, known, start, numbers[start], passed)
-        }
       }
     }
 

@@ -49,7 +49,6 @@ pub inline fn Pull.shape(self, job: Job, passed: Int) -> Shape {
     identical(section_of(result), course(job, self)[passed])
   }
 
-  proof unfold course(job, self)
   job.route.shape(@section(passed)).facing(@direction)
 }
 
@@ -89,9 +88,7 @@ pub fn Setup.pulls(self, job: Job) -> List<Pull> {
   var pulls = List<Pull>(), start: Size = 0
   pulls.reserve_exact(@boxes.size + 1)
   for done, joint in @boxes {
-    invariant start < job.route.size() and covers_once(pulls, start)
     invariant pulls.size == done and start == (@boxes.get(done - 1) else 0)
-    invariant every number, pull in pulls { pull == @pull(job, number) }
 
     if not start < joint < job.route.size() { panic("a setup's boxes are out of order") }
     pulls.push(Pull { start, end: joint, direction: @direction })

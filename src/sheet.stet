@@ -68,8 +68,6 @@ pub proof fn readings_are_under_the_limit(rows: Rows, tensions: [F64], lane: Int
 
   last = trial.sections.size - 1
   prove last >= 0 and trial.peak(0) <= tensions[rows.highest + lane]
-  prove trial.peak(last) <= tensions[rows.highest + lane]
-  prove trial.feed() <= trial.peak(0) and trial.winch() <= trial.peak(last)
 }
 
 spec fn is_shown(profile: Profile, cable: Cable, readings: Rounded, rows: Rows, lane: Int) -> Bool {

@@ -178,22 +178,6 @@ inline fn Readings.set(
   @rows[number] = rows
   prove every lane in 0..@lanes {
     rows.show(@tensions, lane, trial_of(job, _pulls[number], _frictions[lane]))
-  } by {
-    prove @tensions.get(rows.feed + lane) == max(held[lane], back)
-    prove @tensions.get(rows.winch + lane) == winch[lane]
-    prove @tensions.get(rows.highest + lane) == highest[lane]
-  }
-
-  prove @has_read(job, _pulls, _frictions, number) by {
-    unfold @has_read(job, _pulls, _frictions, number)
-  }
-
-  prove every other in 0.._pulls.size {
-    if other != number and (old self).has_read(job, _pulls, _frictions, other) {
-      @has_read(job, _pulls, _frictions, other)
-    }
-  } by {
-    stays_read(old self, self, job, _pulls, _frictions, other)
   }
 }
 

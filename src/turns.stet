@@ -113,9 +113,7 @@ pub inline fn Turns.enter(
   @side_squared[track] = side_squared
   spec visit = Visit { entry, all_resist: grips.all_resist }
   @visits = proof_only(@visits.with_item_at(track, visit))
-  prove visit.has_turn(@turns[track], side_squared, 0) by {
-    unfold visit.has_turn(@turns[track], side_squared, 0)
-  }
+  prove visit.has_turn(@turns[track], side_squared, 0)
 
   prove visit.has_lean(@leans.of(track))
   bit = u64(1) << track
@@ -171,12 +169,6 @@ inline fn Leans.turn(edit self) -> Slices {
 
   var before = [0.0; tracks], after = [0.0; tracks]
   for k in 0..tracks {
-    invariant every track in 0..k {
-      (old self).of(track).leads_to(@of(track), Slices { before, after }.of(track))
-    }
-
-    invariant every track in k..tracks { identical(@of(track), (old self).of(track)) }
-
     (rise, inward, cos, sin) = (@rise[k], @inward[k], @half_cos[k], @half_sin[k])
     middle_rise = rise * cos + inward * sin
     middle = inward * cos - rise * sin
@@ -256,11 +248,6 @@ pub inline fn Turns.crossing(self, track: Track) -> Crossing {
   proved require @is_through(track)
   claim result.follows(entry)
 
-  proof unfold @visits[track].has_turn(
-    @turns[track],
-    @side_squared[track],
-    slice_count(entry.section),
-  )
   prove every k in 0..width {
     keeps_room(entry.section, entry.cable, entry.frictions[k], entry.room, @leans.room[track])
   } by {

@@ -85,11 +85,7 @@ proof fn floor_is_under_part(board: Board, rival: Setup, done: Int, cents: Int) 
     and not board.is_refused(start, end)
     and board.price(start) is not none
   price = board.price(start) else 0
-  prove board.is_floor(start, cents - price)
-  if done > 0 {
-    floor_is_under_part(board, rival, done - 1, cents - price)
-    cases rival.direction
-  }
+  if done > 0 { floor_is_under_part(board, rival, done - 1, cents - price) }
 }
 
 pub proof fn floor_is_least(board: Board, cents: Int) {
@@ -97,7 +93,6 @@ pub proof fn floor_is_least(board: Board, cents: Int) {
 
   claim board.is_least(cents)
 
-  unfold board.is_least(cents)
   prove every rival: Setup {
     if rival.direction == board.direction and is_an_option(board.job, rival, board.refused) {
       cents <= cents_of(board.job, rival)
@@ -129,7 +124,6 @@ pub proof fn nothing_gets_past(board: Board, position: Int, passed: Int) {
 
   claim board.is_least(none)
 
-  unfold board.is_least(none)
   prove every rival: Setup {
     not (rival.direction == board.direction and is_an_option(board.job, rival, board.refused))
   } by {
@@ -153,7 +147,6 @@ pub proof fn nothing_arrives(board: Board) {
 
   claim board.is_least(none)
 
-  unfold board.is_least(none)
   prove every rival: Setup {
     not (rival.direction == board.direction and is_an_option(board.job, rival, board.refused))
   } by {

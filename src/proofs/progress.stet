@@ -34,11 +34,6 @@ spec fn has_room(trial: Trial, passed: Int, room: F64, first: Int, end: Int) -> 
     }
 }
 
-proof fn lane_starts(trial: Trial) {
-  spec back = trial.cable.back_tension
-  claim has_pulled(trial, 0, back, back) and has_room(trial, 0, back, 0, 0)
-}
-
 spec fn crosses(trial: Trial, passed: Int, tension: F64, peak: F64) -> Bool {
   0 <= passed < trial.sections.size
     and agrees(
@@ -60,11 +55,6 @@ proof fn lane_passes(
   require is_unharmed(trial.cable, trial.sections[passed], peak)
 
   claim has_pulled(trial, passed + 1, tension, larger(highest, peak))
-
-  unfold has_pulled(trial, passed, entering, highest)
-  unfold has_pulled(trial, passed + 1, tension, larger(highest, peak))
-  prove trial.pulled_peak(passed) == peak and entering <= peak
-  cases passed == 0, highest > peak
 }
 
 proof fn lane_keeps_room(trial: Trial, passed: Int, room: F64, first: Int, end: Int, left: F64) {
@@ -78,26 +68,9 @@ proof fn lane_keeps_room(trial: Trial, passed: Int, room: F64, first: Int, end: 
 
   claim has_room(trial, passed + 1, left, if end == 0 { passed + 1 } else { first }, end)
 
-  unfold has_room(trial, passed, room, first, end)
-  unfold has_room(trial, passed + 1, left, if end == 0 { passed + 1 } else { first }, end)
   unfold keeps_room(trial.sections[passed], trial.cable, trial.friction, room, left)
   prove trial.pulled(passed) <= trial.pulled_peak(passed)
     and trial.pulled(passed + 1) <= trial.pulled_peak(passed)
-  prove if trial.held(passed + 1) <= left { is_idle(trial, end, passed + 1) } by {
-    prove 0.0 <= trial.held(passed + 1)
-    prove trial.held(passed) <= room and trial.held_peak(passed) <= max(room, left)
-    prove trial.held_peak(passed) <= trial.pulled_peak(passed)
-  }
-}
-
-proof fn lane_loses_room(trial: Trial, passed: Int, room: F64, first: Int, end: Int) {
-  require 0 <= passed < trial.sections.size, has_room(trial, passed, room, first, end)
-  require trial.pulled_peak(passed) < trial.cable.max_tension
-
-  claim has_room(trial, passed + 1, 0.0, first, passed + 1)
-
-  unfold has_room(trial, passed, room, first, end)
-  unfold has_room(trial, passed + 1, 0.0, first, passed + 1)
 }
 
 // The lane has the model's held tension after `passed` sections. Those after them are unharmed, and
@@ -140,11 +113,6 @@ proof fn lane_turns_back(
   } else {
     identical(trial.held(end), 0.0)
   }
-
-  unfold has_pulled(trial, size, tension, highest)
-  unfold has_room(trial, size, room, first, end)
-  unfold has_held(trial, end, highest)
-  prove is_idle(trial, end, size)
 }
 
 spec fn holds_back(trial: Trial, passed: Int, held: F64, peak: F64) -> Bool {
@@ -158,10 +126,6 @@ proof fn lane_holds(trial: Trial, passed: Int, highest: F64, held: F64, peak: F6
   require has_held(trial, passed + 1, highest), holds_back(trial, passed, held, peak)
 
   claim has_held(trial, passed, larger(highest, peak))
-
-  unfold has_held(trial, passed + 1, highest)
-  unfold has_held(trial, passed, larger(highest, peak))
-  cases highest > peak
 }
 
 proof fn lane_stops_early(
@@ -177,10 +141,7 @@ proof fn lane_stops_early(
 
   claim has_held(trial, 0, highest) and trial.held(0) <= trial.cable.back_tension
 
-  unfold has_held(trial, passed, highest)
-  unfold has_held(trial, 0, highest)
   unfold has_room(trial, trial.sections.size, room, first, end)
-  prove is_idle(trial, 0, passed)
 }
 
 proof fn lane_is_done(trial: Trial, held: F64, highest: F64) {
@@ -190,33 +151,10 @@ proof fn lane_is_done(trial: Trial, held: F64, highest: F64) {
 
   claim trial.is_safe() and trial.has_highest(highest)
   claim max(held, trial.cable.back_tension) == trial.feed()
-
-  unfold has_held(trial, 0, highest)
-  prove every at in 0..trial.sections.size {
-    trial.peak(at) == trial.pulled_peak(at) or trial.peak(at) == trial.held_peak(at)
-  }
-
-  prove every at in 0..trial.sections.size {
-    if trial.pulled_peak(at) == highest or trial.held_peak(at) == highest {
-      trial.peak(at) == highest
-    }
-  }
-
-  prove trial.held_peak(0) <= highest
 }
 
 spec fn is_same(a: F64, b: F64) -> Bool { a == b or (a != a and b != b) }
 
 spec fn is_a_peak(trial: Trial, passed: Int, peak: F64) -> Bool {
   is_same(peak, trial.pulled_peak(passed)) or is_same(peak, trial.held_peak(passed))
-}
-
-proof fn lane_fails(trial: Trial, passed: Int, peak: F64) {
-  require 0 <= passed < trial.sections.size,
-    not is_unharmed(trial.cable, trial.sections[passed], peak)
-  require is_a_peak(trial, passed, peak)
-
-  claim not trial.is_safe()
-
-  prove not is_unharmed(trial.cable, trial.sections[passed], trial.peak(passed))
 }

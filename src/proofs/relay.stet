@@ -131,11 +131,4 @@ proof fn goes_on(
   prove every end in at..board.size() + 1 { board.is_floor(end, least) } by {
     floor_beyond_cut(board, at, 2 * at, least, end)
   }
-
-  prove floor <= least
-  prove every setup in at..min(last + 1, board.size()) {
-    if gets_to(reaches, setup, last + 1) {
-      board.price(setup) is some(price) and 0 <= price <= 1 << 38
-    }
-  }
 }

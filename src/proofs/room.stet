@@ -16,7 +16,6 @@ pub proof fn run_keeps_room(
 
   claim keeps_room(run, cable, friction, room, after)
 
-  unfold keeps_room(run, cable, friction, room, after)
   prove every held: F64 {
     if 0.0 <= room <= 1e9 and 0.0 <= held <= after {
       held - physics.gain(run, cable, friction) <= room
@@ -30,10 +29,6 @@ proof fn run_is_covered(room: F64, least: F64, gain: F64, held: F64) {
   require 0.0 <= room <= 1e9, gain >= least, 0.0 <= held <= room_after_run(room, least)
 
   claim held - gain <= room
-
-  prove least.abs() <= 1e20
-  prove held - least <= room by { cases least == 0.0 }
-  prove held - gain <= held - least
 }
 
 pub proof fn bend_keeps_room(
@@ -50,7 +45,6 @@ pub proof fn bend_keeps_room(
 
   claim keeps_room(bend, cable, friction, room, leaving)
 
-  unfold keeps_room(bend, cable, friction, room, leaving)
   prove every held: F64 {
     if 0.0 <= room <= 1e9 and 0.0 <= held <= leaving {
       passage = hold_slices(bend, cable, friction, held, 0)
@@ -113,7 +107,6 @@ proof fn slices_are_covered(
 
     (here, wrap) = (room_after_slices(bend, cable, room, from), friction * slice_angle(bend))
     leaving = hold_slices(bend, cable, friction, held, from + 1).tension
-    slice_takes_room(here, slice)
     slice_is_covered(
       here,
       slice,
@@ -141,9 +134,11 @@ proof fn slice_is_covered(
   claim cosh * pressing - sinh * wall_force(pressing, side_squared) - slice.before <= room
 
   slice_takes_room(room, slice)
-  prove slice.before.abs() <= 1e20 and slice.after.abs() <= 1e20
   wall_bears_it(pressing, side_squared)
-  friction_resists(cosh, sinh, pressing, wall_force(pressing, side_squared))
+
+  // Going back through a slice, friction only lowers the held tension, apart from rounding.
+  prove cosh * pressing - sinh * wall_force(pressing, side_squared)
+    <= pressing + 1e-9 * pressing.abs() + 5e-8
   allowance_suffices(
     room,
     slice.before,
@@ -157,23 +152,6 @@ proof fn wall_bears_it(pressing: F64, side_squared: F64) {
   require pressing.abs() <= 1e22, 0.0 <= side_squared <= 1e40
 
   claim 0.999_999_999_999 * pressing.abs() - 1e-10 <= wall_force(pressing, side_squared) <= 1e40
-
-  if pressing.abs() >= 1e-10 { root_is_no_less(pressing.abs(), side_squared) }
-}
-
-proof fn root_is_no_less(size: F64, more: F64) {
-  require 1e-10 <= size <= 1e22, 0.0 <= more <= 1e40
-
-  claim 0.999_999_999_999 * size <= (size * size + more).sqrt()
-}
-
-proof fn friction_resists(cosh: F64, sinh: F64, pressing: F64, wall: F64) {
-  require resists(cosh, sinh), pressing.abs() <= 1e22
-  require 0.999_999_999_999 * pressing.abs() - 1e-10 <= wall <= 1e40
-
-  claim -1e50 <= cosh * pressing - sinh * wall <= pressing + 1e-9 * pressing.abs() + 5e-8
-
-  cases pressing >= 0.0
 }
 
 proof fn allowance_suffices(room: F64, before: F64, after: F64, held: F64, gripped: F64) {

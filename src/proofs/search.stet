@@ -97,10 +97,6 @@ proof fn leader_is_floor(
     }
   } by {
     (number, price) = (numbers[start], board.price(start) else 0)
-    prove has_setup(board, lanes, candidates, start, number, 2 * end)
-    if number >= 0 {
-      prove may_end(candidates, number, board.direction, board.joint(end), board.refused)
-    }
 
     if best is some((_, rank)) {
       if number < 0 {
@@ -134,17 +130,6 @@ proof fn setups_march(
 
   claim has_setups(board, lanes, candidates, numbers, passed + 1)
   claim is_any_left or board.is_least(none)
-
-  prove every start, number in numbers {
-    has_setup(board, lanes, candidates, start, number, passed + 1)
-      and if lane_at(board.job, board.direction, start, passed + 1).is_alive
-          and board.price(start) is not none {
-            is_any_left or number < 0
-          }
-  } by {
-    prove has_setup(board, earlier, candidates, start, number, passed)
-    unfold clearance.lane_of(sections, board.direction, rig_of(board.job), start, passed + 1)
-  }
 
   if not is_any_left { nothing_gets_past(board, numbers.size, passed + 1) }
 }

@@ -59,23 +59,6 @@ spec fn Readings.has_read(self, job: Job, pulls: [Pull], frictions: Row, number:
   }
 }
 
-proof fn stays_read(
-  earlier: Readings,
-  later: Readings,
-  job: Job,
-  pulls: [Pull],
-  frictions: Row,
-  number: Int,
-) {
-  require earlier.has_read(job, pulls, frictions, number), later.lanes == earlier.lanes
-  require later.rows.get(number) == earlier.rows.get(number), later.extends(earlier)
-
-  claim later.has_read(job, pulls, frictions, number)
-
-  unfold earlier.has_read(job, pulls, frictions, number)
-  unfold later.has_read(job, pulls, frictions, number)
-}
-
 spec fn Readings.extends(self, earlier: Readings) -> Bool {
   @tensions.size >= earlier.tensions.size
     and every at, tension in earlier.tensions { identical(@tensions[at], tension) }
