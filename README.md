@@ -92,10 +92,10 @@ SIMD lanes march along the route, each with one direction, latest box and fricti
 |-|-|-|
 | Read | `piece`, `tidy`, `job_file`, `names` | Each core scans a piece of the file into the columns of a `route`. Settings and mistakes are read a line at a time. |
 | Search | `reach`, `relay`, `lanes`, `search` | Lanes in single precision find how far each pull can reach, with a bound on their error. Close calls are marched again exactly. Tension grows with friction, so only the lowest and the highest are marched. |
-| Check | `sheet`, `sweep`, `rounded` | The winner is worked out again at every friction, 16 side by side, before anything is printed. |
+| Check | `sheet`, `sweep`, `progress`, `turns`, `crossing`, `room` | The winner is worked out again at every friction, 16 side by side, before anything is printed. Braking is followed only where a bound can't show that it's harmless. |
 | Print | `report`, `table`, `figures` | One core prints pages while the others write the next. |
 
-`src/forces.stet` has the physics, and `src/profile.stet` follows one pull in the simplest way.
+`src/forces.stet` has the physics, and `src/profile.stet` follows one pull in the simplest way. `physics`, `clearance` and `floor` are never built. They define the claims' tensions, margin and "cheapest", and src/proofs/ has the lemmas.
 
 These times are on four cores with AVX-512, with the sheet written to a file. `python3 bench/feeder.py SECTIONS` prints such a feeder.
 
@@ -108,9 +108,25 @@ These times are on four cores with AVX-512, with the sheet written to a file. `p
 If a pull can pass some 240 runs, or a great many are ties or close calls, the search marches every setup exactly. That takes about 0.6 s for 700,000 sections that repeat. The worst case is quadratic: 100,000 places that one pull can pass take about 2 s.
 
 ## What's proved, and what's only tested
-- **Proved:** a work sheet's pulls cover every section exactly once.
-- **Checked on every run, and proved not to be skipped:** each pull has a reel or a box at its feed and a winch at its other end, only where the stored route allows them and at its prices.
-- **Checked on every run, by code that's only tested:** each pull's calculated tensions are under both limits in every section, at every friction supplied. If either check ever refused the search's choice, the program would stop without a sheet.
-- **Only tested:** that those tensions are right. The vector code's match `src/profile.stet`'s bit for bit. On generated routes of realistic sizes, those match a separate plain version to 0.1% of the pull's highest tension. They also match handbook formulas.
-- **Only tested:** that the setup is the cheapest, and that one is found if any passes. The tests compare this with trying every set of boxes, and with a plain search at every friction. The error bound of the single-precision lanes is only tested too.
-- **Only tested:** reading the job file and storing its route, finding the most stressed bend, and printing the sheet.
+The proofs are about runs that finish, and don't rule out a panic. They take every rounding into account. "The model" is the tension formulas in `src/physics.stet`.
+
+**Proved of every plan that's printed** (`Sheet.is_sound`, `plan.make`)
+- Its pulls cover every section of the stored route exactly once. They're the chosen setup's, and all go in the sheet's direction.
+- In the model, each pull stays under the tension limit in every section and under the crushing limit in every bend, at every friction supplied, whether it's pulled or held back. The sheet checks this on every run, and that check is proved to refuse a pull only if it isn't so.
+- Before they're rounded, the readings at the feed, at the winch and at the highest point are exactly the model's, and none reaches the tension limit. `profile.follow` gives the model's readings and peaks too.
+- Each pull has a reel or a box at its feed and a winch at its other end, where the stored route allows them. The sheet's cost is the sum of their prices there.
+
+**Proved of the search.** Here a setup passes if it has access, is safe in the model, and stays a millionth clear of the limits as `src/clearance.stet` works that out.
+- On a route of under 2,000 stretches (a stretch is a run and any bend before it), "No setup passes" is said only if none does.
+- *If the scouts are right,* that holds on any route, and no passing setup is cheaper than the recommended one. The scouts are the single-precision lanes, and they're right if they never cut a pull's reach short, and give none where no pull can start. **That is only tested,** and so is the error bound that it rests on. No run checks it.
+
+**Proved of reading.** A section or a price comes back from the route as it was stored, and storing more never changes it. A place, bend or run that's read a line at a time adds just itself, and perhaps a section of no length or a joint that allows nothing. Joining a scanned piece to the route keeps all of its sections and prices, in order.
+
+**Checked on every run.** The search's setup has its boxes in order, has access and costs what the search says, or the program stops without a sheet. If the sheet finds one of its pulls over a limit, the search goes on without that pull. Rounding can cause that at absurd sizes. Tests show that it doesn't at real ones, even two millionths from a limit.
+
+**Only tested**
+- That the model is true to the physics. On generated routes of realistic sizes, it matches a separate plain version to 0.1% of the pull's highest tension. It also matches handbook formulas.
+- That the search's margin is the model's millionth. Pulls pass two millionths under a limit, and not half a millionth under it.
+- How ties in cost are broken, and which section is named when nothing gets through. The tests compare the search with trying every set of boxes, and with a plain search at every friction.
+- Turning a job file's text into numbers and settings, and refusing its mistakes. So is the scanning of pieces, which reads most lines, and with it that the whole route is the file's, with each place between the right sections.
+- Rounding the readings, finding the most stressed bend, and laying the sheet out.
