@@ -101,8 +101,8 @@ These times are on four cores with AVX-512, with the sheet written to a file. `p
 
 | Job | Time | Memory |
 |-|-|-|
-| The example | 0.6 ms | 2.4 MB |
-| A feeder of 400 sections, at 16 frictions | 0.8 ms | 2.6 MB |
+| The example | 0.6 ms | 2.8 MB |
+| A feeder of 400 sections, at 16 frictions | 0.8 ms | 2.9 MB |
 | One of 400,000 sections | 27 ms, or 70 ms on one core | 17 MB |
 
 If a pull can pass some 240 runs, or a great many are ties or close calls, the search marches every setup exactly. That takes about 0.6 s for 700,000 sections that repeat. The worst case is quadratic: 100,000 places that one pull can pass take about 2 s.
@@ -122,7 +122,7 @@ The proofs are about runs that finish, and don't rule out a panic. They take eve
 
 **Proved of reading.** A section or a price comes back from the route as it was stored, and storing more never changes it. A place, bend or run that's read a line at a time adds just itself, and perhaps a section of no length or a joint that allows nothing. Joining a scanned piece to the route keeps all of its sections and prices, in order.
 
-**Checked on every run.** The search's setup has its boxes in order, has access and costs what the search says, or the program stops without a sheet. If the sheet finds one of its pulls over a limit, the search goes on without that pull. Rounding can cause that at absurd sizes. Tests show that it doesn't at real ones, even two millionths from a limit.
+**Checked on every run.** The search's setup has its boxes in order, has access and costs what the search says, or the program stops without a sheet. If the sheet finds one of its pulls over a limit, the search goes on without that pull. Rounding can cause that at absurd sizes. In tests it never does at real ones, even two millionths from a limit.
 
 **Only tested**
 - That the model is true to the physics. On generated routes of realistic sizes, it matches a separate plain version to 0.1% of the pull's highest tension. It also matches handbook formulas.
