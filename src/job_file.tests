@@ -44,6 +44,11 @@ test "reads a file that was saved on Windows" {
   expect read("\u{feff}" + text.replace("\n", "\r\n")) == read(text)
 }
 
+test "refuses a comment that runs on past a carriage return" {
+  expect mistake_in("place A;run 60  # the hall\rrun 60;place B")
+    == "7: this comment has a line break that isn't LF or CR LF"
+}
+
 test "refuses a number that's out of range" {
   expect mistake_in("run -1") == "6: expected a number from 0 to 1,000,000,000, not '-1'"
   expect mistake_in("run nan") == "6: expected a number from 0 to 1,000,000,000, not 'nan'"
