@@ -139,6 +139,18 @@ fn line_of(part: Written) -> Text {
 // Leaves out the runs of no length, which the route also uses to fill its stretches.
 fn is_there(part: Written) -> Bool { not (part is :section(:run(run)) and run.length == 0.0) }
 
+fn parts_of(route: Route) -> List<Written> {
+  var found = List<Written>()
+  for joint in 0..route.joints() {
+    if route.place(joint) is some(place) { found.push(:place(place)) }
+    for section in 2 * joint..2 * min(joint + 1, route.size()) {
+      found.push(:section(route.shape(section)))
+    }
+  }
+
+  found.filter(part => is_there(part))
+}
+
 fn any_price(edit rng: Rng) -> Price? {
   if rng.chance(0.1) { none } else { Money.units(rng.below(10.pow(1 + rng.below(11)))) }
 }
@@ -167,15 +179,25 @@ test "a route has each section and place that was written, once and in order" (
   input = settings + parts.map(part => line_of(part)).join("\n")
   route = read_in_pieces(input, each(1 + Int(size), input.size)).route
 
-  var found = List<Written>()
-  for joint in 0..route.joints() {
-    if route.place(joint) is some(place) { found.push(:place(place)) }
-    for section in 2 * joint..2 * min(joint + 1, route.size()) {
-      found.push(:section(route.shape(section)))
-    }
-  }
+  expect parts_of(route) == parts.filter(part => is_there(part))
+}
 
-  expect found.filter(part => is_there(part)) == parts.filter(part => is_there(part))
+// Returns whether the input is read as this job, or else is refused.
+fn is_not_misread(input: [u8], size: Size, meant: Job) -> Bool {
+  found = read_in_pieces(input, size) catch _ { return true }
+  found.cable == meant.cable and parts_of(found.route) == parts_of(meant.route)
+}
+
+// These are all the other characters after which Unicode says that a new line starts.
+test "no line is lost, whichever line break comes before it" (seed: u32, size: u16) {
+  var rng = random.new(seed)
+  input = any_job(edit rng)
+  ends = List.filled_by(input.size, at => at).filter(at => input[at] == '\n')
+  at = rng.choice(ends) else panic("a job has lines")
+  ending = pick(edit rng, ["", " # a note"])
+    + pick(edit rng, ["\r", "\u{b}", "\u{c}", "\u{85}", "\u{2028}", "\u{2029}"])
+  changed = concat([input[..at], ending, input[at + 1..]])
+  expect is_not_misread(changed, each(1 + Int(size), changed.size), job_file.read(input))
 }
 
 test "a job is the same wherever it's cut" (seed: u32, size: u8) {
