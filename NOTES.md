@@ -22,5 +22,6 @@
 - A bend that's level at both ends is level throughout, and a bend of 180 degrees turns sideways.
 - A change of slope needs a bend, and the bend's angle has to be able to join the two slopes.
 - Lengths, weights, limits and prices go up to 1,000,000,000. A weight, a limit or a radius is at least 0.001. Angles have up to three decimals, and prices two.
+- A line ends with LF or CR LF. A comment that holds any other line break is refused, since it would hide what looks like the next line.
 - Frictions are listed in rising order, and a repeated one counts once.
 - When no setup passes, the output says for each direction which end lacks access, or which is the first section that no allowed boxes get the cable through.

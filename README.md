@@ -90,7 +90,7 @@ SIMD lanes march along the route, each with one direction, latest box and fricti
 
 | Step | Modules in src/ | How |
 |-|-|-|
-| Read | `piece`, `tidy`, `job_file`, `names` | Each core scans a piece of the file into the columns of a `route`. Settings and mistakes are read a line at a time. |
+| Read | `piece`, `tidy`, `job_file`, `comments`, `names` | Each core scans a piece of the file into the columns of a `route`. Settings and mistakes are read a line at a time. |
 | Search | `reach`, `relay`, `lanes`, `search` | Lanes in single precision find how far each pull can reach, with a bound on their error. Close calls are marched again exactly. Tension grows with friction, so only the lowest and the highest are marched. |
 | Check | `sheet`, `sweep`, `progress`, `turns`, `crossing`, `room` | The winner is worked out again at every friction, 16 side by side, before anything is printed. Braking is followed only where a bound can't show that it's harmless. |
 | Print | `report`, `table`, `figures` | One core prints pages while the others write the next. |

@@ -1,5 +1,6 @@
 // Reads a job file. README.md describes its lines.
 import parallel
+import ./comments
 import ./job {
   Angle, Bend, Cable, Degrees, Equipment, Friction, Job, Measure, MeasureOrZero, Money, Place,
   Price, Run, Slope, Units, can_join,
@@ -185,8 +186,13 @@ pub type Draft {
 fn Draft.add_line(edit self, number: Int, bytes: [u8]) {
   claim @route.starts_with(old @route)
 
-  text = bytes.cut('#').0.utf8() else fail Mistake { line: number, message: "this isn't UTF-8" }
+  (before, comment) = bytes.cut('#')
+  text = before.utf8() else fail Mistake { line: number, message: "this isn't UTF-8" }
   line = Line { number, words: text.words().list() }
+  if comments.hides_a_line(comment else "") {
+    fail line.mistake("this comment has a line break that isn't LF or CR LF")
+  }
+
   keyword = line.words.first() else return
   match keyword {
     "units" => line.set_once(edit @units, line.units())

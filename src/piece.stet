@@ -4,6 +4,7 @@
 // slope, so the scan starts after the piece's first run. It takes the places, bends and runs that
 // it finds nothing wrong with, and stops after the last run before anything else. job_file.stet
 // reads the bytes on either side a line at a time, so it sees every setting and every mistake.
+import ./comments
 import ./job { Degrees, Measure, MeasureOrZero, Money, Price }
 import ./tidy { Progress }
 import ./route { Part, Route, length_code, length_from }
@@ -131,11 +132,13 @@ inline fn Cursor.start_line(edit self, end: Size) -> Bool {
   false
 }
 
-// If the line has no more words, this passes its end.
+// If the line has no more words, and nothing is wrong with its comment, this passes its end.
 inline fn Cursor.end_line(edit self) -> Bool {
   if @bytes[@at] != '\n' {
     if @bytes[@at] != '#' { return false }
-    @at += @bytes[@at..].find_or_end('\n')
+    comment = @bytes[@at..].cut('\n').0
+    if comments.hides_a_line(comment) { return false }
+    @at += comment.size
   }
 
   @at += 1
