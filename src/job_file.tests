@@ -49,6 +49,12 @@ test "refuses a comment that runs on past a carriage return" {
     == "7: this comment has a line break that isn't LF or CR LF"
 }
 
+test "refuses a name that a comment cuts short" {
+  expect mistake_in("place A;run 60;place MH#3 box 1 winch 1;run 60;place B")
+    == "8: a name can't have '#', which starts a comment"
+  expect mistake_in("place A #3;run 60#ft;place MH box 1#3;run 60;place B#") == "none"
+}
+
 test "refuses a number that's out of range" {
   expect mistake_in("run -1") == "6: expected a number from 0 to 1,000,000,000, not '-1'"
   expect mistake_in("run nan") == "6: expected a number from 0 to 1,000,000,000, not 'nan'"
