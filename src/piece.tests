@@ -200,6 +200,14 @@ test "no line is lost, whichever line break comes before it" (seed: u32, size: u
   expect is_not_misread(changed, each(1 + Int(size), changed.size), job_file.read(input))
 }
 
+test "a place keeps its whole name and its prices, whatever character is in the name" {
+  name = "MH{Char(u8(each(0..256)))}3"
+  after = each("", "bend 5 radius 1\n")
+  input = "{header}bend 5 radius 1\nrun 1\nplace {name} box 1 winch 2\n{after}{footer}"
+  found = read_in_pieces(input, each(1, input.size)) catch _ { return }
+  expect parts_of(found.route).has(:place(Place { name, box: 1, winch: 2 }))
+}
+
 test "a job is the same wherever it's cut" (seed: u32, size: u8) {
   var rng = random.new(seed)
   input = any_job(edit rng)
