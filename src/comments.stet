@@ -8,3 +8,10 @@ pub fn hides_a_line(comment: [u8]) -> Bool {
   text = comment.trim_end()
   line_breaks.any(line_break => text.contains(line_break))
 }
+
+// Taken as a comment, the end of `place MH#3 box 1 winch 1` would leave MH with no equipment.
+pub fn cuts_a_name(before: Str, comment: [u8]) -> Bool {
+  not comment.trim().is_empty()
+    and before.words().list() is ["place", name]
+    and before.ends_with(name)
+}

@@ -193,6 +193,10 @@ fn Draft.add_line(edit self, number: Int, bytes: [u8]) {
     fail line.mistake("this comment has a line break that isn't LF or CR LF")
   }
 
+  if comments.cuts_a_name(text, comment else "") {
+    fail line.mistake("a name can't have '#', which starts a comment")
+  }
+
   keyword = line.words.first() else return
   match keyword {
     "units" => line.set_once(edit @units, line.units())

@@ -207,6 +207,9 @@ inline fn Cursor.place(edit self) -> Stop? {
   name = try @word()
   if name.chars.any(c => c.is_unsafe_to_print()) { return none }
 
+  // The line reader judges a comment that touches the name.
+  if @bytes[@at] == '#' and not is_blank(@bytes[@at - 1]) { return none }
+
   var box: u64 = 0, winch: u64 = 0
   while not @end_line() {
     if box == 0 and @keyword("box") {
