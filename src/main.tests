@@ -1,5 +1,6 @@
 // These tests run the real main on a simulated machine.
 import random
+import sim
 import server/scenarios { CommandResult, run_command, start_command, write_file }
 import ./samples
 
@@ -106,6 +107,26 @@ test "a file of several pieces gives the sheet that standard input does" with sc
     write_file("long", long)
     expect long.size > 2 * piece_size and run_command("long").stdout.contains("Most stressed bend")
     expect run_command("long") == run_command("", input: long)
+  })
+}
+
+// Returns a job that has a comment of this size between its weight and its run.
+fn padded_job(weight: Str, padding: Size, length: Str) -> Text {
+  "units us\nweight {weight}\nmax-tension 100\nmax-sidewall 100\nfriction 0.5\nplace A reel 0\n"
+    + "#{"-".repeat(padding)}\nrun {length}\nplace B winch 150\n"
+}
+
+test "a long job that's replaced as it's opened isn't cut to the old one's size" with scenarios {
+  with_tool(() => {
+    write_file("long", padded_job("2", piece_size, "9"))
+    (result, _) = sim.pause_at_file_operation(
+      each(1..=6),
+      1m,
+      () => run_command("long"),
+      _ => io.save("long", padded_job("2", piece_size, "9.5")),
+    )
+
+    expect result.stdout.contains("cost 150.00")
   })
 }
 
