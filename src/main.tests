@@ -130,6 +130,36 @@ test "a long job that's replaced as it's opened isn't cut to the old one's size"
   })
 }
 
+test "a sheet is for one whole version of the file, however that changes" with scenarios {
+  (padding, length) = (each(1, piece_size), each("7", "7.5", "7.25"))
+  (before, after) = (padded_job("2", padding, "9.5"), padded_job("3", padding, length))
+  (is_in_place, operation) = (each(false, true), each(1..=10))
+  with_tool(() => {
+    sheets = [run_command("", input: before), run_command("", input: after)]
+    write_file("job", before)
+    (result, change) = sim.pause_at_file_operation(
+      operation,
+      1m,
+      () => run_command("job"),
+      _ => {
+        if is_in_place {
+          file = io.open_to_write("job")
+          file.resize(after.size)
+          file.write_at(0, after)
+        } else {
+          io.save("job", after)
+        }
+      },
+    )
+
+    if operation == 10 { expect change is none }  // So no operation was left out.
+
+    // A file that's replaced is still there for those who have it open.
+    refusal = CommandResult { exit_code: 2, stderr: "whichend: \"job\": it's busy\n" }
+    expect sheets.has(result) or (is_in_place and result == refusal)
+  })
+}
+
 test "a reader that goes away ends the tool with 141" with scenarios {
   with_tool(() => {
     process = start_command("job")
