@@ -23,5 +23,6 @@
 - A change of slope needs a bend, and the bend's angle has to be able to join the two slopes.
 - Lengths, weights, limits and prices go up to 1,000,000,000. A weight, a limit or a radius is at least 0.001. Angles have up to three decimals, and prices two.
 - A line ends with LF or CR LF. A comment that holds any other line break is refused, since it would hide what looks like the next line.
+- A job file that's written over while it's being read is refused as busy, if its size or its time shows that. One that's replaced is read as it was when it was opened.
 - Frictions are listed in rising order, and a repeated one counts once.
 - When no setup passes, the output says for each direction which end lacks access, or which is the first section that no allowed boxes get the cable through.

@@ -33,22 +33,39 @@ fn complain(exit_code: u8, message: Str) -> u8 {
   io.report(exit_code, "whichend: {system.unquoted_line(message)}")
 }
 
-// Each core scans a piece at a time. Only a named file can be read out of order.
+// A file is opened just once, and fails with `busy` if it's written to while it's being read.
 fn read(path: cli.File?) -> Draft {
-  var input = io.reader_or_stdin(path?.path())
-  size = input.size() else 0
-  if size <= piece_size and input.fill(piece_size + 1) <= piece_size {
+  file = if path is some(name) {
+    io.open(name.path())
+  } else {
+    io.open_stdin() else return read_stream(io.stdin())
+  }
+
+  before = file.stat()
+  if before.kind is not :file { return read_stream(file.reader()) }
+  draft = if before.size > piece_size {
+    read_pieces(file, before.size)
+  } else {
+    read_stream(file.reader())
+  }
+
+  if file.stat() != before { fail file.error(:busy) }
+  draft
+}
+
+// Each core scans a piece at a time, as the pieces arrive.
+fn read_stream(take input: io.Reader) -> Draft {
+  if input.fill(piece_size + 1) <= piece_size {
     var draft = Draft()
     draft.add(piece.scan(input.read_all()))
     return draft
   }
 
-  if size > piece_size and path is some(name) { return read_pieces(io.open(name.path()), size) }
   (whole, _) = cores.fold_stream(
     input,
     (edit reader) => reader.next(),
     :in_order,
-    Draft(size),
+    Draft(),
     (take bytes) => piece.scan(bytes),
     (edit so_far, take scanned) => so_far.add(scanned),
   )
@@ -56,7 +73,7 @@ fn read(path: cli.File?) -> Draft {
   whole
 }
 
-// As with a Reader, a file that has become shorter fails with `busy`.
+// Each core reads its own pieces too.
 fn read_pieces(file: io.File, size: Size) -> Draft {
   starts = List.filled_by(size.ceil_div(piece_size), at => at * piece_size)
   cores.fold(
