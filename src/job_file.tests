@@ -63,7 +63,7 @@ test "refuses a number that's out of range" {
   expect mistake_in("run 1 slope 91").starts_with("6: expected a slope from -90 to 90")
   expect mistake_in("run 1;bend {each("0", "181")} radius 1").starts_with("7: expected an angle")
   expect mistake_in("place A winch {each("-1", "0.001")}").starts_with("6: expected a price")
-  expect mistake_in("back-tension 900") == "0: back-tension has to be less than max-tension"
+  expect mistake_in("back-tension 900") == "6: back-tension has to be less than max-tension"
 }
 
 test "refuses a line that it doesn't understand" {
