@@ -127,3 +127,15 @@ test "a damaged file is read or refused, and never panics" (position: u16, new_b
   if new_byte is some(byte) { input[index] = byte } else { input.truncate(index) }
   _ = read(input) catch _ { return }
 }
+
+test "a mistake has no line only if the job lacks a line" {
+  route = "place A reel 1\nrun 1\nbend 90 radius 1\nplace B box 2\nrun 1 slope 9\nplace C winch 3"
+  var lines = "{header}back-tension 30\n{route}".lines().map(line => line.words().list())
+  changed = each(0..lines.size)
+  word = each(0..lines[changed].size)
+  lines[changed][word] = each("", "#", "A", "box", "reel", "-90", "0", "0.001", "1000000000")
+  _ = read(lines.map(words => words.join(" ")).join("\n")) catch e {
+    expect (e.line is none) == e.message.starts_with("the job has no ")
+    return
+  }
+}
