@@ -176,6 +176,7 @@ pub type Draft {
   max_tension: Measure? = none,
   max_sidewall: Measure? = none,
   back_tension: MeasureOrZero? = none,
+  back_tension_line: Int = 0,
   frictions: List<Friction>? = none,
   route: Route = Route(),
   open_bend: OpenBend? = none,
@@ -203,7 +204,10 @@ fn Draft.add_line(edit self, number: Int, bytes: [u8]) {
     "weight" => line.set_once(edit @weight, line.measure(line.value()))
     "max-tension" => line.set_once(edit @max_tension, line.measure(line.value()))
     "max-sidewall" => line.set_once(edit @max_sidewall, line.measure(line.value()))
-    "back-tension" => line.set_once(edit @back_tension, line.measure_or_zero(line.value()))
+    "back-tension" => {
+      line.set_once(edit @back_tension, line.measure_or_zero(line.value()))
+      @back_tension_line = number
+    }
     "friction" => line.set_once(edit @frictions, line.frictions())
     "place" => @add_place(line)
     "run" => @add_run(line)
@@ -347,7 +351,10 @@ fn Draft.cable(self, units: Units) -> Cable {
   max_sidewall = @max_sidewall else fail missing("max-sidewall")
   back_tension = @back_tension else 0.0
   if back_tension >= max_tension {
-    fail Mistake { line: none, message: "back-tension has to be less than max-tension" }
+    fail Mistake {
+      line: @back_tension_line,
+      message: "back-tension has to be less than max-tension",
+    }
   }
 
   Cable { weight: weight * units.gravity, max_tension, max_sidewall, back_tension }
