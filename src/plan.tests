@@ -24,6 +24,11 @@ test "a full tie goes the way that the job was written" {
   expect direction_for("place A reel 1 winch 1;run 100;place B reel 1 winch 1") == :forward
 }
 
+test "and so does one that only rounding would break" {
+  runs = "run 10.9;run 20.3;run 18.5"
+  expect direction_for("place A reel 1 winch 1;{runs};place B reel 1 winch 1") == :forward
+}
+
 test "no setup in either direction is cheaper than the one that's recommended" (seed: u32) {
   var rng = random.new(seed)
   job = samples.job(edit rng, 3)
