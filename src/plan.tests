@@ -29,6 +29,27 @@ test "and so does one that only rounding would break" {
   expect direction_for("place A reel 1 winch 1;{runs};place B reel 1 winch 1") == :forward
 }
 
+// Returns the lines of a run of this many tenths of a foot, written as two.
+fn split_run(edit rng: random.Rng, tenths: Int, slope: Int) -> Text {
+  first = rng.below(tenths)
+  [first, tenths - first].map(part => "run {F64(part) / 10.0} slope {slope};").join("")
+}
+
+test "a hill that's the same from both ends is pulled as written, unless one end is easier" (
+  seed: u32,
+) {
+  var rng = random.new(seed)
+  (level, side, slope) = (1 + rng.below(200), 1 + rng.below(200), 1 + rng.below(30))
+  hill = split_run(edit rng, level, 0)
+    + "bend {slope} radius 5;{split_run(edit rng, side, slope)}bend {2 * slope} radius 5;"
+    + "{split_run(edit rng, side, -slope)}bend {slope} radius 5;{split_run(edit rng, level, 0)}"
+
+  (extra, expected) = each(("", Direction.forward), ("run 0.01;", Direction.backward))
+  lines = "back-tension 50;place A reel 1 winch 1;{extra}{hill}place B reel 1 winch 1"
+  job = samples.job_from("weight 2;max-tension 2000;max-sidewall 2000;friction 0.9;{lines}")
+  expect make(job).sheet?.direction == expected
+}
+
 test "no setup in either direction is cheaper than the one that's recommended" (seed: u32) {
   var rng = random.new(seed)
   job = samples.job(edit rng, 3)
