@@ -14,7 +14,7 @@
 6. A mistake in the job file is refused with its line, and is never guessed at.
 
 ## Other rules
-- Between setups that cost the same, fewer boxes win. Next is the one whose pulling comes least near a limit, leaving out tension that only comes from braking. Last is the direction in which the job was written.
+- Between setups that cost the same, fewer boxes win. Next is the one whose pulling comes least near a limit, leaving out tension that only comes from braking. Last is the direction in which the job was written, which the other has to beat by a billionth of a limit.
 - A tension that reaches a limit, or comes within a millionth of it, doesn't pass. No other safety factor is added.
 - A pull that the search passes and the sheet's check refuses doesn't pass, and the search goes on without it. Only rounding, at sizes far beyond any real job's, is known to cause that.
 - A cable is never pushed. Where it would run away downhill, it's taken to be braked at the feed just enough to stay taut, and the tension with which it hangs counts against both limits. The sheet gives the braking.

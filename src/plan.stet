@@ -101,7 +101,7 @@ fn search_both_ways(job: Job, refused: [Pull]) -> (Outcome, Outcome) {
 
 fn better(forward: Outcome, backward: Outcome) -> (read Setup, Rank)? {
   match (forward, backward) {
-    (:passes(ahead, rank), :passes(back, rival)) => if rival.beats(rank) {
+    (:passes(ahead, rank), :passes(back, rival)) => if is_plainly_better(rival, rank) {
       (back, rival)
     } else {
       (ahead, rank)
@@ -109,4 +109,10 @@ fn better(forward: Outcome, backward: Outcome) -> (read Setup, Rank)? {
     (:passes(only, rank), _) | (_, :passes(only, rank)) => (only, rank)
     else => none
   }
+}
+
+// The two directions add up the same forces in different orders, so equal strains can differ in
+// their last bits.
+fn is_plainly_better(rank: Rank, other: Rank) -> Bool {
+  Rank { ..rank, strain: rank.strain + 1e-9 }.beats(other)
 }
