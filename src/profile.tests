@@ -1,6 +1,6 @@
 import math { pi }
 import random
-import ./job { Angle, Bend, Run, Slope }
+import ./job { Angle, Bend, Degrees, Run, Slope }
 import ./plain
 import ./samples
 
@@ -77,4 +77,25 @@ test "tensions match the plain version to 0.1% of the pull's highest" (seed: u32
 
 test "they match on a pull for which slices of 2 degrees were too coarse" {
   expect_plain_tensions(59925)
+}
+
+// Where a cable only just slides, its tension may be next to nothing, and may turn around between
+// the ends of a slice. What that misses depends on the bend's size, and not on the tension.
+test "in a downhill bend, they may also differ by the weight of a ten-thousandth of its radius" (
+  seed: u32,
+) {
+  var rng = random.new(seed)
+  (entry, exit) = (Degrees.units(-rng.below(30_000)), Degrees.units(-rng.below(30_000)))
+  if entry == exit { return }
+  radius = samples.spread(edit rng, 0.3, 500.0)
+  wide = Bend { angle: max(exit - entry, entry - exit), radius, entry, exit }
+  shapes = [run(0.0, entry), :bend(wide), run(samples.spread(edit rng, 0.01, 10.0), exit)]
+  friction = samples.between(edit rng, 0.05, 0.6)
+
+  found = follow(shapes, cable(1.0, 0.0), friction)
+  expected = plain.tensions(shapes, cable(1.0, 0.0), friction)
+  tolerance = 0.001 * (expected.peaks.max() else panic("it has 3")) + 0.0001 * radius
+  expect (found.winch - expected.winch).abs() <= tolerance
+  expect (found.feed - expected.feed).abs() <= tolerance
+  for at, peak in found.peaks { expect (peak - expected.peaks[at]).abs() <= tolerance }
 }
