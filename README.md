@@ -105,14 +105,14 @@ These times are on four cores with AVX-512, with the sheet written to a file. `p
 | A feeder of 400 sections, at 16 frictions | 0.8 ms | 2.9 MB |
 | One of 400,000 sections | 27 ms, or 70 ms on one core | 17 MB |
 
-If a pull can pass some 240 runs, or a great many are ties or close calls, the search marches every setup exactly. That takes about 0.6 s for 700,000 sections that repeat. The worst case is quadratic: 100,000 places that one pull can pass take about 2 s.
+If a pull can pass some 240 runs, or a great many are ties or close calls, the search marches every setup exactly. That takes about 0.6 s for 700,000 sections that repeat. The worst case is quadratic: 100,000 places that one pull can pass take 2 to 7 s. With a sloping bend at each, and a friction so low that a pull passes thousands of them, they take minutes.
 
 ## What's proved, and what's only tested
 The proofs are about runs that finish, and don't rule out a panic. They take every rounding into account. "The model" is the tension formulas in `src/physics.stet`.
 
 **Proved of every plan that's printed** (`Sheet.is_sound`, `plan.make`)
 - Its pulls cover every section of the stored route exactly once. They're the chosen setup's, and all go in the sheet's direction.
-- In the model, each pull stays under the tension limit in every section and under the crushing limit in every bend, at every friction supplied, whether it's pulled or held back. The sheet checks this on every run, and that check is proved to refuse a pull only if it isn't so.
+- In the model, each pull stays under the tension limit in every section and under the crushing limit in every bend, at every friction supplied, whether it's pulled or held back. That's with no more braking than the cable needs at that friction. The sheet checks this on every run, and that check is proved to refuse a pull only if it isn't so.
 - Before they're rounded, the readings at the feed, at the winch and at the highest point are exactly the model's, and none reaches the tension limit. `profile.follow` gives the model's readings and peaks too.
 - Each pull has a reel or a box at its feed and a winch at its other end, where the stored route allows them. The sheet's cost is the sum of their prices there.
 
@@ -120,9 +120,9 @@ The proofs are about runs that finish, and don't rule out a panic. They take eve
 - On a route of under 2,000 stretches (a stretch is a run and any bend before it), "No setup passes" is said only if none does.
 - *If the scouts are right,* that holds on any route, and no passing setup is cheaper than the recommended one. The scouts are the single-precision lanes, and they're right if they never cut a pull's reach short, and give none where no pull can start. **That is only tested,** and so is the error bound that it rests on. No run checks it.
 
-**Proved of reading.** A section or a price comes back from the route as it was stored, and storing more never changes it. A place, bend or run that's read a line at a time adds just itself, and perhaps a section of no length or a joint that allows nothing. Joining a scanned piece to the route keeps all of its sections and prices, in order.
+**Proved of reading.** A section or a price comes back from the route as it was stored, and storing more never changes it. A place, bend or run that's read a line at a time adds just itself, and perhaps a section of no length or a joint that allows nothing. Joining a scanned piece to the route keeps all of its sections and prices, in order. That every line and every piece is handed to those steps is only tested.
 
-**Checked on every run.** The search's setup has its boxes in order, has access and costs what the search says, or the program stops without a sheet. If the sheet finds one of its pulls over a limit, the search goes on without that pull. Rounding can cause that at absurd sizes. In tests it never does at real ones, even two millionths from a limit.
+**Checked on every run.** The search's setup has its boxes in order, has access and costs what the search says, or the program stops without a sheet. If the sheet finds one of its pulls over a limit, the search goes on without that pull. Rounding can cause that at absurd sizes. In tests it never does at real ones, even two millionths from a limit. Under "Each way", the direction that wasn't chosen is the search's word alone, and isn't checked.
 
 **Only tested**
 - That the model is true to the physics. On generated routes of realistic sizes, it matches a separate plain version to 0.1% of the pull's highest tension. It also matches handbook formulas. The exception is a cable that only just slides through a downhill bend, with next to no tension. There the error can be a few percent, since the bend may add as much error as 1 cm of cable weighs, for each 100 m of its radius.
