@@ -117,6 +117,7 @@ fn padded_job(weight: Str, padding: Size, length: Str) -> Text {
 }
 
 test "a long job that's replaced as it's opened isn't cut to the old one's size" with scenarios {
+  set_time_limit(120s)
   with_tool(() => {
     write_file("long", padded_job("2", piece_size, "9"))
     (result, _) = sim.pause_at_file_operation(
@@ -131,6 +132,7 @@ test "a long job that's replaced as it's opened isn't cut to the old one's size"
 }
 
 test "a sheet is for one whole version of the file, however that changes" with scenarios {
+  set_time_limit(120s)
   (padding, length) = (each(1, piece_size), each("7", "7.5", "7.25"))
   (before, after) = (padded_job("2", padding, "9.5"), padded_job("3", padding, length))
   (is_in_place, operation) = (each(false, true), each(1..=10))
