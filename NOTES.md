@@ -4,7 +4,7 @@
 - **Can the crew brake just as hard as the cable needs?** Each friction is checked with only its own braking. But the crew doesn't know the friction, and may set the brake to the figure on the sheet. In README.md's example, 316.9 N held throughout at friction 0.5 takes the last bend of pull 1 to 139% of the crushing limit, where the sheet says 72.8%. The sheet only warns against it. The alternative is to pass a pull only if it's safe at the highest friction with the most braking, which would add boxes.
 - **Should braking count when costs tie?** It doesn't. In a shaft, a box that leaves the cable hanging at 99.8% of its limit can be chosen over one of the same price that leaves it at 75%.
 - **What tolerance is meant?** The spec gives none, and README.md says what's met. Limits are judged by the model to a millionth, with nothing added for its error, so any margin of safety has to be in the limits that are entered.
-- **Should a comment need a line of its own, or another mark?** `place Box #3 box 450 winch 120` is read as a place called Box with no equipment, since it can't be told from prices that were commented out.
+- **Should `Box #3` be refused as a name, as `MH#3` is?** `place Box #3 box 450 winch 120` is read as a place called Box with no equipment, since it can't be told from prices that were commented out.
 - **May one setup pull in both directions?** The spec gives a setup "one direction", so all of its pulls go the same way, and the cable stays in one piece. Feeding from a middle box toward both ends isn't tried, though it could be cheaper.
 - **What is "cheapest"?** The spec names no costs. The foreman prices each reel, winch and box at each place, and a setup costs their sum.
 - **Which friction is the "worst"?** Usually the highest, but a cable that runs away downhill needs the most braking at the lowest. So a setup has to pass at every value supplied.
