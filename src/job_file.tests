@@ -55,6 +55,11 @@ test "refuses a name that a comment cuts short" {
   expect mistake_in("place A #3;run 60#ft;place MH box 1#3;run 60;place B#") == "none"
 }
 
+test "refuses a name whose number would be taken for a comment" {
+  expect mistake_in("place A;run 60;place Box #3 box 450 winch 120;run 60;place B")
+    == "8: a name can't have '#', which starts a comment"
+}
+
 test "refuses a number that's out of range" {
   expect mistake_in("run -1") == "6: expected a number from 0 to 1,000,000,000, not '-1'"
   expect mistake_in("run nan") == "6: expected a number from 0 to 1,000,000,000, not 'nan'"
