@@ -208,6 +208,21 @@ test "a place keeps its whole name and its prices, whatever character is in the 
   expect parts_of(found.route).has(:place(Place { name, box: 1, winch: 2 }))
 }
 
+test "a place is refused just when its comment may be part of its name" {
+  first = Char(u8(each(33..127)))
+  (prices, meant) = each(("", Place { name: "Box" }), (" winch 7", Place { name: "Box", winch: 7 }))
+  (gap, lead, before) = (each("", " ", "\t "), each("", " "), each("", "bend 5 radius 1\n"))
+  line = "place Box{prices}{gap}#{lead}{first}3 box 450 winch 120"
+  input = "{header}run 1\n{before}{line}\n{footer}"
+  is_in_doubt = prices == "" and (gap == "" or (lead == "" and first is '0'..='9'))
+  found = read_in_pieces(input, each(1, input.size)) catch e {
+    expect is_in_doubt and e.line == 10 + before.count("\n")
+    return
+  }
+
+  expect not is_in_doubt and parts_of(found.route).has(:place(meant))
+}
+
 test "a job is the same wherever it's cut" (seed: u32, size: u8) {
   var rng = random.new(seed)
   input = any_job(edit rng)
