@@ -83,7 +83,9 @@ and its sheet is
 | `bend DEGREES radius R` | A bend of up to 180 degrees. The runs on each side give its slopes, so put `run 0` between two bends |
 | `place NAME [reel PRICE] [winch PRICE] [box PRICE]` | A place with a one-word name. Equipment is allowed only if it has a price here, which may be 0 |
 
-Write the route in order, from a place at one end to a place at the other. The reel goes at an end. A pull can stop at a place in between only if that has both `box` and `winch`, and the cable is then fed in again there. `#` starts a comment, so a name such as `MH#3` is refused.
+Write the route in order, from a place at one end to a place at the other. The reel goes at an end. A pull can stop at a place in between only if that has both `box` and `winch`, and the cable is then fed in again there.
+
+`#` starts a comment, so a name such as `MH#3` is refused. So is `Box #3`: a place with no prices is refused if its comment has a digit from 0 to 9 straight after the `#`. `Box # 3` is still a place called Box with a comment.
 
 ## How it works
 SIMD lanes march along the route, each with one direction, latest box and friction. Setups with the same latest box fare alike from there on, so the search keeps only the best of them, and finds the cheapest of all sets of boxes without listing them.

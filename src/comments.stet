@@ -9,9 +9,10 @@ pub fn hides_a_line(comment: [u8]) -> Bool {
   line_breaks.any(line_break => text.contains(line_break))
 }
 
-// Taken as a comment, the end of `place MH#3 box 1 winch 1` would leave MH with no equipment.
+// Taken as a comment, the end of `place MH#3 box 1 winch 1` would leave MH with no equipment, and
+// so would that of `place MH #3 box 1 winch 1`.
 pub fn cuts_a_name(before: Str, comment: [u8]) -> Bool {
   not comment.trim().is_empty()
     and before.words().list() is ["place", name]
-    and before.ends_with(name)
+    and (before.ends_with(name) or comment[0].is_digit())
 }

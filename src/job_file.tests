@@ -52,7 +52,7 @@ test "refuses a comment that runs on past a carriage return" {
 test "refuses a name that a comment cuts short" {
   expect mistake_in("place A;run 60;place MH#3 box 1 winch 1;run 60;place B")
     == "8: a name can't have '#', which starts a comment"
-  expect mistake_in("place A #3;run 60#ft;place MH box 1#3;run 60;place B#") == "none"
+  expect mistake_in("place A # 3;run 60#ft;place MH box 1#3;run 60;place B#") == "none"
 }
 
 test "refuses a name whose number would be taken for a comment" {

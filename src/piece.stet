@@ -207,8 +207,10 @@ inline fn Cursor.place(edit self) -> Stop? {
   name = try @word()
   if name.chars.any(c => c.is_unsafe_to_print()) { return none }
 
-  // The line reader judges a comment that touches the name.
-  if @bytes[@at] == '#' and not is_blank(@bytes[@at - 1]) { return none }
+  // The line reader judges a comment that may be part of the name.
+  if @bytes[@at] == '#' and (not is_blank(@bytes[@at - 1]) or @bytes[@at + 1].is_digit()) {
+    return none
+  }
 
   var box: u64 = 0, winch: u64 = 0
   while not @end_line() {
