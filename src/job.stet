@@ -1,5 +1,6 @@
 // What the foreman knows: the cable, the conduit, and where equipment may stand.
 import ./route { Route }
+import ./vector { larger }
 
 // These ranges are far wider than any real job. They keep the arithmetic finite.
 pub type Measure = F64 where 0.001 <= it <= 1e9
@@ -27,6 +28,9 @@ pub data Cable {
   max_sidewall: Measure,
   back_tension: MeasureOrZero,  // The cable enters each pull with at least this tension.
 }
+
+// Returns the tension with which the cable enters a pull whose brake is set to this.
+pub inline fn Cable.entering(self, brake: F64) -> F64 { larger(brake, @back_tension) }
 
 pub data Run { length: MeasureOrZero, slope: Slope }
 

@@ -169,14 +169,18 @@ pub spec fn hold_section(section: Section, cable: Cable, friction: F64, leaving:
 }
 
 // One pull at one friction. The sections are in order from the feed to the winch, and face that
-// way.
-pub spec data Trial { sections: [Section], cable: Cable, friction: F64 }
+// way. The brake is set to a tension, and does nothing unless that's more than the back tension.
+pub spec data Trial { sections: [Section], cable: Cable, friction: F64, brake: F64 }
 
-// The tension that's pulled through the first `passed` sections, if nobody brakes.
+pub spec fn Trial.entering(self) -> F64 {
+  if @brake > @cable.back_tension { @brake } else { @cable.back_tension }
+}
+
+// The tension that's pulled through the first `passed` sections.
 pub spec fn Trial.pulled(self, passed: Int) -> F64 {
   claim not result < 0.0
 
-  if not 0 < passed <= @sections.size { return @cable.back_tension }
+  if not 0 < passed <= @sections.size { return @entering() }
   pull_section(@sections[passed - 1], @cable, @friction, @pulled(passed - 1)).tension
 }
 
@@ -202,7 +206,7 @@ pub spec fn Trial.held_peak(self, at: Int) -> F64 {
 // The highest tension in a section.
 pub spec fn Trial.peak(self, at: Int) -> F64 { max(@pulled_peak(at), @held_peak(at)) }
 
-pub spec fn Trial.feed(self) -> F64 { max(@held(0), @cable.back_tension) }
+pub spec fn Trial.feed(self) -> F64 { max(@held(0), @entering()) }
 
 pub spec fn Trial.winch(self) -> F64 { @pulled(@sections.size) }
 

@@ -95,6 +95,14 @@ pub fn tensions(shapes: [Shape], cable: Cable, friction: F64) -> Tensions {
   march(bits, cable.weight, friction, enough)
 }
 
+// Returns the tensions at each friction, with the one feed that keeps the cable taut at them all.
+pub fn braked(shapes: [Shape], cable: Cable, frictions: [Friction]) -> List<Tensions> {
+  bits = bits_of(shapes)
+  feeds = frictions.map(friction => tensions(shapes, cable, friction).feed)
+  feed = feeds.max() else panic("a job has a friction")
+  frictions.map(friction => march(bits, cable.weight, friction, feed))
+}
+
 // Returns the largest share of either limit that a pull reaches at any of the frictions.
 pub fn load(shapes: [Shape], cable: Cable, frictions: [Friction]) -> F64 {
   var largest = 0.0

@@ -1,4 +1,5 @@
-// The tension all along one pull, at one friction. This is the plain form of sweep.stet.
+// The tension all along one pull, at one friction and one setting of the brake. This is the plain
+// form of sweep.stet.
 //
 // A cable can't be pushed, so its tension is never below zero. Where it would run away downhill,
 // the crew has to brake it at the feed, and it hangs from the conduit above. So the tension at each
@@ -8,14 +9,14 @@ import ./job { Cable, Friction, Shape }
 import ./physics { Trial, hold_section, hold_slices, pull_section, pull_slices, section_of }
 
 pub data Profile {
-  feed: F64,  // This is more than the back tension if the cable needs braking.
+  feed: F64,  // This is more than the brake and the back tension if those don't hold the cable.
   winch: F64,
   peaks: List<F64>,  // The highest tension in each section, from the feed to the winch.
 }
 
 // The shapes are in order from the feed to the winch, and face that way.
-pub fn follow(shapes: [Shape], cable: Cable, friction: Friction) -> Profile {
-  spec trial = Trial { sections: shapes.map(shape => section_of(shape)), cable, friction }
+pub fn follow(shapes: [Shape], cable: Cable, friction: Friction, brake: F64 = 0.0) -> Profile {
+  spec trial = Trial { sections: shapes.map(shape => section_of(shape)), cable, friction, brake }
   claim result.peaks.size == shapes.size
   claim every at, peak in result.peaks { identical(peak, trial.peak(at)) }
   claim identical(result.feed, trial.feed()) and identical(result.winch, trial.winch())
@@ -25,7 +26,8 @@ pub fn follow(shapes: [Shape], cable: Cable, friction: Friction) -> Profile {
     not result.feed > result.peaks[0] and not result.winch > result.peaks[shapes.size - 1]
   }
 
-  var peaks = List<F64>(), pulled: F64 = cable.back_tension
+  entering = cable.entering(brake)
+  var peaks = List<F64>(), pulled = entering
   for passed, shape in shapes {
     invariant identical(pulled, trial.pulled(passed)) and peaks.size == passed
     invariant every at, peak in peaks { identical(peak, trial.pulled_peak(at)) }
@@ -40,7 +42,7 @@ pub fn follow(shapes: [Shape], cable: Cable, friction: Friction) -> Profile {
     peaks[at] = max(peaks[at], hold_back(shape, cable, friction, edit held))
   }
 
-  Profile { feed: max(held, cable.back_tension), winch: pulled, peaks }
+  Profile { feed: max(held, entering), winch: pulled, peaks }
 }
 
 // Carries the tension from a section's entry to its exit, and returns the highest on the way.

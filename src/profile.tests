@@ -56,6 +56,13 @@ test "friction above a shaft helps to hold the cable, so the slickest needs most
   expect slick.peaks[1] >= 200.0 and rough.peaks[1] >= 200.0
 }
 
+test "a brake that holds the cable at one friction is multiplied by the bends at another" {
+  shapes = [run(100.0, -90), bend(90, -90, 0), run(0.0)]
+  braked = follow(shapes, cable(0.001, 10.0), 0.5, 100.1)
+  expect braked.feed == 100.1 and is_close(braked.winch, 219.328)
+  expect follow(shapes, cable(0.001, 10.0), 0.5, 9.0) == follow(shapes, cable(0.001, 10.0), 0.5)
+}
+
 fn expect_plain_tensions(seed: u32) {
   var rng = random.new(seed)
   bends = rng.below(6)
@@ -98,4 +105,38 @@ test "in a downhill bend, they may also differ by the weight of a ten-thousandth
   expect (found.winch - expected.winch).abs() <= tolerance
   expect (found.feed - expected.feed).abs() <= tolerance
   for at, peak in found.peaks { expect (peak - expected.peaks[at]).abs() <= tolerance }
+}
+
+// This is README.md's tolerance, with both of its parts.
+fn expect_plain_braking(seed: u32) {
+  var rng = random.new(seed)
+  bends = rng.below(6)
+  shapes = samples.shapes(edit rng, bends)
+  sample = samples.cable(edit rng)
+  frictions = samples.frictions(edit rng)
+
+  brake = follow(shapes, sample, frictions[0]).feed
+  rows = plain.braked(shapes, sample, frictions)
+  var tolerance = 0.001 * (rows[rows.size - 1].peaks.max() else panic("there's always a run"))
+  for shape in shapes {
+    if shape is :bend(turn) and min(turn.entry, turn.exit) < 0 {
+      tolerance += 0.0001 * turn.radius * sample.weight
+    }
+  }
+
+  for row, expected in rows {
+    found = follow(shapes, sample, frictions[row], brake)
+    expect (found.winch - expected.winch).abs() <= tolerance
+    expect (found.feed - expected.feed).abs() <= tolerance
+    for at, peak in found.peaks { expect (peak - expected.peaks[at]).abs() <= tolerance }
+  }
+}
+
+test "with the lowest friction's brake, tensions match the plain version at each one" (seed: u32) {
+  expect_plain_braking(seed)
+}
+
+// Of the first 200,000 seeds, only this one needs the second part.
+test "they match where the brake is for a cable that only just slides" {
+  expect_plain_braking(77186)
 }

@@ -40,7 +40,7 @@ pub spec fn course(job: Job, pull: Pull) -> [Section] {
 }
 
 pub spec fn trial_of(job: Job, pull: Pull, friction: F64) -> Trial {
-  Trial { sections: course(job, pull), cable: job.cable, friction }
+  Trial { sections: course(job, pull), cable: job.cable, friction, brake: 0.0 }
 }
 
 // Returns the shape that the cable meets after it has passed `passed` sections.
