@@ -10,7 +10,7 @@ import ./grips { GripCache }
 import ./job { Job }
 import ./physics { Trial, is_unharmed, pull_section }
 import ./room { keeps_room }
-import ./setup { Pull, course, trial_of }
+import ./setup { Haul, Pull, course }
 import ./turns { Track, Turns }
 import ./vector { Row, in_all_lanes, larger, row, width }
 
@@ -20,7 +20,7 @@ pub data OverLimit { pull: Pull }
 data Slack { first: Int, end: Int }
 
 pub type Progress {
-  pub readonly pull: Pull,
+  pub readonly haul: Haul,
   passed: Int = 0,  // This counts sections.
   tension: Row,
   highest: Row,
@@ -31,36 +31,36 @@ pub type Progress {
 }
 
 // A whole pull's tensions. `held` is what it takes at the feed to keep the cable from running away,
-// wherever that's more than the back tension.
+// wherever that's more than it enters with.
 pub data Tensions { held: Row, winch: Row, highest: Row }
 
-pub spec fn Tensions.are_of(self, job: Job, pull: Pull, frictions: Row) -> Bool {
+pub spec fn Tensions.are_of(self, job: Job, haul: Haul, frictions: Row) -> Bool {
   every k in 0..width {
-    is_done(trial_of(job, pull, frictions[k]), @held[k], @winch[k], @highest[k])
+    is_done(haul.trial(job, frictions[k]), @held[k], @winch[k], @highest[k])
   }
 }
 
 spec fn is_done(trial: Trial, held: F64, winch: F64, highest: F64) -> Bool {
   trial.is_safe()
-    and max(held, trial.cable.back_tension) == trial.feed()
+    and max(held, trial.entering()) == trial.feed()
     and winch == trial.winch()
     and trial.has_highest(highest)
 }
 
-pub spec fn does_harm(job: Job, pull: Pull, frictions: Row) -> Bool {
-  any k in 0..width { not trial_of(job, pull, frictions[k]).is_safe() }
+pub spec fn does_harm(job: Job, haul: Haul, frictions: Row) -> Bool {
+  any k in 0..width { not haul.trial(job, frictions[k]).is_safe() }
 }
 
 // Whether every lane is where the model is.
 pub spec fn Progress.is_sound(self, job: Job, frictions: Row) -> Bool {
   opaque
   (first, end) = (@slack?.first else @passed, @slack?.end else 0)
-  0 <= first <= @passed <= @pull.sections()
+  0 <= first <= @passed <= @haul.pull.sections()
     and 0 <= end <= @passed
     and (@slack is none or end > 0)
-    and @pull.start < @pull.end
+    and @haul.pull.start < @haul.pull.end
     and every k in 0..width {
-      trial = trial_of(job, @pull, frictions[k])
+      trial = @haul.trial(job, frictions[k])
       has_pulled(trial, @passed, @tension[k], @highest[k])
         and has_room(trial, @passed, @room, first, end)
     }
@@ -68,7 +68,7 @@ pub spec fn Progress.is_sound(self, job: Job, frictions: Row) -> Bool {
 
 // Whether this is how the pull comes to its next section. A run has no radius.
 spec fn Progress.comes_to(self, job: Job, frictions: Row, entry: Entry, radius: F64?) -> Bool {
-  sections = course(job, @pull)
+  sections = course(job, @haul.pull)
   0 <= @passed < sections.size
     and identical(entry, Entry {
       section: sections[@passed],
@@ -93,22 +93,22 @@ pub spec fn Progress.is_in_bend(self, job: Job, frictions: Row, entry: Entry) ->
   @is_sound(job, frictions) and @comes_to(job, frictions, entry, @radius)
 }
 
-pub spec fn Progress.has_arrived(self) -> Bool { @passed == @pull.sections() }
+pub spec fn Progress.has_arrived(self) -> Bool { @passed == @haul.pull.sections() }
 
 // It has to be restarted before it's used.
 pub fn Progress.blank() -> Progress {
-  pull = Pull { start: 0, end: 0, direction: :forward }
-  Progress { pull, tension: [0.0; width], highest: [0.0; width], room: 0.0 }
+  haul = Haul { pull: Pull { start: 0, end: 0, direction: :forward } }
+  Progress { haul, tension: [0.0; width], highest: [0.0; width], room: 0.0 }
 }
 
-pub inline fn Progress.restart(edit self, job: Job, pull: Pull, _frictions: ProofOnly<Row>) {
-  proved require pull.start < pull.end
-  claim @pull == pull and @is_sound(job, _frictions)
+pub inline fn Progress.restart(edit self, job: Job, haul: Haul, _frictions: ProofOnly<Row>) {
+  proved require haul.pull.start < haul.pull.end
+  claim identical(@haul, haul) and @is_sound(job, _frictions)
 
-  back: F64 = job.cable.back_tension
-  (@pull, @passed, @room, @slack) = (pull, 0, back, none)
-  @tension = [back; width]
-  @highest = [back; width]
+  entering = job.cable.entering(haul.brake)
+  (@haul, @passed, @room, @slack) = (haul, 0, entering, none)
+  @tension = [entering; width]
+  @highest = [entering; width]
 }
 
 // Goes on to the next sloping bend, and enters it on this track. Returns false if there's none.
@@ -122,8 +122,11 @@ pub inline fn Progress.reach_bend(
 ) -> Bool {
   spec frictions = old cache.frictions
   proved require @is_sound(job, frictions)
-  claim @pull == old @pull and identical(cache.frictions, frictions)
-  claim if fails refusal { refusal.pull == @pull and does_harm(job, @pull, frictions) }
+  claim identical(@haul, old @haul) and identical(cache.frictions, frictions)
+  claim if fails refusal {
+    refusal.pull == @haul.pull and does_harm(job, @haul, frictions)
+  }
+
   claim if succeeds {
     if result {
       @is_in_bend(job, frictions, turns.entry(track))
@@ -134,12 +137,12 @@ pub inline fn Progress.reach_bend(
     }
   }
 
-  while @passed < @pull.sections() {
-    invariant @is_sound(job, frictions) and @pull == old @pull
+  while @passed < @haul.pull.sections() {
+    invariant @is_sound(job, frictions) and identical(@haul, old @haul)
 
-    spec section = course(job, @pull)[@passed]
+    spec section = course(job, @haul.pull)[@passed]
     spec entry = Entry { section, cable: job.cable, frictions, tension: @tension, room: @room }
-    match @pull.shape(job, @passed) {
+    match @haul.pull.shape(job, @passed) {
       :run(run) => {
         crossing = cross_run(run, job.cable, cache.frictions, @tension, @room, edit @heading)
         @pass(job, proof_only(entry), crossing, none, cache.frictions, edit crushes)
@@ -171,9 +174,11 @@ pub inline fn Progress.leave_bend(
   edit crushes: Crushes,
 ) {
   proved require @is_in_bend(job, frictions, turns.entry(track)) and turns.is_through(track)
-  claim @pull == old @pull
+  claim identical(@haul, old @haul)
   claim if succeeds { @is_sound(job, frictions) }
-  claim if fails refusal { refusal.pull == @pull and does_harm(job, @pull, frictions) }
+  claim if fails refusal {
+    refusal.pull == @haul.pull and does_harm(job, @haul, frictions)
+  }
 
   @pass(
     job,
@@ -196,25 +201,27 @@ inline fn Progress.pass(
 ) {
   proved require @is_sound(job, frictions) and @comes_to(job, frictions, _entry, radius)
   proved require crossing.follows(_entry)
-  claim @pull == old @pull
+  claim identical(@haul, old @haul)
   claim if succeeds { @is_sound(job, frictions) }
-  claim if fails refusal { refusal.pull == @pull and does_harm(job, @pull, frictions) }
+  claim if fails refusal {
+    refusal.pull == @haul.pull and does_harm(job, @haul, frictions)
+  }
 
   spec was = self
   spec (first, end) = (@slack?.first else @passed, @slack?.end else 0)
   proof unfold @is_sound(job, frictions)
   prove every k in 0..width {
-    crosses(trial_of(job, @pull, frictions[k]), @passed, crossing.tension[k], crossing.peak[k])
+    crosses(@haul.trial(job, frictions[k]), @passed, crossing.tension[k], crossing.peak[k])
   }
 
-  check_limits(job, @pull, @passed, radius, frictions, crossing.peak, edit crushes)
+  check_limits(job, @haul, @passed, radius, frictions, crossing.peak, edit crushes)
   @highest = row(k => larger(@highest[k], crossing.peak[k]))
   @tension = crossing.tension
   prove every k in 0..width {
-    has_pulled(trial_of(job, @pull, frictions[k]), @passed + 1, @tension[k], @highest[k])
+    has_pulled(@haul.trial(job, frictions[k]), @passed + 1, @tension[k], @highest[k])
   } by {
     lane_passes(
-      trial_of(job, @pull, frictions[k]),
+      @haul.trial(job, frictions[k]),
       @passed,
       was.tension[k],
       was.highest[k],
@@ -227,20 +234,20 @@ inline fn Progress.pass(
     @room = crossing.room
     prove every k in 0..width {
       has_room(
-        trial_of(job, @pull, frictions[k]),
+        @haul.trial(job, frictions[k]),
         @passed + 1,
         @room,
         if end == 0 { @passed + 1 } else { first },
         end,
       )
     } by {
-      lane_keeps_room(trial_of(job, @pull, frictions[k]), @passed, was.room, first, end, @room)
+      lane_keeps_room(@haul.trial(job, frictions[k]), @passed, was.room, first, end, @room)
     }
   } else {
     @slack = Slack { first: @slack?.first else @passed, end: @passed + 1 }
     @room = 0.0
     prove every k in 0..width {
-      has_room(trial_of(job, @pull, frictions[k]), @passed + 1, 0.0, first, @passed + 1)
+      has_room(@haul.trial(job, frictions[k]), @passed + 1, 0.0, first, @passed + 1)
     }
   }
 
@@ -250,36 +257,38 @@ inline fn Progress.pass(
 // Holds the pulled or the held peak of the section after `passed` others to the limits.
 inline fn check_limits(
   job: Job,
-  pull: Pull,
+  haul: Haul,
   passed: Int,
   radius: F64?,
   frictions: Row,
   peak: Row,
   edit crushes: Crushes,
 ) {
-  proved require 0 <= passed < course(job, pull).size
-    and has_radius(course(job, pull)[passed], radius)
-  proved require every k in 0..width {
-    is_a_peak(trial_of(job, pull, frictions[k]), passed, peak[k])
-  }
+  proved require 0 <= passed < course(job, haul.pull).size
+    and has_radius(course(job, haul.pull)[passed], radius)
+  proved require every k in 0..width { is_a_peak(haul.trial(job, frictions[k]), passed, peak[k]) }
 
   claim if succeeds {
-    every k in 0..width { is_unharmed(job.cable, course(job, pull)[passed], peak[k]) }
-  }
-
-  claim if fails refusal { refusal.pull == pull and does_harm(job, pull, frictions) }
-
-  prove every k in 0..width {
-    if not is_unharmed(job.cable, course(job, pull)[passed], peak[k]) {
-      not trial_of(job, pull, frictions[k]).is_safe()
+    every k in 0..width {
+      is_unharmed(job.cable, course(job, haul.pull)[passed], peak[k])
     }
   }
 
-  if not in_all_lanes(k => peak[k] < job.cable.max_tension) { fail OverLimit { pull } }
+  claim if fails refusal {
+    refusal.pull == haul.pull and does_harm(job, haul, frictions)
+  }
+
+  prove every k in 0..width {
+    if not is_unharmed(job.cable, course(job, haul.pull)[passed], peak[k]) {
+      not haul.trial(job, frictions[k]).is_safe()
+    }
+  }
+
+  if not in_all_lanes(k => peak[k] < job.cable.max_tension) { fail OverLimit { pull: haul.pull } }
   size = radius else return
   limit = job.cable.max_sidewall * size
-  if not in_all_lanes(k => peak[k] < limit) { fail OverLimit { pull } }
-  crushes.add(pull, passed, size, frictions, peak)
+  if not in_all_lanes(k => peak[k] < limit) { fail OverLimit { pull: haul.pull } }
+  crushes.add(haul.pull, passed, size, frictions, peak)
 }
 
 pub inline fn Progress.finish(
@@ -291,15 +300,17 @@ pub inline fn Progress.finish(
   spec frictions = old cache.frictions
   proved require @is_sound(job, frictions) and @has_arrived()
   claim identical(cache.frictions, frictions)
-  claim if succeeds { result.are_of(job, @pull, frictions) }
-  claim if fails refusal { refusal.pull == @pull and does_harm(job, @pull, frictions) }
+  claim if succeeds { result.are_of(job, @haul, frictions) }
+  claim if fails refusal {
+    refusal.pull == @haul.pull and does_harm(job, @haul, frictions)
+  }
 
   if @slack is some(slack) { return @hold_back(job, slack, edit cache, edit crushes) }
   prove every k in 0..width {
-    trial = trial_of(job, @pull, frictions[k])
+    trial = @haul.trial(job, frictions[k])
     is_done(trial, 0.0, @tension[k], @highest[k])
   } by {
-    trial = trial_of(job, @pull, frictions[k])
+    trial = @haul.trial(job, frictions[k])
     lane_turns_back(trial, @tension[k], @highest[k], @room, @passed, 0)
   }
 
@@ -317,18 +328,20 @@ simd fn Progress.hold_back(
   spec frictions = old cache.frictions
   proved require @is_sound(job, frictions) and @has_arrived() and @slack == slack
   claim identical(cache.frictions, frictions)
-  claim if succeeds { result.are_of(job, @pull, frictions) }
-  claim if fails refusal { refusal.pull == @pull and does_harm(job, @pull, frictions) }
+  claim if succeeds { result.are_of(job, @haul, frictions) }
+  claim if fails refusal {
+    refusal.pull == @haul.pull and does_harm(job, @haul, frictions)
+  }
 
   var held = [0.0; width], highest = copy @highest, heading = Heading(), passed = slack.end
   prove every k in 0..width {
-    trial = trial_of(job, @pull, frictions[k])
+    trial = @haul.trial(job, frictions[k])
     has_held(trial, passed, highest[k])
       and identical(held[k], trial.held(passed))
       and @tension[k] == trial.winch()
   } by {
     lane_turns_back(
-      trial_of(job, @pull, frictions[k]),
+      @haul.trial(job, frictions[k]),
       @tension[k],
       @highest[k],
       @room,
@@ -339,25 +352,25 @@ simd fn Progress.hold_back(
 
   while passed > slack.first or (passed > 0 and not in_all_lanes(k => held[k] <= 0.0)) {
     invariant every k in 0..width {
-      trial = trial_of(job, @pull, frictions[k])
+      trial = @haul.trial(job, frictions[k])
       has_held(trial, passed, highest[k]) and identical(held[k], trial.held(passed))
     }
 
     passed -= 1
-    peak = hold_section(job, @pull, passed, edit held, edit heading, edit cache, edit crushes)
+    peak = hold_section(job, @haul, passed, edit held, edit heading, edit cache, edit crushes)
     prove every k in 0..width {
-      has_held(trial_of(job, @pull, frictions[k]), passed, larger(highest[k], peak[k]))
+      has_held(@haul.trial(job, frictions[k]), passed, larger(highest[k], peak[k]))
     } by {
-      lane_holds(trial_of(job, @pull, frictions[k]), passed, highest[k], held[k], peak[k])
+      lane_holds(@haul.trial(job, frictions[k]), passed, highest[k], held[k], peak[k])
     }
 
     highest = row(k => larger(highest[k], peak[k]))
   }
 
   prove every k in 0..width {
-    is_done(trial_of(job, @pull, frictions[k]), held[k], @tension[k], highest[k])
+    is_done(@haul.trial(job, frictions[k]), held[k], @tension[k], highest[k])
   } by {
-    trial = trial_of(job, @pull, frictions[k])
+    trial = @haul.trial(job, frictions[k])
     if passed > 0 {
       lane_stops_early(trial, passed, highest[k], @room, slack.first, slack.end)
     }
@@ -371,7 +384,7 @@ simd fn Progress.hold_back(
 // Carries the held tension back through the section after `passed` others, and returns its peak.
 inline fn hold_section(
   job: Job,
-  pull: Pull,
+  haul: Haul,
   passed: Int,
   edit held: Row,
   edit heading: Heading,
@@ -379,21 +392,23 @@ inline fn hold_section(
   edit crushes: Crushes,
 ) -> Row {
   spec frictions = old cache.frictions
-  proved require 0 <= passed < course(job, pull).size
+  proved require 0 <= passed < course(job, haul.pull).size
   proved require every k in 0..width {
-    identical(held[k], trial_of(job, pull, frictions[k]).held(passed + 1))
+    identical(held[k], haul.trial(job, frictions[k]).held(passed + 1))
   }
 
   claim identical(cache.frictions, frictions)
   claim if succeeds {
     every k in 0..width {
-      holds_back(trial_of(job, pull, frictions[k]), passed, held[k], result[k])
+      holds_back(haul.trial(job, frictions[k]), passed, held[k], result[k])
     }
   }
 
-  claim if fails refusal { refusal.pull == pull and does_harm(job, pull, frictions) }
+  claim if fails refusal {
+    refusal.pull == haul.pull and does_harm(job, haul, frictions)
+  }
 
-  (peak, radius): (Row, F64?) = match pull.shape(job, passed) {
+  (peak, radius): (Row, F64?) = match haul.pull.shape(job, passed) {
     :run(run) => (hold_run(run, job.cable, cache.frictions, edit held, edit heading), none)
     :bend(bend) => {
       at = cache.find(bend)
@@ -401,6 +416,6 @@ inline fn hold_section(
     }
   }
 
-  check_limits(job, pull, passed, radius, cache.frictions, peak, edit crushes)
+  check_limits(job, haul, passed, radius, cache.frictions, peak, edit crushes)
   peak
 }

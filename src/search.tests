@@ -4,6 +4,7 @@ import ./job { Cable, Friction, Measure, MeasureOrZero, Shape }
 import ./plain
 import ./profile { follow }
 import ./samples
+import ./setup { Haul }
 import ./sheet
 import ./sweep
 
@@ -164,7 +165,7 @@ test "a pull passes two millionths under a limit, and not half a millionth under
   (factor, passes) = each((1.000_002, true), (1.000_000_5, false))
   job = near_a_limit(loose, pull, is_crushing, factor) else return
   expect (reach.find(job, direction).stretches[0] == job.route.size()) == passes
-  expect sweep.measure(job, [pull], job.frictions) succeeds
+  expect sweep.measure(job, [Haul { pull }], job.frictions) succeeds
   _ = pull.kit(job) catch _ { return }
   expect (cheapest(job, direction) is :passes(_, Rank { boxes: 0, .. })) == passes
 }

@@ -1,5 +1,5 @@
 // A way to do the job: one direction and a set of boxes. These give its pulls and its equipment.
-import ./job { Direction, Equipment, Job, Price, Shape }
+import ./job { Direction, Equipment, Job, MeasureOrZero, Price, Shape }
 import ./physics { Section, Trial, section_of }
 
 // `boxes` holds joints between the route's ends, in rising order.
@@ -39,8 +39,19 @@ pub spec fn course(job: Job, pull: Pull) -> [Section] {
   range_list(0, max(2 * (pull.end - pull.start), 0)).map(passed => section_met(job, pull, passed))
 }
 
+pub spec fn trial_with(job: Job, pull: Pull, friction: F64, brake: F64) -> Trial {
+  Trial { sections: course(job, pull), cable: job.cable, friction, brake }
+}
+
 pub spec fn trial_of(job: Job, pull: Pull, friction: F64) -> Trial {
-  Trial { sections: course(job, pull), cable: job.cable, friction, brake: 0.0 }
+  trial_with(job, pull, friction, 0.0)
+}
+
+// A pull, with its brake set.
+pub data Haul { pull: Pull, brake: MeasureOrZero = 0.0 }
+
+pub spec fn Haul.trial(self, job: Job, friction: F64) -> Trial {
+  trial_with(job, @pull, friction, @brake)
 }
 
 // Returns the shape that the cable meets after it has passed `passed` sections.

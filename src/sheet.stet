@@ -7,7 +7,9 @@ import ./physics { Trial }
 import ./profile { Profile, follow }
 import ./progress { OverLimit }
 import ./rounded { Rounded, figure_of }
-import ./setup { NotAllowed, Pull, Setup, covers_once, has_access, is_safe, total_cents, trial_of }
+import ./setup {
+  Haul, NotAllowed, Pull, Setup, covers_once, has_access, is_safe, total_cents, trial_of,
+}
 import ./sweep { Rows, most_pulls }
 import ./vector { width }
 
@@ -152,6 +154,7 @@ fn approve_batch(job: Job, pulls: [Pull]) -> Batch {
     cost += kit.feed.price + kit.winch.price
   }
 
+  hauls = pulls.map(pull => Haul { pull })
   var readings = List<Rounded>()
   for group in 0..job.frictions.size.ceil_div(width) {
     invariant readings.size == group
@@ -167,7 +170,7 @@ fn approve_batch(job: Job, pulls: [Pull]) -> Batch {
     }
 
     frictions = job.frictions.chunk_up_to(group, width)
-    readings.push(Rounded.of(sweep.measure(job, pulls, frictions), job.cable))
+    readings.push(Rounded.of(sweep.measure(job, hauls, frictions), job.cable))
   }
 
   Batch { cost, readings }

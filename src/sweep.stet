@@ -8,7 +8,7 @@ import ./grips { GripCache }
 import ./job { Friction, Job }
 import ./physics { Trial }
 import ./progress { Progress, Tensions, does_harm }
-import ./setup { Pull, trial_of }
+import ./setup { Haul }
 import ./turns { Track, TrackSet, Turns, tracks }
 import ./vector { Row, in_all_lanes, larger, row, width }
 
@@ -42,44 +42,46 @@ type Sweep {
 }
 
 // Fails if any of the pulls reaches a limit at any of the frictions.
-pub simd fn measure(job: Job, pulls: [Pull], frictions: [Friction]) -> Readings {
-  require 0 < frictions.size <= width, pulls.size <= most_pulls
-  proved require every pull in pulls { pull.start < pull.end }
+pub simd fn measure(job: Job, hauls: [Haul], frictions: [Friction]) -> Readings {
+  require 0 < frictions.size <= width, hauls.size <= most_pulls
+  proved require every haul in hauls { haul.pull.start < haul.pull.end }
 
   claim if succeeds {
     result.lanes == frictions.size
-      and result.rows.size == pulls.size
-      and every number, pull in pulls {
+      and result.rows.size == hauls.size
+      and every number, haul in hauls {
         every lane, friction in frictions {
-          result.rows[number].show(result.tensions, lane, trial_of(job, pull, friction))
+          result.rows[number].show(result.tensions, lane, haul.trial(job, friction))
         }
       }
   }
 
   claim if fails refusal {
-    pulls.has(refusal.pull)
-      and any friction in frictions { not trial_of(job, refusal.pull, friction).is_safe() }
+    any haul in hauls {
+      haul.pull == refusal.pull
+        and any friction in frictions { not haul.trial(job, friction).is_safe() }
+    }
   }
 
   // Spare lanes repeat the last friction.
   lanes = row(k => frictions[min(k, frictions.size - 1)])
-  var sweep = Sweep { cache: GripCache(lanes), readings: Readings(job, pulls.size, frictions.size) }
+  var sweep = Sweep { cache: GripCache(lanes), readings: Readings(job, hauls.size, frictions.size) }
   var slots = [Slot { progress: Progress.blank() }; tracks]
   var waiting: TrackSet = (1 << tracks) - 1
   loop {
-    invariant sweep.is_set_for(job, pulls, lanes) and sweep.readings.lanes == frictions.size
+    invariant sweep.is_set_for(job, hauls, lanes) and sweep.readings.lanes == frictions.size
     invariant every track in 0..tracks {
-      sweep.has_slot(job, pulls, track, slots[track], has(waiting, track))
+      sweep.has_slot(job, hauls, track, slots[track], has(waiting, track))
     }
 
     invariant every number in 0..sweep.started {
-      sweep.readings.has_read(job, pulls, lanes, number)
+      sweep.readings.has_read(job, hauls, lanes, number)
         or any track in 0..tracks { slots[track].number == number }
     }
 
     if waiting != 0 {
       track = take_first(edit waiting)
-      sweep.advance(job, pulls, track, edit slots[track])
+      sweep.advance(job, hauls, track, edit slots[track])
     } else if sweep.turns.busy != 0 {
       waiting = sweep.turns.take_slices()
     } else {
@@ -88,13 +90,13 @@ pub simd fn measure(job: Job, pulls: [Pull], frictions: [Friction]) -> Readings 
   }
 
   prove every track in 0..tracks { slots[track].number is none }
-  prove sweep.started == pulls.size by { prove sweep.has_slot(job, pulls, 0, slots[0], false) }
-  prove every number, pull in pulls {
+  prove sweep.started == hauls.size by { prove sweep.has_slot(job, hauls, 0, slots[0], false) }
+  prove every number, haul in hauls {
     every lane, friction in frictions {
-      sweep.readings.rows[number].show(sweep.readings.tensions, lane, trial_of(job, pull, friction))
+      sweep.readings.rows[number].show(sweep.readings.tensions, lane, haul.trial(job, friction))
     }
   } by {
-    unfold sweep.readings.has_read(job, pulls, lanes, number)
+    unfold sweep.readings.has_read(job, hauls, lanes, number)
   }
 
   sweep.readings.crush = sweep.crushes.most
@@ -102,19 +104,21 @@ pub simd fn measure(job: Job, pulls: [Pull], frictions: [Friction]) -> Readings 
 }
 
 // Takes a track into its next sloping bend, in this pull or a later one, if there is one.
-inline fn Sweep.advance(edit self, job: Job, pulls: [Pull], track: Track, edit slot: Slot) {
+inline fn Sweep.advance(edit self, job: Job, hauls: [Haul], track: Track, edit slot: Slot) {
   spec frictions = old @cache.frictions
-  proved require @is_set_for(job, pulls, frictions) and @has_slot(job, pulls, track, slot, true)
-  proved require every pull in pulls { pull.start < pull.end }
+  proved require @is_set_for(job, hauls, frictions) and @has_slot(job, hauls, track, slot, true)
+  proved require every haul in hauls { haul.pull.start < haul.pull.end }
   claim if fails refusal {
-    pulls.has(refusal.pull) and does_harm(job, refusal.pull, frictions)
+    any haul in hauls {
+      haul.pull == refusal.pull and does_harm(job, haul, frictions)
+    }
   }
 
   claim if succeeds {
-    @is_set_for(job, pulls, frictions)
-      and @has_slot(job, pulls, track, slot, false)
+    @is_set_for(job, hauls, frictions)
+      and @has_slot(job, hauls, track, slot, false)
       and @turns.keeps_others(old @turns, track)
-      and @goes_on_from(old self, job, pulls, old slot.number, slot.number)
+      and @goes_on_from(old self, job, hauls, old slot.number, slot.number)
   }
 
   if slot.number is not none {
@@ -122,62 +126,65 @@ inline fn Sweep.advance(edit self, job: Job, pulls: [Pull], track: Track, edit s
   }
 
   loop {
-    invariant @is_set_for(job, pulls, frictions) and identical(@turns, old @turns)
-    invariant @goes_on_from(old self, job, pulls, old slot.number, slot.number)
+    invariant @is_set_for(job, hauls, frictions) and identical(@turns, old @turns)
+    invariant @goes_on_from(old self, job, hauls, old slot.number, slot.number)
     invariant if slot.number is some(number) {
-      pulls.get(number) == slot.progress.pull and slot.progress.is_sound(job, frictions)
+      slot.is_for(hauls, number) and slot.progress.is_sound(job, frictions)
     }
 
     number = slot.number else @started
     if slot.number is none {
-      if number == pulls.size { return }
-      slot.progress.restart(job, pulls[number], proof_only(frictions))
+      if number == hauls.size { return }
+      slot.progress.restart(job, hauls[number], proof_only(frictions))
       slot.number = number
       @started += 1
     }
 
     if slot.progress.reach_bend(job, edit @turns, track, edit @cache, edit @crushes) { return }
     tensions = slot.progress.finish(job, edit @cache, edit @crushes)
-    @readings.set(job, proof_only(pulls), proof_only(frictions), number, tensions)
+    @readings.set(job, hauls, proof_only(frictions), number, tensions)
     slot.number = none
   }
 }
 
-fn Readings.new(job: Job, pulls: Size, lanes: Size) -> Readings {
+fn Readings.new(job: Job, hauls: Size, lanes: Size) -> Readings {
   var tensions = List<F64>()
-  tensions.reserve_exact((3 * pulls + 1) * lanes)
+  tensions.reserve_exact((3 * hauls + 1) * lanes)
   tensions.grow_by(lanes, job.cable.back_tension)
-  Readings { lanes, tensions, rows: List.filled(pulls, Rows { feed: 0, winch: 0, highest: 0 }) }
+  Readings { lanes, tensions, rows: List.filled(hauls, Rows { feed: 0, winch: 0, highest: 0 }) }
 }
 
 inline fn Readings.set(
   edit self,
   job: Job,
-  _pulls: ProofOnly<[Pull]>,
+  hauls: [Haul],
   _frictions: ProofOnly<Row>,
   number: Size,
   tensions: Tensions,
 ) {
-  proved require @is_set_for(job, _pulls)
-    and number < _pulls.size
-    and tensions.are_of(job, _pulls[number], _frictions)
-  claim @is_set_for(job, _pulls) and @lanes == old @lanes
-  claim every other in 0.._pulls.size {
-    if other == number or (old self).has_read(job, _pulls, _frictions, other) {
-      @has_read(job, _pulls, _frictions, other)
+  proved require @is_set_for(job, hauls)
+    and number < hauls.size
+    and tensions.are_of(job, hauls[number], _frictions)
+  claim @is_set_for(job, hauls) and @lanes == old @lanes
+  claim every other in 0..hauls.size {
+    if other == number or (old self).has_read(job, hauls, _frictions, other) {
+      @has_read(job, hauls, _frictions, other)
     }
   }
 
   Tensions { held, winch, highest } = tensions
-  back = job.cable.back_tension
+  (back, entering) = (job.cable.back_tension, job.cable.entering(hauls[number].brake))
   var rows = Rows { feed: 0, winch: 0, highest: 0 }
-  if not in_all_lanes(k => held[k] <= back) { rows.feed = @keep(row(k => larger(held[k], back))) }
-  prove every lane in 0..@lanes { @tensions.get(rows.feed + lane) == max(held[lane], back) }
+  if entering > back or not in_all_lanes(k => held[k] <= back) {
+    rows.feed = @keep(row(k => larger(held[k], entering)))
+  }
+
+  prove every lane in 0..@lanes { @tensions.get(rows.feed + lane) == max(held[lane], entering) }
   rows.winch = @keep(winch)
   rows.highest = if in_all_lanes(k => highest[k] == winch[k]) { rows.winch } else { @keep(highest) }
   @rows[number] = rows
   prove every lane in 0..@lanes {
-    rows.show(@tensions, lane, trial_of(job, _pulls[number], _frictions[lane]))
+    rows.show(@tensions, lane, hauls[number].trial(job, _frictions[lane]))
   }
 }
 

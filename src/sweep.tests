@@ -3,17 +3,19 @@ import ./job { Cable, Direction }
 import ./progress { OverLimit }
 import ./profile { follow }
 import ./samples
+import ./setup { Pull }
 
 data Reading { feed: F64, winch: F64, highest: F64 }
 
 // Works the pulls out one at a time, and one friction at a time. Returns none if one is over a
 // limit.
-fn plain_measure(job: Job, pulls: [Pull], frictions: [Friction]) -> (List<Reading>, Crush?)? {
+fn plain_measure(job: Job, hauls: [Haul], frictions: [Friction]) -> (List<Reading>, Crush?)? {
   var readings = List<Reading>(), most: Crush? = none
-  for pull in pulls {
+  for haul in hauls {
+    pull = haul.pull
     shapes = pull.shapes(job)
     for friction in frictions {
-      profile = follow(shapes, job.cable, friction)
+      profile = follow(shapes, job.cable, friction, haul.brake)
       highest = profile.peaks.max() else panic("a pull has a section")
       if highest >= job.cable.max_tension { return none }
       readings.push(Reading { feed: profile.feed, winch: profile.winch, highest })
@@ -30,13 +32,13 @@ fn plain_measure(job: Job, pulls: [Pull], frictions: [Friction]) -> (List<Readin
   (readings, most)
 }
 
-fn expect_plain_readings(job: Job, pulls: [Pull], frictions: [Friction]) {
-  (expected, crush) = plain_measure(job, pulls, frictions) else {
-    expect measure(job, pulls, frictions) fails OverLimit { .. }
+fn expect_plain_readings(job: Job, hauls: [Haul], frictions: [Friction]) {
+  (expected, crush) = plain_measure(job, hauls, frictions) else {
+    expect measure(job, hauls, frictions) fails OverLimit { .. }
     return
   }
 
-  found = measure(job, pulls, frictions)
+  found = measure(job, hauls, frictions)
   expect found.crush == crush
   for at, reading in expected {
     rows = found.rows[at / frictions.size]
@@ -49,12 +51,17 @@ fn expect_plain_readings(job: Job, pulls: [Pull], frictions: [Friction]) {
   }
 }
 
+// It may be off, too light to hold the cable, or harder than that needs.
+fn any_brake(edit rng: random.Rng, job: Job) -> F64 {
+  if rng.chance(0.5) { 0.0 } else { job.cable.weight * samples.between(edit rng, 0.0, 40.0) }
+}
+
 test "every reading is just what the plain version gives" (
   seed: u32,
   direction: Direction,
   is_strong: Bool,
 ) {
-  var rng = random.new(seed), pulls = List<Pull>(), start: Size = 0
+  var rng = random.new(seed), hauls = List<Haul>(), start: Size = 0
   bends = rng.below(if is_strong { 30 } else { 4 })
   var job = samples.job(edit rng, bends)
   if is_strong {
@@ -63,13 +70,13 @@ test "every reading is just what the plain version gives" (
 
   while start < job.route.size() {
     end = min(start + 1 + rng.below(5), job.route.size())
-    pulls.push(Pull { start, end, direction })
+    hauls.push(Haul { pull: Pull { start, end, direction }, brake: any_brake(edit rng, job) })
     start = end
   }
 
   count = 1 + rng.below(width)
   frictions = List<Friction>.filled_by(count, _ => samples.between(edit rng, 0.05, 0.8))
-  expect_plain_readings(job, pulls, frictions.sorted())
+  expect_plain_readings(job, hauls, frictions.sorted())
 }
 
 test "so is every reading where the arithmetic is hard" (seed: u32, direction: Direction) {
@@ -80,7 +87,8 @@ test "so is every reading where the arithmetic is hard" (seed: u32, direction: D
   cable = Cable { weight, max_tension: 1e9, max_sidewall: 1e9, back_tension }
   frictions = List<Friction>.filled_by(3, _ => samples.spread(edit rng, 0.001, 2.0)).sorted()
   job = Job { units: :us, cable, frictions, route: samples.route(edit rng, shapes) }
-  expect_plain_readings(job, [Pull { start: 0, end: job.route.size(), direction }], job.frictions)
+  pull = Pull { start: 0, end: job.route.size(), direction }
+  expect_plain_readings(job, [Haul { pull, brake: any_brake(edit rng, job) }], job.frictions)
 }
 
 test "of bends that are equally stressed, the first is named" {
@@ -91,6 +99,6 @@ test "of bends that are equally stressed, the first is named" {
   )
 
   direction = each(Direction.all)
-  pulls = [Pull { start: 0, end: 3, direction }, Pull { start: 3, end: 6, direction }]
-  expect_plain_readings(job, pulls, job.frictions)
+  pulls: List<Pull> = [Pull { start: 0, end: 3, direction }, Pull { start: 3, end: 6, direction }]
+  expect_plain_readings(job, pulls.map(pull => Haul { pull }), job.frictions)
 }

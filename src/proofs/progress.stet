@@ -19,7 +19,7 @@ spec fn has_pulled(trial: Trial, passed: Int, tension: F64, highest: F64) -> Boo
 
 // Holding back adds to no peak in these sections, and needs nothing of those before them.
 spec fn is_idle(trial: Trial, start: Int, end: Int) -> Bool {
-  trial.held(start) <= (if start == 0 { trial.cable.back_tension } else { 0.0 })
+  trial.held(start) <= (if start == 0 { trial.entering() } else { 0.0 })
     and every at in start..end { trial.held_peak(at) <= trial.pulled_peak(at) }
 }
 
@@ -108,11 +108,7 @@ proof fn lane_turns_back(
     has_room(trial, size, room, first, end)
 
   claim has_held(trial, end, highest) and tension == trial.winch()
-  claim if end == 0 {
-    trial.held(0) <= trial.cable.back_tension
-  } else {
-    identical(trial.held(end), 0.0)
-  }
+  claim if end == 0 { trial.held(0) <= trial.entering() } else { identical(trial.held(end), 0.0) }
 }
 
 spec fn holds_back(trial: Trial, passed: Int, held: F64, peak: F64) -> Bool {
@@ -139,18 +135,17 @@ proof fn lane_stops_early(
   require has_held(trial, passed, highest), has_room(trial, trial.sections.size, room, first, end)
   require passed <= first, trial.held(passed) <= 0.0
 
-  claim has_held(trial, 0, highest) and trial.held(0) <= trial.cable.back_tension
+  claim has_held(trial, 0, highest) and trial.held(0) <= trial.entering()
 
   unfold has_room(trial, trial.sections.size, room, first, end)
 }
 
 proof fn lane_is_done(trial: Trial, held: F64, highest: F64) {
   require has_held(trial, 0, highest)
-  require identical(held, trial.held(0))
-    or (held <= 0.0 and trial.held(0) <= trial.cable.back_tension)
+  require identical(held, trial.held(0)) or (held <= 0.0 and trial.held(0) <= trial.entering())
 
   claim trial.is_safe() and trial.has_highest(highest)
-  claim max(held, trial.cable.back_tension) == trial.feed()
+  claim max(held, trial.entering()) == trial.feed()
 }
 
 spec fn is_same(a: F64, b: F64) -> Bool { a == b or (a != a and b != b) }

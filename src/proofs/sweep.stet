@@ -1,10 +1,14 @@
 // Shows that every pull is read once it leaves its track, and stays read.
 part of sweep
 
-spec fn Sweep.is_set_for(self, job: Job, pulls: [Pull], frictions: Row) -> Bool {
+spec fn Sweep.is_set_for(self, job: Job, hauls: [Haul], frictions: Row) -> Bool {
   identical(@cache.frictions, frictions)
-    and @started <= pulls.size
-    and @readings.is_set_for(job, pulls)
+    and @started <= hauls.size
+    and @readings.is_set_for(job, hauls)
+}
+
+spec fn Slot.is_for(self, hauls: [Haul], number: Size) -> Bool {
+  number < hauls.size and identical(hauls[number], @progress.haul)
 }
 
 // A track that has a pull is in a bend, or is waiting at its end. One that hasn't is waiting for
@@ -12,14 +16,14 @@ spec fn Sweep.is_set_for(self, job: Job, pulls: [Pull], frictions: Row) -> Bool 
 spec fn Sweep.has_slot(
   self,
   job: Job,
-  pulls: [Pull],
+  hauls: [Haul],
   track: Track,
   slot: Slot,
   is_waiting: Bool,
 ) -> Bool {
   number =
-    slot.number else return not has(@turns.busy, track) and (is_waiting or @started == pulls.size)
-  pulls.get(number) == slot.progress.pull
+    slot.number else return not has(@turns.busy, track) and (is_waiting or @started == hauls.size)
+  slot.is_for(hauls, number)
     and slot.progress.is_in_bend(job, @cache.frictions, @turns.entry(track))
     and if is_waiting { @turns.is_through(track) } else { has(@turns.busy, track) }
 }
@@ -30,7 +34,7 @@ spec fn Sweep.goes_on_from(
   self,
   earlier: Sweep,
   job: Job,
-  pulls: [Pull],
+  hauls: [Haul],
   had: Size?,
   has_now: Size?,
 ) -> Bool {
@@ -38,24 +42,24 @@ spec fn Sweep.goes_on_from(
   @started >= earlier.started
     and @readings.lanes == earlier.readings.lanes
     and every number in 0..@started {
-      if earlier.readings.has_read(job, pulls, frictions, number)
+      if earlier.readings.has_read(job, hauls, frictions, number)
           or had == number
           or number >= earlier.started {
-        @readings.has_read(job, pulls, frictions, number) or has_now == number
+        @readings.has_read(job, hauls, frictions, number) or has_now == number
       }
     }
 }
 
-spec fn Readings.is_set_for(self, job: Job, pulls: [Pull]) -> Bool {
-  @rows.size == pulls.size
+spec fn Readings.is_set_for(self, job: Job, hauls: [Haul]) -> Bool {
+  @rows.size == hauls.size
     and @lanes <= min(width, @tensions.size)
     and every lane in 0..@lanes { @tensions[lane] == job.cable.back_tension }
 }
 
-spec fn Readings.has_read(self, job: Job, pulls: [Pull], frictions: Row, number: Int) -> Bool {
+spec fn Readings.has_read(self, job: Job, hauls: [Haul], frictions: Row, number: Int) -> Bool {
   opaque
-  0 <= number < min(pulls.size, @rows.size) and every lane in 0..min(@lanes, width) {
-    @rows[number].show(@tensions, lane, trial_of(job, pulls[number], frictions[lane]))
+  0 <= number < min(hauls.size, @rows.size) and every lane in 0..min(@lanes, width) {
+    @rows[number].show(@tensions, lane, hauls[number].trial(job, frictions[lane]))
   }
 }
 
