@@ -2,7 +2,8 @@
 // here is built. lanes.stet explains the two tensions.
 import ./job { Cable, Direction, Job }
 import ./physics {
-  Section, after, before, gain, side_squared, slice_angle, slice_count, wall_force,
+  Passage, Section, after, before, gain, hold_section, pull_section, side_squared, slice_angle,
+  slice_count, wall_force,
 }
 import ./setup { Pull, course }
 
@@ -65,6 +66,40 @@ pub spec fn Lane.after(self, section: Section, rig: Rig) -> Lane {
     @high + gain(section, rig.cable, rig.slickest),
     rig.cable.max_tension,
   )
+}
+
+// A tension that has been carried through some sections, and whether it cleared all their limits.
+pub spec data Carried { tension: F64, is_clear: Bool }
+
+pub spec fn Carried.then(self, passage: Passage, section: Section, cable: Cable) -> Carried {
+  limit = if section.angle != 0 { bend_limit(section, cable) } else { cable.max_tension }
+  Carried { tension: passage.tension, is_clear: @is_clear and passage.peak < limit * 0.999_999 }
+}
+
+// What it takes to hold the cable in the sections `first..end`, at the lowest friction.
+pub spec fn held_back(sections: [Section], rig: Rig, first: Int, end: Int) -> Carried {
+  decreases end - first
+
+  if not 0 <= first < end <= sections.size { return Carried { tension: 0.0, is_clear: true } }
+  (rest, section) = (held_back(sections, rig, first + 1, end), sections[first])
+  rest.then(hold_section(section, rig.cable, rig.slickest, rest.tension), section, rig.cable)
+}
+
+// What a tension comes to in the same sections, at the highest friction.
+pub spec fn pulled_on(sections: [Section], rig: Rig, first: Int, end: Int, feed: F64) -> Carried {
+  decreases end - first
+
+  if not 0 <= first < end <= sections.size { return Carried { tension: feed, is_clear: true } }
+  (so_far, section) = (pulled_on(sections, rig, first, end - 1, feed), sections[end - 1])
+  so_far.then(pull_section(section, rig.cable, rig.roughest, so_far.tension), section, rig.cable)
+}
+
+// Whether a pull through these sections clears the limits with its brake set.
+pub spec fn bears_brake(sections: [Section], rig: Rig, first: Int, end: Int) -> Bool {
+  opaque
+  (held, back) = (held_back(sections, rig, first, end), rig.cable.back_tension)
+  feed = if rig.slickest < rig.roughest and held.tension > back { held.tension } else { back }
+  held.is_clear and pulled_on(sections, rig, first, end, feed).is_clear
 }
 
 pub spec fn whole_course(job: Job, direction: Direction) -> [Section] {

@@ -118,6 +118,21 @@ pub fn load(shapes: [Shape], cable: Cable, frictions: [Friction]) -> F64 {
   largest
 }
 
+// The same, with one brake for all of the frictions.
+pub fn braked_load(shapes: [Shape], cable: Cable, frictions: [Friction]) -> F64 {
+  var largest = 0.0
+  for row in braked(shapes, cable, frictions) {
+    for at, peak in row.peaks {
+      largest = max(largest, peak / cable.max_tension)
+      if shapes[at] is :bend(bend) {
+        largest = max(largest, peak / bend.radius / cable.max_sidewall)
+      }
+    }
+  }
+
+  largest
+}
+
 // Tries every set of boxes. Returns the least cost, and the fewest boxes at that cost, of the
 // setups whose pulls all have a load below `allowed`.
 pub fn cheapest(job: Job, direction: Direction, allowed: F64) -> (Money, Int)? {

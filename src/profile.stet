@@ -46,7 +46,7 @@ pub fn follow(shapes: [Shape], cable: Cable, friction: Friction, brake: F64 = 0.
 }
 
 // Carries the tension from a section's entry to its exit, and returns the highest on the way.
-fn pull_through(shape: Shape, cable: Cable, friction: Friction, edit tension: F64) -> F64 {
+pub fn pull_through(shape: Shape, cable: Cable, friction: Friction, edit tension: F64) -> F64 {
   spec whole = pull_section(section_of(shape), cable, friction, old tension)
   claim identical(tension, whole.tension) and identical(result, whole.peak)
 
@@ -71,7 +71,7 @@ fn pull_through(shape: Shape, cable: Cable, friction: Friction, edit tension: F6
 }
 
 // Carries the tension from a section's exit to its entry, and returns the highest on the way.
-fn hold_back(shape: Shape, cable: Cable, friction: Friction, edit tension: F64) -> F64 {
+pub fn hold_back(shape: Shape, cable: Cable, friction: Friction, edit tension: F64) -> F64 {
   spec whole = hold_section(section_of(shape), cable, friction, old tension)
   claim identical(tension, whole.tension) and identical(result, whole.peak)
 

@@ -1,0 +1,62 @@
+// Works out a pull that may need its brake, for the search.
+//
+// The brake has to hold the cable at the lowest friction, and does most harm at the highest. It
+// depends on what lies ahead, and changes every tension from the feed on. So no lane can carry it
+// along, and a pull has to be followed afresh for each place where it might end.
+import ./clearance { bears_brake, held_back, pulled_on, rig_of, whole_course }
+import ./job { Cable, Direction, Job, Shape }
+import ./lanes { margin }
+import ./profile { hold_back, pull_through }
+import ./setup { Pull }
+
+// Takes the pull that's fed after `start` stretches, and ends when `passed` sections of the route
+// are behind its head. Returns its largest share of a limit, or none if it doesn't pass.
+pub fn strain(job: Job, direction: Direction, start: Size, passed: Size) -> F64? {
+  spec sections = whole_course(job, direction)
+  spec rig = rig_of(job)
+  require 2 * start <= passed <= 2 * job.route.size()
+
+  claim (result is not none) == bears_brake(sections, rig, 2 * start, passed)
+  claim if result is some(share) { share < F64.infinity() }
+
+  route = Pull { start: 0, end: job.route.size(), direction }
+  (slickest, roughest) = job.friction_range()
+  var held = 0.0, most = 0.0
+  for at in reverse 2 * start..passed {
+    shape = route.shape(job, at)
+    peak = hold_back(shape, job.cable, slickest, edit held)
+    most = max(most, try share_of(peak, shape, job.cable))
+  }
+
+  // With one friction, the held tension is all that the brake adds. Carrying it forward again would
+  // only add rounding, which the bends of a long spiral can multiply past any limit.
+  var pulled = job.cable.entering(if slickest < roughest { held } else { 0.0 })
+  for at in 2 * start..passed {
+    shape = route.shape(job, at)
+    peak = pull_through(shape, job.cable, roughest, edit pulled)
+    most = max(most, try share_of(peak, shape, job.cable))
+  }
+
+  most
+}
+
+inline fn share_of(peak: F64, shape: Shape, cable: Cable) -> F64? {
+  limit = match shape {
+    :run(_) => F64(cable.max_tension)
+    :bend(bend) => min(cable.max_tension, cable.max_sidewall * bend.radius)
+  }
+
+  if peak < limit * margin { peak * (1.0 / limit) } else { none }
+}
+
+// A pull only fares worse as it gets longer. Given that it passes at `least`, this returns the last
+// length up to `most` at which it does.
+pub fn furthest(least: Size, most: Size, passes: fn(Size) -> Bool) -> Size {
+  var good = least, bad = most + 1, next = most
+  while good < next {
+    if passes(next) { good = next } else { bad = next }
+    next = (good + bad) / 2
+  }
+
+  good
+}
