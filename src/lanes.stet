@@ -1,12 +1,16 @@
-// Marches many setups along the route side by side, with two lanes for each setup.
+// Marches many setups along the route side by side, with three lanes for each setup.
 //
-// The lanes hold the range of tensions that its cable could have at this point. `low` is what it
+// Two lanes hold the range of tensions that its cable could have at this point. `low` is what it
 // has with no more braking than keeps it taut. `high` is what it would have if it were braked as
 // hard as the limits behind it allow. The setup fails if `low` rises to a limit, or if `high` falls
 // to zero, when the cable would hang from somewhere that can't bear it.
 //
 // Both grow with the friction. So `low` marches at the highest friction and `high` at the lowest,
 // and a setup that passes at those passes at all that lie between.
+//
+// That leaves out what one friction's brake does at another. So `slick` is the tension at the
+// lowest friction with no brake. Once that has gone below zero, the cable can run away, and the
+// setup may fare worse than its lanes say. brake.stet then tells how much worse.
 part proofs/lanes
 
 import ./clearance { Lane, Rig, fresh_lane, whole_course }
@@ -23,9 +27,10 @@ const width = 8
 pub const margin = 0.999_999
 
 const failed = F64.infinity()
+const ran_away = F64.nan()  // No later section can change this.
 
 // What decides between passing setups, most important first. Less is better. `strain` is the
-// largest share of a limit that `low` has reached.
+// largest share of a limit that the cable reaches.
 pub data Rank { cost: Money, boxes: Int, strain: F64 }
 
 pub fn Rank.beats(self, other: Rank) -> Bool {
@@ -34,7 +39,7 @@ pub fn Rank.beats(self, other: Rank) -> Bool {
 
 type Row = [F64; width]
 data Bill { cents: [Int; width], boxes: [Int; width] }
-data Band { low: Row, high: Row }
+data Band { low: Row, high: Row, slick: Row }
 
 // Setups are numbered as they're added, and are kept in groups of `width`.
 pub type Lanes {
@@ -89,7 +94,7 @@ pub fn Lanes.add(edit self, rank: Rank) {
   if group == @strains.size {
     @bills.push(Bill { cents: [0; width], boxes: [0; width] })
     @strains.push([failed; width])
-    @bands.push(Band { low: [0.0; width], high: [0.0; width] })
+    @bands.push(Band { low: [0.0; width], high: [0.0; width], slick: [0.0; width] })
   }
 
   @bills[group].cents[lane] = rank.cost.units
@@ -108,6 +113,7 @@ pub fn Lanes.add(edit self, rank: Rank) {
   @strains[group][lane] = max(rank.strain, share)
   @bands[group].low[lane] = @cable.back_tension
   @bands[group].high[lane] = ceiling
+  @bands[group].slick[lane] = @cable.back_tension
   @count += 1
 }
 
@@ -134,6 +140,11 @@ pub fn Lanes.give_up(edit self, setup: Int) {
   }
 
   @strains[(setup - @first) / width][(setup - @first) % width] = failed
+}
+
+// Whether the latest pull of a setup that hasn't failed needs its brake.
+pub fn Lanes.can_run_away(self, setup: Int) -> Bool {
+  @bands[(setup - @first) / width].slick[(setup - @first) % width].is_nan()
 }
 
 // Takes every lane through one section, and returns whether any setup is left.
@@ -309,6 +320,7 @@ simd fn march_run(edit bands: [Band], edit strains: [Row], gains: (F64, F64), li
     for k in 0..width {
       band.low[k] += gains.0
       band.high[k] += gains.1
+      band.slick[k] += gains.1
     }
 
     settle(edit band, edit strain, limit)
@@ -371,6 +383,7 @@ inline fn march_slice(
     for k in 0..width {
       band.low[k] = grips.0.leaving(slice, band.low[k])
       band.high[k] = grips.1.leaving(slice, band.high[k])
+      band.slick[k] = grips.1.leaving(slice, band.slick[k])
     }
 
     settle(edit band, edit strain, limit)
@@ -400,6 +413,7 @@ inline fn settle(edit band: Band, edit strain: Row, limit: Limit) {
     share = if (low < limit.ceiling) & (high > 0.0) { low * limit.reciprocal } else { failed }
     band.low[k] = low
     band.high[k] = high
+    band.slick[k] = if band.slick[k] < 0.0 { ran_away } else { band.slick[k] }
     strain[k] = if share > strain[k] { share } else { strain[k] }
   }
 }

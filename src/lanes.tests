@@ -1,6 +1,7 @@
 import random
 import ./job { Bend, Run, Slope }
 import ./plain
+import ./profile
 import ./samples
 
 const cable = Cable { weight: 2.0, max_tension: 100.0, max_sidewall: 50.0, back_tension: 0.0 }
@@ -43,6 +44,15 @@ test "a cable can hang from a bend only up to the crushing limit" {
   expect not lanes.march(run(2.0, -90))
 }
 
+test "a cable can run away once it has gone slack at the lowest friction, whatever comes after" {
+  var lanes = Lanes(cable, [0.2, 0.5])
+  lanes.add(fresh)
+  expect lanes.march(run(10.0))
+  lanes.add(fresh)
+  expect lanes.march(run(10.0, -20)) and lanes.march(run(40.0))
+  expect not lanes.can_run_away(0) and lanes.can_run_away(1)
+}
+
 test "groups that have failed are dropped, and the rest keep their numbers" {
   var lanes = Lanes(cable, [0.5])
   for _ in 0..100 {
@@ -77,6 +87,9 @@ test "each lane passes or fails as the plain version does, to 0.1%" (seed: u32) 
       ) {
         expect strain >= load * 0.999
       }
+
+      brake = profile.follow(shapes[start..], sample, frictions[0]).feed
+      expect lanes.can_run_away(start) == (brake > sample.back_tension)
     } else {
       expect load > 0.999
     }
