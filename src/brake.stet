@@ -21,9 +21,10 @@ pub fn strain(job: Job, direction: Direction, start: Size, passed: Size) -> F64?
 
   route = Pull { start: 0, end: job.route.size(), direction }
   (slickest, roughest) = job.friction_range()
-  var held = 0.0, most = 0.0
+  var held = 0.0, most = job.cable.back_tension / job.cable.max_tension
   for at in reverse 2 * start..passed {
     shape = route.shape(job, at)
+    if has_no_length(shape) { continue }
     peak = hold_back(shape, job.cable, slickest, edit held)
     most = max(most, try share_of(peak, shape, job.cable))
   }
@@ -33,12 +34,16 @@ pub fn strain(job: Job, direction: Direction, start: Size, passed: Size) -> F64?
   var pulled = job.cable.entering(if slickest < roughest { held } else { 0.0 })
   for at in 2 * start..passed {
     shape = route.shape(job, at)
+    if has_no_length(shape) { continue }
     peak = pull_through(shape, job.cable, roughest, edit pulled)
     most = max(most, try share_of(peak, shape, job.cable))
   }
 
   most
 }
+
+// Such a run changes no tension, and may only stand in for a missing bend.
+inline fn has_no_length(shape: Shape) -> Bool { shape is :run(run) and run.length == 0.0 }
 
 inline fn share_of(peak: F64, shape: Shape, cable: Cable) -> F64? {
   limit = match shape {

@@ -1,5 +1,5 @@
 // What the claims mean when they say that a pull clears the limits by the search's margin. Nothing
-// here is built. lanes.stet explains the two tensions.
+// here is built. lanes.stet explains the three tensions.
 import ./job { Cable, Direction, Job }
 import ./physics {
   Passage, Section, after, before, gain, hold_section, pull_section, side_squared, slice_angle,
@@ -7,7 +7,9 @@ import ./physics {
 }
 import ./setup { Pull, course }
 
-pub spec data Lane { low: F64, high: F64, is_alive: Bool }
+pub spec data Lane { low: F64, high: F64, slick: F64, is_alive: Bool }
+
+pub spec fn Lane.can_run_away(self) -> Bool { @slick != @slick }
 
 // A cable, and the lowest and the highest friction.
 pub spec data Rig { cable: Cable, slickest: F64, roughest: F64 }
@@ -22,13 +24,19 @@ pub spec fn rig_of(job: Job) -> Rig {
 
 pub spec fn fresh_lane(cable: Cable) -> Lane {
   ceiling = cable.max_tension * 0.999_999
-  Lane { low: cable.back_tension, high: ceiling, is_alive: cable.back_tension < ceiling }
+  back = cable.back_tension
+  Lane { low: back, high: ceiling, slick: back, is_alive: back < ceiling }
 }
 
-pub spec fn Lane.then(self, low: F64, high: F64, limit: F64) -> Lane {
+pub spec fn Lane.then(self, low: F64, high: F64, slick: F64, limit: F64) -> Lane {
   ceiling = limit * 0.999_999
   (least, most) = (if low < 0.0 { 0.0 } else { low }, if high > ceiling { ceiling } else { high })
-  Lane { low: least, high: most, is_alive: @is_alive and least < ceiling and most > 0.0 }
+  Lane {
+    low: least,
+    high: most,
+    slick: if slick < 0.0 { F64.nan() } else { slick },
+    is_alive: @is_alive and least < ceiling and most > 0.0,
+  }
 }
 
 pub spec fn leaving(bend: Section, cable: Cable, friction: F64, slice: Int, entering: F64) -> F64 {
@@ -46,11 +54,12 @@ pub spec fn Lane.after_slices(self, bend: Section, rig: Rig, slices: Int) -> Lan
   claim if result.is_alive { @is_alive }
 
   limit = bend_limit(bend, rig.cable)
-  if slices <= 0 { return @then(@low + 0.0, @high + 0.0, limit) }
+  if slices <= 0 { return @then(@low + 0.0, @high + 0.0, @slick + 0.0, limit) }
   so_far = @after_slices(bend, rig, slices - 1)
   so_far.then(
     leaving(bend, rig.cable, rig.roughest, slices - 1, so_far.low),
     leaving(bend, rig.cable, rig.slickest, slices - 1, so_far.high),
+    leaving(bend, rig.cable, rig.slickest, slices - 1, so_far.slick),
     limit,
   )
 }
@@ -64,6 +73,7 @@ pub spec fn Lane.after(self, section: Section, rig: Rig) -> Lane {
   @then(
     @low + gain(section, rig.cable, rig.roughest),
     @high + gain(section, rig.cable, rig.slickest),
+    @slick + gain(section, rig.cable, rig.slickest),
     rig.cable.max_tension,
   )
 }
@@ -72,6 +82,7 @@ pub spec fn Lane.after(self, section: Section, rig: Rig) -> Lane {
 pub spec data Carried { tension: F64, is_clear: Bool }
 
 pub spec fn Carried.then(self, passage: Passage, section: Section, cable: Cable) -> Carried {
+  if section.angle == 0 and section.size == 0.0 { return self }
   limit = if section.angle != 0 { bend_limit(section, cable) } else { cable.max_tension }
   Carried { tension: passage.tension, is_clear: @is_clear and passage.peak < limit * 0.999_999 }
 }
@@ -120,7 +131,7 @@ pub spec fn Lane.across(
 }
 
 // The lane of a pull that's fed after `start` stretches, when `passed` sections of the route are
-// behind its head.
+// behind its head. It has to have borne its brake, if it needed one, at each joint on the way.
 pub spec fn lane_of(
   sections: [Section],
   direction: Direction,
@@ -131,7 +142,15 @@ pub spec fn lane_of(
   decreases passed - 2 * start
 
   if passed <= 2 * start { return fresh_lane(rig.cable) }
-  lane_of(sections, direction, rig, start, passed - 1).across(sections, direction, rig, passed - 1)
+  behind = lane_of(sections, direction, rig, start, passed - 1)
+  lane = behind.across(sections, direction, rig, passed - 1)
+  Lane {
+    ..lane,
+    is_alive: lane.is_alive
+      and if passed % 2 == 0 and lane.can_run_away() {
+        bears_brake(sections, rig, 2 * start, passed)
+      },
+  }
 }
 
 pub spec fn lane_at(job: Job, direction: Direction, start: Int, passed: Int) -> Lane {

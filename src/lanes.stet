@@ -13,6 +13,7 @@
 // setup may fare worse than its lanes say. brake.stet then tells how much worse.
 part proofs/lanes
 
+import ./brake
 import ./clearance { Lane, Rig, fresh_lane, whole_course }
 import ./eight { Eight, has, take_first }
 import ./forces { Arc, Grip, Slice, run_gain }
@@ -46,10 +47,10 @@ pub type Lanes {
   cable: Cable,
   slickest: Friction,
   roughest: Friction,
-  bands: List<Band> = [],   // By group.
-  bills: List<Bill> = [],   // By group.
-  strains: List<Row> = [],  // By group. A spare lane counts as one that has failed.
-  first: Size = 0,          // The setups before this one have failed, and have been dropped.
+  bands: List<Band> = [],        // By group.
+  bills: List<Bill> = [],        // By group.
+  strains: List<Row> = [],       // By group. A spare lane counts as one that has failed.
+  pub readonly first: Size = 0,  // The setups before this one have failed, and have been dropped.
   pub readonly count: Size = 0,
 }
   claim @bands.size == @strains.size and @bills.size == @strains.size and @first % width == 0
@@ -132,7 +133,7 @@ pub fn Lanes.leader(self) -> (Int, Rank)? {
 
 // Counts a setup as one that has failed.
 pub fn Lanes.give_up(edit self, setup: Int) {
-  claim @count == old @count
+  claim @count == old @count and identical(@rig(), (old self).rig())
   claim every other in 0..@count {
     if other != setup {
       @carries(other, (old self).lane(other), (old self).cents(other))
@@ -144,7 +145,21 @@ pub fn Lanes.give_up(edit self, setup: Int) {
 
 // Whether the latest pull of a setup that hasn't failed needs its brake.
 pub fn Lanes.can_run_away(self, setup: Int) -> Bool {
+  claim if @lane(setup).is_alive { result == @lane(setup).can_run_away() }
+
   @bands[(setup - @first) / width].slick[(setup - @first) % width].is_nan()
+}
+
+// Counts a strain that the setup's lanes don't show.
+pub fn Lanes.add_strain(edit self, setup: Int, strain: F64) {
+  proved require strain < failed
+  claim @count == old @count and identical(@rig(), (old self).rig())
+  claim every other in 0..@count {
+    @carries(other, (old self).lane(other), (old self).cents(other))
+  }
+
+  edit known = @strains[(setup - @first) / width][(setup - @first) % width]
+  known = max(known, strain)
 }
 
 // Takes every lane through one section, and returns whether any setup is left.
@@ -219,14 +234,14 @@ pub fn Lanes.march_section(edit self, job: Job, section: Int, direction: Directi
 }
 
 // Marches a single pull, a stretch at a time.
-pub type Probe { lanes: Lanes, route: Pull, passed: Size }
+pub type Probe { lanes: Lanes, route: Pull, start: Size, passed: Size }
 
 // The pull starts after `passed` stretches.
 pub fn Probe.new(job: Job, direction: Direction, passed: Size) -> Probe {
   (slickest, roughest) = job.friction_range()
   var lanes = Lanes(job.cable, [slickest, roughest])
   lanes.add(Rank { cost: 0, boxes: 0, strain: 0.0 })
-  Probe { lanes, route: Pull { start: 0, end: job.route.size(), direction }, passed }
+  Probe { lanes, route: Pull { start: 0, end: job.route.size(), direction }, start: passed, passed }
 }
 
 // Returns the pull's strain after one more stretch, or none if it fails there or the route has
@@ -238,6 +253,10 @@ pub fn Probe.advance(edit self, job: Job) -> F64? {
   }
 
   @passed += 1
+  if @lanes.can_run_away(0) {
+    @lanes.add_strain(0, try brake.strain(job, @route.direction, @start, 2 * @passed))
+  }
+
   @lanes.strains[0][0]
 }
 
@@ -398,12 +417,14 @@ inline fn settle(edit band: Band, edit strain: Row, limit: Limit) {
     before = Lane {
       low: (old band).low[k],
       high: (old band).high[k],
+      slick: (old band).slick[k],
       is_alive: (old strain)[k] < failed,
     }
 
-    next = before.then(before.low, before.high, limit.tension)
+    next = before.then(before.low, before.high, before.slick, limit.tension)
     identical(band.low[k], next.low)
       and identical(band.high[k], next.high)
+      and identical(band.slick[k], next.slick)
       and (strain[k] < failed or not next.is_alive)
   }
 

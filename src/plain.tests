@@ -104,24 +104,18 @@ pub fn braked(shapes: [Shape], cable: Cable, frictions: [Friction]) -> List<Tens
 }
 
 // Returns the largest share of either limit that a pull reaches at any of the frictions.
-pub fn load(shapes: [Shape], cable: Cable, frictions: [Friction]) -> F64 {
-  var largest = 0.0
-  for friction in frictions {
-    for at, peak in tensions(shapes, cable, friction).peaks {
-      largest = max(largest, peak / cable.max_tension)
-      if shapes[at] is :bend(bend) {
-        largest = max(largest, peak / bend.radius / cable.max_sidewall)
-      }
-    }
-  }
-
-  largest
+pub fn braked_load(shapes: [Shape], cable: Cable, frictions: [Friction]) -> F64 {
+  largest_share(shapes, cable, braked(shapes, cable, frictions))
 }
 
-// The same, with one brake for all of the frictions.
-pub fn braked_load(shapes: [Shape], cable: Cable, frictions: [Friction]) -> F64 {
+// The same, if each friction had only the braking that it needs.
+pub fn load(shapes: [Shape], cable: Cable, frictions: [Friction]) -> F64 {
+  largest_share(shapes, cable, frictions.map(friction => tensions(shapes, cable, friction)))
+}
+
+fn largest_share(shapes: [Shape], cable: Cable, rows: [Tensions]) -> F64 {
   var largest = 0.0
-  for row in braked(shapes, cable, frictions) {
+  for row in rows {
     for at, peak in row.peaks {
       largest = max(largest, peak / cable.max_tension)
       if shapes[at] is :bend(bend) {
@@ -134,7 +128,7 @@ pub fn braked_load(shapes: [Shape], cable: Cable, frictions: [Friction]) -> F64 
 }
 
 // Tries every set of boxes. Returns the least cost, and the fewest boxes at that cost, of the
-// setups whose pulls all have a load below `allowed`.
+// setups whose pulls all have a braked load below `allowed`.
 pub fn cheapest(job: Job, direction: Direction, allowed: F64) -> (Money, Int)? {
   var shapes = List.filled_by(2 * job.route.size(), section => job.route.shape(section))
   var places =
@@ -160,7 +154,7 @@ pub fn cheapest(job: Job, direction: Direction, allowed: F64) -> (Money, Int)? {
       if places[stop]?.winch is some(price) { cost += price } else { is_good = false }
       if places[stop]?.box is some(price) { cost += price }
       if not passes.has((start, stop)) {
-        passes[(start, stop)] = load(shapes[start..stop], job.cable, job.frictions) < allowed
+        passes[(start, stop)] = braked_load(shapes[start..stop], job.cable, job.frictions) < allowed
       }
 
       if passes.get((start, stop)) == false { is_good = false }

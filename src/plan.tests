@@ -62,10 +62,11 @@ test "no setup in either direction is cheaper than the one that's recommended" (
 
 // The cable hangs from a bend that can bear a millionth of a pound, by way of a tension of
 // hundreds. At this length the search's rounding passes the whole route as one pull, and the
-// sheet's doesn't.
-fn knife_edge(middle: Str) -> Job {
+// sheet's doesn't, so long as the back tension keeps the search from working out the brake.
+fn knife_edge(middle: Str, back_tension: Str = "0.0000009999989") -> Job {
   samples.job_from(
-    "weight 0.001;max-tension 1000000000;max-sidewall 0.001;friction 0.001;place A reel 0;run 0;"
+    "weight 0.001;max-tension 1000000000;max-sidewall 0.001;friction 0.001;"
+      + "back-tension {back_tension};place A reel 0;run 0;"
       + "bend 0.001 radius 0.001;run 300000000;{middle};bend 0.4 radius 1000000000;"
       + "run 47249725.23985116 slope -0.4;place B winch 0"
   )
@@ -82,4 +83,9 @@ test "and the cheapest setup without that pull is recommended" {
   job = knife_edge("place M box 7 winch 1")
   expect search.cheapest(job, :forward) is :passes(_, Rank { boxes: 0, .. })
   expect make(job).sheet?.cost == 8
+}
+
+test "with no back tension, the search finds that out for itself" {
+  expect search.cheapest(knife_edge("", "0"), :forward) == :stuck(5)
+  expect make(knife_edge("place M box 7 winch 1", "0")).sheet?.cost == 8
 }

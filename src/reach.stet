@@ -4,9 +4,11 @@
 // in one step and in single precision, and carries a bound on how far that leaves it from the
 // tension that lanes.stet would find. Nearly always, that's enough to tell whether the pull passes.
 // The few lanes that come too near a limit to tell are marched again by lanes.stet, so the answer
-// is its.
+// is its. The lanes leave the brake out, so brake.stet shortens the reach of a cable that may run
+// away.
 import masks
 import parallel
+import ./brake
 import ./clearance { lane_of, rig_of, whole_course }
 import ./floor { Board }
 import ./job { Bend, Cable, Direction, Job, Shape }
@@ -48,7 +50,7 @@ const table_size = block + longest + 4 * width
 type Row = [F32; width]
 type Steps = [F32; table_size]
 
-// What each stretch does to a tension, at the highest friction. `fall` is at the lowest.
+// What each stretch does to a tension, at the highest friction. The last three are at the lowest.
 data Table {
   // The bend is taken as one slice, as in `Grip.leaving`.
   before: Steps,
@@ -74,6 +76,8 @@ data Table {
   reciprocal: Steps,  // This is of the bend's limit.
   ceiling: Steps,     // This is a little under that limit.
   fall: Steps,        // The most tension that a hanging cable can lose in the stretch.
+  drain: Steps,       // A cable that enters with this much doesn't run away in the stretch.
+  lift: Steps,        // Its tension then grows by at least this.
   // These have a bit for each stretch at which a pull can start.
   stops: [u16; table_size / width],
   foot_slack: F32,  // These two are for a load of 1.
@@ -89,13 +93,26 @@ pub fn find(job: Job, direction: Direction) -> Reaches {
     edit some_stretches = stretches.chunk_up_to(task, share)
     edit some_strains = strains.chunk_up_to(task, share)
     doubts = scout(job, direction, task * share, edit some_stretches, edit some_strains)
-    settle(job, direction, task * share, doubts, edit some_stretches, edit some_strains)
+    settle(
+      job,
+      direction,
+      task * share,
+      doubts.near_a_limit,
+      edit some_stretches,
+      edit some_strains,
+    )
+    for at in doubts.may_run_away {
+      apply_brake(job, direction, task * share + at, edit some_stretches[at], edit some_strains[at])
+    }
   })
 
   Reaches { stretches, strains }
 }
 
-// Marches exactly from each start that's in doubt.
+// The starts for which the scouts' word isn't enough. None is in both lists.
+data Doubts { near_a_limit: List<Size> = [], may_run_away: List<Size> = [] }
+
+// Marches exactly from each of these starts.
 fn settle(
   job: Job,
   direction: Direction,
@@ -113,8 +130,23 @@ fn settle(
     }
 
     stretches[at] = u8(count)
-    strains[at] = u16((strain * full_strain).to_int() else panic("a strain is below 1")) + 1
+    strains[at] = bound_on(strain)
   }
+}
+
+// Shortens a reach to what the pull can take with its brake set, and finds its strain there.
+fn apply_brake(job: Job, direction: Direction, start: Size, edit stretches: u8, edit strain: u16) {
+  reach = brake.furthest(0, stretches, count => {
+    found = brake.strain(job, direction, start, 2 * (start + count)) else return false
+    strain = bound_on(found)
+    true
+  })
+
+  stretches = u8(reach)
+}
+
+fn bound_on(strain: F64) -> u16 {
+  u16((strain * full_strain).to_int() else panic("a strain is below 1")) + 1
 }
 
 inline fn larger(a: F32, b: F32) -> F32 {
@@ -132,8 +164,8 @@ fn scout(
   first: Size,
   edit stretches: [u8],
   edit strains: [u16],
-) -> List<Size> {
-  var doubts = List<Size>(), table = Table.new(job)
+) -> Doubts {
+  var doubts = Doubts {}, table = Table.new(job)
   for start in 0..stretches.size by block {
     var filled: Size = 0
     for at in 0..min(block, stretches.size - start) by 2 * width {
@@ -141,7 +173,7 @@ fn scout(
       edit bounds = strains[start + at..][..2 * width]
 
       // Most pulls are short, so the table is only filled far ahead once one has been too long.
-      var unsure: u32? = none
+      var unsure: (u32, u32)? = none
       for steps in [2 * width, longest] {
         while filled < at + steps + 2 * width {
           table.fill(job, direction, first + start + filled, filled)
@@ -160,19 +192,26 @@ fn scout(
         if unsure is not none { break }
       }
 
-      var lanes = unsure else fail NotWorthIt {}
-      while lanes != 0 {
-        doubts.push(start + at + lanes.trailing_zeros())
-        lanes &= lanes - 1
-      }
+      (near_a_limit, may_run_away) = unsure else fail NotWorthIt {}
+      add_lanes(edit doubts.near_a_limit, start + at, near_a_limit)
+      add_lanes(edit doubts.may_run_away, start + at, may_run_away & ~near_a_limit)
     }
   }
 
   doubts
 }
 
+inline fn add_lanes(edit starts: List<Size>, first: Size, set: u32) {
+  var lanes = set
+  while lanes != 0 {
+    starts.push(first + lanes.trailing_zeros())
+    lanes &= lanes - 1
+  }
+}
+
 // Marches two rows of lanes, so that one's square roots needn't wait for the other's. Returns a bit
-// for each lane that's in doubt, or none if one is still passing after this many steps.
+// for each lane that's near a limit and for each that may run away, or none if one is still passing
+// after this many steps.
 simd fn march_rows(
   job: Job,
   direction: Direction,
@@ -181,7 +220,7 @@ simd fn march_rows(
   steps: Size,
   edit stretches: [u8],
   edit strains: [u16],
-) -> u32? {
+) -> (u32, u32)? {
   require at + steps + 2 * width <= table_size,
     stretches.size == 2 * width,
     strains.size == 2 * width
@@ -199,17 +238,20 @@ simd fn march_rows(
 
   near.report(near_stops, edit stretches[..width], edit strains[..width])
   far.report(far_stops, edit stretches[width..], edit strains[width..])
-  if marching == 0 { unsure } else { none }
+  if marching != 0 { return none }
+  (unsure, both(near.may_run_away() & near_stops, far.may_run_away() & far_stops))
 }
 
 inline fn both(near: u16, far: u16) -> u32 { u32(near) | (u32(far) << 16) }
 
 // `error` bounds the error in `tension`, and `strain` is at least the true one. `room` is at most
-// the tension that a cable would have if it were braked as hard as the limits allow.
+// the tension that a cable would have if it were braked as hard as the limits allow. `slick` is at
+// most what it has at the lowest friction with no brake, and is negative if it may have run away.
 data Scouts {
   tension: Row,
   error: Row,
   room: Row,
+  slick: Row,
   strain: Row,
   most: Row,  // This is the same until the lane stops passing, and then infinite.
   count: Row,
@@ -222,6 +264,7 @@ inline fn Scouts.new(job: Job) -> Scouts {
     tension: [F32(cable.back_tension); width],
     error: [F32(cable.back_tension * 3e-7); width],
     room: [F32(cable.max_tension); width],
+    slick: [F32(cable.back_tension); width],
     strain: [0.0; width],
     most: [F32(cable.back_tension / cable.max_tension * 1.000_001); width],
     count: [0.0; width],
@@ -246,6 +289,9 @@ inline fn Scouts.march(edit self, table: Table, at: Size, direction: Direction) 
 
   for k in 0..width {
     goes_on = (most[k] < F32(margin - 2e-6)) & (@room[k] > 0.0) & (@most[k] < 1.0)
+    slick = 0.999_999 * @slick[k]
+    next = if slick >= table.drain[at + k] { slick + table.lift[at + k] } else { -1.0 }
+    @slick[k] = if goes_on { next } else { @slick[k] }
     @strain[k] = if goes_on { most[k] } else { @strain[k] }
     @count[k] = if goes_on { @count[k] + 1.0 } else { @count[k] }
     @most[k] = if goes_on { most[k] } else { F32.infinity() }
@@ -253,6 +299,8 @@ inline fn Scouts.march(edit self, table: Table, at: Size, direction: Direction) 
 
   (masks.bitmask_x16(k => @most[k] < 1.0), masks.bitmask_x16(k => least[k] > 1.000_001))
 }
+
+inline fn Scouts.may_run_away(self) -> u16 { masks.bitmask_x16(k => not @slick[k] >= 0.0) }
 
 // Only the lanes in `stops` are real pulls.
 inline fn Scouts.report(self, stops: u16, edit stretches: [u8], edit strains: [u16]) {
@@ -330,6 +378,8 @@ inline fn Table.new(job: Job) -> Table {
     reciprocal: blank,
     ceiling: blank,
     fall: blank,
+    drain: blank,
+    lift: blank,
   }
 }
 
@@ -422,6 +472,14 @@ simd fn Table.fill(edit self, job: Job, direction: Direction, passed: Size, at: 
     is_foot = (sketch.entries[k] == -90_000.0) & (sketch.exits[k] == 0.0)
     is_beyond = passed + k >= job.route.size()
 
+    // Friction only adds to these, and a bend that never goes down takes nothing away.
+    goes_down = (entry < 0.0) | (exit < 0.0)
+    bend_drain = if goes_down { top - first + slop } else { 0.0 }
+    bend_lift = if goes_down { first - last - slop } else { 0.0 }
+
+    // A run that's too short for single precision can still slide.
+    run_lift = (run_load + 1e-30) * (run_sin + slick * run_cos - 3e-6)
+
     @before[at + k] = first - 2.0 * mean
     @after[at + k] = 2.0 * mean - last
     @cosh[at + k] = 1.0 + 0.5 * grown * shrunk
@@ -443,6 +501,13 @@ simd fn Table.fill(edit self, job: Job, direction: Direction, passed: Size, at: 
     @fall[at + k] = larger(top - first, last - bottom)
       + larger(-run_load * (run_sin + slick * run_cos), 0.0)
       + slop
+    @drain[at + k] = if is_forward {
+      larger(bend_drain, -(bend_lift + run_lift))
+    } else {
+      larger(bend_drain - run_lift, 0.0)
+    }
+
+    @lift[at + k] = bend_lift + run_lift
   }
 
   @stops[at / width] = sketch.stops

@@ -1,9 +1,32 @@
 import random
 import ./job { Cable, Friction, Measure, MeasureOrZero, Shape }
+import ./lanes { Lanes, Rank }
 import ./profile
 import ./samples
 import ./search { price_of_stop }
 import ./setup
+
+fn one_setup(job: Job) -> Lanes {
+  var lanes = Lanes(job.cable, job.frictions)
+  lanes.add(Rank { cost: 0, boxes: 0, strain: 0.0 })
+  lanes
+}
+
+// Takes it through the stretch after `passed` others, and returns its strain with no brake.
+fn march_stretch(edit lanes: Lanes, job: Job, direction: Direction, passed: Size) -> F64? {
+  route = setup.Pull { start: 0, end: job.route.size(), direction }
+  if passed == route.end { return none }
+  for at in 2 * passed..2 * passed + 2 {
+    _ = lanes.march_section(job, route.section(at), direction)
+  }
+
+  (try lanes.leader()).1.strain
+}
+
+fn can_start(job: Job, direction: Direction, start: Size) -> Bool {
+  joint = if direction is :forward { start } else { job.route.size() - start }
+  start == 0 or price_of_stop(job, joint) is not none
+}
 
 // Marches exactly from each start, and expects the scouts to have been right wherever they're sure.
 fn expect_sound_scouts(job: Job, direction: Direction) {
@@ -12,18 +35,35 @@ fn expect_sound_scouts(job: Job, direction: Direction) {
   var strains = List<u16>.filled(stretches.size, 0)
   doubts = scout(job, direction, 0, edit stretches, edit strains)
   for start in 0..size {
-    var probe = Probe(job, direction, start), count = 0, strain = 0.0
-    if start == 0
-        or price_of_stop(job, if direction is :forward { start } else { size - start })
-          is not none {
-      while probe.advance(job) is some(so_far) {
+    var lanes = one_setup(job), count = 0, strain = 0.0, can_run_away = false
+    if can_start(job, direction, start) {
+      while march_stretch(edit lanes, job, direction, start + count) is some(so_far) {
         count += 1
-        if count <= stretches[start] { strain = so_far }
+        if count <= stretches[start] { (strain, can_run_away) = (so_far, lanes.can_run_away(0)) }
       }
     }
 
-    expect count == stretches[start] or (doubts.has(start) and count > stretches[start])
+    is_near = doubts.near_a_limit.has(start)
+    expect count == stretches[start] or (is_near and count > stretches[start])
     expect strain <= F64(strains[start]) / full_strain
+    if can_run_away { expect is_near or doubts.may_run_away.has(start) }
+  }
+}
+
+test "a reach ends where the pull first fails with its brake set" (
+  seed: u32,
+  direction: Direction,
+) {
+  var rng = random.new(seed)
+  bends = rng.below(12)
+  job = samples.job(edit rng, bends)
+  reaches = find(job, direction)
+  for start in 0..job.route.size() {
+    if not can_start(job, direction, start) { continue }
+    var probe = Probe(job, direction, start), count = 0, strain = 0.0
+    while probe.advance(job) is some(so_far) { (count, strain) = (count + 1, so_far) }
+    expect count == reaches.stretches[start]
+    expect strain <= F64(reaches.strains[start]) / full_strain
   }
 }
 
@@ -63,6 +103,13 @@ test "they agree at the ends of every range" (
   expect_sound_scouts(Job { units: :us, cable, frictions: [friction], route }, each(Direction.all))
 }
 
+test "they notice that a run slides, though it's too short for single precision" {
+  job = samples.job_from(
+    "weight 1;max-tension 1;max-sidewall 1;friction 0.05;place A;run 1e-140 slope -9;place B"
+  )
+  expect_sound_scouts(job, :forward)
+}
+
 // A wrong bound would only change an answer for a pull that's very near a limit, which few are.
 test "a scout's tension is within its error of the exact one" (seed: u32, direction: Direction) {
   var rng = random.new(seed)
@@ -73,11 +120,11 @@ test "a scout's tension is within its error of the exact one" (seed: u32, direct
   friction = samples.spread(edit rng, 0.001, 2.0)
   job = Job { units: :us, cable, frictions: [friction], route: samples.route(edit rng, shapes) }
 
-  var table = Table.new(job), scouts = Scouts(job), probe = Probe(job, direction, 0)
+  var table = Table.new(job), scouts = Scouts(job), lanes = one_setup(job)
   for at in 0..4 * sketch_size by sketch_size { table.fill(job, direction, at, at) }
   for passed in 0..job.route.size() {
     (passing, _) = scouts.march(table, passed, direction)
-    strain = probe.advance(job) else return
+    strain = march_stretch(edit lanes, job, direction, passed) else return
     if (passing & 1) == 0 { return }
     pull = if direction is :forward {
       setup.Pull { start: 0, end: passed + 1, direction }

@@ -213,12 +213,16 @@ fn Relay.add_strain(edit self, job: Job, direction: Direction, leader: Int, firs
   @spend(job, leader, last)
   var probe = Probe(job, direction, leader)
   for setup in leader + 1..=last {
-    strain = probe.advance(job) else panic("a pull passes within its reach")
+    strain = strain_after(job, edit probe)
     if setup >= first {
       @strains[setup - @first] = max(@strains[setup - @first], strain)
     }
   }
 }
+
+// A reach is only tried with the brake at a few lengths. If rounding fails the pull at another,
+// it's left to the march.
+fn strain_after(job: Job, edit probe: Probe) -> F64 { probe.advance(job) else fail NotWorthIt {} }
 
 // Most of the exact marching comes early, before any pull has come near a limit.
 fn Relay.spend(edit self, job: Job, start: Int, end: Int) {
@@ -252,9 +256,7 @@ fn Relay.break_tie(
     if may_add_strain(reaches, setup, strain) {
       @spend(job, setup, at)
       var probe = Probe(job, direction, setup)
-      for _ in setup..at {
-        strain = max(strain, probe.advance(job) else panic("a pull passes within its reach"))
-      }
+      for _ in setup..at { strain = max(strain, strain_after(job, edit probe)) }
     }
 
     if strain < best.1 { best = (setup, strain) }

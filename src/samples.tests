@@ -2,6 +2,7 @@
 import random { Rng }
 import ./job { Bend, Cable, Degrees, Friction, Job, Money, Place, Price, Run, Shape }
 import ./job_file
+import ./profile
 import ./route { Route }
 
 pub fn between(edit rng: Rng, low: F64, high: F64) -> F64 { low + (high - low) * rng.float() }
@@ -65,6 +66,12 @@ pub fn frictions(edit rng: Rng) -> List<Friction> {
   var all = List<Friction>()
   for _ in 0..=rng.below(3) { all.push(between(edit rng, 0.05, 0.8)) }
   all.sorted()
+}
+
+// Returns the tension at the feed of a pull through these shapes.
+pub fn brake_for(job: Job, all: [Shape]) -> F64 {
+  feeds = job.frictions.map(friction => profile.follow(all, job.cable, friction).feed)
+  feeds.max() else panic("a job has a friction")
 }
 
 // There are few prices, so that setups often tie.

@@ -4,10 +4,14 @@
 // a box, so setups with the same latest box fare alike from there on, and only the best of them
 // needs lanes. Each place therefore adds one setup: the best that has come this far, plus its box.
 //
+// A pull's brake depends on where it ends. So if a setup's cable can run away, its lanes only show
+// the least strain that it may have, and brake.stet has to work it out before it can lead.
+//
 // There are two ways to do that, which give the same outcome. Usually reach.stet and relay.stet do
 // it. If pulls are very long, or many are near a limit, it's quicker to march every setup exactly.
 part proofs/search
 
+import ./brake
 import ./clearance { lane_at, rig_of }
 import ./floor {
   Board, cents_of, ends_cents, is_an_option, floor_is_least, lower_floor, nothing_arrives,
@@ -23,7 +27,7 @@ import ./setup { NotAllowed, Pull, Setup }
 pub type Outcome =
   | passes(Setup, Rank)
   | no_access(NotAllowed)  // An end doesn't allow the reel or the winch.
-  | stuck(section: Int)    // No set of boxes gets the cable through this section.
+  | stuck(section: Int)    // No set of boxes gets the cable's head through this section.
 
 pub spec fn Outcome.cents(self) -> Int? {
   if self is :passes(_, rank) { rank.cost.units } else { none }
@@ -41,8 +45,8 @@ pub spec fn is_trusted(job: Job, direction: Direction, outcome: Outcome) -> Bool
 }
 
 // A setup that has lanes. Its boxes are the one at `joint` and those of its parent. The first has
-// no boxes and no parent.
-data Candidate { joint: Int, parent: Int }
+// no boxes and no parent. Its latest pull starts after `start` stretches.
+data Candidate { joint: Int, start: Size, parent: Int }
 
 // The setup has none of the pulls that the sheet has `refused`.
 pub fn cheapest(job: Job, direction: Direction, refused: [Pull] = []) -> Outcome {
@@ -81,23 +85,39 @@ fn by_scouting(job: Job, route: Pull, ends: Money) -> Outcome {
     :arrives(boxes, rank) => :passes(Setup { direction, boxes }, rank)
     // No sheet checks a refusal, so the scouts' word for it is only taken where marching is slow.
     :stuck(stretch) if stretch < long_route => by_marching(job, route, ends)
-    :stuck(stretch) => :stuck(last_section(job, route, stretch))
+    :stuck(stretch) => {
+      :stuck(first_obstacle(job, route, starts_behind(job, route, stretch), 2 * stretch + 1))
+    }
   }
 }
 
-// Returns the section of this stretch in which the last of the pulls fails.
-fn last_section(job: Job, route: Pull, stretch: Size) -> Int {
-  var lanes = Lanes(job.cable, job.frictions), is_through = false
-  for passed in 2 * max(stretch - longest, 0)..=2 * stretch {
-    section = route.section(passed)
-    if passed == 0 or (passed % 2 == 0 and price_of_stop(job, (section + 1) / 2) is not none) {
-      lanes.add(Rank { cost: 0, boxes: 0, strain: 0.0 })
-    }
-
-    is_through = lanes.march_section(job, section, route.direction)
+// Returns the positions up to this one at which a pull can start, and be within reach of it.
+fn starts_behind(job: Job, route: Pull, stretch: Size) -> List<Size> {
+  var starts = List<Size>()
+  for start in max(stretch - longest, 0)..=stretch {
+    joint = (route.section(2 * start) + 1) / 2
+    if start == 0 or price_of_stop(job, joint) is not none { starts.push(start) }
   }
 
-  route.section(2 * stretch + Int(is_through))
+  starts
+}
+
+// Returns the first section that the cable's head can't pass. The cable gets to each of the
+// `starts`, which are in rising order, and never gets through more than `most` sections.
+fn first_obstacle(job: Job, route: Pull, starts: [Size], most: Size) -> Int {
+  var best: Size = 0
+  for start in reverse starts {
+    best = max(best, 2 * start)
+    if best < most and brake.strain(job, route.direction, start, best + 1) is not none {
+      best = brake.furthest(
+        best + 1,
+        most,
+        passed => brake.strain(job, route.direction, start, passed) is not none,
+      )
+    }
+  }
+
+  route.section(best)
 }
 
 fn by_marching(job: Job, route: Pull, ends: Money, refused: [Pull] = []) -> Outcome {
@@ -107,9 +127,10 @@ fn by_marching(job: Job, route: Pull, ends: Money, refused: [Pull] = []) -> Outc
 
   direction = route.direction
   var lanes = Lanes(job.cable, job.frictions), candidates = List<Candidate>()
-  candidates.push(Candidate { joint: route.feed_joint(), parent: 0 })
+  candidates.push(Candidate { joint: route.feed_joint(), start: 0, parent: 0 })
   lanes.add(Rank { cost: ends, boxes: 0, strain: 0.0 })
 
+  var oldest: Size = 0  // The setups before this one didn't get to the latest box.
   spec var numbers: [Int] = [0]
   for passed in 0..route.sections() {
     invariant lanes.count == candidates.size and identical(lanes.rig(), rig_of(job))
@@ -123,14 +144,15 @@ fn by_marching(job: Job, route: Pull, ends: Money, refused: [Pull] = []) -> Outc
       joint = (section + 1) / 2
       spec var number = -1
       if price_of_stop(job, joint) is some(price) {
-        best = leader(lanes, candidates, direction, joint, refused)
+        best = braked_leader(job, edit lanes, candidates, direction, passed / 2, refused)
         proof if starts_right(job, route, ends) {
           leader_is_floor(board, lanes, candidates, numbers, best)
         }
 
         if best is some((parent, rank)) {
+          oldest = lanes.first
           spec number = candidates.size
-          candidates.push(Candidate { joint, parent })
+          candidates.push(Candidate { joint, start: passed / 2, parent })
           lanes.add(Rank { cost: rank.cost + price, boxes: rank.boxes + 1, strain: rank.strain })
         }
       }
@@ -149,10 +171,10 @@ fn by_marching(job: Job, route: Pull, ends: Money, refused: [Pull] = []) -> Outc
       setups_march(board, behind, lanes, candidates, numbers, passed, is_any_left)
     }
 
-    if not is_any_left { return :stuck(section) }
+    if not is_any_left { return stuck(job, route, candidates[oldest..], passed) }
   }
 
-  best = leader(lanes, candidates, direction, route.winch_joint(), refused)
+  best = braked_leader(job, edit lanes, candidates, direction, job.route.size(), refused)
   proof if starts_right(job, route, ends) {
     leader_is_floor(board, lanes, candidates, numbers, best)
     if best is some((_, rank)) {
@@ -162,15 +184,45 @@ fn by_marching(job: Job, route: Pull, ends: Money, refused: [Pull] = []) -> Outc
     }
   }
 
-  (winner, rank) = best else return :stuck(route.section(route.sections() - 1))
+  (winner, rank) = best else return stuck(job, route, candidates[oldest..], route.sections() - 1)
   :passes(Setup { direction, boxes: boxes_of(candidates, winner).sorted() }, rank)
+}
+
+fn stuck(job: Job, route: Pull, candidates: [Candidate], most: Size) -> Outcome {
+  claim result is :stuck(_)
+
+  :stuck(first_obstacle(job, route, candidates.map(candidate => candidate.start), most))
 }
 
 pub fn price_of_stop(job: Job, joint: Int) -> Money? {
   Money.units(try job.route.stop_cents(joint))
 }
 
-// Returns the best setup whose latest pull may end at this joint.
+// Returns the best setup whose latest pull may end after `end` stretches, with its brake set. Those
+// that turn out to fail are given up, since a longer pull would need no less braking.
+fn braked_leader(
+  job: Job,
+  edit lanes: Lanes,
+  candidates: [Candidate],
+  direction: Direction,
+  end: Size,
+  refused: [Pull],
+) -> (Int, Rank)? {
+  joint = if direction is :forward { end } else { job.route.size() - end }
+  var worked_out = List<Int>()
+  loop {
+    (number, rank) = try leader(lanes, candidates, direction, joint, refused)
+    if not lanes.can_run_away(number) or worked_out.has(number) { return (number, rank) }
+    if brake.strain(job, direction, candidates[number].start, 2 * end) is some(strain) {
+      lanes.add_strain(number, strain)
+      worked_out.push(number)
+    } else {
+      lanes.give_up(number)
+    }
+  }
+}
+
+// Returns the best setup whose latest pull may end at this joint, as far as the lanes show.
 fn leader(
   lanes: Lanes,
   candidates: [Candidate],

@@ -40,6 +40,37 @@ test "of boxes that cost the same, the one that strains the cable least is chose
   expect boxes_in(job, each(Direction.all)) == [2]
 }
 
+test "that's so even if the strain comes from braking" {
+  job = route(
+    "place A reel 0;run 12 slope -90;place B box 1 winch 0;run 12 slope -90;"
+      + "place C box 1 winch 0;run 36 slope -90;place D winch 0"
+  )
+
+  expect cheapest(job, :forward) is :passes(setup, rank)
+    and setup.boxes == [2]
+    and (100.0 * rank.strain).round() == 72.0
+}
+
+// At friction 0.2, each foot of this slope takes 0.31 lbf to hold. At 0.5, that's 0.56 at the foot.
+fn hillside(lines: Str) -> Job {
+  samples.job_from(
+    "weight 2;max-tension 50;max-sidewall 50;friction 0.2 0.5;place A reel 0;{lines}"
+  )
+}
+
+test "a box is added if the brake for one friction is too much at another" {
+  job = hillside("run 50 slope -20;place B box 1 winch 0;run 50 slope -20;place C winch 0")
+  expect boxes_in(job) == [1]
+}
+
+test "the section that's named is the first that the head can't pass with the brake that it needs" {
+  runs = "run 80 slope -20;run 10 slope -20;run 10 slope -20;"
+  job = hillside(
+    "{runs}{each("", "run 900 slope -20;", "place B box 0 winch 0;run 0 slope -20;")}place C winch 0"
+  )
+  expect cheapest(job, :forward) == :stuck(3)
+}
+
 test "a pull that the sheet has refused isn't used, though a longer one from its feed may be" {
   job = route(
     "place A reel 0 winch 0;run 40;place B box 1 winch 0;run 20;place C box 2 winch 0;run 60;"
@@ -85,7 +116,7 @@ fn expect_plain_choice(job: Job, direction: Direction) {
   if strict is some(most) { expect (rank.cost, rank.boxes) <= most }
   expect sheet.approve(job, setup).cost == rank.cost and setup.boxes.size == rank.boxes
   for pull in setup.pulls(job) {
-    expect plain.load(pull.shapes(job), job.cable, job.frictions) < 1.001
+    expect plain.braked_load(pull.shapes(job), job.cable, job.frictions) < 1.001
   }
 }
 
@@ -125,9 +156,10 @@ test "the search and the sheet agree at the ends of every range" (
 // worst of the frictions. The other limit is out of the way.
 fn near_a_limit(job: Job, pull: Pull, is_crushing: Bool, factor: F64) -> Job? {
   shapes = pull.shapes(job)
+  brake = samples.brake_for(job, shapes)
   var tension = 0.0, sidewall = 0.0
   for friction in job.frictions {
-    for at, peak in follow(shapes, job.cable, friction).peaks {
+    for at, peak in follow(shapes, job.cable, friction, brake).peaks {
       tension = max(tension, peak)
       if shapes[at] is :bend(bend) { sidewall = max(sidewall, peak / bend.radius) }
     }
@@ -165,14 +197,16 @@ test "a pull passes two millionths under a limit, and not half a millionth under
   (factor, passes) = each((1.000_002, true), (1.000_000_5, false))
   job = near_a_limit(loose, pull, is_crushing, factor) else return
   expect (reach.find(job, direction).stretches[0] == job.route.size()) == passes
-  expect sweep.measure(job, [Haul { pull }], job.frictions) succeeds
+  haul = Haul { pull, brake: samples.brake_for(job, pull.shapes(job)) }
+  expect sweep.measure(job, [haul], job.frictions) succeeds
   _ = pull.kit(job) catch _ { return }
   expect (cheapest(job, direction) is :passes(_, Rank { boxes: 0, .. })) == passes
 }
 
 // The plain search follows one setup at a time, at every friction. `bands` has the least and the
-// most tension that its cable could have, and it fails when those meet.
-data PlainSetup { rank: Rank, boxes: List<Int>, bands: List<(F64, F64)> }
+// most tension that its cable could have, and it fails when those meet. `shapes` are those
+// that its latest pull has passed.
+data PlainSetup { rank: Rank, boxes: List<Int>, bands: List<(F64, F64)>, shapes: List<Shape> = [] }
 
 fn PlainSetup.new(job: Job, rank: Rank, take boxes: List<Int>) -> PlainSetup {
   cable = job.cable
@@ -188,6 +222,31 @@ fn PlainSetup.step(edit self, at: Int, limit: F64, change: fn(F64) -> F64) {
   high = min(change(@bands[at].1), limit * 0.999_999)
   @bands[at] = (low, high)
   @rank.strain = if low < high { max(@rank.strain, low * (1.0 / limit)) } else { F64.infinity() }
+}
+
+// Follows the pull again from its feed, with the brake that it would need if it ended here.
+fn PlainSetup.set_brake(edit self, job: Job) {
+  if not @shapes.any(shape => goes_down(shape)) { return }
+  brake = samples.brake_for(job, @shapes)
+  if brake <= job.cable.back_tension { return }
+
+  // With only one friction, `follow` finds this brake by itself.
+  setting = if job.frictions.size > 1 { brake } else { 0.0 }
+  for friction in job.frictions {
+    for at, peak in follow(@shapes, job.cable, friction, setting).peaks {
+      var limit: F64 = job.cable.max_tension
+      if @shapes[at] is :bend(bend) { limit = min(limit, job.cable.max_sidewall * bend.radius) }
+      share = if peak < limit * 0.999_999 { peak * (1.0 / limit) } else { F64.infinity() }
+      @rank.strain = max(@rank.strain, share)
+    }
+  }
+}
+
+fn goes_down(shape: Shape) -> Bool {
+  match shape {
+    :run(run) => run.slope < 0
+    :bend(bend) => bend.entry < 0 or bend.exit < 0
+  }
 }
 
 fn plain_march(edit setups: List<PlainSetup>, job: Job, shape: Shape) {
@@ -214,6 +273,13 @@ fn plain_march(edit setups: List<PlainSetup>, job: Job, shape: Shape) {
 
     setups.retain(setup => setup.rank.strain.is_finite())
   }
+
+  for edit setup in setups {
+    setup.shapes.push(shape)
+    setup.set_brake(job)
+  }
+
+  setups.retain(setup => setup.rank.strain.is_finite())
 }
 
 fn plain_leader(setups: [PlainSetup]) -> PlainSetup {
@@ -293,12 +359,23 @@ test "far along a route, the scouts still name the section that nothing gets thr
   expect cheapest(job, :forward) == :stuck(2 * long_route + section)
 }
 
+test "and so they do where only the brake stops the cable" {
+  set_time_limit(120s)
+  middle = List.filled_by(long_route, n => "run 30 slope -20;place P{n} box 1 winch 0;").join("")
+  (ending, section) = each(
+    ("run 80 slope -20;bend 70 radius 9;run 1 slope -90", 2),
+    ("run 80 slope -20;bend 1 radius 9;run 10 slope -21", 3),
+  )
+
+  job = hillside("{middle}{ending};place B winch 0")
+  expect cheapest(job, :forward) == :stuck(2 * long_route + section)
+}
+
 test "a back tension that's all but at the limit gets nowhere, even downhill" {
   job = route("back-tension 99.99999;place A reel 0;run 10 slope -90;place B winch 0")
   expect cheapest(job, :forward) == :stuck(1) and plain_search(job, :forward) == :stuck(1)
 }
 
-// 12.8 / 1280 is a bit less than 12.8 * (1 / 1280), which is what marching the run of 0 gives.
 test "a tie in a shaft goes the same way when a pull starts with a run of no length" {
   job = samples.job_from(
     "weight 2;max-tension 1280;max-sidewall 1280;back-tension 12.8;friction 0.5;place A reel 0;"
@@ -306,6 +383,6 @@ test "a tie in a shaft goes the same way when a pull starts with a run of no len
       + "run 400 slope -90;place D winch 0"
   )
 
-  expect boxes_in(job) == [2]
+  expect boxes_in(job) == [1]
   expect_plain_outcome(job, :forward)
 }

@@ -3,11 +3,16 @@ part of lanes
 
 spec fn lane_in(bands: [Band], strains: [Row], at: Int) -> Lane {
   if not 0 <= at < width * min(bands.size, strains.size) {
-    return Lane { low: 0.0, high: 0.0, is_alive: false }
+    return Lane { low: 0.0, high: 0.0, slick: 0.0, is_alive: false }
   }
 
   (band, k) = (bands[at / width], at % width)
-  Lane { low: band.low[k], high: band.high[k], is_alive: strains[at / width][k] < failed }
+  Lane {
+    low: band.low[k],
+    high: band.high[k],
+    slick: band.slick[k],
+    is_alive: strains[at / width][k] < failed,
+  }
 }
 
 spec fn cents_in(bills: [Bill], at: Int) -> Int {
@@ -28,7 +33,7 @@ spec fn is_at(bands: [Band], strains: [Row], at: Int, lane: Lane) -> Bool {
 }
 
 spec fn gaining(lane: Lane, gains: (F64, F64), limit: F64) -> Lane {
-  lane.then(lane.low + gains.0, lane.high + gains.1, limit)
+  lane.then(lane.low + gains.0, lane.high + gains.1, lane.slick + gains.1, limit)
 }
 
 // A bend, and the lanes as they came to it.
@@ -46,5 +51,10 @@ spec fn Marching.has_grip(self, grip: Grip, friction: F64) -> Bool {
 }
 
 spec fn gripped(lane: Lane, slice: Slice, grips: (Grip, Grip), limit: F64) -> Lane {
-  lane.then(grips.0.leaving(slice, lane.low), grips.1.leaving(slice, lane.high), limit)
+  lane.then(
+    grips.0.leaving(slice, lane.low),
+    grips.1.leaving(slice, lane.high),
+    grips.1.leaving(slice, lane.slick),
+    limit,
+  )
 }
