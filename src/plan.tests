@@ -1,5 +1,6 @@
 import random
 import ./plain
+import ./rounded
 import ./samples
 
 fn direction_for(lines: Str) -> Direction? {
@@ -58,6 +59,34 @@ test "no setup in either direction is cheaper than the one that's recommended" (
     (cost, _) = plain.cheapest(job, direction, 0.999) else continue
     expect chosen is some(approved) and approved.cost <= cost
   }
+}
+
+// This is the harm that the brake's rule is for, and it uses only the plain version's arithmetic.
+test "a crew that sets the brake as the sheet says neither loses the cable nor harms it" (
+  seed: u32,
+) {
+  var rng = random.new(seed)
+  job = samples.job(edit rng, 4)
+  approved = make(job).sheet else return
+  for number, pull in approved.pulls {
+    (shapes, readings) = (pull.shapes(job), approved.readings(number)[0])
+    shown = readings.figures.get(readings.rows[number].feed) >> rounded.share_bits
+    rows = plain.braked(shapes, job.cable, job.frictions)
+    expect (F64(shown) / 10.0 - rows[0].feed).abs() <= 0.05 + 0.001 * job.cable.max_tension
+    expect rows.all(row => not row.goes_slack)
+    expect plain.braked_load(shapes, job.cable, job.frictions) < 1.001
+  }
+}
+
+// Each turn multiplies any error in the brake by about five, but the tension stays much the same.
+test "with one friction, rounding doesn't ruin a long way down a spiral" {
+  turns = "bend 90 radius 1;run 5 slope -45;".repeat(each(40..50))
+  job = samples.job_from(
+    "weight 2;max-tension 100;max-sidewall 100;friction 0.9;"
+      + "place A reel 0;run 0 slope -45;{turns}place B winch 0"
+  )
+
+  expect make(job).sheet is not none
 }
 
 // The cable hangs from a bend that can bear a millionth of a pound, by way of a tension of

@@ -185,13 +185,13 @@ fn add_pull(edit out: List<u8>, edit tables: Tables, job: Job, sheet: Sheet, don
   out.push('\n')
 
   if tables.add(edit out, job, sheet.readings(at), at % most_pulls) is some(braking) {
-    out.extend("  The cable can run away. Holding it at ")
+    out.extend("  The cable can run away. Hold it back at ")
     out.extend(job.route.name(pull.feed_joint()))
-    out.extend(" may take ")
+    out.extend(" with ")
     add_tenths(edit out, braking)
     out.push(' ')
     out.extend(job.units.force)
-    out.extend(".\n  Brake no harder than it needs, since every bend multiplies that too.\n")
+    out.extend(" throughout.\n  Brake no harder, since every bend multiplies that too.\n")
   }
 }
 

@@ -35,13 +35,14 @@ fn plain_equipment(job: Job, pulls: [Pull]) -> Text {
 
 fn plain_readings(job: Job, sheet: Sheet, at: Size, number: Int) -> Text {
   pull = sheet.pulls[at]
-  profiles = job.frictions.map(friction => follow(pull.shapes(job), job.cable, friction))
+  brake = samples.brake_for(job, pull.shapes(job))
+  profiles = job.frictions.map(friction => follow(pull.shapes(job), job.cable, friction, brake))
   var rows: List<List<Text>> = [["friction", "at feed", "winch reading", "highest", "of limit"]]
   for friction, profile in profiles {
     highest = profile.peaks.max() else panic("a pull has a section")
     rows.push([
       "{job.frictions[friction]}",
-      force(job, profile.feed),
+      force(job, brake),
       force(job, profile.winch),
       force(job, highest),
       percent(highest, job.cable.max_tension),
@@ -51,11 +52,12 @@ fn plain_readings(job: Job, sheet: Sheet, at: Size, number: Int) -> Text {
   var out = "Pull {number}: {span(job, pull)}, {plain_length(job, pull)}\n"
   out.add(indented(unicode.format_table(rows, [:left, :right, :right, :right, :right])))
 
-  braking = profiles.map(profile => profile.feed).max() else panic("a job has a friction")
-  if braking > job.cable.back_tension {
+  if brake > job.cable.back_tension {
     feed = name(job, pull.feed_joint())
-    out.add("  The cable can run away. Holding it at {feed} may take {force(job, braking)}.\n")
-    out.add("  Brake no harder than it needs, since every bend multiplies that too.\n")
+    out.add(
+      "  The cable can run away. Hold it back at {feed} with {force(job, brake)} throughout.\n"
+    )
+    out.add("  Brake no harder, since every bend multiplies that too.\n")
   }
 
   out

@@ -43,8 +43,26 @@ pub spec fn trial_with(job: Job, pull: Pull, friction: F64, brake: F64) -> Trial
   Trial { sections: course(job, pull), cable: job.cable, friction, brake }
 }
 
+// The most that it takes to hold the cable at the first `count` frictions, or 0 if the back tension
+// is enough.
+pub spec fn brake_for(job: Job, pull: Pull, count: Int) -> F64 {
+  claim identical(result, 0.0) or result > job.cable.back_tension
+
+  if not 0 < count <= job.frictions.size { return 0.0 }
+  so_far = brake_for(job, pull, count - 1)
+  held = trial_with(job, pull, job.frictions[count - 1], 0.0).held(0)
+  if held > so_far and held > job.cable.back_tension { held } else { so_far }
+}
+
+// With one friction, a trial's held tension is all that the brake adds. brake.stet says why it
+// isn't carried forward again.
+pub spec fn brake_of(job: Job, pull: Pull) -> F64 {
+  if job.frictions.size > 1 { brake_for(job, pull, job.frictions.size) } else { 0.0 }
+}
+
+// The pull as the crew is told to do it.
 pub spec fn trial_of(job: Job, pull: Pull, friction: F64) -> Trial {
-  trial_with(job, pull, friction, 0.0)
+  trial_with(job, pull, friction, brake_of(job, pull))
 }
 
 // A pull, with its brake set.
@@ -150,8 +168,11 @@ pub spec fn total_cents(job: Job, pulls: [Pull]) -> Int {
   pulls.sum(pull => kit_cents(job, pull) else 0)
 }
 
+// The pull is safe with its brake set, and also with only the braking that each friction needs.
 pub spec fn is_safe(job: Job, pull: Pull) -> Bool {
-  every friction in job.frictions { trial_of(job, pull, friction).is_safe() }
+  every friction in job.frictions {
+    trial_of(job, pull, friction).is_safe() and trial_with(job, pull, friction, 0.0).is_safe()
+  }
 }
 
 pub fn Pull.kit(self, job: Job) -> Kit {

@@ -8,9 +8,10 @@ import ./profile { Profile, follow }
 import ./progress { OverLimit }
 import ./rounded { Rounded, figure_of }
 import ./setup {
-  Haul, NotAllowed, Pull, Setup, covers_once, has_access, is_safe, total_cents, trial_of,
+  Haul, NotAllowed, Pull, Setup, brake_for, brake_of, covers_once, has_access, is_safe, total_cents,
+  trial_of,
 }
-import ./sweep { Rows, most_pulls }
+import ./sweep { Readings, Rows, most_pulls }
 import ./vector { width }
 
 // What `most_pulls` pulls cost, and their readings at each `width` of the job's frictions.
@@ -52,7 +53,8 @@ pub proof fn follow_gives_the_trial(job: Job, pull: Pull, friction: Friction) {
 
   require pull.start <= pull.end <= job.route.size()
 
-  claim if pull.shapes(job) returns shapes and follow(shapes, job.cable, friction) returns profile {
+  claim if pull.shapes(job) returns shapes
+      and follow(shapes, job.cable, friction, trial.brake) returns profile {
     identical(profile.feed, trial.feed())
       and identical(profile.winch, trial.winch())
       and profile.peaks.size == pull.sections()
@@ -96,7 +98,7 @@ pub fn approve(job: Job, setup: Setup) -> Sheet {
     every number, pull in result.pulls {
       every at, friction in job.frictions {
         is_shown(
-          follow(pull.shapes(job), job.cable, friction),
+          follow(pull.shapes(job), job.cable, friction, brake_of(job, pull)),
           job.cable,
           result.readings(number)[at / width],
           result.readings(number)[at / width].rows[number % most_pulls],
@@ -154,26 +156,71 @@ fn approve_batch(job: Job, pulls: [Pull]) -> Batch {
     cost += kit.feed.price + kit.winch.price
   }
 
-  hauls = pulls.map(pull => Haul { pull })
+  // The first sweep finds what holding the cable takes at each friction, and so sets the brakes.
+  var groups = measure(job, pulls.map(pull => Haul { pull }))
+  hauls = List.filled_by(pulls.size, number => set_brake(job, pulls[number], groups, number))
+  if hauls.any(haul => haul.brake > 0.0) { groups = measure(job, hauls) }
+
   var readings = List<Rounded>()
+  for group in take groups { readings.push(Rounded.of(group, job.cable)) }
+  Batch { cost, readings }
+}
+
+// Whether the haul at this position is safe at every friction, and these have its readings.
+spec fn has_measured(job: Job, haul: Haul, groups: [Readings], number: Int) -> Bool {
+  every at, friction in job.frictions {
+    groups.get(at / width) is some(group)
+      and group.rows.get(number) is some(rows)
+      and rows.show(group.tensions, at % width, haul.trial(job, friction))
+  }
+}
+
+// Returns the readings at each `width` of the job's frictions.
+fn measure(job: Job, hauls: [Haul]) -> List<Readings> {
+  proved require every haul in hauls { haul.pull.start < haul.pull.end }
+  claim if succeeds {
+    every number, haul in hauls { has_measured(job, haul, result, number) }
+  }
+
+  claim if fails refusal {
+    any haul in hauls {
+      haul.pull == refusal.pull
+        and any friction in job.frictions { not haul.trial(job, friction).is_safe() }
+    }
+  }
+
+  var groups = List<Readings>()
   for group in 0..job.frictions.size.ceil_div(width) {
-    invariant readings.size == group
-    invariant every number, pull in pulls {
+    invariant groups.size == group
+    invariant every number, haul in hauls {
       every at in 0..min(group * width, job.frictions.size) {
-        readings[at / width].rows.get(number) is some(rows)
-          and rows.show(
-            readings[at / width].tensions,
-            at % width,
-            trial_of(job, pull, job.frictions[at]),
-          )
+        groups[at / width].rows.get(number) is some(rows)
+          and rows.show(groups[at / width].tensions, at % width, haul.trial(job, job.frictions[at]))
       }
     }
 
-    frictions = job.frictions.chunk_up_to(group, width)
-    readings.push(Rounded.of(sweep.measure(job, hauls, frictions), job.cable))
+    groups.push(sweep.measure(job, hauls, job.frictions.chunk_up_to(group, width)))
   }
 
-  Batch { cost, readings }
+  groups
+}
+
+// Takes the readings of the pull at this position, which were made with the brake off.
+fn set_brake(job: Job, pull: Pull, groups: [Readings], number: Size) -> Haul {
+  proved require has_measured(job, Haul { pull }, groups, number)
+  claim result.pull == pull and identical(result.brake, brake_of(job, pull))
+
+  if job.frictions.size == 1 { return Haul { pull } }
+  var brake = 0.0
+  for at in 0..job.frictions.size {
+    invariant identical(brake, brake_for(job, pull, at))
+
+    group = groups[at / width]
+    feed = group.tensions[group.rows[number].feed + at % width]
+    if feed > brake and feed > job.cable.back_tension { brake = feed }
+  }
+
+  Haul { pull, brake }
 }
 
 // Returns the readings of the batch that has this pull, which is at `pull % most_pulls` in it.

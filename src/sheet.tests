@@ -50,6 +50,20 @@ test "a cable that can't bear its own weight is refused, though the winch would 
   expect approve(shaft, forward()) fails OverLimit { pull: Pull { start: 0, end: 1, .. } }
 }
 
+// Holding the cable takes 30.8 lbf at friction 0.2, and that comes to 56.4 at 0.5.
+fn hillside(max_tension: F64, frictions: Str) -> Job {
+  samples.job_from(
+    "weight 2;max-tension {max_tension};max-sidewall 1;friction {frictions};"
+      + "place Top reel 0;run 100 slope -20;place Foot winch 0"
+  )
+}
+
+test "one friction's brake has to be safe at the others, even if they're swept apart" {
+  between = List.filled_by(each(0, 14, 15, 40), n => "0.{300 + n}").join(" ")
+  expect approve(hillside(56.4, "0.2 {between} 0.5"), forward()) succeeds
+  expect approve(hillside(56.3, "0.2 {between} 0.5"), forward()) fails OverLimit { .. }
+}
+
 test "the most stressed bend is the most crushed, and not the one with the most tension" {
   job = samples.job_from(
     "weight 2;max-tension 9999;max-sidewall 9999;friction 0.2 0.5;place A reel 0 winch 0;run 100;"

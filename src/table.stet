@@ -23,7 +23,7 @@ pub fn Tables.new(frictions: [Text]) -> Tables {
 }
 
 // Adds the table of the pull at this position in the readings. If it needs braking, this returns
-// the most, in tenths.
+// the tension at its feed, in tenths.
 pub simd fn Tables.add(
   edit self,
   edit out: List<u8>,

@@ -1,6 +1,7 @@
 #!/bin/sh
 # Runs $PROGRAM on a feeder of 400,000 sections at 16 frictions, which takes every path that uses
-# several cores. The checksum is that of the sheet that the program printed before it was tuned.
+# several cores. The checksum is that of a sheet whose costs each way were checked by trying every
+# pull with a separate program.
 set -eu
 
 awk '
@@ -29,7 +30,7 @@ BEGIN {
 
 expect_sheet() {
   sum=$(cksum < sheet)
-  [ "$sum" = '197340470 34539430' ] || { echo "$1: the sheet has changed: $sum"; exit 1; }
+  [ "$sum" = '3720919553 34694963' ] || { echo "$1: the sheet has changed: $sum"; exit 1; }
 }
 
 timeout 120 "$PROGRAM" job > sheet

@@ -25,8 +25,15 @@ job 100005 50000 'run 10' > level
 timeout 120 "$PROGRAM" level > sheet
 expect_summary '5 pulls, 4 boxes, cost 4.00'
 
-# Going up, one step takes 174 lbf and two take 1,011. Going down, two take 339 and three over 1,600.
-job 500 20000 'run 20\nbend 90 radius 2\nrun 10 slope 90\nbend 90 radius 2\nrun 20' > steps
+# Going up, one step takes 174 lbf and two take 1,011. Going down with the brake set, one takes 114,
+# two take 667 and three over 3,400.
+step='run 20\nbend 90 radius 2\nrun 10 slope 90\nbend 90 radius 2\nrun 20'
+job 500 20000 "$step" > steps
+timeout 120 "$PROGRAM" steps > sheet
+expect_summary '20,000 pulls, 19,999 boxes, cost 19,999.00'
+grep -qF 'Feed the cable in at B' sheet
+
+job 700 20000 "$step" > steps
 timeout 120 "$PROGRAM" steps > sheet
 expect_summary '10,000 pulls, 9,999 boxes, cost 9,999.00'
 grep -qF 'A to B: 19,999 boxes' sheet
