@@ -39,36 +39,69 @@ That job is
 
 and its sheet is
 
-    Feed the cable in at Plant-room, and pull it toward Switchroom.
-    143.4 m, 2 pulls, 1 box, cost 1,250.00
+    Feed the cable in at Switchroom, and pull it toward Plant-room.
+    143.4 m, 3 pulls, 2 boxes, cost 1,480.00
 
     Equipment
-      reel   Plant-room  600.00
+      reel   Switchroom   80.00
       winch  Riser-foot  200.00
       box    Riser-foot  300.00
-      winch  Switchroom  150.00
+      winch  Riser-top   260.00
+      box    Riser-top   380.00
+      winch  Plant-room  260.00
 
-    Pull 1: Plant-room to Riser-foot, 48.3 m
+    Pull 1: Switchroom to Riser-foot, 95.1 m
       friction  at feed  winch reading   highest  of limit
-      0.2       316.9 N          6.6 N   768.8 N     19.2%
-      0.35      150.0 N        235.3 N   902.9 N     22.6%
-      0.5       150.0 N       1937.6 N  1937.6 N     48.4%
-      The cable can run away. Holding it at Plant-room may take 316.9 N.
-      Brake no harder than it needs, since every bend multiplies that too.
+      0.2       150.0 N       1023.6 N  1023.6 N     25.6%
+      0.35      150.0 N       2083.4 N  2083.4 N     52.1%
+      0.5       150.0 N       3697.8 N  3697.8 N     92.4%
 
-    Pull 2: Riser-foot to Switchroom, 95.1 m
+    Pull 2: Riser-foot to Riser-top, 28.9 m
       friction  at feed  winch reading   highest  of limit
-      0.2       150.0 N        959.1 N   959.1 N     24.0%
-      0.35      150.0 N       1839.5 N  1839.5 N     46.0%
-      0.5       150.0 N       3072.8 N  3072.8 N     76.8%
+      0.2       150.0 N       1386.6 N  1386.6 N     34.7%
+      0.35      150.0 N       1869.4 N  1869.4 N     46.7%
+      0.5       150.0 N       2545.9 N  2545.9 N     63.6%
+
+    Pull 3: Riser-top to Plant-room, 19.4 m
+      friction  at feed  winch reading  highest  of limit
+      0.2       150.0 N        346.7 N  346.7 N      8.7%
+      0.35      150.0 N        555.0 N  555.0 N     13.9%
+      0.5       150.0 N        837.1 N  837.1 N     20.9%
 
     Most stressed bend
-      the 90° bend on line 19, 46.4 m from Plant-room
-      3203.2 N/m at friction 0.5, 72.8% of the crushing limit
+      the 90° bend on line 21, 121.1 m from Switchroom
+      4190.9 N/m at friction 0.5, 95.2% of the crushing limit
 
     Each way
       Switchroom to Plant-room: 2 boxes, cost 1,480.00
-      Plant-room to Switchroom: 1 box, cost 1,250.00
+      Plant-room to Switchroom: 2 boxes, cost 1,890.00
+
+## Braking
+A cable that goes downhill may run away, and has to be held back at the feed. The crew sets the brake before the pull, and doesn't know the friction. So each pull has one tension at its feed: the least that holds the cable at every friction supplied, and never less than the back tension. The pull has to pass with that tension at every friction. In examples/roof.job, the route is
+
+    place Roof reel 200
+    run 3
+    bend 90 radius 0.9
+    run 20 slope -90
+    bend 90 radius 0.9
+    run 15
+    place Hall box 300 winch 100
+    run 30
+    bend 90 radius 0.9
+    run 11
+    place Switchroom winch 150
+
+and its sheet has
+
+    Pull 1: Roof to Switchroom, 83.2 m
+      friction  at feed  winch reading   highest  of limit
+      0.2       371.0 N        357.0 N   508.6 N     12.7%
+      0.35      371.0 N       1236.0 N  1236.0 N     30.9%
+      0.5       371.0 N       3119.4 N  3119.4 N     78.0%
+      The cable can run away. Hold it back at Roof with 371.0 N throughout.
+      Brake no harder, since every bend multiplies that too.
+
+The lowest friction sets the brake, and the highest multiplies it most. So a narrower range of frictions, where it's known, can save boxes. With `friction 0.35 0.5`, the first example goes down from the plant room with one box, and costs 1,250.00.
 
 ## The job file
 | Line | Meaning |

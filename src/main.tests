@@ -6,6 +6,8 @@ import ./samples
 
 const example_job: [u8] = embed "../examples/plant-room.job"
 const example_sheet: [u8] = embed "../examples/plant-room.sheet"
+const roof_job: [u8] = embed "../examples/roof.job"
+const roof_sheet: [u8] = embed "../examples/roof.sheet"
 
 fn with_tool(scene: fn()) {
   scenarios.run(main, autostart: false, files: [("job", example_job.utf8_lossy())], scene)
@@ -20,6 +22,13 @@ fn run_job(lines: Str) -> CommandResult {
 test "prints the example's work sheet" with scenarios {
   with_tool(() => {
     expect run_command("job") == CommandResult { stdout: example_sheet.utf8_lossy() }
+  })
+}
+
+test "and that of the example with a braked pull" with scenarios {
+  with_tool(() => {
+    expect run_command("", input: roof_job.utf8_lossy())
+      == CommandResult { stdout: roof_sheet.utf8_lossy() }
   })
 }
 
@@ -56,6 +65,215 @@ test "prints a sheet that can be worked out by hand" with scenarios {
   with_tool(() => {
     expect run_job("place A reel 1.5;run 60;place B box 1000 winch 4;run 80;place C winch 5")
       == CommandResult { stdout: expected }
+  })
+}
+
+// Returns a job for the cable on a slope, which takes 30.8 lbf to hold at the lower friction.
+fn hillside(max_tension: Int, back_tension: Int) -> Text {
+  "units us\nweight 2\nmax-tension {max_tension}\nmax-sidewall 500\nback-tension {back_tension}\n"
+    + "friction 0.2 0.5\nplace Top reel 10\nrun 100 slope -20\nplace Foot winch 5\n"
+}
+
+test "the brake for the lowest friction is held at the highest too" with scenarios {
+  expected = """
+    Feed the cable in at Top, and pull it toward Foot.
+    100.0 ft, 1 pull, 0 boxes, cost 15.00
+
+    Equipment
+      reel   Top   10.00
+      winch  Foot   5.00
+
+    Pull 1: Top to Foot, 100.0 ft
+      friction   at feed  winch reading   highest  of limit
+      0.2       30.8 lbf        0.0 lbf  30.8 lbf     51.4%
+      0.5       30.8 lbf       56.4 lbf  56.4 lbf     94.0%
+      The cable can run away. Hold it back at Top with 30.8 lbf throughout.
+      Brake no harder, since every bend multiplies that too.
+
+    Most stressed bend
+      none: there are no bends
+
+    Each way
+      Top to Foot: 0 boxes, cost 15.00
+      Foot to Top: the reel can't stand at Foot
+
+    """
+
+  with_tool(() => {
+    expect run_command("", input: hillside(60, 10)) == CommandResult { stdout: expected }
+  })
+}
+
+test "no setup passes if that's too much" with scenarios {
+  expected = """
+    No setup passes. Don't pull this cable.
+
+    Each way
+      Top to Foot: no allowed boxes get the cable through the run on line 8
+      Foot to Top: the reel can't stand at Foot
+
+    """
+
+  with_tool(() => {
+    expect run_command("", input: hillside(50, 10))
+      == CommandResult { exit_code: 1, stdout: expected }
+  })
+}
+
+test "a back tension that holds the cable needs no brake" with scenarios {
+  expected = """
+    Feed the cable in at Top, and pull it toward Foot.
+    100.0 ft, 1 pull, 0 boxes, cost 15.00
+
+    Equipment
+      reel   Top   10.00
+      winch  Foot   5.00
+
+    Pull 1: Top to Foot, 100.0 ft
+      friction   at feed  winch reading   highest  of limit
+      0.2       40.0 lbf        9.2 lbf  40.0 lbf     40.0%
+      0.5       40.0 lbf       65.6 lbf  65.6 lbf     65.6%
+
+    Most stressed bend
+      none: there are no bends
+
+    Each way
+      Top to Foot: 0 boxes, cost 15.00
+      Foot to Top: the reel can't stand at Foot
+
+    """
+
+  with_tool(() => {
+    expect run_command("", input: hillside(100, 40)) == CommandResult { stdout: expected }
+  })
+}
+
+test "of two boxes in a shaft, the one that leaves less cable hanging is chosen" with scenarios {
+  input = """
+    units us
+    weight 4
+    max-tension 401
+    max-sidewall 500
+    friction 0.2 0.5
+    place Top reel 50
+    run 50 slope -90
+    place Upper box 200 winch 100
+    run 25 slope -90
+    place Lower box 200 winch 100
+    run 75 slope -90
+    place Foot winch 100
+
+    """
+
+  expected = """
+    Feed the cable in at Top, and pull it toward Foot.
+    150.0 ft, 2 pulls, 1 box, cost 450.00
+
+    Equipment
+      reel   Top     50.00
+      winch  Lower  100.00
+      box    Lower  200.00
+      winch  Foot   100.00
+
+    Pull 1: Top to Lower, 75.0 ft
+      friction    at feed  winch reading    highest  of limit
+      0.2       300.0 lbf        0.0 lbf  300.0 lbf     74.8%
+      0.5       300.0 lbf        0.0 lbf  300.0 lbf     74.8%
+      The cable can run away. Hold it back at Top with 300.0 lbf throughout.
+      Brake no harder, since every bend multiplies that too.
+
+    Pull 2: Lower to Foot, 75.0 ft
+      friction    at feed  winch reading    highest  of limit
+      0.2       300.0 lbf        0.0 lbf  300.0 lbf     74.8%
+      0.5       300.0 lbf        0.0 lbf  300.0 lbf     74.8%
+      The cable can run away. Hold it back at Lower with 300.0 lbf throughout.
+      Brake no harder, since every bend multiplies that too.
+
+    Most stressed bend
+      none: there are no bends
+
+    Each way
+      Top to Foot: 1 box, cost 450.00
+      Foot to Top: the reel can't stand at Foot
+
+    """
+
+  with_tool(() => {
+    expect run_command("", input: input) == CommandResult { stdout: expected }
+  })
+}
+
+test "a place called Box #3 is refused with its line" with scenarios {
+  input = """
+    units us
+    weight 2
+    max-tension 900
+    max-sidewall 500
+    friction 0.2 0.5
+    place A reel 10
+    run 200
+    place Box #3 box 450 winch 120
+    run 800
+    place B winch 5
+
+    """
+
+  stderr = "whichend: line 8: a name can't have '#', which starts a comment\n"
+  with_tool(() => {
+    expect run_command("", input: input) == CommandResult { exit_code: 2, stderr }
+  })
+}
+
+test "other comments are still comments" with scenarios {
+  input = """
+    units us
+    weight 2
+    max-tension 900
+    max-sidewall 500
+    friction 0.2 0.5
+    place A reel 10
+    run 150 #2 duct
+    place Old #box 1 winch 1
+    run 25
+    place Sealed # 2 is welded shut
+    run 25
+    place MH3 box 450 winch 120 #3 on the drawing
+    run 800
+    place B winch 5
+
+    """
+
+  expected = """
+    Feed the cable in at A, and pull it toward B.
+    1000.0 ft, 2 pulls, 1 box, cost 585.00
+
+    Equipment
+      reel   A     10.00
+      winch  MH3  120.00
+      box    MH3  450.00
+      winch  B      5.00
+
+    Pull 1: A to MH3, 200.0 ft
+      friction  at feed  winch reading    highest  of limit
+      0.2       0.0 lbf       80.0 lbf   80.0 lbf      8.9%
+      0.5       0.0 lbf      200.0 lbf  200.0 lbf     22.2%
+
+    Pull 2: MH3 to B, 800.0 ft
+      friction  at feed  winch reading    highest  of limit
+      0.2       0.0 lbf      320.0 lbf  320.0 lbf     35.6%
+      0.5       0.0 lbf      800.0 lbf  800.0 lbf     88.9%
+
+    Most stressed bend
+      none: there are no bends
+
+    Each way
+      A to B: 1 box, cost 585.00
+      B to A: the reel can't stand at B
+
+    """
+
+  with_tool(() => {
+    expect run_command("", input: input) == CommandResult { stdout: expected }
   })
 }
 
