@@ -3,7 +3,9 @@
 // The brake has to hold the cable at the lowest friction, and does most harm at the highest. It
 // depends on what lies ahead, and changes every tension from the feed on. So no lane can carry it
 // along, and a pull has to be followed afresh for each place where it might end.
-import ./clearance { bears_brake, held_back, pulled_on, rig_of, whole_course }
+import ./clearance {
+  bears_brake, held_back, pulled_on, rig_of, stays_over, stays_unheld, whole_course,
+}
 import ./job { Cable, Direction, Job, Shape }
 import ./lanes { margin }
 import ./profile { hold_back, pull_through }
@@ -21,22 +23,39 @@ pub fn strain(job: Job, direction: Direction, start: Size, passed: Size) -> F64?
 
   route = Pull { start: 0, end: job.route.size(), direction }
   (slickest, roughest) = job.friction_range()
+  prove identical(slickest, rig.slickest) and identical(roughest, rig.roughest)
   var held = 0.0, most = job.cable.back_tension / job.cable.max_tension
   for at in reverse 2 * start..passed {
+    invariant held_back(sections, rig, at, passed).is_clear_at(held) and most < F64.infinity()
+
     shape = route.shape(job, at)
     if has_no_length(shape) { continue }
     peak = hold_back(shape, job.cable, slickest, edit held)
-    most = max(most, try share_of(peak, shape, job.cable))
+    share = share_of(peak, shape, job.cable) else {
+      proof stays_unheld(sections, rig, 2 * start, at, passed)
+      return none
+    }
+
+    most = max(most, share)
   }
 
   // With one friction, the held tension is all that the brake adds. Carrying it forward again would
   // only add rounding, which the bends of a long spiral can multiply past any limit.
   var pulled = job.cable.entering(if slickest < roughest { held } else { 0.0 })
+  spec feed = pulled
   for at in 2 * start..passed {
+    invariant pulled_on(sections, rig, 2 * start, at, feed).is_clear_at(pulled)
+    invariant most < F64.infinity()
+
     shape = route.shape(job, at)
     if has_no_length(shape) { continue }
     peak = pull_through(shape, job.cable, roughest, edit pulled)
-    most = max(most, try share_of(peak, shape, job.cable))
+    share = share_of(peak, shape, job.cable) else {
+      proof stays_over(sections, rig, 2 * start, at + 1, passed, feed)
+      return none
+    }
+
+    most = max(most, share)
   }
 
   most
@@ -46,6 +65,8 @@ pub fn strain(job: Job, direction: Direction, start: Size, passed: Size) -> F64?
 inline fn has_no_length(shape: Shape) -> Bool { shape is :run(run) and run.length == 0.0 }
 
 inline fn share_of(peak: F64, shape: Shape, cable: Cable) -> F64? {
+  claim if result is some(share) { share < F64.infinity() }
+
   limit = match shape {
     :run(_) => F64(cable.max_tension)
     :bend(bend) => min(cable.max_tension, cable.max_sidewall * bend.radius)

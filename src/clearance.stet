@@ -81,6 +81,10 @@ pub spec fn Lane.after(self, section: Section, rig: Rig) -> Lane {
 // A tension that has been carried through some sections, and whether it cleared all their limits.
 pub spec data Carried { tension: F64, is_clear: Bool }
 
+pub spec fn Carried.is_clear_at(self, tension: F64) -> Bool {
+  @is_clear and identical(@tension, tension)
+}
+
 pub spec fn Carried.then(self, passage: Passage, section: Section, cable: Cable) -> Carried {
   if section.angle == 0 and section.size == 0.0 { return self }
   limit = if section.angle != 0 { bend_limit(section, cable) } else { cable.max_tension }
@@ -175,4 +179,22 @@ pub proof fn stays_dead(job: Job, direction: Direction, start: Int, passed: Int,
   claim lane_at(job, direction, start, passed).is_alive
 
   if passed < later { stays_dead(job, direction, start, passed, later - 1) }
+}
+
+pub proof fn stays_unheld(sections: [Section], rig: Rig, first: Int, at: Int, end: Int) {
+  require 0 <= first <= at, not held_back(sections, rig, at, end).is_clear
+  decreases at - first
+
+  claim not held_back(sections, rig, first, end).is_clear
+
+  if first < at { stays_unheld(sections, rig, first + 1, at, end) }
+}
+
+pub proof fn stays_over(sections: [Section], rig: Rig, first: Int, at: Int, end: Int, feed: F64) {
+  require at <= end <= sections.size, not pulled_on(sections, rig, first, at, feed).is_clear
+  decreases end - at
+
+  claim not pulled_on(sections, rig, first, end, feed).is_clear
+
+  if at < end { stays_over(sections, rig, first, at, end - 1, feed) }
 }

@@ -43,14 +43,26 @@ pub spec fn trial_with(job: Job, pull: Pull, friction: F64, brake: F64) -> Trial
   Trial { sections: course(job, pull), cable: job.cable, friction, brake }
 }
 
+// The least tension at the feed with which the cable doesn't run away at this friction.
+pub spec fn holding(job: Job, pull: Pull, friction: F64) -> F64 {
+  trial_with(job, pull, friction, 0.0).held(0)
+}
+
 // The most that it takes to hold the cable at the first `count` frictions, or 0 if the back tension
 // is enough.
 pub spec fn brake_for(job: Job, pull: Pull, count: Int) -> F64 {
   claim identical(result, 0.0) or result > job.cable.back_tension
+  claim if count <= job.frictions.size {
+    every at in 0..count {
+      not holding(job, pull, job.frictions[at]) > max(result, job.cable.back_tension)
+    }
+  }
+
+  claim result == 0.0 or any friction in job.frictions { holding(job, pull, friction) == result }
 
   if not 0 < count <= job.frictions.size { return 0.0 }
   so_far = brake_for(job, pull, count - 1)
-  held = trial_with(job, pull, job.frictions[count - 1], 0.0).held(0)
+  held = holding(job, pull, job.frictions[count - 1])
   if held > so_far and held > job.cable.back_tension { held } else { so_far }
 }
 

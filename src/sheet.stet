@@ -8,8 +8,8 @@ import ./profile { Profile, follow }
 import ./progress { OverLimit }
 import ./rounded { Rounded, figure_of }
 import ./setup {
-  Haul, NotAllowed, Pull, Setup, brake_for, brake_of, covers_once, has_access, is_safe, total_cents,
-  trial_of,
+  Haul, NotAllowed, Pull, Setup, brake_for, brake_of, covers_once, has_access, holding, is_safe,
+  total_cents, trial_of,
 }
 import ./sweep { Readings, Rows, most_pulls }
 import ./vector { width }
@@ -72,6 +72,32 @@ pub proof fn readings_are_under_the_limit(rows: Rows, tensions: [F64], lane: Int
 
   last = trial.sections.size - 1
   prove last >= 0 and trial.peak(0) <= tensions[rows.highest + lane]
+}
+
+// Every row of a pull's table has the same tension at the feed. It keeps the cable from running
+// away at every friction, and nothing less would, unless it's the back tension.
+pub proof fn feed_is_the_least_that_holds(job: Job, pull: Pull, friction: Friction) {
+  spec feed = trial_of(job, pull, friction).feed()
+
+  require pull.start < pull.end, is_safe(job, pull), job.frictions.has(friction)
+
+  claim feed >= job.cable.back_tension
+  claim every other in job.frictions {
+    trial_of(job, pull, other).feed() == feed and holding(job, pull, other) <= feed
+  }
+
+  claim feed == job.cable.back_tension
+    or any other in job.frictions { holding(job, pull, other) == feed }
+
+  // It's also the tension that's carried through the pull.
+  claim job.frictions.size == 1 or trial_of(job, pull, friction).pulled(0) == feed
+
+  prove every other in job.frictions {
+    trial_of(job, pull, other).held(0) == holding(job, pull, other)
+  } by {
+    physics.held_ignores_the_brake(trial_of(job, pull, other), 0)
+    prove trial_of(job, pull, other).peak(0) < job.cable.max_tension
+  }
 }
 
 spec fn is_shown(profile: Profile, cable: Cable, readings: Rounded, rows: Rows, lane: Int) -> Bool {

@@ -25,6 +25,7 @@ spec fn has_setup(
   if number < 0 { return board.is_out_of_reach(start) }
   number < min(candidates.size, lanes.count)
     and candidates[number].joint == board.joint(start)
+    and candidates[number].start == start
     and identical(lanes.lane(number), lane)
     and board.is_floor_from(start, lanes.cents(number))
 }
@@ -37,6 +38,38 @@ spec fn has_setups(
   passed: Int,
 ) -> Bool {
   every start, number in numbers { has_setup(board, lanes, candidates, start, number, passed) }
+}
+
+// Of the earlier lanes, these have lost only those whose pulls can't bear their brakes.
+spec fn keeps_sound(
+  board: Board,
+  earlier: Lanes,
+  lanes: Lanes,
+  candidates: [Candidate],
+  end: Int,
+) -> Bool {
+  (sections, rig) = (clearance.whole_course(board.job, board.direction), rig_of(board.job))
+  lanes.count == earlier.count
+    and identical(lanes.rig(), earlier.rig())
+    and every setup in 0..min(lanes.count, candidates.size) {
+      if not earlier.lane(setup).can_run_away()
+          or clearance.bears_brake(sections, rig, 2 * candidates[setup].start, 2 * end) {
+        lanes.carries(setup, earlier.lane(setup), earlier.cents(setup))
+      }
+    }
+}
+
+proof fn setups_stay(
+  board: Board,
+  earlier: Lanes,
+  lanes: Lanes,
+  candidates: [Candidate],
+  numbers: [Int],
+) {
+  require has_setups(board, earlier, candidates, numbers, 2 * numbers.size)
+  require keeps_sound(board, earlier, lanes, candidates, numbers.size)
+
+  claim has_setups(board, lanes, candidates, numbers, 2 * numbers.size)
 }
 
 spec fn may_end(
