@@ -193,14 +193,6 @@ pub spec fn Trial.held(self, passed: Int) -> F64 {
   hold_section(@sections[passed], @cable, @friction, @held(passed + 1)).tension
 }
 
-pub proof fn held_ignores_the_brake(trial: Trial, passed: Int) {
-  decreases trial.sections.size - passed
-
-  claim identical(trial.held(passed), Trial { ..trial, brake: 0.0 }.held(passed))
-
-  if passed < trial.sections.size { held_ignores_the_brake(trial, passed + 1) }
-}
-
 pub spec fn Trial.pulled_peak(self, at: Int) -> F64 {
   if not 0 <= at < @sections.size { return 0.0 }
   pull_section(@sections[at], @cable, @friction, @pulled(at)).peak

@@ -209,7 +209,6 @@ inline fn Progress.pass(
 
   spec was = self
   spec (first, end) = (@slack?.first else @passed, @slack?.end else 0)
-  proof unfold @is_sound(job, frictions)
   prove every k in 0..width {
     crosses(@haul.trial(job, frictions[k]), @passed, crossing.tension[k], crossing.peak[k])
   }

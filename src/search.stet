@@ -144,10 +144,8 @@ fn by_marching(job: Job, route: Pull, ends: Money, refused: [Pull] = []) -> Outc
       joint = (section + 1) / 2
       spec var number = -1
       if price_of_stop(job, joint) is some(price) {
-        spec earlier = lanes
         best = braked_leader(job, edit lanes, candidates, direction, passed / 2, refused)
         proof if starts_right(job, route, ends) {
-          setups_stay(board, earlier, lanes, candidates, numbers)
           leader_is_floor(board, lanes, candidates, numbers, best)
         }
 
@@ -176,10 +174,8 @@ fn by_marching(job: Job, route: Pull, ends: Money, refused: [Pull] = []) -> Outc
     if not is_any_left { return stuck(job, route, candidates[oldest..], passed) }
   }
 
-  spec earlier = lanes
   best = braked_leader(job, edit lanes, candidates, direction, job.route.size(), refused)
   proof if starts_right(job, route, ends) {
-    setups_stay(board, earlier, lanes, candidates, numbers)
     leader_is_floor(board, lanes, candidates, numbers, best)
     if best is some((_, rank)) {
       floor_is_least(board, rank.cost.units)
@@ -219,8 +215,6 @@ fn braked_leader(
   joint = if direction is :forward { end } else { job.route.size() - end }
   var worked_out = List<Int>()
   loop {
-    invariant keeps_sound(board, old lanes, lanes, candidates, end)
-
     (number, rank) = try leader(lanes, candidates, direction, joint, refused)
     if not lanes.can_run_away(number) or worked_out.has(number) { return (number, rank) }
     if brake.strain(job, direction, candidates[number].start, 2 * end) is some(strain) {

@@ -95,7 +95,6 @@ pub proof fn feed_is_the_least_that_holds(job: Job, pull: Pull, friction: Fricti
   prove every other in job.frictions {
     trial_of(job, pull, other).held(0) == holding(job, pull, other)
   } by {
-    physics.held_ignores_the_brake(trial_of(job, pull, other), 0)
     prove trial_of(job, pull, other).peak(0) < job.cable.max_tension
   }
 }
@@ -218,12 +217,6 @@ fn measure(job: Job, hauls: [Haul]) -> List<Readings> {
   var groups = List<Readings>()
   for group in 0..job.frictions.size.ceil_div(width) {
     invariant groups.size == group
-    invariant every number, haul in hauls {
-      every at in 0..min(group * width, job.frictions.size) {
-        groups[at / width].rows.get(number) is some(rows)
-          and rows.show(groups[at / width].tensions, at % width, haul.trial(job, job.frictions[at]))
-      }
-    }
 
     groups.push(sweep.measure(job, hauls, job.frictions.chunk_up_to(group, width)))
   }

@@ -59,19 +59,6 @@ spec fn keeps_sound(
     }
 }
 
-proof fn setups_stay(
-  board: Board,
-  earlier: Lanes,
-  lanes: Lanes,
-  candidates: [Candidate],
-  numbers: [Int],
-) {
-  require has_setups(board, earlier, candidates, numbers, 2 * numbers.size)
-  require keeps_sound(board, earlier, lanes, candidates, numbers.size)
-
-  claim has_setups(board, lanes, candidates, numbers, 2 * numbers.size)
-}
-
 spec fn may_end(
   candidates: [Candidate],
   setup: Int,
