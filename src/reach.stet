@@ -478,7 +478,8 @@ simd fn Table.fill(edit self, job: Job, direction: Direction, passed: Size, at: 
     bend_lift = if goes_down { first - last - slop } else { 0.0 }
 
     // A run that's too short for single precision can still slide.
-    run_lift = (run_load + 1e-30) * (run_sin + slick * run_cos - 3e-6)
+    rate = run_sin + slick * run_cos - 3e-6
+    run_lift = run_load * rate - (if rate < 0.0 { 1e-30 } else { 0.0 })
 
     @before[at + k] = first - 2.0 * mean
     @after[at + k] = 2.0 * mean - last

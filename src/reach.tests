@@ -1,5 +1,5 @@
 import random
-import ./job { Cable, Friction, Measure, MeasureOrZero, Shape }
+import ./job { Cable, Friction, Measure, MeasureOrZero, Run, Shape }
 import ./lanes { Lanes, Rank }
 import ./profile
 import ./samples
@@ -108,6 +108,17 @@ test "they notice that a run slides, though it's too short for single precision"
     "weight 1;max-tension 1;max-sidewall 1;friction 0.05;place A;run 1e-140 slope -9;place B"
   )
   expect_sound_scouts(job, :forward)
+}
+
+test "and a level run of no length before it doesn't hide that" {
+  var rng = random.new(0)
+  shapes: List<Shape> = [
+    :run(Run { length: 0.0, slope: 0 }),
+    :run(Run { length: 3e-179, slope: -5.711 }),
+  ]
+  cable = Cable { weight: 0.1, max_tension: 1.0, max_sidewall: 1.0, back_tension: 0.0 }
+  route = samples.route(edit rng, shapes)
+  expect_sound_scouts(Job { units: :us, cable, frictions: [0.1], route }, :forward)
 }
 
 // A wrong bound would only change an answer for a pull that's very near a limit, which few are.
