@@ -37,3 +37,9 @@ job 700 20000 "$step" > steps
 timeout 120 "$PROGRAM" steps > sheet
 expect_summary '10,000 pulls, 9,999 boxes, cost 9,999.00'
 grep -qF 'A to B: 19,999 boxes' sheet
+
+# Lowering the cable with its brake set, each stretch adds 5.64 lbf, so a pull can take 1,000 of them.
+job 5641 4000 'run 10 slope -20' > hillside
+timeout 120 "$PROGRAM" hillside > sheet
+expect_summary '4 pulls, 3 boxes, cost 3.00'
+[ "$(grep -c 'with 3081.6 lbf throughout' sheet)" = 4 ] || { echo 'expected four braked pulls'; exit 1; }
