@@ -18,6 +18,7 @@
 - A tension that reaches a limit, or comes within a millionth of it, doesn't pass. No other safety factor is added, and nothing for the tolerance, so any margin of safety belongs in the limits that are entered.
 - The scouts' error bound, on which "cheapest" rests, may stay tested rather than proved.
 - A pull that the search passes and the sheet's check refuses doesn't pass, and the search goes on without it. Only rounding, at sizes far beyond any real job's, is known to cause that.
+- A cable is never pushed, so its tension is never below zero, and the tension with which it hangs counts against both limits.
 - A winch reading is the tension on the cable's head as it arrives. The rope's own weight and friction are left out, and so are the cable's stiffness and jamming.
 - A bend that's level at both ends is level throughout, and a bend of 180 degrees turns sideways.
 - A change of slope needs a bend, and the bend's angle has to be able to join the two slopes.

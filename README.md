@@ -126,8 +126,8 @@ SIMD lanes march along the route, each with one direction, latest box and fricti
 | Step | Modules in src/ | How |
 |-|-|-|
 | Read | `piece`, `tidy`, `job_file`, `comments`, `names` | Each core scans a piece of the file into the columns of a `route`. Settings and mistakes are read a line at a time. |
-| Search | `reach`, `relay`, `lanes`, `search` | Lanes in single precision find how far each pull can reach, with a bound on their error. Close calls are marched again exactly. Tension grows with friction, so only the lowest and the highest are marched. |
-| Check | `sheet`, `sweep`, `progress`, `turns`, `crossing`, `room` | The winner is worked out again at every friction, 16 side by side, before anything is printed. Braking is followed only where a bound can't show that it's harmless. |
+| Search | `reach`, `relay`, `lanes`, `brake`, `search` | Lanes in single precision find how far each pull can reach, with a bound on their error. Close calls are marched again exactly. Tension grows with friction, so only the lowest and the highest are marched. A pull whose cable can run away is then followed by itself, back to find its brake and forward with that. |
+| Check | `sheet`, `sweep`, `progress`, `turns`, `crossing`, `room` | The winner is worked out again at every friction, 16 side by side, before anything is printed. What holds the cable back is followed only where a bound can't show that it's harmless. If that sets any brakes, a second sweep has them on. |
 | Print | `report`, `table`, `figures` | One core prints pages while the others write the next. |
 
 `src/forces.stet` has the physics, and `src/profile.stet` follows one pull in the simplest way. `physics`, `clearance` and `floor` are never built. They define the claims' tensions, margin and "cheapest", and src/proofs/ has the lemmas.
@@ -136,32 +136,33 @@ These times are on four cores with AVX-512, with the sheet written to a file. `p
 
 | Job | Time | Memory |
 |-|-|-|
-| The example | 0.6 ms | 2.8 MB |
-| A feeder of 400 sections, at 16 frictions | 0.8 ms | 2.9 MB |
-| One of 400,000 sections | 27 ms, or 70 ms on one core | 17 MB |
+| The first example | 1.2 ms | 2.8 MB |
+| A feeder of 400 sections, at 16 frictions | 2.3 ms | 3 MB |
+| One of 400,000 sections | 0.18 s, or 0.7 s on one core | 18 MB |
 
-If a pull can pass some 240 runs, or a great many are ties or close calls, the search marches every setup exactly. That takes about 0.6 s for 700,000 sections that repeat. The worst case is quadratic: 100,000 places that one pull can pass take 2 to 7 s. With a sloping bend at each, and a friction so low that a pull passes thousands of them, they take minutes.
+If a pull can pass some 240 runs, or a great many are ties or close calls, the search marches every setup exactly. That takes about 0.2 s for 700,000 level sections that repeat, and 4 s if every pull needs its brake. The worst case is quadratic: 100,000 places that one pull can pass take about 10 s. With a sloping bend at each, and a friction so low that a pull passes thousands of them, they take minutes. A braked pull has to be followed afresh for each place where it might end, so one that can pass 1,000 places takes 40 ms, 10,000 take 3 to 10 s, and 50,000 take minutes.
 
 ## What's proved, and what's only tested
 The proofs are about runs that finish, and don't rule out a panic. They take every rounding into account. "The model" is the tension formulas in `src/physics.stet`.
 
 **Proved of every plan that's printed** (`Sheet.is_sound`, `plan.make`)
 - Its pulls cover every section of the stored route exactly once. They're the chosen setup's, and all go in the sheet's direction.
-- In the model, each pull stays under the tension limit in every section and under the crushing limit in every bend, at every friction supplied, whether it's pulled or held back. That's with no more braking than the cable needs at that friction. The sheet checks this on every run, and that check is proved to refuse a pull only if it isn't so.
+- In the model, each pull has the same tension at its feed at every friction supplied. That keeps the cable from running away at all of them, and is either the back tension or just what one of them needs (`sheet.feed_is_the_least_that_holds`).
+- With that tension held throughout, each pull stays under the tension limit in every section and under the crushing limit in every bend, at every friction supplied. It also does so with only the braking that each friction needs. The sheet checks both on every run, and that check is proved to refuse a pull only if one of them isn't so. For a job with a single friction, the model takes the two to be the same, and that they are is only tested.
 - Before they're rounded, the readings at the feed, at the winch and at the highest point are exactly the model's, and none reaches the tension limit. `profile.follow` gives the model's readings and peaks too.
 - Each pull has a reel or a box at its feed and a winch at its other end, where the stored route allows them. The sheet's cost is the sum of their prices there.
 
-**Proved of the search.** Here a setup passes if it has access, is safe in the model, and stays a millionth clear of the limits as `src/clearance.stet` works that out.
+**Proved of the search.** Here a setup passes if it has access, is safe in the model, and stays a millionth clear of the limits as `src/clearance.stet` works that out. That includes the brake that each pull would need if it ended sooner, which is never more, except by rounding.
 - On a route of under 2,000 stretches (a stretch is a run and any bend before it), "No setup passes" is said only if none does.
-- *If the scouts are right,* that holds on any route, and no passing setup is cheaper than the recommended one. The scouts are the single-precision lanes, and they're right if they never cut a pull's reach short, and give none where no pull can start. **That is only tested,** and so is the error bound that it rests on. No run checks it.
+- *If the scouts are right,* that holds on any route, and no passing setup is cheaper than the recommended one. The scouts are the single-precision lanes, along with the step that shortens their reaches for the brake, and they're right if they never cut a pull's reach short, and give none where no pull can start. **That is only tested,** and so is the error bound that it rests on. No run checks it.
 
 **Proved of reading.** A section or a price comes back from the route as it was stored, and storing more never changes it. A place, bend or run that's read a line at a time adds just itself, and perhaps a section of no length or a joint that allows nothing. Joining a scanned piece to the route keeps all of its sections and prices, in order. That every line and every piece is handed to those steps is only tested.
 
 **Checked on every run.** The search's setup has its boxes in order, has access and costs what the search says, or the program stops without a sheet. If the sheet finds one of its pulls over a limit, the search goes on without that pull. Rounding can cause that at absurd sizes. In tests it never does at real ones, even two millionths from a limit. Under "Each way", the direction that wasn't chosen is the search's word alone, and isn't checked.
 
 **Only tested**
-- That the model is true to the physics. On generated routes of realistic sizes, it matches a separate plain version to 0.1% of the pull's highest tension. It also matches handbook formulas. The exception is a cable that only just slides through a downhill bend, with next to no tension. For each 100 m of its radius, such a bend may be off by the weight of 1 cm of cable, which can be a few percent of so small a tension, or more.
+- That the model is true to the physics. On generated routes of realistic sizes, it matches a separate plain version to 0.1% of the pull's highest tension. It also matches handbook formulas. The exception is a cable that only just slides through a downhill bend, with next to no tension. For each 100 m of its radius, such a bend may be off by the weight of 1 cm of cable, which can be a few percent of so small a tension, or more. If that bend sets the brake, the error is in the brake too, and bends multiply it with the rest.
 - That the search's margin is the model's millionth. Pulls pass two millionths under a limit, and not half a millionth under it.
 - How ties in cost are broken, and which section is named when nothing gets through. The tests compare the search with trying every set of boxes, and with a plain search at every friction.
 - Turning a job file's text into numbers and settings, and refusing its mistakes. So is the scanning of pieces, which reads most lines, and with it that the whole route is the file's, with each place between the right sections.
-- Rounding the readings, finding the most stressed bend, and laying the sheet out.
+- Rounding the readings, finding the most stressed bend, and laying the sheet out, which includes its lines about the brake.

@@ -4,11 +4,11 @@
 // a box, so setups with the same latest box fare alike from there on, and only the best of them
 // needs lanes. Each place therefore adds one setup: the best that has come this far, plus its box.
 //
-// A pull's brake depends on where it ends. So if a setup's cable can run away, its lanes only show
-// the least strain that it may have, and brake.stet has to work it out before it can lead.
-//
 // There are two ways to do that, which give the same outcome. Usually reach.stet and relay.stet do
 // it. If pulls are very long, or many are near a limit, it's quicker to march every setup exactly.
+//
+// A pull's brake depends on where it ends. So if a setup's cable can run away, its lanes only show
+// the least strain that it may have, and brake.stet has to work it out before it can lead.
 part proofs/search
 
 import ./brake
