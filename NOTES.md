@@ -1,29 +1,33 @@
 # Notes
 
 ## Open questions
-- **Should a pull have to pass at the brake's printed figure too?** The brake is used unrounded, and printed to the nearest tenth, so 30.816 lbf shows as 30.8. Bends multiply the difference, which can take a pull that's all but at a limit over it. Nothing allows for that, or for how finely a real brake can be set, unless it's in the limits that are entered.
+None.
 
 ## Rules that must always hold
 1. The chosen pulls cover every conduit section exactly once.
-2. With the brake set as the sheet says, a recommended setup stays under both the tension limit and the sideways crushing limit, and the cable doesn't run away, at every friction supplied.
+2. With the brake set as the sheet says, a recommended setup stays under both the tension limit and the sideways crushing limit, and the cable doesn't run away, at every friction supplied. With several conductors, the tension limit is the bundle's, and the crushing limit is each conductor's.
 3. Equipment goes only where access is allowed.
 4. Tensions match the plain version within the tolerance that README.md states.
-5. No setup that passes in this way is cheaper than the recommended one, and "no setup passes" is said only when none does.
+5. No setup that passes is cheaper than the recommended one, and "no setup passes" is said only when none does.
 6. A mistake in the job file is refused with its line, and is never guessed at.
+7. Whatever the boxes, no setup is recommended where the conduit is too full or the conductors can jam.
 
 ## Other rules
 - A setup costs the sum of the foreman's prices for its reel, winches and boxes. It has to pass at every friction supplied, and all of its pulls go in one direction.
-- Each pull has one tension at its feed, which is held throughout, at every friction. It's the least that keeps the cable from running away at every friction supplied, wherever its head is in that pull, and never less than the back tension. It's used unrounded, and everything on the sheet follows from it. Where it's more than the back tension, the sheet says to hold the cable back with it.
+- Each pull has one tension at its feed, which is held throughout, at every friction. It's the least that keeps the cable from running away at every friction supplied, wherever its head is in that pull, and never less than the back tension. Where it's more than the back tension, the sheet says to hold the cable back with it.
+- The brake is used unrounded, and everything on the sheet follows from it. It's printed to the nearest tenth, and a pull needn't pass at that figure.
 - Between setups that cost the same, fewer boxes win. Next is the one that comes least near a limit, whatever causes the tension. Last is the direction in which the job was written, which the other has to beat by a billionth of a limit.
 - A tension that reaches a limit, or comes within a millionth of it, doesn't pass. No other safety factor is added, and nothing for the tolerance, so any margin of safety belongs in the limits that are entered.
 - The scouts' error bound, on which "cheapest" rests, may stay tested rather than proved.
 - A pull that the search passes and the sheet's check refuses doesn't pass, and the search goes on without it. Only rounding, at sizes far beyond any real job's, is known to cause that.
 - A cable is never pushed, so its tension is never below zero, and the tension with which it hangs counts against both limits.
-- A winch reading is the tension on the cable's head as it arrives. The rope's own weight and friction are left out, and so are the cable's stiffness and jamming.
+- A winch reading is the tension on the cable's head as it arrives. The rope's own weight and friction are left out, and so is the cable's stiffness. Fill and jamming are only checked in a job that has `conductors`.
+- With `conductors`, a back tension that isn't under the bundle's tension limit is refused with its line. It may be more than one conductor's `max-tension`.
+- If a ground isn't thinner and `conductors` lacks its `conduit` too, the earlier of the two lines is refused. A job that has a mistake is refused even if its conduit is too full.
 - A bend that's level at both ends is level throughout, and a bend of 180 degrees turns sideways.
 - A change of slope needs a bend, and the bend's angle has to be able to join the two slopes.
-- Lengths, weights, limits and prices go up to 1,000,000,000. A weight, a limit or a radius is at least 0.001. Angles have up to three decimals, and prices two.
+- Lengths, weights, limits and prices go up to 1,000,000,000. A weight, a limit or a radius is at least 0.001. That binds only what's entered, and a bundle's weight, limits and frictions may come to more. Angles have up to three decimals, and prices two.
 - A line ends with LF or CR LF. A comment that holds any other line break is refused, since it would hide what looks like the next line.
 - A job file that's written over while it's being read is refused as busy, if its size or its time shows that. One that's replaced is read as it was when it was opened.
 - Frictions are listed in rising order, and a repeated one counts once.
-- When no setup passes, the output says for each direction which end lacks access, or which is the first section that no allowed boxes get the cable's head through. For that, a pull is braked as if it ended with that section.
+- When no setup passes, the output says for each direction that the conduit is too full, or else in which bend the conductors can first jam, or else which end lacks access, or which is the first section that no allowed boxes get the cable's head through. For that, a pull is braked as if it ended with that section.
