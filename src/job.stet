@@ -5,8 +5,13 @@ import ./vector { larger }
 // These ranges are far wider than any real job. They keep the arithmetic finite.
 pub type Measure = F64 where 0.001 <= it <= 1e9
 pub type MeasureOrZero = F64 where 0.0 <= it <= 1e9
-pub type Weight = F64 where 0.0 <= it <= 1e10
-pub type Friction = F64 where 0.001 <= it <= 2.0
+pub type SuppliedFriction = F64 where 0.001 <= it <= 2.0
+
+// These leave room for a bundle of conductors, which comes to more than the numbers entered.
+pub type Weight = F64 where 0.0 <= it <= 5e10
+pub type Strength = F64 where 0.001 <= it <= 4e9
+pub type Tension = F64 where 0.0 <= it <= 4e9
+pub type Friction = F64 where 0.001 <= it <= 3.5
 
 pub type Money = Decimal(2)
 pub type Price = Money where 0 <= it <= 1_000_000_000
@@ -24,8 +29,8 @@ pub table Units | length: Str | force: Str | gravity: F64 {
 
 pub data Cable {
   weight: Weight,  // This is a force for each unit of length.
-  max_tension: Measure,
-  max_sidewall: Measure,
+  max_tension: Strength,
+  max_sidewall: Strength,
   back_tension: MeasureOrZero,  // The cable enters each pull with at least this tension.
 }
 

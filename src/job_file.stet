@@ -3,7 +3,7 @@ import parallel
 import ./comments
 import ./job {
   Angle, Bend, Cable, Degrees, Equipment, Friction, Job, Measure, MeasureOrZero, Money, Place,
-  Price, Run, Slope, Units, can_join,
+  Price, Run, Slope, SuppliedFriction, Units, can_join,
 }
 import ./names
 import ./piece { Piece }
@@ -87,8 +87,11 @@ fn Line.measure_or_zero(self, word: Str) -> MeasureOrZero {
   fail @mistake("expected a number from 0 to 1,000,000,000, not '{word}'")
 }
 
-fn Line.friction(self, word: Str) -> Friction {
-  if word.to_float() is some(number) and Friction.of(number) is some(friction) { return friction }
+fn Line.friction(self, word: Str) -> SuppliedFriction {
+  if word.to_float() is some(number) and SuppliedFriction.of(number) is some(friction) {
+    return friction
+  }
+
   fail @mistake("expected a friction from 0.001 to 2, not '{word}'")
 }
 
@@ -127,7 +130,7 @@ fn Line.frictions(self) -> List<Friction> {
     fail @mistake("expected one or more values after 'friction'")
   }
 
-  var frictions = @words[1..].map(word => @friction(word))
+  var frictions: List<Friction> = @words[1..].map(word => @friction(word))
   frictions.sort()
   frictions.dedup()
   frictions

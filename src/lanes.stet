@@ -318,10 +318,10 @@ inline fn contenders_in(bill: Bill, strains: Row, cents: Int) -> Eight {
 }
 
 type Limit { tension: F64, ceiling: F64, reciprocal: F64 }
-  claim identical(@ceiling, @tension * margin) and @ceiling <= 1e9 and 0.0 <= @reciprocal <= 1e8
+  claim identical(@ceiling, @tension * margin) and @ceiling <= 4e9 and 0.0 <= @reciprocal <= 1e8
 
 fn Limit.new(tension: F64) -> Limit {
-  proved require 1e-7 <= tension <= 1e9
+  proved require 1e-7 <= tension <= 4e9
   claim identical(result.tension, tension)
 
   Limit { tension, ceiling: tension * margin, reciprocal: 1.0 / tension }

@@ -395,7 +395,8 @@ inline fn sine(angle: F32) -> F32 {
   )
 }
 
-// Returns e^x - 1, for an x from 0 to 2 pi.
+// Returns e^x - 1, for an x from 0 to 3.5 pi. Near the top it's only good to a part in 100,000, but
+// a bend's error bound grows by e^x there.
 inline fn growth(x: F32) -> F32 {
   y = x * (1.0 / 16.0)
   a = y + y * y * (

@@ -1,5 +1,5 @@
 import random
-import ./job { Cable, Friction, Measure, MeasureOrZero, Run, Shape }
+import ./job { Cable, Friction, Run, Shape }
 import ./lanes { Lanes, Rank }
 import ./profile
 import ./samples
@@ -90,15 +90,11 @@ test "the reaches are what the search's proof takes them to be" {
 test "they agree at the ends of every range" (
   seed: u32,
   shapes: List<Shape>,
-  weight: Measure,
-  max_tension: Measure,
-  max_sidewall: Measure,
-  back_tension: MeasureOrZero,
+  cable: Cable,
   friction: Friction,
 ) {
   if shapes.is_empty() { return }
   var rng = random.new(seed)
-  cable = Cable { weight, max_tension, max_sidewall, back_tension }
   route = samples.route(edit rng, shapes.first_items(50))
   expect_sound_scouts(Job { units: :us, cable, frictions: [friction], route }, each(Direction.all))
 }
@@ -128,9 +124,24 @@ test "a scout's tension is within its error of the exact one" (seed: u32, direct
   weight = samples.spread(edit rng, 0.001, 1000.0)
   back_tension = if rng.chance(0.2) { 0.0 } else { weight * samples.spread(edit rng, 0.01, 1000.0) }
   cable = Cable { weight, max_tension: 1e9, max_sidewall: 1e9, back_tension }
-  friction = samples.spread(edit rng, 0.001, 2.0)
+  friction = samples.spread(edit rng, 0.001, 3.5)
   job = Job { units: :us, cable, frictions: [friction], route: samples.route(edit rng, shapes) }
+  expect_bounded_error(job, direction)
+}
 
+// A bend's slices stray furthest from the scouts' one step if it's upright and the friction is
+// high.
+test "and so it is at the frictions that only a bundle has" (seed: u32, direction: Direction) {
+  var rng = random.new(seed)
+  bend = samples.shapes(edit rng, 1)[1]
+  back_tension = samples.spread(edit rng, 0.001, 30.0)
+  cable = Cable { weight: 1.0, max_tension: 4e9, max_sidewall: 4e9, back_tension }
+  friction = samples.between(edit rng, 2.0, 3.5)
+  job = Job { units: :us, cable, frictions: [friction], route: samples.route(edit rng, [bend]) }
+  expect_bounded_error(job, direction)
+}
+
+fn expect_bounded_error(job: Job, direction: Direction) {
   var table = Table.new(job), scouts = Scouts(job), lanes = one_setup(job)
   for at in 0..4 * sketch_size by sketch_size { table.fill(job, direction, at, at) }
   for passed in 0..job.route.size() {
@@ -143,7 +154,7 @@ test "a scout's tension is within its error of the exact one" (seed: u32, direct
       setup.Pull { start: job.route.size() - passed - 1, end: job.route.size(), direction }
     }
 
-    exact = profile.follow(pull.shapes(job), cable, friction).winch
+    exact = profile.follow(pull.shapes(job), job.cable, job.friction_range().1).winch
     expect (F64(scouts.tension[0]) - exact).abs() <= F64(scouts.error[0])
     expect strain <= F64(scouts.strain[0]) * 1.000_001
   }

@@ -1,6 +1,6 @@
 import random
 import ./forces { Arc, run_gain }
-import ./job { Cable, Friction, Measure, MeasureOrZero, Shape }
+import ./job { Cable, Friction, Measure, Shape }
 import ./plain
 import ./profile { follow }
 import ./samples
@@ -138,15 +138,12 @@ test "the sheet approves what the search finds, on a long route" (seed: u32, dir
 test "the search and the sheet agree at the ends of every range" (
   seed: u32,
   shapes: List<Shape>,
-  weight: Measure,
-  max_tension: Measure,
-  max_sidewall: Measure,
-  back_tension: MeasureOrZero,
+  cable: Cable,
 ) {
   if shapes.is_empty() { return }
   var rng = random.new(seed)
-  cable = Cable { weight, max_tension, max_sidewall, back_tension }
-  job = Job { units: :us, cable, frictions: [0.001, 2.0], route: samples.route(edit rng, shapes) }
+  frictions: List<Friction> = [0.001, each(2.0, 3.5)]
+  job = Job { units: :us, cable, frictions, route: samples.route(edit rng, shapes) }
   if cheapest(job, each(Direction.all)) is :passes(setup, rank) {
     expect sheet.approve(job, setup).cost == rank.cost
   }

@@ -1,5 +1,5 @@
 // A way to do the job: one direction and a set of boxes. These give its pulls and its equipment.
-import ./job { Direction, Equipment, Job, MeasureOrZero, Price, Shape }
+import ./job { Direction, Equipment, Job, Price, Shape, Tension }
 import ./physics { Section, Trial, section_of }
 
 // `boxes` holds joints between the route's ends, in rising order.
@@ -78,7 +78,7 @@ pub spec fn trial_of(job: Job, pull: Pull, friction: F64) -> Trial {
 }
 
 // A pull, with its brake set.
-pub data Haul { pull: Pull, brake: MeasureOrZero = 0.0 }
+pub data Haul { pull: Pull, brake: Tension = 0.0 }
 
 pub spec fn Haul.trial(self, job: Job, friction: F64) -> Trial {
   trial_with(job, @pull, friction, @brake)

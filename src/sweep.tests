@@ -85,7 +85,7 @@ test "so is every reading where the arithmetic is hard" (seed: u32, direction: D
   weight = samples.spread(edit rng, 0.001, 1000.0)
   back_tension = if rng.chance(0.3) { 0.0 } else { weight * samples.spread(edit rng, 0.01, 1000.0) }
   cable = Cable { weight, max_tension: 1e9, max_sidewall: 1e9, back_tension }
-  frictions = List<Friction>.filled_by(3, _ => samples.spread(edit rng, 0.001, 2.0)).sorted()
+  frictions = List<Friction>.filled_by(3, _ => samples.spread(edit rng, 0.001, 3.5)).sorted()
   job = Job { units: :us, cable, frictions, route: samples.route(edit rng, shapes) }
   pull = Pull { start: 0, end: job.route.size(), direction }
   expect_plain_readings(job, [Haul { pull, brake: any_brake(edit rng, job) }], job.frictions)
