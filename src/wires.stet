@@ -1,0 +1,49 @@
+// Several conductors in one conduit: how they lie, and whether they can be pulled at all.
+
+// Diameters are exact, so that a fill or a ratio is either at its limit or not.
+pub type Thickness = Decimal(3)
+pub type Diameter = Thickness where 0.001 <= it <= 1000
+
+// `bearers` is how many of the conductors can be counted on to share the tension.
+pub table Lay | conductors: Int | bearers: Int {
+  single      | 1               | 1
+  paired      | 2               | 2
+  cradled     | 3               | 2
+  triangular  | 3               | 3
+  diamond     | 4               | 3
+}
+
+// The conductors are alike. `ground` is a thinner wire's diameter, and `conduit` is the inside one.
+pub data Wires { lay: Lay, diameter: Diameter, ground: Diameter? = none, conduit: Diameter }
+
+// Returns the percentage of the conduit that may be filled.
+pub fn Wires.allowed_fill(self) -> Int {
+  match @lay.conductors + Int(@ground is not none) {
+    1 => 53
+    2 => 31
+    else => 40
+  }
+}
+
+// Returns the percentage that is filled, rounded up.
+pub fn Wires.fill(self) -> Percent {
+  (conductor, ground, conduit) = (@diameter.units, @ground?.units else 0, @conduit.units)
+  area = @lay.conductors * conductor * conductor + ground * ground
+  Percent.units((1000 * area).ceil_div(conduit * conduit))
+}
+
+pub type Percent = Decimal(1)
+pub type Ratio = Decimal(2)
+
+// The allowed fill is a whole number of tenths, so rounding up changes nothing here.
+pub fn Wires.is_too_full(self) -> Bool { @fill().units > 10 * @allowed_fill() }
+
+// Returns the conduit's diameter divided by a conductor's, to the nearest hundredth, halves up.
+pub fn Wires.ratio(self) -> Ratio {
+  Ratio.units((200 * @conduit.units + @diameter.units) / (2 * @diameter.units))
+}
+
+// Whether the conductors can wedge side by side across the conduit, if it has a bend.
+pub fn Wires.can_jam(self) -> Bool {
+  @lay is :cradled and @diameter * 28 <= @conduit * 10 <= @diameter * 32
+}
