@@ -1,4 +1,5 @@
 // What the foreman knows: the cable, the conduit, and where equipment may stand.
+import ./conductors { Conductors }
 import ./route { Route }
 import ./vector { larger }
 
@@ -55,11 +56,22 @@ pub data Place { name: Text, reel: Price? = none, winch: Price? = none, box: Pri
 // Forward is the order of the job file.
 pub type Direction = forward | backward
 
-pub data Job { units: Units, cable: Cable, frictions: List<Friction>, route: Route }
+// If there are `conductors`, the cable and the frictions are those of their bundle.
+pub data Job {
+  units: Units,
+  cable: Cable,
+  frictions: List<Friction>,
+  route: Route,
+  conductors: Conductors? = none,
+}
   where frictions.size > 0,
     frictions.is_sorted(),
     route.size() > 0,
-    route.joints() == route.size() + 1
+    route.joints() == route.size() + 1,
+    if conductors is some(entered) {
+      cable == entered.cable(units, cable.back_tension)
+        and frictions == entered.corrected_frictions()
+    }
 
 // Returns the lowest and the highest friction.
 pub fn Job.friction_range(self) -> (Friction, Friction) {

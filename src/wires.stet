@@ -4,6 +4,12 @@
 pub type Thickness = Decimal(3)
 pub type Diameter = Thickness where 0.001 <= it <= 1000
 
+pub type Percent = Decimal(1)
+pub type Ratio = Decimal(2)
+
+// The most is about 1.7, for two conductors that fill 40% of the conduit, which a ground allows.
+pub type Correction = F64 where 1.0 <= it <= 1.75
+
 // `bearers` is how many of the conductors can be counted on to share the tension.
 pub table Lay | conductors: Int | bearers: Int {
   single      | 1               | 1
@@ -32,9 +38,6 @@ pub fn Wires.fill(self) -> Percent {
   Percent.units((1000 * area).ceil_div(conduit * conduit))
 }
 
-pub type Percent = Decimal(1)
-pub type Ratio = Decimal(2)
-
 // The allowed fill is a whole number of tenths, so rounding up changes nothing here.
 pub fn Wires.is_too_full(self) -> Bool { @fill().units > 10 * @allowed_fill() }
 
@@ -46,4 +49,26 @@ pub fn Wires.ratio(self) -> Ratio {
 // Whether the conductors can wedge side by side across the conduit, if it has a bend.
 pub fn Wires.can_jam(self) -> Bool {
   @lay is :cradled and @diameter * 28 <= @conduit * 10 <= @diameter * 32
+}
+
+// Returns how many times harder the wires press on the wall for being wedged. There's no such
+// number for wires that don't fit, but they're never pulled.
+pub fn Wires.correction(self) -> Correction {
+  if @is_too_full() { return 1.0 }
+  x = F64(@diameter.units) / F64(@conduit.units - @diameter.units)
+  match @lay {
+    :single => 1.0
+    :paired | :triangular => 1.0 / (1.0 - x * x).sqrt()
+    :cradled => 1.0 + 4.0 * x * x / 3.0
+    :diamond => 1.0 + 2.0 * x * x
+  }
+}
+
+// Returns how much of a bend's tension, divided by its radius, crushes the worst placed conductor.
+pub fn Wires.crushing_share(self) -> F64 {
+  match @lay {
+    :single => 1.0
+    :paired | :triangular | :diamond => @correction() / 2.0
+    :cradled => (3.0 * @correction() - 2.0) / 3.0
+  }
 }

@@ -40,3 +40,17 @@ test "three untwisted conductors can jam from 2.8 to 3.2, whatever the ratio rou
 test "no other lay can" {
   expect Lay.all.filter(lay => wires_in(3, lay, 1, 0.5).can_jam()) == [:cradled]
 }
+
+// Here x is a quarter.
+test "each lay has its own weight correction and crushing share" {
+  all = Lay.all.map(lay => wires_in(5, lay, 1))
+  expect all.map(wires => wires.correction().to_fixed(4))
+    == ["1.0000", "1.0328", "1.0833", "1.0328", "1.1250"]
+  expect all.map(wires => wires.crushing_share().to_fixed(4))
+    == ["1.0000", "0.5164", "0.4167", "0.5164", "0.5625"]
+}
+
+test "the tightest pair that fits has the largest correction" {
+  expect wires_in(1000, :paired, 447.213, 0.001).correction().to_fixed(3) == "1.701"
+  expect wires_in(1000, :paired, 447.214, 0.001).is_too_full()
+}

@@ -1,0 +1,36 @@
+// Turns several conductors into the one cable that the search and the sheet follow.
+//
+// The wires move together, so the bundle is a cable of their whole weight. Wedging multiplies its
+// frictions, and its limits are those at which a conductor or the pulling gear would reach its own.
+import ./job { Cable, Friction, Measure, MeasureOrZero, Strength, SuppliedFriction, Units }
+import ./wires { Wires }
+
+// These are as they were entered. `weight`, `max_tension` and `max_sidewall` are one conductor's.
+pub data Conductors {
+  wires: Wires,
+  weight: Measure,
+  ground_weight: MeasureOrZero = 0.0,
+  max_tension: Measure,
+  max_sidewall: Measure,
+  max_pull: Measure? = none,
+  frictions: List<SuppliedFriction>,
+}
+
+pub fn Conductors.tension_limit(self) -> Strength {
+  borne = @max_tension * F64(@wires.lay.bearers)
+  if @max_pull is some(gear) { min(borne, gear) } else { borne }
+}
+
+pub fn Conductors.cable(self, units: Units, back_tension: MeasureOrZero) -> Cable {
+  Cable {
+    weight: (F64(@wires.lay.conductors) * @weight + @ground_weight) * units.gravity,
+    max_tension: @tension_limit(),
+    max_sidewall: @max_sidewall / @wires.crushing_share(),
+    back_tension,
+  }
+}
+
+pub fn Conductors.corrected_frictions(self) -> List<Friction> {
+  correction = @wires.correction()
+  @frictions.map(friction => friction * correction)
+}
