@@ -60,6 +60,8 @@ pub fn make(job: Job) -> Plan {
     every rival: Setup { not passes(job, rival) }
   }
 
+  if misfit(job) is some((forward, backward)) { return Plan { sheet: none, forward, backward } }
+
   // The search and the sheet round differently. If the sheet refuses a pull, which takes sizes far
   // beyond any real job's, the search tries again without it.
   var refused = List<Pull>()
@@ -84,6 +86,18 @@ pub fn make(job: Job) -> Plan {
     proof plan_is_cheapest(job, refused, Plan { sheet: approved, forward, backward })
     return Plan { sheet: approved, forward, backward }
   }
+}
+
+// Returns why the job's wires can't be pulled in each direction, or none if they fit.
+fn misfit(job: Job) -> (Outcome, Outcome)? {
+  wires = (try job.conductors).wires
+  if wires.is_too_full() { return (:too_full(wires), :too_full(wires)) }
+  if not wires.can_jam() { return none }
+
+  // They only jam in a bend.
+  first = try job.route.angles.find_where(angle => angle != 0)
+  last = try job.route.angles.find_last_where(angle => angle != 0)
+  (:can_jam(wires, 2 * first), :can_jam(wires, 2 * last))
 }
 
 fn search_both_ways(job: Job, refused: [Pull]) -> (Outcome, Outcome) {

@@ -2,6 +2,7 @@ import random
 import ./plain
 import ./rounded
 import ./samples
+import ./wires { Wires }
 
 fn direction_for(lines: Str) -> Direction? {
   job = samples.job_from("weight 2;max-tension 300;max-sidewall 300;friction 0.5;{lines}")
@@ -117,4 +118,35 @@ test "and the cheapest setup without that pull is recommended" {
 test "with no back tension, the search finds that out for itself" {
   expect search.cheapest(knife_edge("", "0"), :forward) == :stuck(5)
   expect make(knife_edge("place M box 7 winch 1", "0")).sheet?.cost == 8
+}
+
+// The limits are far off, and there's a free box on each side of each bend.
+fn easy_job(wires: Wires, turn: Str = "bend 5 radius 9", last: Str = "reel 0 winch 0") -> Job {
+  free = "box 0 winch 0"
+  alone = samples.job_from(
+    "weight 1;max-tension 9999;max-sidewall 9999;friction 0.2;place A reel 0 winch 0;run 1;"
+      + "place B {free};{turn};place C {free};run 1;place D {free};{turn};place E {free};run 1;"
+      + "place F {last}"
+  )
+
+  samples.bundled(alone, wires)
+}
+
+test "no boxes help where the conductors can jam, and each way names its first bend" {
+  wires = Wires { lay: :cradled, diameter: 1, conduit: 3 }
+  chosen = make(easy_job(wires, last: each("reel 0 winch 0", "")))
+  expect chosen.sheet is none
+  expect chosen.forward == :can_jam(wires, 2) and chosen.backward == :can_jam(wires, 6)
+}
+
+test "they don't jam if they're twisted, or there's no bend" {
+  expect make(easy_job(Wires { lay: :triangular, diameter: 1, conduit: 3 })).sheet is not none
+  expect make(easy_job(Wires { lay: :cradled, diameter: 1, conduit: 3 }, "run 1")).sheet is not none
+}
+
+test "that the conduit is too full comes before jamming and access, and needs no bend" {
+  wires = Wires { lay: :cradled, diameter: 1, ground: 0.9, conduit: each(3, 1, 0.5) }
+  chosen = make(easy_job(wires, each("bend 5 radius 9", "run 1"), each("reel 0 winch 0", "")))
+  expect chosen.sheet is none
+  expect chosen.forward == :too_full(wires) and chosen.backward == :too_full(wires)
 }

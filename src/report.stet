@@ -260,5 +260,10 @@ fn verdict(job: Job, outcome: Outcome) -> Text {
     :passes(_, rank) => price_tag(rank.boxes, rank.cost)
     :no_access(lack) => "the {lack.equipment.name} can't stand at {name(job, lack.joint)}"
     :stuck(section) => "no allowed boxes get the cable through {describe(job, section)}"
+    :too_full(wires) =>
+      "the conduit is {wires.fill()}% full, and {wires.allowed_fill()}% is allowed"
+    :can_jam(wires, section) => {
+      "at ratio {wires.ratio()}, the conductors can jam in {describe(job, section)}"
+    }
   }
 }

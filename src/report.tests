@@ -3,6 +3,7 @@ import ./job { Cable, Friction, Place, Run, Units }
 import ./profile { follow }
 import ./route { Route }
 import ./samples
+import ./wires { Wires }
 
 // The plain version builds every cell as a text, and has the library lay the tables out.
 fn plain_text(job: Job, plan: Plan) -> Text {
@@ -114,4 +115,32 @@ test "names line up however wide their letters are" {
   route.push_joint(Place { name: place, winch: 0 })
   cable = Cable { weight: 1.0, max_tension: 9.0, max_sidewall: 9.0, back_tension: 0.0 }
   expect_plain_text(Job { units: :us, cable, frictions: [0.5], route }, page_size)
+}
+
+// The bends are on lines 8 and 10.
+fn two_bends(wires: Wires) -> Job {
+  alone = samples.job_from(
+    "weight 2;max-tension 900;max-sidewall 500;friction 0.25 0.5;place A reel 0;run 100;"
+      + "bend 90 radius 2;run 0;bend 22.5 radius 4;run 0;place B winch 0"
+  )
+
+  samples.bundled(alone, wires)
+}
+
+test "each way says that the conduit is too full, or where the conductors can jam" {
+  full = two_bends(Wires { lay: :single, diameter: 1, conduit: 1 })
+  expect ways(full, plan.make(full)) == """
+    Each way
+      A to B: the conduit is 100.0% full, and 53% is allowed
+      B to A: the conduit is 100.0% full, and 53% is allowed
+
+    """
+
+  wedged = two_bends(Wires { lay: :cradled, diameter: 1, conduit: 3 })
+  expect ways(wedged, plan.make(wedged)) == """
+    Each way
+      A to B: at ratio 3.00, the conductors can jam in the 90° bend on line 8
+      B to A: at ratio 3.00, the conductors can jam in the 22.5° bend on line 10
+
+    """
 }

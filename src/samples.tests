@@ -1,9 +1,11 @@
 // Makes conduits of the sizes that crews meet, with every kind of slope and bend.
 import random { Rng }
+import ./conductors { Conductors }
 import ./job { Bend, Cable, Degrees, Friction, Job, Money, Place, Price, Run, Shape }
 import ./job_file
 import ./profile
 import ./route { Route }
+import ./wires { Wires }
 
 pub fn between(edit rng: Rng, low: F64, high: F64) -> F64 { low + (high - low) * rng.float() }
 
@@ -134,6 +136,20 @@ pub fn job(edit rng: Rng, bends: Int) -> Job {
     frictions: frictions(edit rng),
     route: route(edit rng, all),
   }
+}
+
+// Returns the job with its cable as each one of these wires' conductors.
+pub fn bundled(alone: Job, wires: Wires) -> Job {
+  conductors = Conductors {
+    wires,
+    weight: alone.cable.weight / alone.units.gravity,
+    max_tension: alone.cable.max_tension,
+    max_sidewall: alone.cable.max_sidewall,
+    frictions: alone.frictions.map(friction => friction),
+  }
+
+  cable = conductors.cable(alone.units, alone.cable.back_tension)
+  Job { ..alone, cable, frictions: conductors.corrected_frictions(), conductors }
 }
 
 // Returns a number that's as likely to have one order of magnitude as another.

@@ -23,11 +23,15 @@ import ./reach { NotWorthIt, longest }
 import ./relay
 import ./route { long_route }
 import ./setup { NotAllowed, Pull, Setup }
+import ./wires { Wires }
 
 pub type Outcome =
   | passes(Setup, Rank)
   | no_access(NotAllowed)  // An end doesn't allow the reel or the winch.
   | stuck(section: Int)    // No set of boxes gets the cable's head through this section.
+  // No boxes can help with these two, so plan.stet gives them without a search.
+  | too_full(Wires)
+  | can_jam(Wires, section: Int)  // This is the first bend that the wires meet.
 
 pub spec fn Outcome.cents(self) -> Int? {
   if self is :passes(_, rank) { rank.cost.units } else { none }
