@@ -78,6 +78,11 @@ pub fn Job.friction_range(self) -> (Friction, Friction) {
   (@frictions[0], @frictions[@frictions.size - 1])
 }
 
+// Returns the friction at this position as it was entered, without any weight correction.
+pub fn Job.supplied_friction(self, at: Int) -> Friction {
+  if @conductors is some(entered) { entered.frictions[at] } else { @frictions[at] }
+}
+
 // Returns whether a bend of this angle can lead from one slope to the other. It turns least if it
 // keeps its compass heading, and most if it ends up facing the opposite way.
 pub fn can_join(angle: Angle, entry: Slope, exit: Slope) -> Bool {

@@ -25,7 +25,7 @@ pub type Page =
 // What all of a sheet's pages have to agree on.
 pub type Layout {
   pub readonly pages: List<Page>,
-  headline: Text = "",
+  opening: Text = "",
   ending: Text = "",
   name_width: Size = 0,
   price_width: Size = 0,
@@ -60,11 +60,11 @@ pub fn Layout.new(job: Job, plan: Plan, bytes_a_page: Size = page_size) -> Layou
 
   Layout {
     pages,
-    headline,
+    opening: "{headline}\n{cable_block(job)}",
     ending,
     name_width: widths.0,
     price_width: widths.1,
-    frictions: job.frictions.map(friction => "{friction}"),
+    frictions: List.filled_by(job.frictions.size, at => "{job.supplied_friction(at)}"),
   }
 }
 
@@ -86,7 +86,7 @@ pub fn Layout.write(self, edit out: List<u8>, job: Job, plan: Plan, page: Page) 
     }
     :equipment(start, end) => {
       out.reserve_exact(page_size + page_size / 4)
-      if start == 0 { out.extend("{@headline}\nEquipment\n") }
+      if start == 0 { out.extend("{@opening}Equipment\n") }
       for done in start..end {
         kit = kit_of(job, sheet.pulls[position(sheet, done)])
         @add_item(edit out, job, kit.feed)
@@ -240,6 +240,17 @@ fn headline(job: Job, sheet: Sheet) -> Text {
     + "{price_tag(sheet.pulls.size - 1, sheet.cost)}\n"
 }
 
+// This is empty unless the job has `conductors`.
+fn cable_block(job: Job) -> Text {
+  wires = job.conductors?.wires else return ""
+  ground = if wires.ground is none { "" } else { " and a ground" }
+  "Cable\n"
+    + "  {wires.lay.conductors.with_noun("conductor", "conductors")}{ground}, {wires.lay.name}\n"
+    + "  ratio {wires.ratio()}, fill {wires.fill()}%, "
+    + "weight correction {wires.correction().to_fixed(3)}\n"
+    + "  tension limit {force(job, job.cable.max_tension)}\n\n"
+}
+
 fn most_stressed_bend(job: Job, sheet: Sheet) -> Text {
   crush = sheet.most_stressed_bend() else return "Most stressed bend\n  none: there are no bends\n"
   route = whole(job, sheet.direction)
@@ -248,10 +259,14 @@ fn most_stressed_bend(job: Job, sheet: Sheet) -> Text {
     :backward => length(job, 2 * crush.stretch + 1, route.sections())
   }
 
+  // The crush is the whole bundle's, as are the friction and the limit that go with it.
+  share = if job.conductors is some(entered) { entered.wires.crushing_share() } else { 1.0 }
+  at = job.frictions.find(crush.friction) else panic("the sheet has only the job's frictions")
   "Most stressed bend\n"
     + "  {describe(job, 2 * crush.stretch)}, "
     + "{approach} from {name(job, route.feed_joint())}\n"
-    + "  {force(job, crush.sidewall)}/{job.units.length} at friction {crush.friction}, "
+    + "  {force(job, share * crush.sidewall)}/{job.units.length} "
+    + "at friction {job.supplied_friction(at)}, "
     + "{percent(crush.sidewall, job.cable.max_sidewall)} of the crushing limit\n"
 }
 

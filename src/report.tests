@@ -12,7 +12,7 @@ fn plain_text(job: Job, plan: Plan) -> Text {
   order = if sheet.direction is :forward { forward } else { forward.reversed() }
   var parts: List<Text> = [
     headline(job, sheet),
-    plain_equipment(job, order.map(at => sheet.pulls[at])),
+    cable_block(job) + plain_equipment(job, order.map(at => sheet.pulls[at])),
   ]
   for done, at in order { parts.push(plain_readings(job, sheet, at, done + 1)) }
   parts.push(most_stressed_bend(job, sheet))
@@ -42,7 +42,7 @@ fn plain_readings(job: Job, sheet: Sheet, at: Size, number: Int) -> Text {
   for friction, profile in profiles {
     highest = profile.peaks.max() else panic("a pull has a section")
     rows.push([
-      "{job.frictions[friction]}",
+      "{job.supplied_friction(friction)}",
       force(job, brake),
       force(job, profile.winch),
       force(job, highest),
@@ -143,4 +143,43 @@ test "each way says that the conduit is too full, or where the conductors can ja
       B to A: at ratio 3.00, the conductors can jam in the 22.5° bend on line 10
 
     """
+}
+
+test "a bundle's sheet describes its cable, on whichever page the equipment starts" {
+  (wires, line, figures, limit) = each(
+    (
+      Wires { lay: :single, diameter: 1, conduit: 2 },
+      "1 conductor, single",
+      "2.00, fill 25.0",
+      900,
+    ),
+    (
+      Wires { lay: :single, diameter: 1, ground: 0.2, conduit: 2 },
+      "1 conductor and a ground, single",
+      "2.00, fill 26.0",
+      900,
+    ),
+    (
+      Wires { lay: :diamond, diameter: 1, conduit: 99 },
+      "4 conductors, diamond",
+      "99.00, fill 0.1",
+      2700,
+    ),
+  )
+
+  job = two_bends(wires)
+  expect cable_block(job)
+    == "Cable\n  {line}\n  ratio {figures}%, weight correction 1.000\n  tension limit {limit}.0 lbf\n\n"
+  expect_plain_text(job, each(1, page_size))
+}
+
+// The weight is 8, the frictions are 0.28125 and 0.5625, and the crushing share is 0.5625. So 450
+// lbf goes into the first bend, and 1,089.1 comes out.
+test "it shows the frictions as entered, and what crushes one conductor" {
+  job = two_bends(Wires { lay: :diamond, diameter: 1, conduit: 5 })
+  chosen = plan.make(job)
+  expect Layout(job, chosen).frictions == ["0.25", "0.5"]
+  expect chosen.sheet is some(approved)
+    and most_stressed_bend(job, approved)
+      .ends_with("  306.3 lbf/ft at friction 0.5, 61.3% of the crushing limit\n")
 }
