@@ -1,6 +1,7 @@
 // Reads a job file. README.md describes its lines.
 import parallel
 import ./comments
+import ./conductors { Conductors }
 import ./job {
   Angle, Bend, Cable, Degrees, Equipment, Friction, Job, Measure, MeasureOrZero, Money, Place,
   Price, Run, Slope, SuppliedFriction, Units, can_join,
@@ -8,6 +9,7 @@ import ./job {
 import ./names
 import ./piece { Piece }
 import ./route { Part, Route, long_route }
+import ./wires { Diameter, Lay, Thickness, Wires }
 
 // `line` is none if the mistake is something that the whole file lacks.
 pub data Mistake { line: Int?, message: Text }
@@ -110,6 +112,11 @@ fn Line.price(self, word: Str) -> Price {
   fail @mistake("expected a price from 0 to 1,000,000,000, with up to 2 decimals, not '{word}'")
 }
 
+fn Line.diameter(self, word: Str) -> Diameter {
+  if Thickness.read(word) is some(size) and Diameter.of(size) is some(diameter) { return diameter }
+  fail @mistake("expected a diameter from 0.001 to 1,000, with up to 3 decimals, not '{word}'")
+}
+
 // Returns the one word that follows a setting's name.
 fn Line.value(self) -> Str {
   [_, word] = @words else fail @mistake("expected one value after '{@words[0]}'")
@@ -125,15 +132,51 @@ fn Line.units(self) -> Units {
   Units.from_name(@value()) else fail @mistake("expected 'units metric' or 'units us'")
 }
 
-fn Line.frictions(self) -> List<Friction> {
+fn Line.frictions(self) -> List<SuppliedFriction> {
   if @words.size < 2 {
     fail @mistake("expected one or more values after 'friction'")
   }
 
-  var frictions: List<Friction> = @words[1..].map(word => @friction(word))
+  var frictions = @words[1..].map(word => @friction(word))
   frictions.sort()
   frictions.dedup()
   frictions
+}
+
+// A setting that can only be checked against the others once they've all been read.
+data Given<T> { line: Int, value: T }
+
+data Conductor { lay: Lay, diameter: Diameter }
+data Ground { weight: Measure, diameter: Diameter }
+
+fn Line.given<T>(self, take value: T) -> Given<T> { Given { line: @number, value } }
+
+fn Line.conductor(self) -> Conductor {
+  match @words {
+    [_, count, "diameter", size] => Conductor { lay: @lay(count), diameter: @diameter(size) }
+    [_, count, "diameter", size, "twisted"] => {
+      if @lay(count) is not :cradled { fail @mistake("only three conductors can be twisted") }
+      Conductor { lay: :triangular, diameter: @diameter(size) }
+    }
+    else => fail @mistake("expected 'conductors N diameter D', and perhaps 'twisted'")
+  }
+}
+
+// Returns how this many conductors lie if they aren't twisted.
+fn Line.lay(self, count: Str) -> Lay {
+  match count.to_int() {
+    some(1) => :single
+    some(2) => :paired
+    some(3) => :cradled
+    some(4) => :diamond
+    else => fail @mistake("expected 1 to 4 conductors, not '{count}'")
+  }
+}
+
+fn Line.ground(self) -> Ground {
+  [_, "weight", weight, "diameter", size] =
+    @words else fail @mistake("expected 'ground weight W diameter D'")
+  Ground { weight: @measure(weight), diameter: @diameter(size) }
 }
 
 fn Line.run(self) -> Run {
@@ -180,7 +223,11 @@ pub type Draft {
   max_sidewall: Measure? = none,
   back_tension: MeasureOrZero? = none,
   back_tension_line: Int = 0,
-  frictions: List<Friction>? = none,
+  frictions: List<SuppliedFriction>? = none,
+  conductor: Given<Conductor>? = none,
+  conduit: Given<Diameter>? = none,
+  ground: Given<Ground>? = none,
+  max_pull: Given<Measure>? = none,
   route: Route = Route(),
   open_bend: OpenBend? = none,
   has_place: Bool = false,  // Whether the latest part of the route is a place.
@@ -212,6 +259,10 @@ fn Draft.add_line(edit self, number: Int, bytes: [u8]) {
       @back_tension_line = number
     }
     "friction" => line.set_once(edit @frictions, line.frictions())
+    "conductors" => line.set_once(edit @conductor, line.given(line.conductor()))
+    "conduit" => line.set_once(edit @conduit, line.given(line.diameter(line.value())))
+    "ground" => line.set_once(edit @ground, line.given(line.ground()))
+    "max-pull" => line.set_once(edit @max_pull, line.given(line.measure(line.value())))
     "place" => @add_place(line)
     "run" => @add_run(line)
     "bend" => @add_bend(line)
@@ -348,6 +399,53 @@ fn missing(keyword: Str) -> Mistake {
   Mistake { line: none, message: "the job has no '{keyword}' line" }
 }
 
+// Returns none if the job has no `conductors`. Fails at the first line that the others don't allow.
+fn Draft.wires(self) -> Wires? {
+  var mistakes = List<(Int, Text)>()
+  if @conductor is some(conductor) {
+    if @conduit is none { mistakes.push(conductor.lacks("conductors", "conduit")) }
+    if @ground is some(ground) and ground.value.diameter >= conductor.value.diameter {
+      mistakes.push((ground.line, "the ground has to be thinner than the conductors"))
+    }
+  } else {
+    if @conduit is some(given) { mistakes.push(given.lacks("conduit", "conductors")) }
+    if @ground is some(given) { mistakes.push(given.lacks("ground", "conductors")) }
+    if @max_pull is some(given) { mistakes.push(given.lacks("max-pull", "conductors")) }
+  }
+
+  if mistakes.min() is some((line, message)) { fail Mistake { line, message } }
+  Conductor { lay, diameter } = (try @conductor).value
+  Wires { lay, diameter, ground: @ground?.value.diameter, conduit: (try @conduit).value }
+}
+
+fn Given.lacks(self, keyword: Str, needed: Str) -> (Int, Text) {
+  (@line, "'{keyword}' needs a '{needed}' line")
+}
+
+fn Draft.conductors(self) -> Conductors? {
+  Conductors {
+    wires: try @wires(),
+    weight: @weight else fail missing("weight"),
+    ground_weight: @ground?.value.weight else 0.0,
+    max_tension: @max_tension else fail missing("max-tension"),
+    max_sidewall: @max_sidewall else fail missing("max-sidewall"),
+    max_pull: @max_pull?.value,
+    frictions: @frictions else fail missing("friction"),
+  }
+}
+
+fn Draft.bundle(self, units: Units, conductors: Conductors) -> Cable {
+  cable = conductors.cable(units, @back_tension else 0.0)
+  if cable.back_tension >= cable.max_tension {
+    fail Mistake {
+      line: @back_tension_line,
+      message: "back-tension has to be less than the bundle's tension limit",
+    }
+  }
+
+  cable
+}
+
 fn Draft.cable(self, units: Units) -> Cable {
   weight = @weight else fail missing("weight")
   max_tension = @max_tension else fail missing("max-tension")
@@ -399,13 +497,13 @@ pub fn Draft.finish<T: Owned>(take self, work: pure fn(Job) -> T) -> (Job, T) {
   claim if succeeds { identical(result.1, work(result.0)) }
 
   @end_line()
-  (units, cable, frictions) = @settings() catch e {
+  (units, cable, frictions, conductors) = @settings() catch e {
     check_names(@route)
     fail e
   }
 
   // allow(slow-guard): It looks through the frictions once.
-  job = Job { units, cable, frictions, route: @route }
+  job = Job { units, cable, frictions, route: @route, conductors }
   if job.route.size() < long_route {
     check_names(job.route)
     made = work(job)
@@ -417,12 +515,17 @@ pub fn Draft.finish<T: Owned>(take self, work: pure fn(Job) -> T) -> (Job, T) {
 }
 
 // Fails if the file lacks something, or its places make no sense.
-fn Draft.settings(self) -> (Units, Cable, List<Friction>) {
+fn Draft.settings(self) -> (Units, Cable, List<Friction>, Conductors?) {
   claim if succeeds { @open_bend is none }
 
   units = @units else fail missing("units")
-  cable = @cable(units)
-  frictions = @frictions else fail missing("friction")
+  conductors = @conductors()
+  (cable, frictions): (Cable, List<Friction>) = if conductors is some(entered) {
+    (@bundle(units, entered), entered.corrected_frictions())
+  } else {
+    (@cable(units), (@frictions else fail missing("friction")).map(friction => friction))
+  }
+
   @check_route()
-  (units, cable, frictions)
+  (units, cable, frictions, conductors)
 }

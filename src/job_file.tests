@@ -125,6 +125,87 @@ test "refuses places that make no sense" {
     == "8: the reel can only stand at an end of the route"
 }
 
+const short_route = "place A;run 1;place B"
+
+test "reads the settings for several conductors, wherever they are" {
+  job = read(
+    "ground weight 0.5 diameter 0.25\n{header}place A\nconduit 5\nrun 1\n"
+      + "max-pull 2000\nplace B\nconductors 3 diameter 1.001 twisted"
+  )
+
+  expect job.conductors == Conductors {
+    wires: Wires { lay: :triangular, diameter: 1.001, ground: 0.25, conduit: 5 },
+    weight: 2.0,
+    ground_weight: 0.5,
+    max_tension: 900.0,
+    max_sidewall: 500.0,
+    max_pull: 2000.0,
+    frictions: [0.2, 0.5],
+  }
+}
+
+test "refuses conductors that it doesn't understand" {
+  count = each("0", "5", "-1", "2.5", "three")
+  expect mistake_in("conductors {count} diameter 1")
+    == "6: expected 1 to 4 conductors, not '{count}'"
+  expect mistake_in("conductors {each(1, 2, 4)} diameter 1 twisted")
+    == "6: only three conductors can be twisted"
+  expect mistake_in("conductors {each("", "3", "3 size 1", "3 diameter 1 braided")}")
+    == "6: expected 'conductors N diameter D', and perhaps 'twisted'"
+}
+
+test "refuses a diameter, a ground or a max-pull that's out of range or misspelled" {
+  size = each("0", "-1", "1000.001", "0.0005", "1.0001", "nan")
+  expect mistake_in("{each("conductors 2 diameter", "conduit", "ground weight 1 diameter")} {size}")
+    == "6: expected a diameter from 0.001 to 1,000, with up to 3 decimals, not '{size}'"
+  expect ["max-pull 0", "ground weight 0 diameter 1"].all(
+    line => mistake_in(line) == "6: expected a number from 0.001 to 1,000,000,000, not '0'"
+  )
+  expect mistake_in("ground diameter 1 weight 1") == "6: expected 'ground weight W diameter D'"
+  expect mistake_in("conduit 2 in") == "6: expected one value after 'conduit'"
+}
+
+test "refuses each of their settings a second time" {
+  line = each("conductors 1 diameter 1", "conduit 2", "ground weight 1 diameter 1", "max-pull 9")
+  expect mistake_in("{line};{line}") == "7: '{line.cut(' ').0}' was already given"
+}
+
+test "refuses the first line that lacks what it needs" {
+  lines: List<Text> = ["conduit 2", "ground weight 1 diameter 0.5", "max-pull 9"]
+  (first, second) = (each(0..3), each(0..3))
+  rest = if first == second { "" } else { lines[second][..] }
+  expect mistake_in("{short_route};{lines[first]};{rest}")
+    == "9: '{lines[first].cut(' ').0}' needs a 'conductors' line"
+  expect mistake_in("{lines[1]};{lines[2]};conductors 2 diameter 1;{short_route}")
+    == "8: 'conductors' needs a 'conduit' line"
+}
+
+test "refuses a ground that isn't thinner, whether it comes first or last" {
+  (ground, rest) = ("ground weight 1 diameter {each("1", "1.001")}", "conductors 2 diameter 1")
+  message = "the ground has to be thinner than the conductors"
+  expect mistake_in("{ground};{rest};{each("conduit 9", "conduit 1", "")};{short_route}")
+    == "6: {message}"
+  expect mistake_in("{rest};conduit 9;{short_route};{ground}") == "11: {message}"
+  expect mistake_in("{rest};{ground};{short_route}") == "6: 'conductors' needs a 'conduit' line"
+  expect mistake_in("{rest};conduit 9;{short_route};ground weight 9 diameter 0.999") == "none"
+}
+
+test "a bundle's back tension is held to the bundle's limit, and not to one conductor's" {
+  pair = "conductors 2 diameter 1;conduit 9;{short_route}"
+  expect mistake_in("back-tension 1799;{pair}") == "none"
+  expect mistake_in("back-tension {each("1800", "100;max-pull 100")};{pair}")
+    == "6: back-tension has to be less than the bundle's tension limit"
+}
+
+test "a job with conductors needs the other settings as much as any" {
+  keyword = each("units", "weight", "max-tension", "max-sidewall", "friction")
+  rest = "conductors 2 diameter 1\nconduit 9\nplace A\nrun 1\nplace B"
+  expect read(header.replace(keyword, "#") + rest) fails Mistake {
+    line: none,
+    message: "the job has no '{keyword}' line",
+  }
+}
+
 test "a damaged file is read or refused, and never panics" (position: u16, new_byte: u8?) {
   route = "place A reel 1\nrun 1\nbend 90 radius 1\nplace B box 2\nrun 1 slope 9\nplace C winch 3"
   var input = concat([header, route])

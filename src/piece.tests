@@ -14,6 +14,7 @@ fn account(read: fn() -> Job fails job_file.Mistake) -> Text {
   found = read() catch e { return "{e.line else 0}: {e.message}" }
   route = found.route
   var text = "{found.units} {found.cable} {found.frictions}\n"
+  if found.conductors is some(entered) { text.add("{entered.wires}\n") }
   for joint in 0..route.joints() {
     if route.place(joint) is some(place) {
       prices = [place.reel, place.winch, place.box].map(price => price?.units else -1)
@@ -75,6 +76,13 @@ test "and so is any short word" (word: [u8; 7], size: u8) {
   )
 
   expect_same_reading("{header}{lines}\n{footer}", 1000)
+}
+
+test "the settings for several conductors aren't lost in the middle of a route" {
+  settings =
+    "conductors 3 diameter 1;conduit 4;ground weight 1 diameter {each("0.5", "1")};max-pull 9;"
+  lines = settings.replace(";", "\nbend 5 radius 1\nrun 1\nrun 2\n")
+  expect_same_reading("{header}{lines}{footer}", each(7, 100, 1000))
 }
 
 fn pick(edit rng: Rng, choices: [Str]) -> Str { rng.choice(choices) else panic("there are some") }
