@@ -103,6 +103,45 @@ and its sheet has
 
 The lowest friction sets the brake, and the highest multiplies it most. So a narrower range of frictions, where it's known, can save boxes. With `friction 0.35 0.5`, the first example goes down from the plant room with one box, and costs 1,250.00.
 
+## Several conductors
+Conductors that are pulled together wedge against the wall, share the load unevenly, and can jam. With a `conductors` line, `weight`, `max-tension` and `max-sidewall` describe one conductor. The bundle weighs as much as all of them and the ground, and the back tension, the brake and the readings are the bundle's. examples/conductors.job starts with
+
+    units us
+    conductors 3 diameter 0.949
+    ground weight 0.2 diameter 0.378
+    conduit 3.068
+    weight 1.66
+    max-tension 4000
+    max-sidewall 500
+
+and its sheet has this before "Equipment":
+
+    Cable
+      3 conductors and a ground, cradled
+      ratio 3.23, fill 30.3%, weight correction 1.267
+      tension limit 8000.0 lbf
+
+Here x is diameter / (conduit − diameter).
+
+| Conductors | Lay | Weight correction c | Crushing share | Load bearers |
+|-|-|-|-|-|
+| 1 | single | 1 | 1 | 1 |
+| 2 | paired | 1/√(1−x²) | c/2 | 2 |
+| 3 | cradled | 1+4x²/3 | (3c−2)/3 | 2 |
+| 3 twisted | triangular | 1/√(1−x²) | c/2 | 3 |
+| 4 | diamond | 1+2x² | c/2 | 3 |
+
+- Every friction is multiplied by c, in runs and bends, and for the brake too. The sheet shows frictions as they were entered.
+- A bend crushes a conductor with the crushing share times the tension, divided by its radius. "Most stressed bend" shows that.
+- The tension limit is `max-tension` times the load bearers, or `max-pull` if that's lower. It holds everywhere, and "of limit" refers to it.
+- Fill is the wires' cross-section as a share of the conduit's. At most 53% is allowed for one wire, 31% for two and 40% for more, counting the ground.
+- The ratio is the conduit's diameter divided by a conductor's. From 2.8 to 3.2 inclusive, three untwisted conductors can jam in any bend, with or without a ground.
+
+Fill and ratio are compared exactly. Fill is shown rounded up to a tenth, and the ratio to the nearest hundredth, halves up. If the conduit is too full, or else the conductors can jam, no setup passes, whatever the boxes. Both lines of "Each way" then say so, and for a jam each names the first bend in its direction:
+
+    A to B: the conduit is 31.1% full, and 31% is allowed
+    A to B: at ratio 3.20, the conductors can jam in the 90° bend on line 10
+
 ## The job file
 | Line | Meaning |
 |-|-|
@@ -112,6 +151,10 @@ The lowest friction sets the brake, and the highest multiplies it most. So a nar
 | `max-sidewall P` | The sideways crushing limit, on the tension in a bend divided by its radius |
 | `back-tension T` | The drag with which the cable enters each pull. It's 0 if left out |
 | `friction F...` | One or more values, from 0.001 to 2. A setup has to pass at all of them |
+| `conductors N diameter D [twisted]` | 1 to 4 alike, each D across. Only three may be twisted. It needs `conduit`, and the next three need it |
+| `conduit D` | The inside diameter, throughout. Diameters are in mm or inches, from 0.001 to 1,000, with up to three decimals |
+| `ground weight W diameter D` | One thinner wire, which adds only weight and fill |
+| `max-pull T` | What the grip, rope and winch can bear |
 | `run LENGTH [slope DEGREES]` | A straight run, from -90 (straight down) to 90 (straight up). It's level if no slope is given |
 | `bend DEGREES radius R` | A bend of up to 180 degrees. The runs on each side give its slopes, so put `run 0` between two bends |
 | `place NAME [reel PRICE] [winch PRICE] [box PRICE]` | A place with a one-word name. Equipment is allowed only if it has a price here, which may be 0 |

@@ -8,6 +8,8 @@ const example_job: [u8] = embed "../examples/plant-room.job"
 const example_sheet: [u8] = embed "../examples/plant-room.sheet"
 const roof_job: [u8] = embed "../examples/roof.job"
 const roof_sheet: [u8] = embed "../examples/roof.sheet"
+const conductors_job: [u8] = embed "../examples/conductors.job"
+const conductors_sheet: [u8] = embed "../examples/conductors.sheet"
 
 fn with_tool(scene: fn()) {
   scenarios.run(main, autostart: false, files: [("job", example_job.utf8_lossy())], scene)
@@ -29,6 +31,13 @@ test "and that of the example with a braked pull" with scenarios {
   with_tool(() => {
     expect run_command("", input: roof_job.utf8_lossy())
       == CommandResult { stdout: roof_sheet.utf8_lossy() }
+  })
+}
+
+test "and that of the example with several conductors" with scenarios {
+  with_tool(() => {
+    write_file("feeder.job", conductors_job)
+    expect run_command("feeder.job") == CommandResult { stdout: conductors_sheet.utf8_lossy() }
   })
 }
 
@@ -274,6 +283,318 @@ test "other comments are still comments" with scenarios {
 
   with_tool(() => {
     expect run_command("", input: input) == CommandResult { stdout: expected }
+  })
+}
+
+test "conductors that can jam aren't pulled, and each way names its first bend" with scenarios {
+  input = """
+    units us
+    conductors 3 diameter 0.7
+    conduit 2.24
+    weight 0.85
+    max-tension 2000
+    max-sidewall 500
+    friction 0.2 0.35
+    place Switchgear reel 80 winch 150
+    run 90
+    bend 90 radius 3
+    run 60
+    place Corridor box 450 winch 120
+    run 40
+    bend 45 radius 3
+    run 35
+    bend 90 radius 2
+    run 20
+    place Panel winch 200
+
+    """
+
+  expected = """
+    No setup passes. Don't pull this cable.
+
+    Each way
+      Switchgear to Panel: at ratio 3.20, the conductors can jam in the 90° bend on line 10
+      Panel to Switchgear: at ratio 3.20, the conductors can jam in the 90° bend on line 16
+
+    """
+
+  with_tool(() => {
+    expect run_command("", input: input) == CommandResult { exit_code: 1, stdout: expected }
+  })
+}
+
+test "twisted ones are, and max-pull lowers their limit" with scenarios {
+  input = """
+    units us
+    conductors 3 diameter 0.7 twisted
+    conduit 2.24
+    weight 0.85
+    max-tension 2000
+    max-sidewall 500
+    friction 0.2 0.35
+    max-pull 1000
+    place Switchgear reel 80 winch 150
+    run 92
+    bend 90 radius 3
+    run 60
+    place Corridor box 450 winch 120
+    run 40
+    bend 45 radius 3
+    run 35
+    bend 90 radius 2
+    run 20
+    place Panel winch 200
+
+    """
+
+  expected = """
+    Feed the cable in at Switchgear, and pull it toward Panel.
+    257.2 ft, 1 pull, 0 boxes, cost 280.00
+
+    Cable
+      3 conductors, triangular
+      ratio 3.20, fill 29.3%, weight correction 1.123
+      tension limit 1000.0 lbf
+
+    Equipment
+      reel   Switchgear   80.00
+      winch  Panel       200.00
+
+    Pull 1: Switchgear to Panel, 257.2 ft
+      friction  at feed  winch reading    highest  of limit
+      0.2       0.0 lbf      264.8 lbf  264.8 lbf     26.5%
+      0.35      0.0 lbf      769.9 lbf  769.9 lbf     77.0%
+
+    Most stressed bend
+      the 90° bend on line 17, 234.1 ft from Switchgear
+      210.5 lbf/ft at friction 0.35, 42.1% of the crushing limit
+
+    Each way
+      Switchgear to Panel: 0 boxes, cost 280.00
+      Panel to Switchgear: the reel can't stand at Panel
+
+    """
+
+  with_tool(() => {
+    expect run_command("", input: input) == CommandResult { stdout: expected }
+  })
+}
+
+test "a bundle's brake and crushing are worked out with its weight correction" with scenarios {
+  input = """
+    units metric
+    weight 2.4
+    max-tension 9500
+    max-sidewall 7300
+    friction 0.2 0.35
+    conductors 4 diameter 24
+    ground weight 0.95 diameter 16
+    conduit 80
+    place Roof reel 200 winch 260
+    run 3
+    bend 90 radius 1
+    run 20.5 slope -90
+    bend 90 radius 1
+    run 15
+    place Hall box 300 winch 100
+    run 30
+    bend 90 radius 1
+    run 13
+    place Switchroom reel 900 winch 150
+
+    """
+
+  expected = """
+    Feed the cable in at Roof, and pull it toward Switchroom.
+    86.2 m, 1 pull, 0 boxes, cost 350.00
+
+    Cable
+      4 conductors and a ground, diamond
+      ratio 3.33, fill 40.0%, weight correction 1.367
+      tension limit 28500.0 N
+
+    Equipment
+      reel   Roof        200.00
+      winch  Switchroom  150.00
+
+    Pull 1: Roof to Switchroom, 86.2 m
+      friction   at feed  winch reading   highest  of limit
+      0.2       1402.4 N       2331.7 N  2331.7 N      8.2%
+      0.35      1402.4 N       9866.7 N  9866.7 N     34.6%
+      The cable can run away. Hold it back at Roof with 1402.4 N throughout.
+      Brake no harder, since every bend multiplies that too.
+
+    Most stressed bend
+      the 90° bend on line 17, 71.6 m from Roof
+      6305.5 N/m at friction 0.35, 86.4% of the crushing limit
+
+    Each way
+      Roof to Switchroom: 0 boxes, cost 350.00
+      Switchroom to Roof: 1 box, cost 1,560.00
+
+    """
+
+  with_tool(() => {
+    expect run_command("", input: input) == CommandResult { stdout: expected }
+  })
+}
+
+test "a conduit that's a little too full for two wires passes nothing" with scenarios {
+  input = """
+    units metric
+    conductors 2 diameter 19.69
+    conduit 50
+    weight 1.5
+    max-tension 10000
+    max-sidewall 4400
+    friction 0.3
+    place A reel 10
+    run 20
+    bend 90 radius 0.6
+    run 10
+    place B winch 5
+
+    """
+
+  expected = """
+    No setup passes. Don't pull this cable.
+
+    Each way
+      A to B: the conduit is 31.1% full, and 31% is allowed
+      B to A: the conduit is 31.1% full, and 31% is allowed
+
+    """
+
+  with_tool(() => {
+    expect run_command("", input: input) == CommandResult { exit_code: 1, stdout: expected }
+  })
+}
+
+test "a ground makes that three wires, which may fill more" with scenarios {
+  input = """
+    units metric
+    conductors 2 diameter 19.69
+    conduit 50
+    weight 1.5
+    max-tension 10000
+    max-sidewall 4400
+    friction 0.3
+    place A reel 10
+    run 23
+    bend 90 radius 0.7
+    run 10
+    place B winch 5
+    ground weight 0.3 diameter 9
+
+    """
+
+  expected = """
+    Feed the cable in at A, and pull it toward B.
+    34.1 m, 1 pull, 0 boxes, cost 15.00
+
+    Cable
+      2 conductors and a ground, paired
+      ratio 2.54, fill 34.3%, weight correction 1.315
+      tension limit 20000.0 N
+
+    Equipment
+      reel   A  10.00
+      winch  B   5.00
+
+    Pull 1: A to B, 34.1 m
+      friction  at feed  winch reading  highest  of limit
+      0.3         0.0 N        674.2 N  674.2 N      3.4%
+
+    Most stressed bend
+      the 90° bend on line 10, 23.0 m from A
+      513.4 N/m at friction 0.3, 11.7% of the crushing limit
+
+    Each way
+      A to B: 0 boxes, cost 15.00
+      B to A: the reel can't stand at B
+
+    """
+
+  with_tool(() => {
+    expect run_command("", input: input) == CommandResult { stdout: expected }
+  })
+}
+
+test "with no bends nothing jams, and a friction of 2 is corrected like any other" with scenarios {
+  input = """
+    units us
+    conductors 3 diameter 1
+    conduit 3
+    weight 1.5
+    max-tension 1000
+    max-sidewall 500
+    friction 0.5 2
+    place A reel 10 winch 5
+    run 100
+    place Mid box 300 winch 40
+    run 80
+    place B reel 20 winch 5
+
+    """
+
+  expected = """
+    Feed the cable in at A, and pull it toward B.
+    180.0 ft, 2 pulls, 1 box, cost 355.00
+
+    Cable
+      3 conductors, cradled
+      ratio 3.00, fill 33.4%, weight correction 1.333
+      tension limit 2000.0 lbf
+
+    Equipment
+      reel   A     10.00
+      winch  Mid   40.00
+      box    Mid  300.00
+      winch  B      5.00
+
+    Pull 1: A to Mid, 100.0 ft
+      friction  at feed  winch reading     highest  of limit
+      0.5       0.0 lbf      300.0 lbf   300.0 lbf     15.0%
+      2         0.0 lbf     1200.0 lbf  1200.0 lbf     60.0%
+
+    Pull 2: Mid to B, 80.0 ft
+      friction  at feed  winch reading    highest  of limit
+      0.5       0.0 lbf      240.0 lbf  240.0 lbf     12.0%
+      2         0.0 lbf      960.0 lbf  960.0 lbf     48.0%
+
+    Most stressed bend
+      none: there are no bends
+
+    Each way
+      A to B: 1 box, cost 355.00
+      B to A: 1 box, cost 365.00
+
+    """
+
+  with_tool(() => {
+    expect run_command("", input: input) == CommandResult { stdout: expected }
+  })
+}
+
+test "a ground that isn't thinner is refused with its line" with scenarios {
+  input = """
+    units us
+    ground weight 0.85 diameter 0.711
+    conductors 2 diameter 0.711
+    conduit 2.067
+    weight 0.85
+    max-tension 2000
+    max-sidewall 500
+    friction 0.35
+    place A reel 10
+    run 50
+    place B winch 5
+
+    """
+
+  stderr = "whichend: line 2: the ground has to be thinner than the conductors\n"
+  with_tool(() => {
+    expect run_command("", input: input) == CommandResult { exit_code: 2, stderr }
   })
 }
 
