@@ -130,6 +130,15 @@ fn largest_share(shapes: [Shape], cable: Cable, rows: [Tensions]) -> F64 {
 // Tries every set of boxes. Returns the least cost, and the fewest boxes at that cost, of the
 // setups whose pulls all have a braked load below `allowed`.
 pub fn cheapest(job: Job, direction: Direction, allowed: F64) -> (Money, Int)? {
+  cheapest_where(job, direction, shapes => braked_load(shapes, job.cable, job.frictions) < allowed)
+}
+
+// The same for any test of a pull. It looks only at the job's route.
+pub fn cheapest_where(
+  job: Job,
+  direction: Direction,
+  is_safe: fn([Shape]) -> Bool,
+) -> (Money, Int)? {
   var shapes = List.filled_by(2 * job.route.size(), section => job.route.shape(section))
   var places =
     List.filled_by(shapes.size + 1, at => if at % 2 == 0 { job.route.place(at / 2) } else { none })
@@ -153,9 +162,7 @@ pub fn cheapest(job: Job, direction: Direction, allowed: F64) -> (Money, Int)? {
     for stop in stops {
       if places[stop]?.winch is some(price) { cost += price } else { is_good = false }
       if places[stop]?.box is some(price) { cost += price }
-      if not passes.has((start, stop)) {
-        passes[(start, stop)] = braked_load(shapes[start..stop], job.cable, job.frictions) < allowed
-      }
+      if not passes.has((start, stop)) { passes[(start, stop)] = is_safe(shapes[start..stop]) }
 
       if passes.get((start, stop)) == false { is_good = false }
       start = stop
@@ -173,4 +180,72 @@ fn turned_around(shape: Shape) -> Shape {
     :run(run) => :run(Run { length: run.length, slope: -run.slope })
     :bend(bend) => :bend(Bend { ..bend, entry: -bend.exit, exit: -bend.entry })
   }
+}
+
+// A metric job's settings for several conductors, as they're written. Diameters are whole mm.
+pub data Bundle {
+  count: Int,
+  is_twisted: Bool,
+  diameter: Int,
+  conduit: Int,
+  ground_diameter: Int,  // This and its weight are 0 if there's no ground.
+  ground_weight: F64,
+  weight: F64,
+  max_tension: F64,
+  max_sidewall: F64,
+  max_pull: F64?,
+  back_tension: F64,
+  frictions: List<F64>,
+}
+
+pub fn Bundle.is_too_full(self) -> Bool {
+  wires = if @ground_diameter > 0 { @count + 1 } else { @count }
+  percent = if wires > 2 { 40 } else if wires == 2 { 31 } else { 53 }
+  100 * (@count * @diameter.pow(2) + @ground_diameter.pow(2)) > percent * @conduit.pow(2)
+}
+
+pub fn Bundle.can_jam(self) -> Bool {
+  @count == 3 and not @is_twisted and 14 * @diameter <= 5 * @conduit <= 16 * @diameter
+}
+
+// Returns the weight correction, the crushing share and the load bearers.
+fn Bundle.factors(self) -> (F64, F64, F64) {
+  squared = (F64(@diameter) / F64(@conduit - @diameter)).powi(2)
+  if @count == 1 { return (1.0, 1.0, 1.0) }
+  if @count == 4 { return (1.0 + 2.0 * squared, 0.5 + squared, 3.0) }
+  if @count == 3 and not @is_twisted {
+    return (1.0 + squared / 0.75, (1.0 + 4.0 * squared) / 3.0, 2.0)
+  }
+
+  correction = (1.0 - squared).pow(-0.5)
+  (correction, 0.5 * correction, F64(@count))
+}
+
+pub fn Bundle.bearers(self) -> F64 { @factors().2 }
+
+// The highest tension in a pull, and the hardest that one conductor is crushed in it.
+pub data Worst { tension: F64, sidewall: F64 }
+
+pub fn Bundle.worst(self, shapes: [Shape]) -> Worst {
+  (correction, share, _) = @factors()
+  weight = 9.80665 * (@ground_weight + @weight * F64(@count))
+  whole = Cable { weight, max_tension: 1.0, max_sidewall: 1.0, back_tension: @back_tension }
+  var worst = Worst { tension: 0.0, sidewall: 0.0 }
+  for row in braked(shapes, whole, @frictions.map(friction => correction * friction)) {
+    for at, peak in row.peaks {
+      worst.tension = max(worst.tension, peak)
+      if shapes[at] is :bend(bend) {
+        worst.sidewall = max(worst.sidewall, share * peak / bend.radius)
+      }
+    }
+  }
+
+  worst
+}
+
+// Returns the largest share of any limit that a pull reaches, with its brake set.
+pub fn Bundle.load(self, shapes: [Shape]) -> F64 {
+  worst = @worst(shapes)
+  on_gear = worst.tension / (@max_pull else F64.infinity())
+  max(on_gear, max(worst.tension / @bearers() / @max_tension, worst.sidewall / @max_sidewall))
 }

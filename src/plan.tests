@@ -1,5 +1,6 @@
 import random
 import ./plain
+import ./reach
 import ./rounded
 import ./samples
 import ./wires { Wires }
@@ -149,4 +150,55 @@ test "that the conduit is too full comes before jamming and access, and needs no
   chosen = make(easy_job(wires, each("bend 5 radius 9", "run 1"), each("reel 0 winch 0", "")))
   expect chosen.sheet is none
   expect chosen.forward == :too_full(wires) and chosen.backward == :too_full(wires)
+}
+
+// The plain version works from the settings as they were written, and never sees the job's cable.
+fn expect_plain_bundle(seed: u32) {
+  var rng = random.new(seed)
+  (entered, bends) = (samples.bundle(edit rng), rng.below(4))
+  shapes = samples.shapes(edit rng, bends)
+  job = samples.job_for(entered, samples.route(edit rng, shapes))
+  chosen = make(job)
+  expect (chosen.forward is :too_full(_)) == entered.is_too_full()
+  if entered.is_too_full() or (entered.can_jam() and bends > 0) {
+    expect chosen.sheet is none
+    return
+  }
+
+  for direction in Direction.all {
+    (cost, _) =
+      plain.cheapest_where(job, direction, pull => entered.load(pull) < 0.999) else continue
+    expect chosen.sheet is some(approved) and approved.cost <= cost
+  }
+
+  approved = chosen.sheet else return
+  for pull in approved.pulls { expect entered.load(pull.shapes(job)) < 1.001 }
+}
+
+test "a bundle gets the cheapest setup that harms neither a conductor nor the gear" (seed: u32) {
+  expect_plain_bundle(seed)
+}
+
+// Random limits are seldom this close, so the last test could miss a factor that's a little off.
+test "each of a bundle's limits passes a pull just under it, and not just over it" (seed: u32) {
+  var rng = random.new(seed), entered = samples.bundle(edit rng)
+  if entered.is_too_full() or entered.can_jam() { return }
+  shapes = samples.shapes(edit rng, 2)
+  route = samples.route(edit rng, shapes)
+  entered = plain.Bundle { ..entered, max_tension: 1e9, max_sidewall: 1e9, max_pull: none }
+  worst = entered.worst(shapes)
+  (factor, passes) = each((1.002, true), (0.998, false))
+  match each(0..3) {
+    0 => entered.max_pull = factor * worst.tension
+    1 => entered.max_sidewall = factor * worst.sidewall
+    else => entered.max_tension = factor * worst.tension / entered.bearers()
+  }
+
+  // A back tension that's over the limit is a mistake in the file, and that passes nothing either.
+  job = samples.job_for(entered, route) catch _ {
+    expect not passes
+    return
+  }
+
+  expect (reach.find(job, :forward).stretches[0] == job.route.size()) == passes
 }

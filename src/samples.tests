@@ -3,6 +3,7 @@ import random { Rng }
 import ./conductors { Conductors }
 import ./job { Bend, Cable, Degrees, Friction, Job, Money, Place, Price, Run, Shape }
 import ./job_file
+import ./plain
 import ./profile
 import ./route { Route }
 import ./wires { Wires }
@@ -136,6 +137,41 @@ pub fn job(edit rng: Rng, bends: Int) -> Job {
     frictions: frictions(edit rng),
     route: route(edit rng, all),
   }
+}
+
+// Most of these fit their conduit, some only just, and some can jam.
+pub fn bundle(edit rng: Rng) -> plain.Bundle {
+  (count, diameter, one) = (1 + rng.below(4), 5 * (1 + rng.below(4)), cable(edit rng))
+  has_ground = rng.chance(0.5)
+  plain.Bundle {
+    count,
+    is_twisted: count == 3 and rng.chance(0.3),
+    diameter,
+    conduit: diameter * (10 + 4 * count + rng.below(20)) / 10,
+    ground_diameter: if has_ground { 1 + rng.below(diameter - 1) } else { 0 },
+    ground_weight: if has_ground { between(edit rng, 0.01, 0.1) * one.weight } else { 0.0 },
+    weight: one.weight / 9.8,
+    max_tension: 3.0 * one.max_tension,
+    max_sidewall: 3.0 * one.max_sidewall,
+    max_pull: if rng.chance(0.5) { between(edit rng, 1.0, 9.0) * one.max_tension } else { none },
+    back_tension: one.back_tension,
+    frictions: frictions(edit rng).map(friction => friction),
+  }
+}
+
+// Writes the settings out and reads them, as a job for this route.
+pub fn job_for(entered: plain.Bundle, take conduit: Route) -> Job {
+  twist = if entered.is_twisted { "twisted" } else { "" }
+  var lines = "units metric;conductors {entered.count} diameter {entered.diameter} {twist};"
+    + "conduit {entered.conduit};weight {entered.weight};max-tension {entered.max_tension};"
+    + "max-sidewall {entered.max_sidewall};back-tension {entered.back_tension};"
+    + "friction {entered.frictions.map(friction => "{friction}").join(" ")};"
+  if entered.max_pull is some(gear) { lines.add("max-pull {gear};") }
+  if entered.ground_diameter > 0 {
+    lines.add("ground weight {entered.ground_weight} diameter {entered.ground_diameter};")
+  }
+
+  Job { ..job_file.read("{lines}place A;run 1;place B".replace(";", "\n")), route: conduit }
 }
 
 // Returns the job with its cable as each one of these wires' conductors.
