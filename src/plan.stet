@@ -10,12 +10,13 @@ import ./route { long_route }
 import ./search { Outcome, are_scouts_right, is_trusted }
 import ./setup { Pull, Setup, is_safe }
 import ./sheet { Sheet }
+import ./wedging { fits }
 
 // `sheet` is none if no setup passes.
 pub data Plan { sheet: Sheet?, forward: Outcome, backward: Outcome }
 
 pub spec fn Plan.is_sound(self, job: Job) -> Bool {
-  if @sheet is some(approved) { approved.is_sound(job) }
+  if @sheet is some(approved) { approved.is_sound(job) and fits(job) }
 }
 
 // Whether the sheet is for this outcome's setup, at its cost.
@@ -30,9 +31,11 @@ spec fn is_no_dearer(chosen: Sheet?, outcome: Outcome) -> Bool {
   if outcome is :passes(_, rank) { chosen is some(approved) and approved.cost <= rank.cost }
 }
 
-// A setup passes if it has access, and its pulls are safe and clear the limits by the margin.
+// A setup passes if the wires fit, it has access, and its pulls are safe and clear the limits by
+// the margin.
 pub spec fn passes(job: Job, setup: Setup) -> Bool {
-  is_an_option(job, setup, [])
+  fits(job)
+    and is_an_option(job, setup, [])
     and every number in 0..setup.boxes.size + 1 { is_safe(job, setup.pull(job, number)) }
 }
 
@@ -90,6 +93,9 @@ pub fn make(job: Job) -> Plan {
 
 // Returns why the job's wires can't be pulled in each direction, or none if they fit.
 fn misfit(job: Job) -> (Outcome, Outcome)? {
+  claim (result is none) == fits(job)
+  claim result is not some((:passes(_, _), _) | (_, :passes(_, _)))
+
   wires = (try job.conductors).wires
   if wires.is_too_full() { return (:too_full(wires), :too_full(wires)) }
   if not wires.can_jam() { return none }

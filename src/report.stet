@@ -261,7 +261,8 @@ fn most_stressed_bend(job: Job, sheet: Sheet) -> Text {
 
   // The crush is the whole bundle's, as are the friction and the limit that go with it.
   share = if job.conductors is some(entered) { entered.wires.crushing_share() } else { 1.0 }
-  at = job.frictions.find(crush.friction) else panic("the sheet has only the job's frictions")
+  at = job.frictions.find_where(friction => friction == crush.friction)
+    else panic("the sheet has only the job's frictions")
   "Most stressed bend\n"
     + "  {describe(job, 2 * crush.stretch)}, "
     + "{approach} from {name(job, route.feed_joint())}\n"

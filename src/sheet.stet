@@ -1,6 +1,7 @@
 // Works a setup out in full, and approves it only if it keeps the rules. Nothing here trusts the
 // search, and only this module can make a Sheet.
 import parallel
+import ./conductors { Conductors }
 import ./crush { Crush }
 import ./job { Cable, Direction, Friction, Job, Money }
 import ./physics { Trial }
@@ -13,6 +14,7 @@ import ./setup {
 }
 import ./sweep { Readings, Rows, most_pulls }
 import ./vector { width }
+import ./wedging { correction_of, fits, spares }
 
 // What `most_pulls` pulls cost, and their readings at each `width` of the job's frictions.
 data Batch { cost: Money, readings: List<Rounded> }
@@ -97,6 +99,16 @@ pub proof fn feed_is_the_least_that_holds(job: Job, pull: Pull, friction: Fricti
   } by {
     prove trial_of(job, pull, other).peak(0) < job.cable.max_tension
   }
+}
+
+// For a job with `conductors`, this is what a safe pull means in the numbers that were entered.
+pub proof fn conductors_are_spared(job: Job, entered: Conductors, pull: Pull, supplied: F64) {
+  spec trial = trial_of(job, pull, supplied * correction_of(entered.wires))
+
+  require job.conductors == entered, entered.frictions.any(friction => friction == supplied)
+  require fits(job), is_safe(job, pull)
+
+  claim every at, section in trial.sections { spares(entered, section, trial.peak(at)) }
 }
 
 spec fn is_shown(profile: Profile, cable: Cable, readings: Rounded, rows: Rows, lane: Int) -> Bool {
