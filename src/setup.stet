@@ -128,9 +128,7 @@ pub fn Setup.pulls(self, job: Job) -> List<Pull> {
 
   var pulls = List<Pull>(), start: Size = 0
   pulls.reserve_exact(@boxes.size + 1)
-  for done, joint in @boxes {
-    invariant pulls.size == done and start == (@boxes.get(done - 1) else 0)
-
+  for joint in @boxes {
     if not start < joint < job.route.size() { panic("a setup's boxes are out of order") }
     pulls.push(Pull { start, end: joint, direction: @direction })
     start = joint

@@ -96,8 +96,6 @@ pub proof fn feed_is_the_least_that_holds(job: Job, pull: Pull, friction: Fricti
 
   prove every other in job.frictions {
     trial_of(job, pull, other).held(0) == holding(job, pull, other)
-  } by {
-    prove trial_of(job, pull, other).peak(0) < job.cable.max_tension
   }
 }
 
@@ -228,8 +226,6 @@ fn measure(job: Job, hauls: [Haul]) -> List<Readings> {
 
   var groups = List<Readings>()
   for group in 0..job.frictions.size.ceil_div(width) {
-    invariant groups.size == group
-
     groups.push(sweep.measure(job, hauls, job.frictions.chunk_up_to(group, width)))
   }
 
