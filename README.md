@@ -169,11 +169,12 @@ SIMD lanes march along the route, each with one direction, latest box and fricti
 | Step | Modules in src/ | How |
 |-|-|-|
 | Read | `piece`, `tidy`, `job_file`, `comments`, `names` | Each core scans a piece of the file into the columns of a `route`. Settings and mistakes are read a line at a time. |
+| Bundle | `wires`, `conductors` | Several conductors become one cable, with the bundle's weight, limits and corrected frictions. If they don't fit, there's no search. |
 | Search | `reach`, `relay`, `lanes`, `brake`, `search` | Lanes in single precision find how far each pull can reach, with a bound on their error. Close calls are marched again exactly. Tension grows with friction, so only the lowest and the highest are marched. A pull whose cable can run away is then followed by itself, back to find its brake and forward with that. |
 | Check | `sheet`, `sweep`, `progress`, `turns`, `crossing`, `room` | The winner is worked out again at every friction, 16 side by side, before anything is printed. What holds the cable back is followed only where a bound can't show that it's harmless. If that sets any brakes, a second sweep has them on. |
 | Print | `report`, `table`, `figures` | One core prints pages while the others write the next. |
 
-`src/forces.stet` has the physics, and `src/profile.stet` follows one pull in the simplest way. `physics`, `clearance` and `floor` are never built. They define the claims' tensions, margin and "cheapest", and src/proofs/ has the lemmas.
+`src/forces.stet` has the physics, and `src/profile.stet` follows one pull in the simplest way. `physics`, `wedging`, `clearance` and `floor` are never built. They define the claims' tensions, rules for several conductors, margin and "cheapest", and src/proofs/ has the lemmas.
 
 These times are on four cores with AVX-512, with the sheet written to a file. `python3 bench/feeder.py SECTIONS` prints such a feeder.
 
@@ -195,7 +196,13 @@ The proofs are about runs that finish, and don't rule out a panic. They take eve
 - Before they're rounded, the readings at the feed, at the winch and at the highest point are exactly the model's, and none reaches the tension limit. `profile.follow` gives the model's readings and peaks too.
 - Each pull has a reel or a box at its feed and a winch at its other end, where the stored route allows them. The sheet's cost is the sum of their prices there.
 
-**Proved of the search.** Here a setup passes if it has access, is safe in the model, and stays a millionth clear of the limits as `src/clearance.stet` works that out. That includes the brake that each pull would need if it ended sooner, which is never more, except by rounding.
+**Proved of several conductors** (`plan.make`, `sheet.conductors_are_spared`, and the rules in `src/wedging.stet`)
+- There's no sheet where the conduit is too full, or has a bend in which the conductors can jam. No other job is turned down for its fill or its ratio.
+- Otherwise the bundle's weight, limits and frictions are those that the rules above give for the settings that were read. All that's proved here of a cable then holds of the bundle.
+- So in the model, at every friction supplied times the weight correction, each pull keeps the bundle under `max-tension` times the load bearers and under any `max-pull`. In each bend, it's under the tension at which a conductor would reach its crushing limit.
+- Fill and ratio are rounded as the rules say.
+
+**Proved of the search.** Here a setup passes if its wires fit, and it has access, is safe in the model, and stays a millionth clear of the limits as `src/clearance.stet` works that out. That includes the brake that each pull would need if it ended sooner, which is never more, except by rounding.
 - On a route of under 2,000 stretches (a stretch is a run and any bend before it), "No setup passes" is said only if none does.
 - *If the scouts are right,* that holds on any route, and no passing setup is cheaper than the recommended one. The scouts are the single-precision lanes, along with the step that shortens their reaches for the brake, and they're right if they never cut a pull's reach short, and give none where no pull can start. **That is only tested,** and so is the error bound that it rests on. No run checks it.
 
@@ -204,8 +211,8 @@ The proofs are about runs that finish, and don't rule out a panic. They take eve
 **Checked on every run.** The search's setup has its boxes in order, has access and costs what the search says, or the program stops without a sheet. If the sheet finds one of its pulls over a limit, the search goes on without that pull. Rounding can cause that at absurd sizes. In tests it never does at real ones, even two millionths from a limit. Under "Each way", the direction that wasn't chosen is the search's word alone, and isn't checked.
 
 **Only tested**
-- That the model is true to the physics. On generated routes of realistic sizes, it matches a separate plain version to 0.1% of the pull's highest tension. It also matches handbook formulas. The exception is a cable that only just slides through a downhill bend, with next to no tension. For each 100 m of its radius, such a bend may be off by the weight of 1 cm of cable, which can be a few percent of so small a tension, or more. If that bend sets the brake, the error is in the brake too, and bends multiply it with the rest.
+- That the model is true to the physics. On generated routes of realistic sizes, at frictions of up to 1 before any weight correction, it matches a separate plain version to 0.1% of the pull's highest tension. It also matches handbook formulas. The exception is a cable that only just slides through a downhill bend, with next to no tension. For each 100 m of its radius, such a bend may be off by the weight of 1 cm of cable, which can be a few percent of so small a tension, or more. If that bend sets the brake, the error is in the brake too, and bends multiply it with the rest. At frictions that come to 2 or more, about one pull in a thousand is off by more than 0.1%, and the worst that was found is 0.9%.
 - That the search's margin is the model's millionth. Pulls pass two millionths under a limit, and not half a millionth under it.
 - How ties in cost are broken, and which section is named when nothing gets through. The tests compare the search with trying every set of boxes, and with a plain search at every friction.
 - Turning a job file's text into numbers and settings, and refusing its mistakes. So is the scanning of pieces, which reads most lines, and with it that the whole route is the file's, with each place between the right sections.
-- Rounding the readings, finding the most stressed bend, and laying the sheet out, which includes its lines about the brake.
+- Rounding the readings, finding the most stressed bend, and laying the sheet out, which includes its lines about the brake and the cable. So is which reason "Each way" gives for wires that don't fit, and the bend that it names.

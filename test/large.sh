@@ -43,3 +43,19 @@ job 5641 4000 'run 10 slope -20' > hillside
 timeout 120 "$PROGRAM" hillside > sheet
 expect_summary '4 pulls, 3 boxes, cost 3.00'
 [ "$(grep -c 'with 3081.6 lbf throughout' sheet)" = 4 ] || { echo 'expected four braked pulls'; exit 1; }
+
+# Three cradled conductors with a ratio of 4 have a weight correction of 31/27, so each stretch adds
+# 34.44 lbf. Two of them bear 3,450 lbf, so a pull can take 100 stretches.
+bundle() { job 1725 200000 "$1"; printf 'conductors 3 diameter 1\nconduit %s\n' "$2"; }
+bundle 'run 10' 4 > bundle
+timeout 120 "$PROGRAM" bundle > sheet
+expect_summary '2,000 pulls, 1,999 boxes, cost 1,999.00'
+grep -qF 'tension limit 3450.0 lbf' sheet
+
+# Each stretch takes four lines, and its bend is the second of them.
+bundle 'run 10\nbend 5 radius 9\nrun 1' 3 > jam
+code=0
+timeout 120 "$PROGRAM" jam > sheet || code=$?
+[ "$code" = 1 ] || { echo "expected exit code 1 for a jam, but got $code"; exit 1; }
+grep -q 'A to B: at ratio 3.00, .* on line 8$' sheet
+grep -q 'B to A: at ratio 3.00, .* on line 800004$' sheet
