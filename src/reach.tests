@@ -90,13 +90,14 @@ test "the reaches are what the search's proof takes them to be" {
 test "they agree at the ends of every range" (
   seed: u32,
   shapes: List<Shape>,
-  cable: Cable,
+  given: samples.AnyCable,
   friction: Friction,
 ) {
   if shapes.is_empty() { return }
   var rng = random.new(seed)
   route = samples.route(edit rng, shapes.first_items(50))
-  expect_sound_scouts(Job { units: :us, cable, frictions: [friction], route }, each(Direction.all))
+  job = Job { units: :us, cable: given.cable, frictions: [friction], route }
+  expect_sound_scouts(job, each(Direction.all))
 }
 
 test "they notice that a run slides, though it's too short for single precision" {

@@ -52,6 +52,9 @@ pub fn shapes(edit rng: Rng, bends: Int) -> List<Shape> {
   all
 }
 
+// Any cable that a job file can give. It refuses a lighter one.
+pub data AnyCable { cable: Cable } where cable.weight >= 0.001
+
 pub fn cable(edit rng: Rng) -> Cable {
   weight = between(edit rng, 5.0, 100.0)
   Cable {

@@ -138,12 +138,12 @@ test "the sheet approves what the search finds, on a long route" (seed: u32, dir
 test "the search and the sheet agree at the ends of every range" (
   seed: u32,
   shapes: List<Shape>,
-  cable: Cable,
+  given: samples.AnyCable,
 ) {
   if shapes.is_empty() { return }
   var rng = random.new(seed)
   frictions: List<Friction> = [0.001, each(2.0, 3.5)]
-  job = Job { units: :us, cable, frictions, route: samples.route(edit rng, shapes) }
+  job = Job { units: :us, cable: given.cable, frictions, route: samples.route(edit rng, shapes) }
   if cheapest(job, each(Direction.all)) is :passes(setup, rank) {
     expect sheet.approve(job, setup).cost == rank.cost
   }
