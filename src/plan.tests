@@ -1,4 +1,5 @@
 import random
+import ./job_file { Mistake }
 import ./plain
 import ./reach
 import ./rounded
@@ -195,10 +196,12 @@ test "each of a bundle's limits passes a pull just under it, and not just over i
   }
 
   // A back tension that's over the limit is a mistake in the file, and that passes nothing either.
-  job = samples.job_for(entered, route) catch _ {
-    expect not passes
-    return
+  stretches = (reach.find(
+    samples.job_for(entered, route),
+    :forward,
+  ).stretches[0]) catch Mistake(_) {
+    0
   }
 
-  expect (reach.find(job, :forward).stretches[0] == job.route.size()) == passes
+  expect (stretches == route.size()) == passes
 }
