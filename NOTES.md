@@ -1,7 +1,7 @@
 # Notes
 
 ## Open questions
-None.
+- **Do very high frictions need finer steps through a bend?** The weight correction can take a friction to 3.4. Above 1, a rare pull is off by more than the usual 0.1%, and near 3.4 by as much as 0.9%, which can be on the low side. README.md has the figures. Finer steps would mend that, but would change today's answers or need a second kind of step, so they're as they were.
 
 ## Rules that must always hold
 1. The chosen pulls cover every conduit section exactly once.

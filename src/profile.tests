@@ -63,16 +63,16 @@ test "a brake that holds the cable at one friction is multiplied by the bends at
   expect follow(shapes, cable(0.001, 10.0), 0.5, 9.0) == follow(shapes, cable(0.001, 10.0), 0.5)
 }
 
-fn expect_plain_tensions(seed: u32) {
+fn expect_plain_tensions(seed: u32, correction: F64 = 1.0, share: F64 = 0.001) {
   var rng = random.new(seed)
   bends = rng.below(6)
   shapes = samples.shapes(edit rng, bends)
   sample = samples.cable(edit rng)
-  friction = samples.between(edit rng, 0.05, 1.0)
+  friction = correction * samples.between(edit rng, 0.05, 1.0)
 
   found = follow(shapes, sample, friction)
   expected = plain.tensions(shapes, sample, friction)
-  tolerance = 0.001 * (expected.peaks.max() else panic("there's always a run"))
+  tolerance = share * (expected.peaks.max() else panic("there's always a run"))
   expect (found.winch - expected.winch).abs() <= tolerance
   expect (found.feed - expected.feed).abs() <= tolerance
   for at, peak in found.peaks { expect (peak - expected.peaks[at]).abs() <= tolerance }
@@ -81,6 +81,16 @@ fn expect_plain_tensions(seed: u32) {
 test "tensions match the plain version to 0.1% of the pull's highest" (seed: u32) {
   expect_plain_tensions(seed)
 }
+
+// Where a cable all but lifts off the floor of a long sag, high friction multiplies a slice's
+// error. Of the first 65,536 seeds, only 11130 is off by more than 0.1%, and it's off by 0.14%.
+test "at frictions of up to 1.7, which a weight correction can make of 1, they match to 0.2%" (
+  seed: u16,
+) {
+  expect_plain_tensions(seed, 1.7, 0.002)
+}
+
+test "that's so for the worst such pull that's known" { expect_plain_tensions(11130, 1.7, 0.002) }
 
 test "they match on a pull for which slices of 2 degrees were too coarse" {
   expect_plain_tensions(59925)
