@@ -1,7 +1,7 @@
 # Notes
 
 ## Open questions
-- **Do very high frictions need finer steps through a bend?** The weight correction can take a friction to 3.4. Above 1, a rare pull is off by more than the usual 0.1%, and near 3.4 by as much as 0.9%, which can be on the low side. README.md has the figures. Finer steps would mend that, but would change today's answers or need a second kind of step, so they're as they were.
+None.
 
 ## Rules that must always hold
 1. The chosen pulls cover every conduit section exactly once.
@@ -11,11 +11,13 @@
 5. No setup that passes is cheaper than the recommended one, and "no setup passes" is said only when none does.
 6. A mistake in the job file is refused with its line, and is never guessed at.
 7. Whatever the boxes, no setup is recommended where the conduit is too full or the conductors can jam.
+8. With `brake-step`, every figure that the sheet says to hold the cable back with is a multiple of the step.
 
 ## Other rules
 - A setup costs the sum of the foreman's prices for its reel, winches and boxes. It has to pass at every friction supplied, and all of its pulls go in one direction.
 - Each pull has one tension at its feed, which is held throughout, at every friction. It's the least that keeps the cable from running away at every friction supplied, wherever its head is in that pull, and never less than the back tension. Where it's more than the back tension, the sheet says to hold the cable back with it.
-- The brake is used unrounded, and everything on the sheet follows from it. It's printed to the nearest tenth, and a pull needn't pass at that figure.
+- Without `brake-step`, the brake is used unrounded, and everything on the sheet follows from it. It's printed to the nearest tenth, and a pull needn't pass at that figure.
+- With `brake-step`, a brake is first rounded up to a multiple of the step, from its unrounded figure, so 400.03 becomes 450 in steps of 50. One that comes out as a multiple exactly stays. The pull has to pass with that multiple, so the step can change the boxes, the direction, a tie, or whether any setup passes. A step may be more than a limit, and then no braked pull passes.
 - Between setups that cost the same, fewer boxes win. Next is the one that comes least near a limit, whatever causes the tension. Last is the direction in which the job was written, which the other has to beat by a billionth of a limit.
 - A tension that reaches a limit, or comes within a millionth of it, doesn't pass. No other safety factor is added, and nothing for the tolerance, so any margin of safety belongs in the limits that are entered.
 - The scouts' error bound, on which "cheapest" rests, may stay tested rather than proved.
@@ -24,6 +26,7 @@
 - A winch reading is the tension on the cable's head as it arrives. The rope's own weight and friction are left out, and so is the cable's stiffness. Fill and jamming are only checked in a job that has `conductors`.
 - With `conductors`, a back tension that isn't under the bundle's tension limit is refused with its line. It may be more than one conductor's `max-tension`.
 - If a ground isn't thinner and `conductors` lacks its `conduit` too, the earlier of the two lines is refused. A job that has a mistake is refused even if its conduit is too full.
+- Bends aren't worked out more finely at high frictions. The tolerance is looser there instead.
 - A bend that's level at both ends is level throughout, and a bend of 180 degrees turns sideways.
 - A change of slope needs a bend, and the bend's angle has to be able to join the two slopes.
 - Lengths, weights, limits and prices go up to 1,000,000,000. A weight, a limit or a radius is at least 0.001. That binds only what's entered, and a bundle's weight, limits and frictions may come to more. Angles have up to three decimals, and prices two.
