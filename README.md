@@ -211,7 +211,8 @@ The proofs are about runs that finish, and don't rule out a panic. They take eve
 **Checked on every run.** The search's setup has its boxes in order, has access and costs what the search says, or the program stops without a sheet. If the sheet finds one of its pulls over a limit, the search goes on without that pull. Rounding can cause that at absurd sizes. In tests it never does at real ones, even two millionths from a limit. Under "Each way", the direction that wasn't chosen is the search's word alone, and isn't checked.
 
 **Only tested**
-- That the model is true to the physics. On generated routes of realistic sizes, at frictions of up to 1, it matches a separate plain version to 0.1% of the pull's highest tension. It also matches handbook formulas. The exception is a cable that only just slides through a downhill bend, with next to no tension. For each 100 m of its radius, such a bend may be off by the weight of 1 cm of cable, which can be a few percent of so small a tension, or more. If that bend sets the brake, the error is in the brake too, and bends multiply it with the rest. Higher frictions, whether they're entered or come of a weight correction, multiply the error where a cable all but lifts off the floor of a long sag. Up to 1.7 the tolerance is 0.2%. Beyond that there's none, and of 10,000 pulls at about 3.3, twelve were more than 0.1% off a plain version with finer steps, and the worst was 0.9% off.
+- That the model is true to the physics. On generated routes of realistic sizes, at frictions of up to 1, it matches a separate plain version to 0.1% of the pull's highest tension. It also matches handbook formulas. The exception is a cable that only just slides through a downhill bend, with next to no tension. For each 100 m of its radius, such a bend may be off by the weight of 1 cm of cable, which can be a few percent of so small a tension, or more. If that bend sets the brake, the error is in the brake too, and bends multiply it with the rest.
+- The same at higher frictions, whether they're entered or come of a weight correction. They multiply the error where a cable all but lifts off the floor of a long sag. Up to 1.7 the tolerance is 0.2% of the pull's highest tension. Above that, up to the 3.5 that no job exceeds, it's 0.2% plus 0.0005 × w × R × e^(f × A). Here w is the cable's weight for each unit of length, as a force, R is the sum of the radii of the pull's bends that aren't level, f is the highest friction, and A is the sum of all its bends' angles in radians. That can be very loose, but few pulls need it. Of 2.5 million at such frictions, about 1 in 1,700 was more than 0.2% off. The worst was 17% off, and the error can be on the low side.
 - That the search's margin is the model's millionth. Pulls pass two millionths under a limit, and not half a millionth under it.
 - How ties in cost are broken, and which section is named when nothing gets through. The tests compare the search with trying every set of boxes, and with a plain search at every friction.
 - Turning a job file's text into numbers and settings, and refusing its mistakes. So is the scanning of pieces, which reads most lines, and with it that the whole route is the file's, with each place between the right sections.

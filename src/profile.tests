@@ -1,6 +1,6 @@
 import math { pi }
 import random
-import ./job { Angle, Bend, Degrees, Run, Slope }
+import ./job { Angle, Bend, Degrees, Run, Slope, radians }
 import ./plain
 import ./samples
 
@@ -149,4 +149,63 @@ test "with the lowest friction's brake, tensions match the plain version at each
 // Of the first 200,000 seeds, only this one needs the second part.
 test "they match where the brake is for a cable that only just slides" {
   expect_plain_braking(77186)
+}
+
+// This is README.md's tolerance for frictions above 1.7. The brake is the first friction's.
+fn expect_loosely_plain(shapes: [Shape], sample: Cable, frictions: [Friction]) {
+  var radii = 0.0, turning = 0.0
+  for shape in shapes {
+    :bend(turn) = shape else continue
+    turning += radians(turn.angle)
+    if not turn.is_level() { radii += turn.radius }
+  }
+
+  last = frictions.size - 1
+  brake = if last > 0 { follow(shapes, sample, frictions[0]).feed } else { 0.0 }
+  rows = plain.braked(shapes, sample, frictions)
+  tolerance = 0.002 * (rows[last].peaks.max() else panic("there's always a section"))
+    + 0.0005 * radii * sample.weight * (frictions[last] * turning).exp()
+
+  for row, expected in rows {
+    found = follow(shapes, sample, frictions[row], brake)
+    expect (found.winch - expected.winch).abs() <= tolerance
+    expect (found.feed - expected.feed).abs() <= tolerance
+    for at, peak in found.peaks { expect (peak - expected.peaks[at]).abs() <= tolerance }
+  }
+}
+
+fn expect_rough_pull(seed: u32, has_lower_friction: Bool) {
+  var rng = random.new(seed)
+  bends = rng.below(6)
+  shapes = samples.shapes(edit rng, bends)
+  sample = samples.cable(edit rng)
+  var frictions: List<Friction> = [samples.between(edit rng, 1.7, 3.5)]
+  if has_lower_friction {
+    lower = samples.between(edit rng, 0.05, frictions[0])
+    frictions.insert(0, lower)
+  }
+
+  expect_loosely_plain(shapes, sample, frictions)
+}
+
+test "at frictions from 1.7 to 3.5, they match to the looser tolerance" (
+  seed: u32,
+  has_lower_friction: Bool,
+) {
+  expect_rough_pull(seed, has_lower_friction)
+}
+
+// The first two are off by 9% and 17%. The third comes nearest its tolerance, and uses over a
+// third.
+test "that's so for the worst such pulls that are known" {
+  expect_rough_pull(162_234, false)
+  expect_rough_pull(each(271_360, 21_402), true)
+}
+
+// Few random pulls do this, and it's where the error is largest.
+test "and for a cable that all but lifts off the floor of a sag" {
+  (sag, friction) = (each(bend(180, -90, 90), bend(150, -90, 60)), each(2.5, 3.5))
+  for hundredths in 0..100 {
+    expect_loosely_plain([sag], cable(1.0, F64(hundredths) / 100.0), [friction])
+  }
 }
