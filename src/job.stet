@@ -56,17 +56,18 @@ pub data Place { name: Text, reel: Price? = none, winch: Price? = none, box: Pri
 // Forward is the order of the job file.
 pub type Direction = forward | backward
 
+// With this rule in Job's own `where`, too few generated jobs meet it for `stet test` to find one.
+pub type Frictions = List<Friction> where it.size > 0, it.is_sorted()
+
 // If there are `conductors`, the cable and the frictions are those of their bundle.
 pub data Job {
   units: Units,
   cable: Cable,
-  frictions: List<Friction>,
+  frictions: Frictions,
   route: Route,
   conductors: Conductors? = none,
 }
-  where frictions.size > 0,
-    frictions.is_sorted(),
-    route.size() > 0,
+  where route.size() > 0,
     route.joints() == route.size() + 1,
     if conductors is some(entered) {
       cable == entered.cable(units, cable.back_tension)

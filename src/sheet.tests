@@ -1,3 +1,5 @@
+import random
+import ./rounded { share_bits }
 import ./samples
 import ./setup { NotAllowed }
 import ./progress { OverLimit }
@@ -72,4 +74,75 @@ test "the most stressed bend is the most crushed, and not the one with the most 
 
   some(crush) = approve(job, forward()).most_stressed_bend() else panic("it has bends")
   expect crush.stretch == 1 and crush.friction == 0.5 and crush.sidewall.round() == 439.0
+}
+
+// Returns a job with a cable or a bundle. Its forces may be of any size, and its frictions may fill
+// more than one row of lanes.
+fn any_job(edit rng: random.Rng) -> Job {
+  bends = rng.below(3)
+  sample = samples.job(edit rng, bends)
+  if rng.chance(0.25) {
+    return samples.job_for(samples.bundle(edit rng), sample.route)
+  }
+
+  scale = rng.choice([0.001, 1.0, 10_000.0]) else panic("it has 3")
+  count = rng.choice([1, 2, 3, width + 1]) else panic("it has 4")
+  frictions = List<Friction>.filled_by(count, _ => samples.between(edit rng, 0.05, 0.8))
+  cable = Cable {
+    weight: sample.cable.weight * scale,
+    max_tension: sample.cable.max_tension * scale * 3.0,
+    max_sidewall: sample.cable.max_sidewall * scale * 3.0,
+    back_tension: sample.cable.back_tension * scale,
+  }
+
+  Job { ..sample, cable, frictions: frictions.sorted() }
+}
+
+// Returns a setup with some of the boxes that are allowed, whether or not it passes.
+fn any_setup(edit rng: random.Rng, job: Job) -> Setup {
+  var boxes = List<Int>()
+  for joint in 1..job.route.size() {
+    if job.route.stop_cents(joint) is not none and rng.chance(0.4) { boxes.push(joint) }
+  }
+
+  Setup { direction: if rng.chance(0.5) { :forward } else { :backward }, boxes }
+}
+
+fn tenths_text(count: u64) -> Text { "{count / 10}.{count % 10}" }
+
+fn expect_nearest_tenths(seed: u32) {
+  var rng = random.new(seed)
+  job = any_job(edit rng)
+  approved = approve(job, any_setup(edit rng, job)) catch _ { return }
+  for number, pull in approved.pulls {
+    shapes = pull.shapes(job)
+    brake = samples.brake_for(job, shapes)
+    for at, friction in job.frictions {
+      profile = follow(shapes, job.cable, friction, brake)
+      highest = profile.peaks.max() else panic("a pull has a section")
+      readings = approved.readings(number)[at / width]
+      rows = readings.rows[number]
+      for (row, tension) in [
+        (rows.feed, brake),
+        (rows.winch, profile.winch),
+        (rows.highest, highest),
+      ] {
+        figure = readings.figures.get(row + at % width)
+        expect tenths_text(figure >> share_bits) == tension.to_fixed(1)
+        expect tenths_text(figure % (1 << share_bits))
+          == (100.0 * tension / job.cable.max_tension).to_fixed(1)
+      }
+    }
+  }
+}
+
+test "on any job, an approved sheet has each reading to the nearest tenth" (seed: u32) {
+  expect_nearest_tenths(seed)
+}
+
+// The jobs that `stet test` makes up for the claims on `approve` are tiny, and a test that has
+// parameters can't give those claims the steps that realistic ones need.
+test "the claims on the final check hold for such jobs" {
+  set_max_claim_steps(500_000_000)
+  expect_nearest_tenths(u32(each(0..100)))
 }
