@@ -17,6 +17,10 @@ pub type Friction = F64 where 0.001 <= it <= 3.5
 pub type Money = Decimal(2)
 pub type Price = Money where 0 <= it <= 1_000_000_000
 
+// A brake's dial has the multiples of its step, which is exact so that they print as they are.
+pub type Force = Decimal(1)
+pub type BrakeStep = Force where 0.1 <= it <= 1_000_000_000
+
 // Angles are exact, so that a bend either fits between two slopes or doesn't.
 pub type Degrees = Decimal(3)
 pub type Slope = Degrees where -90 <= it <= 90
@@ -33,6 +37,7 @@ pub data Cable {
   max_tension: Strength,
   max_sidewall: Strength,
   back_tension: MeasureOrZero,  // The cable enters each pull with at least this tension.
+  brake_step: BrakeStep? = none,
 }
 
 // Returns the tension with which the cable enters a pull whose brake is set to this.
