@@ -2,7 +2,9 @@
 //
 // The wires move together, so the bundle is a cable of their whole weight. Wedging multiplies its
 // frictions, and its limits are those at which a conductor or the pulling gear would reach its own.
-import ./job { Cable, Friction, Measure, MeasureOrZero, Strength, SuppliedFriction, Units }
+import ./job {
+  BrakeStep, Cable, Friction, Measure, MeasureOrZero, Strength, SuppliedFriction, Units,
+}
 import ./wedging { bearers_of, correction_of, count_of, overfills, share_of }
 import ./wires { Wires }
 
@@ -23,19 +25,25 @@ pub fn Conductors.tension_limit(self) -> Strength {
   if @max_pull is some(gear) { min(borne, gear) } else { borne }
 }
 
-pub fn Conductors.cable(self, units: Units, back_tension: MeasureOrZero) -> Cable {
+pub fn Conductors.cable(
+  self,
+  units: Units,
+  back_tension: MeasureOrZero,
+  brake_step: BrakeStep? = none,
+) -> Cable {
   spec borne = @max_tension * bearers_of(@wires.lay)
   claim never panics
   claim result.weight == (F64(count_of(@wires.lay)) * @weight + @ground_weight) * units.gravity
   claim result.max_tension == min(borne, @max_pull else borne)
   claim if not overfills(@wires) { result.max_sidewall == @max_sidewall / share_of(@wires) }
-  claim result.back_tension == back_tension
+  claim result.back_tension == back_tension and result.brake_step == brake_step
 
   Cable {
     weight: (F64(@wires.lay.conductors) * @weight + @ground_weight) * units.gravity,
     max_tension: @tension_limit(),
     max_sidewall: @max_sidewall / @wires.crushing_share(),
     back_tension,
+    brake_step,
   }
 }
 

@@ -20,6 +20,7 @@ pub type Price = Money where 0 <= it <= 1_000_000_000
 // A brake's dial has the multiples of its step, which is exact so that they print as they are.
 pub type Force = Decimal(1)
 pub type BrakeStep = Force where 0.1 <= it <= 1_000_000_000
+pub type BrakeSetting = F64 where 0.0 <= it <= 5e9  // This is up to a step more than a Tension.
 
 // Angles are exact, so that a bend either fits between two slopes or doesn't.
 pub type Degrees = Decimal(3)
@@ -75,7 +76,7 @@ pub data Job {
   where route.size() > 0,
     route.joints() == route.size() + 1,
     if conductors is some(entered) {
-      cable == entered.cable(units, cable.back_tension)
+      cable == entered.cable(units, cable.back_tension, cable.brake_step)
         and frictions == entered.corrected_frictions()
     }
 

@@ -1,6 +1,6 @@
 // The tensions that the claims speak of. Nothing here is built, and it calls none of the program's
 // code. forces.stet explains the formulas.
-import ./job { Cable, Shape }
+import ./job { BrakeStep, Cable, Shape }
 
 // These are of a degree. The range holds whatever a route's columns can.
 type Thousandths = Int where -(1 << 32) <= it <= 1 << 32
@@ -166,6 +166,21 @@ pub spec fn pull_section(section: Section, cable: Cable, friction: F64, entering
 pub spec fn hold_section(section: Section, cable: Cable, friction: F64, leaving: F64) -> Passage {
   if section.angle != 0 { return hold_slices(section, cable, friction, leaving, 0) }
   Passage { tension: leaving, peak: leaving }.then(leaving - gain(section, cable, friction))
+}
+
+// The least multiple of the step that isn't under this tension.
+pub spec fn on_dial(tension: F64, step: BrakeStep) -> F64 {
+  nearest = (tension * 10.0).round().to_int() else return tension
+  tenths = if F64(nearest) / 10.0 < tension { nearest + 1 } else { nearest }
+  F64(tenths.ceil_div(step.units) * step.units) / 10.0
+}
+
+// What the brake is set to, if it takes this much to hold the cable. With one friction and no step,
+// a trial's held tension is all that the brake adds. dial.stet says why it isn't carried forward.
+pub spec fn setting_for(cable: Cable, held: F64, has_one_friction: Bool) -> F64 {
+  if not held > cable.back_tension { return 0.0 }
+  if cable.brake_step is some(step) { return on_dial(held, step) }
+  if has_one_friction { 0.0 } else { held }
 }
 
 // One pull at one friction. The sections are in order from the feed to the winch, and face that

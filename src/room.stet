@@ -45,7 +45,7 @@ pub spec fn keeps_room(
 ) -> Bool {
   opaque
   every held: F64 {
-    if 0.0 <= before <= 4e9 and 0.0 <= held <= after {
+    if 0.0 <= before <= 5e9 and 0.0 <= held <= after {
       passage = hold_section(section, cable, friction, held)
       passage.tension <= before and passage.peak <= max(before, after)
     }

@@ -1,7 +1,9 @@
 // Makes conduits of the sizes that crews meet, with every kind of slope and bend.
 import random { Rng }
 import ./conductors { Conductors }
-import ./job { Bend, Cable, Degrees, Friction, Job, Money, Place, Price, Run, Shape }
+import ./job {
+  Bend, BrakeStep, Cable, Force, Degrees, Friction, Job, Money, Place, Price, Run, Shape,
+}
 import ./job_file
 import ./plain
 import ./profile
@@ -77,7 +79,19 @@ pub fn frictions(edit rng: Rng) -> List<Friction> {
 // Returns the tension at the feed of a pull through these shapes.
 pub fn brake_for(job: Job, all: [Shape]) -> F64 {
   feeds = job.frictions.map(friction => profile.follow(all, job.cable, friction).feed)
-  feeds.max() else panic("a job has a friction")
+  least = feeds.max() else panic("a job has a friction")
+  step = job.cable.brake_step else return least
+  if least == job.cable.back_tension { return least }
+  var count = (least * 10.0 / F64(step.units)).to_int() else panic("a feed is finite")
+  while F64(count * step.units) / 10.0 < least { count += 1 }
+  F64(count * step.units) / 10.0
+}
+
+// Returns the job with a brake whose step is anything from slight to most of the tension limit.
+pub fn stepped(edit rng: Rng, plain_job: Job) -> Job {
+  tenths = 10.0 * plain_job.cable.max_tension * spread(edit rng, 0.003, 0.8)
+  brake_step: BrakeStep = Force.units(tenths.to_int_clamped(1, 10_000_000_000))
+  Job { ..plain_job, cable: Cable { ..plain_job.cable, brake_step } }
 }
 
 // There are few prices, so that setups often tie.
@@ -187,7 +201,7 @@ pub fn bundled(alone: Job, wires: Wires) -> Job {
     frictions: alone.frictions.map(friction => friction),
   }
 
-  cable = conductors.cable(alone.units, alone.cable.back_tension)
+  cable = conductors.cable(alone.units, alone.cable.back_tension, alone.cable.brake_step)
   Job { ..alone, cable, frictions: conductors.corrected_frictions(), conductors }
 }
 

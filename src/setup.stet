@@ -1,6 +1,6 @@
 // A way to do the job: one direction and a set of boxes. These give its pulls and its equipment.
-import ./job { Direction, Equipment, Job, Price, Shape, Tension }
-import ./physics { Section, Trial, section_of }
+import ./job { BrakeSetting, Direction, Equipment, Job, Price, Shape }
+import ./physics { Section, Trial, section_of, setting_for }
 
 // `boxes` holds joints between the route's ends, in rising order.
 pub data Setup { direction: Direction, boxes: List<Int> }
@@ -66,10 +66,8 @@ pub spec fn brake_for(job: Job, pull: Pull, count: Int) -> F64 {
   if held > so_far and held > job.cable.back_tension { held } else { so_far }
 }
 
-// With one friction, a trial's held tension is all that the brake adds. brake.stet says why it
-// isn't carried forward again.
 pub spec fn brake_of(job: Job, pull: Pull) -> F64 {
-  if job.frictions.size > 1 { brake_for(job, pull, job.frictions.size) } else { 0.0 }
+  setting_for(job.cable, brake_for(job, pull, job.frictions.size), job.frictions.size == 1)
 }
 
 // The pull as the crew is told to do it.
@@ -78,7 +76,7 @@ pub spec fn trial_of(job: Job, pull: Pull, friction: F64) -> Trial {
 }
 
 // A pull, with its brake set.
-pub data Haul { pull: Pull, brake: Tension = 0.0 }
+pub data Haul { pull: Pull, brake: BrakeSetting = 0.0 }
 
 pub spec fn Haul.trial(self, job: Job, friction: F64) -> Trial {
   trial_with(job, @pull, friction, @brake)

@@ -3,6 +3,7 @@
 import parallel
 import ./conductors { Conductors }
 import ./crush { Crush }
+import ./dial
 import ./job { Cable, Direction, Friction, Job, Money }
 import ./physics { Trial }
 import ./profile { Profile, follow }
@@ -237,7 +238,6 @@ fn set_brake(job: Job, pull: Pull, groups: [Readings], number: Size) -> Haul {
   proved require has_measured(job, Haul { pull }, groups, number)
   claim result.pull == pull and identical(result.brake, brake_of(job, pull))
 
-  if job.frictions.size == 1 { return Haul { pull } }
   var brake = 0.0
   for at in 0..job.frictions.size {
     invariant identical(brake, brake_for(job, pull, at))
@@ -247,7 +247,7 @@ fn set_brake(job: Job, pull: Pull, groups: [Readings], number: Size) -> Haul {
     if feed > brake and feed > job.cable.back_tension { brake = feed }
   }
 
-  Haul { pull, brake }
+  Haul { pull, brake: dial.setting(job.cable, brake, job.frictions.size == 1) }
 }
 
 // Returns the readings of the batch that has this pull, which is at `pull % most_pulls` in it.

@@ -1,4 +1,5 @@
 import random
+import ./job { BrakeStep }
 import ./rounded { share_bits }
 import ./samples
 import ./setup { NotAllowed }
@@ -66,6 +67,30 @@ test "one friction's brake has to be safe at the others, even if they're swept a
   expect approve(hillside(56.3, "0.2 {between} 0.5"), forward()) fails OverLimit { .. }
 }
 
+fn with_step(job: Job, brake_step: BrakeStep) -> Job {
+  Job { ..job, cable: Cable { ..job.cable, brake_step } }
+}
+
+// A brake of 50 lbf comes to 75.6 at the higher friction, and is the highest tension at the lower.
+test "a pull has to be safe with its brake rounded up, with one friction too" {
+  (frictions, highest) = each(("0.2 0.5", 75.6), ("0.2", 50.1))
+  expect approve(with_step(hillside(highest, frictions), 25), forward()) succeeds
+  expect approve(with_step(hillside(highest - 0.1, frictions), 25), forward()) fails OverLimit {
+    ..,
+  }
+}
+
+test "a brake that's rounded up past the highest limit that there can be is refused" {
+  shaft = samples.job_from(
+    "weight 39;max-tension 1;max-sidewall 1;friction 0.2;"
+      + "place Top reel 0;run 100000000 slope -90;place Foot winch 0"
+  )
+
+  strong = Job { ..shaft, cable: Cable { ..shaft.cable, max_tension: 4e9 } }
+  expect approve(strong, forward()) succeeds
+  expect approve(with_step(strong, 970_000_000), forward()) fails OverLimit { .. }
+}
+
 test "the most stressed bend is the most crushed, and not the one with the most tension" {
   job = samples.job_from(
     "weight 2;max-tension 9999;max-sidewall 9999;friction 0.2 0.5;place A reel 0 winch 0;run 100;"
@@ -112,7 +137,8 @@ fn tenths_text(count: u64) -> Text { "{count / 10}.{count % 10}" }
 
 fn expect_nearest_tenths(seed: u32) {
   var rng = random.new(seed)
-  job = any_job(edit rng)
+  var job = any_job(edit rng)
+  if rng.chance(0.4) { job = samples.stepped(edit rng, job) }
   approved = approve(job, any_setup(edit rng, job)) catch _ { return }
   for number, pull in approved.pulls {
     shapes = pull.shapes(job)

@@ -26,7 +26,7 @@ spec fn is_idle(trial: Trial, start: Int, end: Int) -> Bool {
 // `first` and `end` are those of the slack. If there's none, they're `passed` and 0.
 spec fn has_room(trial: Trial, passed: Int, room: F64, first: Int, end: Int) -> Bool {
   opaque
-  0.0 <= room <= 4e9
+  0.0 <= room <= 5e9
     and room <= trial.pulled(passed)
     and (if trial.held(passed) <= room { is_idle(trial, end, passed) })
     and every at in 0..first + 1 {

@@ -17,7 +17,7 @@ pub proof fn run_keeps_room(
   claim keeps_room(run, cable, friction, room, after)
 
   prove every held: F64 {
-    if 0.0 <= room <= 4e9 and 0.0 <= held <= after {
+    if 0.0 <= room <= 5e9 and 0.0 <= held <= after {
       held - physics.gain(run, cable, friction) <= room
     }
   } by {
@@ -26,7 +26,7 @@ pub proof fn run_keeps_room(
 }
 
 proof fn run_is_covered(room: F64, least: F64, gain: F64, held: F64) {
-  require 0.0 <= room <= 4e9, gain >= least, 0.0 <= held <= room_after_run(room, least)
+  require 0.0 <= room <= 5e9, gain >= least, 0.0 <= held <= room_after_run(room, least)
 
   claim held - gain <= room
 }
@@ -46,7 +46,7 @@ pub proof fn bend_keeps_room(
   claim keeps_room(bend, cable, friction, room, leaving)
 
   prove every held: F64 {
-    if 0.0 <= room <= 4e9 and 0.0 <= held <= leaving {
+    if 0.0 <= room <= 5e9 and 0.0 <= held <= leaving {
       passage = hold_slices(bend, cable, friction, held, 0)
       passage.tension <= room and passage.peak <= room
     }
@@ -57,7 +57,7 @@ pub proof fn bend_keeps_room(
 }
 
 proof fn room_shrinks(bend: Section, cable: Cable, room: F64, slices: Int) {
-  require room <= 4e9
+  require room <= 5e9
 
   claim if room_after_slices(bend, cable, room, slices) >= 0.0 {
     room_after_slices(bend, cable, room, slices) <= room
@@ -76,7 +76,7 @@ proof fn room_shrinks(bend: Section, cable: Cable, room: F64, slices: Int) {
 
 proof fn slice_takes_room(room: F64, slice: Slice) {
   claim if room_after_slice(room, slice) >= 0.0 { room >= 0.0 }
-  claim if 0.0 <= room <= 4e9 { room_after_slice(room, slice) <= room }
+  claim if 0.0 <= room <= 5e9 { room_after_slice(room, slice) <= room }
 }
 
 proof fn slices_are_covered(
@@ -89,7 +89,7 @@ proof fn slices_are_covered(
 ) {
   spec passage = hold_slices(bend, cable, friction, held, from)
 
-  require 0 <= from <= slice_count(bend), room <= 4e9
+  require 0 <= from <= slice_count(bend), room <= 5e9
   require resists_in(bend, friction), 0.0 <= physics.side_squared(bend, cable) <= 1e40
   require 0.0 <= held <= room_after_slices(bend, cable, room, slice_count(bend))
   decreases slice_count(bend) - from
@@ -128,7 +128,7 @@ proof fn slice_is_covered(
 ) {
   spec pressing = held - slice.after
 
-  require 0.0 <= room <= 4e9, 0.0 <= held <= room_after_slice(room, slice)
+  require 0.0 <= room <= 5e9, 0.0 <= held <= room_after_slice(room, slice)
   require resists(cosh, sinh), 0.0 <= side_squared <= 1e40
 
   claim cosh * pressing - sinh * wall_force(pressing, side_squared) - slice.before <= room
@@ -155,7 +155,7 @@ proof fn wall_bears_it(pressing: F64, side_squared: F64) {
 }
 
 proof fn allowance_suffices(room: F64, before: F64, after: F64, held: F64, gripped: F64) {
-  require 0.0 <= room <= 4e9, before.abs() <= 1e20, after.abs() <= 1e20
+  require 0.0 <= room <= 5e9, before.abs() <= 1e20, after.abs() <= 1e20
   require 0.0 <= held <= room_after_slice(room, Slice { before, after })
   require -1e50 <= gripped <= (held - after) + 1e-9 * (held - after).abs() + 5e-8
 
