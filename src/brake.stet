@@ -6,6 +6,7 @@
 import ./clearance {
   bears_brake, held_back, pulled_on, rig_of, stays_over, stays_unheld, whole_course,
 }
+import ./dial
 import ./job { Cable, Direction, Job, Shape }
 import ./lanes { margin }
 import ./profile { hold_back, pull_through }
@@ -39,9 +40,7 @@ pub fn strain(job: Job, direction: Direction, start: Size, passed: Size) -> F64?
     most = max(most, share)
   }
 
-  // With one friction, the held tension is all that the brake adds. Carrying it forward again would
-  // only add rounding, which the bends of a long spiral can multiply past any limit.
-  var pulled = job.cable.entering(if slickest < roughest { held } else { 0.0 })
+  var pulled = job.cable.entering(dial.setting(job.cable, held, slickest == roughest))
   spec feed = pulled
   for at in 2 * start..passed {
     invariant pulled_on(sections, rig, 2 * start, at, feed).is_clear_at(pulled)

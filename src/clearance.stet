@@ -2,8 +2,8 @@
 // here is built. lanes.stet explains the three tensions.
 import ./job { Cable, Direction, Job }
 import ./physics {
-  Passage, Section, after, before, gain, hold_section, pull_section, side_squared, slice_angle,
-  slice_count, wall_force,
+  Passage, Section, after, before, gain, hold_section, pull_section, setting_for, side_squared,
+  slice_angle, slice_count, wall_force,
 }
 import ./setup { Pull, course }
 
@@ -25,7 +25,8 @@ pub spec fn rig_of(job: Job) -> Rig {
 pub spec fn fresh_lane(cable: Cable) -> Lane {
   ceiling = cable.max_tension * 0.999_999
   back = cable.back_tension
-  Lane { low: back, high: ceiling, slick: back, is_alive: back < ceiling }
+  slick = if cable.brake_step is none { back } else { back * 0.999_999_999 }
+  Lane { low: back, high: ceiling, slick, is_alive: back < ceiling }
 }
 
 pub spec fn Lane.then(self, low: F64, high: F64, slick: F64, limit: F64) -> Lane {
@@ -113,7 +114,8 @@ pub spec fn pulled_on(sections: [Section], rig: Rig, first: Int, end: Int, feed:
 pub spec fn bears_brake(sections: [Section], rig: Rig, first: Int, end: Int) -> Bool {
   opaque
   (held, back) = (held_back(sections, rig, first, end), rig.cable.back_tension)
-  feed = if rig.slickest < rig.roughest and held.tension > back { held.tension } else { back }
+  brake = setting_for(rig.cable, held.tension, rig.slickest == rig.roughest)
+  feed = if brake > back { brake } else { back }
   held.is_clear and pulled_on(sections, rig, first, end, feed).is_clear
 }
 

@@ -114,8 +114,14 @@ pub fn Lanes.add(edit self, rank: Rank) {
   @strains[group][lane] = max(rank.strain, share)
   @bands[group].low[lane] = @cable.back_tension
   @bands[group].high[lane] = ceiling
-  @bands[group].slick[lane] = @cable.back_tension
+  @bands[group].slick[lane] = first_slick(@cable)
   @count += 1
+}
+
+// The sheet works from the other end, so rounding may have it ask for a brake where `slick` only
+// just stays taut. With a step that's a big difference, so such a pull is left to brake.stet.
+fn first_slick(cable: Cable) -> F64 {
+  if cable.brake_step is none { cable.back_tension } else { cable.back_tension * 0.999_999_999 }
 }
 
 // Returns the number and the rank of the best setup that hasn't failed, and the oldest in a tie.
@@ -143,7 +149,8 @@ pub fn Lanes.give_up(edit self, setup: Int) {
   @strains[(setup - @first) / width][(setup - @first) % width] = failed
 }
 
-// Whether the latest pull of a setup that hasn't failed needs its brake.
+// Whether the latest pull of a setup that hasn't failed needs its brake, or with a step, all but
+// does.
 pub fn Lanes.can_run_away(self, setup: Int) -> Bool {
   claim if @lane(setup).is_alive { result == @lane(setup).can_run_away() }
 

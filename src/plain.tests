@@ -96,16 +96,34 @@ pub fn tensions(shapes: [Shape], cable: Cable, friction: F64) -> Tensions {
 }
 
 // Returns the tensions at each friction, with the one feed that keeps the cable taut at them all.
-pub fn braked(shapes: [Shape], cable: Cable, frictions: [Friction]) -> List<Tensions> {
+//
+// The least error can decide which multiple of a step that is. So a test can ask on each side of
+// it, and have what holds the cable multiplied by `leeway` before it's rounded up.
+pub fn braked(
+  shapes: [Shape],
+  cable: Cable,
+  frictions: [Friction],
+  leeway: F64 = 1.0,
+) -> List<Tensions> {
   bits = bits_of(shapes)
-  feeds = frictions.map(friction => tensions(shapes, cable, friction).feed)
-  feed = feeds.max() else panic("a job has a friction")
+  loose = if cable.brake_step is none { cable } else { Cable { ..cable, back_tension: 0.0 } }
+  feeds = frictions.map(friction => tensions(shapes, loose, friction).feed)
+  var feed = feeds.max() else panic("a job has a friction")
+  if cable.brake_step is some(step) {
+    (needed, size) = (leeway * feed, F64(step.units) / 10.0)
+    feed = if needed > cable.back_tension {
+      (needed / size).ceil() * size
+    } else {
+      cable.back_tension
+    }
+  }
+
   frictions.map(friction => march(bits, cable.weight, friction, feed))
 }
 
 // Returns the largest share of either limit that a pull reaches at any of the frictions.
-pub fn braked_load(shapes: [Shape], cable: Cable, frictions: [Friction]) -> F64 {
-  largest_share(shapes, cable, braked(shapes, cable, frictions))
+pub fn braked_load(shapes: [Shape], cable: Cable, frictions: [Friction], leeway: F64 = 1.0) -> F64 {
+  largest_share(shapes, cable, braked(shapes, cable, frictions, leeway))
 }
 
 // The same, if each friction had only the braking that it needs.
@@ -130,7 +148,11 @@ fn largest_share(shapes: [Shape], cable: Cable, rows: [Tensions]) -> F64 {
 // Tries every set of boxes. Returns the least cost, and the fewest boxes at that cost, of the
 // setups whose pulls all have a braked load below `allowed`.
 pub fn cheapest(job: Job, direction: Direction, allowed: F64) -> (Money, Int)? {
-  cheapest_where(job, direction, shapes => braked_load(shapes, job.cable, job.frictions) < allowed)
+  cheapest_where(
+    job,
+    direction,
+    shapes => braked_load(shapes, job.cable, job.frictions, 1.0 / allowed) < allowed,
+  )
 }
 
 // The same for any test of a pull. It looks only at the job's route.

@@ -1,4 +1,5 @@
 import random
+import ./job { Cable }
 import ./job_file { Mistake }
 import ./plain
 import ./reach
@@ -78,6 +79,29 @@ test "a crew that sets the brake as the sheet says neither loses the cable nor h
     expect (F64(shown) / 10.0 - rows[0].feed).abs() <= 0.05 + 0.001 * job.cable.max_tension
     expect rows.all(row => not row.goes_slack)
     expect plain.braked_load(shapes, job.cable, job.frictions) < 1.001
+  }
+}
+
+test "nor does one whose brake goes in steps, and it's never told to brake a step too hard" (
+  seed: u32,
+) {
+  var rng = random.new(seed)
+  bends = rng.below(4)
+  job = samples.stepped_job(edit rng, bends)
+  approved = make(job).sheet else return
+  for number, pull in approved.pulls {
+    (shapes, readings) = (pull.shapes(job), approved.readings(number)[0])
+    shown = F64(readings.figures.get(readings.rows[number].feed) >> rounded.share_bits) / 10.0
+    feeds =
+      [0.999, 1.001].map(leeway => plain.braked(shapes, job.cable, job.frictions, leeway)[0].feed)
+    expect feeds[0] - 0.051 <= shown <= feeds[1] + 0.051
+
+    // The crew holds the cable with the figure that it's shown, unless that's just the back
+    // tension.
+    feed = if readings.rows[number].feed == 0 { job.cable.back_tension } else { shown }
+    held = Cable { ..job.cable, back_tension: feed, brake_step: none }
+    expect plain.braked(shapes, held, job.frictions)[0].feed <= 1.001 * feed
+    expect plain.braked_load(shapes, held, job.frictions) < 1.001
   }
 }
 

@@ -63,6 +63,13 @@ test "a box is added if the brake for one friction is too much at another" {
   expect boxes_in(job) == [1]
 }
 
+test "so is one if the brake is too much once it's rounded up" {
+  job = hillside("run 35 slope -20;place B box 1 winch 0;run 35 slope -20;place C winch 0")
+  expect boxes_in(job) == [] and boxes_in(samples.with_step(job, 2)) == []
+  expect boxes_in(samples.with_step(job, 20)) == [1]
+  expect cheapest(samples.with_step(job, 50), :forward) == :stuck(1)
+}
+
 test "the section that's named is the first that the head can't pass with the brake that it needs" {
   runs = "run 80 slope -20;run 10 slope -20;run 10 slope -20;"
   job = hillside(
@@ -116,7 +123,7 @@ fn expect_plain_choice(job: Job, direction: Direction) {
   if strict is some(most) { expect (rank.cost, rank.boxes) <= most }
   expect sheet.approve(job, setup).cost == rank.cost and setup.boxes.size == rank.boxes
   for pull in setup.pulls(job) {
-    expect plain.braked_load(pull.shapes(job), job.cable, job.frictions) < 1.001
+    expect plain.braked_load(pull.shapes(job), job.cable, job.frictions, 0.999) < 1.001
   }
 }
 
@@ -124,6 +131,12 @@ test "finds what trying every set of boxes finds" (seed: u32, direction: Directi
   var rng = random.new(seed)
   bends = rng.below(6)
   expect_plain_choice(samples.job(edit rng, bends), direction)
+}
+
+test "and so it does with a brake that goes in steps" (seed: u32, direction: Direction) {
+  var rng = random.new(seed)
+  bends = rng.below(4)
+  expect_plain_choice(samples.stepped_job(edit rng, bends), direction)
 }
 
 test "the sheet approves what the search finds, on a long route" (seed: u32, direction: Direction) {
@@ -227,8 +240,8 @@ fn PlainSetup.set_brake(edit self, job: Job) {
   brake = samples.brake_for(job, @shapes)
   if brake <= job.cable.back_tension { return }
 
-  // With only one friction, `follow` finds this brake by itself.
-  setting = if job.frictions.size > 1 { brake } else { 0.0 }
+  // With only one friction and no step, `follow` finds this brake by itself.
+  setting = if job.frictions.size > 1 or job.cable.brake_step is not none { brake } else { 0.0 }
   for friction in job.frictions {
     for at, peak in follow(@shapes, job.cable, friction, setting).peaks {
       var limit: F64 = job.cable.max_tension
@@ -326,6 +339,38 @@ test "and on a feeder, where prices may tie or not" (seed: u16, direction: Direc
   var rng = random.new(seed)
   job = samples.job_from(samples.feeder(edit rng, 60, 1 + Int(prices)))
   expect_plain_outcome(job, direction)
+}
+
+test "and on either, with a brake that goes in steps" (seed: u32, direction: Direction) {
+  var rng = random.new(seed)
+  bends = rng.below(30)
+  job = if rng.chance(0.8) {
+    samples.job(edit rng, bends)
+  } else {
+    samples.job_from(samples.feeder(edit rng, 40, 3))
+  }
+
+  expect_plain_outcome(samples.stepped(edit rng, job), direction)
+}
+
+// Going down, the two runs may just use up the back tension, and going back up come to a little
+// more. The sheet then asks for the brake, and a whole step of it.
+test "the search and the sheet agree on whether a back tension that's only just enough holds" {
+  (first, second) = (each(101..110), each(201..210))
+  job = route(
+    "back-tension {F64(first + second) / 5.0};place A reel 0;run {F64(first) / 10.0} slope -90;"
+      + "run {F64(second) / 10.0} slope -90;place B winch 0"
+  )
+
+  stepped = samples.with_step(job, 100)
+  is_approved = (sheet.approve(stepped, Setup { direction: :forward, boxes: [] }).cost
+      == 0) catch _ {
+    false
+  }
+
+  expect (cheapest(stepped, :forward) is :passes(_, _)) == is_approved
+  whole = Pull { start: 0, end: 2, direction: :forward }
+  expect (by_marching(stepped, whole, 0) is :passes(_, _)) == is_approved
 }
 
 test "the scouts take on a long feeder, and find what marching finds" {

@@ -1,5 +1,4 @@
 import random
-import ./job { BrakeStep }
 import ./rounded { share_bits }
 import ./samples
 import ./setup { NotAllowed }
@@ -67,17 +66,14 @@ test "one friction's brake has to be safe at the others, even if they're swept a
   expect approve(hillside(56.3, "0.2 {between} 0.5"), forward()) fails OverLimit { .. }
 }
 
-fn with_step(job: Job, brake_step: BrakeStep) -> Job {
-  Job { ..job, cable: Cable { ..job.cable, brake_step } }
-}
-
 // A brake of 50 lbf comes to 75.6 at the higher friction, and is the highest tension at the lower.
 test "a pull has to be safe with its brake rounded up, with one friction too" {
   (frictions, highest) = each(("0.2 0.5", 75.6), ("0.2", 50.1))
-  expect approve(with_step(hillside(highest, frictions), 25), forward()) succeeds
-  expect approve(with_step(hillside(highest - 0.1, frictions), 25), forward()) fails OverLimit {
-    ..,
-  }
+  expect approve(samples.with_step(hillside(highest, frictions), 25), forward()) succeeds
+  expect approve(
+    samples.with_step(hillside(highest - 0.1, frictions), 25),
+    forward(),
+  ) fails OverLimit { .. }
 }
 
 test "a brake that's rounded up past the highest limit that there can be is refused" {
@@ -88,7 +84,7 @@ test "a brake that's rounded up past the highest limit that there can be is refu
 
   strong = Job { ..shaft, cable: Cable { ..shaft.cable, max_tension: 4e9 } }
   expect approve(strong, forward()) succeeds
-  expect approve(with_step(strong, 970_000_000), forward()) fails OverLimit { .. }
+  expect approve(samples.with_step(strong, 970_000_000), forward()) fails OverLimit { .. }
 }
 
 test "the most stressed bend is the most crushed, and not the one with the most tension" {
