@@ -198,7 +198,7 @@ The proofs are about runs that finish, and don't rule out a panic. They take eve
 
 **Proved of several conductors** (`plan.make`, `sheet.conductors_are_spared`, and the rules in `src/wedging.stet`)
 - There's no sheet where the conduit is too full, or has a bend in which the conductors can jam. No other job is turned down for its fill or its ratio.
-- Otherwise the bundle's weight, limits and frictions are those that the rules above give for the settings that were read, and a job is checked to have just those as it's made. All that's proved here of a cable then holds of the bundle.
+- Otherwise the bundle's weight, limits and frictions are those that the rules above give for the settings that were read, and every job that's read or printed has just those (`Job.is_as_entered`). All that's proved here of a cable then holds of the bundle.
 - So in the model, at every friction supplied times the weight correction, each pull keeps the bundle under `max-tension` times the load bearers and under any `max-pull`. In each bend, it's under the tension at which a conductor would reach its crushing limit.
 - Fill and ratio are rounded as the rules say.
 

@@ -62,23 +62,25 @@ pub data Place { name: Text, reel: Price? = none, winch: Price? = none, box: Pri
 // Forward is the order of the job file.
 pub type Direction = forward | backward
 
-// With this rule in Job's own `where`, too few generated jobs meet it for `stet test` to find one.
+// `stet test` makes up jobs by trial and error, so each rule in Job's own `where` makes them rarer.
 pub type Frictions = List<Friction> where it.size > 0, it.is_sorted()
 
-// If there are `conductors`, the cable and the frictions are those of their bundle.
 pub data Job {
   units: Units,
   cable: Cable,
   frictions: Frictions,
   route: Route,
   conductors: Conductors? = none,
+} where route.size() > 0, route.joints() == route.size() + 1
+
+// If there are `conductors`, the cable and the frictions are those of their bundle. That's proved
+// of every job that's read or printed.
+pub spec fn Job.is_as_entered(self) -> Bool {
+  if @conductors is some(entered) {
+    @cable == entered.cable(@units, @cable.back_tension, @cable.brake_step)
+      and @frictions == entered.corrected_frictions()
+  }
 }
-  where route.size() > 0,
-    route.joints() == route.size() + 1,
-    if conductors is some(entered) {
-      cable == entered.cable(units, cable.back_tension, cable.brake_step)
-        and frictions == entered.corrected_frictions()
-    }
 
 // Returns the lowest and the highest friction.
 pub fn Job.friction_range(self) -> (Friction, Friction) {

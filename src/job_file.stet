@@ -493,7 +493,10 @@ fn Draft.check_end(self, joint: Int) {
 
 // Returns the job, and what `work` makes of it. On a long route, names are compared meanwhile.
 pub fn Draft.finish<T: Owned>(take self, work: pure fn(Job) -> T) -> (Job, T) {
-  claim if succeeds { result.0.route.starts_with(@route) }
+  claim if succeeds {
+    result.0.route.starts_with(@route) and result.0.is_as_entered()
+  }
+
   claim if succeeds { identical(result.1, work(result.0)) }
 
   @end_line()

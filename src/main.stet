@@ -89,7 +89,7 @@ fn read_pieces(file: io.File, size: Size) -> Draft {
 
 // One core prints a few pages while the others write the next few.
 fn print(job: Job, chosen: Plan) {
-  proved require chosen.is_sound(job)
+  proved require job.is_as_entered() and chosen.is_sound(job)
 
   layout = Layout(job, chosen)
   if layout.pages is [page] {

@@ -105,7 +105,7 @@ pub proof fn conductors_are_spared(job: Job, entered: Conductors, pull: Pull, su
   spec trial = trial_of(job, pull, supplied * correction_of(entered.wires))
 
   require job.conductors == entered, entered.frictions.any(friction => friction == supplied)
-  require fits(job), is_safe(job, pull)
+  require job.is_as_entered(), fits(job), is_safe(job, pull)
 
   claim every at, section in trial.sections { spares(entered, section, trial.peak(at)) }
 }
