@@ -3,8 +3,8 @@ import parallel
 import ./comments
 import ./conductors { Conductors }
 import ./job {
-  Angle, Bend, Cable, Degrees, Equipment, Friction, Job, Measure, MeasureOrZero, Money, Place,
-  Price, Run, Slope, SuppliedFriction, Units, can_join,
+  Angle, Bend, BrakeStep, Cable, Degrees, Equipment, Force, Friction, Job, Measure, MeasureOrZero,
+  Money, Place, Price, Run, Slope, SuppliedFriction, Units, can_join,
 }
 import ./names
 import ./piece { Piece }
@@ -117,6 +117,11 @@ fn Line.diameter(self, word: Str) -> Diameter {
   fail @mistake("expected a diameter from 0.001 to 1,000, with up to 3 decimals, not '{word}'")
 }
 
+fn Line.brake_step(self, word: Str) -> BrakeStep {
+  if Force.read(word) is some(force) and BrakeStep.of(force) is some(step) { return step }
+  fail @mistake("expected a step from 0.1 to 1,000,000,000, with up to 1 decimal, not '{word}'")
+}
+
 // Returns the one word that follows a setting's name.
 fn Line.value(self) -> Str {
   [_, word] = @words else fail @mistake("expected one value after '{@words[0]}'")
@@ -223,6 +228,7 @@ pub type Draft {
   max_sidewall: Measure? = none,
   back_tension: MeasureOrZero? = none,
   back_tension_line: Int = 0,
+  brake_step: BrakeStep? = none,
   frictions: List<SuppliedFriction>? = none,
   conductor: Given<Conductor>? = none,
   conduit: Given<Diameter>? = none,
@@ -258,6 +264,7 @@ fn Draft.add_line(edit self, number: Int, bytes: [u8]) {
       line.set_once(edit @back_tension, line.measure_or_zero(line.value()))
       @back_tension_line = number
     }
+    "brake-step" => line.set_once(edit @brake_step, line.brake_step(line.value()))
     "friction" => line.set_once(edit @frictions, line.frictions())
     "conductors" => line.set_once(edit @conductor, line.given(line.conductor()))
     "conduit" => line.set_once(edit @conduit, line.given(line.diameter(line.value())))
@@ -435,7 +442,7 @@ fn Draft.conductors(self) -> Conductors? {
 }
 
 fn Draft.bundle(self, units: Units, conductors: Conductors) -> Cable {
-  cable = conductors.cable(units, @back_tension else 0.0)
+  cable = conductors.cable(units, @back_tension else 0.0, @brake_step)
   if cable.back_tension >= cable.max_tension {
     fail Mistake {
       line: @back_tension_line,
@@ -458,7 +465,13 @@ fn Draft.cable(self, units: Units) -> Cable {
     }
   }
 
-  Cable { weight: weight * units.gravity, max_tension, max_sidewall, back_tension }
+  Cable {
+    weight: weight * units.gravity,
+    max_tension,
+    max_sidewall,
+    back_tension,
+    brake_step: @brake_step,
+  }
 }
 
 fn Draft.check_route(self) {

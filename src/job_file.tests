@@ -206,6 +206,34 @@ test "a job with conductors needs the other settings as much as any" {
   }
 }
 
+test "reads a brake's step wherever it is, with or without conductors" {
+  (word, step): (Str, BrakeStep) =
+    each(("0.1", 0.1), ("2.5", 2.5), ("50", 50), ("1000000000.0", 1_000_000_000))
+  var lines = "{header}{each("", "conductors 2 diameter 1;conduit 9;")}{short_route}".replace(
+    ";",
+    "\n",
+  )
+    .lines()
+    .map(line => "{line}\n")
+  expect read(lines.join("")).cable.brake_step is none
+  lines.insert(each(0..=lines.size), "brake-step {word}\n")
+  expect read(lines.join("")).cable.brake_step == step
+}
+
+test "refuses a step that's out of range or too fine" {
+  word =
+    each("0", "0.0", "-1", "0.05", "0.25", "1000000000.1", "99999999999999999999", "nan", "50N")
+  expect mistake_in("brake-step {word}")
+    == "6: expected a step from 0.1 to 1,000,000,000, with up to 1 decimal, not '{word}'"
+}
+
+test "refuses a step that lacks its one value, or is given twice" {
+  expect mistake_in(each("brake-step", "brake-step 50 N"))
+    == "6: expected one value after 'brake-step'"
+  expect mistake_in("brake-step 25;{short_route};brake-step 25")
+    == "10: 'brake-step' was already given"
+}
+
 test "a damaged file is read or refused, and never panics" (position: u16, new_byte: u8?) {
   route = "place A reel 1\nrun 1\nbend 90 radius 1\nplace B box 2\nrun 1 slope 9\nplace C winch 3"
   var input = concat([header, route])
