@@ -103,6 +103,23 @@ and its sheet has
 
 The lowest friction sets the brake, and the highest multiplies it most. So a narrower range of frictions, where it's known, can save boxes. With `friction 0.35 0.5`, the first example goes down from the plant room with one box, and costs 1,250.00.
 
+### A dial that goes in steps
+With `brake-step`, a pull that needs braking has its figure rounded up to a multiple of the step. examples/dial.job is the same job with
+
+    brake-step 50
+
+and its sheet has
+
+    Pull 1: Roof to Switchroom, 83.2 m
+      friction  at feed  winch reading   highest  of limit
+      0.2       400.0 N        421.3 N   548.4 N     13.7%
+      0.35      400.0 N       1387.0 N  1387.0 N     34.7%
+      0.5       400.0 N       3425.7 N  3425.7 N     85.6%
+      The cable can run away. Hold it back at Roof with 400.0 N throughout.
+      Brake no harder, since every bend multiplies that too.
+
+The multiple is the whole tension at the feed, and isn't added to the back tension. The readings and the most stressed bend follow from it, and the pull has to pass with it, so a coarse step can cost a box or leave no setup that passes. A pull that the back tension holds isn't braked, and enters with the back tension, whether or not that's a multiple.
+
 ## Several conductors
 Conductors that are pulled together wedge against the wall, share the load unevenly, and can jam. With a `conductors` line, `weight`, `max-tension` and `max-sidewall` describe one conductor. The bundle weighs as much as all of them and the ground, and the back tension, the brake and the readings are the bundle's. examples/conductors.job starts with
 
@@ -150,6 +167,7 @@ Fill and ratio are compared exactly. Fill is shown rounded up to a tenth, and th
 | `max-tension T` | The pulling limit |
 | `max-sidewall P` | The sideways crushing limit, on the tension in a bend divided by its radius |
 | `back-tension T` | The drag with which the cable enters each pull. It's 0 if left out |
+| `brake-step S` | The step of the brake's dial, in N or lbf, from 0.1 to 1,000,000,000, with up to one decimal. If it's left out, the brake isn't rounded up |
 | `friction F...` | One or more values, from 0.001 to 2. A setup has to pass at all of them |
 | `conductors N diameter D [twisted]` | 1 to 4 alike, each D across. Only three may be twisted. It needs `conduit`, and the next three need it |
 | `conduit D` | The inside diameter, throughout. Diameters are in mm or inches, from 0.001 to 1,000, with up to three decimals |
@@ -170,7 +188,7 @@ SIMD lanes march along the route, each with one direction, latest box and fricti
 |-|-|-|
 | Read | `piece`, `tidy`, `job_file`, `comments`, `names` | Each core scans a piece of the file into the columns of a `route`. Settings and mistakes are read a line at a time. |
 | Bundle | `wires`, `conductors` | Several conductors become one cable, with the bundle's weight, limits and corrected frictions. If they don't fit, there's no search. |
-| Search | `reach`, `relay`, `lanes`, `brake`, `search` | Lanes in single precision find how far each pull can reach, with a bound on their error. Close calls are marched again exactly. Tension grows with friction, so only the lowest and the highest are marched. A pull whose cable can run away is then followed by itself, back to find its brake and forward with that. |
+| Search | `reach`, `relay`, `lanes`, `brake`, `dial`, `search` | Lanes in single precision find how far each pull can reach, with a bound on their error. Close calls are marched again exactly. Tension grows with friction, so only the lowest and the highest are marched. A pull whose cable can run away is then followed by itself, back to find its brake and forward with that. |
 | Check | `sheet`, `sweep`, `progress`, `turns`, `crossing`, `room` | The winner is worked out again at every friction, 16 side by side, before anything is printed. What holds the cable back is followed only where a bound can't show that it's harmless. If that sets any brakes, a second sweep has them on. |
 | Print | `report`, `table`, `figures` | One core prints pages while the others write the next. |
 

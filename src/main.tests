@@ -8,6 +8,8 @@ const example_job: [u8] = embed "../examples/plant-room.job"
 const example_sheet: [u8] = embed "../examples/plant-room.sheet"
 const roof_job: [u8] = embed "../examples/roof.job"
 const roof_sheet: [u8] = embed "../examples/roof.sheet"
+const dial_job: [u8] = embed "../examples/dial.job"
+const dial_sheet: [u8] = embed "../examples/dial.sheet"
 const conductors_job: [u8] = embed "../examples/conductors.job"
 const conductors_sheet: [u8] = embed "../examples/conductors.sheet"
 
@@ -31,6 +33,13 @@ test "and that of the example with a braked pull" with scenarios {
   with_tool(() => {
     expect run_command("", input: roof_job.utf8_lossy())
       == CommandResult { stdout: roof_sheet.utf8_lossy() }
+  })
+}
+
+test "and that of the example whose brake goes in steps" with scenarios {
+  with_tool(() => {
+    write_file("roof.job", dial_job)
+    expect run_command("roof.job") == CommandResult { stdout: dial_sheet.utf8_lossy() }
   })
 }
 
@@ -595,6 +604,225 @@ test "a ground that isn't thinner is refused with its line" with scenarios {
   stderr = "whichend: line 2: the ground has to be thinner than the conductors\n"
   with_tool(() => {
     expect run_command("", input: input) == CommandResult { exit_code: 2, stderr }
+  })
+}
+
+test "with one friction, the readings and the bend follow from the rounded brake" with scenarios {
+  input = """
+    units us
+    weight 2
+    max-tension 1000
+    max-sidewall 500
+    back-tension 12
+    brake-step 25
+    friction 0.2
+    place Top reel 50
+    run 100 slope -20
+    bend 20 radius 2
+    run 140
+    place Foot winch 100
+
+    """
+
+  expected = """
+    Feed the cable in at Top, and pull it toward Foot.
+    240.7 ft, 1 pull, 0 boxes, cost 150.00
+
+    Equipment
+      reel   Top    50.00
+      winch  Foot  100.00
+
+    Pull 1: Top to Foot, 240.7 ft
+      friction   at feed  winch reading   highest  of limit
+      0.2       50.0 lbf       76.0 lbf  76.0 lbf      7.6%
+      The cable can run away. Hold it back at Top with 50.0 lbf throughout.
+      Brake no harder, since every bend multiplies that too.
+
+    Most stressed bend
+      the 20° bend on line 10, 100.0 ft from Top
+      10.0 lbf/ft at friction 0.2, 2.0% of the crushing limit
+
+    Each way
+      Top to Foot: 0 boxes, cost 150.00
+      Foot to Top: the reel can't stand at Foot
+
+    """
+
+  with_tool(() => {
+    expect run_command("", input: input) == CommandResult { stdout: expected }
+  })
+}
+
+test "a back tension that holds the cable stays as it is, though it's no multiple" with scenarios {
+  input = """
+    units us
+    weight 2
+    max-tension 1000
+    max-sidewall 500
+    back-tension 35
+    brake-step 25
+    friction 0.2 0.5
+    place Top reel 50
+    run 100 slope -20
+    place Foot winch 100
+
+    """
+
+  expected = """
+    Feed the cable in at Top, and pull it toward Foot.
+    100.0 ft, 1 pull, 0 boxes, cost 150.00
+
+    Equipment
+      reel   Top    50.00
+      winch  Foot  100.00
+
+    Pull 1: Top to Foot, 100.0 ft
+      friction   at feed  winch reading   highest  of limit
+      0.2       35.0 lbf        4.2 lbf  35.0 lbf      3.5%
+      0.5       35.0 lbf       60.6 lbf  60.6 lbf      6.1%
+
+    Most stressed bend
+      none: there are no bends
+
+    Each way
+      Top to Foot: 0 boxes, cost 150.00
+      Foot to Top: the reel can't stand at Foot
+
+    """
+
+  with_tool(() => {
+    expect run_command("", input: input) == CommandResult { stdout: expected }
+  })
+}
+
+test "a bundle's brake is rounded up too, by a step that comes last" with scenarios {
+  input = """
+    units us
+    conductors 3 diameter 0.711
+    conduit 2.469
+    weight 0.85
+    max-tension 2000
+    max-sidewall 500
+    back-tension 20
+    friction 0.2 0.35
+    place Base winch 200
+    run 30
+    bend 90 radius 2
+    run 61 slope 90
+    bend 90 radius 2
+    run 10
+    place Roof reel 300
+    brake-step 2.5
+
+    """
+
+  expected = """
+    Feed the cable in at Roof, and pull it toward Base.
+    107.3 ft, 1 pull, 0 boxes, cost 500.00
+
+    Cable
+      3 conductors, cradled
+      ratio 3.47, fill 24.9%, weight correction 1.218
+      tension limit 4000.0 lbf
+
+    Equipment
+      reel   Roof  300.00
+      winch  Base  200.00
+
+    Pull 1: Roof to Base, 107.3 ft
+      friction    at feed  winch reading    highest  of limit
+      0.2       107.5 lbf       21.4 lbf  162.4 lbf      4.1%
+      0.35      107.5 lbf      163.5 lbf  228.0 lbf      5.7%
+      The cable can run away. Hold it back at Roof with 107.5 lbf throughout.
+      Brake no harder, since every bend multiplies that too.
+
+    Most stressed bend
+      the 90° bend on line 13, 10.0 ft from Roof
+      62.9 lbf/ft at friction 0.35, 12.6% of the crushing limit
+
+    Each way
+      Base to Roof: the reel can't stand at Base
+      Roof to Base: 0 boxes, cost 500.00
+
+    """
+
+  with_tool(() => {
+    expect run_command("", input: input) == CommandResult { stdout: expected }
+  })
+}
+
+test "a pull that needs the brake gets a multiple, and the next just the back tension"
+    with scenarios {
+  input = """
+    units metric
+    weight 2.5
+    max-tension 3500
+    max-sidewall 4400
+    back-tension 70
+    brake-step 100
+    friction 0.2 0.4
+    place Roof reel 200
+    run 12 slope -90
+    bend 90 radius 1
+    run 40
+    place Hall box 300 winch 100
+    run 151
+    bend 90 radius 1
+    run 10
+    place Panel winch 150
+
+    """
+
+  expected = """
+    Feed the cable in at Roof, and pull it toward Panel.
+    216.1 m, 2 pulls, 1 box, cost 750.00
+
+    Equipment
+      reel   Roof   200.00
+      winch  Hall   100.00
+      box    Hall   300.00
+      winch  Panel  150.00
+
+    Pull 1: Roof to Hall, 53.6 m
+      friction  at feed  winch reading  highest  of limit
+      0.2       400.0 N        305.4 N  400.0 N     11.4%
+      0.4       400.0 N        541.1 N  541.1 N     15.5%
+      The cable can run away. Hold it back at Roof with 400.0 N throughout.
+      Brake no harder, since every bend multiplies that too.
+
+    Pull 2: Hall to Panel, 162.6 m
+      friction  at feed  winch reading   highest  of limit
+      0.2        70.0 N       1158.7 N  1158.7 N     33.1%
+      0.4        70.0 N       3005.1 N  3005.1 N     85.9%
+
+    Most stressed bend
+      the 90° bend on line 14, 204.6 m from Roof
+      2907.0 N/m at friction 0.4, 66.1% of the crushing limit
+
+    Each way
+      Roof to Panel: 1 box, cost 750.00
+      Panel to Roof: the reel can't stand at Panel
+
+    """
+
+  with_tool(() => {
+    expect run_command("", input: input) == CommandResult { stdout: expected }
+  })
+}
+
+test "a step that the dial can't have, or a second one, is refused with its line" with scenarios {
+  range = "line 6: expected a step from 0.1 to 1,000,000,000, with up to 1 decimal"
+  (lines, message) = each(
+    ("brake-step 0", "{range}, not '0'"),
+    ("brake-step 0.25", "{range}, not '0.25'"),
+    ("brake-step 25\nbrake-step 25", "line 7: 'brake-step' was already given"),
+  )
+
+  input = "units us\nweight 2\nmax-tension 1000\nmax-sidewall 500\nfriction 0.2\n{lines}\n"
+    + "place Top reel 50\nrun 100 slope -20\nplace Foot winch 100\n"
+  with_tool(() => {
+    expect run_command("", input: input)
+      == CommandResult { exit_code: 2, stderr: "whichend: {message}\n" }
   })
 }
 

@@ -1,5 +1,5 @@
 import random
-import ./job { Cable, Friction, Place, Run, Units }
+import ./job { Cable, Force, Friction, Place, Run, Units }
 import ./profile { follow }
 import ./route { Route }
 import ./samples
@@ -77,8 +77,7 @@ fn expect_plain_text(job: Job, bytes_a_page: Size) {
   expect pages.utf8_lossy() == plain_text(job, chosen)
 }
 
-test "the pages add up to the plain version's sheet" (seed: u32, bytes_a_page: u16) {
-  var rng = random.new(seed)
+fn scaled_job(edit rng: random.Rng) -> Job {
   bends = rng.below(6)
   sample = samples.job(edit rng, bends)
 
@@ -97,7 +96,34 @@ test "the pages add up to the plain version's sheet" (seed: u32, bytes_a_page: u
   })
 
   units = if rng.chance(0.5) { Units.us } else { :metric }
-  expect_plain_text(Job { ..sample, units, cable, frictions: frictions.sorted() }, bytes_a_page)
+  Job { ..sample, units, cable, frictions: frictions.sorted() }
+}
+
+test "the pages add up to the plain version's sheet" (seed: u32, bytes_a_page: u16) {
+  var rng = random.new(seed)
+  expect_plain_text(scaled_job(edit rng), bytes_a_page)
+}
+
+// This reads the figures off the sheet, as the crew does.
+test "with a step they do too, and the dial has every figure to hold the cable back with" (
+  seed: u32,
+) {
+  var rng = random.new(seed)
+  sample = scaled_job(edit rng)
+  job = samples.stepped(edit rng, sample)
+  expect_plain_text(job, page_size)
+
+  chosen = plan.make(job)
+  var page = List<u8>()
+  Layout(job, chosen).write(edit page, job, chosen, :whole)
+  text = page.utf8_lossy()
+  for line in text.lines() {
+    [.., "with", figure, _, "throughout."] = line.words().list() else continue
+    expect Force.read(figure) is some(shown)
+      and job.cable.brake_step is some(step)
+      and shown.units > 0
+      and shown.units % step.units == 0
+  }
 }
 
 test "names line up however wide their letters are" {
