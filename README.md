@@ -209,8 +209,8 @@ The proofs are about runs that finish, and don't rule out a panic. They take eve
 
 **Proved of every plan that's printed** (`Sheet.is_sound`, `plan.make`)
 - Its pulls cover every section of the stored route exactly once. They're the chosen setup's, and all go in the sheet's direction.
-- In the model, each pull has the same tension at its feed at every friction supplied. That keeps the cable from running away at all of them, and is either the back tension or just what one of them needs (`sheet.feed_is_the_least_that_holds`).
-- With that tension held throughout, each pull stays under the tension limit in every section and under the crushing limit in every bend, at every friction supplied. It also does so with only the braking that each friction needs. The sheet checks both on every run, and that check is proved to refuse a pull only if one of them isn't so. For a job with a single friction, the model takes the two to be the same, and that they are is only tested.
+- In the model, each pull has the same tension at its feed at every friction supplied. That keeps the cable from running away at all of them, and is either the back tension or just what one of them needs. With `brake-step`, it's the back tension if that's enough, and otherwise the least multiple of the step that is (`sheet.feed_is_the_least_that_holds`).
+- With that tension held throughout, each pull stays under the tension limit in every section and under the crushing limit in every bend, at every friction supplied. It also does so with only the braking that each friction needs. The sheet checks both on every run, and that check is proved to refuse a pull only if one of them isn't so. For a job with a single friction and no `brake-step`, the model takes the two to be the same, and that they are is only tested.
 - Before they're rounded, the readings at the feed, at the winch and at the highest point are exactly the model's, and none reaches the tension limit. `profile.follow` gives the model's readings and peaks too.
 - Each pull has a reel or a box at its feed and a winch at its other end, where the stored route allows them. The sheet's cost is the sum of their prices there.
 
@@ -220,7 +220,7 @@ The proofs are about runs that finish, and don't rule out a panic. They take eve
 - So in the model, at every friction supplied times the weight correction, each pull keeps the bundle under `max-tension` times the load bearers and under any `max-pull`. In each bend, it's under the tension at which a conductor would reach its crushing limit.
 - Fill and ratio are rounded as the rules say.
 
-**Proved of the search.** Here a setup passes if its wires fit, and it has access, is safe in the model, and stays a millionth clear of the limits as `src/clearance.stet` works that out. That includes the brake that each pull would need if it ended sooner, which is never more, except by rounding.
+**Proved of the search.** Here a setup passes if its wires fit, and it has access, is safe in the model with any brakes rounded up to their step, and stays a millionth clear of the limits as `src/clearance.stet` works that out. That includes the brake that each pull would need if it ended sooner, which is never more, except by rounding.
 - On a route of under 2,000 stretches (a stretch is a run and any bend before it), "No setup passes" is said only if none does.
 - *If the scouts are right,* that holds on any route, and no passing setup is cheaper than the recommended one. The scouts are the single-precision lanes, along with the step that shortens their reaches for the brake, and they're right if they never cut a pull's reach short, and give none where no pull can start. **That is only tested,** and so is the error bound that it rests on. No run checks it.
 
@@ -231,7 +231,8 @@ The proofs are about runs that finish, and don't rule out a panic. They take eve
 **Only tested**
 - That the model is true to the physics. On generated routes of realistic sizes, at frictions of up to 1, it matches a separate plain version to 0.1% of the pull's highest tension. It also matches handbook formulas. The exception is a cable that only just slides through a downhill bend, with next to no tension. For each 100 m of its radius, such a bend may be off by the weight of 1 cm of cable, which can be a few percent of so small a tension, or more. If that bend sets the brake, the error is in the brake too, and bends multiply it with the rest.
 - The same at higher frictions, whether they're entered or come of a weight correction. They multiply the error where a cable all but lifts off the floor of a long sag. Up to 1.7 the tolerance is 0.2% of the pull's highest tension. Above that, up to the 3.5 that no job exceeds, it's 0.2% plus 0.0005 × w × R × e^(f × A). Here w is the cable's weight for each unit of length, as a force, R is the sum of the radii of the pull's bends that aren't level, f is the highest friction, and A is the sum of all its bends' angles in radians. That can be very loose, but few pulls need it. Of 2.5 million at such frictions, about 1 in 1,700 was more than 0.2% off. The worst was 17% off, and the error can be on the low side.
+- With `brake-step`, those tolerances are for the brake before it's rounded up, and for the tensions that follow from a given feed. A brake that's within its tolerance of a multiple, or of the back tension, may be a step away from the plain version's.
 - That the search's margin is the model's millionth. Pulls pass two millionths under a limit, and not half a millionth under it.
 - How ties in cost are broken, and which section is named when nothing gets through. The tests compare the search with trying every set of boxes, and with a plain search at every friction.
 - Turning a job file's text into numbers and settings, and refusing its mistakes. So is the scanning of pieces, which reads most lines, and with it that the whole route is the file's, with each place between the right sections.
-- Rounding the readings, finding the most stressed bend, and laying the sheet out, which includes its lines about the brake and the cable. So is which reason "Each way" gives for wires that don't fit, and the bend that it names.
+- Rounding the readings, finding the most stressed bend, and laying the sheet out, which includes its lines about the brake and the cable, and that a multiple of the step is printed as just that. So is which reason "Each way" gives for wires that don't fit, and the bend that it names.

@@ -77,7 +77,9 @@ pub data Job {
 // of every job that's read or printed.
 pub spec fn Job.is_as_entered(self) -> Bool {
   if @conductors is some(entered) {
-    @cable == entered.cable(@units, @cable.back_tension, @cable.brake_step)
+    entered.cable(@units, @cable.back_tension, @cable.brake_step) returns _
+      and entered.corrected_frictions() returns _
+      and @cable == entered.cable(@units, @cable.back_tension, @cable.brake_step)
       and @frictions == entered.corrected_frictions()
   }
 }

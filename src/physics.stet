@@ -168,18 +168,50 @@ pub spec fn hold_section(section: Section, cable: Cable, friction: F64, leaving:
   Passage { tension: leaving, peak: leaving }.then(leaving - gain(section, cable, friction))
 }
 
-// The least multiple of the step that isn't under this tension.
-pub spec fn on_dial(tension: F64, step: BrakeStep) -> F64 {
-  nearest = (tension * 10.0).round().to_int() else return tension
-  tenths = if F64(nearest) / 10.0 < tension { nearest + 1 } else { nearest }
-  F64(tenths.ceil_div(step.units) * step.units) / 10.0
+// The figure that's this many steps along a brake's dial.
+pub spec fn on_dial(count: Int, step: BrakeStep) -> F64 { F64(count * step.units) / 10.0 }
+
+// The fewest tenths that come to this tension or more.
+spec fn tenths_for(tension: F64) -> Int {
+  opaque
+
+  claim if 0.0 <= tension <= 4e9 {
+    0 <= result <= 40_000_000_001 and F64(result - 1) / 10.0 < tension <= F64(result) / 10.0
+  }
+
+  nearest = (tension * 10.0).round().to_int() else return 0
+  if F64(nearest) / 10.0 < tension { nearest + 1 } else { nearest }
+}
+
+proof fn tenths_rise(fewer: Int, more: Int) {
+  require -(1 << 40) <= fewer <= more <= 1 << 40
+
+  claim F64(fewer) / 10.0 <= F64(more) / 10.0
+
+  if fewer < more { prove F64(fewer) / 10.0 < F64(more) / 10.0 }
+}
+
+// The same for steps.
+pub spec fn steps_for(tension: F64, step: BrakeStep) -> Int {
+  opaque
+
+  claim if 0.0 <= tension <= 4e9 { on_dial(result - 1, step) < tension <= on_dial(result, step) }
+
+  tenths = tenths_for(tension)
+  count = tenths.ceil_div(step.units)
+  proof if 0.0 <= tension <= 4e9 {
+    tenths_rise((count - 1) * step.units, tenths - 1)
+    tenths_rise(tenths, count * step.units)
+  }
+
+  count
 }
 
 // What the brake is set to, if it takes this much to hold the cable. With one friction and no step,
 // a trial's held tension is all that the brake adds. dial.stet says why it isn't carried forward.
 pub spec fn setting_for(cable: Cable, held: F64, has_one_friction: Bool) -> F64 {
   if not held > cable.back_tension { return 0.0 }
-  if cable.brake_step is some(step) { return on_dial(held, step) }
+  if cable.brake_step is some(step) { return on_dial(steps_for(held, step), step) }
   if has_one_friction { 0.0 } else { held }
 }
 

@@ -5,7 +5,7 @@ import ./conductors { Conductors }
 import ./crush { Crush }
 import ./dial
 import ./job { Cable, Direction, Friction, Job, Money }
-import ./physics { Trial }
+import ./physics { Trial, on_dial }
 import ./profile { Profile, follow }
 import ./progress { OverLimit }
 import ./rounded { Rounded, figure_of }
@@ -78,7 +78,8 @@ pub proof fn readings_are_under_the_limit(rows: Rows, tensions: [F64], lane: Int
 }
 
 // Every row of a pull's table has the same tension at the feed. It keeps the cable from running
-// away at every friction, and nothing less would, unless it's the back tension.
+// away at every friction, and nothing less would, unless it's the back tension. With a step, it's
+// a figure that the dial has, and the one before it wouldn't do.
 pub proof fn feed_is_the_least_that_holds(job: Job, pull: Pull, friction: Friction) {
   spec feed = trial_of(job, pull, friction).feed()
 
@@ -89,11 +90,20 @@ pub proof fn feed_is_the_least_that_holds(job: Job, pull: Pull, friction: Fricti
     trial_of(job, pull, other).feed() == feed and holding(job, pull, other) <= feed
   }
 
-  claim feed == job.cable.back_tension
-    or any other in job.frictions { holding(job, pull, other) == feed }
+  claim feed == job.cable.back_tension or any other in job.frictions {
+    held = holding(job, pull, other)
+    if job.cable.brake_step is some(step) {
+      held > job.cable.back_tension and any count: Int {
+        feed == on_dial(count, step) and on_dial(count - 1, step) < held
+      }
+    } else {
+      held == feed
+    }
+  }
 
   // It's also the tension that's carried through the pull.
-  claim job.frictions.size == 1 or trial_of(job, pull, friction).pulled(0) == feed
+  claim (job.frictions.size == 1 and job.cable.brake_step is none)
+    or trial_of(job, pull, friction).pulled(0) == feed
 
   prove every other in job.frictions {
     trial_of(job, pull, other).held(0) == holding(job, pull, other)
@@ -237,6 +247,7 @@ fn measure(job: Job, hauls: [Haul]) -> List<Readings> {
 fn set_brake(job: Job, pull: Pull, groups: [Readings], number: Size) -> Haul {
   proved require has_measured(job, Haul { pull }, groups, number)
   claim result.pull == pull and identical(result.brake, brake_of(job, pull))
+  claim identical(result.brake, 0.0) or result.brake > job.cable.back_tension
 
   var brake = 0.0
   for at in 0..job.frictions.size {
