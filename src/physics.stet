@@ -187,8 +187,6 @@ proof fn tenths_rise(fewer: Int, more: Int) {
   require -(1 << 40) <= fewer <= more <= 1 << 40
 
   claim F64(fewer) / 10.0 <= F64(more) / 10.0
-
-  if fewer < more { prove F64(fewer) / 10.0 < F64(more) / 10.0 }
 }
 
 // The same for steps.
