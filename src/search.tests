@@ -186,6 +186,7 @@ test "a pull passes two millionths under a limit, and not half a millionth under
   seed: u32,
   direction: Direction,
   is_crushing: Bool,
+  has_step: Bool,
 ) {
   var rng = random.new(seed)
   bends = 1 + rng.below(4)
@@ -196,13 +197,14 @@ test "a pull passes two millionths under a limit, and not half a millionth under
   }
 
   frictions = List<Friction>.filled_by(1 + rng.below(5), _ => samples.spread(edit rng, 0.01, 1.0))
-  loose = Job {
+  var loose = Job {
     units: :us,
     cable: samples.cable(edit rng),
     frictions: frictions.sorted(),
     route: samples.route(edit rng, shapes),
   }
 
+  if has_step { loose = samples.stepped(edit rng, loose) }
   pull = Pull { start: 0, end: loose.route.size(), direction }
   (factor, passes) = each((1.000_002, true), (1.000_000_5, false))
   job = near_a_limit(loose, pull, is_crushing, factor) else return

@@ -44,6 +44,12 @@ timeout 120 "$PROGRAM" hillside > sheet
 expect_summary '4 pulls, 3 boxes, cost 3.00'
 [ "$(grep -c 'with 3081.6 lbf throughout' sheet)" = 4 ] || { echo 'expected four braked pulls'; exit 1; }
 
+# Eight of those stretches take 24.7 lbf to hold. Nine would need 50 in steps of 25, which comes to 73.
+{ job 60 400000 'run 10 slope -20'; echo 'brake-step 25'; } > dial
+timeout 120 "$PROGRAM" dial > sheet
+expect_summary '50,000 pulls, 49,999 boxes, cost 49,999.00'
+[ "$(grep -c 'with 25.0 lbf throughout' sheet)" = 50000 ] || { echo 'expected 25 lbf in every pull'; exit 1; }
+
 # Three cradled conductors with a ratio of 4 have a weight correction of 31/27, so each stretch adds
 # 34.44 lbf. Two of them bear 3,450 lbf, so a pull can take 100 stretches.
 bundle() { job 1725 200000 "$1"; printf 'conductors 3 diameter 1\nconduit %s\n' "$2"; }
