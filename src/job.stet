@@ -62,16 +62,18 @@ pub data Place { name: Text, reel: Price? = none, winch: Price? = none, box: Pri
 // Forward is the order of the job file.
 pub type Direction = forward | backward
 
-// `stet test` makes up jobs by trial and error, so each rule in Job's own `where` makes them rarer.
-pub type Frictions = List<Friction> where it.size > 0, it.is_sorted()
-
+// `stet test` makes these up by trial and error, so with more rules in the `where`, it finds none.
 pub data Job {
   units: Units,
   cable: Cable,
-  frictions: Frictions,
+  frictions: List<Friction>,
   route: Route,
   conductors: Conductors? = none,
-} where route.size() > 0, route.joints() == route.size() + 1
+}
+  where frictions.size > 0,
+    frictions.is_sorted(),
+    route.size() > 0,
+    route.joints() == route.size() + 1
 
 // If there are `conductors`, the cable and the frictions are those of their bundle. That's proved
 // of every job that's read or printed.
