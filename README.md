@@ -205,34 +205,37 @@ These times are on four cores with AVX-512, with the sheet written to a file. `p
 If a pull can pass some 240 runs, or a great many are ties or close calls, the search marches every setup exactly. That takes about 0.2 s for 700,000 level sections that repeat, and 4 s if every pull needs its brake. The worst case is quadratic: 100,000 places that one pull can pass take about 10 s. With a sloping bend at each, and a friction so low that a pull passes thousands of them, they take minutes. A braked pull has to be followed afresh for each place where it might end, so one that can pass 1,000 places takes 40 ms, 10,000 take 3 to 10 s, and 50,000 take minutes.
 
 ## What's proved, and what's only tested
-The proofs are about runs that finish, and don't rule out a panic. They take every rounding into account. "The model" is the tension formulas in `src/physics.stet`.
+The proofs start from the job as it's stored once it has been read, and stop before the sheet is printed. Their tensions are those of "the model", which is the formulas in `src/physics.stet`. So most of the reading, the printing, and how near the model comes to a real cable are only tested. The proofs take every rounding in the arithmetic into account. They're about runs that finish, and don't rule out a panic.
 
-**Proved of every plan that's printed** (`Sheet.is_sound`, `plan.make`)
-- Its pulls cover every section of the stored route exactly once. They're the chosen setup's, and all go in the sheet's direction.
-- In the model, each pull has the same tension at its feed at every friction supplied. That keeps the cable from running away at all of them, and is either the back tension or just what one of them needs. With `brake-step`, it's the back tension if that's enough, and otherwise the least multiple of the step that is (`sheet.feed_is_the_least_that_holds`).
-- With that tension held throughout, each pull stays under the tension limit in every section and under the crushing limit in every bend, at every friction supplied. It also does so with only the braking that each friction needs. The sheet checks both on every run, and that check is proved to refuse a pull only if one of them isn't so. For a job with a single friction and no `brake-step`, the model takes the two to be the same, and that they are is only tested.
-- Before they're rounded, the readings at the feed, at the winch and at the highest point are exactly the model's, and none reaches the tension limit. `profile.follow` gives the model's readings and peaks too.
-- Each pull has a reel or a box at its feed and a winch at its other end, where the stored route allows them. The sheet's cost is the sum of their prices there.
+**Proved of every recommended setup** (`Sheet.is_sound`, `plan.make`, `sheet.feed_is_the_least_that_holds`)
+- Its pulls cover every section exactly once, and all go in the sheet's direction.
+- Each pull has one tension at its feed, which keeps the cable from running away at every friction supplied. It's the back tension if that's enough. Otherwise it's the least that is, or with `brake-step`, the least multiple of the step that is.
+- With that tension held throughout, the pull stays under the tension limit in every section and under the crushing limit in every bend, at every friction supplied. It also does so with only the braking that each friction needs. Every run checks this, and the check is proved to refuse only a pull that breaks it. Without `brake-step`, there are two gaps:
+  - The sheet rounds the brake to the nearest tenth, and a pull needn't pass at that figure.
+  - If the job has just one friction, the model works a braked pull out by a shortcut. That it gives the same tensions is only tested.
+- Before they're rounded, the readings at the feed, at the winch and at the highest point are exactly the model's, and none reaches the tension limit.
+- Each pull has a reel or a box at its feed and a winch at its other end, at places that allow them. The cost is the sum of their prices.
 
-**Proved of several conductors** (`plan.make`, `sheet.conductors_are_spared`, and the rules in `src/wedging.stet`)
+**Proved of several conductors** (`plan.make`, `Job.is_as_entered`, `sheet.conductors_are_spared`)
 - There's no sheet where the conduit is too full, or has a bend in which the conductors can jam. No other job is turned down for its fill or its ratio.
-- Otherwise the bundle's weight, limits and frictions are those that the rules above give for the settings that were read, and every job that's read or printed has just those (`Job.is_as_entered`). All that's proved here of a cable then holds of the bundle.
-- So in the model, at every friction supplied times the weight correction, each pull keeps the bundle under `max-tension` times the load bearers and under any `max-pull`. In each bend, it's under the tension at which a conductor would reach its crushing limit.
-- Fill and ratio are rounded as the rules say.
+- The bundle's weight, limits and frictions follow the rules under "Several conductors", and all that's proved here of a cable holds of the bundle.
+- So at every friction supplied, each pull keeps the bundle under its tension limit, and each conductor under its crushing limit.
+- Fill and ratio are rounded as those rules say.
 
-**Proved of the search.** Here a setup passes if its wires fit, and it has access, is safe in the model with any brakes rounded up to their step, and stays a millionth clear of the limits as `src/clearance.stet` works that out. That includes the brake that each pull would need if it ended sooner, which is never more, except by rounding.
-- On a route of under 2,000 stretches (a stretch is a run and any bend before it), "No setup passes" is said only if none does.
-- *If the scouts are right,* that holds on any route, and no passing setup is cheaper than the recommended one. The scouts are the single-precision lanes, along with the step that shortens their reaches for the brake, and they're right if they never cut a pull's reach short, and give none where no pull can start. **That is only tested,** and so is the error bound that it rests on. No run checks it.
+**Proved of the search** (`plan.make`). Here a setup passes if its wires fit, its equipment is allowed, and its pulls are safe as above, with a margin of a millionth. The margin is judged by the search's own formulas, in `src/clearance.stet`. That they turn down no pull that's further than that from its limits is only tested.
+- On a route of under 2,000 runs, "No setup passes" is said only if none does. A place straight after a bend counts as one more run.
+- **That the recommended setup is the cheapest is only partly proved,** on any route, and so is "No setup passes" on a longer one. The search starts with a quick estimate of how far a pull can reach from each place, which the code calls the scouts. Both rules are proved if that estimate is never too short, and starts no pull where none is allowed. That's only tested, and no run checks it.
 
-**Proved of reading.** A section or a price comes back from the route as it was stored, and storing more never changes it. A place, bend or run that's read a line at a time adds just itself, and perhaps a section of no length or a joint that allows nothing. Joining a scanned piece to the route keeps all of its sections and prices, in order. That every line and every piece is handed to those steps is only tested.
+**Proved of reading.** A section or a price comes back from the route as it was stored, and storing more never changes it. Storing a place, bend or run from a single line adds no other length or equipment. Most lines are read in larger pieces, and joining those keeps all of their sections and prices, in order.
 
-**Checked on every run.** The search's setup has its boxes in order, has access and costs what the search says, or the program stops without a sheet. If the sheet finds one of its pulls over a limit, the search goes on without that pull. Rounding can cause that at absurd sizes. In tests it never does at real ones, even two millionths from a limit. Under "Each way", the direction that wasn't chosen is the search's word alone, and isn't checked.
+**Checked on every run.** The search's setup has its boxes in order, uses only allowed equipment and costs what the search says, or the program stops without a sheet. If the sheet finds one of its pulls over a limit, the search goes on without that pull. Rounding can cause that at absurd sizes. In tests it never does at real ones, even two millionths from a limit. Under "Each way", the direction that wasn't chosen is the search's word alone, and isn't checked.
 
 **Only tested**
 - That the model is true to the physics. On generated routes of realistic sizes, at frictions of up to 1, it matches a separate plain version to 0.1% of the pull's highest tension. It also matches handbook formulas. The exception is a cable that only just slides through a downhill bend, with next to no tension. For each 100 m of its radius, such a bend may be off by the weight of 1 cm of cable, which can be a few percent of so small a tension, or more. If that bend sets the brake, the error is in the brake too, and bends multiply it with the rest.
 - The same at higher frictions, whether they're entered or come of a weight correction. They multiply the error where a cable all but lifts off the floor of a long sag. Up to 1.7 the tolerance is 0.2% of the pull's highest tension. Above that, up to the 3.5 that no job exceeds, it's 0.2% plus 0.0005 × w × R × e^(f × A). Here w is the cable's weight for each unit of length, as a force, R is the sum of the radii of the pull's bends that aren't level, f is the highest friction, and A is the sum of all its bends' angles in radians. That can be very loose, but few pulls need it. Of 2.5 million at such frictions, about 1 in 1,700 was more than 0.2% off. The worst was 17% off, and the error can be on the low side.
-- With `brake-step`, those tolerances are for the brake before it's rounded up, and for the tensions that follow from a given feed. A brake that's within its tolerance of a multiple, or of the back tension, may be a step away from the plain version's.
-- That the search's margin is the model's millionth. Pulls pass two millionths under a limit, and not half a millionth under it.
+- **Some pulls miss those tolerances,** though random ones seldom do. REVIEWS.md has two that drop steeply into a U-turn. One is 0.6% too low at friction 1, and the other 8% too low at friction 1.7.
+- With `brake-step`, the tolerances are for the brake before it's rounded up, and for the tensions that follow from a given feed. A brake that's within its tolerance of a multiple, or of the back tension, may be a step away from the plain version's.
+- That the search's margin is a millionth. Pulls pass two millionths under a limit, and not half a millionth under it.
 - How ties in cost are broken, and which section is named when nothing gets through. The tests compare the search with trying every set of boxes, and with a plain search at every friction.
-- Turning a job file's text into numbers and settings, and refusing its mistakes. So is the scanning of pieces, which reads most lines, and with it that the whole route is the file's, with each place between the right sections.
+- That the stored job is the one in the file: its numbers, units and settings, every line of its route, and each place between the right sections. So is refusing the file's mistakes.
 - Rounding the readings, finding the most stressed bend, and laying the sheet out, which includes its lines about the brake and the cable, and that a multiple of the step is printed as just that. So is which reason "Each way" gives for wires that don't fit, and the bend that it names.
