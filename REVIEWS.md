@@ -4,7 +4,7 @@
 One bug was found, on an unusual route at a high friction.
 
 ### What was tried
-- Some 245,000 random jobs of up to 5,000 runs, against a separate search and sheet with the model's formulas. They had brakes, steps, bundles, up to 35 frictions and many ties, and over half had a limit set a hair from a pull's tension. Every cost, tie, reading, bend and named obstacle agreed.
+- Some 177,000 random jobs of up to 5,000 runs, against a separate search and sheet with the model's formulas. They had brakes, steps, bundles, up to 35 frictions and many ties, and 71,000 had a limit set a hair from a pull's tension. Every cost, tie, reading, bend and named obstacle agreed.
 - 38,000 jobs at the ends of every range. None panicked or hung, and every brake was on its dial.
 - 25,000 garbled routes, which the scanners and the line reader read alike, and 144,000 names outside ASCII.
 - Pipes, a slow pipe, a link, CR LF, the same job twice, a sheet as input, a job cut at every byte, and a file that's replaced, cut or written over while it's read. The feeder of 400,000 sections took 0.23 s.
