@@ -65,3 +65,45 @@ README.md or NOTES.md allows each of these. The first three can harm a cable.
 4. **A back tension that's exactly enough can be braked a whole step more.** Take `units us`, `weight 1.1`, `back-tension 110`, `max-tension 140`, `brake-step 50` and `run 100 slope -90`. The cable weighs just 110 lbf, yet no setup passes. With `weight 1.2` and `back-tension 120`, the pull passes with no brake.
 5. **A name such as `MH #A3` still loses its equipment, with no warning.** Give that name to Riser-foot in examples/plant-room.job, and the sheet goes the other way and costs 1,960.00, not 1,480.00.
 6. **A file that's cut short in its last price gets a sheet.** examples/roof.job cut at `winch 1` costs 201.00, not 350.00. A cut anywhere earlier gets no sheet.
+
+## 2027-01-09, second review, of eb05913
+Two bugs were found, both in a conduit that winds down a stairwell, at one ordinary friction. Each is a far worse case of something that the first review saw.
+
+### What was tried
+- Stairwells of 4 to 20 bends, against a finer integration, fed with the brake as it's printed. That found both bugs.
+- 722 random routes of up to 40,000 runs, with brakes, steps, bundles and ties. Each got the same answer when the exact search was forced, when it was written from the other end, and with comments, CR LF, pipes and 1 to 16 cores. On every sheet the pulls joined up, the prices and lengths added up, and the bend's line was right.
+- A search for the worst case of the scouts' error bound, on a copy of their formulas, in 145 million tries. On the side that could lose the cheapest setup, it used at most 70% of the bound. On the other it passed the bound by 3 parts in 10 million of the tension, which their margin covers.
+- 16 jobs without AVX-512, under valgrind, which gave the same bytes.
+- Input from a terminal, a socket, a non-blocking pipe, a file that's partly read, and UTF-16. Output that's closed, cut off, stopped and resumed, or added to the job. 29 spellings of a number, such as `22,5`, `1,000` and `1e1`. None was misread.
+- Surveyed hillsides of 20,000 small bends with long braked pulls, which took under 2 s.
+
+### Bug 1: the brake that's printed takes the cable to twice its limit, where the sheet says 1.8%
+This prints the job, which is 66 m of conduit that goes four times round a stairwell:
+
+    printf 'units metric\nweight 3.2\nmax-tension 4000\nmax-sidewall 4400\nfriction 0.5\n'
+    printf 'place A reel 1\nrun 3 slope -40\n'
+    for n in $(seq 16); do printf 'bend 90 radius 0.6\nrun 3 slope -40\n'; done
+    printf 'place B winch 1\n'
+
+- **Right answer:** no sheet that tells the crew to hold 73.6 N. With that at the feed, the plain version reaches 9045.6 N, which is 226% of the tension limit and 343% of the crushing limit. Rule 2 of NOTES.md says that a setup stays under both "with the brake set as the sheet says".
+- **The program** exits with 0 and says "Hold it back at A with 73.6 N throughout", with a winch reading of 0.0 N and a highest of 73.6 N, or 1.8%. Add `back-tension 73.6` or `brake-step 0.1`, and it says "No setup passes" itself.
+
+With 12 bends, the sheet is at 73.6 N and the cable reaches about 460 N. With 20, it's about 208,000 N.
+
+README.md and NOTES.md do say that a pull needn't pass at the printed tenth, and the first review's gap 3 calls that error tiny. It's listed as a bug here because nothing on the sheet warns of it, and the sheet is over a hundred times too low. In 48 such stairwells with a range of frictions, the printed brake changed the highest tension by at most 0.33%.
+
+### Bug 2: tensions miss their tolerance by 3% at friction 0.5, so a pull that's over its limit is recommended
+The first review found at most 0.18% at this friction. A fix for its U-turn should be tried on this too.
+
+    printf 'units metric\nweight 3.2\nmax-tension 2700\nmax-sidewall 4400\n'
+    printf 'back-tension 69.1\nfriction 0.5\nplace A reel 1\nrun 3 slope -35\n'
+    for n in $(seq 16); do printf 'bend 90 radius 1\nrun 3 slope -35\n'; done
+    printf 'place B winch 1\n'
+
+- **Right answer:** "No setup passes". The plain version's highest is 2767.7 N, or 102.5% of the limit, and the finer integration gives 2783.0 N. README.md's tolerance is 0.1%. The cable isn't braked and never has less than 53 N, so the exception for next to no tension doesn't apply.
+- **The program** recommends the pull, with 2682.5 N and 99.4%. That's 3.1% low.
+
+With 12 bends it's 2.0% low (184.0 N for 187.7 N). With 20 bends, `friction 0.35` and `back-tension 126.1`, it's 1.3% low (1139.6 N for 1154.1 N). It takes a feed that only just holds the cable, which is what `brake-step 0.1` chooses.
+
+### Gaps for the owner to decide
+The first review's gaps still stand, and no new one was found. If bug 1 is taken as allowed, then it's the gap most likely to harm a cable, and rule 2 of NOTES.md needs its exception.
