@@ -826,6 +826,73 @@ test "a step that the dial can't have, or a second one, is refused with its line
   })
 }
 
+// Returns the lines of this many quarter turns down a stairwell, each with the flight after it.
+fn flights(count: Size, radius: F64, slope: Int) -> Text {
+  "bend 90 radius {radius}\nrun 3 slope {slope}\n".repeat(count)
+}
+
+// What's printed for a job from A to B that's stopped by this bend, and has no reel at B.
+fn stopped_by(angle: Int, line: Int) -> CommandResult {
+  stdout = """
+    No setup passes. Don't pull this cable.
+
+    Each way
+      A to B: no allowed boxes get the cable through the {angle}° bend on line {line}
+      B to A: the reel can't stand at B
+
+    """
+
+  CommandResult { exit_code: 1, stdout }
+}
+
+// It takes a little under 73.6 N to hold the cable, and 73.6 N comes to some 9,060.
+test "no setup passes down a stairwell that multiplies the brake's last tenth" with scenarios {
+  input = "units metric\nweight 3.2\nmax-tension 4000\nmax-sidewall 4400\nfriction 0.5\n"
+    + "place A reel 1\nrun 3 slope -40\n{flights(16, 0.6, -40)}place B winch 1\n"
+  with_tool(() => { expect run_command("", input: input) == stopped_by(90, 36) })
+}
+
+test "a shorter stairwell needs its box for that" with scenarios {
+  input = "units metric\nweight 1.2\nmax-tension 400\nmax-sidewall 4400\nfriction 0.5\n"
+    + "place Top reel 200\nrun 3 slope -40\n{flights(1, 0.5, -40)}{flights(5, 0.6, -40)}"
+    + "place Landing box 300 winch 100\n{flights(6, 0.6, -40)}place Foot winch 150\n"
+  expected = """
+    Feed the cable in at Top, and pull it toward Foot.
+    50.2 m, 2 pulls, 1 box, cost 750.00
+
+    Equipment
+      reel   Top      200.00
+      winch  Landing  100.00
+      box    Landing  300.00
+      winch  Foot     150.00
+
+    Pull 1: Top to Landing, 26.5 m
+      friction  at feed  winch reading  highest  of limit
+      0.5        26.5 N          5.0 N   27.3 N      6.8%
+      The cable can run away. Hold it back at Top with 26.5 N throughout.
+      Brake no harder, since every bend multiplies that too.
+
+    Pull 2: Landing to Foot, 23.7 m
+      friction  at feed  winch reading  highest  of limit
+      0.5        18.3 N          6.0 N   27.3 N      6.8%
+      The cable can run away. Hold it back at Landing with 18.3 N throughout.
+      Brake no harder, since every bend multiplies that too.
+
+    Most stressed bend
+      the 90° bend on line 8, 3.0 m from Top
+      54.6 N/m at friction 0.5, 1.2% of the crushing limit
+
+    Each way
+      Top to Foot: 1 box, cost 750.00
+      Foot to Top: the reel can't stand at Foot
+
+    """
+
+  with_tool(() => {
+    expect run_command("", input: input) == CommandResult { stdout: expected }
+  })
+}
+
 test "a bend is placed by its distance from the feed" with scenarios {
   with_tool(() => {
     route = "run 10;bend 22.5 radius 2;run 30"
