@@ -2,6 +2,7 @@ import random
 import ./job { Cable }
 import ./job_file { Mistake }
 import ./plain
+import ./profile { follow }
 import ./reach
 import ./rounded
 import ./samples
@@ -102,6 +103,40 @@ test "nor does one whose brake goes in steps, and it's never told to brake a ste
     held = Cable { ..job.cable, back_tension: feed, brake_step: none }
     expect plain.braked(shapes, held, job.frictions)[0].feed <= 1.001 * feed
     expect plain.braked_load(shapes, held, job.frictions) < 1.001
+  }
+}
+
+// The crew has only the sheet, so this follows each braked pull again from the figure on it.
+test "held with the very figure that's printed, a pull is under both limits, and reads as shown" (
+  seed: u32,
+  has_step: Bool,
+) {
+  var rng = random.new(seed), job = samples.job(edit rng, 3)
+  if rng.chance(0.5) {
+    bends = rng.below(16)
+    shapes = samples.stairwell(edit rng, bends)
+    job.route = samples.route(edit rng, shapes)
+  }
+
+  if has_step { job = samples.stepped(edit rng, job) }
+  approved = make(job).sheet else return
+  for number, pull in approved.pulls {
+    (shapes, readings) = (pull.shapes(job), approved.readings(number)[0])
+    (rows, figures) = (readings.rows[number], readings.figures)
+    if rows.feed == 0 { continue }
+    shown = F64(figures.get(rows.feed) >> rounded.share_bits) / 10.0
+    for at, friction in job.frictions {
+      held = follow(shapes, job.cable, friction, shown)
+      highest = held.peaks.max() else panic("a pull has a section")
+      expect highest < job.cable.max_tension
+      for passed, peak in held.peaks {
+        if shapes[passed] is :bend(bend) { expect peak / bend.radius < job.cable.max_sidewall }
+      }
+
+      expect held.feed == shown
+      expect figures.get(rows.winch + at) == rounded.figure_of(held.winch, job.cable)
+      expect figures.get(rows.highest + at) == rounded.figure_of(highest, job.cable)
+    }
   }
 }
 

@@ -54,6 +54,19 @@ pub fn shapes(edit rng: Rng, bends: Int) -> List<Shape> {
   all
 }
 
+// Returns flights that wind down through this many quarter turns. Each turn multiplies any
+// difference in the feed, even while the tension stays much the same.
+pub fn stairwell(edit rng: Rng, bends: Int) -> List<Shape> {
+  (steep, radius) = (degrees(-20 - rng.below(26)), between(edit rng, 0.3, 2.0))
+  flight = Shape.run(Run { length: between(edit rng, 1.0, 6.0), slope: steep })
+  var all: List<Shape> = [flight]
+  for _ in 0..bends {
+    all.extend([:bend(Bend { angle: 90, radius, entry: steep, exit: steep }), flight])
+  }
+
+  all
+}
+
 // Any cable that a job file can give. It refuses a lighter one.
 pub data AnyCable { cable: Cable } where cable.weight >= 0.001
 

@@ -110,6 +110,21 @@ pub proof fn feed_is_the_least_that_holds(job: Job, pull: Pull, friction: Fricti
   }
 }
 
+// The sheet shows tenths. So a brake is a whole number of them, and the tension that's carried
+// through the pull is the very one that's shown at its feed.
+pub proof fn brake_is_as_printed(job: Job, pull: Pull, friction: Friction) {
+  spec trial = trial_of(job, pull, friction)
+
+  require pull.start < pull.end, is_safe(job, pull), job.frictions.has(friction)
+
+  claim trial.pulled(0) == trial.feed()
+  claim trial.feed() == job.cable.back_tension or any tenths: Int {
+    trial.feed() == F64(tenths) / 10.0
+  }
+
+  feed_is_the_least_that_holds(job, pull, friction)
+}
+
 // For a job with `conductors`, this is what a safe pull means in the numbers that were entered.
 pub proof fn conductors_are_spared(job: Job, entered: Conductors, pull: Pull, supplied: F64) {
   spec trial = trial_of(job, pull, supplied * correction_of(entered.wires))
