@@ -77,7 +77,7 @@ and its sheet is
       Plant-room to Switchroom: 2 boxes, cost 1,890.00
 
 ## Braking
-A cable that goes downhill may run away, and has to be held back at the feed. The crew sets the brake before the pull, and doesn't know the friction. So each pull has one tension at its feed: the least that holds the cable at every friction supplied, and never less than the back tension. The pull has to pass with that tension at every friction. In examples/roof.job, the route is
+A cable that goes downhill may run away, and has to be held back at the feed. The crew sets the brake before the pull, and doesn't know the friction. So each pull has one tension at its feed. That's the back tension, if it holds the cable at every friction supplied, and otherwise the least whole number of tenths that does. The pull has to pass with that very figure at every friction. In examples/roof.job, the route is
 
     place Roof reel 200
     run 3
@@ -95,16 +95,16 @@ and its sheet has
 
     Pull 1: Roof to Switchroom, 83.2 m
       friction  at feed  winch reading   highest  of limit
-      0.2       371.0 N        357.0 N   508.6 N     12.7%
-      0.35      371.0 N       1236.0 N  1236.0 N     30.9%
-      0.5       371.0 N       3119.4 N  3119.4 N     78.0%
+      0.2       371.0 N        357.0 N   508.7 N     12.7%
+      0.35      371.0 N       1236.2 N  1236.2 N     30.9%
+      0.5       371.0 N       3119.7 N  3119.7 N     78.0%
       The cable can run away. Hold it back at Roof with 371.0 N throughout.
       Brake no harder, since every bend multiplies that too.
 
 The lowest friction sets the brake, and the highest multiplies it most. So a narrower range of frictions, where it's known, can save boxes. With `friction 0.35 0.5`, the first example goes down from the plant room with one box, and costs 1,250.00.
 
 ### A dial that goes in steps
-With `brake-step`, a pull that needs braking has its figure rounded up to a multiple of the step. examples/dial.job is the same job with
+With `brake-step`, a pull that needs braking has its figure rounded up to a multiple of that step, and not just to a tenth. examples/dial.job is the same job with
 
     brake-step 50
 
@@ -167,7 +167,7 @@ Fill and ratio are compared exactly. Fill is shown rounded up to a tenth, and th
 | `max-tension T` | The pulling limit |
 | `max-sidewall P` | The sideways crushing limit, on the tension in a bend divided by its radius |
 | `back-tension T` | The drag with which the cable enters each pull. It's 0 if left out |
-| `brake-step S` | The step of the brake's dial, in N or lbf, from 0.1 to 1,000,000,000, with up to one decimal. If it's left out, the brake isn't rounded up |
+| `brake-step S` | The step of the brake's dial, in N or lbf, from 0.1 to 1,000,000,000, with up to one decimal. It's 0.1 if left out |
 | `friction F...` | One or more values, from 0.001 to 2. A setup has to pass at all of them |
 | `conductors N diameter D [twisted]` | 1 to 4 alike, each D across. Only three may be twisted. It needs `conduit`, and the next three need it |
 | `conduit D` | The inside diameter, throughout. Diameters are in mm or inches, from 0.001 to 1,000, with up to three decimals |
@@ -207,12 +207,10 @@ If a pull can pass some 240 runs, or a great many are ties or close calls, the s
 ## What's proved, and what's only tested
 The proofs start from the job as it's stored once it has been read, and stop before the sheet is printed. Their tensions are those of "the model", which is the formulas in `src/physics.stet`. So most of the reading, the printing, and how near the model comes to a real cable are only tested. The proofs take every rounding in the arithmetic into account. They're about runs that finish, and don't rule out a panic.
 
-**Proved of every recommended setup** (`Sheet.is_sound`, `plan.make`, `sheet.feed_is_the_least_that_holds`)
+**Proved of every recommended setup** (`Sheet.is_sound`, `plan.make`, `sheet.feed_is_the_least_that_holds`, `sheet.brake_is_as_printed`)
 - Its pulls cover every section exactly once, and all go in the sheet's direction.
-- Each pull has one tension at its feed, which keeps the cable from running away at every friction supplied. It's the back tension if that's enough. Otherwise it's the least that is, or with `brake-step`, the least multiple of the step that is.
-- With that tension held throughout, the pull stays under the tension limit in every section and under the crushing limit in every bend, at every friction supplied. It also does so with only the braking that each friction needs. Every run checks this, and the check is proved to refuse only a pull that breaks it. Without `brake-step`, there are two gaps:
-  - The sheet rounds the brake to the nearest tenth, and a pull needn't pass at that figure.
-  - If the job has just one friction, the model works a braked pull out by a shortcut. That it gives the same tensions is only tested.
+- Each pull has one tension at its feed, which keeps the cable from running away at every friction supplied. It's the back tension if that's enough. Otherwise it's the least multiple of the step that is, and so a whole number of tenths.
+- With that tension held throughout, the pull stays under the tension limit in every section and under the crushing limit in every bend, at every friction supplied. It also does so with only the braking that each friction needs. Every run checks this, and the check is proved to refuse only a pull that breaks it.
 - Before they're rounded, the readings at the feed, at the winch and at the highest point are exactly the model's, and none reaches the tension limit.
 - Each pull has a reel or a box at its feed and a winch at its other end, at places that allow them. The cost is the sum of their prices.
 
@@ -234,7 +232,7 @@ The proofs start from the job as it's stored once it has been read, and stop bef
 - That the model is true to the physics. On generated routes of realistic sizes, at frictions of up to 1, it matches a separate plain version to 0.1% of the pull's highest tension. It also matches handbook formulas. The exception is a cable that only just slides through a downhill bend, with next to no tension. For each 100 m of its radius, such a bend may be off by the weight of 1 cm of cable, which can be a few percent of so small a tension, or more. If that bend sets the brake, the error is in the brake too, and bends multiply it with the rest.
 - The same at higher frictions, whether they're entered or come of a weight correction. They multiply the error where a cable all but lifts off the floor of a long sag. Up to 1.7 the tolerance is 0.2% of the pull's highest tension. Above that, up to the 3.5 that no job exceeds, it's 0.2% plus 0.0005 × w × R × e^(f × A). Here w is the cable's weight for each unit of length, as a force, R is the sum of the radii of the pull's bends that aren't level, f is the highest friction, and A is the sum of all its bends' angles in radians. That can be very loose, but few pulls need it. Of 2.5 million at such frictions, about 1 in 1,700 was more than 0.2% off. The worst was 17% off, and the error can be on the low side.
 - **Some pulls miss those tolerances,** though random ones seldom do. REVIEWS.md has two that drop steeply into a U-turn. One is 0.6% too low at friction 1, and the other 8% too low at friction 1.7.
-- With `brake-step`, the tolerances are for the brake before it's rounded up, and for the tensions that follow from a given feed. A brake that's within its tolerance of a multiple, or of the back tension, may be a step away from the plain version's.
+- The tolerances are for the brake before it's rounded up, and for the tensions that follow from a given feed. A brake that's within its tolerance of a multiple, or of the back tension, may be a step away from the plain version's.
 - That the search's margin is a millionth. Pulls pass two millionths under a limit, and not half a millionth under it.
 - How ties in cost are broken, and which section is named when nothing gets through. The tests compare the search with trying every set of boxes, and with a plain search at every friction.
 - That the stored job is the one in the file: its numbers, units and settings, every line of its route, and each place between the right sections. So is refusing the file's mistakes.

@@ -40,7 +40,7 @@ pub fn strain(job: Job, direction: Direction, start: Size, passed: Size) -> F64?
     most = max(most, share)
   }
 
-  var pulled = job.cable.entering(dial.setting(job.cable, held, slickest == roughest))
+  var pulled = job.cable.entering(dial.setting(job.cable, held))
   spec feed = pulled
   for at in 2 * start..passed {
     invariant pulled_on(sections, rig, 2 * start, at, feed).is_clear_at(pulled)

@@ -2,7 +2,7 @@ import random
 import ./plain
 import ./samples
 
-// At the lower friction, the cable takes 30.8 lbf to hold. At the higher, that becomes 56.4.
+// At the lower friction, the cable needs a brake of 30.9 lbf. At the higher, that becomes 56.5.
 fn hillside(max_tension: Int, frictions: Str) -> Job {
   samples.job_from(
     "weight 2;max-tension {max_tension};max-sidewall 500;back-tension 10;friction {frictions};"
@@ -14,7 +14,7 @@ test "a pull fails if its brake is too much at another friction, though it passe
   expect strain(hillside(50, each("0.2", "0.5")), :forward, 0, 2) is not none
   expect strain(hillside(50, "0.2 0.5"), :forward, 0, 2) is none
   expect strain(hillside(100, "0.2 0.5"), :forward, 0, 2) is some(share)
-    and (1000.0 * share).round() == 564.0
+    and (1000.0 * share).round() == 565.0
 }
 
 // The brake of 50 lbf is the highest tension at the lower friction, and comes to 75.6 at the

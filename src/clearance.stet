@@ -25,8 +25,7 @@ pub spec fn rig_of(job: Job) -> Rig {
 pub spec fn fresh_lane(cable: Cable) -> Lane {
   ceiling = cable.max_tension * 0.999_999
   back = cable.back_tension
-  slick = if cable.brake_step is none { back } else { back * 0.999_999_999 }
-  Lane { low: back, high: ceiling, slick, is_alive: back < ceiling }
+  Lane { low: back, high: ceiling, slick: back * 0.999_999_999, is_alive: back < ceiling }
 }
 
 pub spec fn Lane.then(self, low: F64, high: F64, slick: F64, limit: F64) -> Lane {
@@ -114,7 +113,7 @@ pub spec fn pulled_on(sections: [Section], rig: Rig, first: Int, end: Int, feed:
 pub spec fn bears_brake(sections: [Section], rig: Rig, first: Int, end: Int) -> Bool {
   opaque
   (held, back) = (held_back(sections, rig, first, end), rig.cable.back_tension)
-  brake = setting_for(rig.cable, held.tension, rig.slickest == rig.roughest)
+  brake = setting_for(rig.cable, held.tension)
   feed = if brake > back { brake } else { back }
   held.is_clear and pulled_on(sections, rig, first, end, feed).is_clear
 }

@@ -4,6 +4,7 @@
 // frictions, and its limits are those at which a conductor or the pulling gear would reach its own.
 import ./job {
   BrakeStep, Cable, Friction, Measure, MeasureOrZero, Strength, SuppliedFriction, Units,
+  finest_step,
 }
 import ./wedging { bearers_of, correction_of, count_of, overfills, share_of }
 import ./wires { Wires }
@@ -29,7 +30,7 @@ pub fn Conductors.cable(
   self,
   units: Units,
   back_tension: MeasureOrZero,
-  brake_step: BrakeStep? = none,
+  brake_step: BrakeStep = finest_step,
 ) -> Cable {
   spec borne = @max_tension * bearers_of(@wires.lay)
   claim never panics

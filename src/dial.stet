@@ -3,16 +3,11 @@ import ./job { BrakeStep, Cable, Tension }
 import ./physics { on_dial, setting_for, steps_for }
 
 // Takes the tension at the feed that keeps the cable from running away at every friction. Returns 0
-// if the brake adds nothing to that and the back tension.
-pub fn setting(cable: Cable, held: Tension, has_one_friction: Bool) -> F64 {
-  claim identical(result, setting_for(cable, held, has_one_friction))
+// if the back tension is enough.
+pub fn setting(cable: Cable, held: Tension) -> F64 {
+  claim identical(result, setting_for(cable, held))
 
-  if held <= cable.back_tension { return 0.0 }
-  if cable.brake_step is some(step) { return round_up(held, step) }
-
-  // With one friction, the held tension is all that the brake adds. Carrying it forward again would
-  // only add rounding, which the bends of a long spiral can multiply past any limit.
-  if has_one_friction { 0.0 } else { held }
+  if held <= cable.back_tension { 0.0 } else { round_up(held, cable.brake_step) }
 }
 
 // Multiplying by 10 may round down to a whole number, so `ceil` could leave the brake too light.

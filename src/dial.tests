@@ -1,6 +1,6 @@
 import ./figures { tenths }
 
-fn cable(brake_step: BrakeStep?) -> Cable {
+fn cable(brake_step: BrakeStep) -> Cable {
   Cable { weight: 1.0, max_tension: 900.0, max_sidewall: 900.0, back_tension: 35.0, brake_step }
 }
 
@@ -11,15 +11,11 @@ test "a brake is rounded up to a multiple of its step, however near the one belo
 }
 
 test "the brake is off if the back tension holds the cable, though that's no multiple" {
-  expect setting(cable(each(none, 25)), each(0.0, 30.8, 35.0), each(false, true)) == 0.0
+  expect setting(cable(each(0.1, 25)), each(0.0, 30.8, 35.0)) == 0.0
 }
 
-test "the multiple is the whole tension at the feed, with one friction too" {
-  expect setting(cable(25), 35.01, each(false, true)) == 50.0
-}
-
-test "with no step, the brake is just what holds the cable" {
-  expect setting(cable(none), 35.01, false) == 35.01 and setting(cable(none), 35.01, true) == 0.0
+test "the multiple is the whole tension at the feed" {
+  expect setting(cable(25), 35.01) == 50.0 and setting(cable(0.1), 35.01) == 35.1
 }
 
 test "a multiple stays, the least bit more takes the next, and both print as they are" (

@@ -22,6 +22,9 @@ pub type Force = Decimal(1)
 pub type BrakeStep = Force where 0.1 <= it <= 1_000_000_000
 pub type BrakeSetting = F64 where 0.0 <= it <= 5e9  // This is up to a step more than a Tension.
 
+// The sheet shows tenths, so no brake is set more finely. A job without `brake-step` has this one.
+pub const finest_step: BrakeStep = 0.1
+
 // Angles are exact, so that a bend either fits between two slopes or doesn't.
 pub type Degrees = Decimal(3)
 pub type Slope = Degrees where -90 <= it <= 90
@@ -38,7 +41,7 @@ pub data Cable {
   max_tension: Strength,
   max_sidewall: Strength,
   back_tension: MeasureOrZero,  // The cable enters each pull with at least this tension.
-  brake_step: BrakeStep? = none,
+  brake_step: BrakeStep = finest_step,
 }
 
 // Returns the tension with which the cable enters a pull whose brake is set to this.

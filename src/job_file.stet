@@ -4,7 +4,7 @@ import ./comments
 import ./conductors { Conductors }
 import ./job {
   Angle, Bend, BrakeStep, Cable, Degrees, Equipment, Force, Friction, Job, Measure, MeasureOrZero,
-  Money, Place, Price, Run, Slope, SuppliedFriction, Units, can_join,
+  Money, Place, Price, Run, Slope, SuppliedFriction, Units, can_join, finest_step,
 }
 import ./names
 import ./piece { Piece }
@@ -442,7 +442,7 @@ fn Draft.conductors(self) -> Conductors? {
 }
 
 fn Draft.bundle(self, units: Units, conductors: Conductors) -> Cable {
-  cable = conductors.cable(units, @back_tension else 0.0, @brake_step)
+  cable = conductors.cable(units, @back_tension else 0.0, @brake_step else finest_step)
   if cable.back_tension >= cable.max_tension {
     fail Mistake {
       line: @back_tension_line,
@@ -470,7 +470,7 @@ fn Draft.cable(self, units: Units) -> Cable {
     max_tension,
     max_sidewall,
     back_tension,
-    brake_step: @brake_step,
+    brake_step: @brake_step else finest_step,
   }
 }
 

@@ -215,7 +215,7 @@ test "reads a brake's step wherever it is, with or without conductors" {
   )
     .lines()
     .map(line => "{line}\n")
-  expect read(lines.join("")).cable.brake_step is none
+  expect read(lines.join("")).cable.brake_step == 0.1
   lines.insert(each(0..=lines.size), "brake-step {word}\n")
   expect read(lines.join("")).cable.brake_step == step
 }

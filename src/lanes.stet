@@ -119,10 +119,8 @@ pub fn Lanes.add(edit self, rank: Rank) {
 }
 
 // The sheet works from the other end, so rounding may have it ask for a brake where `slick` only
-// just stays taut. With a step that's a big difference, so such a pull is left to brake.stet.
-fn first_slick(cable: Cable) -> F64 {
-  if cable.brake_step is none { cable.back_tension } else { cable.back_tension * 0.999_999_999 }
-}
+// just stays taut. That's a whole step more, so such a pull is left to brake.stet.
+fn first_slick(cable: Cable) -> F64 { cable.back_tension * 0.999_999_999 }
 
 // Returns the number and the rank of the best setup that hasn't failed, and the oldest in a tie.
 pub fn Lanes.leader(self) -> (Int, Rank)? {
@@ -149,8 +147,7 @@ pub fn Lanes.give_up(edit self, setup: Int) {
   @strains[(setup - @first) / width][(setup - @first) % width] = failed
 }
 
-// Whether the latest pull of a setup that hasn't failed needs its brake, or with a step, all but
-// does.
+// Whether the latest pull of a setup that hasn't failed needs its brake, or all but does.
 pub fn Lanes.can_run_away(self, setup: Int) -> Bool {
   claim if @lane(setup).is_alive { result == @lane(setup).can_run_away() }
 

@@ -103,9 +103,9 @@ test "the brake for the lowest friction is held at the highest too" with scenari
 
     Pull 1: Top to Foot, 100.0 ft
       friction   at feed  winch reading   highest  of limit
-      0.2       30.8 lbf        0.0 lbf  30.8 lbf     51.4%
-      0.5       30.8 lbf       56.4 lbf  56.4 lbf     94.0%
-      The cable can run away. Hold it back at Top with 30.8 lbf throughout.
+      0.2       30.9 lbf        0.1 lbf  30.9 lbf     51.5%
+      0.5       30.9 lbf       56.5 lbf  56.5 lbf     94.1%
+      The cable can run away. Hold it back at Top with 30.9 lbf throughout.
       Brake no harder, since every bend multiplies that too.
 
     Most stressed bend
@@ -428,14 +428,14 @@ test "a bundle's brake and crushing are worked out with its weight correction" w
 
     Pull 1: Roof to Switchroom, 86.2 m
       friction   at feed  winch reading   highest  of limit
-      0.2       1402.4 N       2331.7 N  2331.7 N      8.2%
-      0.35      1402.4 N       9866.7 N  9866.7 N     34.6%
-      The cable can run away. Hold it back at Roof with 1402.4 N throughout.
+      0.2       1402.5 N       2331.9 N  2331.9 N      8.2%
+      0.35      1402.5 N       9867.5 N  9867.5 N     34.6%
+      The cable can run away. Hold it back at Roof with 1402.5 N throughout.
       Brake no harder, since every bend multiplies that too.
 
     Most stressed bend
       the 90° bend on line 17, 71.6 m from Roof
-      6305.5 N/m at friction 0.35, 86.4% of the crushing limit
+      6306.1 N/m at friction 0.35, 86.4% of the crushing limit
 
     Each way
       Roof to Switchroom: 0 boxes, cost 350.00

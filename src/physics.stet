@@ -205,12 +205,10 @@ pub spec fn steps_for(tension: F64, step: BrakeStep) -> Int {
   count
 }
 
-// What the brake is set to, if it takes this much to hold the cable. With one friction and no step,
-// a trial's held tension is all that the brake adds. dial.stet says why it isn't carried forward.
-pub spec fn setting_for(cable: Cable, held: F64, has_one_friction: Bool) -> F64 {
+// What the brake is set to, if it takes this much to hold the cable.
+pub spec fn setting_for(cable: Cable, held: F64) -> F64 {
   if not held > cable.back_tension { return 0.0 }
-  if cable.brake_step is some(step) { return on_dial(steps_for(held, step), step) }
-  if has_one_friction { 0.0 } else { held }
+  on_dial(steps_for(held, cable.brake_step), cable.brake_step)
 }
 
 // One pull at one friction. The sections are in order from the feed to the winch, and face that

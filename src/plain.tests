@@ -95,9 +95,20 @@ pub fn tensions(shapes: [Shape], cable: Cable, friction: F64) -> Tensions {
   march(bits, cable.weight, friction, enough)
 }
 
-// Returns the tensions at each friction, with the one feed that keeps the cable taut at them all.
+// Returns the tensions at each friction, with the least feed that keeps the cable taut at them all.
+pub fn taut(shapes: [Shape], cable: Cable, frictions: [Friction]) -> List<Tensions> {
+  (bits, feed) = (bits_of(shapes), least_feed(shapes, cable, frictions))
+  frictions.map(friction => march(bits, cable.weight, friction, feed))
+}
+
+fn least_feed(shapes: [Shape], cable: Cable, frictions: [Friction]) -> F64 {
+  feeds = frictions.map(friction => tensions(shapes, cable, friction).feed)
+  feeds.max() else panic("a job has a friction")
+}
+
+// The same, but a feed that's more than the back tension is a multiple of the step.
 //
-// The least error can decide which multiple of a step that is. So a test can ask on each side of
+// The least error can decide which multiple that is. So a test can ask on each side of
 // it, and have what holds the cable multiplied by `leeway` before it's rounded up.
 pub fn braked(
   shapes: [Shape],
@@ -106,16 +117,12 @@ pub fn braked(
   leeway: F64 = 1.0,
 ) -> List<Tensions> {
   bits = bits_of(shapes)
-  loose = if cable.brake_step is none { cable } else { Cable { ..cable, back_tension: 0.0 } }
-  feeds = frictions.map(friction => tensions(shapes, loose, friction).feed)
-  var feed = feeds.max() else panic("a job has a friction")
-  if cable.brake_step is some(step) {
-    (needed, size) = (leeway * feed, F64(step.units) / 10.0)
-    feed = if needed > cable.back_tension {
-      (needed / size).ceil() * size
-    } else {
-      cable.back_tension
-    }
+  needed = leeway * least_feed(shapes, Cable { ..cable, back_tension: 0.0 }, frictions)
+  size = F64(cable.brake_step.units) / 10.0
+  feed = if needed > cable.back_tension {
+    (needed / size).ceil() * size
+  } else {
+    cable.back_tension
   }
 
   frictions.map(friction => march(bits, cable.weight, friction, feed))
@@ -131,7 +138,7 @@ pub fn load(shapes: [Shape], cable: Cable, frictions: [Friction]) -> F64 {
   largest_share(shapes, cable, frictions.map(friction => tensions(shapes, cable, friction)))
 }
 
-fn largest_share(shapes: [Shape], cable: Cable, rows: [Tensions]) -> F64 {
+pub fn largest_share(shapes: [Shape], cable: Cable, rows: [Tensions]) -> F64 {
   var largest = 0.0
   for row in rows {
     for at, peak in row.peaks {

@@ -100,9 +100,9 @@ test "nor does one whose brake goes in steps, and it's never told to brake a ste
     // The crew holds the cable with the figure that it's shown, unless that's just the back
     // tension.
     feed = if readings.rows[number].feed == 0 { job.cable.back_tension } else { shown }
-    held = Cable { ..job.cable, back_tension: feed, brake_step: none }
-    expect plain.braked(shapes, held, job.frictions)[0].feed <= 1.001 * feed
-    expect plain.braked_load(shapes, held, job.frictions) < 1.001
+    rows = plain.taut(shapes, Cable { ..job.cable, back_tension: feed }, job.frictions)
+    expect rows[0].feed <= 1.001 * feed
+    expect plain.largest_share(shapes, job.cable, rows) < 1.001
   }
 }
 
@@ -140,15 +140,15 @@ test "held with the very figure that's printed, a pull is under both limits, and
   }
 }
 
-// Each turn multiplies any error in the brake by about five, but the tension stays much the same.
-test "with one friction, rounding doesn't ruin a long way down a spiral" {
+// Each turn multiplies by about five whatever the brake has to spare.
+test "no brake that can be set gets a cable a long way down a spiral, even at one friction" {
   turns = "bend 90 radius 1;run 5 slope -45;".repeat(each(40..50))
   job = samples.job_from(
     "weight 2;max-tension 100;max-sidewall 100;friction 0.9;"
       + "place A reel 0;run 0 slope -45;{turns}place B winch 0"
   )
 
-  expect make(job).sheet is not none
+  expect make(job).sheet is none
 }
 
 // The cable hangs from a bend that can bear a millionth of a pound, by way of a tension of

@@ -126,7 +126,7 @@ fn expect_plain_braking(seed: u32) {
   frictions = samples.frictions(edit rng)
 
   brake = follow(shapes, sample, frictions[0]).feed
-  rows = plain.braked(shapes, sample, frictions)
+  rows = plain.taut(shapes, sample, frictions)
   var tolerance = 0.001 * (rows[rows.size - 1].peaks.max() else panic("there's always a run"))
   for shape in shapes {
     if shape is :bend(turn) and min(turn.entry, turn.exit) < 0 {
@@ -162,7 +162,7 @@ fn expect_loosely_plain(shapes: [Shape], sample: Cable, frictions: [Friction]) {
 
   last = frictions.size - 1
   brake = if last > 0 { follow(shapes, sample, frictions[0]).feed } else { 0.0 }
-  rows = plain.braked(shapes, sample, frictions)
+  rows = plain.taut(shapes, sample, frictions)
   tolerance = 0.002 * (rows[last].peaks.max() else panic("there's always a section"))
     + 0.0005 * radii * sample.weight * (frictions[last] * turning).exp()
 

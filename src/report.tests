@@ -120,9 +120,8 @@ test "with a step they do too, and the dial has every figure to hold the cable b
   for line in text.lines() {
     [.., "with", figure, _, "throughout."] = line.words().list() else continue
     expect Force.read(figure) is some(shown)
-      and job.cable.brake_step is some(step)
       and shown.units > 0
-      and shown.units % step.units == 0
+      and shown.units % job.cable.brake_step.units == 0
   }
 }
 

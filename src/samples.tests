@@ -93,7 +93,7 @@ pub fn frictions(edit rng: Rng) -> List<Friction> {
 pub fn brake_for(job: Job, all: [Shape]) -> F64 {
   feeds = job.frictions.map(friction => profile.follow(all, job.cable, friction).feed)
   least = feeds.max() else panic("a job has a friction")
-  step = job.cable.brake_step else return least
+  step = job.cable.brake_step
   if least == job.cable.back_tension { return least }
   var count = (least * 10.0 / F64(step.units)).to_int() else panic("a feed is finite")
   while F64(count * step.units) / 10.0 < least { count += 1 }

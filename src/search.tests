@@ -241,11 +241,8 @@ fn PlainSetup.set_brake(edit self, job: Job) {
   if not @shapes.any(shape => goes_down(shape)) { return }
   brake = samples.brake_for(job, @shapes)
   if brake <= job.cable.back_tension { return }
-
-  // With only one friction and no step, `follow` finds this brake by itself.
-  setting = if job.frictions.size > 1 or job.cable.brake_step is not none { brake } else { 0.0 }
   for friction in job.frictions {
-    for at, peak in follow(@shapes, job.cable, friction, setting).peaks {
+    for at, peak in follow(@shapes, job.cable, friction, brake).peaks {
       var limit: F64 = job.cable.max_tension
       if @shapes[at] is :bend(bend) { limit = min(limit, job.cable.max_sidewall * bend.radius) }
       share = if peak < limit * 0.999_999 { peak * (1.0 / limit) } else { F64.infinity() }

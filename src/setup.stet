@@ -67,7 +67,7 @@ pub spec fn brake_for(job: Job, pull: Pull, count: Int) -> F64 {
 }
 
 pub spec fn brake_of(job: Job, pull: Pull) -> F64 {
-  setting_for(job.cable, brake_for(job, pull, job.frictions.size), job.frictions.size == 1)
+  setting_for(job.cable, brake_for(job, pull, job.frictions.size))
 }
 
 // The pull as the crew is told to do it.

@@ -78,8 +78,8 @@ pub proof fn readings_are_under_the_limit(rows: Rows, tensions: [F64], lane: Int
 }
 
 // Every row of a pull's table has the same tension at the feed. It keeps the cable from running
-// away at every friction, and nothing less would, unless it's the back tension. With a step, it's
-// a figure that the dial has, and the one before it wouldn't do.
+// away at every friction. Unless it's the back tension, it's a figure that the dial has, and
+// neither the one before it nor the back tension would do.
 pub proof fn feed_is_the_least_that_holds(job: Job, pull: Pull, friction: Friction) {
   spec feed = trial_of(job, pull, friction).feed()
 
@@ -91,19 +91,11 @@ pub proof fn feed_is_the_least_that_holds(job: Job, pull: Pull, friction: Fricti
   }
 
   claim feed == job.cable.back_tension or any other in job.frictions {
-    held = holding(job, pull, other)
-    if job.cable.brake_step is some(step) {
-      held > job.cable.back_tension and any count: Int {
-        feed == on_dial(count, step) and on_dial(count - 1, step) < held
-      }
-    } else {
-      held == feed
+    (held, step) = (holding(job, pull, other), job.cable.brake_step)
+    held > job.cable.back_tension and any count: Int {
+      feed == on_dial(count, step) and on_dial(count - 1, step) < held
     }
   }
-
-  // It's also the tension that's carried through the pull.
-  claim (job.frictions.size == 1 and job.cable.brake_step is none)
-    or trial_of(job, pull, friction).pulled(0) == feed
 
   prove every other in job.frictions {
     trial_of(job, pull, other).held(0) == holding(job, pull, other)
@@ -118,9 +110,8 @@ pub proof fn brake_is_as_printed(job: Job, pull: Pull, friction: Friction) {
   require pull.start < pull.end, is_safe(job, pull), job.frictions.has(friction)
 
   claim trial.pulled(0) == trial.feed()
-  claim trial.feed() == job.cable.back_tension or any tenths: Int {
-    trial.feed() == F64(tenths) / 10.0
-  }
+  claim trial.feed() == job.cable.back_tension
+    or any tenths: Int { trial.feed() == F64(tenths) / 10.0 }
 
   feed_is_the_least_that_holds(job, pull, friction)
 }
@@ -273,7 +264,7 @@ fn set_brake(job: Job, pull: Pull, groups: [Readings], number: Size) -> Haul {
     if feed > brake and feed > job.cable.back_tension { brake = feed }
   }
 
-  Haul { pull, brake: dial.setting(job.cable, brake, job.frictions.size == 1) }
+  Haul { pull, brake: dial.setting(job.cable, brake) }
 }
 
 // Returns the readings of the batch that has this pull, which is at `pull % most_pulls` in it.

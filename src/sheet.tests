@@ -52,7 +52,7 @@ test "a cable that can't bear its own weight is refused, though the winch would 
   expect approve(shaft, forward()) fails OverLimit { pull: Pull { start: 0, end: 1, .. } }
 }
 
-// Holding the cable takes 30.8 lbf at friction 0.2, and that comes to 56.4 at 0.5.
+// The cable needs a brake of 30.9 lbf at friction 0.2, and that comes to 56.5 at 0.5.
 fn hillside(max_tension: F64, frictions: Str) -> Job {
   samples.job_from(
     "weight 2;max-tension {max_tension};max-sidewall 1;friction {frictions};"
@@ -62,8 +62,8 @@ fn hillside(max_tension: F64, frictions: Str) -> Job {
 
 test "one friction's brake has to be safe at the others, even if they're swept apart" {
   between = List.filled_by(each(0, 14, 15, 40), n => "0.{300 + n}").join(" ")
-  expect approve(hillside(56.4, "0.2 {between} 0.5"), forward()) succeeds
-  expect approve(hillside(56.3, "0.2 {between} 0.5"), forward()) fails OverLimit { .. }
+  expect approve(hillside(56.5, "0.2 {between} 0.5"), forward()) succeeds
+  expect approve(hillside(56.4, "0.2 {between} 0.5"), forward()) fails OverLimit { .. }
 }
 
 // A brake of 50 lbf comes to 75.6 at the higher friction, and is the highest tension at the lower.

@@ -42,7 +42,7 @@ grep -qF 'A to B: 19,999 boxes' sheet
 job 5641 4000 'run 10 slope -20' > hillside
 timeout 120 "$PROGRAM" hillside > sheet
 expect_summary '4 pulls, 3 boxes, cost 3.00'
-[ "$(grep -c 'with 3081.6 lbf throughout' sheet)" = 4 ] || { echo 'expected four braked pulls'; exit 1; }
+[ "$(grep -c 'with 3081.7 lbf throughout' sheet)" = 4 ] || { echo 'expected four braked pulls'; exit 1; }
 
 # Eight of those stretches take 24.7 lbf to hold. Nine would need 50 in steps of 25, which comes to 73.
 { job 60 400000 'run 10 slope -20'; echo 'brake-step 25'; } > dial
