@@ -8,10 +8,25 @@ fn mix(a: Vector, p: F64, b: Vector, q: F64) -> Vector {
   Vector { x: a.x * p + b.x * q, y: a.y * p + b.y * q, z: a.z * p + b.z * q }
 }
 
+fn Vector.size(self) -> F64 { (@x * @x + @y * @y + @z * @z).sqrt() }
+
 fn in_radians(degrees: Degrees) -> F64 { F64(degrees.units) * 3.141592653589793 / 180_000.0 }
 
-// A short length of conduit. `curve` points to the bend's center, and its size is 1 / radius.
-data Bit { section: Int, length: F64, along: Vector, curve: Vector }
+// A point of the conduit. `curve` points to the bend's center, and its size is 1 / radius.
+data Spot { along: Vector, curve: Vector }
+
+// A run, or a short length of a bend.
+data Bit { section: Int, length: F64, start: Spot, middle: Spot, end: Spot }
+
+fn Bit.new(section: Int, length: F64, start: Spot, end: Spot) -> Bit {
+  scale = 1.0 / mix(start.along, 1.0, end.along, 1.0).size()
+  middle = Spot {
+    along: mix(start.along, scale, end.along, scale),
+    curve: mix(start.curve, scale, end.curve, scale),
+  }
+
+  Bit { section, length, start, middle, end }
+}
 
 fn heading(slope: F64, compass: F64) -> Vector {
   Vector { x: slope.cos() * compass.cos(), y: slope.cos() * compass.sin(), z: slope.sin() }
@@ -36,18 +51,23 @@ fn bits_of(shapes: [Shape]) -> List<Bit> {
     match shape {
       :run(run) => {
         along = heading(in_radians(run.slope), 0.0)
-        curve = Vector { x: 0.0, y: 0.0, z: 0.0 }
-        bits.push(Bit { section, length: run.length, along, curve })
+        spot = Spot { along, curve: Vector { x: 0.0, y: 0.0, z: 0.0 } }
+        bits.push(Bit(section, run.length, spot, spot))
       }
       :bend(bend) => {
         (start, center) = axes(bend)
-        count = bend.angle.units / 250 + 1
+        count = bend.angle.units / 1000 + 1
         step = in_radians(bend.angle) / F64(count)
+        spots = List.filled_by(count + 1, k => {
+          (cos, sin) = ((F64(k) * step).cos(), (F64(k) * step).sin())
+          Spot {
+            along: mix(start, cos, center, sin),
+            curve: mix(start, -sin / bend.radius, center, cos / bend.radius),
+          }
+        })
+
         for k in 0..count {
-          turn = (F64(k) + 0.5) * step
-          along = mix(start, turn.cos(), center, turn.sin())
-          curve = mix(start, -turn.sin() / bend.radius, center, turn.cos() / bend.radius)
-          bits.push(Bit { section, length: bend.radius * step, along, curve })
+          bits.push(Bit(section, bend.radius * step, spots[k], spots[k + 1]))
         }
       }
     }
@@ -56,27 +76,56 @@ fn bits_of(shapes: [Shape]) -> List<Bit> {
   bits
 }
 
-// Returns how fast the tension grows with length: the weight that's lifted, plus the friction from
-// the force with which gravity and the tension together press the cable on the wall.
-fn growth(bit: Bit, weight: F64, friction: F64, tension: F64) -> F64 {
-  across = mix(Vector { x: 0.0, y: 0.0, z: -weight }, 1.0, bit.along, weight * bit.along.z)
-  wall = mix(across, 1.0, bit.curve, tension)
-  weight * bit.along.z + friction * (wall.x * wall.x + wall.y * wall.y + wall.z * wall.z).sqrt()
+// Returns the force with which gravity and the tension together press the cable on the wall.
+fn on_wall(spot: Spot, weight: F64, tension: F64) -> Vector {
+  across = mix(spot.along, weight * spot.along.z, spot.curve, tension)
+  Vector { ..across, z: across.z - weight }
+}
+
+// Returns how fast the tension grows with length: the weight that's lifted, plus the friction.
+fn growth(spot: Spot, weight: F64, friction: F64, tension: F64) -> F64 {
+  weight * spot.along.z + friction * on_wall(spot, weight, tension).size()
+}
+
+// The tension at the cable's head, the highest that it has had in this section, and the lowest yet.
+data Head { tension: F64, peak: F64, lowest: F64 }
+
+// This is a step of Runge and Kutta's method, which needs the forces to change smoothly. So a bit
+// is halved where the cable comes near to leaving the wall, and also where the tension turns
+// around, so as to find its peak.
+fn Head.pass(edit self, bit: Bit, weight: F64, friction: F64, halvings: Int = 6) {
+  half = bit.length / 2.0
+  first = growth(bit.start, weight, friction, @tension)
+  second = growth(bit.middle, weight, friction, @tension + half * first)
+  third = growth(bit.middle, weight, friction, @tension + half * second)
+  last = growth(bit.end, weight, friction, @tension + bit.length * third)
+  next = @tension + bit.length * (first + 2.0 * (second + third) + last) / 6.0
+
+  (before, after) = (on_wall(bit.start, weight, @tension), on_wall(bit.end, weight, next))
+  may_lift = before.size() < 4.0 * mix(after, 1.0, before, -1.0).size()
+  if halvings > 0 and (may_lift or first * last < 0.0) {
+    @pass(Bit(bit.section, half, bit.start, bit.middle), weight, friction, halvings - 1)
+    @pass(Bit(bit.section, half, bit.middle, bit.end), weight, friction, halvings - 1)
+  } else {
+    (@tension, @peak, @lowest) = (next, max(@peak, next), min(@lowest, next))
+  }
 }
 
 pub data Tensions { feed: F64, winch: F64, peaks: List<F64>, goes_slack: Bool }
 
 fn march(bits: [Bit], weight: F64, friction: F64, feed: F64) -> Tensions {
-  var peaks = List<F64>(), tension = feed, goes_slack = false
+  var peaks = List<F64>(), head = Head { tension: feed, peak: feed, lowest: feed }
   for bit in bits {
-    if bit.section == peaks.size { peaks.push(tension) }
-    halfway = tension + growth(bit, weight, friction, tension) * bit.length / 2.0
-    tension += growth(bit, weight, friction, halfway) * bit.length
-    peaks[bit.section] = max(peaks[bit.section], tension)
-    if tension < 0.0 { goes_slack = true }
+    if bit.section == peaks.size {
+      head.peak = head.tension
+      peaks.push(head.peak)
+    }
+
+    head.pass(bit, weight, friction)
+    peaks[bit.section] = head.peak
   }
 
-  Tensions { feed, winch: tension, peaks, goes_slack }
+  Tensions { feed, winch: head.tension, peaks, goes_slack: head.lowest < 0.0 }
 }
 
 // If the cable would go slack, this searches for the least braking that keeps it taut.

@@ -10,8 +10,8 @@ fn cable(weight: F64, back_tension: F64) -> Cable {
 
 fn run(length: F64, slope: Slope = 0) -> Shape { :run(Run { length, slope }) }
 
-fn bend(angle: Angle, entry: Slope = 0, exit: Slope = 0) -> Shape {
-  :bend(Bend { angle, radius: 1.0, entry, exit })
+fn bend(angle: Angle, entry: Slope = 0, exit: Slope = 0, radius: F64 = 1.0) -> Shape {
+  :bend(Bend { angle, radius, entry, exit })
 }
 
 fn is_close(a: F64, b: F64) -> Bool { (a - b).abs() <= 0.0005 * b.abs() + 1e-9 }
@@ -61,6 +61,39 @@ test "a brake that holds the cable at one friction is multiplied by the bends at
   braked = follow(shapes, cable(0.001, 10.0), 0.5, 100.1)
   expect braked.feed == 100.1 and is_close(braked.winch, 219.328)
   expect follow(shapes, cable(0.001, 10.0), 0.5, 9.0) == follow(shapes, cable(0.001, 10.0), 0.5)
+}
+
+// A pull that multiplies the least error, and its highest tension by the smooth equation.
+data Poised { shapes: List<Shape>, cable: Cable, friction: Friction, highest: F64 }
+
+fn just_held_stairwell() -> Poised {
+  var shapes: List<Shape> = [run(3.0, -35)]
+  for _ in 0..16 { shapes.extend([bend(90, -35, -35), run(3.0, -35)]) }
+  Poised { shapes, cable: cable(3.2 * 9.80665, 69.1), friction: 0.5, highest: 2783.0 }
+}
+
+fn rough_u_turn() -> Poised {
+  drop: List<Shape> = [bend(90, -45, -45, 3.0), bend(45, -45, -90, 3.0), run(10.4, -90)]
+  shapes = drop + [bend(180, -90, 90, 2.0), run(1.0, 90)]
+  Poised { shapes, cable: cable(98.0665, 84.0), friction: 1.7, highest: 2519.7 }
+}
+
+fn tight_u_turn() -> Poised {
+  drop: List<Shape> = [
+    run(1.0, -60),
+    bend(15, -60, -45, 3.0),
+    run(10.0, -45),
+    bend(45, -45, -90, 3.0),
+    run(2.0, -90),
+  ]
+  shapes = drop + [bend(180, -90, 90, 0.6), bend(60, 90, 30, 0.6)]
+  Poised { shapes, cable: cable(98.0665, 282.0), friction: 1.0, highest: 969.0 }
+}
+
+test "the plain version is right to the tenth, even where errors are multiplied" {
+  pull = each(just_held_stairwell(), rough_u_turn(), tight_u_turn())
+  peaks = plain.tensions(pull.shapes, pull.cable, pull.friction).peaks
+  expect peaks.max() is some(highest) and (highest - pull.highest).abs() <= 0.05
 }
 
 fn expect_plain_tensions(seed: u32, correction: F64 = 1.0, share: F64 = 0.001) {
