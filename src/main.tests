@@ -893,6 +893,60 @@ test "a shorter stairwell needs its box for that" with scenarios {
   })
 }
 
+test "a stairwell that's only just held doesn't pass at 103% of its limit" with scenarios {
+  input = "units metric\nweight 3.2\nmax-tension 2700\nmax-sidewall 4400\nback-tension 69.1\n"
+    + "friction 0.5\nplace A reel 1\nrun 3 slope -35\n{flights(16, 1.0, -35)}place B winch 1\n"
+  with_tool(() => { expect run_command("", input: input) == stopped_by(90, 39) })
+}
+
+test "nor does a drop into a U-turn at 105%" with scenarios {
+  input = """
+    units metric
+    weight 10
+    max-tension 2400
+    max-sidewall 9000
+    back-tension 84
+    friction 1.7
+    place A reel 1
+    run 0 slope -45
+    bend 90 radius 3
+    run 0 slope -45
+    bend 45 radius 3
+    run 10.4 slope -90
+    bend 180 radius 2
+    run 1 slope 90
+    place B winch 1
+
+    """
+
+  with_tool(() => { expect run_command("", input: input) == stopped_by(180, 13) })
+}
+
+test "nor another at 100.3%" with scenarios {
+  input = """
+    units metric
+    weight 10
+    max-tension 966
+    max-sidewall 9000
+    back-tension 282
+    friction 1
+    place A reel 1
+    run 1 slope -60
+    bend 15 radius 3
+    run 10 slope -45
+    bend 45 radius 3
+    run 2 slope -90
+    bend 180 radius 0.6
+    run 0 slope 90
+    bend 60 radius 0.6
+    run 0 slope 30
+    place B winch 1
+
+    """
+
+  with_tool(() => { expect run_command("", input: input) == stopped_by(60, 15) })
+}
+
 test "a bend is placed by its distance from the feed" with scenarios {
   with_tool(() => {
     route = "run 10;bend 22.5 radius 2;run 30"

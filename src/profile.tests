@@ -96,6 +96,13 @@ test "the plain version is right to the tenth, even where errors are multiplied"
   expect peaks.max() is some(highest) and (highest - pull.highest).abs() <= 0.05
 }
 
+test "the model is within 0.1% of those pulls, or 0.2% at friction 1.7" {
+  (pull, share) =
+    each((just_held_stairwell(), 0.001), (rough_u_turn(), 0.002), (tight_u_turn(), 0.001))
+  peaks = follow(pull.shapes, pull.cable, pull.friction).peaks
+  expect peaks.max() is some(highest) and (highest - pull.highest).abs() <= share * pull.highest
+}
+
 fn expect_plain_tensions(seed: u32, correction: F64 = 1.0, share: F64 = 0.001) {
   var rng = random.new(seed)
   bends = rng.below(6)
