@@ -108,8 +108,10 @@ fn expect_plain_tensions(seed: u32, correction: F64 = 1.0, share: F64 = 0.001) {
   bends = rng.below(6)
   shapes = samples.shapes(edit rng, bends)
   sample = samples.cable(edit rng)
-  friction = correction * samples.between(edit rng, 0.05, 1.0)
+  expect_match(shapes, sample, correction * samples.between(edit rng, 0.05, 1.0), share)
+}
 
+fn expect_match(shapes: [Shape], sample: Cable, friction: Friction, share: F64) {
   found = follow(shapes, sample, friction)
   expected = plain.tensions(shapes, sample, friction)
   tolerance = share * (expected.peaks.max() else panic("there's always a run"))
@@ -191,8 +193,8 @@ test "they match where the brake is for a cable that only just slides" {
   expect_plain_braking(77186)
 }
 
-// This is README.md's tolerance for frictions above 1.7. The brake is the first friction's.
-fn expect_loosely_plain(shapes: [Shape], sample: Cable, frictions: [Friction]) {
+// This is README.md's tolerance for any pull. The brake is the first friction's.
+fn expect_within_tolerance(shapes: [Shape], sample: Cable, frictions: [Friction]) {
   var radii = 0.0, turning = 0.0
   for shape in shapes {
     :bend(turn) = shape else continue
@@ -203,8 +205,10 @@ fn expect_loosely_plain(shapes: [Shape], sample: Cable, frictions: [Friction]) {
   last = frictions.size - 1
   brake = if last > 0 { follow(shapes, sample, frictions[0]).feed } else { 0.0 }
   rows = plain.taut(shapes, sample, frictions)
-  tolerance = 0.002 * (rows[last].peaks.max() else panic("there's always a section"))
-    + 0.0005 * radii * sample.weight * (frictions[last] * turning).exp()
+  tolerance = max(
+    0.001 * (rows[last].peaks.max() else panic("there's always a section")),
+    0.000_02 * sample.weight * radii * (frictions[last] * turning).exp(),
+  )
 
   for row, expected in rows {
     found = follow(shapes, sample, frictions[row], brake)
@@ -225,19 +229,17 @@ fn expect_rough_pull(seed: u32, has_lower_friction: Bool) {
     frictions.insert(0, lower)
   }
 
-  expect_loosely_plain(shapes, sample, frictions)
+  expect_within_tolerance(shapes, sample, frictions)
 }
 
-test "at frictions from 1.7 to 3.5, they match to the looser tolerance" (
+test "at frictions from 1.7 to 3.5, they're within the tolerance for any pull" (
   seed: u32,
   has_lower_friction: Bool,
 ) {
   expect_rough_pull(seed, has_lower_friction)
 }
 
-// The first two are off by 9% and 17%. The third comes nearest its tolerance, and uses over a
-// third.
-test "that's so for the worst such pulls that are known" {
+test "that's so for pulls on which slices of 1 degree were up to 17% off" {
   expect_rough_pull(162_234, false)
   expect_rough_pull(each(271_360, 21_402), true)
 }
@@ -246,6 +248,70 @@ test "that's so for the worst such pulls that are known" {
 test "and for a cable that all but lifts off the floor of a sag" {
   (sag, friction) = (each(bend(180, -90, 90), bend(150, -90, 60)), each(2.5, 3.5))
   for hundredths in 0..100 {
-    expect_loosely_plain([sag], cable(1.0, F64(hundredths) / 100.0), [friction])
+    expect_within_tolerance([sag], cable(1.0, F64(hundredths) / 100.0), [friction])
+  }
+}
+
+// Such a cable's tension stays low while the bends multiply any error in it.
+fn expect_just_held(seed: u32, is_stairwell: Bool) {
+  var rng = random.new(seed)
+
+  // The tolerance is tightest with few bends.
+  bends = 1 + rng.below(if is_stairwell and rng.chance(0.5) { 20 } else { 3 })
+  shapes = if is_stairwell {
+    samples.stairwell(edit rng, bends)
+  } else {
+    samples.shapes(edit rng, bends)
+  }
+
+  friction = samples.between(edit rng, 0.05, 3.5)
+  need = plain.tensions(shapes, cable(1.0, 0.0), friction).feed
+  feed = need * (1.0 + samples.spread(edit rng, 1e-9, 0.01))
+  expect_within_tolerance(shapes, cable(1.0, feed), [friction])
+}
+
+test "at any friction, a feed that only just holds the cable is within the tolerance" (
+  seed: u32,
+  is_stairwell: Bool,
+) {
+  expect_just_held(seed, is_stairwell)
+}
+
+test "that's so for one that slices of 1 degree missed" { expect_just_held(1_570_379_946, false) }
+
+// That tolerance says little after many bends, so this holds such a pull to the ordinary one.
+test "down a stairwell, they match to 0.1% if the feed has the weight of 2 mm of cable to spare" (
+  seed: u32,
+) {
+  var rng = random.new(seed)
+  bends = 1 + rng.below(20)
+  shapes = samples.stairwell(edit rng, bends)
+  friction = samples.between(edit rng, 0.05, 1.0)
+  need = plain.tensions(shapes, cable(1.0, 0.0), friction).feed
+  expect_match(shapes, cable(1.0, need + samples.spread(edit rng, 0.002, 0.1)), friction, 0.001)
+}
+
+// A cable lifts off at the bottom of a sag if its tension there is the weight of a radius of it.
+test "so is one with which the cable all but lifts off in a sag, or only just does" (seed: u32) {
+  var rng = random.new(seed)
+  (down, up) = (5 + rng.below(86), 5 + rng.below(86))
+  (entry, exit) = (Degrees.units(-1000 * down), Degrees.units(1000 * up))
+  (radius, friction) = (samples.spread(edit rng, 0.3, 50.0), samples.between(edit rng, 0.05, 3.5))
+  drop = run(samples.between(edit rng, 0.0, radius), entry)
+  var feed = radius * (1.0 + (rng.float() - 0.5) * samples.spread(edit rng, 1e-6, 1.0))
+  for shape in [bend(-entry, entry, 0, radius), drop] {
+    _ = hold_back(shape, cable(1.0, 0.0), friction, edit feed)
+  }
+
+  shapes = [drop, bend(exit - entry, entry, exit, radius), run(1.0, exit)]
+  expect_within_tolerance(shapes, cable(1.0, feed), [friction])
+}
+
+// A search for the worst pull ends up here, with 40% of the tolerance: the cable leaves the wall in
+// the middle of a slice, with next to no tension.
+test "and so is one that lifts off just as it leaves a shaft, at the highest friction" {
+  angle = Degrees.units(each(125, 375, 1000))
+  for step in 0..200 {
+    expect_within_tolerance([bend(angle, -90, angle - 90)], cable(1.0, F64(step) / 1e4), [3.5])
   }
 }
