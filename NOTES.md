@@ -7,7 +7,7 @@ None.
 1. The chosen pulls cover every conduit section exactly once.
 2. With the brake set to the very figure that's printed, a recommended setup stays under both the tension limit and the sideways crushing limit, the cable doesn't run away, and the readings are those shown, at every friction supplied. With several conductors, the tension limit is the bundle's, and the crushing limit is each conductor's.
 3. Equipment goes only where access is allowed.
-4. Tensions match the plain version within the tolerance that README.md states.
+4. Every tension matches the plain version within the tolerance that README.md states.
 5. No setup that passes is cheaper than the recommended one, and "no setup passes" is said only when none does.
 6. A mistake in the job file is refused with its line, and is never guessed at.
 7. Whatever the boxes, no setup is recommended where the conduit is too full or the conductors can jam.
@@ -25,7 +25,7 @@ None.
 - A winch reading is the tension on the cable's head as it arrives. The rope's own weight and friction are left out, and so is the cable's stiffness. Fill and jamming are only checked in a job that has `conductors`.
 - With `conductors`, a back tension that isn't under the bundle's tension limit is refused with its line. It may be more than one conductor's `max-tension`.
 - If a ground isn't thinner and `conductors` lacks its `conduit` too, the earlier of the two lines is refused. A job that has a mistake is refused even if its conduit is too full.
-- Bends aren't worked out more finely at high frictions. The tolerance is looser there instead.
+- A bend is worked out just as finely at every friction. Ordinary routes have to stay within 0.1% at frictions of up to 1, and 0.2% up to 1.7.
 - A bend that's level at both ends is level throughout, and a bend of 180 degrees turns sideways.
 - A change of slope needs a bend, and the bend's angle has to be able to join the two slopes.
 - Lengths, weights, limits and prices go up to 1,000,000,000. A weight, a limit or a radius is at least 0.001. That binds only what's entered, and a bundle's weight, limits and frictions may come to more. Angles have up to three decimals, and prices two.

@@ -181,6 +181,20 @@ Write the route in order, from a place at one end to a place at the other. The r
 
 `#` starts a comment, so a name such as `MH#3` is refused. So is `Box #3`: a place with no prices is refused if its comment has a digit from 0 to 9 straight after the `#`. `Box # 3` is still a place called Box with a comment.
 
+## Tolerance
+Every tension is within **0.1% of its pull's highest tension, or 0.00002 × w × R × e^(f × A) if that's more**, before it's rounded to a tenth. That's measured against the plain version, which follows the smooth equation for a bend.
+
+- w is the cable's weight for each unit of length, as a force.
+- R is the sum of the radii of the pull's bends that aren't level.
+- f is the highest friction, after any weight correction.
+- A is the sum of the angles of all the pull's bends, in radians.
+
+On an ordinary route the 0.1% is the larger, and so is the whole tolerance. With up to 360° of bends, that's so at frictions of up to 0.5 if the highest tension is at least half of w × R, and at frictions of up to 1 if it's at least 11 times w × R.
+
+The formula is for a cable that has next to no tension, is only just held, or all but lifts off in a sag. Then the bends multiply a small error while the tension stays low, and the error can be on the low side. It's a worst case, and is very loose after many bends. Down a stairwell of 16 that's only just held, it allows the whole tension, and the sheet is 0.06% low.
+
+For a braked pull, the tolerance is for what it takes to hold the cable, and for the tensions that follow from the printed brake. If what it takes is within the tolerance of a multiple of the step, or of the back tension, the brake may be on the other side of that from the plain version's. Nothing is added to a tension for the tolerance.
+
 ## How it works
 SIMD lanes march along the route, each with one direction, latest box and friction. Setups with the same latest box fare alike from there on, so the search keeps only the best of them, and finds the cheapest of all sets of boxes without listing them.
 
@@ -198,9 +212,11 @@ These times are on four cores with AVX-512, with the sheet written to a file. `p
 
 | Job | Time | Memory |
 |-|-|-|
-| The first example | 1.2 ms | 2.8 MB |
-| A feeder of 400 sections, at 16 frictions | 2.3 ms | 3 MB |
-| One of 400,000 sections | 0.18 s, or 0.7 s on one core | 18 MB |
+| The first example | 1.5 ms | 2.5 MB |
+| A feeder of 400 sections, at 16 frictions | 4 ms | 2.6 MB |
+| One of 400,000 sections | 0.7 s, or 2.7 s on one core | 18 MB |
+
+Nearly all of that goes to bends that aren't level, which are followed in slices of an eighth of a degree.
 
 If a pull can pass some 240 runs, or a great many are ties or close calls, the search marches every setup exactly. That takes about 0.2 s for 700,000 level sections that repeat, and 4 s if every pull needs its brake. The worst case is quadratic: 100,000 places that one pull can pass take about 10 s. With a sloping bend at each, and a friction so low that a pull passes thousands of them, they take minutes. A braked pull has to be followed afresh for each place where it might end, so one that can pass 1,000 places takes 40 ms, 10,000 take 3 to 10 s, and 50,000 take minutes.
 
@@ -229,10 +245,8 @@ The proofs start from the job as it's stored once it has been read, and stop bef
 **Checked on every run.** The search's setup has its boxes in order, uses only allowed equipment and costs what the search says, or the program stops without a sheet. If the sheet finds one of its pulls over a limit, the search goes on without that pull. Rounding can cause that at absurd sizes. In tests it never does at real ones, even two millionths from a limit. Under "Each way", the direction that wasn't chosen is the search's word alone, and isn't checked.
 
 **Only tested**
-- That the model is true to the physics. On generated routes of realistic sizes, at frictions of up to 1, it matches a separate plain version to 0.1% of the pull's highest tension. It also matches handbook formulas. The exception is a cable that only just slides through a downhill bend, with next to no tension. For each 100 m of its radius, such a bend may be off by the weight of 1 cm of cable, which can be a few percent of so small a tension, or more. If that bend sets the brake, the error is in the brake too, and bends multiply it with the rest.
-- The same at higher frictions, whether they're entered or come of a weight correction. They multiply the error where a cable all but lifts off the floor of a long sag. Up to 1.7 the tolerance is 0.2% of the pull's highest tension. Above that, up to the 3.5 that no job exceeds, it's 0.2% plus 0.0005 × w × R × e^(f × A). Here w is the cable's weight for each unit of length, as a force, R is the sum of the radii of the pull's bends that aren't level, f is the highest friction, and A is the sum of all its bends' angles in radians. That can be very loose, but few pulls need it. Of 2.5 million at such frictions, about 1 in 1,700 was more than 0.2% off. The worst was 17% off, and the error can be on the low side.
-- **Some pulls miss those tolerances,** though random ones seldom do. REVIEWS.md has two that drop steeply into a U-turn. One is 0.6% too low at friction 1, and the other 8% too low at friction 1.7.
-- The tolerances are for the brake before it's rounded up, and for the tensions that follow from a given feed. A brake that's within its tolerance of a multiple, or of the back tension, may be a step away from the plain version's.
+- The tolerance. It's tested at frictions of up to 3.5, which no job exceeds, on random routes, on feeds that only just hold the cable, and on cables that all but lift off in a sag. A search for the worst pull found none that uses half of it. The model also matches handbook formulas.
+- That ordinary routes do without the tolerance's formula. Random routes of realistic sizes, with up to five bends of any angle, match the plain version to 0.1% at frictions of up to 1, and to 0.2% up to 1.7. So do the stairwell and the two drops into a U-turn in REVIEWS.md, and at frictions of up to 1, stairwells of up to 20 bends whose feed has the weight of 2 mm of cable to spare.
 - That the search's margin is a millionth. Pulls pass two millionths under a limit, and not half a millionth under it.
 - How ties in cost are broken, and which section is named when nothing gets through. The tests compare the search with trying every set of boxes, and with a plain search at every friction.
 - That the stored job is the one in the file: its numbers, units and settings, every line of its route, and each place between the right sections. So is refusing the file's mistakes.

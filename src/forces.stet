@@ -10,8 +10,9 @@
 import ./job { Bend, Cable, Degrees, Friction, Run, radians }
 import ./physics { Section, section_of }
 
-// The error grows with the square of this. At 1 degree, the worst in 60,000 random pulls was 0.03%.
-pub const widest_slice: Degrees = 1
+// The error grows with the square of this, and README.md's tolerance rests on it. It's largest in a
+// slice where the cable lifts off the wall, at `friction * w R * slice² / 2`, with that in radians.
+pub const widest_slice: Degrees = 0.125
 
 // Returns the tension that a run adds, which is negative if the cable would slide down it.
 pub fn run_gain(run: Run, cable: Cable, friction: Friction) -> F64 {

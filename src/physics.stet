@@ -40,7 +40,7 @@ pub spec fn gain(run: Section, cable: Cable, friction: F64) -> F64 {
 }
 
 pub spec fn slice_count(bend: Section) -> Int {
-  if bend.is_level() { 1 } else { max((bend.angle + 999) / 1000, 1) }
+  if bend.is_level() { 1 } else { max((bend.angle + 124) / 125, 1) }
 }
 
 pub spec fn slice_angle(bend: Section) -> F64 {

@@ -158,8 +158,8 @@ fn knife_edge(middle: Str, back_tension: Str = "0.0000009999989") -> Job {
   samples.job_from(
     "weight 0.001;max-tension 1000000000;max-sidewall 0.001;friction 0.001;"
       + "back-tension {back_tension};place A reel 0;run 0;"
-      + "bend 0.001 radius 0.001;run 300000000;{middle};bend 0.4 radius 1000000000;"
-      + "run 47249725.23985116 slope -0.4;place B winch 0"
+      + "bend 0.001 radius 0.001;run 300000000;{middle};bend 0.38 radius 1000000000;"
+      + "run 50537912.60392 slope -0.38;place B winch 0"
   )
 }
 

@@ -125,7 +125,7 @@ test "tensions match the plain version to 0.1% of the pull's highest" (seed: u32
 }
 
 // Where a cable all but lifts off the floor of a long sag, high friction multiplies a slice's
-// error. Of the first 65,536 seeds, only 11130 is off by more than 0.1%, and it's off by 0.14%.
+// error. Of the first 65,536 seeds, it does so most with 11130.
 test "at frictions of up to 1.7, which a weight correction can make of 1, they match to 0.2%" (
   seed: u16,
 ) {
@@ -140,7 +140,7 @@ test "they match on a pull for which slices of 2 degrees were too coarse" {
 
 // Where a cable only just slides, its tension may be next to nothing, and may turn around between
 // the ends of a slice. What that misses depends on the bend's size, and not on the tension.
-test "in a downhill bend, they may also differ by the weight of a ten-thousandth of its radius" (
+test "in a downhill bend, they may also differ by the weight of 1/50,000 of its radius" (
   seed: u32,
 ) {
   var rng = random.new(seed)
@@ -153,13 +153,13 @@ test "in a downhill bend, they may also differ by the weight of a ten-thousandth
 
   found = follow(shapes, cable(1.0, 0.0), friction)
   expected = plain.tensions(shapes, cable(1.0, 0.0), friction)
-  tolerance = 0.001 * (expected.peaks.max() else panic("it has 3")) + 0.0001 * radius
+  tolerance = 0.001 * (expected.peaks.max() else panic("it has 3")) + 0.000_02 * radius
   expect (found.winch - expected.winch).abs() <= tolerance
   expect (found.feed - expected.feed).abs() <= tolerance
   for at, peak in found.peaks { expect (peak - expected.peaks[at]).abs() <= tolerance }
 }
 
-// This is README.md's tolerance, with both of its parts.
+// This allows as much for each downhill bend.
 fn expect_plain_braking(seed: u32) {
   var rng = random.new(seed)
   bends = rng.below(6)
@@ -172,7 +172,7 @@ fn expect_plain_braking(seed: u32) {
   var tolerance = 0.001 * (rows[rows.size - 1].peaks.max() else panic("there's always a run"))
   for shape in shapes {
     if shape is :bend(turn) and min(turn.entry, turn.exit) < 0 {
-      tolerance += 0.0001 * turn.radius * sample.weight
+      tolerance += 0.000_02 * turn.radius * sample.weight
     }
   }
 
@@ -188,7 +188,6 @@ test "with the lowest friction's brake, tensions match the plain version at each
   expect_plain_braking(seed)
 }
 
-// Of the first 200,000 seeds, only this one needs the second part.
 test "they match where the brake is for a cable that only just slides" {
   expect_plain_braking(77186)
 }

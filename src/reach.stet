@@ -461,7 +461,7 @@ simd fn Table.fill(edit self, job: Job, direction: Direction, passed: Size, at: 
     run_sin = if is_forward { exit } else { entry }
     run_cos = sine(90_000.0 - (if is_forward { sketch.exits[k] } else { sketch.entries[k] }).abs())
 
-    // The term in `amplitude` is the most by which the slices differ from a smooth bend.
+    // The term in `amplitude` more than covers how far the slices are from a smooth bend.
     slop = load * (2e-5 + 3.0 * blur) + 1.5e-4 * amplitude + 3e-6 * run_load
     limit = if angle > 0.0 {
       smaller(max_sidewall * sketch.radii[k], max_tension)

@@ -30,7 +30,7 @@ BEGIN {
 
 expect_sheet() {
   sum=$(cksum < sheet)
-  [ "$sum" = '988673283 34694963' ] || { echo "$1: the sheet has changed: $sum"; exit 1; }
+  [ "$sum" = '2710274942 34694963' ] || { echo "$1: the sheet has changed: $sum"; exit 1; }
 }
 
 timeout 120 "$PROGRAM" job > sheet
