@@ -66,22 +66,26 @@ pub spec fn side_squared(bend: Section, cable: Cable) -> F64 {
   max(1.0 - lean.rise * lean.rise - lean.inward * lean.inward, 0.0) * load * load
 }
 
+spec fn Lean.turned(self, cos: F64, sin: F64) -> Lean {
+  Lean { rise: @rise * cos + @inward * sin, inward: @inward * cos - @rise * sin }
+}
+
 pub spec fn half_turned(lean: Lean, bend: Section) -> Lean {
   half = slice_angle(bend) / 2.0
-  Lean {
-    rise: lean.rise * half.cos() + lean.inward * half.sin(),
-    inward: lean.inward * half.cos() - lean.rise * half.sin(),
-  }
+  lean.turned(half.cos(), half.sin())
+}
+
+// The tested claims run this afresh for every slice, so it's given half a slice's cosine and sine.
+spec fn Lean.after_slices(self, slices: Int, cos: F64, sin: F64) -> Lean {
+  if slices <= 0 { return self }
+  @after_slices(slices - 1, cos, sin).turned(cos, sin).turned(cos, sin)
 }
 
 // The lean at the start of a slice, times the cable's weight and the bend's radius.
 pub spec fn lean(bend: Section, cable: Cable, slice: Int) -> Lean {
-  if slice > 0 {
-    return half_turned(half_turned(lean(bend, cable, slice - 1), bend), bend)
-  }
-
-  load = cable.weight * bend.size
-  Lean { rise: entry_lean(bend).rise * load, inward: entry_lean(bend).inward * load }
+  (load, entry, half) = (cable.weight * bend.size, entry_lean(bend), slice_angle(bend) / 2.0)
+  start = Lean { rise: entry.rise * load, inward: entry.inward * load }
+  start.after_slices(slice, half.cos(), half.sin())
 }
 
 // What gravity adds to the tension before and after a slice's friction acts on it.

@@ -148,9 +148,10 @@ pub fn approve(job: Job, setup: Setup) -> Sheet {
   // This is for the rounding of the readings.
   tested claim if succeeds {
     every number, pull in result.pulls {
+      brake = brake_of(job, pull)
       every at, friction in job.frictions {
         is_shown(
-          follow(pull.shapes(job), job.cable, friction, brake_of(job, pull)),
+          follow(pull.shapes(job), job.cable, friction, brake),
           job.cable,
           result.readings(number)[at / width],
           result.readings(number)[at / width].rows[number % most_pulls],
