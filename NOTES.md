@@ -26,7 +26,8 @@ None.
 - With `conductors`, a back tension that isn't under the bundle's tension limit is refused with its line. It may be more than one conductor's `max-tension`.
 - If a ground isn't thinner and `conductors` lacks its `conduit` too, the earlier of the two lines is refused. A job that has a mistake is refused even if its conduit is too full.
 - A bend is worked out just as finely at every friction. Ordinary routes have to stay within 0.1% at frictions of up to 1, and 0.2% up to 1.7.
-- A bend that's level at both ends is level throughout, and a bend of 180 degrees turns sideways.
+- A bend that's level at both ends is level throughout.
+- A bend of 180 degrees from straight down to straight up is a sag, and from straight up to straight down a crest.
 - A change of slope needs a bend, and the bend's angle has to be able to join the two slopes.
 - Lengths, weights, limits and prices go up to 1,000,000,000. A weight, a limit or a radius is at least 0.001. That binds only what's entered, and a bundle's weight, limits and frictions may come to more. Angles have up to three decimals, and prices two.
 - A line ends with LF or CR LF. A comment that holds any other line break is refused, since it would hide what looks like the next line.

@@ -174,10 +174,20 @@ Fill and ratio are compared exactly. Fill is shown rounded up to a tenth, and th
 | `ground weight W diameter D` | One thinner wire, which adds only weight and fill |
 | `max-pull T` | What the grip, rope and winch can bear |
 | `run LENGTH [slope DEGREES]` | A straight run, from -90 (straight down) to 90 (straight up). It's level if no slope is given |
-| `bend DEGREES radius R` | A bend of up to 180 degrees. The runs on each side give its slopes, so put `run 0` between two bends |
+| `bend DEGREES radius R` | A bend of up to 180 degrees. The runs on each side give its slopes, so put `run 0` between two bends. **A bend of 180 degrees always turns sideways.** Enter one that climbs or falls as two bends, as shown below |
 | `place NAME [reel PRICE] [winch PRICE] [box PRICE]` | A place with a one-word name. Equipment is allowed only if it has a price here, which may be 0 |
 
 Write the route in order, from a place at one end to a place at the other. The reel goes at an end. A pull can stop at a place in between only if that has both `box` and `winch`, and the cable is then fed in again there.
+
+The slopes can't settle which way a U-turn goes, so `bend 180` is taken to turn sideways, with its center level with its ends. Between level runs, it's level throughout. A U-turn up to the floor above is two bends:
+
+    run 2
+    bend 90 radius 2
+    run 0 slope 90
+    bend 90 radius 2
+    run 2
+
+For one that falls, write `slope -90`. It matters: at 5 kg/m, friction 0.3 and a back tension of 50 N, this pull takes 532.6 N, and with `bend 180 radius 2` the sheet says 284.1 N.
 
 `#` starts a comment, so a name such as `MH#3` is refused. So is `Box #3`: a place with no prices is refused if its comment has a digit from 0 to 9 straight after the `#`. `Box # 3` is still a place called Box with a comment.
 

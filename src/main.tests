@@ -947,6 +947,53 @@ test "nor another at 100.3%" with scenarios {
   with_tool(() => { expect run_command("", input: input) == stopped_by(60, 15) })
 }
 
+test "a U-turn turns sideways, and one that climbs is entered as two bends" with scenarios {
+  input = """
+    units metric
+    weight 5
+    max-tension 600
+    max-sidewall 4400
+    back-tension 50
+    friction 0.3
+    place Lower reel 10
+    run 2
+    bend 90 radius 2
+    run 0 slope 90
+    bend 90 radius 2
+    run 2
+    place Upper winch 5
+
+    """
+
+  expected = """
+    Feed the cable in at Lower, and pull it toward Upper.
+    10.3 m, 1 pull, 0 boxes, cost 15.00
+
+    Equipment
+      reel   Lower  10.00
+      winch  Upper   5.00
+
+    Pull 1: Lower to Upper, 10.3 m
+      friction  at feed  winch reading  highest  of limit
+      0.3        50.0 N        532.6 N  532.6 N     88.8%
+
+    Most stressed bend
+      the 90° bend on line 11, 5.1 m from Lower
+      251.6 N/m at friction 0.3, 5.7% of the crushing limit
+
+    Each way
+      Lower to Upper: 0 boxes, cost 15.00
+      Upper to Lower: the reel can't stand at Upper
+
+    """
+
+  sideways = input.replace("bend 90 radius 2\nrun 0 slope 90\nbend 90", "bend 180")
+  with_tool(() => {
+    expect run_command("", input: input) == CommandResult { stdout: expected }
+    expect run_command("", input: sideways).stdout.contains("50.0 N        284.1 N  284.1 N")
+  })
+}
+
 test "a bend is placed by its distance from the feed" with scenarios {
   with_tool(() => {
     route = "run 10;bend 22.5 radius 2;run 30"
