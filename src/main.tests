@@ -994,6 +994,111 @@ test "a U-turn turns sideways, and one that climbs is entered as two bends" with
   })
 }
 
+test "a back tension that's exactly enough needs no brake" with scenarios {
+  input = """
+    units us
+    weight 1.1
+    back-tension 110
+    max-tension 140
+    max-sidewall 400
+    friction 0.3
+    brake-step 50
+    place A reel 1
+    run 100 slope -90
+    place B winch 1
+
+    """
+
+  expected = """
+    Feed the cable in at A, and pull it toward B.
+    100.0 ft, 1 pull, 0 boxes, cost 2.00
+
+    Equipment
+      reel   A  1.00
+      winch  B  1.00
+
+    Pull 1: A to B, 100.0 ft
+      friction    at feed  winch reading    highest  of limit
+      0.3       110.0 lbf        0.0 lbf  110.0 lbf     78.6%
+
+    Most stressed bend
+      none: there are no bends
+
+    Each way
+      A to B: 0 boxes, cost 2.00
+      B to A: the reel can't stand at B
+
+    """
+
+  with_tool(() => {
+    expect run_command("", input: input) == CommandResult { stdout: expected }
+  })
+}
+
+test "a multiple can be exactly enough too, but not for a thousandth of a foot more"
+    with scenarios {
+  input = """
+    units us
+    weight 1.1
+    back-tension 55
+    max-tension 115
+    max-sidewall 400
+    friction 0.2 0.5
+    place Roof reel 10
+    run 50 slope -90
+    place Ninth box 30 winch 5
+    run 100 slope -90
+    place Third box 30 winch 5
+    run 50.001 slope -90
+    place Cellar winch 5
+
+    """
+
+  expected = """
+    Feed the cable in at Roof, and pull it toward Cellar.
+    200.0 ft, 3 pulls, 2 boxes, cost 85.00
+
+    Equipment
+      reel   Roof    10.00
+      winch  Ninth    5.00
+      box    Ninth   30.00
+      winch  Third    5.00
+      box    Third   30.00
+      winch  Cellar   5.00
+
+    Pull 1: Roof to Ninth, 50.0 ft
+      friction   at feed  winch reading   highest  of limit
+      0.2       55.0 lbf        0.0 lbf  55.0 lbf     47.8%
+      0.5       55.0 lbf        0.0 lbf  55.0 lbf     47.8%
+
+    Pull 2: Ninth to Third, 100.0 ft
+      friction    at feed  winch reading    highest  of limit
+      0.2       110.0 lbf        0.0 lbf  110.0 lbf     95.7%
+      0.5       110.0 lbf        0.0 lbf  110.0 lbf     95.7%
+      The cable can run away. Hold it back at Ninth with 110.0 lbf throughout.
+      Brake no harder, since every bend multiplies that too.
+
+    Pull 3: Third to Cellar, 50.0 ft
+      friction   at feed  winch reading   highest  of limit
+      0.2       55.1 lbf        0.1 lbf  55.1 lbf     47.9%
+      0.5       55.1 lbf        0.1 lbf  55.1 lbf     47.9%
+      The cable can run away. Hold it back at Third with 55.1 lbf throughout.
+      Brake no harder, since every bend multiplies that too.
+
+    Most stressed bend
+      none: there are no bends
+
+    Each way
+      Roof to Cellar: 2 boxes, cost 85.00
+      Cellar to Roof: the reel can't stand at Cellar
+
+    """
+
+  with_tool(() => {
+    expect run_command("", input: input) == CommandResult { stdout: expected }
+  })
+}
+
 test "a bend is placed by its distance from the feed" with scenarios {
   with_tool(() => {
     route = "run 10;bend 22.5 radius 2;run 30"
