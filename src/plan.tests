@@ -1,5 +1,5 @@
 import random
-import ./job { Cable }
+import ./job { BrakeStep, Cable }
 import ./job_file { Mistake }
 import ./plain
 import ./profile { follow }
@@ -138,6 +138,42 @@ test "held with the very figure that's printed, a pull is under both limits, and
       expect figures.get(rows.highest + at) == rounded.figure_of(highest, job.cable)
     }
   }
+}
+
+// Returns a job that drops straight down in several runs, and what its cable weighs in thousandths
+// of a pound. That's worked out in whole numbers, as the foreman would.
+fn exact_drop(edit rng: random.Rng) -> (Job, Int) {
+  hundredths = 10 * (1 + rng.below(50)) + if rng.chance(0.2) { rng.below(10) } else { 0 }
+  lengths = List.filled_by(1 + rng.below(4), _ => 10 * (1 + rng.below(200)))
+  runs = lengths.map(tenths => split_run(edit rng, tenths, -90)).join("")
+  job = samples.job_from(
+    "weight {F64(hundredths) / 100.0};max-tension 1000000;max-sidewall 1;friction 0.2 0.5;"
+      + "place A reel 0;{runs}place B winch 0"
+  )
+
+  (job, hundredths * lengths.sum())
+}
+
+// Returns the tenths that the sheet says to hold the cable back with, or none if it isn't braked.
+fn brake_shown(job: Job) -> Int? {
+  readings = (make(job).sheet else panic("the limits are far off")).readings(0)[0]
+  feed = readings.rows[0].feed
+  if feed == 0 { none } else { Int(readings.figures.get(feed) >> rounded.share_bits) }
+}
+
+test "a back tension holds a drop unless it's short by a billionth of itself" (seed: u32) {
+  var rng = random.new(seed)
+  (job, weight) = exact_drop(edit rng)
+  (short, holds) = each((0.0, true), (0.99e-9, true), (1.01e-9, false))
+  back_tension = F64(weight) / 1000.0 / (1.0 + short)
+  expect (brake_shown(Job { ..job, cable: Cable { ..job.cable, back_tension } }) is none) == holds
+}
+
+test "a drop gets the least multiple that exact arithmetic says will hold it" (seed: u32) {
+  var rng = random.new(seed)
+  (job, weight) = exact_drop(edit rng)
+  step: BrakeStep = each(0.1, 0.5, 5)
+  expect brake_shown(samples.with_step(job, step)) == weight.ceil_div(100).round_up(step.units)
 }
 
 // Each turn multiplies by about five whatever the brake has to spare.

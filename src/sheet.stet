@@ -116,6 +116,17 @@ pub proof fn brake_is_as_printed(job: Job, pull: Pull, friction: Friction) {
   feed_is_the_least_that_holds(job, pull, friction)
 }
 
+// A cable that the back tension holds is never braked, even if the arithmetic has it need up to a
+// billionth more.
+pub proof fn held_cable_is_not_braked(job: Job, pull: Pull, friction: Friction) {
+  spec (trial, back) = (trial_of(job, pull, friction), job.cable.back_tension)
+
+  require job.frictions.has(friction)
+  require every other in job.frictions { holding(job, pull, other) <= back * 1.000_000_000_999 }
+
+  claim trial.brake == 0.0 and trial.feed() == back
+}
+
 // For a job with `conductors`, this is what a safe pull means in the numbers that were entered.
 pub proof fn conductors_are_spared(job: Job, entered: Conductors, pull: Pull, supplied: F64) {
   spec trial = trial_of(job, pull, supplied * correction_of(entered.wires))
