@@ -12,11 +12,13 @@ None.
 6. A mistake in the job file is refused with its line, and is never guessed at.
 7. Whatever the boxes, no setup is recommended where the conduit is too full or the conductors can jam.
 8. Every figure that the sheet says to hold the cable back with is a multiple of the step, which is 0.1 without `brake-step`.
+9. A cable that the back tension holds is never braked.
 
 ## Other rules
 - A setup costs the sum of the foreman's prices for its reel, winches and boxes. It has to pass at every friction supplied, and all of its pulls go in one direction.
 - Each pull has one tension at its feed, which is held throughout, at every friction. It has to keep the cable from running away at every friction supplied, wherever its head is in that pull. Where it's more than the back tension, the sheet says to hold the cable back with it.
-- A brake is rounded up to a multiple of the step, from its unrounded figure, so 400.03 becomes 450 in steps of 50. One that comes out as a multiple exactly stays. The step has no say in whether a pull is braked, so a back tension that's short by the least rounding error gets the next multiple. The pull has to pass with that multiple, so the step can change the boxes, the direction, a tie, or whether any setup passes. A step may be more than a limit, and then no braked pull passes.
+- A brake is rounded up to a multiple of the step, from its unrounded figure, so 400.03 becomes 450 in steps of 50. The step has no say in whether a pull is braked. The pull has to pass with that multiple, so the step can change the boxes, the direction, a tie, or whether any setup passes. A step may be more than a limit, and then no braked pull passes.
+- Where a feed counts as holding the cable though it's short by under a billionth, the sheet shows that feed. The full tension with which the cable hangs still counts toward the highest, and against the limits.
 - Between setups that cost the same, fewer boxes win. Next is the one that comes least near a limit, whatever causes the tension. Last is the direction in which the job was written, which the other has to beat by a billionth of a limit.
 - A tension that reaches a limit, or comes within a millionth of it, doesn't pass. No other safety factor is added, and nothing for the tolerance, so any margin of safety belongs in the limits that are entered.
 - The scouts' error bound, on which "cheapest" rests, may stay tested rather than proved.

@@ -77,7 +77,7 @@ and its sheet is
       Plant-room to Switchroom: 2 boxes, cost 1,890.00
 
 ## Braking
-A cable that goes downhill may run away, and has to be held back at the feed. The crew sets the brake before the pull, and doesn't know the friction. So each pull has one tension at its feed. That's the back tension, if it holds the cable at every friction supplied, and otherwise the least whole number of tenths that does. The pull has to pass with that very figure at every friction. In examples/roof.job, the route is
+A cable that goes downhill may run away, and has to be held back at the feed. The crew sets the brake before the pull, and doesn't know the friction. So each pull has one tension at its feed. That's the back tension, if it holds the cable at every friction supplied, and otherwise the least whole number of tenths that does. The pull has to pass with that very figure at every friction. A feed that's short by less than a billionth of itself counts as holding the cable, so one that's exactly enough always does. In examples/roof.job, the route is
 
     place Roof reel 200
     run 3
@@ -233,9 +233,9 @@ If a pull can pass some 240 runs, or a great many are ties or close calls, the s
 ## What's proved, and what's only tested
 The proofs start from the job as it's stored once it has been read, and stop before the sheet is printed. Their tensions are those of "the model", which is the formulas in `src/physics.stet`. So most of the reading, the printing, and how near the model comes to a real cable are only tested. The proofs take every rounding in the arithmetic into account. They're about runs that finish, and don't rule out a panic.
 
-**Proved of every recommended setup** (`Sheet.is_sound`, `plan.make`, `sheet.feed_is_the_least_that_holds`, `sheet.brake_is_as_printed`)
+**Proved of every recommended setup** (`Sheet.is_sound`, `plan.make`, `sheet.feed_is_the_least_that_holds`, `sheet.brake_is_as_printed`, `sheet.held_cable_is_not_braked`)
 - Its pulls cover every section exactly once, and all go in the sheet's direction.
-- Each pull has one tension at its feed, which keeps the cable from running away at every friction supplied. It's the back tension if that's enough. Otherwise it's the least multiple of the step that is, and so a whole number of tenths.
+- Each pull has one tension at its feed, which keeps the cable from running away at every friction supplied, or is short of that by at most a billionth. It's the back tension if that's enough, and then the pull isn't braked. Otherwise it's the least multiple of the step that is, and so a whole number of tenths.
 - With that tension held throughout, the pull stays under the tension limit in every section and under the crushing limit in every bend, at every friction supplied. It also does so with only the braking that each friction needs. Every run checks this, and the check is proved to refuse only a pull that breaks it.
 - Before they're rounded, the readings at the feed, at the winch and at the highest point are exactly the model's, and none reaches the tension limit.
 - Each pull has a reel or a box at its feed and a winch at its other end, at places that allow them. The cost is the sum of their prices.

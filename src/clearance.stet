@@ -25,7 +25,7 @@ pub spec fn rig_of(job: Job) -> Rig {
 pub spec fn fresh_lane(cable: Cable) -> Lane {
   ceiling = cable.max_tension * 0.999_999
   back = cable.back_tension
-  Lane { low: back, high: ceiling, slick: back * 0.999_999_999, is_alive: back < ceiling }
+  Lane { low: back, high: ceiling, slick: back, is_alive: back < ceiling }
 }
 
 pub spec fn Lane.then(self, low: F64, high: F64, slick: F64, limit: F64) -> Lane {

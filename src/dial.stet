@@ -1,13 +1,26 @@
 // Decides what a pull's brake is set to. The search and the sheet both go by this.
 import ./job { BrakeStep, Cable, Tension }
-import ./physics { on_dial, setting_for, steps_for }
+import ./physics { feed_for, on_dial, setting_for, steps_for }
+
+// A feed that's exactly enough may come out a little short in binary. So one that's short by less
+// than a billionth of itself counts as holding the cable.
+inline fn least_feed(held: F64) -> F64 { held * 0.999_999_999 }
+
+pub inline fn holds(entering: F64, held: F64) -> Bool { least_feed(held) <= entering }
+
+// Returns what the cable enters with if that holds it, and otherwise what it takes to.
+pub inline fn feed(entering: F64, held: F64) -> F64 {
+  claim identical(result, feed_for(entering, held))
+
+  if holds(entering, held) { entering } else { held }
+}
 
 // Takes the tension at the feed that keeps the cable from running away at every friction. Returns 0
 // if the back tension is enough.
 pub fn setting(cable: Cable, held: Tension) -> F64 {
   claim identical(result, setting_for(cable, held))
 
-  if held <= cable.back_tension { 0.0 } else { round_up(held, cable.brake_step) }
+  if holds(cable.back_tension, held) { 0.0 } else { round_up(least_feed(held), cable.brake_step) }
 }
 
 // Multiplying by 10 may round down to a whole number, so `ceil` could leave the brake too light.

@@ -18,6 +18,12 @@ test "the multiple is the whole tension at the feed" {
   expect setting(cable(25), 35.01) == 50.0 and setting(cable(0.1), 35.01) == 35.1
 }
 
+test "a multiple that's short by less than a billionth of itself will do, however large it is" {
+  multiple = each(35.1, 110.0, 3e9)
+  expect setting(cable(0.1), multiple * (1.0 + 0.999e-9)) == multiple
+  expect setting(cable(0.1), multiple * (1.0 + 1.001e-9)) > multiple
+}
+
 test "a multiple stays, the least bit more takes the next, and both print as they are" (
   step: BrakeStep,
   count: u32,

@@ -10,7 +10,8 @@
 //
 // That leaves out what one friction's brake does at another. So `slick` is the tension at the
 // lowest friction with no brake. Once that has gone below zero, the cable can run away, and the
-// setup may fare worse than its lanes say. brake.stet then tells how much worse.
+// setup may fare worse than its lanes say. brake.stet then tells how much worse. The sheet works
+// from the other end, but where `slick` only just stays taut, dial.stet's billionth covers that.
 part proofs/lanes
 
 import ./brake
@@ -114,13 +115,9 @@ pub fn Lanes.add(edit self, rank: Rank) {
   @strains[group][lane] = max(rank.strain, share)
   @bands[group].low[lane] = @cable.back_tension
   @bands[group].high[lane] = ceiling
-  @bands[group].slick[lane] = first_slick(@cable)
+  @bands[group].slick[lane] = @cable.back_tension
   @count += 1
 }
-
-// The sheet works from the other end, so rounding may have it ask for a brake where `slick` only
-// just stays taut. That's a whole step more, so such a pull is left to brake.stet.
-fn first_slick(cable: Cable) -> F64 { cable.back_tension * 0.999_999_999 }
 
 // Returns the number and the rank of the best setup that hasn't failed, and the oldest in a tie.
 pub fn Lanes.leader(self) -> (Int, Rank)? {

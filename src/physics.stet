@@ -209,10 +209,18 @@ pub spec fn steps_for(tension: F64, step: BrakeStep) -> Int {
   count
 }
 
+// If it takes this much to hold the cable, a feed that's short by a billionth still counts.
+pub spec fn enough_for(held: F64) -> F64 { held * 0.999_999_999 }
+
+// The tension at the feed is what the cable enters with, unless that doesn't hold it.
+pub spec fn feed_for(entering: F64, held: F64) -> F64 {
+  if enough_for(held) <= entering { entering } else { held }
+}
+
 // What the brake is set to, if it takes this much to hold the cable.
 pub spec fn setting_for(cable: Cable, held: F64) -> F64 {
-  if not held > cable.back_tension { return 0.0 }
-  on_dial(steps_for(held, cable.brake_step), cable.brake_step)
+  if not enough_for(held) > cable.back_tension { return 0.0 }
+  on_dial(steps_for(enough_for(held), cable.brake_step), cable.brake_step)
 }
 
 // One pull at one friction. The sections are in order from the feed to the winch, and face that
@@ -253,7 +261,7 @@ pub spec fn Trial.held_peak(self, at: Int) -> F64 {
 // The highest tension in a section.
 pub spec fn Trial.peak(self, at: Int) -> F64 { max(@pulled_peak(at), @held_peak(at)) }
 
-pub spec fn Trial.feed(self) -> F64 { max(@held(0), @entering()) }
+pub spec fn Trial.feed(self) -> F64 { feed_for(@entering(), @held(0)) }
 
 pub spec fn Trial.winch(self) -> F64 { @pulled(@sections.size) }
 

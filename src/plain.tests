@@ -166,7 +166,8 @@ pub fn braked(
   leeway: F64 = 1.0,
 ) -> List<Tensions> {
   bits = bits_of(shapes)
-  needed = leeway * least_feed(shapes, Cable { ..cable, back_tension: 0.0 }, frictions)
+  least = least_feed(shapes, Cable { ..cable, back_tension: 0.0 }, frictions)
+  needed = leeway * least / (1.0 + 1e-9)  // A feed may be short by a billionth of itself.
   size = F64(cable.brake_step.units) / 10.0
   feed = if needed > cable.back_tension {
     (needed / size).ceil() * size

@@ -4,6 +4,7 @@
 // A cable can't be pushed, so its tension is never below zero. Where it would run away downhill,
 // the crew has to brake it at the feed, and it hangs from the conduit above. So the tension at each
 // point is the greater of what's pulled through it and what's held back by it.
+import ./dial
 import ./forces { Arc, run_gain }
 import ./job { Cable, Friction, Shape }
 import ./physics { Trial, hold_section, hold_slices, pull_section, pull_slices, section_of }
@@ -42,7 +43,7 @@ pub fn follow(shapes: [Shape], cable: Cable, friction: Friction, brake: F64 = 0.
     peaks[at] = max(peaks[at], hold_back(shape, cable, friction, edit held))
   }
 
-  Profile { feed: max(held, entering), winch: pulled, peaks }
+  Profile { feed: dial.feed(entering, held), winch: pulled, peaks }
 }
 
 // Carries the tension from a section's entry to its exit, and returns the highest on the way.

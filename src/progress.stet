@@ -8,7 +8,7 @@ import ./crush { Crushes }
 import ./eight { has }
 import ./grips { GripCache }
 import ./job { Job }
-import ./physics { Trial, is_unharmed, pull_section }
+import ./physics { Trial, feed_for, is_unharmed, pull_section }
 import ./room { keeps_room }
 import ./setup { Haul, Pull, course }
 import ./turns { Track, Turns }
@@ -42,7 +42,7 @@ pub spec fn Tensions.are_of(self, job: Job, haul: Haul, frictions: Row) -> Bool 
 
 spec fn is_done(trial: Trial, held: F64, winch: F64, highest: F64) -> Bool {
   trial.is_safe()
-    and max(held, trial.entering()) == trial.feed()
+    and feed_for(trial.entering(), held) == trial.feed()
     and winch == trial.winch()
     and trial.has_highest(highest)
 }

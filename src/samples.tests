@@ -95,8 +95,9 @@ pub fn brake_for(job: Job, all: [Shape]) -> F64 {
   least = feeds.max() else panic("a job has a friction")
   step = job.cable.brake_step
   if least == job.cable.back_tension { return least }
-  var count = (least * 10.0 / F64(step.units)).to_int() else panic("a feed is finite")
-  while F64(count * step.units) / 10.0 < least { count += 1 }
+  enough = least / 1.000_000_001
+  var count = (enough * 10.0 / F64(step.units)).to_int() else panic("a feed is finite")
+  while F64(count * step.units) / 10.0 < enough { count += 1 }
   F64(count * step.units) / 10.0
 }
 

@@ -353,11 +353,13 @@ test "and on either, with a brake that goes in steps" (seed: u32, direction: Dir
 }
 
 // Going down, the two runs may just use up the back tension, and going back up come to a little
-// more. The sheet then asks for the brake, and a whole step of it.
+// more. If the back tension is a billionth short, that decides on the brake, and a whole step of
+// it.
 test "the search and the sheet agree on whether a back tension that's only just enough holds" {
   (first, second) = (each(101..110), each(201..210))
+  back_tension = F64(first + second) / 5.0 / each(1.0, 1.000_000_001)
   job = route(
-    "back-tension {F64(first + second) / 5.0};place A reel 0;run {F64(first) / 10.0} slope -90;"
+    "back-tension {back_tension};place A reel 0;run {F64(first) / 10.0} slope -90;"
       + "run {F64(second) / 10.0} slope -90;place B winch 0"
   )
 

@@ -1,6 +1,6 @@
 // A way to do the job: one direction and a set of boxes. These give its pulls and its equipment.
 import ./job { BrakeSetting, Direction, Equipment, Job, Price, Shape }
-import ./physics { Section, Trial, section_of, setting_for }
+import ./physics { Section, Trial, enough_for, section_of, setting_for }
 
 // `boxes` holds joints between the route's ends, in rising order.
 pub data Setup { direction: Direction, boxes: List<Int> }
@@ -51,10 +51,11 @@ pub spec fn holding(job: Job, pull: Pull, friction: F64) -> F64 {
 // The most that it takes to hold the cable at the first `count` frictions, or 0 if the back tension
 // is enough.
 pub spec fn brake_for(job: Job, pull: Pull, count: Int) -> F64 {
-  claim identical(result, 0.0) or result > job.cable.back_tension
+  claim identical(result, 0.0) or enough_for(result) > job.cable.back_tension
   claim if count <= job.frictions.size {
     every at in 0..count {
-      not holding(job, pull, job.frictions[at]) > max(result, job.cable.back_tension)
+      held = holding(job, pull, job.frictions[at])
+      not (held > result and enough_for(held) > job.cable.back_tension)
     }
   }
 
@@ -63,7 +64,7 @@ pub spec fn brake_for(job: Job, pull: Pull, count: Int) -> F64 {
   if not 0 < count <= job.frictions.size { return 0.0 }
   so_far = brake_for(job, pull, count - 1)
   held = holding(job, pull, job.frictions[count - 1])
-  if held > so_far and held > job.cable.back_tension { held } else { so_far }
+  if held > so_far and enough_for(held) > job.cable.back_tension { held } else { so_far }
 }
 
 pub spec fn brake_of(job: Job, pull: Pull) -> F64 {

@@ -5,7 +5,7 @@ import ./conductors { Conductors }
 import ./crush { Crush }
 import ./dial
 import ./job { Cable, Direction, Friction, Job, Money }
-import ./physics { Trial, on_dial }
+import ./physics { Trial, enough_for, on_dial }
 import ./profile { Profile, follow }
 import ./progress { OverLimit }
 import ./rounded { Rounded, figure_of }
@@ -78,8 +78,8 @@ pub proof fn readings_are_under_the_limit(rows: Rows, tensions: [F64], lane: Int
 }
 
 // Every row of a pull's table has the same tension at the feed. It keeps the cable from running
-// away at every friction. Unless it's the back tension, it's a figure that the dial has, and
-// neither the one before it nor the back tension would do.
+// away at every friction, to within a billionth. Unless it's the back tension, it's a figure that
+// the dial has, and neither the one before it nor the back tension would do.
 pub proof fn feed_is_the_least_that_holds(job: Job, pull: Pull, friction: Friction) {
   spec feed = trial_of(job, pull, friction).feed()
 
@@ -87,11 +87,11 @@ pub proof fn feed_is_the_least_that_holds(job: Job, pull: Pull, friction: Fricti
 
   claim feed >= job.cable.back_tension
   claim every other in job.frictions {
-    trial_of(job, pull, other).feed() == feed and holding(job, pull, other) <= feed
+    trial_of(job, pull, other).feed() == feed and enough_for(holding(job, pull, other)) <= feed
   }
 
   claim feed == job.cable.back_tension or any other in job.frictions {
-    (held, step) = (holding(job, pull, other), job.cable.brake_step)
+    (held, step) = (enough_for(holding(job, pull, other)), job.cable.brake_step)
     held > job.cable.back_tension and any count: Int {
       feed == on_dial(count, step) and on_dial(count - 1, step) < held
     }

@@ -3,14 +3,15 @@
 part proofs/sweep
 
 import ./crush { Crush, Crushes }
+import ./dial
 import ./eight { has, take_first }
 import ./grips { GripCache }
 import ./job { Friction, Job }
-import ./physics { Trial }
+import ./physics { Trial, feed_for }
 import ./progress { Progress, Tensions, does_harm }
 import ./setup { Haul }
 import ./turns { Track, TrackSet, Turns, tracks }
-import ./vector { Row, in_all_lanes, larger, row, width }
+import ./vector { Row, in_all_lanes, row, width }
 
 pub const most_pulls = 512
 
@@ -175,11 +176,14 @@ inline fn Readings.set(
   Tensions { held, winch, highest } = tensions
   (back, entering) = (job.cable.back_tension, job.cable.entering(hauls[number].brake))
   var rows = Rows { feed: 0, winch: 0, highest: 0 }
-  if entering > back or not in_all_lanes(k => held[k] <= back) {
-    rows.feed = @keep(row(k => larger(held[k], entering)))
+  if entering > back or not in_all_lanes(k => dial.holds(back, held[k])) {
+    rows.feed = @keep(row(k => dial.feed(entering, held[k])))
   }
 
-  prove every lane in 0..@lanes { @tensions.get(rows.feed + lane) == max(held[lane], entering) }
+  prove every lane in 0..@lanes {
+    @tensions.get(rows.feed + lane) == feed_for(entering, held[lane])
+  }
+
   rows.winch = @keep(winch)
   rows.highest = if in_all_lanes(k => highest[k] == winch[k]) { rows.winch } else { @keep(highest) }
   @rows[number] = rows

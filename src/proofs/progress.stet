@@ -145,7 +145,7 @@ proof fn lane_is_done(trial: Trial, held: F64, highest: F64) {
   require identical(held, trial.held(0)) or (held <= 0.0 and trial.held(0) <= trial.entering())
 
   claim trial.is_safe() and trial.has_highest(highest)
-  claim max(held, trial.entering()) == trial.feed()
+  claim feed_for(trial.entering(), held) == trial.feed()
 }
 
 spec fn is_same(a: F64, b: F64) -> Bool { a == b or (a != a and b != b) }
