@@ -210,7 +210,16 @@ pub spec fn steps_for(tension: F64, step: BrakeStep) -> Int {
 }
 
 // If it takes this much to hold the cable, a feed that's short by a billionth still counts.
-pub spec fn enough_for(held: F64) -> F64 { held * 0.999_999_999 }
+pub spec fn enough_for(held: F64) -> F64 {
+  claim if held >= 0.0 { 0.0 <= result <= held }
+  claim if held <= 0.0 { result <= 0.0 }
+
+  held * 0.999_999_999
+}
+
+pub proof fn enough_rises(less: F64, more: F64) {
+  claim if less <= more { enough_for(less) <= enough_for(more) }
+}
 
 // The tension at the feed is what the cable enters with, unless that doesn't hold it.
 pub spec fn feed_for(entering: F64, held: F64) -> F64 {

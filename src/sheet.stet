@@ -100,6 +100,14 @@ pub proof fn feed_is_the_least_that_holds(job: Job, pull: Pull, friction: Fricti
   prove every other in job.frictions {
     trial_of(job, pull, other).held(0) == holding(job, pull, other)
   }
+
+  spec most = brake_for(job, pull, job.frictions.size)
+  prove 0.0 <= enough_for(most) <= 4e9
+  prove every other in job.frictions {
+    enough_for(holding(job, pull, other)) <= trial_of(job, pull, other).entering()
+  } by {
+    physics.enough_rises(holding(job, pull, other), most)
+  }
 }
 
 // The sheet shows tenths. So a brake is a whole number of them, and the tension that's carried
@@ -122,9 +130,26 @@ pub proof fn held_cable_is_not_braked(job: Job, pull: Pull, friction: Friction) 
   spec (trial, back) = (trial_of(job, pull, friction), job.cable.back_tension)
 
   require job.frictions.has(friction)
-  require every other in job.frictions { holding(job, pull, other) <= back * 1.000_000_000_999 }
+  require every other in job.frictions { is_all_but_under(holding(job, pull, other), back) }
 
   claim trial.brake == 0.0 and trial.feed() == back
+
+  prove every other in job.frictions { enough_for(holding(job, pull, other)) <= back } by {
+    billionth_is_allowed(holding(job, pull, other), back)
+  }
+
+  prove trial.held(0) == holding(job, pull, friction)
+}
+
+// The billionth isn't proved for a back tension that's itself next to nothing.
+spec fn is_all_but_under(held: F64, back: F64) -> Bool {
+  held <= back or (back >= 1e-9 and held <= back * 1.000_000_000_999)
+}
+
+proof fn billionth_is_allowed(held: F64, back: F64) {
+  require 0.0 <= back <= 1e9
+
+  claim if is_all_but_under(held, back) { enough_for(held) <= back }
 }
 
 // For a job with `conductors`, this is what a safe pull means in the numbers that were entered.
