@@ -137,8 +137,6 @@ pub proof fn held_cable_is_not_braked(job: Job, pull: Pull, friction: Friction) 
   prove every other in job.frictions { enough_for(holding(job, pull, other)) <= back } by {
     billionth_is_allowed(holding(job, pull, other), back)
   }
-
-  prove trial.held(0) == holding(job, pull, friction)
 }
 
 // The billionth isn't proved for a back tension that's itself next to nothing.
