@@ -1,13 +1,13 @@
 # Notes
 
 ## Open questions
-None.
+- Which routes are "ordinary", and so keep the old tolerance? With a feed that's close enough to the edge, even a few bends can miss any percentage. So README.md promises 0.1% wherever its formula comes to less, and the tests hold random routes of up to five bends to the old percentages, with no formula.
 
 ## Rules that must always hold
 1. The chosen pulls cover every conduit section exactly once.
 2. With the brake set to the very figure that's printed, a recommended setup stays under both the tension limit and the sideways crushing limit, the cable doesn't run away, and the readings are those shown, at every friction supplied. With several conductors, the tension limit is the bundle's, and the crushing limit is each conductor's.
 3. Equipment goes only where access is allowed.
-4. Every tension matches the plain version within the tolerance that README.md states.
+4. Every tension matches the plain version within the tolerance that README.md states. On ordinary routes, that's no more than 0.1% at frictions of up to 1, and 0.2% up to 1.7.
 5. No setup that passes is cheaper than the recommended one, and "no setup passes" is said only when none does.
 6. A mistake in the job file is refused with its line, and is never guessed at.
 7. Whatever the boxes, no setup is recommended where the conduit is too full or the conductors can jam.
@@ -27,7 +27,7 @@ None.
 - A winch reading is the tension on the cable's head as it arrives. The rope's own weight and friction are left out, and so is the cable's stiffness. Fill and jamming are only checked in a job that has `conductors`.
 - With `conductors`, a back tension that isn't under the bundle's tension limit is refused with its line. It may be more than one conductor's `max-tension`.
 - If a ground isn't thinner and `conductors` lacks its `conduit` too, the earlier of the two lines is refused. A job that has a mistake is refused even if its conduit is too full.
-- A bend is worked out just as finely at every friction. Ordinary routes have to stay within 0.1% at frictions of up to 1, and 0.2% up to 1.7.
+- A bend is worked out just as finely at every friction.
 - A bend that's level at both ends is level throughout.
 - A bend of 180 degrees from straight down to straight up is a sag, and from straight up to straight down a crest.
 - A change of slope needs a bend, and the bend's angle has to be able to join the two slopes.

@@ -228,7 +228,7 @@ These times are on four cores with AVX-512, with the sheet written to a file. `p
 
 Nearly all of that goes to bends that aren't level, which are followed in slices of an eighth of a degree.
 
-If a pull can pass some 240 runs, or a great many are ties or close calls, the search marches every setup exactly. That takes about 0.2 s for 700,000 level sections that repeat, and 4 s if every pull needs its brake. The worst case is quadratic: 100,000 places that one pull can pass take about 10 s. With a sloping bend at each, and a friction so low that a pull passes thousands of them, they take minutes. A braked pull has to be followed afresh for each place where it might end, so one that can pass 1,000 places takes 40 ms, 10,000 take 3 to 10 s, and 50,000 take minutes.
+If a pull can pass some 240 runs, or a great many are ties or close calls, the search marches every setup exactly. That takes about 0.2 s for 700,000 level sections that repeat, and 4 s if every pull needs its brake. The worst case is quadratic: 100,000 places that one pull can pass take about 10 s. With a sloping bend at each, and a friction so low that a pull passes thousands of them, they take minutes. A braked pull has to be followed afresh for each place where it might end, so one that can pass 1,000 places takes 40 ms, 10,000 take 3 to 10 s, and 50,000 take minutes. Bends that aren't level add to that: a stairwell of 20,000 quarter turns, with a place at each, takes 14 s.
 
 ## What's proved, and what's only tested
 The proofs start from the job as it's stored once it has been read, and stop before the sheet is printed. Their tensions are those of "the model", which is the formulas in `src/physics.stet`. So most of the reading, the printing, and how near the model comes to a real cable are only tested. The proofs take every rounding in the arithmetic into account. They're about runs that finish, and don't rule out a panic.
@@ -256,7 +256,7 @@ The proofs start from the job as it's stored once it has been read, and stop bef
 
 **Only tested**
 - The tolerance. It's tested at frictions of up to 3.5, which no job exceeds, on random routes, on feeds that only just hold the cable, and on cables that all but lift off in a sag. A search for the worst pull found none that uses half of it. The model also matches handbook formulas.
-- That ordinary routes do without the tolerance's formula. Random routes of realistic sizes, with up to five bends of any angle, match the plain version to 0.1% at frictions of up to 1, and to 0.2% up to 1.7. So do the stairwell and the two drops into a U-turn in REVIEWS.md, and at frictions of up to 1, stairwells of up to 20 bends whose feed has the weight of 2 mm of cable to spare.
+- That ordinary routes do without the tolerance's formula. Random routes of realistic sizes, with up to five bends of any angle, match the plain version to 0.1% at frictions of up to 1, and to 0.2% up to 1.7. So do the stairwell and the two drops into a U-turn in src/profile.tests, and at frictions of up to 1, stairwells of up to 20 bends whose feed has the weight of 2 mm of cable to spare.
 - That the search's margin is a millionth. Pulls pass two millionths under a limit, and not half a millionth under it.
 - How ties in cost are broken, and which section is named when nothing gets through. The tests compare the search with trying every set of boxes, and with a plain search at every friction.
 - That the stored job is the one in the file: its numbers, units and settings, every line of its route, and each place between the right sections. So is refusing the file's mistakes.
