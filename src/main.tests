@@ -4,8 +4,8 @@ import sim
 import server/scenarios { CommandResult, run_command, start_command, write_file }
 import ./samples
 
-const example_job: [u8] = embed "../examples/plant-room.job"
-const example_sheet: [u8] = embed "../examples/plant-room.sheet"
+const plant_room_job: [u8] = embed "../examples/plant-room.job"
+const plant_room_sheet: [u8] = embed "../examples/plant-room.sheet"
 const roof_job: [u8] = embed "../examples/roof.job"
 const roof_sheet: [u8] = embed "../examples/roof.sheet"
 const dial_job: [u8] = embed "../examples/dial.job"
@@ -13,44 +13,61 @@ const dial_sheet: [u8] = embed "../examples/dial.sheet"
 const conductors_job: [u8] = embed "../examples/conductors.job"
 const conductors_sheet: [u8] = embed "../examples/conductors.sheet"
 
-fn with_tool(scene: fn()) {
-  scenarios.run(main, autostart: false, files: [("job", example_job.utf8_lossy())], scene)
+with scenarios
+
+fn with_tool(scene: fn()) { scenarios.run(main, autostart: false, scene) }
+
+// Gives the tool this job on its standard input, and checks all that it prints and how it exits.
+fn expect_result(input: Str, expected: CommandResult) {
+  with_tool(() => { expect run_command("", input: input) == expected })
 }
 
-// Each foot of level run adds 1 lbf at the higher friction.
-fn run_job(lines: Str) -> CommandResult {
-  header = "units us;weight 2;max-tension 100;max-sidewall 100;friction 0.25 0.5;"
-  run_command("", input: (header + lines).replace(";", "\n"))
+fn expect_sheet(input: Str, sheet: Str) { expect_result(input, CommandResult { stdout: sheet }) }
+
+fn expect_on_sheet(input: Str, part: Str) {
+  with_tool(() => { expect run_command("", input: input).stdout.contains(part) })
 }
 
-test "prints the example's work sheet" with scenarios {
+// Takes the two lines under "Each way".
+fn expect_no_setup(input: Str, forward: Str, backward: Str) {
+  stdout = "No setup passes. Don't pull this cable.\n\nEach way\n  {forward}\n  {backward}\n"
+  expect_result(input, CommandResult { exit_code: 1, stdout })
+}
+
+fn expect_mistake(input: Str, message: Str) {
+  expect_result(input, CommandResult { exit_code: 2, stderr: "whichend: {message}\n" })
+}
+
+// The route's lines have `;` between them, and start on line 6. Each foot of level run adds 1 lbf
+// at the higher friction.
+fn small_job(route: Str) -> Text {
+  "units us;weight 2;max-tension 100;max-sidewall 100;friction 0.25 0.5;{route}".replace(";", "\n")
+}
+
+// The job is read both from a file and from standard input.
+fn expect_example(job: [u8], sheet: [u8]) {
   with_tool(() => {
-    expect run_command("job") == CommandResult { stdout: example_sheet.utf8_lossy() }
+    write_file("job", job)
+    expect each(run_command("job"), run_command("", input: job.utf8_lossy()))
+      == CommandResult { stdout: sheet.utf8_lossy() }
   })
 }
 
-test "and that of the example with a braked pull" with scenarios {
-  with_tool(() => {
-    expect run_command("", input: roof_job.utf8_lossy())
-      == CommandResult { stdout: roof_sheet.utf8_lossy() }
-  })
+test "the example that goes up to a plant room gets its sheet" {
+  expect_example(plant_room_job, plant_room_sheet)
 }
 
-test "and that of the example whose brake goes in steps" with scenarios {
-  with_tool(() => {
-    write_file("roof.job", dial_job)
-    expect run_command("roof.job") == CommandResult { stdout: dial_sheet.utf8_lossy() }
-  })
+test "the example with a braked pull gets its sheet" { expect_example(roof_job, roof_sheet) }
+
+test "the example whose brake goes in steps of 50 gets its sheet" {
+  expect_example(dial_job, dial_sheet)
 }
 
-test "and that of the example with several conductors" with scenarios {
-  with_tool(() => {
-    write_file("feeder.job", conductors_job)
-    expect run_command("feeder.job") == CommandResult { stdout: conductors_sheet.utf8_lossy() }
-  })
+test "the example with several conductors gets its sheet" {
+  expect_example(conductors_job, conductors_sheet)
 }
 
-test "prints a sheet that can be worked out by hand" with scenarios {
+test "prints a sheet that can be worked out by hand" {
   expected = """
     Feed the cable in at A, and pull it toward C.
     140.0 ft, 2 pulls, 1 box, cost 1,010.50
@@ -80,10 +97,8 @@ test "prints a sheet that can be worked out by hand" with scenarios {
 
     """
 
-  with_tool(() => {
-    expect run_job("place A reel 1.5;run 60;place B box 1000 winch 4;run 80;place C winch 5")
-      == CommandResult { stdout: expected }
-  })
+  route = "place A reel 1.5;run 60;place B box 1000 winch 4;run 80;place C winch 5"
+  expect_sheet(small_job(route), expected)
 }
 
 // Returns a job for the cable on a slope, which takes 30.8 lbf to hold at the lower friction.
@@ -92,7 +107,7 @@ fn hillside(max_tension: Int, back_tension: Int) -> Text {
     + "friction 0.2 0.5\nplace Top reel 10\nrun 100 slope -20\nplace Foot winch 5\n"
 }
 
-test "the brake for the lowest friction is held at the highest too" with scenarios {
+test "the brake for the lowest friction is held at the highest too" {
   expected = """
     Feed the cable in at Top, and pull it toward Foot.
     100.0 ft, 1 pull, 0 boxes, cost 15.00
@@ -117,28 +132,18 @@ test "the brake for the lowest friction is held at the highest too" with scenari
 
     """
 
-  with_tool(() => {
-    expect run_command("", input: hillside(60, 10)) == CommandResult { stdout: expected }
-  })
+  expect_sheet(hillside(60, 10), expected)
 }
 
-test "no setup passes if that's too much" with scenarios {
-  expected = """
-    No setup passes. Don't pull this cable.
-
-    Each way
-      Top to Foot: no allowed boxes get the cable through the run on line 8
-      Foot to Top: the reel can't stand at Foot
-
-    """
-
-  with_tool(() => {
-    expect run_command("", input: hillside(50, 10))
-      == CommandResult { exit_code: 1, stdout: expected }
-  })
+test "no setup passes if that's too much" {
+  expect_no_setup(
+    hillside(50, 10),
+    "Top to Foot: no allowed boxes get the cable through the run on line 8",
+    "Foot to Top: the reel can't stand at Foot",
+  )
 }
 
-test "a back tension that holds the cable needs no brake" with scenarios {
+test "a back tension that holds the cable needs no brake" {
   expected = """
     Feed the cable in at Top, and pull it toward Foot.
     100.0 ft, 1 pull, 0 boxes, cost 15.00
@@ -161,12 +166,10 @@ test "a back tension that holds the cable needs no brake" with scenarios {
 
     """
 
-  with_tool(() => {
-    expect run_command("", input: hillside(100, 40)) == CommandResult { stdout: expected }
-  })
+  expect_sheet(hillside(100, 40), expected)
 }
 
-test "of two boxes in a shaft, the one that leaves less cable hanging is chosen" with scenarios {
+test "of two boxes in a shaft, the one that leaves less cable hanging is chosen" {
   input = """
     units us
     weight 4
@@ -216,12 +219,10 @@ test "of two boxes in a shaft, the one that leaves less cable hanging is chosen"
 
     """
 
-  with_tool(() => {
-    expect run_command("", input: input) == CommandResult { stdout: expected }
-  })
+  expect_sheet(input, expected)
 }
 
-test "a place called Box #3 is refused with its line" with scenarios {
+test "a place called Box #3 is refused with its line" {
   input = """
     units us
     weight 2
@@ -236,13 +237,10 @@ test "a place called Box #3 is refused with its line" with scenarios {
 
     """
 
-  stderr = "whichend: line 8: a name can't have '#', which starts a comment\n"
-  with_tool(() => {
-    expect run_command("", input: input) == CommandResult { exit_code: 2, stderr }
-  })
+  expect_mistake(input, "line 8: a name can't have '#', which starts a comment")
 }
 
-test "other comments are still comments" with scenarios {
+test "other comments are still comments" {
   input = """
     units us
     weight 2
@@ -290,12 +288,10 @@ test "other comments are still comments" with scenarios {
 
     """
 
-  with_tool(() => {
-    expect run_command("", input: input) == CommandResult { stdout: expected }
-  })
+  expect_sheet(input, expected)
 }
 
-test "conductors that can jam aren't pulled, and each way names its first bend" with scenarios {
+test "conductors that can jam aren't pulled, and each way names its first bend" {
   input = """
     units us
     conductors 3 diameter 0.7
@@ -318,21 +314,14 @@ test "conductors that can jam aren't pulled, and each way names its first bend" 
 
     """
 
-  expected = """
-    No setup passes. Don't pull this cable.
-
-    Each way
-      Switchgear to Panel: at ratio 3.20, the conductors can jam in the 90° bend on line 10
-      Panel to Switchgear: at ratio 3.20, the conductors can jam in the 90° bend on line 16
-
-    """
-
-  with_tool(() => {
-    expect run_command("", input: input) == CommandResult { exit_code: 1, stdout: expected }
-  })
+  expect_no_setup(
+    input,
+    "Switchgear to Panel: at ratio 3.20, the conductors can jam in the 90° bend on line 10",
+    "Panel to Switchgear: at ratio 3.20, the conductors can jam in the 90° bend on line 16",
+  )
 }
 
-test "twisted ones are, and max-pull lowers their limit" with scenarios {
+test "twisted ones are, and max-pull lowers their limit" {
   input = """
     units us
     conductors 3 diameter 0.7 twisted
@@ -384,12 +373,10 @@ test "twisted ones are, and max-pull lowers their limit" with scenarios {
 
     """
 
-  with_tool(() => {
-    expect run_command("", input: input) == CommandResult { stdout: expected }
-  })
+  expect_sheet(input, expected)
 }
 
-test "a bundle's brake and crushing are worked out with its weight correction" with scenarios {
+test "a bundle's brake and crushing are worked out with its weight correction" {
   input = """
     units metric
     weight 2.4
@@ -443,12 +430,10 @@ test "a bundle's brake and crushing are worked out with its weight correction" w
 
     """
 
-  with_tool(() => {
-    expect run_command("", input: input) == CommandResult { stdout: expected }
-  })
+  expect_sheet(input, expected)
 }
 
-test "a conduit that's a little too full for two wires passes nothing" with scenarios {
+test "a conduit that's a little too full for two wires passes nothing" {
   input = """
     units metric
     conductors 2 diameter 19.69
@@ -465,21 +450,14 @@ test "a conduit that's a little too full for two wires passes nothing" with scen
 
     """
 
-  expected = """
-    No setup passes. Don't pull this cable.
-
-    Each way
-      A to B: the conduit is 31.1% full, and 31% is allowed
-      B to A: the conduit is 31.1% full, and 31% is allowed
-
-    """
-
-  with_tool(() => {
-    expect run_command("", input: input) == CommandResult { exit_code: 1, stdout: expected }
-  })
+  expect_no_setup(
+    input,
+    "A to B: the conduit is 31.1% full, and 31% is allowed",
+    "B to A: the conduit is 31.1% full, and 31% is allowed",
+  )
 }
 
-test "a ground makes that three wires, which may fill more" with scenarios {
+test "a ground makes that three wires, which may fill more" {
   input = """
     units metric
     conductors 2 diameter 19.69
@@ -524,12 +502,10 @@ test "a ground makes that three wires, which may fill more" with scenarios {
 
     """
 
-  with_tool(() => {
-    expect run_command("", input: input) == CommandResult { stdout: expected }
-  })
+  expect_sheet(input, expected)
 }
 
-test "with no bends nothing jams, and a friction of 2 is corrected like any other" with scenarios {
+test "with no bends nothing jams, and a friction of 2 is corrected like any other" {
   input = """
     units us
     conductors 3 diameter 1
@@ -580,12 +556,10 @@ test "with no bends nothing jams, and a friction of 2 is corrected like any othe
 
     """
 
-  with_tool(() => {
-    expect run_command("", input: input) == CommandResult { stdout: expected }
-  })
+  expect_sheet(input, expected)
 }
 
-test "a ground that isn't thinner is refused with its line" with scenarios {
+test "a ground that isn't thinner is refused with its line" {
   input = """
     units us
     ground weight 0.85 diameter 0.711
@@ -601,13 +575,10 @@ test "a ground that isn't thinner is refused with its line" with scenarios {
 
     """
 
-  stderr = "whichend: line 2: the ground has to be thinner than the conductors\n"
-  with_tool(() => {
-    expect run_command("", input: input) == CommandResult { exit_code: 2, stderr }
-  })
+  expect_mistake(input, "line 2: the ground has to be thinner than the conductors")
 }
 
-test "with one friction, the readings and the bend follow from the rounded brake" with scenarios {
+test "with one friction, the readings and the bend follow from the rounded brake" {
   input = """
     units us
     weight 2
@@ -648,12 +619,10 @@ test "with one friction, the readings and the bend follow from the rounded brake
 
     """
 
-  with_tool(() => {
-    expect run_command("", input: input) == CommandResult { stdout: expected }
-  })
+  expect_sheet(input, expected)
 }
 
-test "a back tension that holds the cable stays as it is, though it's no multiple" with scenarios {
+test "a back tension that holds the cable stays as it is, though it's no multiple" {
   input = """
     units us
     weight 2
@@ -690,12 +659,10 @@ test "a back tension that holds the cable stays as it is, though it's no multipl
 
     """
 
-  with_tool(() => {
-    expect run_command("", input: input) == CommandResult { stdout: expected }
-  })
+  expect_sheet(input, expected)
 }
 
-test "a bundle's brake is rounded up too, by a step that comes last" with scenarios {
+test "a bundle's brake is rounded up too, by a step that comes last" {
   input = """
     units us
     conductors 3 diameter 0.711
@@ -746,13 +713,10 @@ test "a bundle's brake is rounded up too, by a step that comes last" with scenar
 
     """
 
-  with_tool(() => {
-    expect run_command("", input: input) == CommandResult { stdout: expected }
-  })
+  expect_sheet(input, expected)
 }
 
-test "a pull that needs the brake gets a multiple, and the next just the back tension"
-    with scenarios {
+test "a pull that needs the brake gets a multiple, and the next just the back tension" {
   input = """
     units metric
     weight 2.5
@@ -805,12 +769,10 @@ test "a pull that needs the brake gets a multiple, and the next just the back te
 
     """
 
-  with_tool(() => {
-    expect run_command("", input: input) == CommandResult { stdout: expected }
-  })
+  expect_sheet(input, expected)
 }
 
-test "a step that the dial can't have, or a second one, is refused with its line" with scenarios {
+test "a step that the dial can't have, or a second one, is refused with its line" {
   range = "line 6: expected a step from 0.1 to 1,000,000,000, with up to 1 decimal"
   (lines, message) = each(
     ("brake-step 0", "{range}, not '0'"),
@@ -820,10 +782,7 @@ test "a step that the dial can't have, or a second one, is refused with its line
 
   input = "units us\nweight 2\nmax-tension 1000\nmax-sidewall 500\nfriction 0.2\n{lines}\n"
     + "place Top reel 50\nrun 100 slope -20\nplace Foot winch 100\n"
-  with_tool(() => {
-    expect run_command("", input: input)
-      == CommandResult { exit_code: 2, stderr: "whichend: {message}\n" }
-  })
+  expect_mistake(input, message)
 }
 
 // Returns the lines of this many quarter turns down a stairwell, each with the flight after it.
@@ -831,28 +790,23 @@ fn flights(count: Size, radius: F64, slope: Int) -> Text {
   "bend 90 radius {radius}\nrun 3 slope {slope}\n".repeat(count)
 }
 
-// What's printed for a job from A to B that's stopped by this bend, and has no reel at B.
-fn stopped_by(angle: Int, line: Int) -> CommandResult {
-  stdout = """
-    No setup passes. Don't pull this cable.
-
-    Each way
-      A to B: no allowed boxes get the cable through the {angle}° bend on line {line}
-      B to A: the reel can't stand at B
-
-    """
-
-  CommandResult { exit_code: 1, stdout }
+// The job goes from A to B, and has no reel at B.
+fn expect_stopped_by_bend(input: Str, angle: Int, line: Int) {
+  expect_no_setup(
+    input,
+    "A to B: no allowed boxes get the cable through the {angle}° bend on line {line}",
+    "B to A: the reel can't stand at B",
+  )
 }
 
 // It takes a little under 73.6 N to hold the cable, and 73.6 N comes to some 9,060.
-test "no setup passes down a stairwell that multiplies the brake's last tenth" with scenarios {
+test "no setup passes down a stairwell that multiplies the brake's last tenth" {
   input = "units metric\nweight 3.2\nmax-tension 4000\nmax-sidewall 4400\nfriction 0.5\n"
     + "place A reel 1\nrun 3 slope -40\n{flights(16, 0.6, -40)}place B winch 1\n"
-  with_tool(() => { expect run_command("", input: input) == stopped_by(90, 36) })
+  expect_stopped_by_bend(input, angle: 90, line: 36)
 }
 
-test "a shorter stairwell needs its box for that" with scenarios {
+test "a shorter stairwell needs its box for that" {
   input = "units metric\nweight 1.2\nmax-tension 400\nmax-sidewall 4400\nfriction 0.5\n"
     + "place Top reel 200\nrun 3 slope -40\n{flights(1, 0.5, -40)}{flights(5, 0.6, -40)}"
     + "place Landing box 300 winch 100\n{flights(6, 0.6, -40)}place Foot winch 150\n"
@@ -888,18 +842,16 @@ test "a shorter stairwell needs its box for that" with scenarios {
 
     """
 
-  with_tool(() => {
-    expect run_command("", input: input) == CommandResult { stdout: expected }
-  })
+  expect_sheet(input, expected)
 }
 
-test "a stairwell that's only just held doesn't pass at 103% of its limit" with scenarios {
+test "a stairwell that's only just held doesn't pass at 103% of its limit" {
   input = "units metric\nweight 3.2\nmax-tension 2700\nmax-sidewall 4400\nback-tension 69.1\n"
     + "friction 0.5\nplace A reel 1\nrun 3 slope -35\n{flights(16, 1.0, -35)}place B winch 1\n"
-  with_tool(() => { expect run_command("", input: input) == stopped_by(90, 39) })
+  expect_stopped_by_bend(input, angle: 90, line: 39)
 }
 
-test "nor does a drop into a U-turn at 105%" with scenarios {
+test "nor does a drop into a U-turn at 105%" {
   input = """
     units metric
     weight 10
@@ -919,10 +871,10 @@ test "nor does a drop into a U-turn at 105%" with scenarios {
 
     """
 
-  with_tool(() => { expect run_command("", input: input) == stopped_by(180, 13) })
+  expect_stopped_by_bend(input, angle: 180, line: 13)
 }
 
-test "nor another at 100.3%" with scenarios {
+test "nor another at 100.3%" {
   input = """
     units metric
     weight 10
@@ -944,10 +896,10 @@ test "nor another at 100.3%" with scenarios {
 
     """
 
-  with_tool(() => { expect run_command("", input: input) == stopped_by(60, 15) })
+  expect_stopped_by_bend(input, angle: 60, line: 15)
 }
 
-test "a U-turn turns sideways, and one that climbs is entered as two bends" with scenarios {
+test "a U-turn turns sideways, and one that climbs is entered as two bends" {
   input = """
     units metric
     weight 5
@@ -987,14 +939,13 @@ test "a U-turn turns sideways, and one that climbs is entered as two bends" with
 
     """
 
+  expect_sheet(input, expected)
+
   sideways = input.replace("bend 90 radius 2\nrun 0 slope 90\nbend 90", "bend 180")
-  with_tool(() => {
-    expect run_command("", input: input) == CommandResult { stdout: expected }
-    expect run_command("", input: sideways).stdout.contains("50.0 N        284.1 N  284.1 N")
-  })
+  expect_on_sheet(sideways, "50.0 N        284.1 N  284.1 N")
 }
 
-test "a back tension that's exactly enough needs no brake" with scenarios {
+test "a back tension that's exactly enough needs no brake" {
   input = """
     units us
     weight 1.1
@@ -1030,13 +981,10 @@ test "a back tension that's exactly enough needs no brake" with scenarios {
 
     """
 
-  with_tool(() => {
-    expect run_command("", input: input) == CommandResult { stdout: expected }
-  })
+  expect_sheet(input, expected)
 }
 
-test "a multiple can be exactly enough too, but not for a thousandth of a foot more"
-    with scenarios {
+test "a multiple can be exactly enough too, but not for a thousandth of a foot more" {
   input = """
     units us
     weight 1.1
@@ -1094,49 +1042,40 @@ test "a multiple can be exactly enough too, but not for a thousandth of a foot m
 
     """
 
-  with_tool(() => {
-    expect run_command("", input: input) == CommandResult { stdout: expected }
-  })
+  expect_sheet(input, expected)
 }
 
-test "a bend is placed by its distance from the feed" with scenarios {
-  with_tool(() => {
-    route = "run 10;bend 22.5 radius 2;run 30"
-    expect run_job("place A reel 0;{route};place B winch 0").stdout
-      .contains("the 22.5° bend on line 8, 10.0 ft from A\n")
-    expect run_job("place A winch 0;{route};place B reel 0").stdout
-      .contains("the 22.5° bend on line 8, 30.0 ft from B\n")
-  })
+test "a bend is placed by its distance from the feed" {
+  route = "run 10;bend 22.5 radius 2;run 30"
+  (lines, distance) = each(
+    ("place A reel 0;{route};place B winch 0", "10.0 ft from A"),
+    ("place A winch 0;{route};place B reel 0", "30.0 ft from B"),
+  )
+
+  expect_on_sheet(small_job(lines), "the 22.5° bend on line 8, {distance}\n")
 }
 
-test "when nothing passes, it says what's in the way and exits with 1" with scenarios {
-  expected = """
-    No setup passes. Don't pull this cable.
-
-    Each way
-      A to B: no allowed boxes get the cable through the 90° bend on line 8
-      B to A: the winch can't stand at A
-
-    """
-
-  with_tool(() => {
-    expect run_job("place A reel 0;run 80;bend 90 radius 1;run 1;place B reel 0 winch 0")
-      == CommandResult { exit_code: 1, stdout: expected }
-  })
+test "when nothing passes, it says what's in the way and exits with 1" {
+  expect_no_setup(
+    small_job("place A reel 0;run 80;bend 90 radius 1;run 1;place B reel 0 winch 0"),
+    "A to B: no allowed boxes get the cable through the 90° bend on line 8",
+    "B to A: the winch can't stand at A",
+  )
 }
 
-test "bad input exits with 2, and prints no sheet" with scenarios {
+test "bad input exits with 2, and prints no sheet" {
+  expect_mistake(small_job("rnu 5"), "line 6: a line can't start with 'rnu'")
+  expect_mistake("", "the job has no 'units' line")
+}
+
+test "a file that isn't there exits with 2" {
   with_tool(() => {
-    expect run_job("rnu 5")
-      == CommandResult { exit_code: 2, stderr: "whichend: line 6: a line can't start with 'rnu'\n" }
-    expect run_command("", input: "")
-      == CommandResult { exit_code: 2, stderr: "whichend: the job has no 'units' line\n" }
     expect run_command("x")
       == CommandResult { exit_code: 2, stderr: "whichend: \"x\": no such file or folder\n" }
   })
 }
 
-test "a file of several pieces gives the sheet that standard input does" with scenarios {
+test "a file of several pieces gives the sheet that standard input does" {
   set_time_limit(120s)
   var rng = random.new(1)
   padding = "# {"-".repeat(3000)}\n"
@@ -1156,7 +1095,7 @@ fn padded_job(weight: Str, padding: Size, length: Str) -> Text {
     + "#{"-".repeat(padding)}\nrun {length}\nplace B winch 150\n"
 }
 
-test "a long job that's replaced as it's opened isn't cut to the old one's size" with scenarios {
+test "a long job that's replaced as it's opened isn't cut to the old one's size" {
   set_time_limit(120s)
   with_tool(() => {
     write_file("long", padded_job("2", piece_size, "9"))
@@ -1171,7 +1110,7 @@ test "a long job that's replaced as it's opened isn't cut to the old one's size"
   })
 }
 
-test "a sheet is for one whole version of the file, however that changes" with scenarios {
+test "a sheet is for one whole version of the file, however that changes" {
   set_time_limit(120s)
   (padding, length) = (each(1, piece_size), each("7", "7.5", "7.25"))
   (before, after) = (padded_job("2", padding, "9.5"), padded_job("3", padding, length))
@@ -1202,8 +1141,9 @@ test "a sheet is for one whole version of the file, however that changes" with s
   })
 }
 
-test "a reader that goes away ends the tool with 141" with scenarios {
+test "a reader that goes away ends the tool with 141" {
   with_tool(() => {
+    write_file("job", small_job("place A reel 0;run 1;place B winch 0"))
     process = start_command("job")
     process.close_output()
     expect process.wait_for_exit(1m) == 141
