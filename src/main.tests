@@ -45,6 +45,54 @@ test "a file that isn't there exits with 2" {
   })
 }
 
+test "a file that was saved on Windows is read, and its names needn't be ASCII" {
+  lines = """
+    units metric
+    weight 2
+    max-tension 1000
+    max-sidewall 4400
+    friction 0.4
+    place Süd reel 1200
+    run 80
+    place Küche box 300.5 winch 90
+    run 70
+    place Dach winch 45
+
+    """
+
+  expected = """
+    Feed the cable in at Süd, and pull it toward Dach.
+    150.0 m, 2 pulls, 1 box, cost 1,635.50
+
+    Equipment
+      reel   Süd    1,200.00
+      winch  Küche     90.00
+      box    Küche    300.50
+      winch  Dach      45.00
+
+    Pull 1: Süd to Küche, 80.0 m
+      friction  at feed  winch reading  highest  of limit
+      0.4         0.0 N        627.6 N  627.6 N     62.8%
+
+    Pull 2: Küche to Dach, 70.0 m
+      friction  at feed  winch reading  highest  of limit
+      0.4         0.0 N        549.2 N  549.2 N     54.9%
+
+    Most stressed bend
+      none: there are no bends
+
+    Each way
+      Süd to Dach: 1 box, cost 1,635.50
+      Dach to Süd: the reel can't stand at Dach
+
+    """
+
+  with_tool(() => {
+    write_file("windows.job", "\u{feff}" + lines.replace("\n", "\r\n"))
+    expect run_command("windows.job") == CommandResult { stdout: expected }
+  })
+}
+
 test "a file of several pieces gives the sheet that standard input does" {
   set_time_limit(120s)
   var rng = random.new(1)

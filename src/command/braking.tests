@@ -311,3 +311,86 @@ test "a pull that needs the brake gets a multiple, and the next just the back te
 
   expect_sheet(input, expected)
 }
+
+test "each pull has its own brake, which is the same at all of 17 frictions" {
+  input = """
+    units us
+    weight 2
+    max-tension 70
+    max-sidewall 500
+    back-tension 10
+    brake-step 5
+    friction 0.5 0.2 0.35 0.2 0.22 0.24 0.26 0.28 0.3 0.32 0.34 0.36 0.38 0.4 0.42 0.44 0.46 0.48
+    place Foot winch 5
+    run 50 slope 20
+    place Mid box 30 winch 5
+    run 100 slope 20
+    place Top reel 10
+
+    """
+
+  expected = """
+    Feed the cable in at Top, and pull it toward Foot.
+    150.0 ft, 2 pulls, 1 box, cost 50.00
+
+    Equipment
+      reel   Top   10.00
+      winch  Mid    5.00
+      box    Mid   30.00
+      winch  Foot   5.00
+
+    Pull 1: Top to Mid, 100.0 ft
+      friction   at feed  winch reading   highest  of limit
+      0.2       35.0 lbf        4.2 lbf  35.0 lbf     50.0%
+      0.22      35.0 lbf        7.9 lbf  35.0 lbf     50.0%
+      0.24      35.0 lbf       11.7 lbf  35.0 lbf     50.0%
+      0.26      35.0 lbf       15.5 lbf  35.0 lbf     50.0%
+      0.28      35.0 lbf       19.2 lbf  35.0 lbf     50.0%
+      0.3       35.0 lbf       23.0 lbf  35.0 lbf     50.0%
+      0.32      35.0 lbf       26.7 lbf  35.0 lbf     50.0%
+      0.34      35.0 lbf       30.5 lbf  35.0 lbf     50.0%
+      0.35      35.0 lbf       32.4 lbf  35.0 lbf     50.0%
+      0.36      35.0 lbf       34.3 lbf  35.0 lbf     50.0%
+      0.38      35.0 lbf       38.0 lbf  38.0 lbf     54.3%
+      0.4       35.0 lbf       41.8 lbf  41.8 lbf     59.7%
+      0.42      35.0 lbf       45.5 lbf  45.5 lbf     65.0%
+      0.44      35.0 lbf       49.3 lbf  49.3 lbf     70.4%
+      0.46      35.0 lbf       53.0 lbf  53.0 lbf     75.8%
+      0.48      35.0 lbf       56.8 lbf  56.8 lbf     81.2%
+      0.5       35.0 lbf       60.6 lbf  60.6 lbf     86.5%
+      The cable can run away. Hold it back at Top with 35.0 lbf throughout.
+      Brake no harder, since every bend multiplies that too.
+
+    Pull 2: Mid to Foot, 50.0 ft
+      friction   at feed  winch reading   highest  of limit
+      0.2       20.0 lbf        4.6 lbf  20.0 lbf     28.6%
+      0.22      20.0 lbf        6.5 lbf  20.0 lbf     28.6%
+      0.24      20.0 lbf        8.4 lbf  20.0 lbf     28.6%
+      0.26      20.0 lbf       10.2 lbf  20.0 lbf     28.6%
+      0.28      20.0 lbf       12.1 lbf  20.0 lbf     28.6%
+      0.3       20.0 lbf       14.0 lbf  20.0 lbf     28.6%
+      0.32      20.0 lbf       15.9 lbf  20.0 lbf     28.6%
+      0.34      20.0 lbf       17.7 lbf  20.0 lbf     28.6%
+      0.35      20.0 lbf       18.7 lbf  20.0 lbf     28.6%
+      0.36      20.0 lbf       19.6 lbf  20.0 lbf     28.6%
+      0.38      20.0 lbf       21.5 lbf  21.5 lbf     30.7%
+      0.4       20.0 lbf       23.4 lbf  23.4 lbf     33.4%
+      0.42      20.0 lbf       25.3 lbf  25.3 lbf     36.1%
+      0.44      20.0 lbf       27.1 lbf  27.1 lbf     38.8%
+      0.46      20.0 lbf       29.0 lbf  29.0 lbf     41.5%
+      0.48      20.0 lbf       30.9 lbf  30.9 lbf     44.1%
+      0.5       20.0 lbf       32.8 lbf  32.8 lbf     46.8%
+      The cable can run away. Hold it back at Mid with 20.0 lbf throughout.
+      Brake no harder, since every bend multiplies that too.
+
+    Most stressed bend
+      none: there are no bends
+
+    Each way
+      Foot to Top: the reel can't stand at Foot
+      Top to Foot: 1 box, cost 50.00
+
+    """
+
+  expect_sheet(input, expected)
+}

@@ -109,3 +109,57 @@ test "a step that the dial can't have, or a second one, is refused with its line
     + "place Top reel 50\nrun 100 slope -20\nplace Foot winch 100\n"
   expect_mistake(input, message)
 }
+
+test "a repeated name is refused before a later line's mistake" {
+  input = """
+    units us
+    weight 2
+    max-tension 300
+    max-sidewall 300
+    friction 0.2 0.5
+    place A reel 10
+    run 20
+    place MH box 1 winch 1
+    run 20
+    place MH box 1 winch 1
+    rnu 20
+    place B winch 5
+
+    """
+
+  expect_mistake(input, "line 10: line 8 already has a place called MH")
+}
+
+test "a back tension that's too high is refused before a missing friction" {
+  input = """
+    units us
+    weight 2
+    max-tension 300
+    max-sidewall 300
+    back-tension 600
+    place A reel 10
+    run 20
+    place B winch 5
+
+    """
+
+  expect_mistake(input, "line 5: back-tension has to be less than max-tension")
+}
+
+test "with conductors, a missing friction is refused before a back tension that's too high" {
+  input = """
+    units us
+    weight 2
+    max-tension 300
+    max-sidewall 300
+    back-tension 600
+    conductors 2 diameter 1
+    conduit 4
+    place A reel 10
+    run 20
+    place B winch 5
+
+    """
+
+  expect_mistake(input, "the job has no 'friction' line")
+}

@@ -108,3 +108,125 @@ test "when no setup passes, the command says what's in the way and exits with 1"
     "B to A: the winch can't stand at A",
   )
 }
+
+test "at the same cost, the cable is fed in at the end that's nearer the bend" {
+  input = """
+    units us
+    weight 2
+    max-tension 300
+    max-sidewall 300
+    friction 0.2 0.5
+    place Near reel 10 winch 5
+    run 100
+    bend 90 radius 2
+    run 7
+    place Far reel 10 winch 5
+
+    """
+
+  expected = """
+    Feed the cable in at Far, and pull it toward Near.
+    110.1 ft, 1 pull, 0 boxes, cost 15.00
+
+    Equipment
+      reel   Far   10.00
+      winch  Near   5.00
+
+    Pull 1: Far to Near, 110.1 ft
+      friction  at feed  winch reading    highest  of limit
+      0.2       0.0 lbf       44.5 lbf   44.5 lbf     14.8%
+      0.5       0.0 lbf      116.3 lbf  116.3 lbf     38.8%
+
+    Most stressed bend
+      the 90° bend on line 8, 7.0 ft from Far
+      8.1 lbf/ft at friction 0.5, 2.7% of the crushing limit
+
+    Each way
+      Near to Far: 0 boxes, cost 15.00
+      Far to Near: 0 boxes, cost 15.00
+
+    """
+
+  expect_sheet(input, expected)
+}
+
+test "two cheap boxes beat one dear one, and a box is no use without a winch" {
+  input = """
+    units us
+    weight 2
+    max-tension 100
+    max-sidewall 100
+    friction 0.5
+    place A reel 10 winch 5
+    run 40
+    place B box 10 winch 10
+    run 50
+    place C box 45 winch 0
+    run 15
+    place Sealed box 1
+    run 25
+    place D box 10 winch 10
+    run 50
+    place E reel 10 winch 5
+
+    """
+
+  expected = """
+    Feed the cable in at A, and pull it toward E.
+    180.0 ft, 3 pulls, 2 boxes, cost 55.00
+
+    Equipment
+      reel   A  10.00
+      winch  B  10.00
+      box    B  10.00
+      winch  D  10.00
+      box    D  10.00
+      winch  E   5.00
+
+    Pull 1: A to B, 40.0 ft
+      friction  at feed  winch reading   highest  of limit
+      0.5       0.0 lbf       40.0 lbf  40.0 lbf     40.0%
+
+    Pull 2: B to D, 90.0 ft
+      friction  at feed  winch reading   highest  of limit
+      0.5       0.0 lbf       90.0 lbf  90.0 lbf     90.0%
+
+    Pull 3: D to E, 50.0 ft
+      friction  at feed  winch reading   highest  of limit
+      0.5       0.0 lbf       50.0 lbf  50.0 lbf     50.0%
+
+    Most stressed bend
+      none: there are no bends
+
+    Each way
+      A to E: 2 boxes, cost 55.00
+      E to A: 2 boxes, cost 55.00
+
+    """
+
+  expect_sheet(input, expected)
+}
+
+test "the bend that's named may be a later one, and its angle may have decimals" {
+  input = """
+    units us
+    weight 2
+    max-tension 300
+    max-sidewall 300
+    friction 0.2 0.5
+    place A reel 10
+    run 20
+    bend 45 radius 3
+    run 150
+    bend 22.5 radius 0.5
+    run 5
+    place B reel 10 winch 5
+
+    """
+
+  expect_no_setup(
+    input,
+    "A to B: no allowed boxes get the cable through the 22.5° bend on line 10",
+    "B to A: the winch can't stand at A",
+  )
+}
