@@ -4,7 +4,8 @@ import ./job_file { Mistake }
 import ./plain
 import ./profile { follow }
 import ./reach
-import ./rounded
+import ./readings { PullReadings }
+import ./rounded { figure_of }
 import ./samples
 import ./wires { Wires }
 
@@ -66,6 +67,8 @@ test "no setup in either direction is cheaper than the one that's recommended" (
   }
 }
 
+fn feed_shown(readings: PullReadings) -> F64 { F64(readings.at(0).feed.tension) / 10.0 }
+
 // This is the harm that the brake's rule is for, and it uses only the plain version's arithmetic.
 test "a crew that sets the brake as the sheet says neither loses the cable nor harms it" (
   seed: u32,
@@ -74,10 +77,9 @@ test "a crew that sets the brake as the sheet says neither loses the cable nor h
   job = samples.job(edit rng, 4)
   approved = make(job).sheet else return
   for number, pull in approved.pulls {
-    (shapes, readings) = (pull.shapes(job), approved.readings(number)[0])
-    shown = readings.figures.get(readings.rows[number].feed) >> rounded.share_bits
+    (shapes, readings) = (pull.shapes(job), approved.readings(number))
     rows = plain.braked(shapes, job.cable, job.frictions)
-    expect (F64(shown) / 10.0 - rows[0].feed).abs() <= 0.05 + 0.001 * job.cable.max_tension
+    expect (feed_shown(readings) - rows[0].feed).abs() <= 0.05 + 0.001 * job.cable.max_tension
     expect rows.all(row => not row.goes_slack)
     expect plain.braked_load(shapes, job.cable, job.frictions) < 1.001
   }
@@ -91,15 +93,15 @@ test "nor does one whose brake goes in steps, and it's never told to brake a ste
   job = samples.stepped_job(edit rng, bends)
   approved = make(job).sheet else return
   for number, pull in approved.pulls {
-    (shapes, readings) = (pull.shapes(job), approved.readings(number)[0])
-    shown = F64(readings.figures.get(readings.rows[number].feed) >> rounded.share_bits) / 10.0
+    (shapes, readings) = (pull.shapes(job), approved.readings(number))
+    shown = feed_shown(readings)
     feeds =
       [0.999, 1.001].map(leeway => plain.braked(shapes, job.cable, job.frictions, leeway)[0].feed)
     expect feeds[0] - 0.051 <= shown <= feeds[1] + 0.051
 
     // The crew holds the cable with the figure that it's shown, unless that's just the back
     // tension.
-    feed = if readings.rows[number].feed == 0 { job.cable.back_tension } else { shown }
+    feed = if readings.haul.is_braked() { shown } else { job.cable.back_tension }
     rows = plain.taut(shapes, Cable { ..job.cable, back_tension: feed }, job.frictions)
     expect rows[0].feed <= 1.001 * feed
     expect plain.largest_share(shapes, job.cable, rows) < 1.001
@@ -121,10 +123,10 @@ test "held with the very figure that's printed, a pull is under both limits, and
   if has_step { job = samples.stepped(edit rng, job) }
   approved = make(job).sheet else return
   for number, pull in approved.pulls {
-    (shapes, readings) = (pull.shapes(job), approved.readings(number)[0])
-    (rows, figures) = (readings.rows[number], readings.figures)
-    if rows.feed == 0 { continue }
-    shown = F64(figures.get(rows.feed) >> rounded.share_bits) / 10.0
+    (shapes, readings) = (pull.shapes(job), approved.readings(number))
+    if not readings.haul.is_braked() { continue }
+    shown = feed_shown(readings)
+    expect readings.haul.brake == shown
     for at, friction in job.frictions {
       held = follow(shapes, job.cable, friction, shown)
       highest = held.peaks.max() else panic("a pull has a section")
@@ -134,8 +136,8 @@ test "held with the very figure that's printed, a pull is under both limits, and
       }
 
       expect held.feed == shown
-      expect figures.get(rows.winch + at) == rounded.figure_of(held.winch, job.cable)
-      expect figures.get(rows.highest + at) == rounded.figure_of(highest, job.cable)
+      expect readings.at(at).winch == figure_of(held.winch, job.cable)
+      expect readings.at(at).highest == figure_of(highest, job.cable)
     }
   }
 }
@@ -156,9 +158,8 @@ fn exact_drop(edit rng: random.Rng) -> (Job, Int) {
 
 // Returns the tenths that the sheet says to hold the cable back with, or none if it isn't braked.
 fn brake_shown(job: Job) -> Int? {
-  readings = (make(job).sheet else panic("the limits are far off")).readings(0)[0]
-  feed = readings.rows[0].feed
-  if feed == 0 { none } else { Int(readings.figures.get(feed) >> rounded.share_bits) }
+  readings = (make(job).sheet else panic("the limits are far off")).readings(0)
+  if readings.haul.is_braked() { Int(readings.at(0).feed.tension) } else { none }
 }
 
 test "a back tension holds a drop unless it's short by a billionth of itself" (seed: u32) {

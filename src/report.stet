@@ -2,14 +2,13 @@
 // any order and on any core.
 import parallel
 import unicode
-import ./figures { add_fixed, add_tenths, put_price }
+import ./figures { add_fixed, put_price }
 import ./job { Direction, Job, Money }
 import ./plan { Plan }
 import ./route { long_route }
 import ./search { Outcome }
 import ./setup { Item, Kit, Pull, equips }
 import ./sheet { Sheet }
-import ./sweep { most_pulls }
 import ./table { Tables }
 
 // About this many bytes make a page, which then stays in the cache until it has been printed.
@@ -97,11 +96,7 @@ pub fn Layout.write(self, edit out: List<u8>, job: Job, plan: Plan, page: Page) 
       out.reserve_exact(page_size + page_size / 4)
       var tables = Tables(@frictions)
       for done in start..end {
-        if done + 4 < end {
-          soon = position(sheet, done + 4)
-          for readings in sheet.readings(soon) { readings.prefetch(soon % most_pulls) }
-        }
-
+        if done + 4 < end { sheet.readings(position(sheet, done + 4)).prefetch() }
         add_pull(edit out, edit tables, job, sheet, done)
       }
     }
@@ -170,8 +165,8 @@ inline fn Layout.add_item(self, edit out: List<u8>, job: Job, item: Item) {
 }
 
 fn add_pull(edit out: List<u8>, edit tables: Tables, job: Job, sheet: Sheet, done: Size) {
-  at = position(sheet, done)
-  pull = sheet.pulls[at]
+  readings = sheet.readings(position(sheet, done))
+  pull = readings.haul.pull
   out.extend("\nPull ")
   out.extend_number(done + 1, 10)
   out.extend(": ")
@@ -184,11 +179,12 @@ fn add_pull(edit out: List<u8>, edit tables: Tables, job: Job, sheet: Sheet, don
   out.extend(job.units.length)
   out.push('\n')
 
-  if tables.add(edit out, job, sheet.readings(at), at % most_pulls) is some(braking) {
+  tables.add(edit out, job, readings)
+  if readings.haul.is_braked() {
     out.extend("  The cable can run away. Hold it back at ")
     out.extend(job.route.name(pull.feed_joint()))
     out.extend(" with ")
-    add_tenths(edit out, braking)
+    add_fixed(edit out, readings.haul.brake)
     out.push(' ')
     out.extend(job.units.force)
     out.extend(" throughout.\n  Brake no harder, since every bend multiplies that too.\n")

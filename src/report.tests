@@ -36,14 +36,14 @@ fn plain_equipment(job: Job, pulls: [Pull]) -> Text {
 
 fn plain_readings(job: Job, sheet: Sheet, at: Size, number: Int) -> Text {
   pull = sheet.pulls[at]
-  brake = samples.brake_for(job, pull.shapes(job))
-  profiles = job.frictions.map(friction => follow(pull.shapes(job), job.cable, friction, brake))
+  feed = samples.feed_tension(job, pull.shapes(job))
+  profiles = job.frictions.map(friction => follow(pull.shapes(job), job.cable, friction, feed))
   var rows: List<List<Text>> = [["friction", "at feed", "winch reading", "highest", "of limit"]]
   for friction, profile in profiles {
     highest = profile.peaks.max() else panic("a pull has a section")
     rows.push([
       "{job.supplied_friction(friction)}",
-      force(job, brake),
+      force(job, feed),
       force(job, profile.winch),
       force(job, highest),
       percent(highest, job.cable.max_tension),
@@ -53,10 +53,10 @@ fn plain_readings(job: Job, sheet: Sheet, at: Size, number: Int) -> Text {
   var out = "Pull {number}: {span(job, pull)}, {plain_length(job, pull)}\n"
   out.add(indented(unicode.format_table(rows, [:left, :right, :right, :right, :right])))
 
-  if brake > job.cable.back_tension {
-    feed = name(job, pull.feed_joint())
+  if feed > job.cable.back_tension {
+    place = name(job, pull.feed_joint())
     out.add(
-      "  The cable can run away. Hold it back at {feed} with {force(job, brake)} throughout.\n"
+      "  The cable can run away. Hold it back at {place} with {force(job, feed)} throughout.\n"
     )
     out.add("  Brake no harder, since every bend multiplies that too.\n")
   }

@@ -7,21 +7,28 @@ import ./crush { Crush }
 import ./vector { width }
 import ./sweep { Readings, Rows }
 
-// A figure is a tension in tenths, and below that its share of the limit in tenths of a percent.
-pub const share_bits = 10
+// A tension in tenths, and its share of the tension limit in tenths of a percent.
+pub data Figure { tension: u64, share: u64 }
+
+pub type Quantity = tension | share
+
+// A figure is packed into one number, whose low bits are its share.
+const share_bits = 10
 
 pub type Rounded {
   pub readonly lanes: Size,
-  pub readonly figures: Column,
+  figures: Column,
   pub readonly rows: List<Rows>,
   pub readonly crush: Crush?,
   pub readonly tensions: ProofOnly<[F64]>,  // The figures were rounded from these.
 }
 
 // The tension is under the limit.
-pub fn figure_of(tension: F64, cable: Cable) -> u64 {
-  (tenths(tension) << share_bits) | tenths(100.0 * tension / cable.max_tension)
+pub fn figure_of(tension: F64, cable: Cable) -> Figure {
+  Figure { tension: tenths(tension), share: tenths(100.0 * tension / cable.max_tension) }
 }
+
+fn Figure.packed(self) -> u64 { (@tension << share_bits) | @share }
 
 // The figures are followed by at least `width` more, so that any row can be read as a vector.
 pub simd fn Rounded.of(take readings: Readings, cable: Cable) -> Rounded {
@@ -43,7 +50,10 @@ pub simd fn Rounded.of(take readings: Readings, cable: Cable) -> Rounded {
     figures.extend(row)
   }
 
-  for at in figures.size()..size { figures.push(figure_of(readings.tensions[at], cable)) }
+  for at in figures.size()..size {
+    figures.push(figure_of(readings.tensions[at], cable).packed())
+  }
+
   figures.extend([0; width])
   Rounded {
     lanes: readings.lanes,
@@ -61,9 +71,29 @@ inline fn small_tenths(number: F64) -> u32 {
   u32.wrap((below + if rounds_up { F64((1 << 52) + 1) } else { F64(1 << 52) }).bits())
 }
 
-// Starts to bring a pull's figures into the cache.
-pub inline fn Rounded.prefetch(self, pull: Int) {
-  rows = @rows[pull]
+pub inline fn Rounded.figure(self, at: Int) -> Figure {
+  packed = @figures.get(at)
+  Figure { tension: packed >> share_bits, share: packed % (1 << share_bits) }
+}
+
+// Returns one quantity of each figure in the row at `start`, unless any may be too large for a
+// vector. Only the first `lanes` of them belong to the row.
+pub inline fn Rounded.small_row(self, start: Int, quantity: Quantity) -> [u32; width]? {
+  packed = try @figures.small(start, width)
+  var counts = [u32(0); width]
+  for k in 0..width {
+    counts[k] = if quantity is :tension {
+      packed[k] >> share_bits
+    } else {
+      packed[k] % (1 << share_bits)
+    }
+  }
+
+  counts
+}
+
+// Starts to bring these rows into the cache.
+pub inline fn Rounded.prefetch(self, rows: Rows) {
   for start in [rows.feed, rows.winch, rows.highest] {
     @figures.prefetch(start)
     @figures.prefetch(Int(start) + width - 1)

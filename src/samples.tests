@@ -89,8 +89,9 @@ pub fn frictions(edit rng: Rng) -> List<Friction> {
   all.sorted()
 }
 
-// Returns the tension at the feed of a pull through these shapes.
-pub fn brake_for(job: Job, all: [Shape]) -> F64 {
+// Returns the tension at the feed of a pull through these shapes. That's the back tension if it
+// holds the cable, and otherwise a multiple of the step.
+pub fn feed_tension(job: Job, all: [Shape]) -> F64 {
   feeds = job.frictions.map(friction => profile.follow(all, job.cable, friction).feed)
   least = feeds.max() else panic("a job has a friction")
   step = job.cable.brake_step

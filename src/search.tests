@@ -166,10 +166,10 @@ test "the search and the sheet agree at the ends of every range" (
 // worst of the frictions. The other limit is out of the way.
 fn near_a_limit(job: Job, pull: Pull, is_crushing: Bool, factor: F64) -> Job? {
   shapes = pull.shapes(job)
-  brake = samples.brake_for(job, shapes)
+  feed = samples.feed_tension(job, shapes)
   var tension = 0.0, sidewall = 0.0
   for friction in job.frictions {
-    for at, peak in follow(shapes, job.cable, friction, brake).peaks {
+    for at, peak in follow(shapes, job.cable, friction, feed).peaks {
       tension = max(tension, peak)
       if shapes[at] is :bend(bend) { sidewall = max(sidewall, peak / bend.radius) }
     }
@@ -209,7 +209,7 @@ test "a pull passes two millionths under a limit, and not half a millionth under
   (factor, passes) = each((1.000_002, true), (1.000_000_5, false))
   job = near_a_limit(loose, pull, is_crushing, factor) else return
   expect (reach.find(job, direction).stretches[0] == job.route.size()) == passes
-  haul = Haul { pull, brake: samples.brake_for(job, pull.shapes(job)) }
+  haul = Haul { pull, brake: samples.feed_tension(job, pull.shapes(job)) }
   expect sweep.measure(job, [haul], job.frictions) succeeds
   _ = pull.kit(job) catch _ { return }
   expect (cheapest(job, direction) is :passes(_, Rank { boxes: 0, .. })) == passes
@@ -239,10 +239,10 @@ fn PlainSetup.step(edit self, at: Int, limit: F64, change: fn(F64) -> F64) {
 // Follows the pull again from its feed, with the brake that it would need if it ended here.
 fn PlainSetup.set_brake(edit self, job: Job) {
   if not @shapes.any(shape => goes_down(shape)) { return }
-  brake = samples.brake_for(job, @shapes)
-  if brake <= job.cable.back_tension { return }
+  feed = samples.feed_tension(job, @shapes)
+  if feed <= job.cable.back_tension { return }
   for friction in job.frictions {
-    for at, peak in follow(@shapes, job.cable, friction, brake).peaks {
+    for at, peak in follow(@shapes, job.cable, friction, feed).peaks {
       var limit: F64 = job.cable.max_tension
       if @shapes[at] is :bend(bend) { limit = min(limit, job.cable.max_sidewall * bend.radius) }
       share = if peak < limit * 0.999_999 { peak * (1.0 / limit) } else { F64.infinity() }

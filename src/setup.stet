@@ -48,9 +48,9 @@ pub spec fn holding(job: Job, pull: Pull, friction: F64) -> F64 {
   trial_with(job, pull, friction, 0.0).held(0)
 }
 
-// The most that it takes to hold the cable at the first `count` frictions, or 0 if the back tension
-// is enough.
-pub spec fn brake_for(job: Job, pull: Pull, count: Int) -> F64 {
+// The most that it takes to hold the cable at the first `count` frictions, before that's rounded up
+// to a step, or 0 if the back tension is enough.
+pub spec fn braking_needed(job: Job, pull: Pull, count: Int) -> F64 {
   claim identical(result, 0.0) or enough_for(result) > job.cable.back_tension
   claim if count <= job.frictions.size {
     every at in 0..count {
@@ -62,13 +62,14 @@ pub spec fn brake_for(job: Job, pull: Pull, count: Int) -> F64 {
   claim result == 0.0 or any friction in job.frictions { holding(job, pull, friction) == result }
 
   if not 0 < count <= job.frictions.size { return 0.0 }
-  so_far = brake_for(job, pull, count - 1)
+  so_far = braking_needed(job, pull, count - 1)
   held = holding(job, pull, job.frictions[count - 1])
   if held > so_far and enough_for(held) > job.cable.back_tension { held } else { so_far }
 }
 
+// What the brake is set to, or 0 if it's off.
 pub spec fn brake_of(job: Job, pull: Pull) -> F64 {
-  setting_for(job.cable, brake_for(job, pull, job.frictions.size))
+  setting_for(job.cable, braking_needed(job, pull, job.frictions.size))
 }
 
 // The pull as the crew is told to do it.
@@ -76,8 +77,10 @@ pub spec fn trial_of(job: Job, pull: Pull, friction: F64) -> Trial {
   trial_with(job, pull, friction, brake_of(job, pull))
 }
 
-// A pull, with its brake set.
+// A pull, and the tension that its brake is set to. That's 0 if the brake is off.
 pub data Haul { pull: Pull, brake: BrakeSetting = 0.0 }
+
+pub inline fn Haul.is_braked(self) -> Bool { @brake > 0.0 }
 
 pub spec fn Haul.trial(self, job: Job, friction: F64) -> Trial {
   trial_with(job, @pull, friction, @brake)

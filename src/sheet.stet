@@ -4,21 +4,23 @@ import parallel
 import ./conductors { Conductors }
 import ./crush { Crush }
 import ./dial
-import ./job { Cable, Direction, Friction, Job, Money }
+import ./job { BrakeSetting, Cable, Direction, Friction, Job, Money }
 import ./physics { Trial, enough_for, on_dial }
 import ./profile { Profile, follow }
 import ./progress { OverLimit }
+import ./readings { PullReadings, Reading }
 import ./rounded { Rounded, figure_of }
 import ./setup {
-  Haul, NotAllowed, Pull, Setup, brake_for, brake_of, covers_once, has_access, holding, is_safe,
-  total_cents, trial_of,
+  Haul, NotAllowed, Pull, Setup, brake_of, braking_needed, covers_once, has_access, holding,
+  is_safe, total_cents, trial_of,
 }
 import ./sweep { Readings, Rows, most_pulls }
 import ./vector { width }
 import ./wedging { correction_of, fits, spares }
 
-// What `most_pulls` pulls cost, and their readings at each `width` of the job's frictions.
-data Batch { cost: Money, readings: List<Rounded> }
+// What `most_pulls` pulls cost, their brakes, and their readings at each `width` of the job's
+// frictions.
+data Batch { cost: Money, brakes: List<BrakeSetting>, groups: List<Rounded> }
 
 // The pulls are in the job file's order.
 pub type Sheet {
@@ -37,14 +39,15 @@ pub spec fn Sheet.is_sound(self, job: Job) -> Bool {
     and @cost.units == total_cents(job, @pulls)
     and every number, pull in @pulls {
       @batches.get(number / most_pulls) is some(batch)
-        and has_readings(job, pull, batch.readings, number % most_pulls)
+        and batch.has_pull(job, pull, number % most_pulls)
     }
 }
 
-// Before they were rounded, the pull's readings at every friction were the model's.
-spec fn has_readings(job: Job, pull: Pull, readings: [Rounded], number: Int) -> Bool {
-  every at, friction in job.frictions {
-    readings.get(at / width) is some(group)
+// The brake at this position is the pull's. Before they were rounded, its readings at every
+// friction were the model's.
+spec fn Batch.has_pull(self, job: Job, pull: Pull, number: Int) -> Bool {
+  @brakes.get(number) == brake_of(job, pull) and every at, friction in job.frictions {
+    @groups.get(at / width) is some(group)
       and group.rows.get(number) is some(rows)
       and rows.show(group.tensions, at % width, trial_of(job, pull, friction))
   }
@@ -101,7 +104,7 @@ pub proof fn feed_is_the_least_that_holds(job: Job, pull: Pull, friction: Fricti
     trial_of(job, pull, other).held(0) == holding(job, pull, other)
   }
 
-  spec most = brake_for(job, pull, job.frictions.size)
+  spec most = braking_needed(job, pull, job.frictions.size)
   prove 0.0 <= enough_for(most) <= 4e9
   prove every other in job.frictions {
     enough_for(holding(job, pull, other)) <= trial_of(job, pull, other).entering()
@@ -160,11 +163,11 @@ pub proof fn conductors_are_spared(job: Job, entered: Conductors, pull: Pull, su
   claim every at, section in trial.sections { spares(entered, section, trial.peak(at)) }
 }
 
-spec fn is_shown(profile: Profile, cable: Cable, readings: Rounded, rows: Rows, lane: Int) -> Bool {
-  readings.figures.get(rows.feed + lane) == figure_of(profile.feed, cable)
-    and readings.figures.get(rows.winch + lane) == figure_of(profile.winch, cable)
+spec fn is_shown(profile: Profile, cable: Cable, reading: Reading) -> Bool {
+  reading.feed == figure_of(profile.feed, cable)
+    and reading.winch == figure_of(profile.winch, cable)
     and profile.peaks.max() is some(highest)
-    and readings.figures.get(rows.highest + lane) == figure_of(highest, cable)
+    and reading.highest == figure_of(highest, cable)
 }
 
 pub fn approve(job: Job, setup: Setup) -> Sheet {
@@ -179,18 +182,12 @@ pub fn approve(job: Job, setup: Setup) -> Sheet {
     any pull in setup.pulls(job) { not has_access(job, pull) }
   }
 
-  // This is for the rounding of the readings.
+  // This is for rounding the readings, and for looking them up.
   tested claim if succeeds {
     every number, pull in result.pulls {
-      brake = brake_of(job, pull)
-      every at, friction in job.frictions {
-        is_shown(
-          follow(pull.shapes(job), job.cable, friction, brake),
-          job.cable,
-          result.readings(number)[at / width],
-          result.readings(number)[at / width].rows[number % most_pulls],
-          at % width,
-        )
+      (readings, brake) = (result.readings(number), brake_of(job, pull))
+      readings.haul == Haul { pull, brake } and every at, friction in job.frictions {
+        is_shown(follow(pull.shapes(job), job.cable, friction, brake), job.cable, readings.at(at))
       }
     }
   }
@@ -205,7 +202,7 @@ pub fn approve(job: Job, setup: Setup) -> Sheet {
   prove every number, pull in pulls {
     has_access(job, pull)
       and is_safe(job, pull)
-      and has_readings(job, pull, batches[number / most_pulls].readings, number % most_pulls)
+      and batches[number / most_pulls].has_pull(job, pull, number % most_pulls)
   } by {
     prove pulls.chunk_up_to(number / most_pulls, most_pulls)[number % most_pulls] == pull
   }
@@ -222,7 +219,7 @@ pub fn approve(job: Job, setup: Setup) -> Sheet {
 
 spec fn Batch.is_of(self, job: Job, pulls: [Pull]) -> Bool {
   @cost.units == total_cents(job, pulls) and every number, pull in pulls {
-    has_access(job, pull) and is_safe(job, pull) and has_readings(job, pull, @readings, number)
+    has_access(job, pull) and is_safe(job, pull) and @has_pull(job, pull, number)
   }
 }
 
@@ -246,11 +243,11 @@ fn approve_batch(job: Job, pulls: [Pull]) -> Batch {
   // The first sweep finds what holding the cable takes at each friction, and so sets the brakes.
   var groups = measure(job, pulls.map(pull => Haul { pull }))
   hauls = List.filled_by(pulls.size, number => set_brake(job, pulls[number], groups, number))
-  if hauls.any(haul => haul.brake > 0.0) { groups = measure(job, hauls) }
+  if hauls.any(haul => haul.is_braked()) { groups = measure(job, hauls) }
 
-  var readings = List<Rounded>()
-  for group in take groups { readings.push(Rounded.of(group, job.cable)) }
-  Batch { cost, readings }
+  var rounded = List<Rounded>()
+  for group in take groups { rounded.push(Rounded.of(group, job.cable)) }
+  Batch { cost, brakes: hauls.map(haul => haul.brake), groups: rounded }
 }
 
 // Whether the haul at this position is safe at every friction, and these have its readings.
@@ -290,27 +287,30 @@ fn set_brake(job: Job, pull: Pull, groups: [Readings], number: Size) -> Haul {
   claim result.pull == pull and identical(result.brake, brake_of(job, pull))
   claim identical(result.brake, 0.0) or result.brake > job.cable.back_tension
 
-  var brake = 0.0
+  var need = 0.0
   for at in 0..job.frictions.size {
-    invariant identical(brake, brake_for(job, pull, at))
+    invariant identical(need, braking_needed(job, pull, at))
 
     group = groups[at / width]
     feed = group.tensions[group.rows[number].feed + at % width]
-    if feed > brake and feed > job.cable.back_tension { brake = feed }
+    if feed > need and feed > job.cable.back_tension { need = feed }
   }
 
-  Haul { pull, brake: dial.setting(job.cable, brake) }
+  Haul { pull, brake: dial.setting(job.cable, need) }
 }
 
-// Returns the readings of the batch that has this pull, which is at `pull % most_pulls` in it.
-pub inline fn Sheet.readings(self, pull: Size) -> [Rounded] { @batches[pull / most_pulls].readings }
+// Returns the brake and the readings of the pull at this position in `pulls`.
+pub inline fn Sheet.readings(self, number: Size) -> PullReadings {
+  (batch, position) = (@batches[number / most_pulls], number % most_pulls)
+  PullReadings(Haul { pull: @pulls[number], brake: batch.brakes[position] }, batch.groups, position)
+}
 
 // Returns none if the route has no bends.
 pub fn Sheet.most_stressed_bend(self) -> Crush? {
   var most: Crush? = none
   for batch in @batches {
-    for readings in batch.readings {
-      if readings.crush is some(crush) and crush.beats(most) { most = crush }
+    for group in batch.groups {
+      if group.crush is some(crush) and crush.beats(most) { most = crush }
     }
   }
 

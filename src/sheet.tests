@@ -1,5 +1,4 @@
 import random
-import ./rounded { share_bits }
 import ./samples
 import ./setup { NotAllowed }
 import ./progress { OverLimit }
@@ -137,22 +136,19 @@ fn expect_nearest_tenths(seed: u32) {
   if rng.chance(0.4) { job = samples.stepped(edit rng, job) }
   approved = approve(job, any_setup(edit rng, job)) catch _ { return }
   for number, pull in approved.pulls {
-    shapes = pull.shapes(job)
-    brake = samples.brake_for(job, shapes)
+    (shapes, readings) = (pull.shapes(job), approved.readings(number))
+    feed = samples.feed_tension(job, shapes)
+    expect readings.haul.is_braked() == (feed > job.cable.back_tension)
     for at, friction in job.frictions {
-      profile = follow(shapes, job.cable, friction, brake)
+      (profile, reading) = (follow(shapes, job.cable, friction, feed), readings.at(at))
       highest = profile.peaks.max() else panic("a pull has a section")
-      readings = approved.readings(number)[at / width]
-      rows = readings.rows[number]
-      for (row, tension) in [
-        (rows.feed, brake),
-        (rows.winch, profile.winch),
-        (rows.highest, highest),
+      for (figure, tension) in [
+        (reading.feed, feed),
+        (reading.winch, profile.winch),
+        (reading.highest, highest),
       ] {
-        figure = readings.figures.get(row + at % width)
-        expect tenths_text(figure >> share_bits) == tension.to_fixed(1)
-        expect tenths_text(figure % (1 << share_bits))
-          == (100.0 * tension / job.cable.max_tension).to_fixed(1)
+        expect tenths_text(figure.tension) == tension.to_fixed(1)
+        expect tenths_text(figure.share) == (100.0 * tension / job.cable.max_tension).to_fixed(1)
       }
     }
   }

@@ -16,8 +16,7 @@ import ./vector { Row, in_all_lanes, row, width }
 pub const most_pulls = 512
 
 // Where a pull's tensions start, each with one for every friction. Most pulls need no braking, and
-// are tightest at the winch, so equal rows are kept only once. The row at 0 is the back tension,
-// and `feed` is another only if the cable needs braking.
+// are tightest at the winch, so equal rows are kept only once. The row at 0 is the back tension.
 pub data Rows { feed: u16, winch: u16, highest: u16 }
 
 pub data Readings { lanes: Size, tensions: List<F64>, rows: List<Rows>, crush: Crush? = none }

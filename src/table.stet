@@ -2,10 +2,10 @@
 //
 // Tables differ only in their numbers and in the widths of three columns. So a table starts as a
 // copy of a blank one, and its numbers are then laid over the spaces, a whole column at a time.
-import ./column { Column }
 import ./figures { add_tenths, size_of, spell }
 import ./job { Job }
-import ./rounded { Rounded, share_bits }
+import ./readings { PullReadings }
+import ./rounded { Quantity, Rounded }
 import ./vector { width }
 
 // Where the numbers of each column end, in a line. If the cable isn't braked, the blank table has
@@ -22,22 +22,13 @@ pub fn Tables.new(frictions: [Text]) -> Tables {
   }
 }
 
-// Adds the table of the pull at this position in the readings. If it needs braking, this returns
-// the tension at its feed, in tenths.
-pub simd fn Tables.add(
-  edit self,
-  edit out: List<u8>,
-  job: Job,
-  groups: [Rounded],
-  pull: Size,
-) -> u64? {
-  var feed: u64 = 0, winch: u64 = 0, highest: u64 = 0, is_braked = false
-  for readings in groups {
-    rows = readings.rows[pull]
-    feed = max(feed, most(readings, rows.feed))
-    winch = max(winch, most(readings, rows.winch))
-    highest = max(highest, most(readings, rows.highest))
-    is_braked = is_braked or rows.feed != 0
+pub simd fn Tables.add(edit self, edit out: List<u8>, job: Job, readings: PullReadings) {
+  (feed, is_braked) = (readings.at(0).feed.tension, readings.haul.is_braked())
+  var winch: u64 = 0, highest: u64 = 0
+  for group in readings.groups {
+    rows = readings.rows_in(group)
+    winch = max(winch, most(group, rows.winch))
+    highest = max(highest, most(group, rows.highest))
   }
 
   unit = 1 + job.units.force.size
@@ -51,52 +42,46 @@ pub simd fn Tables.add(
   size = highest_end + unit + "  of limit\n".size
   first_line = out.size + size
   out.extend(@blanks[at].1)
-  for group, readings in groups {
-    edit lines = out[first_line + group * width * size..][..readings.lanes * size]
-    (figures, rows) = (readings.figures, readings.rows[pull])
-    if is_braked {
-      put(edit lines, size, form.feed, figures, rows.feed, :tension)
-    }
-
-    put(edit lines, size, form.winch, figures, rows.winch, :tension)
-    put(edit lines, size, form.highest, figures, rows.highest, :tension)
-    put(edit lines, size, size - "%\n".size, figures, rows.highest, :share)
+  for number, group in readings.groups {
+    edit lines = out[first_line + number * width * size..][..group.lanes * size]
+    rows = readings.rows_in(group)
+    if is_braked { put(edit lines, size, form.feed, group, rows.feed, :tension) }
+    put(edit lines, size, form.winch, group, rows.winch, :tension)
+    put(edit lines, size, form.highest, group, rows.highest, :tension)
+    put(edit lines, size, size - "%\n".size, group, rows.highest, :share)
   }
-
-  if is_braked { feed } else { none }
 }
 
 // Returns the highest tension in a row, in tenths.
-inline fn most(readings: Rounded, start: Int) -> u64 {
-  row = readings.figures.small(start, width) else return most_of_large(readings, start)
-  var all = [u32(0); width], eight = [u32(0); 8], four = [u32(0); 4]
-  for k in 0..width { all[k] = row[k] }
+inline fn most(group: Rounded, start: Int) -> u64 {
+  var all = group.small_row(start, :tension) else return most_of_large(group, start)
+  var eight = [u32(0); 8], four = [u32(0); 4]
   for k in 0..width {
-    all[k] = if u32(k) < u32.wrap(readings.lanes) { all[k] } else { 0 }
+    all[k] = if u32(k) < u32.wrap(group.lanes) { all[k] } else { 0 }
   }
 
   for k in 0..8 { eight[k] = max(all[k], all[k + 8]) }
   for k in 0..4 { four[k] = max(eight[k], eight[k + 4]) }
-  u64(max(max(four[0], four[1]), max(four[2], four[3])) >> share_bits)
+  u64(max(max(four[0], four[1]), max(four[2], four[3])))
 }
 
-fn most_of_large(readings: Rounded, start: Int) -> u64 {
+fn most_of_large(group: Rounded, start: Int) -> u64 {
   var largest: u64 = 0
-  for at in start..start + readings.lanes { largest = max(largest, readings.figures.get(at)) }
-  largest >> share_bits
+  for at in start..start + group.lanes { largest = max(largest, group.figure(at).tension) }
+  largest
 }
 
-type Part = tension | share
-
-// Puts one part of a figure on each line. A digit or a point has every bit that a space has.
-inline fn put(edit lines: [u8], size: Int, end: Int, figures: Column, start: Int, part: Part) {
-  row = figures.small(start, width)
-    else return put_large(edit lines, size, end, figures, start, part)
-  var counts = [u32(0); width]
-  for k in 0..width {
-    counts[k] = if part is :tension { row[k] >> share_bits } else { row[k] % (1 << share_bits) }
-  }
-
+// Puts one quantity of a figure on each line. A digit or a point has every bit that a space has.
+inline fn put(
+  edit lines: [u8],
+  size: Int,
+  end: Int,
+  group: Rounded,
+  start: Int,
+  quantity: Quantity,
+) {
+  counts = group.small_row(start, quantity)
+    else return put_large(edit lines, size, end, group, start, quantity)
   words = spell(counts)
   var at = end - 8
   for k in 0..width {
@@ -106,15 +91,19 @@ inline fn put(edit lines: [u8], size: Int, end: Int, figures: Column, start: Int
   }
 }
 
-fn put_large(edit lines: [u8], size: Int, end: Int, figures: Column, start: Int, part: Part) {
+fn put_large(
+  edit lines: [u8],
+  size: Int,
+  end: Int,
+  group: Rounded,
+  start: Int,
+  quantity: Quantity,
+) {
   var text = List<u8>()
   for k in 0..lines.size / size {
-    figure = figures.get(start + k)
+    figure = group.figure(start + k)
     text.clear()
-    add_tenths(
-      edit text,
-      if part is :tension { figure >> share_bits } else { figure % (1 << share_bits) },
-    )
+    add_tenths(edit text, if quantity is :tension { figure.tension } else { figure.share })
     lines[k * size..][end - text.size..end].copy_from(text)
   }
 }
