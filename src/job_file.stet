@@ -1,18 +1,15 @@
 // Reads a job file. README.md describes its lines.
 import parallel
-import ./comments
 import ./conductors { Conductors }
 import ./job {
-  Angle, Bend, BrakeStep, Cable, Degrees, Equipment, Force, Friction, Job, Measure, MeasureOrZero,
-  Money, Place, Price, Run, Slope, SuppliedFriction, Units, can_join, finest_step,
+  Angle, Bend, BrakeStep, Cable, Degrees, Friction, Job, Measure, MeasureOrZero, Run, Slope,
+  SuppliedFriction, Units, can_join, finest_step,
 }
 import ./names
 import ./piece { Piece }
 import ./route { Part, Route, long_route }
-import ./wires { Diameter, Lay, Thickness, Wires }
-
-// `line` is none if the mistake is something that the whole file lacks.
-pub data Mistake { line: Int?, message: Text }
+import ./wires { Diameter, Wires }
+import ./words { Conductor, Ground, Line, Mistake, missing }
 
 // Reads a whole file, a line at a time.
 pub fn read(input: [u8]) -> Job {
@@ -72,148 +69,15 @@ fn Draft.end_line(edit self) {
   @unfinished = bytes
 }
 
-type Line { number: Int, words: List<Str> }
-
-fn Line.mistake(self, take message: Text) -> Mistake { Mistake { line: @number, message } }
-
-fn Line.measure(self, word: Str) -> Measure {
-  if word.to_float() is some(number) and Measure.of(number) is some(measure) { return measure }
-  fail @mistake("expected a number from 0.001 to 1,000,000,000, not '{word}'")
-}
-
-fn Line.measure_or_zero(self, word: Str) -> MeasureOrZero {
-  if word.to_float() is some(number) and MeasureOrZero.of(number) is some(measure) {
-    return measure.abs()  // -0 would be printed with its sign.
-  }
-
-  fail @mistake("expected a number from 0 to 1,000,000,000, not '{word}'")
-}
-
-fn Line.friction(self, word: Str) -> SuppliedFriction {
-  if word.to_float() is some(number) and SuppliedFriction.of(number) is some(friction) {
-    return friction
-  }
-
-  fail @mistake("expected a friction from 0.001 to 2, not '{word}'")
-}
-
-fn Line.slope(self, word: Str) -> Slope {
-  if Degrees.read(word) is some(degrees) and Slope.of(degrees) is some(slope) { return slope }
-  fail @mistake("expected a slope from -90 to 90, with up to 3 decimals, not '{word}'")
-}
-
-fn Line.angle(self, word: Str) -> Angle {
-  if Degrees.read(word) is some(degrees) and Angle.of(degrees) is some(angle) { return angle }
-  fail @mistake("expected an angle from 0.001 to 180, with up to 3 decimals, not '{word}'")
-}
-
-fn Line.price(self, word: Str) -> Price {
-  if Money.read(word) is some(money) and Price.of(money) is some(price) { return price }
-  fail @mistake("expected a price from 0 to 1,000,000,000, with up to 2 decimals, not '{word}'")
-}
-
-fn Line.diameter(self, word: Str) -> Diameter {
-  if Thickness.read(word) is some(size) and Diameter.of(size) is some(diameter) { return diameter }
-  fail @mistake("expected a diameter from 0.001 to 1,000, with up to 3 decimals, not '{word}'")
-}
-
-fn Line.brake_step(self, word: Str) -> BrakeStep {
-  if Force.read(word) is some(force) and BrakeStep.of(force) is some(step) { return step }
-  fail @mistake("expected a step from 0.1 to 1,000,000,000, with up to 1 decimal, not '{word}'")
-}
-
-// Returns the one word that follows a setting's name.
-fn Line.value(self) -> Str {
-  [_, word] = @words else fail @mistake("expected one value after '{@words[0]}'")
-  word
-}
-
-fn Line.set_once<T>(self, edit setting: T?, take value: T) {
-  if setting is not none { fail @mistake("'{@words[0]}' was already given") }
+fn set_once<T>(line: Line, edit setting: T?, take value: T) {
+  if setting is not none { fail line.mistake("'{line.words[0]}' was already given") }
   setting = value
-}
-
-fn Line.units(self) -> Units {
-  Units.from_name(@value()) else fail @mistake("expected 'units metric' or 'units us'")
-}
-
-fn Line.frictions(self) -> List<SuppliedFriction> {
-  if @words.size < 2 {
-    fail @mistake("expected one or more values after 'friction'")
-  }
-
-  var frictions = @words[1..].map(word => @friction(word))
-  frictions.sort()
-  frictions.dedup()
-  frictions
 }
 
 // A setting that can only be checked against the others once they've all been read.
 data Given<T> { line: Int, value: T }
 
-data Conductor { lay: Lay, diameter: Diameter }
-data Ground { weight: Measure, diameter: Diameter }
-
-fn Line.given<T>(self, take value: T) -> Given<T> { Given { line: @number, value } }
-
-fn Line.conductor(self) -> Conductor {
-  match @words {
-    [_, count, "diameter", size] => Conductor { lay: @lay(count), diameter: @diameter(size) }
-    [_, count, "diameter", size, "twisted"] => {
-      if @lay(count) is not :cradled { fail @mistake("only three conductors can be twisted") }
-      Conductor { lay: :triangular, diameter: @diameter(size) }
-    }
-    else => fail @mistake("expected 'conductors N diameter D', and perhaps 'twisted'")
-  }
-}
-
-// Returns how this many conductors lie if they aren't twisted.
-fn Line.lay(self, count: Str) -> Lay {
-  match count.to_int() {
-    some(1) => :single
-    some(2) => :paired
-    some(3) => :cradled
-    some(4) => :diamond
-    else => fail @mistake("expected 1 to 4 conductors, not '{count}'")
-  }
-}
-
-fn Line.ground(self) -> Ground {
-  [_, "weight", weight, "diameter", size] =
-    @words else fail @mistake("expected 'ground weight W diameter D'")
-  Ground { weight: @measure(weight), diameter: @diameter(size) }
-}
-
-fn Line.run(self) -> Run {
-  match @words {
-    [_, length] => Run { length: @measure_or_zero(length), slope: 0 }
-    [_, length, "slope", slope] => Run { length: @measure_or_zero(length), slope: @slope(slope) }
-    else => fail @mistake("expected 'run LENGTH' or 'run LENGTH slope DEGREES'")
-  }
-}
-
-fn Line.place(self) -> Place {
-  usage = "expected 'place NAME', and then any of 'reel PRICE', 'winch PRICE' and 'box PRICE'"
-  if @words.size % 2 != 0 { fail @mistake(usage) }
-  if @words[1].chars.any(c => c.is_unsafe_to_print()) {
-    fail @mistake("a name can't have control characters")
-  }
-
-  var place = Place { name: @words[1] }
-  for at in 2..@words.size by 2 {
-    equipment = Equipment.from_name(@words[at]) else fail @mistake(usage)
-    edit price = match equipment {
-      :reel => place.reel
-      :winch => place.winch
-      :box => place.box
-    }
-
-    if price is not none { fail @mistake("'{equipment.name}' was already given") }
-    price = @price(@words[at + 1])
-  }
-
-  place
-}
+fn given<T>(line: Line, take value: T) -> Given<T> { Given { line: line.number, value } }
 
 // A bend that's waiting for the next run, which gives the slope that it ends at.
 data OpenBend { line: Int, angle: Angle, radius: Measure, entry: Slope }
@@ -243,33 +107,23 @@ pub type Draft {
 fn Draft.add_line(edit self, number: Int, bytes: [u8]) {
   claim @route.starts_with(old @route)
 
-  (before, comment) = bytes.cut('#')
-  text = before.utf8() else fail Mistake { line: number, message: "this isn't UTF-8" }
-  line = Line { number, words: text.words().list() }
-  if comments.hides_a_line(comment else "") {
-    fail line.mistake("this comment has a line break that isn't LF or CR LF")
-  }
-
-  if comments.cuts_a_name(text, comment else "") {
-    fail line.mistake("a name can't have '#', which starts a comment")
-  }
-
+  line = Line.read(number, bytes)
   keyword = line.words.first() else return
   match keyword {
-    "units" => line.set_once(edit @units, line.units())
-    "weight" => line.set_once(edit @weight, line.measure(line.value()))
-    "max-tension" => line.set_once(edit @max_tension, line.measure(line.value()))
-    "max-sidewall" => line.set_once(edit @max_sidewall, line.measure(line.value()))
+    "units" => set_once(line, edit @units, line.units())
+    "weight" => set_once(line, edit @weight, line.measure(line.value()))
+    "max-tension" => set_once(line, edit @max_tension, line.measure(line.value()))
+    "max-sidewall" => set_once(line, edit @max_sidewall, line.measure(line.value()))
     "back-tension" => {
-      line.set_once(edit @back_tension, line.measure_or_zero(line.value()))
+      set_once(line, edit @back_tension, line.measure_or_zero(line.value()))
       @back_tension_line = number
     }
-    "brake-step" => line.set_once(edit @brake_step, line.brake_step(line.value()))
-    "friction" => line.set_once(edit @frictions, line.frictions())
-    "conductors" => line.set_once(edit @conductor, line.given(line.conductor()))
-    "conduit" => line.set_once(edit @conduit, line.given(line.diameter(line.value())))
-    "ground" => line.set_once(edit @ground, line.given(line.ground()))
-    "max-pull" => line.set_once(edit @max_pull, line.given(line.measure(line.value())))
+    "brake-step" => set_once(line, edit @brake_step, line.brake_step(line.value()))
+    "friction" => set_once(line, edit @frictions, line.frictions())
+    "conductors" => set_once(line, edit @conductor, given(line, line.conductor()))
+    "conduit" => set_once(line, edit @conduit, given(line, line.diameter(line.value())))
+    "ground" => set_once(line, edit @ground, given(line, line.ground()))
+    "max-pull" => set_once(line, edit @max_pull, given(line, line.measure(line.value())))
     "place" => @add_place(line)
     "run" => @add_run(line)
     "bend" => @add_bend(line)
@@ -402,10 +256,6 @@ fn check_names(route: Route) {
   }
 }
 
-fn missing(keyword: Str) -> Mistake {
-  Mistake { line: none, message: "the job has no '{keyword}' line" }
-}
-
 // Returns none if the job has no `conductors`. Fails at the first line that the others don't allow.
 fn Draft.wires(self) -> Wires? {
   var mistakes = List<(Int, Text)>()
@@ -415,9 +265,9 @@ fn Draft.wires(self) -> Wires? {
       mistakes.push((ground.line, "the ground has to be thinner than the conductors"))
     }
   } else {
-    if @conduit is some(given) { mistakes.push(given.lacks("conduit", "conductors")) }
-    if @ground is some(given) { mistakes.push(given.lacks("ground", "conductors")) }
-    if @max_pull is some(given) { mistakes.push(given.lacks("max-pull", "conductors")) }
+    if @conduit is some(setting) { mistakes.push(setting.lacks("conduit", "conductors")) }
+    if @ground is some(setting) { mistakes.push(setting.lacks("ground", "conductors")) }
+    if @max_pull is some(setting) { mistakes.push(setting.lacks("max-pull", "conductors")) }
   }
 
   if mistakes.min() is some((line, message)) { fail Mistake { line, message } }

@@ -6,10 +6,11 @@ import cores
 import io
 import system
 import ./job { Job }
-import ./job_file { Draft, Mistake }
+import ./job_file { Draft }
 import ./piece
 import ./plan { Plan }
 import ./report { Layout }
+import ./words { Mistake }
 
 // Only a sound plan is ever printed.
 claim never uses send except [print]

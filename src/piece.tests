@@ -2,6 +2,7 @@ import random { Rng }
 import ./job { Bend, Job, Place, Run, Shape }
 import ./job_file { Draft }
 import ./samples
+import ./words { Mistake }
 
 fn read_in_pieces(input: [u8], size: Size) -> Job {
   var draft = Draft()
@@ -10,7 +11,7 @@ fn read_in_pieces(input: [u8], size: Size) -> Job {
 }
 
 // Returns all that a job says, or its mistake.
-fn account(read: fn() -> Job fails job_file.Mistake) -> Text {
+fn account(read: fn() -> Job fails Mistake) -> Text {
   found = read() catch e { return "{e.line else 0}: {e.message}" }
   route = found.route
   var text = "{found.units} {found.cable} {found.frictions}\n"

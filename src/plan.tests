@@ -1,6 +1,5 @@
 import random
 import ./job { BrakeStep, Cable }
-import ./job_file { Mistake }
 import ./plain
 import ./profile { follow }
 import ./reach
@@ -8,6 +7,7 @@ import ./readings { PullReadings }
 import ./rounded { figure_of }
 import ./samples
 import ./wires { Wires }
+import ./words { Mistake }
 
 fn direction_for(lines: Str) -> Direction? {
   job = samples.job_from("weight 2;max-tension 300;max-sidewall 300;friction 0.5;{lines}")
