@@ -2,12 +2,12 @@
 import parallel
 import ./conductors { Conductors }
 import ./job {
-  Angle, Bend, BrakeStep, Cable, Degrees, Friction, Job, Measure, MeasureOrZero, Run, Slope,
-  SuppliedFriction, Units, can_join, finest_step,
+  BrakeStep, Cable, Friction, Job, Measure, MeasureOrZero, SuppliedFriction, Units, finest_step,
 }
 import ./names
 import ./piece { Piece }
-import ./route { Part, Route, long_route }
+import ./route { Route, long_route }
+import ./route_draft { RouteDraft }
 import ./wires { Diameter, Wires }
 import ./words { Conductor, Ground, Line, Mistake, missing }
 
@@ -18,29 +18,24 @@ pub fn read(input: [u8]) -> Job {
   draft.finish(_ => ()).0
 }
 
-// The file's size, if that's known, saves moving the route as it grows.
-pub fn Draft.new(file_size: Size = 0) -> Draft {
-  var draft = Draft {}
-  draft.route.reserve(file_size / 48)
-  draft
-}
+// The file's size is only a hint, and is 0 if it isn't known.
+pub fn Draft.new(file_size: Size = 0) -> Draft { Draft { parts: RouteDraft(file_size) } }
 
 // Adds the file's next piece. That does the same as adding its bytes.
 pub fn Draft.add(edit self, piece: Piece) {
-  claim @route.starts_with(old @route)
+  claim @parts.route.starts_with(old @parts.route)
 
   @add_bytes(piece.head)
   if piece.lines > 0 {
-    @route.append(piece.route, @lines)
+    @parts.append(piece.route, @lines)
     @lines += piece.lines
-    @next_line = 0
   }
 
   @add_bytes(piece.tail)
 }
 
 fn Draft.add_bytes(edit self, bytes: [u8]) {
-  claim @route.starts_with(old @route)
+  claim @parts.route.starts_with(old @parts.route)
 
   var rest = bytes
   while rest.cut('\n') is (line, some(after)) {
@@ -53,7 +48,7 @@ fn Draft.add_bytes(edit self, bytes: [u8]) {
 }
 
 fn Draft.end_line(edit self) {
-  claim @route.starts_with(old @route)
+  claim @parts.route.starts_with(old @parts.route)
 
   var bytes = @unfinished.take()
   @lines += 1
@@ -61,7 +56,7 @@ fn Draft.end_line(edit self) {
     @lines,
     if @lines == 1 { bytes.strip_prefix("\u{feff}") else bytes } else { bytes },
   ) catch e {
-    check_names(@route)
+    check_names(@parts.route)
     fail e
   }
 
@@ -79,9 +74,6 @@ data Given<T> { line: Int, value: T }
 
 fn given<T>(line: Line, take value: T) -> Given<T> { Given { line: line.number, value } }
 
-// A bend that's waiting for the next run, which gives the slope that it ends at.
-data OpenBend { line: Int, angle: Angle, radius: Measure, entry: Slope }
-
 // What the lines so far have said.
 pub type Draft {
   lines: Int = 0,
@@ -98,14 +90,11 @@ pub type Draft {
   conduit: Given<Diameter>? = none,
   ground: Given<Ground>? = none,
   max_pull: Given<Measure>? = none,
-  route: Route = Route(),
-  open_bend: OpenBend? = none,
-  has_place: Bool = false,  // Whether the latest part of the route is a place.
-  next_line: Int = 0,       // The line on which the next part wouldn't need a mark.
+  parts: RouteDraft,
 }
 
 fn Draft.add_line(edit self, number: Int, bytes: [u8]) {
-  claim @route.starts_with(old @route)
+  claim @parts.route.starts_with(old @parts.route)
 
   line = Line.read(number, bytes)
   keyword = line.words.first() else return
@@ -124,126 +113,11 @@ fn Draft.add_line(edit self, number: Int, bytes: [u8]) {
     "conduit" => set_once(line, edit @conduit, given(line, line.diameter(line.value())))
     "ground" => set_once(line, edit @ground, given(line, line.ground()))
     "max-pull" => set_once(line, edit @max_pull, given(line, line.measure(line.value())))
-    "place" => @add_place(line)
-    "run" => @add_run(line)
-    "bend" => @add_bend(line)
+    "place" => @parts.add_place(line)
+    "run" => @parts.add_run(line)
+    "bend" => @parts.add_bend(line)
     else => fail line.mistake("a line can't start with '{keyword}'")
   }
-}
-
-// Records the line of a part that belongs to the latest joint.
-fn Draft.note(edit self, part: Part, line: Line) {
-  claim @route.starts_with(old @route) and (old @route).starts_with(@route)
-  claim identical(@open_bend, old @open_bend)
-
-  if line.number != @next_line { @route.mark(@route.joints() - 1, part, line.number) }
-  @next_line = line.number + 1
-  @has_place = part is :place
-}
-
-fn Draft.add_place(edit self, line: Line) {
-  claim @route.starts_with(old @route) and @route.size() == old @route.size()
-  claim identical(@open_bend, old @open_bend)
-  claim if succeeds {
-    @route.joints() == old @route.joints() + 1
-      and @route.has_place(old @route.joints(), line.place())
-  }
-
-  place = line.place()
-  if @has_place {
-    fail line.mistake("two places need a run or bend between them")
-  }
-
-  @route.push_joint(place)
-
-  // The run of no length that will end the bend's stretch is on no line.
-  if @open_bend is not none { @next_line = 0 }
-  @note(:place, line)
-}
-
-// Returns the slope of the latest section, if that is a run.
-fn Draft.run_slope(self) -> Slope? {
-  if @open_bend is none { Degrees.units(try @route.slopes.last()) } else { none }
-}
-
-// The stretches from `first` on hold the open bend, if there is one, and then the run. Any other
-// section in them has no length. A place between the two gives each a stretch of its own.
-spec fn ends_with(route: Route, first: Int, bend: OpenBend?, has_place: Bool, run: Run) -> Bool {
-  (slope, length) = (i32(run.slope.units), run.length.abs())
-  open =
-    bend else return route.size() == first + 1 and route.has_stretch(first, 0, 0.0, slope, length)
-  angle = u32(open.angle.units)
-  if has_place {
-    route.size() == first + 2
-      and route.has_stretch(first, angle, open.radius, slope, 0.0)
-      and route.has_stretch(first + 1, 0, 0.0, slope, length)
-  } else {
-    route.size() == first + 1 and route.has_stretch(first, angle, open.radius, slope, length)
-  }
-}
-
-fn Draft.add_run(edit self, line: Line) {
-  claim @route.starts_with(old @route)
-  claim if succeeds {
-    @open_bend is none
-      and ends_with(@route, old @route.size(), old @open_bend, old @has_place, line.run())
-  }
-
-  // A joint that has no place allows nothing.
-  claim every joint in old @route.joints()..@route.joints() { @route.has_place(joint, none) }
-
-  run = line.run()
-  if @run_slope() is some(slope) and slope != run.slope {
-    fail line.mistake("the slope changes here, so a bend has to come before this run")
-  }
-
-  if @open_bend.take() is some(OpenBend { line: bend_line, angle, radius, entry }) {
-    if not can_join(angle, entry, run.slope) {
-      fail Mistake {
-        line: bend_line,
-        message: "a bend of this angle can't join the slopes of the runs on either side",
-      }
-    }
-
-    bend = Bend { angle, radius, entry, exit: run.slope }
-    if @has_place {
-      @route.push_stretch(bend, Run { ..run, length: 0.0 })
-      @route.push_stretch(none, run)
-    } else {
-      @route.push_stretch(bend, run)
-    }
-  } else {
-    if not @has_place { @route.push_joint(none) }
-    @route.push_stretch(none, run)
-  }
-
-  @note(:run, line)
-}
-
-const lone_bend = "a bend needs a run on each side to give its slopes, even if that's 'run 0'"
-
-fn Draft.add_bend(edit self, line: Line) {
-  claim @route.starts_with(old @route) and @route.size() == old @route.size()
-  claim every joint in old @route.joints()..@route.joints() { @route.has_place(joint, none) }
-  claim if succeeds {
-    old @open_bend is none
-      and @open_bend is some(bend)
-      and bend.angle == line.angle(line.words[1])
-      and bend.radius == line.measure(line.words[3])
-  }
-
-  [_, angle, "radius", radius] =
-    line.words else fail line.mistake("expected 'bend DEGREES radius LENGTH'")
-  entry = @run_slope() else fail line.mistake(lone_bend)
-  @open_bend = OpenBend {
-    line: line.number,
-    angle: line.angle(angle),
-    radius: line.measure(radius),
-    entry,
-  }
-
-  if not @has_place { @route.push_joint(none) }
-  @note(:bend, line)
 }
 
 // Names are compared only once reading stops, so this has to come before any later mistake.
@@ -324,52 +198,22 @@ fn Draft.cable(self, units: Units) -> Cable {
   }
 }
 
-fn Draft.check_route(self) {
-  claim if succeeds { @open_bend is none }
-
-  if @open_bend is some(bend) { fail Mistake { line: bend.line, message: lone_bend } }
-  end = @route.size()
-  if end == 0 { fail missing("run") }
-  if @route.name(0).is_empty() {
-    fail Mistake { line: @route.line(0, :run), message: "the route has to start with a place" }
-  }
-
-  if not @has_place {
-    fail Mistake { line: @route.line(end - 1, :run), message: "the route has to end with a place" }
-  }
-
-  @check_end(0)
-  if @route.reels.first_where(reel => 0 < reel.joint < end) is some(reel) {
-    line = @route.line(reel.joint, :place)
-    fail Mistake { line, message: "the reel can only stand at an end of the route" }
-  }
-
-  @check_end(end)
-}
-
-fn Draft.check_end(self, joint: Int) {
-  if @route.price(:box, joint) is not none {
-    line = @route.line(joint, :place)
-    fail Mistake { line, message: "an end of the route is open already, and takes no box" }
-  }
-}
-
 // Returns the job, and what `work` makes of it. On a long route, names are compared meanwhile.
 pub fn Draft.finish<T: Owned>(take self, work: pure fn(Job) -> T) -> (Job, T) {
   claim if succeeds {
-    result.0.route.starts_with(@route) and result.0.is_as_entered()
+    result.0.route.starts_with(@parts.route) and result.0.is_as_entered()
   }
 
   claim if succeeds { identical(result.1, work(result.0)) }
 
   @end_line()
   (units, cable, frictions, conductors) = @settings() catch e {
-    check_names(@route)
+    check_names(@parts.route)
     fail e
   }
 
   // allow(slow-guard): It looks through the frictions once.
-  job = Job { units, cable, frictions, route: @route, conductors }
+  job = Job { units, cable, frictions, route: (take @parts).into_route(), conductors }
   if job.route.size() < long_route {
     check_names(job.route)
     made = work(job)
@@ -382,7 +226,7 @@ pub fn Draft.finish<T: Owned>(take self, work: pure fn(Job) -> T) -> (Job, T) {
 
 // Fails if the file lacks something, or its places make no sense.
 fn Draft.settings(self) -> (Units, Cable, List<Friction>, Conductors?) {
-  claim if succeeds { @open_bend is none }
+  claim if succeeds { @parts.has_every_bend() }
 
   units = @units else fail missing("units")
   conductors = @conductors()
@@ -392,6 +236,6 @@ fn Draft.settings(self) -> (Units, Cable, List<Friction>, Conductors?) {
     (@cable(units), (@frictions else fail missing("friction")).map(friction => friction))
   }
 
-  @check_route()
+  @parts.check()
   (units, cable, frictions, conductors)
 }
