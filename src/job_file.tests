@@ -1,5 +1,7 @@
-import ./job { Bend, Place, Run }
+import ./conductors { Conductors }
+import ./job { Bend, BrakeStep, Cable, Place, Run }
 import ./route_draft { lone_bend }
+import ./wires { Wires }
 
 // This takes up lines 1 to 5.
 const header = "units us\nweight 2\nmax-tension 900\nmax-sidewall 500\nfriction 0.5 0.2 0.5\n"
