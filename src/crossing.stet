@@ -183,7 +183,7 @@ pub inline fn cross_level_bend(
   Crossing { tension, peak, room: left }
 }
 
-pub spec fn holds(
+pub spec fn agrees_when_held(
   section: Section,
   cable: Cable,
   frictions: Row,
@@ -205,7 +205,7 @@ pub inline fn hold_run(
   edit held: Row,
   edit heading: Heading,
 ) -> Row {
-  claim holds(section_of(:run(run)), cable, frictions, old held, held, result)
+  claim agrees_when_held(section_of(:run(run)), cable, frictions, old held, held, result)
 
   (gains, leaving) = (run_gains(run, cable, frictions, edit heading), copy held)
   held = row(k => taut_difference(leaving[k], gains[k]))
@@ -222,7 +222,7 @@ pub inline fn hold_run(
 
 pub inline fn hold_bend(bend: Bend, cable: Cable, grips: Grips, edit held: Row) -> Row {
   proved require grips.are_of(section_of(:bend(bend)))
-  claim holds(section_of(:bend(bend)), cable, grips.frictions, old held, held, result)
+  claim agrees_when_held(section_of(:bend(bend)), cable, grips.frictions, old held, held, result)
 
   arc = Arc(bend, cable)
   if arc.side_squared == 0.0 {
@@ -243,7 +243,7 @@ inline fn hold_arc(
   spec section = section_of(:bend(_bend))
   proved require arc.is_of(section, _cable) and grips.are_of(section)
   proved require is_upright == (arc.side_squared == 0.0)
-  claim holds(section, _cable, grips.frictions, old held, held, result)
+  claim agrees_when_held(section, _cable, grips.frictions, old held, held, result)
 
   (cosh, sinh, side_squared) = (grips.cosh, grips.sinh, arc.side_squared)
   var peak = copy held, tension = copy held

@@ -6,13 +6,13 @@ import ./physics { feed_for, on_dial, setting_for, steps_for }
 // than a billionth of itself counts as holding the cable.
 inline fn least_feed(held: F64) -> F64 { held * 0.999_999_999 }
 
-pub inline fn holds(entering: F64, held: F64) -> Bool { least_feed(held) <= entering }
+pub inline fn is_enough(entering: F64, held: F64) -> Bool { least_feed(held) <= entering }
 
 // Returns what the cable enters with if that holds it, and otherwise what it takes to.
 pub inline fn feed(entering: F64, held: F64) -> F64 {
   claim identical(result, feed_for(entering, held))
 
-  if holds(entering, held) { entering } else { held }
+  if is_enough(entering, held) { entering } else { held }
 }
 
 // Takes the tension at the feed that keeps the cable from running away at every friction. Returns 0
@@ -20,7 +20,11 @@ pub inline fn feed(entering: F64, held: F64) -> F64 {
 pub fn setting(cable: Cable, held: Tension) -> F64 {
   claim identical(result, setting_for(cable, held))
 
-  if holds(cable.back_tension, held) { 0.0 } else { round_up(least_feed(held), cable.brake_step) }
+  if is_enough(cable.back_tension, held) {
+    0.0
+  } else {
+    round_up(least_feed(held), cable.brake_step)
+  }
 }
 
 // Multiplying by 10 may round down to a whole number, so `ceil` could leave the brake too light.

@@ -96,7 +96,7 @@ test "each lane passes or fails as the plain version does, to 0.1%" (seed: u32) 
   }
 }
 
-test "the leader is the one that a plain scan finds" (seed: u32) {
+test "the leader is the one that a scan of every setup finds" (seed: u32) {
   var rng = random.new(seed), lanes = Lanes(cable, [0.5]), added = List<Rank>()
   for _ in 0..80 {
     strain = F64(rng.below(3)) / 2.0

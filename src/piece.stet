@@ -6,7 +6,7 @@
 // reads the bytes on either side a line at a time, so it sees every setting and every mistake.
 import ./comments
 import ./job { Degrees, Measure, MeasureOrZero, Money, Price }
-import ./tidy { Progress }
+import ./tidy { Bookmark }
 import ./route { Part, Route, length_code, length_from }
 
 // `route` has a joint before each stretch, and counts `lines` from 1. They're between `head` and
@@ -43,8 +43,8 @@ data Turn { angle: Int, radius: u64, line: Int }
 data Straight { length: u64, slope: Int }
 
 // After each stretch that it takes, this lets tidy.stet take all that it can.
-fn scan_stretches(bytes: [u8], start: Size, end: Size, slope: Int, edit route: Route) -> Progress {
-  var cursor = Cursor { bytes, at: start }, done = Progress { at: start, lines: 0, slope }
+fn scan_stretches(bytes: [u8], start: Size, end: Size, slope: Int, edit route: Route) -> Bookmark {
+  var cursor = Cursor { bytes, at: start }, done = Bookmark { at: start, lines: 0, slope }
   loop {
     if not cursor.start_line(end) { return done }
     var stop = Stop { name: [], box: 0, winch: 0, line: 0 }
@@ -87,7 +87,7 @@ fn scan_stretches(bytes: [u8], start: Size, end: Size, slope: Int, edit route: R
 
     route.push_coded_stretch(turn.angle, turn.radius, run.slope, run.length)
     done =
-      tidy.scan(bytes, Progress { at: cursor.at, lines: cursor.line, slope: run.slope }, edit route)
+      tidy.scan(bytes, Bookmark { at: cursor.at, lines: cursor.line, slope: run.slope }, edit route)
     (cursor.at, cursor.line) = (done.at, done.lines)
   }
 }

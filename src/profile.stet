@@ -1,5 +1,5 @@
-// The tension all along one pull, at one friction and one setting of the brake. This is the plain
-// form of sweep.stet.
+// The tension all along one pull, at one friction and one setting of the brake. sweep.stet does
+// the same for many at once.
 //
 // A cable can't be pushed, so its tension is never below zero. Where it would run away downhill,
 // the crew has to brake it at the feed, and it hangs from the conduit above. So the tension at each

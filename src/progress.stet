@@ -2,7 +2,8 @@
 part proofs/progress
 
 import ./crossing {
-  Crossing, Entry, agrees, Heading, cross_level_bend, cross_run, hold_bend, hold_run, holds,
+  Crossing, Entry, agrees, Heading, cross_level_bend, cross_run, hold_bend, hold_run,
+  agrees_when_held,
 }
 import ./crush { Crushes }
 import ./eight { has }

@@ -244,13 +244,14 @@ simd fn march_rows(
 
 inline fn both(near: u16, far: u16) -> u32 { u32(near) | (u32(far) << 16) }
 
-// `error` bounds the error in `tension`, and `strain` is at least the true one. `room` is at most
-// the tension that a cable would have if it were braked as hard as the limits allow. `slick` is at
-// most what it has at the lowest friction with no brake, and is negative if it may have run away.
+// `error` bounds the error in `tension`, and `strain` is at least the true one. `high` and `slick`
+// are at most what they are in lanes.stet. The first is the tension that a cable would have if it
+// were braked as hard as the limits allow. The second is what it has at the lowest friction with no
+// brake, and is negative if it may have run away.
 data Scouts {
   tension: Row,
   error: Row,
-  room: Row,
+  high: Row,
   slick: Row,
   strain: Row,
   most: Row,  // This is the same until the lane stops passing, and then infinite.
@@ -263,7 +264,7 @@ inline fn Scouts.new(job: Job) -> Scouts {
   Scouts {
     tension: [F32(cable.back_tension); width],
     error: [F32(cable.back_tension * 3e-7); width],
-    room: [F32(cable.max_tension); width],
+    high: [F32(cable.max_tension); width],
     slick: [F32(cable.back_tension); width],
     strain: [0.0; width],
     most: [F32(cable.back_tension / cable.max_tension * 1.000_001); width],
@@ -280,7 +281,7 @@ inline fn Scouts.march(edit self, table: Table, at: Size, direction: Direction) 
   var most = copy @most, least = [F32(0); width]
   for k in 0..width {
     @error[k] += table.slop[at + k]
-    @room[k] = smaller(@room[k], table.ceiling[at + k]) - table.fall[at + k]
+    @high[k] = smaller(@high[k], table.ceiling[at + k]) - table.fall[at + k]
   }
 
   if direction is :backward { @take_run(table, at, edit most, edit least) }
@@ -288,7 +289,7 @@ inline fn Scouts.march(edit self, table: Table, at: Size, direction: Direction) 
   if direction is :forward { @take_run(table, at, edit most, edit least) }
 
   for k in 0..width {
-    goes_on = (most[k] < F32(margin - 2e-6)) & (@room[k] > 0.0) & (@most[k] < 1.0)
+    goes_on = (most[k] < F32(margin - 2e-6)) & (@high[k] > 0.0) & (@most[k] < 1.0)
     slick = 0.999_999 * @slick[k]
     next = if slick >= table.drain[at + k] { slick + table.lift[at + k] } else { -1.0 }
     @slick[k] = if goes_on { next } else { @slick[k] }

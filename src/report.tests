@@ -5,16 +5,16 @@ import ./route { Route }
 import ./samples
 import ./wires { Wires }
 
-// The plain version builds every cell as a text, and has the library lay the tables out.
-fn plain_text(job: Job, plan: Plan) -> Text {
+// This slow sheet builds every cell as a text, and has the library lay the tables out.
+fn slow_sheet(job: Job, plan: Plan) -> Text {
   sheet = plan.sheet else return "No setup passes. Don't pull this cable.\n\n{ways(job, plan)}"
   forward = List.filled_by(sheet.pulls.size, at => at)
   order = if sheet.direction is :forward { forward } else { forward.reversed() }
   var parts: List<Text> = [
     headline(job, sheet),
-    cable_block(job) + plain_equipment(job, order.map(at => sheet.pulls[at])),
+    cable_block(job) + slow_equipment(job, order.map(at => sheet.pulls[at])),
   ]
-  for done, at in order { parts.push(plain_readings(job, sheet, at, done + 1)) }
+  for done, at in order { parts.push(slow_readings(job, sheet, at, done + 1)) }
   parts.push(most_stressed_bend(job, sheet))
   parts.push(ways(job, plan))
   parts.join("\n")
@@ -22,7 +22,7 @@ fn plain_text(job: Job, plan: Plan) -> Text {
 
 fn indented(table: Str) -> Text { table.lines().map(line => "  {line}\n").join("") }
 
-fn plain_equipment(job: Job, pulls: [Pull]) -> Text {
+fn slow_equipment(job: Job, pulls: [Pull]) -> Text {
   var rows = List<List<Text>>()
   for pull in pulls {
     kit = pull.kit(job) catch _ { panic("the sheet has checked access") }
@@ -34,7 +34,7 @@ fn plain_equipment(job: Job, pulls: [Pull]) -> Text {
   "Equipment\n" + indented(unicode.format_table(rows, [:left, :left, :right]))
 }
 
-fn plain_readings(job: Job, sheet: Sheet, at: Size, number: Int) -> Text {
+fn slow_readings(job: Job, sheet: Sheet, at: Size, number: Int) -> Text {
   pull = sheet.pulls[at]
   feed = samples.feed_tension(job, pull.shapes(job))
   profiles = job.frictions.map(friction => follow(pull.shapes(job), job.cable, friction, feed))
@@ -50,7 +50,7 @@ fn plain_readings(job: Job, sheet: Sheet, at: Size, number: Int) -> Text {
     ])
   }
 
-  var out = "Pull {number}: {span(job, pull)}, {plain_length(job, pull)}\n"
+  var out = "Pull {number}: {span(job, pull)}, {slow_length(job, pull)}\n"
   out.add(indented(unicode.format_table(rows, [:left, :right, :right, :right, :right])))
 
   if feed > job.cable.back_tension {
@@ -64,17 +64,17 @@ fn plain_readings(job: Job, sheet: Sheet, at: Size, number: Int) -> Text {
   out
 }
 
-fn plain_length(job: Job, pull: Pull) -> Text {
+fn slow_length(job: Job, pull: Pull) -> Text {
   total = Pull { ..pull, direction: :forward }.shapes(job).sum(shape => shape.length())
   "{total.to_fixed(1)} {job.units.length}"
 }
 
-fn expect_plain_text(job: Job, bytes_a_page: Size) {
+fn expect_slow_sheet(job: Job, bytes_a_page: Size) {
   chosen = plan.make(job)
   layout = Layout(job, chosen, bytes_a_page)
   var pages = List<u8>()
   for page in layout.pages { layout.write(edit pages, job, chosen, page) }
-  expect pages.utf8_lossy() == plain_text(job, chosen)
+  expect pages.utf8_lossy() == slow_sheet(job, chosen)
 }
 
 fn scaled_job(edit rng: random.Rng) -> Job {
@@ -99,9 +99,9 @@ fn scaled_job(edit rng: random.Rng) -> Job {
   Job { ..sample, units, cable, frictions: frictions.sorted() }
 }
 
-test "the pages add up to the plain version's sheet" (seed: u32, bytes_a_page: u16) {
+test "the pages add up to the sheet that's built a cell at a time" (seed: u32, bytes_a_page: u16) {
   var rng = random.new(seed)
-  expect_plain_text(scaled_job(edit rng), bytes_a_page)
+  expect_slow_sheet(scaled_job(edit rng), bytes_a_page)
 }
 
 // This reads the figures off the sheet, as the crew does.
@@ -111,7 +111,7 @@ test "with a step they do too, and the dial has every figure to hold the cable b
   var rng = random.new(seed)
   sample = scaled_job(edit rng)
   job = samples.stepped(edit rng, sample)
-  expect_plain_text(job, page_size)
+  expect_slow_sheet(job, page_size)
 
   chosen = plan.make(job)
   var page = List<u8>()
@@ -139,7 +139,7 @@ test "names line up however wide their letters are" {
   route.push_stretch(none, Run { length: 1.0, slope: 0 })
   route.push_joint(Place { name: place, winch: 0 })
   cable = Cable { weight: 1.0, max_tension: 9.0, max_sidewall: 9.0, back_tension: 0.0 }
-  expect_plain_text(Job { units: :us, cable, frictions: [0.5], route }, page_size)
+  expect_slow_sheet(Job { units: :us, cable, frictions: [0.5], route }, page_size)
 }
 
 // The bends are on lines 8 and 10.
@@ -195,7 +195,7 @@ test "a bundle's sheet describes its cable, on whichever page the equipment star
   job = two_bends(wires)
   expect cable_block(job)
     == "Cable\n  {line}\n  ratio {figures}%, weight correction 1.000\n  tension limit {limit}.0 lbf\n\n"
-  expect_plain_text(job, each(1, page_size))
+  expect_slow_sheet(job, each(1, page_size))
 }
 
 // The weight is 8, the frictions are 0.28125 and 0.5625, and the crushing share is 0.5625. So 450

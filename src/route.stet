@@ -210,42 +210,47 @@ pub inline fn Route.push_coded_joint(edit self, name: [u8], box: u64, winch: u64
   @winches.push(winch)
 }
 
-pub const bundle_size = 16
+pub const stretches_at_once = 16
 
 // A few stretches and the joints before them, coded in 32 bits. The names' ends count from the
 // first.
-pub data Bundle {
-  angles: [u32; bundle_size],
-  radii: [u32; bundle_size],
-  slopes: [i32; bundle_size],
-  lengths: [u32; bundle_size],
-  name_ends: [u32; bundle_size],
-  boxes: [u32; bundle_size],
-  winches: [u32; bundle_size],
+pub data CodedStretches {
+  angles: [u32; stretches_at_once],
+  radii: [u32; stretches_at_once],
+  slopes: [i32; stretches_at_once],
+  lengths: [u32; stretches_at_once],
+  name_ends: [u32; stretches_at_once],
+  boxes: [u32; stretches_at_once],
+  winches: [u32; stretches_at_once],
 }
 
-pub inline fn Route.push_bundle(edit self, bundle: Bundle, count: Size, names: [u8]) {
-  require count <= bundle_size
+pub inline fn Route.push_coded_stretches(
+  edit self,
+  coded: CodedStretches,
+  count: Size,
+  names: [u8],
+) {
+  require count <= stretches_at_once
 
   claim @starts_with(old self)
   claim @size() == old @size() + count and @joints() == old @joints() + count
   claim every k in 0..count {
-    @has_codes(old @joints() + k, bundle.boxes[k], bundle.winches[k])
+    @has_codes(old @joints() + k, coded.boxes[k], coded.winches[k])
   }
 
   claim every k in 0..count {
-    (radius, length) = (stored_length(bundle.radii[k]), stored_length(bundle.lengths[k]))
-    @has_stretch(old @size() + k, bundle.angles[k], radius, bundle.slopes[k], length)
+    (radius, length) = (stored_length(coded.radii[k]), stored_length(coded.lengths[k]))
+    @has_stretch(old @size() + k, coded.angles[k], radius, coded.slopes[k], length)
   }
 
-  @angles.extend(bundle.angles[..count])
-  @radii.extend(bundle.radii[..count])
-  @slopes.extend(bundle.slopes[..count])
-  @lengths.extend(bundle.lengths[..count])
-  @name_ends.extend(bundle.name_ends[..count], u64(@names.size))
+  @angles.extend(coded.angles[..count])
+  @radii.extend(coded.radii[..count])
+  @slopes.extend(coded.slopes[..count])
+  @lengths.extend(coded.lengths[..count])
+  @name_ends.extend(coded.name_ends[..count], u64(@names.size))
   @names.extend(names)
-  @boxes.extend(bundle.boxes[..count])
-  @winches.extend(bundle.winches[..count])
+  @boxes.extend(coded.boxes[..count])
+  @winches.extend(coded.winches[..count])
 }
 
 // Makes room for this many more stretches and joints.

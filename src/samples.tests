@@ -102,14 +102,14 @@ pub fn feed_tension(job: Job, all: [Shape]) -> F64 {
   F64(count * step.units) / 10.0
 }
 
-pub fn with_step(plain_job: Job, brake_step: BrakeStep) -> Job {
-  Job { ..plain_job, cable: Cable { ..plain_job.cable, brake_step } }
+pub fn with_step(sample: Job, brake_step: BrakeStep) -> Job {
+  Job { ..sample, cable: Cable { ..sample.cable, brake_step } }
 }
 
 // Returns the job with a brake whose step is anything from slight to most of the tension limit.
-pub fn stepped(edit rng: Rng, plain_job: Job) -> Job {
-  tenths = 10.0 * plain_job.cable.max_tension * spread(edit rng, 0.003, 0.8)
-  with_step(plain_job, Force.units(tenths.to_int_clamped(1, 10_000_000_000)))
+pub fn stepped(edit rng: Rng, sample: Job) -> Job {
+  tenths = 10.0 * sample.cable.max_tension * spread(edit rng, 0.003, 0.8)
+  with_step(sample, Force.units(tenths.to_int_clamped(1, 10_000_000_000)))
 }
 
 // There are few prices, so that setups often tie.
@@ -175,8 +175,8 @@ pub fn job(edit rng: Rng, bends: Int) -> Job {
 }
 
 pub fn stepped_job(edit rng: Rng, bends: Int) -> Job {
-  plain_job = job(edit rng, bends)
-  stepped(edit rng, plain_job)
+  sample = job(edit rng, bends)
+  stepped(edit rng, sample)
 }
 
 // Most of these fit their conduit, some only just, and some can jam.

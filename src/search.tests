@@ -215,21 +215,21 @@ test "a pull passes two millionths under a limit, and not half a millionth under
   expect (cheapest(job, direction) is :passes(_, Rank { boxes: 0, .. })) == passes
 }
 
-// The plain search follows one setup at a time, at every friction. `bands` has the least and the
+// The slow search follows one setup at a time, at every friction. `bands` has the least and the
 // most tension that its cable could have, and it fails when those meet. `shapes` are those
 // that its latest pull has passed.
-data PlainSetup { rank: Rank, boxes: List<Int>, bands: List<(F64, F64)>, shapes: List<Shape> = [] }
+data SlowSetup { rank: Rank, boxes: List<Int>, bands: List<(F64, F64)>, shapes: List<Shape> = [] }
 
-fn PlainSetup.new(job: Job, rank: Rank, take boxes: List<Int>) -> PlainSetup {
+fn SlowSetup.new(job: Job, rank: Rank, take boxes: List<Int>) -> SlowSetup {
   cable = job.cable
-  PlainSetup {
+  SlowSetup {
     rank: Rank { ..rank, strain: max(rank.strain, cable.back_tension / cable.max_tension) },
     boxes,
     bands: job.frictions.map(_ => (F64(cable.back_tension), cable.max_tension * 0.999_999)),
   }
 }
 
-fn PlainSetup.step(edit self, at: Int, limit: F64, change: fn(F64) -> F64) {
+fn SlowSetup.step(edit self, at: Int, limit: F64, change: fn(F64) -> F64) {
   low = max(change(@bands[at].0), 0.0)
   high = min(change(@bands[at].1), limit * 0.999_999)
   @bands[at] = (low, high)
@@ -237,7 +237,7 @@ fn PlainSetup.step(edit self, at: Int, limit: F64, change: fn(F64) -> F64) {
 }
 
 // Follows the pull again from its feed, with the brake that it would need if it ended here.
-fn PlainSetup.set_brake(edit self, job: Job) {
+fn SlowSetup.set_brake(edit self, job: Job) {
   if not @shapes.any(shape => goes_down(shape)) { return }
   feed = samples.feed_tension(job, @shapes)
   if feed <= job.cable.back_tension { return }
@@ -258,7 +258,7 @@ fn goes_down(shape: Shape) -> Bool {
   }
 }
 
-fn plain_march(edit setups: List<PlainSetup>, job: Job, shape: Shape) {
+fn slow_march(edit setups: List<SlowSetup>, job: Job, shape: Shape) {
   for at, friction in job.frictions {
     match shape {
       :run(run) => {
@@ -291,42 +291,42 @@ fn plain_march(edit setups: List<PlainSetup>, job: Job, shape: Shape) {
   setups.retain(setup => setup.rank.strain.is_finite())
 }
 
-fn plain_leader(setups: [PlainSetup]) -> PlainSetup {
+fn slow_leader(setups: [SlowSetup]) -> SlowSetup {
   setups.min_by(setup => (setup.rank.cost, setup.rank.boxes, setup.rank.strain))
     else panic("a setup is left")
 }
 
-fn plain_search(job: Job, direction: Direction) -> Outcome {
+fn slow_search(job: Job, direction: Direction) -> Outcome {
   whole = Pull { start: 0, end: job.route.size(), direction }
   ends = whole.kit(job) catch e { return :no_access(e) }
   first = Rank { cost: ends.feed.price + ends.winch.price, boxes: 0, strain: 0.0 }
-  var setups: List<PlainSetup> = [PlainSetup(job, first, [])]
+  var setups: List<SlowSetup> = [SlowSetup(job, first, [])]
   for passed, shape in whole.shapes(job) {
     joint = if direction is :forward { passed / 2 } else { job.route.size() - passed / 2 }
     place = if passed > 0 and passed % 2 == 0 { job.route.place(joint) } else { none }
     if place?.box is some(box) and place?.winch is some(winch) {
-      best = plain_leader(setups)
+      best = slow_leader(setups)
       rank = Rank { ..best.rank, cost: best.rank.cost + box + winch, boxes: best.rank.boxes + 1 }
-      setups.push(PlainSetup(job, rank, best.boxes + [joint]))
+      setups.push(SlowSetup(job, rank, best.boxes + [joint]))
     }
 
-    if whole.section(passed) % 2 == 1 or shape is :bend(_) { plain_march(edit setups, job, shape) }
+    if whole.section(passed) % 2 == 1 or shape is :bend(_) { slow_march(edit setups, job, shape) }
     if setups.is_empty() { return :stuck(whole.section(passed)) }
   }
 
-  best = plain_leader(setups)
+  best = slow_leader(setups)
   :passes(Setup { direction, boxes: best.boxes.sorted() }, best.rank)
 }
 
-test "finds just what the plain search finds" (seed: u32, direction: Direction) {
+test "finds just what the slow search finds" (seed: u32, direction: Direction) {
   var rng = random.new(seed)
   bends = rng.below(30)
   job = samples.job(edit rng, bends)
-  expect_plain_outcome(job, direction)
+  expect_slow_outcome(job, direction)
 }
 
-fn expect_plain_outcome(job: Job, direction: Direction) {
-  expected = plain_search(job, direction)
+fn expect_slow_outcome(job: Job, direction: Direction) {
+  expected = slow_search(job, direction)
   expect cheapest(job, direction) == expected
 
   whole = Pull { start: 0, end: job.route.size(), direction }
@@ -337,7 +337,7 @@ fn expect_plain_outcome(job: Job, direction: Direction) {
 test "and on a feeder, where prices may tie or not" (seed: u16, direction: Direction, prices: u8) {
   var rng = random.new(seed)
   job = samples.job_from(samples.feeder(edit rng, 60, 1 + Int(prices)))
-  expect_plain_outcome(job, direction)
+  expect_slow_outcome(job, direction)
 }
 
 test "and on either, with a brake that goes in steps" (seed: u32, direction: Direction) {
@@ -349,7 +349,7 @@ test "and on either, with a brake that goes in steps" (seed: u32, direction: Dir
     samples.job_from(samples.feeder(edit rng, 40, 3))
   }
 
-  expect_plain_outcome(samples.stepped(edit rng, job), direction)
+  expect_slow_outcome(samples.stepped(edit rng, job), direction)
 }
 
 // Going down, the two runs may just use up the back tension, and going back up come to a little
@@ -390,7 +390,7 @@ test "pulls that are too long for the scouts are marched" {
       + "place A reel 0;{middle}run {each(1, 999)};place B winch 0"
   )
 
-  expect_plain_outcome(job, :forward)
+  expect_slow_outcome(job, :forward)
 }
 
 test "far along a route, the scouts still name the section that nothing gets through" {
@@ -416,7 +416,7 @@ test "and so they do where only the brake stops the cable" {
 
 test "a back tension that's all but at the limit gets nowhere, even downhill" {
   job = route("back-tension 99.99999;place A reel 0;run 10 slope -90;place B winch 0")
-  expect cheapest(job, :forward) == :stuck(1) and plain_search(job, :forward) == :stuck(1)
+  expect cheapest(job, :forward) == :stuck(1) and slow_search(job, :forward) == :stuck(1)
 }
 
 test "a tie in a shaft goes the same way when a pull starts with a run of no length" {
@@ -427,5 +427,5 @@ test "a tie in a shaft goes the same way when a pull starts with a run of no len
   )
 
   expect boxes_in(job) == [1]
-  expect_plain_outcome(job, :forward)
+  expect_slow_outcome(job, :forward)
 }

@@ -175,7 +175,7 @@ inline fn Readings.set(
   Tensions { held, winch, highest } = tensions
   (back, entering) = (job.cable.back_tension, job.cable.entering(hauls[number].brake))
   var rows = Rows { feed: 0, winch: 0, highest: 0 }
-  if entering > back or not in_all_lanes(k => dial.holds(back, held[k])) {
+  if entering > back or not in_all_lanes(k => dial.is_enough(back, held[k])) {
     rows.feed = @keep(row(k => dial.feed(entering, held[k])))
   }
 

@@ -9,7 +9,7 @@ data Reading { feed: F64, winch: F64, highest: F64 }
 
 // Works the pulls out one at a time, and one friction at a time. Returns none if one is over a
 // limit.
-fn plain_measure(job: Job, hauls: [Haul], frictions: [Friction]) -> (List<Reading>, Crush?)? {
+fn measure_one_by_one(job: Job, hauls: [Haul], frictions: [Friction]) -> (List<Reading>, Crush?)? {
   var readings = List<Reading>(), most: Crush? = none
   for haul in hauls {
     pull = haul.pull
@@ -32,8 +32,8 @@ fn plain_measure(job: Job, hauls: [Haul], frictions: [Friction]) -> (List<Readin
   (readings, most)
 }
 
-fn expect_plain_readings(job: Job, hauls: [Haul], frictions: [Friction]) {
-  (expected, crush) = plain_measure(job, hauls, frictions) else {
+fn expect_same_readings(job: Job, hauls: [Haul], frictions: [Friction]) {
+  (expected, crush) = measure_one_by_one(job, hauls, frictions) else {
     expect measure(job, hauls, frictions) fails OverLimit { .. }
     return
   }
@@ -56,7 +56,7 @@ fn any_brake(edit rng: random.Rng, job: Job) -> F64 {
   if rng.chance(0.5) { 0.0 } else { job.cable.weight * samples.between(edit rng, 0.0, 40.0) }
 }
 
-test "every reading is just what the plain version gives" (
+test "every reading is just what following one pull at one friction gives" (
   seed: u32,
   direction: Direction,
   is_strong: Bool,
@@ -76,7 +76,7 @@ test "every reading is just what the plain version gives" (
 
   count = 1 + rng.below(width)
   frictions = List<Friction>.filled_by(count, _ => samples.between(edit rng, 0.05, 0.8))
-  expect_plain_readings(job, hauls, frictions.sorted())
+  expect_same_readings(job, hauls, frictions.sorted())
 }
 
 test "so is every reading where the arithmetic is hard" (seed: u32, direction: Direction) {
@@ -88,7 +88,7 @@ test "so is every reading where the arithmetic is hard" (seed: u32, direction: D
   frictions = List<Friction>.filled_by(3, _ => samples.spread(edit rng, 0.001, 3.5)).sorted()
   job = Job { units: :us, cable, frictions, route: samples.route(edit rng, shapes) }
   pull = Pull { start: 0, end: job.route.size(), direction }
-  expect_plain_readings(job, [Haul { pull, brake: any_brake(edit rng, job) }], job.frictions)
+  expect_same_readings(job, [Haul { pull, brake: any_brake(edit rng, job) }], job.frictions)
 }
 
 test "of bends that are equally stressed, the first is named" {
@@ -100,5 +100,5 @@ test "of bends that are equally stressed, the first is named" {
 
   direction = each(Direction.all)
   pulls: List<Pull> = [Pull { start: 0, end: 3, direction }, Pull { start: 3, end: 6, direction }]
-  expect_plain_readings(job, pulls.map(pull => Haul { pull }), job.frictions)
+  expect_same_readings(job, pulls.map(pull => Haul { pull }), job.frictions)
 }

@@ -7,29 +7,29 @@
 // Words have one space between them, a name is ASCII, and a number has at most 7 bytes. One pass
 // finds the words, and vectors then turn them into numbers and check those.
 import masks
-import ./route { Bundle, Route, bundle_size }
+import ./route { CodedStretches, Route, stretches_at_once }
 
 const longest_name = 31
 const margin = 160  // No stretch and the loads at its end take more bytes than this.
 
 // How far a scan has come, and the slope of its latest run.
-pub data Progress { at: Size, lines: Int, slope: Int }
+pub data Bookmark { at: Size, lines: Int, slope: Int }
 
 // A word's bytes are at the top, less '0', so that it reads as a number with leading zeros.
-type Words = [u64; bundle_size]
-type Numbers = [u32; bundle_size]
+type Words = [u64; stretches_at_once]
+type Numbers = [u32; stretches_at_once]
 
 // Adds stretches to the route until it meets one that isn't tidy, or isn't valid.
-pub simd fn scan(bytes: [u8], from: Progress, edit route: Route) -> Progress {
-  var done = from, names = [u8(0); bundle_size * (longest_name + 1)]
-  var boxes: Words = [0; bundle_size], winches: Words = [0; bundle_size]
-  var angles: Words = [0; bundle_size], radii: Words = [0; bundle_size]
-  var lengths: Words = [0; bundle_size], slopes: Words = [0; bundle_size]
-  var signs = [i32(0); bundle_size], name_sizes: Numbers = [0; bundle_size]
-  var name_ends: Numbers = [0; bundle_size], ends = [Size(0); bundle_size]
+pub simd fn scan(bytes: [u8], from: Bookmark, edit route: Route) -> Bookmark {
+  var done = from, names = [u8(0); stretches_at_once * (longest_name + 1)]
+  var boxes: Words = [0; stretches_at_once], winches: Words = [0; stretches_at_once]
+  var angles: Words = [0; stretches_at_once], radii: Words = [0; stretches_at_once]
+  var lengths: Words = [0; stretches_at_once], slopes: Words = [0; stretches_at_once]
+  var signs = [i32(0); stretches_at_once], name_sizes: Numbers = [0; stretches_at_once]
+  var name_ends: Numbers = [0; stretches_at_once], ends = [Size(0); stretches_at_once]
   loop {
     var count = 0, start = done.at, name_end: u32 = 0
-    while count < bundle_size and start + margin <= bytes.size {
+    while count < stretches_at_once and start + margin <= bytes.size {
       var line = Line { text: bytes[start..start + margin] }, name_size = 0
       if line.has("place ") {
         name_size = masks.bitmask_x32(k => line.text[6 + k] -% '$' > '~' - '$').trailing_zeros()
@@ -75,10 +75,10 @@ pub simd fn scan(bytes: [u8], from: Progress, edit route: Route) -> Progress {
 
     if count == 0 { return done }
     var refused: u16 = 0
-    var bundle = Bundle {
+    var coded = CodedStretches {
       angles: numbers(angles, 3, edit refused),
       radii: numbers(radii, 3, edit refused),
-      slopes: [0; bundle_size],
+      slopes: [0; stretches_at_once],
       lengths: numbers(lengths, 3, edit refused),
       name_ends,
       boxes: numbers(boxes, 2, edit refused),
@@ -86,36 +86,36 @@ pub simd fn scan(bytes: [u8], from: Progress, edit route: Route) -> Progress {
     }
 
     steepness = numbers(slopes, 3, edit refused)
-    var entries = [i32(done.slope); bundle_size]
-    for k in 0..bundle_size {
-      bundle.slopes[k] = i32.wrap(steepness[k]) *% signs[k]
-      bundle.boxes[k] +%= u32(name_sizes[k] > 0)
-      bundle.winches[k] +%= u32(name_sizes[k] > 0)
+    var entries = [i32(done.slope); stretches_at_once]
+    for k in 0..stretches_at_once {
+      coded.slopes[k] = i32.wrap(steepness[k]) *% signs[k]
+      coded.boxes[k] +%= u32(name_sizes[k] > 0)
+      coded.winches[k] +%= u32(name_sizes[k] > 0)
     }
 
-    for k in 0..bundle_size {
-      entries[k] = if k == 0 { entries[k] } else { bundle.slopes[(k + 15) % 16] }
+    for k in 0..stretches_at_once {
+      entries[k] = if k == 0 { entries[k] } else { coded.slopes[(k + 15) % 16] }
     }
 
     refused |= masks.bitmask_x16(k => {
-      (angle, entry, exit) = (i32.wrap(bundle.angles[k]), entries[k], bundle.slopes[k])
+      (angle, entry, exit) = (i32.wrap(coded.angles[k]), entries[k], coded.slopes[k])
       is_in_range =
-        (bundle.angles[k] -% 1 < 180_000) & (steepness[k] <= 90_000) & (bundle.radii[k] > 0)
+        (coded.angles[k] -% 1 < 180_000) & (steepness[k] <= 90_000) & (coded.radii[k] > 0)
       can_join = (size_of(exit -% entry) <= angle) & (angle <= 180_000 -% size_of(exit +% entry))
       not (is_in_range & can_join)
     })
 
     taken = min(count, refused.trailing_zeros())
     if taken == 0 { return done }
-    route.push_bundle(bundle, taken, names[..Int(name_ends[taken - 1])])
+    route.push_coded_stretches(coded, taken, names[..Int(name_ends[taken - 1])])
     places = (u32(masks.bitmask_x16(k => name_sizes[k] > 0)) & ((u32(1) << taken) - 1)).count_ones()
-    done = Progress {
+    done = Bookmark {
       at: ends[taken - 1],
       lines: done.lines + 2 * taken + places,
-      slope: bundle.slopes[taken - 1],
+      slope: coded.slopes[taken - 1],
     }
 
-    if taken < bundle_size { return done }
+    if taken < stretches_at_once { return done }
   }
 }
 
@@ -145,8 +145,8 @@ inline fn Line.word(edit self) -> u64? {
 // Returns numbers in units of 10^-places, and sets a bit of `refused` for each word that isn't just
 // digits with up to that many decimals, or is too large.
 inline fn numbers(words: Words, places: Int, edit refused: u16) -> Numbers {
-  var values: Numbers = [0; bundle_size], faults: Numbers = [0; bundle_size]
-  for k in 0..bundle_size {
+  var values: Numbers = [0; stretches_at_once], faults: Numbers = [0; stretches_at_once]
+  for k in 0..stretches_at_once {
     // A point can only be in the back half. The digits before it move up to take its place.
     (front, back) = (u32.wrap(words[k]), u32.wrap(words[k] >> 32))
     has_one = (back & 0x00ff_0000) == u32('.' ^ '0') << 16
