@@ -22,14 +22,14 @@ pub fn strain(job: Job, direction: Direction, start: Size, passed: Size) -> F64?
   claim (result is not none) == bears_brake(sections, rig, 2 * start, passed)
   claim if result is some(share) { share < F64.infinity() }
 
-  route = Pull { start: 0, end: job.route.size(), direction }
+  whole = Pull.whole(job, direction)
   (slickest, roughest) = job.friction_range()
   prove identical(slickest, rig.slickest) and identical(roughest, rig.roughest)
   var held = 0.0, most = job.cable.back_tension / job.cable.max_tension
   for at in reverse 2 * start..passed {
     invariant held_back(sections, rig, at, passed).is_clear_at(held) and most < F64.infinity()
 
-    shape = route.shape(job, at)
+    shape = whole.shape(job, at)
     if has_no_length(shape) { continue }
     peak = hold_back(shape, job.cable, slickest, edit held)
     share = share_of(peak, shape, job.cable) else {
@@ -46,7 +46,7 @@ pub fn strain(job: Job, direction: Direction, start: Size, passed: Size) -> F64?
     invariant pulled_on(sections, rig, 2 * start, at, feed).is_clear_at(pulled)
     invariant most < F64.infinity()
 
-    shape = route.shape(job, at)
+    shape = whole.shape(job, at)
     if has_no_length(shape) { continue }
     peak = pull_through(shape, job.cable, roughest, edit pulled)
     share = share_of(peak, shape, job.cable) else {

@@ -31,7 +31,7 @@ test "a pull's strain is the plain version's, to 0.1%" (seed: u32, direction: Di
   job = samples.job(edit rng, 4)
   start = rng.below(job.route.size())
   passed = 2 * start + 2 + rng.below(2 * (job.route.size() - start) - 1)
-  shapes = Pull { start: 0, end: job.route.size(), direction }.shapes(job)[2 * start..passed]
+  shapes = Pull.whole(job, direction).shapes(job)[2 * start..passed]
   load = plain.braked_load(shapes, job.cable, job.frictions)
   expect if strain(job, direction, start, passed) is some(share) {
     (share - load).abs() <= 0.001
@@ -48,7 +48,7 @@ test "so is its strain with a step, unless it's within 0.1% of needing another m
   job = samples.stepped_job(edit rng, 2)
   start = rng.below(job.route.size())
   passed = 2 * start + 2 + rng.below(2 * (job.route.size() - start) - 1)
-  shapes = Pull { start: 0, end: job.route.size(), direction }.shapes(job)[2 * start..passed]
+  shapes = Pull.whole(job, direction).shapes(job)[2 * start..passed]
   loads = [0.999, 1.001].map(leeway => plain.braked_load(shapes, job.cable, job.frictions, leeway))
   expect if strain(job, direction, start, passed) is some(share) {
     loads[0] - 0.001 <= share <= loads[1] + 0.001

@@ -229,33 +229,33 @@ pub fn Lanes.march_section(edit self, job: Job, section: Int, direction: Directi
     @carries(setup, next, (old self).cents(setup)) and (result or not next.is_alive)
   }
 
-  proof unfold course(job, Pull { start: 0, end: job.route.size(), direction })
+  proof unfold course(job, Pull.whole(job, direction))
   if section % 2 == 0 and job.route.angles[section / 2] == 0 { return true }
   @march(job.route.shape(section).facing(direction))
 }
 
 // Marches a single pull, a stretch at a time.
-pub type Probe { lanes: Lanes, route: Pull, start: Size, passed: Size }
+pub type Probe { lanes: Lanes, whole: Pull, start: Size, passed: Size }
 
 // The pull starts after `passed` stretches.
 pub fn Probe.new(job: Job, direction: Direction, passed: Size) -> Probe {
   (slickest, roughest) = job.friction_range()
   var lanes = Lanes(job.cable, [slickest, roughest])
   lanes.add(Rank { cost: 0, boxes: 0, strain: 0.0 })
-  Probe { lanes, route: Pull { start: 0, end: job.route.size(), direction }, start: passed, passed }
+  Probe { lanes, whole: Pull.whole(job, direction), start: passed, passed }
 }
 
 // Returns the pull's strain after one more stretch, or none if it fails there or the route has
 // ended.
 pub fn Probe.advance(edit self, job: Job) -> F64? {
-  if @passed == @route.end { return none }
+  if @passed == @whole.end { return none }
   for passed in 2 * @passed..2 * @passed + 2 {
-    if not @lanes.march_section(job, @route.section(passed), @route.direction) { return none }
+    if not @lanes.march_section(job, @whole.section(passed), @whole.direction) { return none }
   }
 
   @passed += 1
   if @lanes.can_run_away(0) {
-    @lanes.add_strain(0, try brake.strain(job, @route.direction, @start, 2 * @passed))
+    @lanes.add_strain(0, try brake.strain(job, @whole.direction, @start, 2 * @passed))
   }
 
   @lanes.strains[0][0]

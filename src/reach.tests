@@ -14,10 +14,10 @@ fn one_setup(job: Job) -> Lanes {
 
 // Takes it through the stretch after `passed` others, and returns its strain with no brake.
 fn march_stretch(edit lanes: Lanes, job: Job, direction: Direction, passed: Size) -> F64? {
-  route = setup.Pull { start: 0, end: job.route.size(), direction }
-  if passed == route.end { return none }
+  whole = setup.Pull.whole(job, direction)
+  if passed == whole.end { return none }
   for at in 2 * passed..2 * passed + 2 {
-    _ = lanes.march_section(job, route.section(at), direction)
+    _ = lanes.march_section(job, whole.section(at), direction)
   }
 
   (try lanes.leader()).1.strain

@@ -193,12 +193,8 @@ fn add_pull(edit out: List<u8>, edit tables: Tables, job: Job, sheet: Sheet, don
 
 fn ways(job: Job, plan: Plan) -> Text {
   "Each way\n"
-    + "  {span(job, whole(job, :forward))}: {verdict(job, plan.forward)}\n"
-    + "  {span(job, whole(job, :backward))}: {verdict(job, plan.backward)}\n"
-}
-
-fn whole(job: Job, direction: Direction) -> Pull {
-  Pull { start: 0, end: job.route.size(), direction }
+    + "  {span(job, Pull.whole(job, :forward))}: {verdict(job, plan.forward)}\n"
+    + "  {span(job, Pull.whole(job, :backward))}: {verdict(job, plan.backward)}\n"
 }
 
 fn name(job: Job, joint: Int) -> Str { job.route.name(joint).utf8() else panic("a name is UTF-8") }
@@ -229,10 +225,10 @@ fn describe(job: Job, section: Int) -> Text {
 }
 
 fn headline(job: Job, sheet: Sheet) -> Text {
-  route = whole(job, sheet.direction)
-  "Feed the cable in at {name(job, route.feed_joint())}, "
-    + "and pull it toward {name(job, route.winch_joint())}.\n"
-    + "{length(job, 0, route.sections())}, {sheet.pulls.size.with_noun("pull", "pulls")}, "
+  whole = Pull.whole(job, sheet.direction)
+  "Feed the cable in at {name(job, whole.feed_joint())}, "
+    + "and pull it toward {name(job, whole.winch_joint())}.\n"
+    + "{length(job, 0, whole.sections())}, {sheet.pulls.size.with_noun("pull", "pulls")}, "
     + "{price_tag(sheet.pulls.size - 1, sheet.cost)}\n"
 }
 
@@ -249,10 +245,10 @@ fn cable_block(job: Job) -> Text {
 
 fn most_stressed_bend(job: Job, sheet: Sheet) -> Text {
   crush = sheet.most_stressed_bend() else return "Most stressed bend\n  none: there are no bends\n"
-  route = whole(job, sheet.direction)
+  whole = Pull.whole(job, sheet.direction)
   approach = match sheet.direction {
     :forward => length(job, 0, 2 * crush.stretch)
-    :backward => length(job, 2 * crush.stretch + 1, route.sections())
+    :backward => length(job, 2 * crush.stretch + 1, whole.sections())
   }
 
   // The crush is the whole bundle's, as are the friction and the limit that go with it.
@@ -261,7 +257,7 @@ fn most_stressed_bend(job: Job, sheet: Sheet) -> Text {
     else panic("the sheet has only the job's frictions")
   "Most stressed bend\n"
     + "  {describe(job, 2 * crush.stretch)}, "
-    + "{approach} from {name(job, route.feed_joint())}\n"
+    + "{approach} from {name(job, whole.feed_joint())}\n"
     + "  {force(job, share * crush.sidewall)}/{job.units.length} "
     + "at friction {job.supplied_friction(at)}, "
     + "{percent(crush.sidewall, job.cable.max_sidewall)} of the crushing limit\n"

@@ -66,40 +66,40 @@ pub fn cheapest(job: Job, direction: Direction, refused: [Pull] = []) -> Outcome
     is_an_option(job, setup, refused) and cents_of(job, setup) == rank.cost.units
   }
 
-  route = Pull { start: 0, end: job.route.size(), direction }
-  ends = route.kit(job) catch e { return :no_access(e) }
+  whole = Pull.whole(job, direction)
+  ends = whole.kit(job) catch e { return :no_access(e) }
 
   price = ends.feed.price + ends.winch.price
-  if not refused.is_empty() { return by_marching(job, route, price, refused) }
-  by_scouting(job, route, price) catch NotWorthIt(_) { by_marching(job, route, price) }
+  if not refused.is_empty() { return by_marching(job, whole, price, refused) }
+  by_scouting(job, whole, price) catch NotWorthIt(_) { by_marching(job, whole, price) }
 }
 
-fn by_scouting(job: Job, route: Pull, ends: Money) -> Outcome {
-  spec board = Board { job, direction: route.direction, refused: [] }
+fn by_scouting(job: Job, whole: Pull, ends: Money) -> Outcome {
+  spec board = Board { job, direction: whole.direction, refused: [] }
   claim if succeeds
-      and starts_right(job, route, ends)
-      and is_trusted(job, route.direction, result) {
+      and starts_right(job, whole, ends)
+      and is_trusted(job, whole.direction, result) {
     board.is_least(result.cents())
   }
 
-  claim if succeeds { result.goes(route.direction) }
+  claim if succeeds { result.goes(whole.direction) }
 
-  direction = route.direction
+  direction = whole.direction
   match take relay.run(job, direction, reach.find(job, direction), ends) {
     :arrives(boxes, rank) => :passes(Setup { direction, boxes }, rank)
     // No sheet checks a refusal, so the scouts' word for it is only taken where marching is slow.
-    :stuck(stretch) if stretch < long_route => by_marching(job, route, ends)
+    :stuck(stretch) if stretch < long_route => by_marching(job, whole, ends)
     :stuck(stretch) => {
-      :stuck(first_obstacle(job, route, starts_behind(job, route, stretch), 2 * stretch + 1))
+      :stuck(first_obstacle(job, whole, starts_behind(job, whole, stretch), 2 * stretch + 1))
     }
   }
 }
 
 // Returns the positions up to this one at which a pull can start, and be within reach of it.
-fn starts_behind(job: Job, route: Pull, stretch: Size) -> List<Size> {
+fn starts_behind(job: Job, whole: Pull, stretch: Size) -> List<Size> {
   var starts = List<Size>()
   for start in max(stretch - longest, 0)..=stretch {
-    joint = (route.section(2 * start) + 1) / 2
+    joint = (whole.section(2 * start) + 1) / 2
     if start == 0 or price_of_stop(job, joint) is not none { starts.push(start) }
   }
 
@@ -108,48 +108,48 @@ fn starts_behind(job: Job, route: Pull, stretch: Size) -> List<Size> {
 
 // Returns the first section that the cable's head can't pass. The cable gets to each of the
 // `starts`, which are in rising order, and never gets through more than `most` sections.
-fn first_obstacle(job: Job, route: Pull, starts: [Size], most: Size) -> Int {
+fn first_obstacle(job: Job, whole: Pull, starts: [Size], most: Size) -> Int {
   var best: Size = 0
   for start in reverse starts {
     best = max(best, 2 * start)
-    if best < most and brake.strain(job, route.direction, start, best + 1) is not none {
+    if best < most and brake.strain(job, whole.direction, start, best + 1) is not none {
       best = brake.furthest(
         best + 1,
         most,
-        passed => brake.strain(job, route.direction, start, passed) is not none,
+        passed => brake.strain(job, whole.direction, start, passed) is not none,
       )
     }
   }
 
-  route.section(best)
+  whole.section(best)
 }
 
-fn by_marching(job: Job, route: Pull, ends: Money, refused: [Pull] = []) -> Outcome {
-  spec board = Board { job, direction: route.direction, refused }
-  claim if starts_right(job, route, ends) { board.is_least(result.cents()) }
-  claim result.goes(route.direction)
+fn by_marching(job: Job, whole: Pull, ends: Money, refused: [Pull] = []) -> Outcome {
+  spec board = Board { job, direction: whole.direction, refused }
+  claim if starts_right(job, whole, ends) { board.is_least(result.cents()) }
+  claim result.goes(whole.direction)
 
-  direction = route.direction
+  direction = whole.direction
   var lanes = Lanes(job.cable, job.frictions), candidates = List<Candidate>()
-  candidates.push(Candidate { joint: route.feed_joint(), start: 0, parent: 0 })
+  candidates.push(Candidate { joint: whole.feed_joint(), start: 0, parent: 0 })
   lanes.add(Rank { cost: ends, boxes: 0, strain: 0.0 })
 
   var oldest: Size = 0  // The setups before this one didn't get to the latest box.
   spec var numbers: [Int] = [0]
-  for passed in 0..route.sections() {
+  for passed in 0..whole.sections() {
     invariant lanes.count == candidates.size and identical(lanes.rig(), rig_of(job))
     invariant numbers.size == max((passed + 1) / 2, 1)
-    invariant if starts_right(job, route, ends) {
+    invariant if starts_right(job, whole, ends) {
       has_setups(board, lanes, candidates, numbers, passed)
     }
 
-    section = route.section(passed)
+    section = whole.section(passed)
     if passed > 0 and passed % 2 == 0 {
       joint = (section + 1) / 2
       spec var number = -1
       if price_of_stop(job, joint) is some(price) {
         best = braked_leader(job, edit lanes, candidates, direction, passed / 2, refused)
-        proof if starts_right(job, route, ends) {
+        proof if starts_right(job, whole, ends) {
           leader_is_floor(board, lanes, candidates, numbers, best)
         }
 
@@ -162,7 +162,7 @@ fn by_marching(job: Job, route: Pull, ends: Money, refused: [Pull] = []) -> Outc
       }
 
       spec numbers = numbers + [number]
-      prove if starts_right(job, route, ends) {
+      prove if starts_right(job, whole, ends) {
         has_setups(board, lanes, candidates, numbers, passed)
       } by {
         prove has_setup(board, lanes, candidates, passed / 2, number, passed)
@@ -171,15 +171,15 @@ fn by_marching(job: Job, route: Pull, ends: Money, refused: [Pull] = []) -> Outc
 
     spec behind = lanes
     is_any_left = lanes.march_section(job, section, direction)
-    proof if starts_right(job, route, ends) {
+    proof if starts_right(job, whole, ends) {
       setups_march(board, behind, lanes, candidates, numbers, passed, is_any_left)
     }
 
-    if not is_any_left { return stuck(job, route, candidates[oldest..], passed) }
+    if not is_any_left { return stuck(job, whole, candidates[oldest..], passed) }
   }
 
   best = braked_leader(job, edit lanes, candidates, direction, job.route.size(), refused)
-  proof if starts_right(job, route, ends) {
+  proof if starts_right(job, whole, ends) {
     leader_is_floor(board, lanes, candidates, numbers, best)
     if best is some((_, rank)) {
       floor_is_least(board, rank.cost.units)
@@ -188,14 +188,14 @@ fn by_marching(job: Job, route: Pull, ends: Money, refused: [Pull] = []) -> Outc
     }
   }
 
-  (winner, rank) = best else return stuck(job, route, candidates[oldest..], route.sections() - 1)
+  (winner, rank) = best else return stuck(job, whole, candidates[oldest..], whole.sections() - 1)
   :passes(Setup { direction, boxes: boxes_of(candidates, winner).sorted() }, rank)
 }
 
-fn stuck(job: Job, route: Pull, candidates: [Candidate], most: Size) -> Outcome {
+fn stuck(job: Job, whole: Pull, candidates: [Candidate], most: Size) -> Outcome {
   claim result is :stuck(_)
 
-  :stuck(first_obstacle(job, route, candidates.map(candidate => candidate.start), most))
+  :stuck(first_obstacle(job, whole, candidates.map(candidate => candidate.start), most))
 }
 
 pub fn price_of_stop(job: Job, joint: Int) -> Money? {

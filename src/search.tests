@@ -9,7 +9,7 @@ import ./sheet
 import ./sweep
 
 // Each foot of level run adds 1 lbf, so a pull has to be under 100 ft.
-fn route(lines: Str) -> Job {
+fn small_job(lines: Str) -> Job {
   samples.job_from("weight 2;max-tension 100;max-sidewall 100;friction 0.5;{lines}")
 }
 
@@ -19,7 +19,7 @@ fn boxes_in(job: Job, direction: Direction = :forward) -> List<Int>? {
 }
 
 test "two cheap boxes beat one dear one" {
-  job = route(
+  job = small_job(
     "place A reel 0;run 40;place B box 1 winch 1;run 50;place C box 5 winch 0;run 40;"
       + "place D box 1 winch 1;run 50;place E winch 0"
   )
@@ -28,11 +28,12 @@ test "two cheap boxes beat one dear one" {
 }
 
 test "a free box isn't used if it isn't needed" {
-  expect boxes_in(route("place A reel 0;run 40;place B box 0 winch 0;run 50;place C winch 0")) == []
+  expect boxes_in(small_job("place A reel 0;run 40;place B box 0 winch 0;run 50;place C winch 0"))
+    == []
 }
 
 test "of boxes that cost the same, the one that strains the cable least is chosen" {
-  job = route(
+  job = small_job(
     "place A reel 0 winch 0;run 40;place B box 1 winch 0;run 20;place C box 1 winch 0;run 20;"
       + "place D box 1 winch 0;run 40;place E reel 0 winch 0"
   )
@@ -41,7 +42,7 @@ test "of boxes that cost the same, the one that strains the cable least is chose
 }
 
 test "that's so even if the strain comes from braking" {
-  job = route(
+  job = small_job(
     "place A reel 0;run 12 slope -90;place B box 1 winch 0;run 12 slope -90;"
       + "place C box 1 winch 0;run 36 slope -90;place D winch 0"
   )
@@ -79,7 +80,7 @@ test "the section that's named is the first that the head can't pass with the br
 }
 
 test "a pull that the sheet has refused isn't used, though a longer one from its feed may be" {
-  job = route(
+  job = small_job(
     "place A reel 0 winch 0;run 40;place B box 1 winch 0;run 20;place C box 2 winch 0;run 60;"
       + "place D reel 0 winch 0"
   )
@@ -91,23 +92,23 @@ test "a pull that the sheet has refused isn't used, though a longer one from its
 }
 
 test "a box is no use where the winch can't stand" {
-  job = route("place A reel 0 winch 0;run 60;place B box 1;run 60;place C reel 0 winch 0")
+  job = small_job("place A reel 0 winch 0;run 60;place B box 1;run 60;place C reel 0 winch 0")
   expect cheapest(job, :forward) == :stuck(3) and cheapest(job, :backward) == :stuck(1)
 }
 
 test "a direction needs the reel at one end and the winch at the other" {
-  job = route("place A reel 0;run 60;place B reel 0 winch 0")
+  job = small_job("place A reel 0;run 60;place B reel 0 winch 0")
   expect cheapest(job, :backward) == :no_access(NotAllowed { equipment: :winch, joint: 0 })
 }
 
 test "a pull that just reaches a limit doesn't pass, whether it's pulled or it hangs" {
   run = each("run 100", "run 50 slope 90", "run 50 slope -90")
-  expect cheapest(route("place A reel 0;{run};place B winch 0"), :forward) == :stuck(1)
+  expect cheapest(small_job("place A reel 0;{run};place B winch 0"), :forward) == :stuck(1)
 }
 
 test "a route may have far more places than could be tried one set at a time" {
   middle = List.filled_by(299, n => "run 3;place P{n} box 1 winch 0;").join("")
-  job = route("place A reel 0;{middle}run 3;place B winch 0")
+  job = small_job("place A reel 0;{middle}run 3;place B winch 0")
   expect boxes_in(job) == List.filled_by(9, n => 30 * (n + 1))
 }
 
@@ -205,7 +206,7 @@ test "a pull passes two millionths under a limit, and not half a millionth under
   }
 
   if has_step { loose = samples.stepped(edit rng, loose) }
-  pull = Pull { start: 0, end: loose.route.size(), direction }
+  pull = Pull.whole(loose, direction)
   (factor, passes) = each((1.000_002, true), (1.000_000_5, false))
   job = near_a_limit(loose, pull, is_crushing, factor) else return
   expect (reach.find(job, direction).stretches[0] == job.route.size()) == passes
@@ -329,7 +330,7 @@ fn expect_slow_outcome(job: Job, direction: Direction) {
   expected = slow_search(job, direction)
   expect cheapest(job, direction) == expected
 
-  whole = Pull { start: 0, end: job.route.size(), direction }
+  whole = Pull.whole(job, direction)
   ends = whole.kit(job) catch _ { return }
   expect by_marching(job, whole, ends.feed.price + ends.winch.price) == expected
 }
@@ -358,7 +359,7 @@ test "and on either, with a brake that goes in steps" (seed: u32, direction: Dir
 test "the search and the sheet agree on whether a back tension that's only just enough holds" {
   (first, second) = (each(101..110), each(201..210))
   back_tension = F64(first + second) / 5.0 / each(1.0, 1.000_000_001)
-  job = route(
+  job = small_job(
     "back-tension {back_tension};place A reel 0;run {F64(first) / 10.0} slope -90;"
       + "run {F64(second) / 10.0} slope -90;place B winch 0"
   )
@@ -370,7 +371,7 @@ test "the search and the sheet agree on whether a back tension that's only just 
   }
 
   expect (cheapest(stepped, :forward) is :passes(_, _)) == is_approved
-  whole = Pull { start: 0, end: 2, direction: :forward }
+  whole = Pull.whole(stepped, :forward)
   expect (by_marching(stepped, whole, 0) is :passes(_, _)) == is_approved
 }
 
@@ -378,7 +379,7 @@ test "the scouts take on a long feeder, and find what marching finds" {
   set_time_limit(120s)
   var rng = random.new(1)
   job = samples.job_from(samples.feeder(edit rng, 9000, each(1, 700)))
-  whole = Pull { start: 0, end: job.route.size(), direction: each(Direction.all) }
+  whole = Pull.whole(job, each(Direction.all))
   expect by_scouting(job, whole, 0) == by_marching(job, whole, 0)
 }
 
@@ -398,7 +399,7 @@ test "far along a route, the scouts still name the section that nothing gets thr
   middle = List.filled_by(long_route, n => "run 30;place P{n} box 1 winch 0;").join("")
   (ending, section) =
     each(("run 60;bend 90 radius 0.1;run 1", 2), ("run 1;bend 9 radius 1;run 100", 3))
-  job = route("place A reel 0;{middle}{ending};place B winch 0")
+  job = small_job("place A reel 0;{middle}{ending};place B winch 0")
   expect cheapest(job, :forward) == :stuck(2 * long_route + section)
 }
 
@@ -415,7 +416,7 @@ test "and so they do where only the brake stops the cable" {
 }
 
 test "a back tension that's all but at the limit gets nowhere, even downhill" {
-  job = route("back-tension 99.99999;place A reel 0;run 10 slope -90;place B winch 0")
+  job = small_job("back-tension 99.99999;place A reel 0;run 10 slope -90;place B winch 0")
   expect cheapest(job, :forward) == :stuck(1) and slow_search(job, :forward) == :stuck(1)
 }
 

@@ -8,6 +8,11 @@ pub data Setup { direction: Direction, boxes: List<Int> }
 // A pull through the stretches `start..end`, which are numbered in the job file's order.
 pub data Pull { start: Size, end: Size, direction: Direction }
 
+// The whole route as one pull, which gives the order in which a cable meets its sections.
+pub inline fn Pull.whole(job: Job, direction: Direction) -> Pull {
+  Pull { start: 0, end: job.route.size(), direction }
+}
+
 pub fn Pull.feed_joint(self) -> Size {
   if @direction is :forward { @start } else { @end }
 }

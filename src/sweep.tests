@@ -87,7 +87,7 @@ test "so is every reading where the arithmetic is hard" (seed: u32, direction: D
   cable = Cable { weight, max_tension: 1e9, max_sidewall: 1e9, back_tension }
   frictions = List<Friction>.filled_by(3, _ => samples.spread(edit rng, 0.001, 3.5)).sorted()
   job = Job { units: :us, cable, frictions, route: samples.route(edit rng, shapes) }
-  pull = Pull { start: 0, end: job.route.size(), direction }
+  pull = Pull.whole(job, direction)
   expect_same_readings(job, [Haul { pull, brake: any_brake(edit rng, job) }], job.frictions)
 }
 

@@ -5,10 +5,10 @@ spec fn Outcome.goes(self, direction: Direction) -> Bool {
   self is not :no_access(_) and if self is :passes(setup, _) { setup.direction == direction }
 }
 
-spec fn starts_right(job: Job, route: Pull, ends: Money) -> Bool {
-  route.start == 0
-    and route.end == job.route.size()
-    and ends_cents(job, route.direction) == ends.units
+spec fn starts_right(job: Job, whole: Pull, ends: Money) -> Bool {
+  whole.start == 0
+    and whole.end == job.route.size()
+    and ends_cents(job, whole.direction) == ends.units
 }
 
 // `number` is that of the setup whose latest pull starts at this position, or -1 if there's none.
