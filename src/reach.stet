@@ -77,6 +77,11 @@ pub fn find(job: Job, direction: Direction) -> Reaches {
 data Doubts { near_a_limit: List<Size> = [], may_run_away: List<Size> = [] }
 
 // Marches exactly from each of these starts.
+//
+// It gives up if that would take many steps, since marching every setup side by side takes only one
+// for each stretch, and gives the same outcome. So the budget affects only speed. It's a step for
+// every other stretch, and 256 more so that even a short route can settle one pull of the
+// `longest`. Those sizes are by trial.
 fn settle(
   job: Job,
   direction: Direction,
@@ -215,6 +220,9 @@ data Scouts {
   reciprocal: F32,  // This is of the tension limit.
 }
 
+// Each of the scouts' figures that's a few millionths or less allows for rounding to single
+// precision, which is up to 6e-8 in each operation. Their sizes are by trial, as in
+// scout_table.stet.
 inline fn Scouts.new(job: Job) -> Scouts {
   cable = job.cable
   Scouts {

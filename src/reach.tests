@@ -5,7 +5,6 @@ import ./profile
 import ./samples
 import ./search { price_of_stop }
 import ./setup
-import ./scout_table
 
 fn one_setup(job: Job) -> Lanes {
   var lanes = Lanes(job.cable, job.frictions)

@@ -224,7 +224,13 @@ fn Relay.add_strain(edit self, job: Job, direction: Direction, leader: Int, firs
 // it's left to the march.
 fn strain_after(job: Job, edit probe: Probe) -> F64 { probe.advance(job) else fail NotWorthIt {} }
 
-// Most of the exact marching comes early, before any pull has come near a limit.
+// Counts the stretches `start..end` as marched exactly, and gives up if there have been too many.
+// Marching every setup side by side takes only one step for each stretch, and gives the same
+// outcome, so the budget affects only speed.
+//
+// Most of the exact marching comes early, before any pull has come near a limit. So the budget
+// starts at the route's size, up to 4,000, and grows by one for every four stretches passed. Those
+// sizes are by trial.
 fn Relay.spend(edit self, job: Job, start: Int, end: Int) {
   @probed += end - start
   if @probed > min(job.route.size(), 4000) + end / 4 { fail NotWorthIt {} }
