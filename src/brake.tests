@@ -1,19 +1,13 @@
 import random
 import ./plain
-import ./samples
-
-// At the lower friction, the cable needs a brake of 30.9 lbf. At the higher, that becomes 56.5.
-fn hillside(max_tension: Int, frictions: Str) -> Job {
-  samples.job_from(
-    "weight 2;max-tension {max_tension};max-sidewall 500;back-tension 10;friction {frictions};"
-      + "place Top;run 100 slope -20;place Foot"
-  )
-}
+import ./samples { Hillside }
 
 test "a pull fails if its brake is too much at another friction, though it passes at each alone" {
-  expect strain(hillside(50, each("0.2", "0.5")), :forward, 0, 2) is not none
-  expect strain(hillside(50, "0.2 0.5"), :forward, 0, 2) is none
-  expect strain(hillside(100, "0.2 0.5"), :forward, 0, 2) is some(share)
+  hill = Hillside { max_tension: 50.0, back_tension: 10 }
+  expect strain(Hillside { ..hill, frictions: each("0.2", "0.5") }.job(), :forward, 0, 2)
+    is not none
+  expect strain(hill.job(), :forward, 0, 2) is none
+  expect strain(Hillside { ..hill, max_tension: 100.0 }.job(), :forward, 0, 2) is some(share)
     and (1000.0 * share).round() == 565.0
 }
 
@@ -21,7 +15,7 @@ test "a pull fails if its brake is too much at another friction, though it passe
 // higher.
 test "a pull's strain is that of its brake as it's rounded up, with one friction too" {
   (frictions, expected) = each(("0.2", 500.0), ("0.2 0.5", 756.0))
-  job = samples.with_step(hillside(100, frictions), 25)
+  job = samples.with_step(Hillside { max_tension: 100.0, back_tension: 10, frictions }.job(), 25)
   expect strain(job, :forward, 0, 2) is some(share) and (1000.0 * share).round() == expected
   expect strain(samples.with_step(job, 100), :forward, 0, 2) is none
 }

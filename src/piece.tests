@@ -89,7 +89,7 @@ test "the settings for several conductors aren't lost in the middle of a route" 
 fn pick(edit rng: Rng, choices: [Str]) -> Str { rng.choice(choices) else panic("there are some") }
 
 // Returns a valid job, with its lines in any order that's allowed and spaced in any way.
-fn any_job(edit rng: Rng) -> List<u8> {
+fn any_job_file(edit rng: Rng) -> List<u8> {
   if rng.chance(0.3) {
     return "units us;{samples.feeder(edit rng, 40, 700)}".replace(";", "\n").into_bytes()
   }
@@ -200,7 +200,7 @@ fn is_not_misread(input: [u8], size: Size, meant: Job) -> Bool {
 // These are all the other characters after which Unicode says that a new line starts.
 test "no line is lost, whichever line break comes before it" (seed: u32, size: u16) {
   var rng = random.new(seed)
-  input = any_job(edit rng)
+  input = any_job_file(edit rng)
   ends = List.filled_by(input.size, at => at).filter(at => input[at] == '\n')
   at = rng.choice(ends) else panic("a job has lines")
   ending = pick(edit rng, ["", " # a note"])
@@ -234,14 +234,14 @@ test "a place is refused just when its comment may be part of its name" {
 
 test "a job is the same wherever it's cut" (seed: u32, size: u8) {
   var rng = random.new(seed)
-  input = any_job(edit rng)
+  input = any_job_file(edit rng)
   _ = job_file.read(input)
   expect_same_reading(input, each(1 + Int(size), input.size))
 }
 
 test "and so is the mistake in a damaged one" (seed: u32, byte: u8) {
   var rng = random.new(seed)
-  var input = any_job(edit rng)
+  var input = any_job_file(edit rng)
   at = rng.below(input.size)
   match rng.below(4) {
     0 => input[at] = byte

@@ -1,5 +1,5 @@
 import random
-import ./job { Cable, Force, Friction, Place, Run, Units }
+import ./job { Cable, Force, Friction, Place, Run }
 import ./profile { follow }
 import ./route { Route }
 import ./samples
@@ -77,31 +77,22 @@ fn expect_slow_sheet(job: Job, bytes_a_page: Size) {
   expect pages.utf8_lossy() == slow_sheet(job, chosen)
 }
 
-fn scaled_job(edit rng: random.Rng) -> Job {
+// These try each width of column, in both units.
+fn job_to_print(edit rng: random.Rng) -> Job {
   bends = rng.below(6)
   sample = samples.job(edit rng, bends)
-
-  // Scaling every force tries each width of column.
-  scale = rng.choice([0.001, 0.1, 1.0, 30.0, 1000.0, 10_000.0]) else panic("it has 6")
-  cable = Cable {
-    weight: sample.cable.weight * scale,
-    max_tension: sample.cable.max_tension * scale * 3.0,
-    max_sidewall: sample.cable.max_sidewall * scale * 3.0,
-    back_tension: sample.cable.back_tension * scale,
-  }
-
+  job = samples.scaled(edit rng, sample, [0.001, 0.1, 1.0, 30.0, 1000.0, 10_000.0])
   frictions = List<Friction>.filled_by(1 + rng.below(20), _ => match rng.below(3) {
     0 => samples.between(edit rng, 0.001, 0.002)
     else => F64(1 + rng.below(50)) / 100.0
   })
 
-  units = if rng.chance(0.5) { Units.us } else { :metric }
-  Job { ..sample, units, cable, frictions: frictions.sorted() }
+  Job { ..job, units: if rng.chance(0.5) { :us } else { :metric }, frictions: frictions.sorted() }
 }
 
 test "the pages add up to the sheet that's built a cell at a time" (seed: u32, bytes_a_page: u16) {
   var rng = random.new(seed)
-  expect_slow_sheet(scaled_job(edit rng), bytes_a_page)
+  expect_slow_sheet(job_to_print(edit rng), bytes_a_page)
 }
 
 // This reads the figures off the sheet, as the crew does.
@@ -109,7 +100,7 @@ test "with a step they do too, and the dial has every figure to hold the cable b
   seed: u32,
 ) {
   var rng = random.new(seed)
-  sample = scaled_job(edit rng)
+  sample = job_to_print(edit rng)
   job = samples.stepped(edit rng, sample)
   expect_slow_sheet(job, page_size)
 

@@ -83,6 +83,24 @@ pub fn cable(edit rng: Rng) -> Cable {
 // Reads a job in US units, from lines that have `;` between them.
 pub fn job_from(lines: Str) -> Job { job_file.read("units us;{lines}".replace(";", "\n")) }
 
+// A cable that's lowered down a slope of 20 degrees from Top. Each foot of that takes 0.31 lbf to
+// hold at friction 0.2, and at 0.5 such a brake comes to 0.56 at the foot. So the whole 100 ft,
+// which is on line 8, needs a brake of 30.9 lbf, and that comes to 56.5.
+pub data Hillside {
+  max_tension: F64,
+  back_tension: Int = 0,
+  frictions: Text = "0.2 0.5",
+  route: Text = "run 100 slope -20;place Foot winch 5",
+}
+
+pub fn Hillside.file(self) -> Text {
+  lines = "units us;weight 2;max-tension {@max_tension};max-sidewall 500;"
+    + "back-tension {@back_tension};friction {@frictions};place Top reel 10;{@route}"
+  lines.replace(";", "\n")
+}
+
+pub fn Hillside.job(self) -> Job { job_file.read(@file()) }
+
 pub fn frictions(edit rng: Rng) -> List<Friction> {
   var all = List<Friction>()
   for _ in 0..=rng.below(3) { all.push(between(edit rng, 0.05, 0.8)) }
@@ -171,6 +189,21 @@ pub fn job(edit rng: Rng, bends: Int) -> Job {
     cable: cable(edit rng),
     frictions: frictions(edit rng),
     route: route(edit rng, all),
+  }
+}
+
+// Returns the job with all of its forces multiplied by one of these, and limits that are three
+// times as generous, so that more of its pulls get readings.
+pub fn scaled(edit rng: Rng, sample: Job, scales: [F64]) -> Job {
+  scale = rng.choice(scales) else panic("there's a scale")
+  Job {
+    ..sample,
+    cable: Cable {
+      weight: sample.cable.weight * scale,
+      max_tension: sample.cable.max_tension * scale * 3.0,
+      max_sidewall: sample.cable.max_sidewall * scale * 3.0,
+      back_tension: sample.cable.back_tension * scale,
+    },
   }
 }
 

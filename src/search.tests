@@ -3,7 +3,7 @@ import ./forces { Arc, run_gain }
 import ./job { Cable, Friction, Measure, Shape }
 import ./plain
 import ./profile { follow }
-import ./samples
+import ./samples { Hillside }
 import ./setup { Haul }
 import ./sheet
 import ./sweep
@@ -52,20 +52,15 @@ test "that's so even if the strain comes from braking" {
     and (100.0 * rank.strain).round() == 72.0
 }
 
-// At friction 0.2, each foot of this slope takes 0.31 lbf to hold. At 0.5, that's 0.56 at the foot.
-fn hillside(lines: Str) -> Job {
-  samples.job_from(
-    "weight 2;max-tension 50;max-sidewall 50;friction 0.2 0.5;place A reel 0;{lines}"
-  )
-}
-
 test "a box is added if the brake for one friction is too much at another" {
-  job = hillside("run 50 slope -20;place B box 1 winch 0;run 50 slope -20;place C winch 0")
+  route = "run 50 slope -20;place B box 1 winch 0;run 50 slope -20;place C winch 0"
+  job = Hillside { max_tension: 50.0, route }.job()
   expect boxes_in(job) == [1]
 }
 
 test "so is one if the brake is too much once it's rounded up" {
-  job = hillside("run 35 slope -20;place B box 1 winch 0;run 35 slope -20;place C winch 0")
+  route = "run 35 slope -20;place B box 1 winch 0;run 35 slope -20;place C winch 0"
+  job = Hillside { max_tension: 50.0, route }.job()
   expect boxes_in(job) == [] and boxes_in(samples.with_step(job, 2)) == []
   expect boxes_in(samples.with_step(job, 20)) == [1]
   expect cheapest(samples.with_step(job, 50), :forward) == :stuck(1)
@@ -73,9 +68,9 @@ test "so is one if the brake is too much once it's rounded up" {
 
 test "the section that's named is the first that the head can't pass with the brake that it needs" {
   runs = "run 80 slope -20;run 10 slope -20;run 10 slope -20;"
-  job = hillside(
-    "{runs}{each("", "run 900 slope -20;", "place B box 0 winch 0;run 0 slope -20;")}place C winch 0"
-  )
+  beyond = each("", "run 900 slope -20;", "place B box 0 winch 0;run 0 slope -20;")
+  route = "{runs}{beyond}place C winch 0"
+  job = Hillside { max_tension: 50.0, route }.job()
   expect cheapest(job, :forward) == :stuck(3)
 }
 
@@ -411,7 +406,8 @@ test "and so they do where only the brake stops the cable" {
     ("run 80 slope -20;bend 1 radius 9;run 10 slope -21", 3),
   )
 
-  job = hillside("{middle}{ending};place B winch 0")
+  route = "{middle}{ending};place B winch 0"
+  job = Hillside { max_tension: 50.0, route }.job()
   expect cheapest(job, :forward) == :stuck(2 * long_route + section)
 }
 

@@ -1,5 +1,5 @@
 import random
-import ./samples
+import ./samples { Hillside }
 import ./setup { NotAllowed }
 import ./progress { OverLimit }
 
@@ -51,28 +51,20 @@ test "a cable that can't bear its own weight is refused, though the winch would 
   expect approve(shaft, forward()) fails OverLimit { pull: Pull { start: 0, end: 1, .. } }
 }
 
-// The cable needs a brake of 30.9 lbf at friction 0.2, and that comes to 56.5 at 0.5.
-fn hillside(max_tension: F64, frictions: Str) -> Job {
-  samples.job_from(
-    "weight 2;max-tension {max_tension};max-sidewall 1;friction {frictions};"
-      + "place Top reel 0;run 100 slope -20;place Foot winch 0"
-  )
-}
-
 test "one friction's brake has to be safe at the others, even if they're swept apart" {
   between = List.filled_by(each(0, 14, 15, 40), n => "0.{300 + n}").join(" ")
-  expect approve(hillside(56.5, "0.2 {between} 0.5"), forward()) succeeds
-  expect approve(hillside(56.4, "0.2 {between} 0.5"), forward()) fails OverLimit { .. }
+  frictions = "0.2 {between} 0.5"
+  expect approve(Hillside { max_tension: 56.5, frictions }.job(), forward()) succeeds
+  expect approve(Hillside { max_tension: 56.4, frictions }.job(), forward()) fails OverLimit { .. }
 }
 
 // A brake of 50 lbf comes to 75.6 at the higher friction, and is the highest tension at the lower.
 test "a pull has to be safe with its brake rounded up, with one friction too" {
   (frictions, highest) = each(("0.2 0.5", 75.6), ("0.2", 50.1))
-  expect approve(samples.with_step(hillside(highest, frictions), 25), forward()) succeeds
-  expect approve(
-    samples.with_step(hillside(highest - 0.1, frictions), 25),
-    forward(),
-  ) fails OverLimit { .. }
+  strong = Hillside { max_tension: highest, frictions }
+  weak = Hillside { max_tension: highest - 0.1, frictions }
+  expect approve(samples.with_step(strong.job(), 25), forward()) succeeds
+  expect approve(samples.with_step(weak.job(), 25), forward()) fails OverLimit { .. }
 }
 
 test "a brake that's rounded up past the highest limit that there can be is refused" {
@@ -96,26 +88,18 @@ test "the most stressed bend is the most crushed, and not the one with the most 
   expect crush.stretch == 1 and crush.friction == 0.5 and crush.sidewall.round() == 439.0
 }
 
-// Returns a job with a cable or a bundle. Its forces may be of any size, and its frictions may fill
-// more than one row of lanes.
-fn any_job(edit rng: random.Rng) -> Job {
+// A cable's forces may be of any size, and its frictions may fill more than one row of lanes.
+fn job_with_cable_or_bundle(edit rng: random.Rng) -> Job {
   bends = rng.below(3)
   sample = samples.job(edit rng, bends)
   if rng.chance(0.25) {
     return samples.job_for(samples.bundle(edit rng), sample.route)
   }
 
-  scale = rng.choice([0.001, 1.0, 10_000.0]) else panic("it has 3")
+  job = samples.scaled(edit rng, sample, [0.001, 1.0, 10_000.0])
   count = rng.choice([1, 2, 3, width + 1]) else panic("it has 4")
   frictions = List<Friction>.filled_by(count, _ => samples.between(edit rng, 0.05, 0.8))
-  cable = Cable {
-    weight: sample.cable.weight * scale,
-    max_tension: sample.cable.max_tension * scale * 3.0,
-    max_sidewall: sample.cable.max_sidewall * scale * 3.0,
-    back_tension: sample.cable.back_tension * scale,
-  }
-
-  Job { ..sample, cable, frictions: frictions.sorted() }
+  Job { ..job, frictions: frictions.sorted() }
 }
 
 // Returns a setup with some of the boxes that are allowed, whether or not it passes.
@@ -132,7 +116,7 @@ fn tenths_text(count: u64) -> Text { "{count / 10}.{count % 10}" }
 
 fn expect_nearest_tenths(seed: u32) {
   var rng = random.new(seed)
-  var job = any_job(edit rng)
+  var job = job_with_cable_or_bundle(edit rng)
   if rng.chance(0.4) { job = samples.stepped(edit rng, job) }
   approved = approve(job, any_setup(edit rng, job)) catch _ { return }
   for number, pull in approved.pulls {

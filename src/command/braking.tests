@@ -1,14 +1,9 @@
 // When the command says to hold the cable back, and with how much.
 import server/scenarios
 import ../main { expect_no_setup, expect_sheet }
+import ../samples { Hillside }
 
 with scenarios
-
-// Returns a job for the cable on a slope, which takes 30.8 lbf to hold at the lower friction.
-fn hillside(max_tension: Int, back_tension: Int) -> Text {
-  "units us\nweight 2\nmax-tension {max_tension}\nmax-sidewall 500\nback-tension {back_tension}\n"
-    + "friction 0.2 0.5\nplace Top reel 10\nrun 100 slope -20\nplace Foot winch 5\n"
-}
 
 test "the brake for the lowest friction is held at the highest too" {
   expected = """
@@ -35,12 +30,12 @@ test "the brake for the lowest friction is held at the highest too" {
 
     """
 
-  expect_sheet(hillside(60, 10), expected)
+  expect_sheet(Hillside { max_tension: 60.0, back_tension: 10 }.file(), expected)
 }
 
 test "no setup passes if the brake for the lowest friction is too much at the highest" {
   expect_no_setup(
-    hillside(50, 10),
+    Hillside { max_tension: 50.0, back_tension: 10 }.file(),
     "Top to Foot: no allowed boxes get the cable through the run on line 8",
     "Foot to Top: the reel can't stand at Foot",
   )
@@ -69,7 +64,7 @@ test "a back tension that holds the cable needs no brake" {
 
     """
 
-  expect_sheet(hillside(100, 40), expected)
+  expect_sheet(Hillside { max_tension: 100.0, back_tension: 40 }.file(), expected)
 }
 
 test "a back tension that holds the cable stays as it is, though it's no multiple" {
