@@ -1,4 +1,5 @@
 import random
+import ./job { finest_step }
 import ./plain
 import ./samples { Hillside }
 
@@ -20,34 +21,28 @@ test "a pull's strain is that of its brake as it's rounded up, with one friction
   expect strain(samples.with_step(job, 100), :forward, 0, 2) is none
 }
 
-test "a pull's strain is the plain version's, to 0.1%" (seed: u32, direction: Direction) {
-  var rng = random.new(seed)
-  job = samples.job(edit rng, 4)
-  start = rng.below(job.route.size())
-  passed = 2 * start + 2 + rng.below(2 * (job.route.size() - start) - 1)
+fn expect_plain_strain(job: Job, direction: Direction, start: Size, passed: Size) {
   shapes = Pull.whole(job, direction).shapes(job)[2 * start..passed]
-  load = plain.braked_load(shapes, job.cable, job.frictions)
+
+  // With a coarse step, a pull that's within 0.1% of needing another multiple may have either.
+  leeways: List<F64> = if job.cable.brake_step == finest_step { [1.0] } else { [0.999, 1.001] }
+  loads = leeways.map(leeway => plain.braked_load(shapes, job.cable, job.frictions, leeway))
+  (least, most) = (loads[0], loads[loads.size - 1])
   expect if strain(job, direction, start, passed) is some(share) {
-    (share - load).abs() <= 0.001
+    least - 0.001 <= share <= most + 0.001
   } else {
-    load > 0.999
+    most > 0.999
   }
 }
 
-test "so is its strain with a step, unless it's within 0.1% of needing another multiple" (
-  seed: u32,
-  direction: Direction,
-) {
+test "a pull's strain is the plain version's to 0.1%, wherever it's fed" (seed: u32) {
+  set_time_limit(120s)
   var rng = random.new(seed)
-  job = samples.stepped_job(edit rng, 2)
-  start = rng.below(job.route.size())
-  passed = 2 * start + 2 + rng.below(2 * (job.route.size() - start) - 1)
-  shapes = Pull.whole(job, direction).shapes(job)[2 * start..passed]
-  loads = [0.999, 1.001].map(leeway => plain.braked_load(shapes, job.cable, job.frictions, leeway))
-  expect if strain(job, direction, start, passed) is some(share) {
-    loads[0] - 0.001 <= share <= loads[1] + 0.001
-  } else {
-    loads[1] > 0.999
+  job = samples.job_with_each_step(edit rng, 4)
+  direction = each(Direction.all)
+  for start in 0..job.route.size() {
+    passed = 2 * start + 2 + rng.below(2 * (job.route.size() - start) - 1)
+    expect_plain_strain(job, direction, start, passed)
   }
 }
 

@@ -1,5 +1,5 @@
 import random
-import ./job { BrakeStep, Cable }
+import ./job { BrakeStep, Cable, finest_step }
 import ./plain
 import ./profile { follow }
 import ./reach
@@ -73,45 +73,40 @@ fn feed_shown(readings: PullReadings) -> F64 { F64(readings.at(0).feed.tension) 
 test "a crew that sets the brake as the sheet says neither loses the cable nor harms it" (
   seed: u32,
 ) {
+  set_time_limit(120s)
   var rng = random.new(seed)
-  job = samples.job(edit rng, 4)
-  approved = make(job).sheet else return
-  for number, pull in approved.pulls {
-    (shapes, readings) = (pull.shapes(job), approved.readings(number))
-    rows = plain.braked(shapes, job.cable, job.frictions)
-    expect (feed_shown(readings) - rows[0].feed).abs() <= 0.05 + 0.001 * job.cable.max_tension
-    expect rows.all(row => not row.goes_slack)
-    expect plain.braked_load(shapes, job.cable, job.frictions) < 1.001
-  }
-}
-
-test "nor does one whose brake goes in steps, and it's never told to brake a step too hard" (
-  seed: u32,
-) {
-  var rng = random.new(seed)
-  bends = rng.below(4)
-  job = samples.stepped_job(edit rng, bends)
+  bends = each(rng.below(4), 4)
+  job = samples.job_with_each_step(edit rng, bends)
   approved = make(job).sheet else return
   for number, pull in approved.pulls {
     (shapes, readings) = (pull.shapes(job), approved.readings(number))
     shown = feed_shown(readings)
+
+    // It's never told to brake a step too hard, or a step too lightly.
     feeds =
       [0.999, 1.001].map(leeway => plain.braked(shapes, job.cable, job.frictions, leeway)[0].feed)
     expect feeds[0] - 0.051 <= shown <= feeds[1] + 0.051
 
-    // The crew holds the cable with the figure that it's shown, unless that's just the back
-    // tension.
+    // It holds the cable with the figure that it's shown, unless that's just the back tension.
     feed = if readings.haul.is_braked() { shown } else { job.cable.back_tension }
     rows = plain.taut(shapes, Cable { ..job.cable, back_tension: feed }, job.frictions)
     expect rows[0].feed <= 1.001 * feed
     expect plain.largest_share(shapes, job.cable, rows) < 1.001
+
+    // A tenth more or less matters little, so then the plain version's own brake has to do too.
+    if job.cable.brake_step == finest_step {
+      own = plain.braked(shapes, job.cable, job.frictions)
+      expect (shown - own[0].feed).abs() <= 0.05 + 0.001 * job.cable.max_tension
+      expect own.all(row => not row.goes_slack)
+      expect plain.largest_share(shapes, job.cable, own) < 1.001
+    }
   }
 }
 
 // The crew has only the sheet, so this follows each braked pull again from the figure on it.
 test "held with the very figure that's printed, a pull is under both limits, and reads as shown" (
   seed: u32,
-  has_step: Bool,
+  has_coarse_step: Bool,
 ) {
   var rng = random.new(seed), job = samples.job(edit rng, 3)
   if rng.chance(0.5) {
@@ -120,7 +115,7 @@ test "held with the very figure that's printed, a pull is under both limits, and
     job.route = samples.route(edit rng, shapes)
   }
 
-  if has_step { job = samples.stepped(edit rng, job) }
+  if has_coarse_step { job = samples.with_coarse_step(edit rng, job) }
   approved = make(job).sheet else return
   for number, pull in approved.pulls {
     (shapes, readings) = (pull.shapes(job), approved.readings(number))

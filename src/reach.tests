@@ -84,8 +84,7 @@ test "the reaches are what the search's proof takes them to be" {
     samples.job_from(samples.feeder(edit rng, 12, 1))
   }
 
-  stepped = samples.stepped(edit rng, job)
-  expect find(each(job, stepped), each(Direction.all)) succeeds
+  expect find(samples.with_each_step(edit rng, job), each(Direction.all)) succeeds
 }
 
 test "they agree at the ends of every range" (

@@ -96,12 +96,10 @@ test "the pages add up to the sheet that's built a cell at a time" (seed: u32, b
 }
 
 // This reads the figures off the sheet, as the crew does.
-test "with a step they do too, and the dial has every figure to hold the cable back with" (
-  seed: u32,
-) {
+test "a coarse dial has every figure that the sheet says to hold the cable back with" (seed: u32) {
   var rng = random.new(seed)
   sample = job_to_print(edit rng)
-  job = samples.stepped(edit rng, sample)
+  job = samples.with_coarse_step(edit rng, sample)
   expect_slow_sheet(job, page_size)
 
   chosen = plan.make(job)

@@ -125,9 +125,20 @@ pub fn with_step(sample: Job, brake_step: BrakeStep) -> Job {
 }
 
 // Returns the job with a brake whose step is anything from slight to most of the tension limit.
-pub fn stepped(edit rng: Rng, sample: Job) -> Job {
+pub fn with_coarse_step(edit rng: Rng, sample: Job) -> Job {
   tenths = 10.0 * sample.cable.max_tension * spread(edit rng, 0.003, 0.8)
   with_step(sample, Force.units(tenths.to_int_clamped(1, 10_000_000_000)))
+}
+
+// A test that calls this runs twice: with the step of 0.1 that a job has unless it gives another,
+// and with a coarse one.
+pub fn with_each_step(edit rng: Rng, sample: Job) -> Job {
+  if each(false, true) { with_coarse_step(edit rng, sample) } else { sample }
+}
+
+pub fn job_with_each_step(edit rng: Rng, bends: Int) -> Job {
+  sample = job(edit rng, bends)
+  with_each_step(edit rng, sample)
 }
 
 // There are few prices, so that setups often tie.
@@ -205,11 +216,6 @@ pub fn scaled(edit rng: Rng, sample: Job, scales: [F64]) -> Job {
       back_tension: sample.cable.back_tension * scale,
     },
   }
-}
-
-pub fn stepped_job(edit rng: Rng, bends: Int) -> Job {
-  sample = job(edit rng, bends)
-  stepped(edit rng, sample)
 }
 
 // Most of these fit their conduit, some only just, and some can jam.

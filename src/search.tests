@@ -123,16 +123,11 @@ fn expect_plain_choice(job: Job, direction: Direction) {
   }
 }
 
-test "finds what trying every set of boxes finds" (seed: u32, direction: Direction) {
+test "the search finds what trying every set of boxes finds" (seed: u32, direction: Direction) {
+  set_time_limit(120s)
   var rng = random.new(seed)
   bends = rng.below(6)
-  expect_plain_choice(samples.job(edit rng, bends), direction)
-}
-
-test "and so it does with a brake that goes in steps" (seed: u32, direction: Direction) {
-  var rng = random.new(seed)
-  bends = rng.below(4)
-  expect_plain_choice(samples.stepped_job(edit rng, bends), direction)
+  expect_plain_choice(samples.job_with_each_step(edit rng, bends), direction)
 }
 
 test "the sheet approves what the search finds, on a long route" (seed: u32, direction: Direction) {
@@ -182,7 +177,7 @@ test "a pull passes two millionths under a limit, and not half a millionth under
   seed: u32,
   direction: Direction,
   is_crushing: Bool,
-  has_step: Bool,
+  has_coarse_step: Bool,
 ) {
   var rng = random.new(seed)
   bends = 1 + rng.below(4)
@@ -200,7 +195,7 @@ test "a pull passes two millionths under a limit, and not half a millionth under
     route: samples.route(edit rng, shapes),
   }
 
-  if has_step { loose = samples.stepped(edit rng, loose) }
+  if has_coarse_step { loose = samples.with_coarse_step(edit rng, loose) }
   pull = Pull.whole(loose, direction)
   (factor, passes) = each((1.000_002, true), (1.000_000_5, false))
   job = near_a_limit(loose, pull, is_crushing, factor) else return
@@ -314,13 +309,6 @@ fn slow_search(job: Job, direction: Direction) -> Outcome {
   :passes(Setup { direction, boxes: best.boxes.sorted() }, best.rank)
 }
 
-test "finds just what the slow search finds" (seed: u32, direction: Direction) {
-  var rng = random.new(seed)
-  bends = rng.below(30)
-  job = samples.job(edit rng, bends)
-  expect_slow_outcome(job, direction)
-}
-
 fn expect_slow_outcome(job: Job, direction: Direction) {
   expected = slow_search(job, direction)
   expect cheapest(job, direction) == expected
@@ -330,22 +318,22 @@ fn expect_slow_outcome(job: Job, direction: Direction) {
   expect by_marching(job, whole, ends.feed.price + ends.winch.price) == expected
 }
 
-test "and on a feeder, where prices may tie or not" (seed: u16, direction: Direction, prices: u8) {
-  var rng = random.new(seed)
-  job = samples.job_from(samples.feeder(edit rng, 60, 1 + Int(prices)))
-  expect_slow_outcome(job, direction)
-}
-
-test "and on either, with a brake that goes in steps" (seed: u32, direction: Direction) {
+test "the search finds just what the slow search finds" (seed: u32, direction: Direction) {
+  set_time_limit(120s)
   var rng = random.new(seed)
   bends = rng.below(30)
-  job = if rng.chance(0.8) {
-    samples.job(edit rng, bends)
-  } else {
-    samples.job_from(samples.feeder(edit rng, 40, 3))
-  }
+  expect_slow_outcome(samples.job_with_each_step(edit rng, bends), direction)
+}
 
-  expect_slow_outcome(samples.stepped(edit rng, job), direction)
+test "the search finds what the slow search finds on a feeder, where prices may tie or not" (
+  seed: u16,
+  direction: Direction,
+  prices: u8,
+) {
+  set_time_limit(120s)
+  var rng = random.new(seed)
+  job = samples.job_from(samples.feeder(edit rng, 60, 1 + Int(prices)))
+  expect_slow_outcome(samples.with_each_step(edit rng, job), direction)
 }
 
 // Going down, the two runs may just use up the back tension, and going back up come to a little

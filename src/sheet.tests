@@ -117,7 +117,7 @@ fn tenths_text(count: u64) -> Text { "{count / 10}.{count % 10}" }
 fn expect_nearest_tenths(seed: u32) {
   var rng = random.new(seed)
   var job = job_with_cable_or_bundle(edit rng)
-  if rng.chance(0.4) { job = samples.stepped(edit rng, job) }
+  if rng.chance(0.4) { job = samples.with_coarse_step(edit rng, job) }
   approved = approve(job, any_setup(edit rng, job)) catch _ { return }
   for number, pull in approved.pulls {
     (shapes, readings) = (pull.shapes(job), approved.readings(number))
