@@ -96,51 +96,111 @@ test "the plain version is right to the tenth, even where errors are multiplied"
   expect peaks.max() is some(highest) and (highest - pull.highest).abs() <= 0.05
 }
 
-test "the model is within 0.1% of those pulls, or 0.2% at friction 1.7" {
+test "where errors are multiplied, the model is within 0.1%, or 0.2% at friction 1.7" {
   (pull, share) =
     each((just_held_stairwell(), 0.001), (rough_u_turn(), 0.002), (tight_u_turn(), 0.001))
   peaks = follow(pull.shapes, pull.cable, pull.friction).peaks
   expect peaks.max() is some(highest) and (highest - pull.highest).abs() <= share * pull.highest
 }
 
-fn expect_plain_tensions(seed: u32, correction: F64 = 1.0, share: F64 = 0.001) {
-  var rng = random.new(seed)
-  bends = rng.below(6)
-  shapes = samples.shapes(edit rng, bends)
-  sample = samples.cable(edit rng)
-  expect_match(shapes, sample, correction * samples.between(edit rng, 0.05, 1.0), share)
+// How far a tension may be from the plain version's.
+type Bound =
+  // A share of the pull's highest tension, and nothing more. This shows that routes like real ones
+  // do without README.md's formula, which allows far more after several bends.
+  | share(F64)
+  // That's 0.1%, plus the weight of 1/50,000 of the radius of each downhill bend. Where a cable
+  // only just slides, its tension may be next to nothing, and may turn around between the ends of a
+  // slice. What that misses depends on the bend's size, and not on the tension.
+  | sliding
+  // README.md's tolerance, which is for any pull at any friction.
+  | stated
+
+fn Bound.allowance(self, shapes: [Shape], weight: F64, friction: Friction, highest: F64) -> F64 {
+  var turning = 0.0, sloping_radii = 0.0, downhill_radii = 0.0
+  for shape in shapes {
+    :bend(turn) = shape else continue
+    turning += radians(turn.angle)
+    if not turn.is_level() { sloping_radii += turn.radius }
+    if min(turn.entry, turn.exit) < 0 { downhill_radii += turn.radius }
+  }
+
+  match self {
+    :share(share) => share * highest
+    :sliding => 0.001 * highest + 0.000_02 * weight * downhill_radii
+    :stated => max(0.001 * highest, 0.000_02 * weight * sloping_radii * (friction * turning).exp())
+  }
 }
 
-fn expect_match(shapes: [Shape], sample: Cable, friction: Friction, share: F64) {
-  found = follow(shapes, sample, friction)
-  expected = plain.tensions(shapes, sample, friction)
-  tolerance = share * (expected.peaks.max() else panic("there's always a run"))
-  expect (found.winch - expected.winch).abs() <= tolerance
-  expect (found.feed - expected.feed).abs() <= tolerance
-  for at, peak in found.peaks { expect (peak - expected.peaks[at]).abs() <= tolerance }
+// Compares the feed, the winch and each section's peak, at each of these rising frictions. The
+// plain version finds its own brake, and the bound goes by the highest friction.
+fn expect_match(
+  bound: Bound,
+  shapes: [Shape],
+  sample: Cable,
+  frictions: [Friction],
+  brake: F64 = 0.0,
+) {
+  (rows, last) = (plain.taut(shapes, sample, frictions), frictions.size - 1)
+  highest = rows[last].peaks.max() else panic("there's always a section")
+  allowance = bound.allowance(shapes, sample.weight, frictions[last], highest)
+  for row, expected in rows {
+    found = follow(shapes, sample, frictions[row], brake)
+    expect (found.winch - expected.winch).abs() <= allowance
+    expect (found.feed - expected.feed).abs() <= allowance
+    for at, peak in found.peaks { expect (peak - expected.peaks[at]).abs() <= allowance }
+  }
+}
+
+// Returns a route of realistic sizes with up to five bends, and a cable for it.
+fn realistic_pull(edit rng: random.Rng) -> (List<Shape>, Cable) {
+  bends = rng.below(6)
+  shapes = samples.shapes(edit rng, bends)
+  (shapes, samples.cable(edit rng))
+}
+
+// These are held to a fixed share.
+
+fn expect_realistic_pull(seed: u32, correction: F64 = 1.0, share: F64 = 0.001) {
+  var rng = random.new(seed)
+  (shapes, sample) = realistic_pull(edit rng)
+  expect_match(:share(share), shapes, sample, [correction * samples.between(edit rng, 0.05, 1.0)])
 }
 
 test "tensions match the plain version to 0.1% of the pull's highest" (seed: u32) {
-  expect_plain_tensions(seed)
+  expect_realistic_pull(seed)
+}
+
+test "tensions match to 0.1% on a pull for which slices of 2 degrees were too coarse" {
+  expect_realistic_pull(59925)
+}
+
+test "tensions match to 0.2% at frictions of up to 1.7, which a weight correction can make of 1" (
+  seed: u16,
+) {
+  expect_realistic_pull(seed, 1.7, 0.002)
 }
 
 // Where a cable all but lifts off the floor of a long sag, high friction multiplies a slice's
-// error. Of the first 65,536 seeds, it does so most with 11130.
-test "at frictions of up to 1.7, which a weight correction can make of 1, they match to 0.2%" (
-  seed: u16,
+// error. Of the 65,536 seeds that the test above can have, it does so most with this one.
+test "tensions match to 0.2% on the worst realistic pull that's known" {
+  expect_realistic_pull(11130, 1.7, 0.002)
+}
+
+test "down a stairwell, tensions match to 0.1% if the feed has 2 mm of cable's weight to spare" (
+  seed: u32,
 ) {
-  expect_plain_tensions(seed, 1.7, 0.002)
+  var rng = random.new(seed)
+  bends = 1 + rng.below(20)
+  shapes = samples.stairwell(edit rng, bends)
+  friction = samples.between(edit rng, 0.05, 1.0)
+  need = plain.tensions(shapes, cable(1.0, 0.0), friction).feed
+  feed = need + samples.spread(edit rng, 0.002, 0.1)
+  expect_match(:share(0.001), shapes, cable(1.0, feed), [friction])
 }
 
-test "that's so for the worst such pull that's known" { expect_plain_tensions(11130, 1.7, 0.002) }
+// These are held to the bound for a cable that may only just slide.
 
-test "they match on a pull for which slices of 2 degrees were too coarse" {
-  expect_plain_tensions(59925)
-}
-
-// Where a cable only just slides, its tension may be next to nothing, and may turn around between
-// the ends of a slice. What that misses depends on the bend's size, and not on the tension.
-test "in a downhill bend, they may also differ by the weight of 1/50,000 of its radius" (
+test "in a downhill bend, tensions may also differ by the weight of 1/50,000 of its radius" (
   seed: u32,
 ) {
   var rng = random.new(seed)
@@ -149,106 +209,46 @@ test "in a downhill bend, they may also differ by the weight of 1/50,000 of its 
   radius = samples.spread(edit rng, 0.3, 500.0)
   wide = Bend { angle: max(exit - entry, entry - exit), radius, entry, exit }
   shapes = [run(0.0, entry), :bend(wide), run(samples.spread(edit rng, 0.01, 10.0), exit)]
-  friction = samples.between(edit rng, 0.05, 0.6)
-
-  found = follow(shapes, cable(1.0, 0.0), friction)
-  expected = plain.tensions(shapes, cable(1.0, 0.0), friction)
-  tolerance = 0.001 * (expected.peaks.max() else panic("it has 3")) + 0.000_02 * radius
-  expect (found.winch - expected.winch).abs() <= tolerance
-  expect (found.feed - expected.feed).abs() <= tolerance
-  for at, peak in found.peaks { expect (peak - expected.peaks[at]).abs() <= tolerance }
+  expect_match(:sliding, shapes, cable(1.0, 0.0), [samples.between(edit rng, 0.05, 0.6)])
 }
 
-// This allows as much for each downhill bend.
-fn expect_plain_braking(seed: u32) {
+fn expect_braked_pull(seed: u32) {
   var rng = random.new(seed)
-  bends = rng.below(6)
-  shapes = samples.shapes(edit rng, bends)
-  sample = samples.cable(edit rng)
+  (shapes, sample) = realistic_pull(edit rng)
   frictions = samples.frictions(edit rng)
-
-  brake = follow(shapes, sample, frictions[0]).feed
-  rows = plain.taut(shapes, sample, frictions)
-  var tolerance = 0.001 * (rows[rows.size - 1].peaks.max() else panic("there's always a run"))
-  for shape in shapes {
-    if shape is :bend(turn) and min(turn.entry, turn.exit) < 0 {
-      tolerance += 0.000_02 * turn.radius * sample.weight
-    }
-  }
-
-  for row, expected in rows {
-    found = follow(shapes, sample, frictions[row], brake)
-    expect (found.winch - expected.winch).abs() <= tolerance
-    expect (found.feed - expected.feed).abs() <= tolerance
-    for at, peak in found.peaks { expect (peak - expected.peaks[at]).abs() <= tolerance }
-  }
+  expect_match(:sliding, shapes, sample, frictions, follow(shapes, sample, frictions[0]).feed)
 }
 
 test "with the lowest friction's brake, tensions match the plain version at each one" (seed: u32) {
-  expect_plain_braking(seed)
+  expect_braked_pull(seed)
 }
 
-test "they match where the brake is for a cable that only just slides" {
-  expect_plain_braking(77186)
+test "tensions match where the brake is for a cable that only just slides" {
+  expect_braked_pull(77186)
 }
 
-// This is README.md's tolerance for any pull. The brake is the first friction's.
-fn expect_within_tolerance(shapes: [Shape], sample: Cable, frictions: [Friction]) {
-  var radii = 0.0, turning = 0.0
-  for shape in shapes {
-    :bend(turn) = shape else continue
-    turning += radians(turn.angle)
-    if not turn.is_level() { radii += turn.radius }
-  }
-
-  last = frictions.size - 1
-  brake = if last > 0 { follow(shapes, sample, frictions[0]).feed } else { 0.0 }
-  rows = plain.taut(shapes, sample, frictions)
-  tolerance = max(
-    0.001 * (rows[last].peaks.max() else panic("there's always a section")),
-    0.000_02 * sample.weight * radii * (frictions[last] * turning).exp(),
-  )
-
-  for row, expected in rows {
-    found = follow(shapes, sample, frictions[row], brake)
-    expect (found.winch - expected.winch).abs() <= tolerance
-    expect (found.feed - expected.feed).abs() <= tolerance
-    for at, peak in found.peaks { expect (peak - expected.peaks[at]).abs() <= tolerance }
-  }
-}
+// These are held to README.md's tolerance, and are the pulls that are hardest on it.
 
 fn expect_rough_pull(seed: u32, has_lower_friction: Bool) {
   var rng = random.new(seed)
-  bends = rng.below(6)
-  shapes = samples.shapes(edit rng, bends)
-  sample = samples.cable(edit rng)
-  var frictions: List<Friction> = [samples.between(edit rng, 1.7, 3.5)]
-  if has_lower_friction {
-    lower = samples.between(edit rng, 0.05, frictions[0])
-    frictions.insert(0, lower)
-  }
+  (shapes, sample) = realistic_pull(edit rng)
+  rough = samples.between(edit rng, 1.7, 3.5)
+  if not has_lower_friction { return expect_match(:stated, shapes, sample, [rough]) }
 
-  expect_within_tolerance(shapes, sample, frictions)
+  lower = samples.between(edit rng, 0.05, rough)
+  expect_match(:stated, shapes, sample, [lower, rough], follow(shapes, sample, lower).feed)
 }
 
-test "at frictions from 1.7 to 3.5, they're within the tolerance for any pull" (
+test "at frictions from 1.7 to 3.5, tensions are within the tolerance" (
   seed: u32,
   has_lower_friction: Bool,
 ) {
   expect_rough_pull(seed, has_lower_friction)
 }
 
-test "that's so for pulls on which slices of 1 degree were up to 17% off" {
+test "rough pulls on which slices of 1 degree were up to 17% off are within the tolerance" {
   expect_rough_pull(162_234, false)
   expect_rough_pull(each(271_360, 21_402), true)
-}
-
-// Few random pulls do this, and it's where the error is largest.
-test "and for a cable that all but lifts off the floor of a sag" {
-  (sag, friction) = (each(bend(180, -90, 90), bend(150, -90, 60)), each(2.5, 3.5))
-  for hundredths in 0..100 {
-    expect_within_tolerance([sag], cable(1.0, F64(hundredths) / 100.0), [friction])
-  }
 }
 
 // Such a cable's tension stays low while the bends multiply any error in it.
@@ -266,7 +266,7 @@ fn expect_just_held(seed: u32, is_stairwell: Bool) {
   friction = samples.between(edit rng, 0.05, 3.5)
   need = plain.tensions(shapes, cable(1.0, 0.0), friction).feed
   feed = need * (1.0 + samples.spread(edit rng, 1e-9, 0.01))
-  expect_within_tolerance(shapes, cable(1.0, feed), [friction])
+  expect_match(:stated, shapes, cable(1.0, feed), [friction])
 }
 
 test "at any friction, a feed that only just holds the cable is within the tolerance" (
@@ -276,22 +276,22 @@ test "at any friction, a feed that only just holds the cable is within the toler
   expect_just_held(seed, is_stairwell)
 }
 
-test "that's so for one that slices of 1 degree missed" { expect_just_held(1_570_379_946, false) }
+test "a cable that's only just held, and that slices of 1 degree missed, is within the tolerance" {
+  expect_just_held(1_570_379_946, false)
+}
 
-// That tolerance says little after many bends, so this holds such a pull to the ordinary one.
-test "down a stairwell, they match to 0.1% if the feed has the weight of 2 mm of cable to spare" (
-  seed: u32,
-) {
-  var rng = random.new(seed)
-  bends = 1 + rng.below(20)
-  shapes = samples.stairwell(edit rng, bends)
-  friction = samples.between(edit rng, 0.05, 1.0)
-  need = plain.tensions(shapes, cable(1.0, 0.0), friction).feed
-  expect_match(shapes, cable(1.0, need + samples.spread(edit rng, 0.002, 0.1)), friction, 0.001)
+// Few random pulls do this, and the error is large there.
+test "a cable that all but lifts off the floor of a deep, rough sag is within the tolerance" {
+  (sag, friction) = (each(bend(180, -90, 90), bend(150, -90, 60)), each(2.5, 3.5))
+  for hundredths in 0..100 {
+    expect_match(:stated, [sag], cable(1.0, F64(hundredths) / 100.0), [friction])
+  }
 }
 
 // A cable lifts off at the bottom of a sag if its tension there is the weight of a radius of it.
-test "so is one with which the cable all but lifts off in a sag, or only just does" (seed: u32) {
+test "in any sag, a cable that all but lifts off, or only just does, is within the tolerance" (
+  seed: u32,
+) {
   var rng = random.new(seed)
   (down, up) = (5 + rng.below(86), 5 + rng.below(86))
   (entry, exit) = (Degrees.units(-1000 * down), Degrees.units(1000 * up))
@@ -303,14 +303,14 @@ test "so is one with which the cable all but lifts off in a sag, or only just do
   }
 
   shapes = [drop, bend(exit - entry, entry, exit, radius), run(1.0, exit)]
-  expect_within_tolerance(shapes, cable(1.0, feed), [friction])
+  expect_match(:stated, shapes, cable(1.0, feed), [friction])
 }
 
 // A search for the worst pull ends up here, with 40% of the tolerance: the cable leaves the wall in
 // the middle of a slice, with next to no tension.
-test "and so is one that lifts off just as it leaves a shaft, at the highest friction" {
+test "a cable that lifts off just as it leaves a shaft, at friction 3.5, is within the tolerance" {
   angle = Degrees.units(each(125, 375, 1000))
   for step in 0..200 {
-    expect_within_tolerance([bend(angle, -90, angle - 90)], cable(1.0, F64(step) / 1e4), [3.5])
+    expect_match(:stated, [bend(angle, -90, angle - 90)], cable(1.0, F64(step) / 1e4), [3.5])
   }
 }
