@@ -4,7 +4,12 @@ test "a column holds what a list would" (numbers: List<u64>) {
   expect List.filled_by(column.size(), at => column.get(at)) == numbers
 }
 
-test "so do two that are joined" (first: List<u64>, second: List<u32>, shift: u8, offset: u32) {
+test "two columns that are joined hold what two lists would" (
+  first: List<u64>,
+  second: List<u32>,
+  shift: u8,
+  offset: u32,
+) {
   var column = Column(), other = Column(), expected = first
   for number in first { column.push(number) }
   for number in second {

@@ -14,7 +14,7 @@ test "the brake is off if the back tension holds the cable, though that's no mul
   expect setting(cable(each(0.1, 25)), each(0.0, 30.8, 35.0)) == 0.0
 }
 
-test "the multiple is the whole tension at the feed" {
+test "a brake's multiple is the whole tension at the feed, and isn't added to the back tension" {
   expect setting(cable(25), 35.01) == 50.0 and setting(cable(0.1), 35.01) == 35.1
 }
 

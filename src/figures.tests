@@ -16,7 +16,7 @@ test "a number is written as to_fixed writes it" (number: MeasureOrZero, bits: u
   expect_as_to_fixed(each(number.abs(), F64(bits >> (shift % 32)) / 20.0))
 }
 
-test "so is one that's next to a tie, or to another digit" {
+test "a number that's next to a tie, or to another digit, is written as to_fixed writes it" {
   tie = each(
     0.05,
     0.25,

@@ -13,6 +13,6 @@ test "a bend at the foot of a riser is met from above on the way back" {
   expect foot.facing(:backward) == :bend(Bend { angle: 90, radius: 1.0, entry: -90, exit: 0 })
 }
 
-test "turning around twice changes nothing" (shape: Shape) {
+test "turning a shape around twice changes nothing" (shape: Shape) {
   expect shape.facing(:backward).facing(:backward) == shape
 }

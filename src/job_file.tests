@@ -170,7 +170,7 @@ test "refuses a diameter, a ground or a max-pull that's out of range or misspell
   expect mistake_in("conduit 2 in") == "6: expected one value after 'conduit'"
 }
 
-test "refuses each of their settings a second time" {
+test "refuses each of the settings for several conductors a second time" {
   line = each("conductors 1 diameter 1", "conduit 2", "ground weight 1 diameter 1", "max-pull 9")
   expect mistake_in("{line};{line}") == "7: '{line.cut(' ').0}' was already given"
 }

@@ -67,7 +67,7 @@ test "an odd number is read as it is on a line by itself" {
   expect_same_reading("{header}{lines}\n{footer}", 1000)
 }
 
-test "and so is any short word" (word: [u8; 7], size: u8) {
+test "any short word is read as it is on a line by itself" (word: [u8; 7], size: u8) {
   letters = word.map(byte => "0123456789..0/:-".bytes[Int(byte % 16)])
   number = letters[..Int(size % 8)].utf8_lossy()
   lines = each(
@@ -239,7 +239,7 @@ test "a job is the same wherever it's cut" (seed: u32, size: u8) {
   expect_same_reading(input, each(1 + Int(size), input.size))
 }
 
-test "and so is the mistake in a damaged one" (seed: u32, byte: u8) {
+test "a damaged job has the same mistake wherever it's cut" (seed: u32, byte: u8) {
   var rng = random.new(seed)
   var input = any_job_file(edit rng)
   at = rng.below(input.size)

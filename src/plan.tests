@@ -31,7 +31,7 @@ test "a full tie goes the way that the job was written" {
   expect direction_for("place A reel 1 winch 1;run 100;place B reel 1 winch 1") == :forward
 }
 
-test "and so does one that only rounding would break" {
+test "a tie that only rounding would break goes the way that the job was written" {
   runs = "run 10.9;run 20.3;run 18.5"
   expect direction_for("place A reel 1 winch 1;{runs};place B reel 1 winch 1") == :forward
 }
@@ -202,13 +202,13 @@ test "a pull that only the sheet refuses doesn't pass" {
   expect chosen.sheet is none and chosen.forward == :stuck(5)
 }
 
-test "and the cheapest setup without that pull is recommended" {
+test "if the sheet refuses a pull, the cheapest setup without it is recommended" {
   job = knife_edge("place M box 7 winch 1")
   expect search.cheapest(job, :forward) is :passes(_, Rank { boxes: 0, .. })
   expect make(job).sheet?.cost == 8
 }
 
-test "with no back tension, the search finds that out for itself" {
+test "with no back tension, the search itself refuses a pull that rounding puts over a limit" {
   expect search.cheapest(knife_edge("", "0"), :forward) == :stuck(5)
   expect make(knife_edge("place M box 7 winch 1", "0")).sheet?.cost == 8
 }
@@ -232,7 +232,7 @@ test "no boxes help where the conductors can jam, and each way names its first b
   expect chosen.forward == :can_jam(wires, 2) and chosen.backward == :can_jam(wires, 6)
 }
 
-test "they don't jam if they're twisted, or there's no bend" {
+test "conductors don't jam if they're twisted, or there's no bend" {
   expect make(easy_job(Wires { lay: :triangular, diameter: 1, conduit: 3 })).sheet is not none
   expect make(easy_job(Wires { lay: :cradled, diameter: 1, conduit: 3 }, "run 1")).sheet is not none
 }

@@ -87,7 +87,7 @@ test "the reaches are what the search's proof takes them to be" {
   expect find(samples.with_each_step(edit rng, job), each(Direction.all)) succeeds
 }
 
-test "they agree at the ends of every range" (
+test "the scouts agree with the lanes at the ends of every range" (
   seed: u32,
   shapes: List<Shape>,
   given: samples.AnyCable,
@@ -100,14 +100,14 @@ test "they agree at the ends of every range" (
   expect_sound_scouts(job, each(Direction.all))
 }
 
-test "they notice that a run slides, though it's too short for single precision" {
+test "the scouts notice that a run slides, though it's too short for single precision" {
   job = samples.job_from(
     "weight 1;max-tension 1;max-sidewall 1;friction 0.05;place A;run 1e-140 slope -9;place B"
   )
   expect_sound_scouts(job, :forward)
 }
 
-test "and a level run of no length before it doesn't hide that" {
+test "a level run of no length doesn't hide from the scouts that the next one slides" {
   var rng = random.new(0)
   shapes: List<Shape> = [
     :run(Run { length: 0.0, slope: 0 }),
@@ -132,7 +132,10 @@ test "a scout's tension is within its error of the exact one" (seed: u32, direct
 
 // A bend's slices stray furthest from the scouts' one step if it's upright and the friction is
 // high.
-test "and so it is at the frictions that only a bundle has" (seed: u32, direction: Direction) {
+test "a scout's tension is within its error at the frictions that only a bundle has" (
+  seed: u32,
+  direction: Direction,
+) {
   var rng = random.new(seed)
   bend = samples.shapes(edit rng, 1)[1]
   back_tension = samples.spread(edit rng, 0.001, 30.0)

@@ -189,7 +189,7 @@ test "a bundle's sheet describes its cable, on whichever page the equipment star
 
 // The weight is 8, the frictions are 0.28125 and 0.5625, and the crushing share is 0.5625. So 450
 // lbf goes into the first bend, and 1,089.1 comes out.
-test "it shows the frictions as entered, and what crushes one conductor" {
+test "a bundle's sheet shows the frictions as entered, and what crushes one conductor" {
   job = two_bends(Wires { lay: :diamond, diameter: 1, conduit: 5 })
   chosen = plan.make(job)
   expect Layout(job, chosen).frictions == ["0.25", "0.5"]

@@ -41,7 +41,7 @@ test "of boxes that cost the same, the one that strains the cable least is chose
   expect boxes_in(job, each(Direction.all)) == [2]
 }
 
-test "that's so even if the strain comes from braking" {
+test "a tie between boxes goes to the least strain even if that comes from braking" {
   job = small_job(
     "place A reel 0;run 12 slope -90;place B box 1 winch 0;run 12 slope -90;"
       + "place C box 1 winch 0;run 36 slope -90;place D winch 0"
@@ -58,7 +58,7 @@ test "a box is added if the brake for one friction is too much at another" {
   expect boxes_in(job) == [1]
 }
 
-test "so is one if the brake is too much once it's rounded up" {
+test "a box is added if the brake is too much once it's rounded up" {
   route = "run 35 slope -20;place B box 1 winch 0;run 35 slope -20;place C winch 0"
   job = Hillside { max_tension: 50.0, route }.job()
   expect boxes_in(job) == [] and boxes_in(samples.with_step(job, 2)) == []
@@ -386,7 +386,7 @@ test "far along a route, the scouts still name the section that nothing gets thr
   expect cheapest(job, :forward) == :stuck(2 * long_route + section)
 }
 
-test "and so they do where only the brake stops the cable" {
+test "far along a route, the scouts name the section where only the brake stops the cable" {
   set_time_limit(120s)
   middle = List.filled_by(long_route, n => "run 30 slope -20;place P{n} box 1 winch 0;").join("")
   (ending, section) = each(

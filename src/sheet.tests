@@ -144,7 +144,7 @@ test "on any job, an approved sheet has each reading to the nearest tenth" (seed
 
 // The jobs that `stet test` makes up for the claims on `approve` are tiny, and a test that has
 // parameters can't give those claims the steps that realistic ones need.
-test "the claims on the final check hold for such jobs" {
+test "the claims on the final check hold for realistic jobs" {
   set_max_claim_steps(2_000_000_000)
   expect_nearest_tenths(u32(each(0..100)))
 }

@@ -79,7 +79,10 @@ test "every reading is just what following one pull at one friction gives" (
   expect_same_readings(job, hauls, frictions.sorted())
 }
 
-test "so is every reading where the arithmetic is hard" (seed: u32, direction: Direction) {
+test "where the arithmetic is hard, every reading is still what following one pull gives" (
+  seed: u32,
+  direction: Direction,
+) {
   var rng = random.new(seed)
   shapes = samples.awkward_shapes(edit rng, 3)
   weight = samples.spread(edit rng, 0.001, 1000.0)

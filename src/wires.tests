@@ -37,7 +37,7 @@ test "three untwisted conductors can jam from 2.8 to 3.2, whatever the ratio rou
   expect not wires_in(each(1.959, 2.241), :cradled, 0.7, ground).can_jam()
 }
 
-test "no other lay can" {
+test "only cradled conductors can jam" {
   expect Lay.all.filter(lay => wires_in(3, lay, 1, 0.5).can_jam()) == [:cradled]
 }
 
