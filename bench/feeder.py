@@ -1,4 +1,4 @@
-"""Prints the long feeder route of TICKET.md: python3 bench/feeder.py SECTIONS [SEED]"""
+"""Prints a long feeder with a place at each bend, for timing: python3 bench/feeder.py SECTIONS [SEED]"""
 import random
 import sys
 

@@ -17,7 +17,7 @@ pub type Draft {
   parts: RouteDraft,
 }
 
-// Reads a whole file, a line at a time.
+// Reads a whole file, a line at a time. Only the tests do that, since the command adds pieces.
 pub fn read(input: [u8]) -> Job {
   var draft = Draft()
   draft.add_bytes(input)

@@ -24,7 +24,7 @@ import ./setup { Pull, course }
 
 const width = 8
 
-// Lanes stop this far short of a limit. The sheet works out braking from the other end, and this
+// Lanes stop at this share of a limit. The sheet works out braking from the other end, and this
 // covers the difference in rounding unless one limit is some billionth of a tension elsewhere.
 pub const margin = 0.999_999
 

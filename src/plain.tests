@@ -155,7 +155,7 @@ fn least_feed(shapes: [Shape], cable: Cable, frictions: [Friction]) -> F64 {
   feeds.max() else panic("a job has a friction")
 }
 
-// The same, but a feed that's more than the back tension is a multiple of the step.
+// This is `taut`, but a feed that's more than the back tension is a multiple of the step.
 //
 // The least error can decide which multiple that is. So a test can ask on each side of
 // it, and have what holds the cable multiplied by `leeway` before it's rounded up.

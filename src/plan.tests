@@ -172,7 +172,7 @@ test "a drop gets the least multiple that exact arithmetic says will hold it" (s
   expect brake_shown(samples.with_step(job, step)) == weight.ceil_div(100).round_up(step.units)
 }
 
-// Each turn multiplies by about five whatever the brake has to spare.
+// Each turn multiplies by up to about four whatever the brake has to spare.
 test "no brake that can be set gets a cable a long way down a spiral, even at one friction" {
   turns = "bend 90 radius 1;run 5 slope -45;".repeat(each(40..50))
   job = samples.job_from(

@@ -1,11 +1,11 @@
 // Finds how far a pull can go from each place, in one direction.
 //
-// A SIMD lane starts at each of a row of joints, and marches a stretch at a time. It takes a bend
-// in one step and in single precision, and carries a bound on how far that leaves it from the
-// tension that lanes.stet would find. Nearly always, that's enough to tell whether the pull passes.
-// The few lanes that come too near a limit to tell are marched again by lanes.stet, so the answer
-// is its. The lanes leave the brake out, so brake.stet shortens the reach of a cable that may run
-// away.
+// A scout is a SIMD lane. One starts at each of a row of joints, and marches a stretch at a time.
+// It takes a bend in one step and in single precision, and carries a bound on how far that leaves
+// it from the tension that lanes.stet would find. Nearly always, that's enough to tell whether the
+// pull passes. The few lanes that come too near a limit to tell are marched again by lanes.stet, so
+// the answer is its. The scouts leave the brake out, so where a cable may run away, its reach is
+// then shortened to what brake.stet passes.
 import masks
 import parallel
 import ./brake

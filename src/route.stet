@@ -9,7 +9,9 @@ import ./column { Column }
 import ./job { Bend, Degrees, Direction, Equipment, Money, Place, Price, Run, Shape, radians }
 import ./physics { Section, section_of, straight }
 
-// With fewer stretches than this, starting a thread takes longer than it saves.
+// This many stretches decide two things. With fewer, starting a thread takes longer than it saves.
+// And if the scouts get stuck after fewer, the search marches exactly before it gives up. So "No
+// setup passes" is proved for any shorter route (`plan.make`), and README.md gives this figure.
 pub const long_route = 2000
 
 // This is how the highest price is kept.

@@ -10,6 +10,7 @@
 // A figure that's "by trial" has no derivation behind its size. All that's known is that the tests
 // in reach.tests pass with it. More room for error only sends more pulls to be marched exactly, but
 // too little can lose the cheapest setup.
+import masks { Lane16 }
 import ./job { Bend, Cable, Direction, Job, Shape }
 import ./profile { follow }
 import ./reach { block, longest }
@@ -17,44 +18,44 @@ import ./route { Sketch, sketch_size }
 
 pub const table_size = block + longest + 4 * sketch_size
 
-type Steps = [F32; table_size]
+type ByStretch = [F32; table_size]
 
 // Each group of columns is filled by the method that it names.
 pub data Table {
   // `set_step`: what the stretch does to a tension, at the highest friction. The bend is taken as
   // one slice, as in `Grip.leaving`.
-  before: Steps,
-  after: Steps,
-  cosh: Steps,
-  sinh: Steps,
-  side_squared: Steps,
-  gain: Steps,  // This is the run's.
+  before: ByStretch,
+  after: ByStretch,
+  cosh: ByStretch,
+  sinh: ByStretch,
+  side_squared: ByStretch,
+  gain: ByStretch,  // This is the run's.
 
   // `set_error`: the error grows by `slop`, and by `wobble` over the square of the least force that
   // presses the cable into the bend. That force is the tension plus `lightest`, and `worst` caps
   // its term.
-  slop: Steps,
-  wobble: Steps,
-  lightest: Steps,
-  worst: Steps,
-  dip: Steps,  // A cable that enters with less than this may go slack in the bend.
+  slop: ByStretch,
+  wobble: ByStretch,
+  lightest: ByStretch,
+  worst: ByStretch,
+  dip: ByStretch,  // A cable that enters with less than this may go slack in the bend.
 
   // `set_foot`: the error would be large for a slack cable at the foot of a shaft, which is common.
   // But there, any tension below `slack` leaves the bend as `rest`.
-  slack: Steps,
-  rest: Steps,
+  slack: ByStretch,
+  rest: ByStretch,
 
   // `set_limits`: the tension in the bend may be up to `bump` more than at its exit, but only while
   // it's below `calm`.
-  bump: Steps,
-  calm: Steps,
-  reciprocal: Steps,  // This is of the bend's limit.
-  ceiling: Steps,     // This is a little under that limit.
+  bump: ByStretch,
+  calm: ByStretch,
+  reciprocal: ByStretch,  // This is of the bend's limit.
+  ceiling: ByStretch,     // This is a little under that limit.
 
   // `set_running_away`: these three are at the lowest friction.
-  fall: Steps,   // The most tension that a hanging cable can lose in the stretch.
-  drain: Steps,  // A cable that enters with this much doesn't run away in the stretch.
-  lift: Steps,   // Its tension then grows by at least this.
+  fall: ByStretch,   // The most tension that a hanging cable can lose in the stretch.
+  drain: ByStretch,  // A cable that enters with this much doesn't run away in the stretch.
+  lift: ByStretch,   // Its tension then grows by at least this.
 
   stops: [u16; table_size / sketch_size],  // A bit for each stretch at which a pull can start.
   constants: Constants,
@@ -146,7 +147,6 @@ pub simd fn Table.fill(edit self, job: Job, direction: Direction, passed: Size, 
   @stops[at / sketch_size] = sketch.stops
 }
 
-type Lane = Int where 0 <= it < sketch_size
 type Position = Int where 0 <= it < table_size
 
 // A bend's geometry, which is the same at every friction. With no bend, its angle and load are 0.
@@ -168,7 +168,7 @@ data Curve {
   is_foot: Bool,  // Whether it leads from straight down to level.
 }
 
-inline fn Curve.new(sketch: Sketch, k: Lane, weight: F32) -> Curve {
+inline fn Curve.new(sketch: Sketch, k: Lane16, weight: F32) -> Curve {
   (angle, radius) = (sketch.angles[k], sketch.radii[k])
   (entry, exit) = (sine(sketch.entries[k]), sine(sketch.exits[k]))
   (sin, cos) = (sine(smaller(angle, 180_000.0 - angle)), sine(90_000.0 - angle))
@@ -210,7 +210,7 @@ data Incline { load: F32, sin: F32, cos: F32 }
 // Going forward, the run comes after the bend. Going backward, it comes before.
 inline fn Incline.new(
   sketch: Sketch,
-  k: Lane,
+  k: Lane16,
   curve: Curve,
   weight: F32,
   is_forward: Bool,
