@@ -153,6 +153,29 @@ test "the search and the sheet agree at the ends of every range" (
   }
 }
 
+// Whether `stet test` can make up a Job to try the claims on `cheapest` is down to luck. This
+// builds one from parts that it can always make up, and small enough for those claims to be tried.
+test "the search uses no refused pull, whatever the job" (
+  seed: u32,
+  shapes: List<Shape>,
+  given: samples.AnyCable,
+  friction: Friction,
+  direction: Direction,
+) {
+  if shapes.is_empty() { return }
+  var rng = random.new(seed)
+  route = samples.route(edit rng, shapes.first_items(3))
+  job = Job { units: :us, cable: given.cable, frictions: [friction], route }
+  refused = List.filled_by(rng.below(3), _ => {
+    start = rng.below(route.size())
+    Pull { start, end: start + 1 + rng.below(route.size() - start), direction }
+  })
+
+  if cheapest(job, direction, refused) is :passes(setup, _) {
+    expect not setup.pulls(job).any(pull => refused.has(pull))
+  }
+}
+
 // Returns the job with one of its limits set to this many times what the pull comes to, at the
 // worst of the frictions. The other limit is out of the way.
 fn near_a_limit(job: Job, pull: Pull, is_crushing: Bool, factor: F64) -> Job? {
