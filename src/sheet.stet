@@ -203,8 +203,6 @@ pub fn approve(job: Job, setup: Setup) -> Sheet {
     has_access(job, pull)
       and is_safe(job, pull)
       and batches[number / most_pulls].has_pull(job, pull, number % most_pulls)
-  } by {
-    prove pulls.chunk_up_to(number / most_pulls, most_pulls)[number % most_pulls] == pull
   }
 
   var cost: Money = 0
